@@ -1,0 +1,145 @@
+// What was run, in order, and which write each read saw.
+
+pub type Kind = variable | file
+
+// A variable and a file are different things, even if they're spelled alike.
+pub data Name { kind: Kind, text: Text }
+
+// One run of a cell. Its reads are of what was there when it began, so a change in place is both
+// a read and a change. A run that failed has an `error`, and lists what it did before that.
+pub data Run {
+  code: Text,
+  cell_id: Text? = none,
+  reads: List<Name> = [],
+  changes: List<Name> = [],
+  error: Text? = none,
+}
+
+// A run is known by its position in `runs`. A session is the life of one interpreter.
+pub type History {
+  pub readonly runs: List<Run> = [],
+  pub readonly sessions: List<Int> = [],   // each run's session
+  pub readonly session: Int = 0,           // the next run's session
+  writers: Map<Name, List<Size>> = Map(),  // the runs that changed each name
+}
+  claim @sessions.size == @runs.size
+  claim @sessions.is_sorted() and every each in @sessions { each <= @session }
+  claim every name: Name { lists_writers(writers_of(@writers, name), @runs, name) }
+
+spec fn writers_of(writers: Map<Name, List<Size>>, name: Name) -> [Size] {
+  if writers.get(name) is some(found) { found } else { [] }
+}
+
+spec fn lists_writers(writers: [Size], runs: [Run], name: Name) -> Bool {
+  writers.is_sorted()
+    and (every at in writers { at < runs.size and runs[at].changes.has(name) })
+    and (every at in 0..runs.size {
+      if runs[at].changes.has(name) { writers.has(at) }
+    })
+}
+
+// Whether run `writer` changed `name` in a way that `session` could see.
+pub spec fn History.is_visible(self, writer: Int, name: Name, session: Int) -> Bool {
+  0 <= writer < @runs.size
+    and @runs[writer].changes.has(name)
+    and (name.kind == :file or @sessions[writer] == session)
+}
+
+// Whether `source` is the latest write before run `end` that `session` could see, or is none
+// because there was no such write.
+pub spec fn History.is_latest(self, source: Size?, name: Name, end: Int, session: Int) -> Bool {
+  match source {
+    some(writer) => writer < end
+      and @is_visible(writer, name, session)
+      and every later in writer + 1..end { not @is_visible(later, name, session) }
+    none => every earlier in 0..end { not @is_visible(earlier, name, session) }
+  }
+}
+
+pub fn History.new() -> History {
+  claim result.runs.is_empty()
+
+  History {}
+}
+
+pub fn History.add(edit self, take run: Run) {
+  claim @runs == old @runs + [old run]
+  claim @sessions == old @sessions + [@session] and @session == old @session
+
+  add_writer(edit @writers, run.changes, @runs.size)
+  @sessions.push(@session)
+  @runs.push(run)
+}
+
+fn add_writer(edit writers: Map<Name, List<Size>>, names: [Name], run: Size) {
+  proved require every name: Name {
+    every earlier in writers_of(writers, name) { earlier < run }
+  }
+
+  claim every name: Name {
+    writers_of(writers, name) == with_writer(writers_of(old writers, name), run, names.has(name))
+  }
+
+  for at, changed in names {
+    invariant every name: Name {
+      writers_of(writers, name)
+        == with_writer(writers_of(old writers, name), run, names[..at].has(name))
+    }
+
+    edit found = writers.get_or_insert(changed, [])
+    if found.last() != run { found.push(run) }  // A run may list a name twice.
+  }
+}
+
+spec fn with_writer(writers: [Size], run: Size, is_writer: Bool) -> [Size] {
+  if is_writer { writers + [run] } else { writers }
+}
+
+pub fn History.restart(edit self) {
+  claim @runs == old @runs and @sessions == old @sessions
+  claim every each in @sessions { each < @session }
+
+  @session += 1
+}
+
+// Returns the run whose value of `name` was there when run `reader` began.
+pub fn History.source_before(self, reader: Size, name: Name) -> Size? {
+  require reader < @runs.size
+  claim @is_latest(result, name, reader, @sessions[reader])
+
+  @latest_visible(name, reader, @sessions[reader])
+}
+
+// Returns the run whose value of `name` was there when run `run` ended.
+pub fn History.source_after(self, run: Size, name: Name) -> Size? {
+  require run < @runs.size
+  claim @is_latest(result, name, run + 1, @sessions[run])
+
+  @latest_visible(name, run + 1, @sessions[run])
+}
+
+// Returns the run whose value of `name` the next run would see.
+pub fn History.source_now(self, name: Name) -> Size? {
+  claim @is_latest(result, name, @runs.size, @session)
+
+  @latest_visible(name, @runs.size, @session)
+}
+
+// Returns the last run before `end` that changed `name`, whether or not a restart followed it.
+pub fn History.last_change(self, name: Name, end: Size) -> Size? {
+  claim if result is some(at) { at < end and at < @runs.size and @runs[at].changes.has(name) }
+  claim every at in 0..min(end, @runs.size) {
+    if @runs[at].changes.has(name) { result is some(last) and at <= last }
+  }
+
+  writers = try @writers.get(name)
+  writers[..writers.partition_point(at => at < end)].last()
+}
+
+fn History.latest_visible(self, name: Name, end: Size, session: Int) -> Size? {
+  proved require end <= @runs.size and every at in 0..end { @sessions[at] <= session }
+  claim @is_latest(result, name, end, session)
+
+  writer = try @last_change(name, end)
+  if name.kind == :file or @sessions[writer] == session { writer } else { none }
+}
