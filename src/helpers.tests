@@ -1,0 +1,26 @@
+// A short way to write a history in a test.
+import ./history { History, Name, Run }
+
+// A word with a dot in it is a file, and any other is a variable.
+pub fn name(word: Str) -> Name {
+  Name { kind: if word.contains(".") { :file } else { :variable }, text: word }
+}
+
+// Each line is "restart", or a run such as "save: df -> out.csv", which has the cell's id, what it
+// read and what it changed. The whole line is its code. "! KeyError" at the end makes it a failed
+// run, and isn't part of the code.
+pub fn history_of(lines: [Str]) -> History {
+  var history = History.new()
+  for line in lines {
+    if line == "restart" { history.restart() } else { history.add(run_of(line)) }
+  }
+
+  history
+}
+
+pub fn run_of(line: Str) -> Run {
+  (code, error) = line.cut_text(" ! ")
+  (cell_id, some(effects)) = code.cut(':') else panic("a run begins with its cell's id")
+  (reads, some(changes)) = effects.cut_text("->") else panic("a run has an arrow")
+  Run { code, cell_id, reads: reads.words().map(name), changes: changes.words().map(name), error }
+}

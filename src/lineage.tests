@@ -1,0 +1,22 @@
+import ./helpers { history_of }
+
+test "runs that were overwritten or never read are left out" {
+  history = history_of(["a: -> x", "a: -> x", "b: x -> y", "c: x ->", "a: -> x", "d: y -> o.csv"])
+  expect runs_behind(history, 5) == [1, 2, 5]
+  expect runs_behind(history, 0) == [0]
+}
+
+test "a cell that ran twice on its own output is kept twice" {
+  history = history_of(["a: -> x", "b: x -> x", "b: x -> x", "c: x -> o.csv"])
+  expect runs_behind(history, 3) == [0, 1, 2, 3]
+}
+
+test "only files lead back past a restart" {
+  history = history_of(["a: -> x", "b: -> y", "c: y -> t.csv", "restart", "d: x t.csv -> o.csv"])
+  expect runs_behind(history, 3) == [1, 2, 3]
+}
+
+test "a failed run is kept only if the result read what it changed" {
+  history = history_of(["a: -> x", "b: x -> x ! Error", "c: x -> y ! Error", "d: x -> o.csv"])
+  expect runs_behind(history, 3) == [0, 1, 3]
+}
