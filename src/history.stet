@@ -15,6 +15,17 @@ pub data Run {
   error: Text? = none,
 }
 
+// The kind of exception that the run failed with: "JSONDecodeError" for an error such as
+// "json.decoder.JSONDecodeError: Expecting value".
+pub fn Run.exception(self) -> Str? {
+  (qualified, _) = (try @error).cut(':')
+  (first, last) = qualified.trim().cut_last('.')
+  last else first
+}
+
+// A run that was stopped by hand got as far as chance took it, so it can't be repeated exactly.
+pub fn Run.was_interrupted(self) -> Bool { @exception() == "KeyboardInterrupt" }
+
 // A run is known by its position in `runs`. A session is the life of one interpreter.
 pub type History {
   pub readonly runs: List<Run> = [],

@@ -2,15 +2,38 @@
 import cli
 import io
 import system
-import ./history { History }
+import ./history { History, Name }
+import ./listing
 import ./log
+import ./plan { Choice }
 import ./wording
 
 // Recovers the notebook cell runs behind a saved result.
 type Command =
-  | runs(log: cli.File)  // list the runs in the log, with their numbers
+  | runs(log: cli.File)            // list the runs in the log, with their numbers
+  | trace(log: cli.File, Options)  // show the runs behind a result, and what each one read
+
+data Options {
+  file: Text?,      // the result is this file, named as in the log
+  variable: Text?,  // the result is this variable
+  run: Int?,        // the result is what this run displayed
+  after: Int?,      // take the file or variable as it was after this run
+}
+  where [file is not none, variable is not none, run is not none].count(given => given) == 1,
+    "choose the result with one of --file, --var and --run",
+    run is none or after is none, "--after goes with --file or --var"
 
 Command is cli.Cli
+
+Options is cli.Cli {
+  file as "--file PATH", variable as "--var NAME", run as "--run N", after as "--after N"
+}
+
+fn Options.choice(self) -> Choice {
+  if @file is some(path) { return :value(log.file_name(path), @after) }
+  if @variable is some(text) { return :value(Name { kind: :variable, text }, @after) }
+  :output(@run else panic("Options has one of the three"))
+}
 
 const trouble_code: u8 = 2
 
@@ -26,18 +49,26 @@ fn print(text: Str) { io.with_stdout(add => add(text)) }
 
 fn run(command: Command) -> u8 {
   match command {
-    :runs(file) => print(wording.list_runs(read_log(file)))
+    :runs(file) => print(listing.list_runs(read_log(file)))
+    :trace(file, options) => {
+      history = read_log(file)
+      print(listing.list_trace(history, plan.make(history, options.choice())))
+    }
   }
 
   0
+}
+
+fn refuse(message: Str) -> u8 {
+  io.report(trouble_code, "howmade: {system.unquoted_line(message)}")
 }
 
 fn main() -> u8 {
   command = cli.read<Command>("howmade") catch e { return cli.report(e) }
   run(command) catch e {
     match e {
-      Trouble(trouble) =>
-        io.report(trouble_code, "howmade: {system.unquoted_line(trouble.message)}")
+      Trouble(trouble) => refuse(trouble.message)
+      plan.NoResult(reason) => refuse(wording.no_result(reason))
       io.Error(error) => io.report(trouble_code, "howmade: {error}")
     }
   }

@@ -21,6 +21,43 @@ test "runs lists the log" with scenarios {
   with_example(() => { expect run_command("runs log").stdout.bytes == example_runs })
 }
 
+const example_trace: [u8] = embed "../test/expected/trace.txt"
+
+test "trace shows the runs behind a file" with scenarios {
+  with_example(() => {
+    expect run_command("trace log --file ./clean.csv").stdout.bytes == example_trace
+  })
+}
+
+test "trace takes a variable, an earlier value or a run" with scenarios {
+  with_example(() => {
+    expect run_command("trace log --var cm").stdout.starts_with("Variable cm came from run 12 ")
+    expect run_command("trace log --var cm --after 9").stdout
+      .starts_with("Variable cm came from run 8 ")
+    expect run_command("trace log --run 7").stdout.starts_with("This is run 7 (cell peek). ")
+  })
+}
+
+test "a result that the log doesn't have is refused" with scenarios {
+  with_example(() => {
+    expect run_command("trace log --file raw.csv") == refusal("no run changed file raw.csv")
+    expect run_command("trace log --var cm --after 7")
+      == refusal("no run up to run 7 changed variable cm")
+    expect run_command("trace log --var rows --after 5")
+      == refusal("variable rows was lost in a restart. For its last value, use --after 3")
+    expect run_command("trace log --run 13") == refusal("there is no run 13: the log has 12 runs")
+  })
+}
+
+test "exactly one result has to be chosen" with scenarios {
+  with_example(() => {
+    expect run_command("trace log").stderr.contains("choose the result with one of")
+    expect run_command("trace log --var cm --run 1").stderr
+      .contains("choose the result with one of")
+    expect run_command("trace log --run 2 --after 1").stderr.contains("--after goes with")
+  })
+}
+
 test "a missing or damaged log is refused" with scenarios {
   with_example(() => {
     write_file("bad", `{"event": "restart"}` + "\n" + `{"event": "run"}`)

@@ -1,29 +1,71 @@
 // How runs, names and code are shown. Text from the user's files passes through here, so that it
 // can't control a terminal or break out of a comment in the replay script.
 import printf
-import unicode
 import ./history { History, Name }
+import ./plan { Caution, NoResult, Plan }
 
 pub fn safe(text: Str) -> Text { printf.replace_control_chars(text) }
 
-// Lists every run on a line, to help choose one.
-pub fn list_runs(history: History) -> Text {
-  var rows: List<List<Text>> = [["Run", "Cell", "Changed", "Code"]]
-  for at, run in history.runs {
-    if at > 0 and history.sessions[at - 1] != history.sessions[at] { rows.push(["", "(restart)"]) }
-    outcome = if run.error is none { "" } else { "(failed) " }
-    changed = run.changes.map(name => name.text).join(", ")
-    rows.push(["{at + 1}", run.cell_id else "", changed, outcome + first_line(run.code)])
-  }
+pub fn name(named: Name) -> Text { "{named.kind.name} {safe(named.text)}" }
 
-  if history.sessions.last() is some(last) and last != history.session {
-    rows.push(["", "(restart)"])
-  }
+pub fn capitalized(phrase: Str) -> Text { phrase[..1].upper_ascii() + phrase[1..] }
 
-  unicode.format_table(rows, [:right])
+// People count runs from 1.
+pub fn run(history: History, at: Size) -> Text {
+  cell_id = history.runs[at].cell_id else return "run {at + 1}"
+  "run {at + 1} (cell {safe(cell_id)})"
 }
 
-fn first_line(code: Str) -> Text {
-  (first, rest) = code.trim().cut('\n')
-  if rest is none { first } else { "{first.trim_end()} ..." }
+pub fn result_of(plan: Plan) -> Text {
+  if plan.name is some(named) { name(named) } else { "the output of run {plan.last + 1}" }
+}
+
+// Shows code with `margin` before each line.
+pub fn code(text: Str, margin: Str) -> Text {
+  text.lines().map(line => "{margin} {safe(line.replace("\t", "    "))}".trim_end() + "\n").join("")
+}
+
+// Says where a read in the log got its value.
+pub fn source(history: History, named: Name, writer: Size?) -> Text {
+  match (writer, named.kind) {
+    (some(at), _) => "from {run(history, at)}"
+    (none, :file) => "as it was before the log began"
+    (none, :variable) => "unset"
+  }
+}
+
+pub fn summary(history: History, plan: Plan) -> Text {
+  maker = run(history, plan.last)
+  origin = if plan.name is some(named) {
+    "{name(named)} came from {maker}"
+  } else {
+    "this is {maker}"
+  }
+
+  total = history.runs.size.with_noun("run", "runs")
+  "{capitalized(origin)}. Repeating it takes {plan.runs.size} of the log's {total}."
+}
+
+pub fn caution(reason: Caution) -> Text {
+  match reason {
+    :unset_variable(reader, variable) =>
+      "Run {reader + 1} read {name(variable)}, which no run had set since the interpreter started."
+    :changed_input(file, changer) =>
+      "The replay needs the original {name(file)}, but run {changer + 1} has changed it."
+    :older_file(file, changer) =>
+      "The replay overwrites {name(file)}, which run {changer + 1} has changed since."
+    :interrupted(at) =>
+      "Run {at + 1} was interrupted by hand, and the replay can't stop at the same point."
+  }
+}
+
+pub fn no_result(reason: NoResult) -> Text {
+  match reason {
+    :no_such_run(number, count) =>
+      "there is no run {number}: the log has {count.with_noun("run", "runs")}"
+    :never_changed(named, none) => "no run changed {name(named)}"
+    :never_changed(named, some(number)) => "no run up to run {number} changed {name(named)}"
+    :lost_in_restart(named, at) =>
+      "{name(named)} was lost in a restart. For its last value, use --after {at + 1}"
+  }
 }

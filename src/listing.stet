@@ -1,0 +1,52 @@
+// What the commands `runs` and `trace` print.
+import unicode
+import ./history { History }
+import ./plan { Plan }
+import ./wording
+
+// Lists every run on a line, to help choose one.
+pub fn list_runs(history: History) -> Text {
+  var rows: List<List<Text>> = [["Run", "Cell", "Changed", "Code"]]
+  for at, run in history.runs {
+    if at > 0 and history.sessions[at - 1] != history.sessions[at] { rows.push(["", "(restart)"]) }
+    outcome = if run.error is none { "" } else { "(failed) " }
+    changed = run.changes.map(each => each.text).join(", ")
+    rows.push(["{at + 1}", run.cell_id else "", changed, outcome + first_line(run.code)])
+  }
+
+  if history.sessions.last() is some(last) and last != history.session {
+    rows.push(["", "(restart)"])
+  }
+
+  unicode.format_table(rows, [:right])
+}
+
+fn first_line(code: Str) -> Text {
+  (first, rest) = code.trim().cut('\n')
+  if rest is none { first } else { "{first.trim_end()} ..." }
+}
+
+// Lists the runs behind a result, each with its code and the source of everything that it read.
+pub fn list_trace(history: History, plan: Plan) -> Text {
+  var text = wording.summary(history, plan) + "\n"
+  for step, at in plan.runs {
+    run = history.runs[at]
+    if plan.restarts_before(history, step) { text += "\nRestart\n" }
+    text += "\n{wording.capitalized(wording.run(history, at))}\n"
+    text += wording.code(run.code, "  |")
+    for name in run.reads {
+      source = wording.source(history, name, history.source_before(at, name))
+      text += "  read {wording.name(name)} {source}\n"
+    }
+
+    if not run.changes.is_empty() {
+      text += "  changed {run.changes.map(wording.name).join(", ")}\n"
+    }
+
+    if run.error is some(error) { text += "  then failed with {wording.safe(error)}\n" }
+  }
+
+  if not plan.cautions.is_empty() { text += "\n" }
+  for caution in plan.cautions { text += "Caution: {wording.caution(caution)}\n" }
+  text
+}

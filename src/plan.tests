@@ -1,0 +1,47 @@
+import ./helpers { history_of, name }
+
+fn plan_for(lines: [Str], word: Str, after: Int? = none) -> Plan {
+  make(history_of(lines), :value(name(word), after))
+}
+
+test "the result is the last value, or the one after a chosen run" {
+  lines: List<Str> = ["a: -> o.csv", "b: -> x", "a: -> o.csv", "restart"]
+  expect plan_for(lines, "o.csv").runs == [2]
+  expect plan_for(lines, "o.csv", 2).runs == [0]
+  expect plan_for(lines, "x", 3).runs == [1]
+  expect plan_for(lines, "x") fails NoResult.lost_in_restart(name("x"), 1)
+  expect plan_for(lines, "x", 1) fails NoResult.never_changed(name("x"), 1)
+}
+
+test "a run number outside the log is refused" {
+  number = each(0, -1, 2, Int.min_value(), Int.max_value())
+  expect make(history_of(["a: -> x"]), :output(number)) fails NoResult.no_such_run(number, 1)
+  expect plan_for(["a: -> x"], "x", number) fails NoResult.no_such_run(number, 1)
+}
+
+test "restarts are kept only between the plan's runs" {
+  history = history_of(["restart", "a: -> t.csv", "restart", "restart", "b: t.csv -> x", "c: x ->"])
+  plan = make(history, :output(3))
+  expect [0, 1, 2].map(step => plan.restarts_before(history, step)) == [false, true, false]
+}
+
+test "an ordinary history has inputs and no cautions" {
+  plan = plan_for(["a: raw.csv -> x", "b: raw.csv x -> o.csv", "c: other.csv ->"], "o.csv")
+  expect plan.inputs == [name("raw.csv")]
+  expect plan.cautions == []
+}
+
+test "a file that was cleaned in place has to be put back first" {
+  plan = plan_for(["a: raw.csv -> x", "b: x -> raw.csv"], "raw.csv")
+  expect plan.cautions == [:changed_input(name("raw.csv"), 1)]
+}
+
+test "a replay that would overwrite newer work says so" {
+  plan = plan_for(["a: -> t.csv", "b: t.csv -> o.csv", "c: -> t.csv"], "o.csv")
+  expect plan.cautions == [:older_file(name("t.csv"), 2)]
+}
+
+test "an unset variable and an interrupted run are pointed out" {
+  plan = plan_for(["a: -> x", "restart", "b: x -> y ! KeyboardInterrupt: "], "y")
+  expect plan.cautions == [:unset_variable(1, name("x")), :interrupted(1)]
+}
