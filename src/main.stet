@@ -6,12 +6,14 @@ import ./history { History, Name }
 import ./listing
 import ./log
 import ./plan { Choice }
+import ./script
 import ./wording
 
 // Recovers the notebook cell runs behind a saved result.
 type Command =
-  | runs(log: cli.File)            // list the runs in the log, with their numbers
-  | trace(log: cli.File, Options)  // show the runs behind a result, and what each one read
+  | runs(log: cli.File)             // list the runs in the log, with their numbers
+  | trace(log: cli.File, Options)   // show the runs behind a result, and what each one read
+  | replay(log: cli.File, Options)  // print a Python script that repeats those runs
 
 data Options {
   file: Text?,      // the result is this file, named as in the log
@@ -53,6 +55,16 @@ fn run(command: Command) -> u8 {
     :trace(file, options) => {
       history = read_log(file)
       print(listing.list_trace(history, plan.make(history, options.choice())))
+    }
+    :replay(file, options) => {
+      history = read_log(file)
+      chosen = plan.make(history, options.choice())
+      print(script.write(history, chosen))
+
+      // The script usually goes straight to a file, where its own comments may not be read.
+      for caution in chosen.cautions {
+        io.print_error("howmade: caution: {wording.caution(caution)}")
+      }
     }
   }
 

@@ -58,6 +58,20 @@ test "exactly one result has to be chosen" with scenarios {
   })
 }
 
+test "replay gives its cautions in the script and on standard error" with scenarios {
+  with_example(() => {
+    write_file(
+      "in-place",
+      `{"event": "run", "code": "f()", "reads": {"files": ["a"]}, "changes": {"files": ["a"]}}`,
+    )
+
+    caution = "The replay needs the original file a, but run 1 has changed it.\n"
+    replay = run_command("replay in-place --file a")
+    expect replay.exit_code == 0 and replay.stdout.contains("# Caution: {caution}")
+    expect replay.stderr == "howmade: caution: {caution}"
+  })
+}
+
 test "a missing or damaged log is refused" with scenarios {
   with_example(() => {
     write_file("bad", `{"event": "restart"}` + "\n" + `{"event": "run"}`)

@@ -6,3 +6,8 @@ cp "$here"/../examples/* .
 
 "$PROGRAM" --help | grep -q usage
 "$PROGRAM" runs heights.jsonl | diff "$here/expected/runs.txt" -
+
+# The duplicate and the impossible height are gone, and so is Eve, who came after the failure.
+"$PROGRAM" replay heights.jsonl --file clean.csv > replay.py
+python3 replay.py
+printf 'Ada,165\r\nBo,211\r\n' | cmp - clean.csv

@@ -1,0 +1,9 @@
+if __name__ == "__main__":
+    import json, os, subprocess, sys, tempfile
+
+    for steps in sessions:
+        with tempfile.TemporaryDirectory() as folder:
+            with open(os.path.join(folder, "steps.json"), "w") as file:
+                json.dump(steps, file)
+            if subprocess.call([sys.executable, "-c", INTERPRETER, folder]) != 0:
+                sys.exit("replay: stopped, so the result was not repeated")

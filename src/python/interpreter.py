@@ -1,0 +1,50 @@
+# Runs one session's steps. IPython is used if it's installed, so that magics such as %time work.
+import ast, json, os, sys, traceback, types
+
+folder = sys.argv.pop()
+try:
+    from IPython.core.interactiveshell import InteractiveShell
+except ImportError:
+    sys.modules["__main__"] = cells = types.ModuleType("__main__")
+    variables = vars(cells)
+
+    def execute(code, label):
+        body = ast.parse(code, label).body
+        shown = [body.pop()] if body and isinstance(body[-1], ast.Expr) else []
+        exec(compile(ast.Module(body, []), label, "exec"), variables)
+        exec(compile(ast.Interactive(shown), label, "single"), variables)
+else:
+    class Shell(InteractiveShell):
+        def enable_gui(self, gui=None): pass
+        def showtraceback(self, *args, **options): pass
+        def showsyntaxerror(self, *args, **options): pass
+
+    shell = Shell.instance(ipython_dir=folder)
+    variables = shell.user_ns
+
+    def execute(code, label):
+        shell.run_cell(code).raise_error()
+
+with open(os.path.join(folder, "steps.json")) as file:
+    steps = json.load(file)
+
+for step in steps:
+    if "show" in step:
+        name = step["show"]
+        print(f"{name} = {variables[name]!r}" if name in variables else f"{name} is not defined")
+        continue
+
+    label, expected, outcome = f"run {step['run']}", step["fails"], None
+    try:
+        execute(step["code"], label)
+    except BaseException as error:
+        outcome = type(error).__name__
+        if outcome != expected:
+            traceback.print_exc()
+
+    # Going on after a different outcome could save a wrong result over the right one.
+    if outcome != expected:
+        now, then = (f"failed with {it}" if it else "finished" for it in (outcome, expected))
+        sys.exit(f"replay: {label} {now}, but in the log it {then}")
+    if outcome:
+        print(f"replay: {label} failed with {outcome}, as it did in the log", file=sys.stderr)

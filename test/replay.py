@@ -1,0 +1,81 @@
+#!/usr/bin/env python3
+"""Runs the scripts that $PROGRAM writes, in plain Python and in IPython if it's installed."""
+import importlib.util, json, os, pathlib, subprocess, sys
+
+pathlib.Path("hidden").mkdir()
+pathlib.Path("hidden/IPython.py").write_text("raise ImportError")
+PLAIN = {**os.environ, "PYTHONPATH": os.path.abspath("hidden")}
+RESTART = {"event": "restart"}
+
+
+def names(words):
+    return {
+        "variables": [word for word in words.split() if "." not in word],
+        "files": [word for word in words.split() if "." in word],
+    }
+
+
+def run(code, reads="", changes="", **rest):
+    return {"event": "run", "code": code, "reads": names(reads), "changes": names(changes), **rest}
+
+
+def replay(env, log, *choice):
+    pathlib.Path("log").write_text("".join(json.dumps(entry) + "\n" for entry in log))
+    script = subprocess.check_output([os.environ["PROGRAM"], "replay", "log", *choice])
+    pathlib.Path("replay.py").write_bytes(script)
+    return subprocess.run([sys.executable, "replay.py"], env=env, capture_output=True, text=True)
+
+
+def expect_shown(env, log, expected):
+    done = replay(env, log, "--var", "x")
+    assert (done.returncode, done.stdout) == (0, f"x = {expected!r}\n"), done
+
+
+def expect_stop(env, log, message):
+    done = replay(env, log, "--var", "x")
+    assert done.returncode == 1 and message in done.stderr and done.stdout == "", done
+
+
+def check_awkward_text():
+    """Python reads each run's code back exactly, and no name becomes code."""
+    texts = ["", "'''", '"""', "\\", "a\\\n", "'", "''", "\r\n", "\0\x1b\x0c\u2028\u202e", "é😀", "\n\n"]
+    codes = [first + second for first in texts for second in texts]
+    log = [run(code, "x", "x", cell="c" + code + "\nevil()") for code in codes]
+    log[-1]["cell"] = "coding: utf-16"
+    replay(PLAIN, log, "--run", str(len(log)))
+    script = {"__name__": "script"}
+    exec(compile(pathlib.Path("replay.py").read_bytes(), "replay.py", "exec"), script)
+    assert [step["code"] for step in script["sessions"][0]] == codes
+
+
+def check_running(env):
+    # A restart loses variables and the state of modules too, but not files.
+    expect_shown(env, [
+        run("import os\nos.mark = y = 1\nopen('t.txt', 'w').write('kept')\npass", "", "os y t.txt"),
+        RESTART,
+        run("import os\nx = (open('t.txt').read(), hasattr(os, 'mark'), 'y' in dir())", "t.txt", "x"),
+    ], ("kept", False, False))
+
+    # Cells can import from the folder, and pickle their own classes.
+    pathlib.Path("helper.py").write_text("n = 3")
+    expect_shown(env, [
+        run("import helper, pickle\nclass P: pass\npickle.dumps(P())\nx = helper.n", "", "x"),
+    ], 3)
+
+    # A failed run keeps what it did first, and has to fail in the same way again.
+    failing = "x = 1\n{}['k']\nx = 2"
+    after = run("x += 10", "x", "x")
+    expect_shown(env, [run(failing, "", "x", error="KeyError: 'k'"), after], 11)
+    expect_stop(env, [run(failing, "", "x"), after], "run 1 failed with KeyError, but in the log it finished")
+    expect_stop(env, [run(failing, "", "x", error="OSError"), after], "in the log it failed with OSError")
+    expect_stop(env, [run("x = 1", "", "x", error="KeyboardInterrupt"), after], "run 1 finished, but")
+
+    done = replay(env, [run("x = 6", "", "x"), run("x * 7", "x")], "--run", "2")
+    assert done.returncode == 0 and done.stdout.endswith("42\n"), done
+
+
+check_awkward_text()
+check_running(PLAIN)
+if importlib.util.find_spec("IPython"):
+    check_running(os.environ)
+    expect_shown(os.environ, [run("x = !echo hi\nx = list(x)", "", "x")], ["hi"])
