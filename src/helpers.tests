@@ -1,5 +1,6 @@
-// A short way to write a history in a test.
+// A short way to write a history or a notebook in a test.
 import ./history { History, Name, Run }
+import ./notebook { Cell, Notebook }
 
 // A word with a dot in it is a file, and any other is a variable.
 pub fn name(word: Str) -> Name {
@@ -16,6 +17,16 @@ pub fn history_of(lines: [Str]) -> History {
   }
 
   history
+}
+
+// Each line is a cell, written as a run of it would be.
+pub fn notebook_of(lines: [Str]) -> Notebook {
+  var cells = List<Cell>()
+  for at, line in lines {
+    cells.push(Cell { number: at + 1, id: run_of(line).cell_id, code: line })
+  }
+
+  Notebook(cells)
 }
 
 pub fn run_of(line: Str) -> Run {

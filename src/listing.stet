@@ -1,6 +1,7 @@
 // What the commands `runs` and `trace` print.
 import unicode
 import ./history { History }
+import ./notebook { Notebook }
 import ./plan { Plan }
 import ./wording
 
@@ -27,12 +28,12 @@ fn first_line(code: Str) -> Text {
 }
 
 // Lists the runs behind a result, each with its code and the source of everything that it read.
-pub fn list_trace(history: History, plan: Plan) -> Text {
+pub fn list_trace(history: History, plan: Plan, today: Notebook?) -> Text {
   var text = wording.summary(history, plan) + "\n"
   for step, at in plan.runs {
     run = history.runs[at]
     if plan.restarts_before(history, step) { text += "\nRestart\n" }
-    text += "\n{wording.capitalized(wording.run(history, at))}\n"
+    text += "\n{wording.heading(history, at, today)}\n"
     text += wording.code(run.code, "  |")
     for name in run.reads {
       source = wording.source(history, name, history.source_before(at, name))

@@ -1,19 +1,23 @@
 // The command line. Only this module reads files or prints.
 import cli
 import io
+import json
 import system
 import ./history { History, Name }
 import ./listing
 import ./log
+import ./notebook { Notebook }
 import ./plan { Choice }
 import ./script
 import ./wording
 
 // Recovers the notebook cell runs behind a saved result.
 type Command =
-  | runs(log: cli.File)             // list the runs in the log, with their numbers
-  | trace(log: cli.File, Options)   // show the runs behind a result, and what each one read
-  | replay(log: cli.File, Options)  // print a Python script that repeats those runs
+  | runs(log: cli.File)  // list the runs in the log, with their numbers
+  // show the runs behind a result, and what each one read
+  | trace(log: cli.File, notebook: cli.File?, Options)
+  // print a Python script that repeats those runs
+  | replay(log: cli.File, notebook: cli.File?, Options)
 
 data Options {
   file: Text?,      // the result is this file, named as in the log
@@ -47,19 +51,33 @@ fn read_log(file: cli.File) -> History {
   }
 }
 
+fn read_notebook(file: cli.File) -> Notebook {
+  notebook.parse(io.read(file.path())) catch json.Error(e) {
+    fail Trouble { message: "{file.text()} isn't a notebook: {e}" }
+  }
+}
+
+fn read_notebook_if_given(file: cli.File?) -> Notebook? { read_notebook(try file) }
+
 fn print(text: Str) { io.with_stdout(add => add(text)) }
 
 fn run(command: Command) -> u8 {
   match command {
     :runs(file) => print(listing.list_runs(read_log(file)))
-    :trace(file, options) => {
+    :trace(file, today, options) => {
       history = read_log(file)
-      print(listing.list_trace(history, plan.make(history, options.choice())))
+      print(
+        listing.list_trace(
+          history,
+          plan.make(history, options.choice()),
+          read_notebook_if_given(today),
+        )
+      )
     }
-    :replay(file, options) => {
+    :replay(file, today, options) => {
       history = read_log(file)
       chosen = plan.make(history, options.choice())
-      print(script.write(history, chosen))
+      print(script.write(history, chosen, read_notebook_if_given(today)))
 
       // The script usually goes straight to a file, where its own comments may not be read.
       for caution in chosen.cautions {

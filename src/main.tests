@@ -2,11 +2,13 @@
 import server/scenarios { CommandResult, run_command, start_command, write_file }
 
 const example_log: [u8] = embed "../examples/heights.jsonl"
+const example_notebook: [u8] = embed "../examples/heights.ipynb"
 
 // Runs a test's commands on a machine that has the example's files.
 fn with_example(scene: fn()) {
   scenarios.run(main, autostart: false, () => {
     write_file("log", example_log)
+    write_file("notebook", example_notebook)
     scene()
   })
 }
@@ -25,7 +27,7 @@ const example_trace: [u8] = embed "../test/expected/trace.txt"
 
 test "trace shows the runs behind a file" with scenarios {
   with_example(() => {
-    expect run_command("trace log --file ./clean.csv").stdout.bytes == example_trace
+    expect run_command("trace log notebook --file ./clean.csv").stdout.bytes == example_trace
   })
 }
 
@@ -69,6 +71,23 @@ test "replay gives its cautions in the script and on standard error" with scenar
     replay = run_command("replay in-place --file a")
     expect replay.exit_code == 0 and replay.stdout.contains("# Caution: {caution}")
     expect replay.stderr == "howmade: caution: {caution}"
+  })
+}
+
+test "replay marks the runs whose text has left the notebook" with scenarios {
+  with_example(() => {
+    script = run_command("replay log notebook --file clean.csv").stdout
+    expect script.contains("# Run 3 (cell dedupe), since deleted\nrun(3, r'''\nrows = sorted(")
+    expect script.contains("# Run 8 (cell convert), since edited\n")
+    expect not script.contains("isdigit")
+  })
+}
+
+test "a damaged notebook is refused" with scenarios {
+  with_example(() => {
+    write_file("bad", "\{}")
+    expect run_command("trace log bad --run 1")
+      == refusal(`bad isn't a notebook: "cells": is needed`)
   })
 }
 

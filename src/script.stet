@@ -1,6 +1,7 @@
 // Writes a plan as a Python script. Each run's code is a string in it, and isn't pasted in, so
 // that it runs exactly as it was typed, and so that a restart can be a real one.
 import ./history { History }
+import ./notebook { Notebook }
 import ./plan { Plan }
 import ./wording
 
@@ -8,13 +9,13 @@ const opening: Str = embed "python/opening.py"
 const interpreter: Str = embed "python/interpreter.py"
 const closing: Str = embed "python/closing.py"
 
-pub fn write(history: History, plan: Plan) -> Text {
+pub fn write(history: History, plan: Plan, today: Notebook? = none) -> Text {
   var script = header(history, plan) + "\n{opening}\n"
   for step, at in plan.runs {
     run = history.runs[at]
     if plan.restarts_before(history, step) { script += "\nrestart()\n" }
     failure = if run.exception() is some(name) { ", fails={quoted(name)}" } else { "" }
-    script += "\n# {wording.capitalized(wording.run(history, at))}\n"
+    script += "\n# {wording.heading(history, at, today)}\n"
     script += "run({at + 1}, {block(run.code)}{failure})\n"
   }
 

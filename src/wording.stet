@@ -2,6 +2,7 @@
 // can't control a terminal or break out of a comment in the replay script.
 import printf
 import ./history { History, Name }
+import ./notebook { Notebook }
 import ./plan { Caution, NoResult, Plan }
 
 pub fn safe(text: Str) -> Text { printf.replace_control_chars(text) }
@@ -14,6 +15,18 @@ pub fn capitalized(phrase: Str) -> Text { phrase[..1].upper_ascii() + phrase[1..
 pub fn run(history: History, at: Size) -> Text {
   cell_id = history.runs[at].cell_id else return "run {at + 1}"
   "run {at + 1} (cell {safe(cell_id)})"
+}
+
+// Heads a run in a trace or a script. Given today's notebook, it says if the text has left it.
+pub fn heading(history: History, at: Size, today: Notebook?) -> Text {
+  title = capitalized(run(history, at))
+  notebook = today else return title
+  match notebook.fate_of(history.runs[at]) {
+    :kept(_) => title
+    :edited(_) => "{title}, since edited"
+    :deleted => "{title}, since deleted"
+    :gone => "{title}, since edited or deleted"
+  }
 }
 
 pub fn result_of(plan: Plan) -> Text {

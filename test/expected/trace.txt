@@ -10,7 +10,7 @@ Run 2 (cell load)
   read file raw.csv as it was before the log began
   changed variable rows
 
-Run 3 (cell dedupe)
+Run 3 (cell dedupe), since deleted
   | rows = sorted(set(map(tuple, rows)))
   read variable rows from run 2 (cell load)
   changed variable rows
@@ -34,7 +34,7 @@ Run 6 (cell reload)
   read file staged.csv from run 4 (cell stage)
   changed variable rows
 
-Run 8 (cell convert)
+Run 8 (cell convert), since edited
   | cm = {}
   | for name, inches in rows:
   |     cm[name] = round(int(inches) * 2.54)

@@ -1,0 +1,62 @@
+// Today's notebook, and what has become of each logged run's cell.
+import json
+import ./history { Run }
+
+// `number` counts from 1 at the top of the notebook, and includes the cells that aren't code.
+pub data Cell { number: Int, id: Text?, code: Text }
+
+// A cell is known by its position in `cells`, which has only the code cells.
+pub type Notebook {
+  pub readonly cells: List<Cell> = [],
+  by_id: Map<Text, Size> = Map(),
+  by_code: Map<Text, Size> = Map(),  // the first cell with each text
+}
+
+pub type Fate =
+  | kept(cell: Size)
+  | edited(cell: Size)
+  | deleted
+  | gone  // It was edited or deleted, and there are no ids to say which.
+
+pub fn Notebook.new(take cells: List<Cell>) -> Notebook {
+  var notebook = Notebook {}
+  for at, cell in cells {
+    if cell.id is some(id) { _ = notebook.by_id.get_or_insert(id, at) }
+    _ = notebook.by_code.get_or_insert(cell.code, at)
+  }
+
+  notebook.cells = cells
+  notebook
+}
+
+// Text counts for more than an id, since cutting and pasting a cell gives it a new id.
+pub fn Notebook.fate_of(self, run: Run) -> Fate {
+  own: Size? = if run.cell_id is some(id) { @by_id.get(id) } else { none }
+  if own is some(cell) and @cells[cell].code == run.code { return :kept(cell) }
+  if @by_code.get(run.code) is some(cell) { return :kept(cell) }
+  if own is some(cell) { return :edited(cell) }
+  if run.cell_id is none or (@by_id.is_empty() and not @cells.is_empty()) {
+    :gone
+  } else {
+    :deleted
+  }
+}
+
+// Reads an .ipynb file of format 4. Cells have ids from format 4.5 on.
+pub fn parse(contents: [u8]) -> Notebook {
+  // A plot's saved output may hold NaN, which strict JSON doesn't allow.
+  document = json.parse(json.make_strict(contents, :null))
+  var cells = List<Cell>(), number = 0
+  for cell in document.at("cells").items() {
+    number += 1
+    if cell.at("cell_type").text() != "code" { continue }
+    cells.push(Cell { number, id: cell.at("id").opt_text(), code: source_text(cell.at("source")) })
+  }
+
+  Notebook(cells)
+}
+
+fn source_text(source: json.Node) -> Text {
+  if source.value() is :text(whole) { return whole }
+  source.list(f: line => line.text()).join("")
+}
