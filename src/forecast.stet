@@ -1,0 +1,125 @@
+// Works out what running today's notebook from the top would do, without running it. The cells are
+// added to the history as runs after a restart, so their reads are tied by the same rule as the
+// log's, and they find the files that the log left behind.
+import ./history { History, Name, Run }
+import ./notebook { Cell, Notebook }
+
+// How we know what a cell would read and change. Each case holds the logged run that it's taken
+// from.
+pub type Basis =
+  | no_code            // It has only comments and blank lines.
+  | same_inputs(Size)  // It would do just what that run did, even if that was to fail.
+  | same_text(Size)    // It has finished before, but with other inputs.
+  | guess(Doubt)
+
+pub type Doubt =
+  | varying(Size)  // It has changed different things on different runs.
+  | unfinished(Size)
+  | earlier_edit(Size)
+  | never_ran
+
+// All that decides what a run makes. An input is a name and the first twin of its source.
+data Recipe { code: Text, inputs: List<(Name, Size?)>, changes: List<Name>, exception: Text? }
+
+// A step is a position in `history`: a logged run, or else a cell. Steps with the same recipe are
+// twins, and are taken to make the same values.
+pub type Forecast {
+  pub readonly history: History,
+  pub readonly logged: Size,             // how many of the steps are logged runs
+  pub readonly bases: List<Basis> = [],  // one for each cell
+  first_twins: List<Size> = [],          // one for each step
+  recipes: Map<Recipe, Size> = Map(),
+}
+
+pub fn Forecast.new(take history: History, notebook: Notebook) -> Forecast {
+  var by_code = Map<Text, List<Size>>(), by_id = Map<Text, Size>()
+  for at, run in history.runs {
+    by_code.get_or_insert(run.code, []).push(at)
+    if run.cell_id is some(id) { by_id[id] = at }
+  }
+
+  logged = history.runs.size
+  var forecast = Forecast { history, logged }
+  for step in 0..logged { forecast.find_twin(step) }
+  forecast.history.restart()
+  for cell in notebook.cells {
+    basis: Basis = if has_no_code(cell.code) {
+      :no_code
+    } else if by_code.get(cell.code) is some(runs) {
+      forecast.choose_basis(runs)
+    } else if cell.id is some(id) and by_id.get(id) is some(run) {
+      :guess(:earlier_edit(run))
+    } else {
+      :guess(:never_ran)
+    }
+
+    forecast.add_cell(cell, basis)
+  }
+
+  forecast
+}
+
+pub fn Forecast.step_of(self, cell: Size) -> Size { @logged + cell }
+
+// Returns none if the step is a logged run, or if there's no step.
+pub fn Forecast.cell_of(self, step: Size?) -> Size? { Size.of(try step - @logged) }
+
+// Whether two sources give the same values. None is a name that nothing has written.
+pub fn Forecast.are_twins(self, first: Size?, second: Size?) -> Bool {
+  @first_twin(first) == @first_twin(second)
+}
+
+fn Forecast.first_twin(self, step: Size?) -> Size? { @first_twins[try step] }
+
+fn has_no_code(code: Str) -> Bool {
+  code.lines().all(line => line.is_blank() or line.trim().starts_with("#"))
+}
+
+// Chooses among the runs of the next cell's text, of which there's at least one.
+fn Forecast.choose_basis(self, runs: [Size]) -> Basis {
+  finished = runs.filter(at => @history.runs[at].error is none)
+  matching = runs.filter(at => @has_inputs(at, name => @history.source_now(name)))
+  if matching.last_where(at => @history.runs[at].error is none) is some(run) {
+    return :same_inputs(run)
+  }
+
+  // A failure such as a missing package isn't due to the inputs, if they've worked another time.
+  if matching.last_where(at => not @history.runs[at].was_interrupted()) is some(failed)
+      and not finished.any(at => @has_inputs(failed, name => @history.source_before(at, name))) {
+    return :same_inputs(failed)
+  }
+
+  latest = finished.last() else return :guess(:unfinished(runs[runs.size - 1]))
+  is_steady = finished.all(at => @history.runs[at].changes == @history.runs[latest].changes)
+  if is_steady { :same_text(latest) } else { :guess(:varying(latest)) }
+}
+
+// Whether `source` gives the same value as `run` had for everything that it read.
+fn Forecast.has_inputs(self, run: Size, source: fn(Name) -> Size?) -> Bool {
+  @history.runs[run].reads.all(name => @are_twins(@history.source_before(run, name), source(name)))
+}
+
+fn Forecast.add_cell(edit self, cell: Cell, basis: Basis) {
+  bare = Run { code: cell.code, cell_id: cell.id }
+  run = match basis {
+    :no_code | :guess(:never_ran) => bare
+    :same_inputs(like) => Run { ..@history.runs[like], cell_id: cell.id }
+    :same_text(like) | :guess(:varying(like) | :unfinished(like) | :earlier_edit(like)) => Run {
+      ..bare,
+      reads: @history.runs[like].reads,
+      changes: @history.runs[like].changes,
+    }
+  }
+
+  @history.add(run)
+  @bases.push(basis)
+  @find_twin(@history.runs.size - 1)
+}
+
+fn Forecast.find_twin(edit self, step: Size) {
+  run = @history.runs[step]
+  if run.was_interrupted() { return @first_twins.push(step) }
+  inputs = run.reads.map(name => (name, @first_twin(@history.source_before(step, name))))
+  recipe = Recipe { code: run.code, inputs, changes: run.changes, exception: run.exception() }
+  @first_twins.push(@recipes.get_or_insert(recipe, step))
+}
