@@ -42,6 +42,14 @@ pub fn Notebook.fate_of(self, run: Run) -> Fate {
   }
 }
 
+// Returns the cell that a run came from, edited or not.
+pub fn Notebook.cell_for(self, run: Run) -> Size? {
+  match @fate_of(run) {
+    :kept(cell) | :edited(cell) => cell
+    :deleted | :gone => none
+  }
+}
+
 // Reads an .ipynb file of format 4. Cells have ids from format 4.5 on.
 pub fn parse(contents: [u8]) -> Notebook {
   // A plot's saved output may hold NaN, which strict JSON doesn't allow.

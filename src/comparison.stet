@@ -1,0 +1,176 @@
+// Finds where running today's notebook from the top would part from the runs behind a result.
+import ./forecast { Doubt, Forecast }
+import ./history { History, Name }
+import ./lineage
+import ./notebook { Notebook }
+import ./plan { Plan }
+
+// `cell` stands in for `run`, but would get `name` from step `now`, where the run got it from
+// `then`.
+pub data OtherInput { run: Size, cell: Size, name: Name, then: Size?, now: Size? }
+
+pub type Difference =
+  | would_fail(cell: Size, like_run: Size)
+  | would_lack(cell: Size, variable: Name)
+  | removed(run: Size)
+  | edited(run: Size, cell: Size)
+  | other_input(OtherInput)
+  | other_outcome(run: Size, cell: Size)  // The text and the inputs are the same.
+  | other_maker(result: Name, cell: Size?)
+
+// A cell that feeds the result reads a file which a logged run left behind.
+pub data Leftover { cell: Size, file: Name, run: Size }
+
+pub type Verdict = same | different | unknown
+
+pub data Comparison {
+  differences: List<Difference>,  // where they begin, and not all that follows from them
+  doubts: List<(Size, Doubt)>,  // cells that the log can't speak for
+  untried: List<Size>,  // cells that are expected to finish, but never ran on these inputs
+  leftovers: List<Leftover>,
+}
+
+pub fn Comparison.verdict(self) -> Verdict {
+  if not @differences.is_empty() {
+    :different
+  } else if @doubts.is_empty() {
+    :same
+  } else {
+    :unknown
+  }
+}
+
+pub fn compare(plan: Plan, notebook: Notebook, forecast: Forecast) -> Comparison {
+  maker = if plan.name is some(name) {
+    forecast.cell_of(forecast.history.source_now(name))
+  } else {
+    notebook.cell_for(forecast.history.runs[plan.last])
+  }
+
+  is_repeated = maker is some(cell) and forecast.are_twins(plan.last, forecast.step_of(cell))
+  var differences = List<Difference>()
+
+  // A failure stops the notebook, but that's no loss once the result has been made.
+  needed = if maker is some(cell) {
+    if is_repeated { cell } else { cell + 1 }
+  } else {
+    notebook.cells.size
+  }
+
+  if first_stop(forecast, needed) is some(stop) { differences.push(stop) }
+  if not is_repeated {
+    differences.append(find_causes(plan, notebook, forecast, maker))
+  }
+
+  // Any cell might overwrite a file or a variable, but not what an earlier one has displayed.
+  relevant = if plan.name is none { needed } else { notebook.cells.size }
+  var doubts = List<(Size, Doubt)>(), untried = List<Size>()
+  for cell, basis in forecast.bases[..relevant] {
+    match basis {
+      :guess(doubt) => doubts.push((cell, doubt))
+      :same_text(_) => untried.push(cell)
+      :no_code | :same_inputs(_) => {}
+    }
+  }
+
+  leftovers = if maker is some(cell) { find_leftovers(forecast, cell) } else { [] }
+  Comparison { differences, doubts, untried, leftovers }
+}
+
+// Finds the first cell before `end` that would fail.
+fn first_stop(forecast: Forecast, end: Size) -> Difference? {
+  history = forecast.history
+  for cell, basis in forecast.bases[..end] {
+    match basis {
+      :same_inputs(run) => if history.runs[run].error is not none { return :would_fail(cell, run) }
+      :same_text(run) => for name in history.runs[run].reads {
+        was_set = history.source_before(run, name) is not none
+        if was_set and history.source_before(forecast.step_of(cell), name) is none {
+          return :would_lack(cell, name)
+        }
+      }
+      :no_code | :guess(_) => {}
+    }
+  }
+
+  none
+}
+
+// Walks back from the result, pairing runs with cells, and goes only where their values differ.
+type Walk {
+  suspects: Set<Size> = Set(),         // runs whose value today's notebook wouldn't supply
+  stand_ins: Map<Size, Size> = Map(),  // the cell that each run is paired with
+  found: List<Difference> = [],        // the latest first
+}
+
+fn find_causes(
+  plan: Plan,
+  notebook: Notebook,
+  forecast: Forecast,
+  maker: Size?,
+) -> List<Difference> {
+  var walk = Walk {}
+  if not walk.pair(notebook, forecast.history, plan.last, maker) and plan.name is some(name) {
+    walk.found.push(:other_maker(name, maker))
+  }
+
+  for run in reverse plan.runs {
+    if walk.suspects.has(run) { walk.examine(notebook, forecast, run) }
+  }
+
+  walk.found.reversed()
+}
+
+// Makes `run` a suspect. Returns whether `cell`, which supplies its value today, stands in for it.
+fn Walk.pair(edit self, notebook: Notebook, history: History, run: Size, cell: Size?) -> Bool {
+  @suspects.add(run)
+  supplier = cell else return false
+  logged = history.runs[run]
+  is_alike = notebook.cells[supplier].code == logged.code or notebook.cell_for(logged) == supplier
+  is_alike and @stand_ins.get_or_insert(run, supplier) == supplier
+}
+
+fn Walk.examine(edit self, notebook: Notebook, forecast: Forecast, run: Size) {
+  history = forecast.history
+  logged = history.runs[run]
+  stand_in: Size? = @stand_ins.get(run) else notebook.cell_for(logged)
+  cell = stand_in else {
+    @found.push(:removed(run))
+    @suspects.extend(logged.reads.filter_map(name => history.source_before(run, name)))
+    return
+  }
+
+  step = forecast.step_of(cell)
+  var has_same_inputs = true
+  for name in reverse logged.reads {
+    then = history.source_before(run, name)
+    now = history.source_before(step, name)
+    if forecast.are_twins(then, now) { continue }
+    has_same_inputs = false
+
+    // If the value comes from the matching cell, the cause lies further back.
+    if then is some(source) and @pair(notebook, history, source, forecast.cell_of(now)) { continue }
+    @found.push(:other_input(OtherInput { run, cell, name, then, now }))
+  }
+
+  if notebook.cells[cell].code != logged.code {
+    @found.push(:edited(run, cell))
+  } else if has_same_inputs and not forecast.are_twins(run, step) {
+    @found.push(:other_outcome(run, cell))
+  }
+}
+
+fn find_leftovers(forecast: Forecast, maker: Size) -> List<Leftover> {
+  history = forecast.history
+  var leftovers = List<Leftover>()
+  for step in lineage.runs_behind(history, forecast.step_of(maker)) {
+    cell = forecast.cell_of(step) else continue
+    for file in history.runs[step].reads {
+      if history.source_before(step, file) is some(run) and run < forecast.logged {
+        leftovers.push(Leftover { cell, file, run })
+      }
+    }
+  }
+
+  leftovers
+}

@@ -1,0 +1,96 @@
+import ./helpers { history_of, name, notebook_of }
+import ./plan
+
+// Compares how o.csv was made.
+fn compared(
+  log: [Str],
+  cells: [Str],
+  choice: plan.Choice = :value(name("o.csv"), none),
+) -> Comparison {
+  history = history_of(log)
+  notebook = notebook_of(cells)
+  compare(plan.make(history, choice), notebook, Forecast(history, notebook))
+}
+
+fn other_input(run: Size, cell: Size, word: Str, then: Size?, now: Size?) -> Difference {
+  :other_input(OtherInput { run, cell, name: name(word), then, now })
+}
+
+const load = "load: raw.csv -> x"
+const clean = "clean: x -> x"
+const save = "save: x -> o.csv"
+
+test "a messy history can still match the notebook" {
+  log: List<Str> = [load, clean, clean, "gone: x -> y", "restart", load, load, clean, save]
+  expect compared(log, [load, clean, save]).verdict() == :same
+}
+
+test "a deleted cell is found, with the read that would miss it" {
+  expect compared([load, clean, save], [load, save]).differences
+    == [:removed(1), other_input(2, 1, "x", 1, 3)]
+}
+
+test "an edit is reported once, and not at each cell after it" {
+  expect compared([load, clean, save], ["load: new.csv -> x", clean, save]).differences
+    == [:edited(0, 0)]
+}
+
+test "an edit isn't hidden by a deleted cell after it" {
+  expect compared([load, clean, save], ["load: new.csv -> x", save]).differences
+    == [:edited(0, 0), :removed(1), other_input(2, 1, "x", 1, 3)]
+}
+
+test "a cell that ran twice, out of order or not at all changes an input" {
+  expect compared([load, clean, clean, save], [load, clean, save]).differences
+    == [other_input(2, 1, "x", 1, 4)]
+  expect compared([load, clean, save], [load, save, clean]).differences
+    == [other_input(2, 1, "x", 1, 3)]
+  expect compared([load, save, clean], [load, clean, save]).differences
+    == [other_input(1, 2, "x", 0, 4)]
+}
+
+test "a file that was cleaned in place would be cleaned again" {
+  cells: List<Str> = ["load: o.csv -> x", save]
+  expect compared(cells, cells).differences == [other_input(0, 0, "o.csv", none, 1)]
+}
+
+test "a file that's left over is the same input until it's overwritten" {
+  stage = "stage: -> raw.csv"
+  comparison = compared([stage, load, save], [load, save])
+  expect comparison.verdict() == :same
+  expect comparison.leftovers == [Leftover { cell: 0, file: name("raw.csv"), run: 0 }]
+  expect compared([stage, load, save, "other: -> raw.csv"], [load, save]).differences
+    == [:removed(0), other_input(1, 0, "raw.csv", 0, 3)]
+}
+
+test "a result that's merely still on the disk isn't repeated" {
+  expect compared([load, save], [load]).differences
+    == [:removed(1), :other_maker(name("o.csv"), none)]
+}
+
+test "a later cell may overwrite the result" {
+  again = "again: -> o.csv"
+  expect compared([again, load, save], [load, save, again]).differences
+    == [:other_maker(name("o.csv"), 2)]
+}
+
+test "a cell that would fail matters only above the result" {
+  log: List<Str> = [load, "plot: x -> ! KeyError", save]
+  expect compared(log, [load, "plot: x ->", save]).differences == [:would_fail(1, 1)]
+  expect compared(log, [load, save, "plot: x ->"]).verdict() == :same
+  expect compared([load, "plot: x ->", save], ["plot: x ->", load, save]).differences
+    == [:would_lack(0, name("x"))]
+}
+
+test "a run that failed by chance is expected to finish" {
+  expect compared(
+    [load, "{clean} ! MemoryError", save, load, clean],
+    [load, clean, save],
+  ).differences == [:other_outcome(1, 1)]
+}
+
+test "a cell that never ran leaves the answer unknown, unless it's below a run's output" {
+  cells: List<Str> = [load, save, "new: ->"]
+  expect compared([load, save], cells).verdict() == :unknown
+  expect compared([load, save], cells, :output(2)).verdict() == :same
+}
