@@ -3,6 +3,9 @@ import cli
 import io
 import json
 import system
+import ./comparison { Verdict }
+import ./explanation
+import ./forecast { Forecast }
 import ./history { History, Name }
 import ./listing
 import ./log
@@ -13,11 +16,14 @@ import ./wording
 
 // Recovers the notebook cell runs behind a saved result.
 type Command =
-  | runs(log: cli.File)  // list the runs in the log, with their numbers
+  // list the runs in the log, with their numbers
+  | runs(log: cli.File)
   // show the runs behind a result, and what each one read
   | trace(log: cli.File, notebook: cli.File?, Options)
   // print a Python script that repeats those runs
   | replay(log: cli.File, notebook: cli.File?, Options)
+  // explain where running the notebook from the top would use different inputs
+  | compare(log: cli.File, notebook: cli.File, Options)
 
 data Options {
   file: Text?,      // the result is this file, named as in the log
@@ -43,6 +49,12 @@ fn Options.choice(self) -> Choice {
 
 const trouble_code: u8 = 2
 
+table exit_code(verdict: Verdict) -> u8 {
+  :same      => 0
+  :different => 1
+  :unknown   => 3
+}
+
 data Trouble { message: Text }
 
 fn read_log(file: cli.File) -> History {
@@ -61,29 +73,37 @@ fn read_notebook_if_given(file: cli.File?) -> Notebook? { read_notebook(try file
 
 fn print(text: Str) { io.with_stdout(add => add(text)) }
 
+fn print_trace(history: History, today: Notebook?, choice: Choice) {
+  print(listing.list_trace(history, plan.make(history, choice), today))
+}
+
+fn print_replay(history: History, today: Notebook?, choice: Choice) {
+  chosen = plan.make(history, choice)
+  print(script.write(history, chosen, today))
+
+  // The script usually goes straight to a file, where its own comments may not be read.
+  for caution in chosen.cautions {
+    io.print_error("howmade: caution: {wording.caution(caution)}")
+  }
+}
+
+fn print_comparison(take history: History, today: Notebook, choice: Choice) -> Verdict {
+  chosen = plan.make(history, choice)
+  forecast = Forecast(history, today)
+  compared = comparison.compare(chosen, today, forecast)
+  print(explanation.explain(chosen, today, forecast, compared))
+  compared.verdict()
+}
+
 fn run(command: Command) -> u8 {
   match command {
     :runs(file) => print(listing.list_runs(read_log(file)))
-    :trace(file, today, options) => {
-      history = read_log(file)
-      print(
-        listing.list_trace(
-          history,
-          plan.make(history, options.choice()),
-          read_notebook_if_given(today),
-        )
-      )
-    }
-    :replay(file, today, options) => {
-      history = read_log(file)
-      chosen = plan.make(history, options.choice())
-      print(script.write(history, chosen, read_notebook_if_given(today)))
-
-      // The script usually goes straight to a file, where its own comments may not be read.
-      for caution in chosen.cautions {
-        io.print_error("howmade: caution: {wording.caution(caution)}")
-      }
-    }
+    :trace(file, today, options) =>
+      print_trace(read_log(file), read_notebook_if_given(today), options.choice())
+    :replay(file, today, options) =>
+      print_replay(read_log(file), read_notebook_if_given(today), options.choice())
+    :compare(file, today, options) =>
+      return exit_code(print_comparison(read_log(file), read_notebook(today), options.choice()))
   }
 
   0

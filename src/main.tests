@@ -91,6 +91,22 @@ test "a damaged notebook is refused" with scenarios {
   })
 }
 
+const example_comparison: [u8] = embed "../test/expected/compare.txt"
+
+test "compare explains the differences, and its exit code is the verdict" with scenarios {
+  with_example(() => {
+    different = run_command("compare log notebook --file clean.csv")
+    expect different.stdout.bytes == example_comparison and different.exit_code == 1
+    expect run_command("compare log notebook --var limit").exit_code == 0
+
+    write_file(
+      "new",
+      `{"cells": [{"cell_type": "code", "source": "limit = 250"}, {"cell_type": "code", "source": "f()"}]}`,
+    )
+    expect run_command("compare log new --var limit").exit_code == 3
+  })
+}
+
 test "a missing or damaged log is refused" with scenarios {
   with_example(() => {
     write_file("bad", `{"event": "restart"}` + "\n" + `{"event": "run"}`)

@@ -1,0 +1,147 @@
+// What the command `compare` prints.
+import diff
+import ./comparison { Comparison, Difference, OtherInput }
+import ./forecast { Doubt, Forecast }
+import ./notebook { Notebook }
+import ./plan { Plan }
+import ./wording { capitalized }
+
+type Explainer { plan: read Plan, notebook: read Notebook, forecast: read Forecast }
+
+pub fn explain(plan: Plan, notebook: Notebook, forecast: Forecast, comparison: Comparison) -> Text {
+  explainer = Explainer { plan, notebook, forecast }
+  var paragraphs: List<Text> = [explainer.headline(comparison)]
+  for difference in comparison.differences { paragraphs.push(explainer.difference(difference)) }
+  if not comparison.doubts.is_empty() {
+    doubts = comparison.doubts.map(((cell, doubt)) => "  {explainer.doubt(cell, doubt)}\n")
+    paragraphs.push("The log doesn't show what these cells would do:\n" + doubts.join(""))
+  }
+
+  if comparison.differences.is_empty() { paragraphs.append(explainer.assumptions(comparison)) }
+  paragraphs.join("\n")
+}
+
+fn Explainer.headline(self, comparison: Comparison) -> Text {
+  result = wording.result_of(@plan)
+  match comparison.verdict() {
+    :same => "Run from the top, the notebook would make {result} from the same code and inputs.\n"
+    :unknown =>
+      "The log can't tell whether the notebook, run from the top, would repeat {result}.\n"
+    :different => {
+      hedge = if comparison.doubts.is_empty() { "" } else { ", as far as the log shows" }
+      "Run from the top, the notebook would not make {result} in the same way{hedge}.\n"
+    }
+  }
+}
+
+fn Explainer.difference(self, difference: Difference) -> Text {
+  runs = @forecast.history.runs
+  match difference {
+    :would_fail(cell, run) => {
+      error = runs[run].error else panic("only a failed run foretells a failure")
+      "The notebook would stop at {@cell(cell)}. With the same inputs, run {run + 1} failed:\n"
+        + "  {wording.safe(error)}\n"
+    }
+    :would_lack(cell, variable) => "The notebook would stop at {@cell(cell)}, since no cell above it sets {wording.name(variable)}.\n"
+    :removed(run) => "{capitalized(@run(run))} is no longer in the notebook:\n"
+      + wording.code(runs[run].code, "  -")
+    :edited(run, cell) => "{capitalized(@cell(cell))} has been edited since run {run + 1}:\n"
+      + changed_lines(runs[run].code, @notebook.cells[cell].code)
+    :other_input(input) => @other_input(input)
+    :other_outcome(run, cell) => {
+      outcome = if runs[run].error is some(error) {
+        "failed with {wording.safe(error)}"
+      } else {
+        "finished"
+      }
+
+      "{capitalized(@cell(cell))} has the code and inputs of run {run + 1}, but isn't expected to do the same.\n"
+        + "  That run {outcome}\n"
+    }
+    :other_maker(result, none) =>
+      "No cell in the notebook is known to write {wording.name(result)}.\n"
+    :other_maker(result, some(cell)) =>
+      "{capitalized(wording.name(result))} would come from {@cell(cell)}.\n"
+        + "  It came from {@run(@plan.last)}{@whereabouts(@plan.last, @notebook.cells.size)}.\n"
+  }
+}
+
+fn Explainer.other_input(self, input: OtherInput) -> Text {
+  then = wording.source(@forecast.history, input.name, input.then)
+  why = if input.then is some(source) { @whereabouts(source, input.cell) } else { "" }
+  "{capitalized(@cell(input.cell))} would read {wording.name(input.name)} {@source_today(input.now)}.\n"
+    + "  Run {input.run + 1} read it {then}{why}.\n"
+}
+
+fn Explainer.source_today(self, step: Size?) -> Text {
+  source = step else return "before anything has set it"
+  cell = @forecast.cell_of(source) else return "as {@run(source)} left it on the disk"
+  "from {@cell(cell)}"
+}
+
+// Says why the cell of run `source` wouldn't supply cell `reader`.
+fn Explainer.whereabouts(self, source: Size, reader: Size) -> Text {
+  cell = @notebook.cell_for(@forecast.history.runs[source])
+    else return ", which is no longer in the notebook"
+  number = @notebook.cells[cell].number
+  if cell == reader {
+    ", an earlier run of the same cell"
+  } else if cell > reader {
+    ", which is further down, at cell {number}"
+  } else {
+    ", which is at cell {number}"
+  }
+}
+
+fn Explainer.doubt(self, cell: Size, doubt: Doubt) -> Text {
+  reason = match doubt {
+    :varying(run) =>
+      "has changed different things on different runs. It's taken to be like run {run + 1}"
+    :unfinished(run) => "has never finished. It's taken to be like run {run + 1}"
+    :earlier_edit(run) => "hasn't run since it was edited. It's taken to be like run {run + 1}"
+    :never_ran => "has never run. It's taken to change nothing"
+  }
+
+  "{capitalized(@cell(cell))} {reason}."
+}
+
+// What finding no difference rests on.
+fn Explainer.assumptions(self, comparison: Comparison) -> List<Text> {
+  var lines = List<Text>()
+  for input in @plan.inputs {
+    lines.push("{capitalized(wording.name(input))} hasn't changed.")
+  }
+
+  for leftover in comparison.leftovers {
+    lines.push(
+      "{capitalized(wording.name(leftover.file))} is still as run {leftover.run + 1} left it. "
+        + "No cell writes it before {@cell(leftover.cell)} reads it."
+    )
+  }
+
+  for cell in comparison.untried {
+    lines.push("{capitalized(@cell(cell))} finishes as before, though its inputs would be new.")
+  }
+
+  if lines.is_empty() { return [] }
+  ["This assumes that:\n" + lines.map(line => "  {line}\n").join("")]
+}
+
+fn Explainer.run(self, run: Size) -> Text { wording.run(@forecast.history, run) }
+
+fn Explainer.cell(self, at: Size) -> Text {
+  cell = @notebook.cells[at]
+  if cell.id is some(id) { "cell {cell.number} ({wording.safe(id)})" } else { "cell {cell.number}" }
+}
+
+const context_lines = 2
+
+fn changed_lines(before: Str, after: Str) -> Text {
+  var text = ""
+  for row in diff.lines(before + "\n", after + "\n", context_lines) {
+    lines: Text = if row.kind == :collapsed { "..." } else { row.text.utf8_lossy() }
+    text += wording.code(lines, "  {row.kind.mark()}")
+  }
+
+  text
+}

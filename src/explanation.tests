@@ -1,0 +1,93 @@
+import ./comparison
+import ./helpers { history_of, name, notebook_of }
+import ./plan
+
+// The lines that explain o.csv, without the blank ones.
+fn explained(log: [Str], cells: [Str]) -> List<Text> {
+  history = history_of(log)
+  notebook = notebook_of(cells)
+  chosen = plan.make(history, :value(name("o.csv"), none))
+  forecast = Forecast(history, notebook)
+  text = explain(chosen, notebook, forecast, comparison.compare(chosen, notebook, forecast))
+  text.lines().filter(line => line != "").map(line => "{line}")
+}
+
+const load = "load: raw.csv -> x"
+const clean = "clean: x -> x"
+const save = "save: x -> o.csv"
+
+test "a match says what it rests on" {
+  log: List<Str> = ["a: in.csv -> raw.csv", load, "plot: x ->", clean, save]
+  expect explained(log, [load, clean, "plot: x ->", save]) == [
+    "Run from the top, the notebook would make file o.csv from the same code and inputs.",
+    "This assumes that:",
+    "  File in.csv hasn't changed.",
+    "  File raw.csv is still as run 1 left it. No cell writes it before cell 1 (load) reads it.",
+    "  Cell 3 (plot) finishes as before, though its inputs would be new.",
+  ]
+}
+
+test "a cell that ran twice" {
+  expect explained([load, clean, clean, save], [load, clean, save])[1..] == [
+    "Cell 2 (clean) would read variable x from cell 1 (load).",
+    "  Run 3 read it from run 2 (cell clean), an earlier run of the same cell.",
+  ]
+}
+
+test "a cell above the one that it needs" {
+  expect explained([load, save], [save, load])[1..] == [
+    "The notebook would stop at cell 1 (save), since no cell above it sets variable x.",
+    "Cell 1 (save) would read variable x before anything has set it.",
+    "  Run 2 read it from run 1 (cell load), which is further down, at cell 2.",
+  ]
+}
+
+test "a file that was cleaned in place" {
+  cells: List<Str> = ["load: o.csv -> x", save]
+  expect explained(cells, cells)[1..] == [
+    "Cell 1 (load) would read file o.csv as run 2 (cell save) left it on the disk.",
+    "  Run 1 read it as it was before the log began.",
+  ]
+}
+
+test "a result that another cell would overwrite" {
+  expect explained(["b: -> o.csv", load, save], [load, save, "b: -> o.csv"])[1..] == [
+    "File o.csv would come from cell 3 (b).",
+    "  It came from run 3 (cell save), which is at cell 2.",
+  ]
+}
+
+test "a failure that would recur, and one that wouldn't" {
+  failed = "{clean} ! OSError: full"
+  expect explained([load, failed, save], [load, clean, save])[1..] == [
+    "The notebook would stop at cell 2 (clean). With the same inputs, run 2 failed:",
+    "  OSError: full",
+  ]
+  expect explained([load, failed, save, load, clean], [load, clean, save])[1..] == [
+    "Cell 2 (clean) has the code and inputs of run 2, but isn't expected to do the same.",
+    "  That run failed with OSError: full",
+  ]
+}
+
+test "cells that never ran are named, whatever the verdict" {
+  expect explained([load, save], [load, save, "new: ->"]) == [
+    "The log can't tell whether the notebook, run from the top, would repeat file o.csv.",
+    "The log doesn't show what these cells would do:",
+    "  Cell 3 (new) has never run. It's taken to change nothing.",
+    "This assumes that:",
+    "  File raw.csv hasn't changed.",
+  ]
+  expect explained([load, save], ["load: -> x", save]) == [
+    "Run from the top, the notebook would not make file o.csv in the same way, as far as the log shows.",
+    "Cell 1 (load) has been edited since run 1:",
+    "  - load: raw.csv -> x",
+    "  + load: -> x",
+    "The log doesn't show what these cells would do:",
+    "  Cell 1 (load) hasn't run since it was edited. It's taken to be like run 1.",
+  ]
+}
+
+test "an edit is shown with a little context" {
+  expect changed_lines("a\nb\nc\nd\ne\nf", "a\nb\nc\nd\ne\ng")
+    == "    ...\n    d\n    e\n  - f\n  + g\n"
+}
