@@ -1,0 +1,40 @@
+#!/usr/bin/env python3
+"""Puts a long log through every command. In it, each run depends on the one before."""
+import json, os, subprocess, sys, time
+
+RUNS = int(sys.argv[1]) if len(sys.argv) > 1 else 100_000
+CELLS = 1000
+
+
+def code(cell):
+    return f"total = total + {cell}\n" + "# a line of an ordinary cell's length\n" * 5
+
+
+with open("log", "w") as log:
+    total = {"variables": ["total"]}
+    print(json.dumps({"event": "run", "code": "total = 0", "changes": total}), file=log)
+    for at in range(RUNS - 1):
+        cell = at % CELLS
+        run = {"event": "run", "cell": f"c{cell}", "code": code(cell), "reads": total, "changes": total}
+        print(json.dumps(run), file=log)
+
+with open("notebook", "w") as notebook:
+    sources = [("start", "total = 0")] + [(f"c{cell}", code(cell)) for cell in range(CELLS)]
+    json.dump({"cells": [{"cell_type": "code", "id": id, "source": text} for id, text in sources]}, notebook)
+
+
+def output(exit_code, *arguments):
+    start = time.monotonic()
+    done = subprocess.run([os.environ["PROGRAM"], *arguments], capture_output=True, text=True, timeout=120)
+    print(f"{arguments[0]}: {time.monotonic() - start:.1f} s")
+    assert done.returncode == exit_code, done.stderr
+    return done.stdout
+
+
+choice = ["log", "notebook", "--var", "total"]
+assert output(0, "runs", "log").count("\n") == RUNS + 1
+assert output(0, "trace", *choice).count("\nRun ") == RUNS
+assert output(0, "replay", *choice).count("\nrun(") == RUNS
+
+# Each pass through the notebook but the first began with the total from the pass before.
+assert output(1, "compare", *choice).count("\nCell 2 (c0) would read") == (RUNS - 2) // CELLS
