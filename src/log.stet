@@ -27,7 +27,10 @@ pub fn parse(contents: [u8]) -> History {
     if line.trim().is_empty() { continue }
 
     // Strict, because skipping a misspelled "changes" would silently drop a run from the replay.
-    entry = json.decode_strict<Entry>(line) catch e { fail BadLine { line_number, reason: "{e}" } }
+    entry = json.decode_strict<Entry>(line) catch e {
+      fail BadLine { line_number, reason: explain(e) }
+    }
+
     match entry {
       :run(logged) => history.add(logged.to_run())
       :restart => history.restart()
@@ -35,6 +38,12 @@ pub fn parse(contents: [u8]) -> History {
   }
 
   history
+}
+
+// The library's own message may count lines, but it has seen only this one.
+fn explain(error: json.Error) -> Text {
+  reason = "{error.reason}".trim_prefix("line 1: ")
+  if error.path.is_empty() { reason } else { "\"{error.path}\": {reason}" }
 }
 
 fn LoggedRun.to_run(self) -> Run {

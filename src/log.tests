@@ -38,6 +38,13 @@ test "a damaged line is refused" {
   expect parse(`{"event": "restart"}` + "\n\n{line}\n") fails BadLine { line_number: 3, .. }
 }
 
+test "a misspelled field is named" {
+  expect parse("\n" + `{"event":"run","code":"x","write":1}`) fails BadLine {
+    line_number: 2,
+    reason: `"write": the name at column 27 isn't allowed here`,
+  }
+}
+
 test "a log that's cut short keeps every whole line or is refused" (size: u16) {
   whole: [u8] = example_log
   cut = whole[..Int(size) % whole.size]
