@@ -27,6 +27,15 @@ pub data Plan {
 
 pub fn make(history: History, choice: Choice) -> Plan {
   claim if succeeds { result.runs == lineage.runs_behind(history, result.last) }
+  claim if succeeds {
+    match choice {
+      :output(number) => result.last == number - 1
+      :value(chosen, none) =>
+        history.is_latest(result.last, chosen, history.runs.size, history.session)
+      :value(chosen, some(number)) =>
+        history.is_latest(result.last, chosen, number, history.sessions[number - 1])
+    }
+  }
 
   name: Name? = if choice is :value(chosen, _) { chosen } else { none }
   last = match choice {
