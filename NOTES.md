@@ -2,7 +2,7 @@
 
 ## Open questions
 - **The spec gives no format for the log.** README.md defines one. Recording it is left to whatever runs the notebook, and the log is trusted to list all that each run read and changed.
-- **The spec doesn't say what today's cells would read.** That's taken from logged runs of the same text. Where no run says, the answer is "can't tell".
+- **The spec doesn't say what today's cells would read.** That's taken from logged runs of the same text. Where no run says, the answer is "can't tell", unless a difference is found anyway.
 
 ## Rules that must always hold
 1. Every read is tied to the latest earlier write that it could have seen.
@@ -11,3 +11,17 @@
 4. The replay runs the text that I ran then, even if I've edited or deleted the cell since.
 5. I'm never told that today's notebook repeats my result when it would use different inputs, or when the log can't tell.
 6. A damaged log is refused. It's never traced with a line left out.
+
+## Other rules
+- Runs are numbered from 1, and restarts aren't counted. Cells are numbered from 1 at the top, and Markdown cells are counted.
+- Blank lines in the log are skipped. An unknown field, or a last line that was cut short, is damage.
+- File names are compared after dropping `.`, `..` and doubled slashes, without looking at the disk. An absolute name never matches a relative one.
+- A variable that a restart has lost isn't traced, and the message gives the `--after` that finds it.
+- `trace` and `replay` give a caution, and still succeed, if an input file has since been changed, if the replay would overwrite a newer file, if a run read a variable that was unset, or if a run was interrupted by hand.
+- A replay of a variable ends by printing it.
+- A run's cell is found by its exact text, and failing that by its id. So a cell that was cut and pasted isn't called deleted.
+- `compare` starts the notebook with no variables, and with the files that the log left. It looks at the notebook's final value of the result, even with `--after`.
+- A cell has to write the result for it to count as repeated. But an input that's left on the disk counts as the same if no run has since changed it to something else.
+- Any edit to a cell that feeds the result is a difference, even to a comment. Cells that have only comments are ignored.
+- A cell that would fail before the result is made is a difference, even if it doesn't feed the result. Only the first is reported, and the other differences are found as if the notebook carried on.
+- A cell that has finished before, with the same changes each time, is expected to do so with new inputs too, unless a variable that it needs is unset. `compare` lists such cells when it finds no difference.
