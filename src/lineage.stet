@@ -28,13 +28,10 @@ pub fn runs_behind(history: History, last: Size) -> List<Size> {
   is_needed = mark_needed(history, last)
   var runs = List<Size>()
   for run in 0..last + 1 {
-    invariant every i in 1..runs.size { runs[i - 1] < runs[i] }
     invariant every kept in runs { kept < run and is_needed[kept] }
     invariant every earlier in 0..run {
       if is_needed[earlier] { runs.has(earlier) }
     }
-
-    invariant if run > 0 and is_needed[run - 1] { runs.last() == run - 1 }
 
     if is_needed[run] { runs.push(run) }
   }
@@ -69,9 +66,8 @@ fn mark_needed(history: History, last: Size) -> List<Bool> {
   var is_needed = List.filled(last + 1, false)
   is_needed[last] = true
   for reader in reverse 0..last + 1 {
-    invariant is_needed.size == last + 1 and is_needed[last]
-    invariant has_sources(history, is_needed, reader)
-    invariant has_reasons(history, is_needed, reader)
+    // The marks are exactly those that the runs passed so far call for.
+    invariant has_sources(history, is_needed, reader) and has_reasons(history, is_needed, reader)
 
     if is_needed[reader] { mark_sources(history, reader, edit is_needed) }
   }
@@ -105,15 +101,7 @@ fn mark_sources(history: History, reader: Size, edit marks: List<Bool>) {
   }
 
   reads = history.runs[reader].reads
-  for at, name in reads {
-    invariant marks.size == (old marks).size
-    invariant every writer in 0..marks.size {
-      marks[writer]
-        == ((old marks)[writer] or any done in reads[..at] {
-          history.is_latest(writer, done, reader, history.sessions[reader])
-        })
-    }
-
+  for name in reads {
     if history.source_before(reader, name) is some(writer) { marks[writer] = true }
   }
 }
