@@ -25,7 +25,29 @@ pub data Plan {
   cautions: List<Caution>,
 }
 
+// Whether the log has the result that was asked for.
+spec fn is_in_log(history: History, choice: Choice) -> Bool {
+  count = history.runs.size
+  match choice {
+    :output(number) => 1 <= number <= count
+    :value(name, none) => any at in 0..count { history.is_visible(at, name, history.session) }
+    :value(name, some(number)) => 1 <= number <= count
+      and any at in 0..number { history.is_visible(at, name, history.sessions[number - 1]) }
+  }
+}
+
 pub fn make(history: History, choice: Choice) -> Plan {
+  claim succeeds == is_in_log(history, choice)
+
+  // A refusal's advice is good: `--after` with that run finds the value.
+  claim if fails NoResult.lost_in_restart(lost, changer) {
+    choice is :value(chosen, _) and lost == chosen and is_in_log(history, :value(lost, changer + 1))
+  }
+
+  claim if succeeds {
+    result.name == if choice is :value(chosen, _) { some(chosen) } else { none }
+  }
+
   claim if succeeds { result.runs == lineage.runs_behind(history, result.last) }
   claim if succeeds {
     match choice {
