@@ -74,6 +74,35 @@ test "replay gives its cautions in the script and on standard error" with scenar
   })
 }
 
+test "trace and replay both give every kind of caution" with scenarios {
+  with_example(() => {
+    lines: List<Text> = [
+      `{"event": "run", "code": "f()", "reads": {"variables": ["x"], "files": ["in"]},`
+        + ` "changes": {"files": ["out"]}, "error": "KeyboardInterrupt"}`,
+      `{"event": "run", "code": "g()", "changes": {"files": ["in", "out"]}}`,
+    ]
+    write_file("risky", lines.join("\n"))
+
+    cautions: List<Str> = [
+      "The replay needs the original file in, but run 2 has changed it.",
+      "Run 1 read variable x, which no run had set since the interpreter started.",
+      "Run 1 was interrupted by hand, and the replay can't stop at the same point.",
+      "The replay overwrites file out, which run 2 has changed since.",
+    ]
+
+    trace = run_command("trace risky --file out --after 1")
+    expect trace.exit_code == 0 and trace.stdout.contains("  read variable x unset\n")
+    expect trace.stdout.ends_with("\n\n" + cautions.map(line => "Caution: {line}\n").join(""))
+
+    replay = run_command("replay risky --file out --after 1")
+    expect replay.exit_code == 0
+    expect replay.stdout.contains(
+      "# It reads file in.\n" + cautions.map(line => "# Caution: {line}\n").join("")
+    )
+    expect replay.stderr == cautions.map(line => "howmade: caution: {line}\n").join("")
+  })
+}
+
 test "replay marks the runs whose text has left the notebook" with scenarios {
   with_example(() => {
     script = run_command("replay log notebook --file clean.csv").stdout

@@ -36,6 +36,41 @@ spec fn is_in_log(history: History, choice: Choice) -> Bool {
   }
 }
 
+// Whether run `at` read `name` when there was no write for it to see.
+spec fn reads_unwritten(history: History, at: Size, name: Name) -> Bool {
+  at < history.runs.size
+    and history.runs[at].reads.has(name)
+    and history.is_latest(none, name, at, history.sessions[at])
+}
+
+spec fn changes(history: History, at: Size, name: Name) -> Bool {
+  at < history.runs.size and history.runs[at].changes.has(name)
+}
+
+// Whether run `at` left `name` as the disk has it now.
+spec fn is_on_disk(history: History, at: Size, name: Name) -> Bool {
+  name.kind == :file and history.is_latest(at, name, history.runs.size, history.session)
+}
+
+spec fn is_input(history: History, runs: [Size], name: Name) -> Bool {
+  name.kind == :file and any at in runs { reads_unwritten(history, at, name) }
+}
+
+// Whether a replay of `runs` calls for this caution.
+spec fn is_due(history: History, runs: [Size], caution: Caution) -> Bool {
+  match caution {
+    :unset_variable(reader, name) =>
+      runs.has(reader) and name.kind == :variable and reads_unwritten(history, reader, name)
+    :changed_input(file, changer) =>
+      is_input(history, runs, file) and is_on_disk(history, changer, file)
+    :older_file(file, changer) => is_on_disk(history, changer, file)
+      and not runs.has(changer)
+      and any at in runs { changes(history, at, file) }
+    :interrupted(at) =>
+      runs.has(at) and at < history.runs.size and history.runs[at].was_interrupted()
+  }
+}
+
 pub fn make(history: History, choice: Choice) -> Plan {
   claim succeeds == is_in_log(history, choice)
 
@@ -59,6 +94,18 @@ pub fn make(history: History, choice: Choice) -> Plan {
     }
   }
 
+  claim if succeeds {
+    every file: Name {
+      result.inputs.has(file) == is_input(history, result.runs, file)
+    }
+  }
+
+  claim if succeeds {
+    every caution: Caution {
+      result.cautions.has(caution) == is_due(history, result.runs, caution)
+    }
+  }
+
   name: Name? = if choice is :value(chosen, _) { chosen } else { none }
   last = match choice {
     :value(chosen, after) => find_maker(history, chosen, after)
@@ -68,6 +115,54 @@ pub fn make(history: History, choice: Choice) -> Plan {
   runs = lineage.runs_behind(history, last)
   inputs = find_inputs(history, runs)
   Plan { name, last, runs, inputs, cautions: find_cautions(history, runs, inputs) }
+}
+
+// A replay never costs the user a newer file without a word. If it writes a file that no caution
+// names, then it also has the run that wrote that file last.
+pub proof fn no_file_is_set_back_silently(
+  history: History,
+  choice: Choice,
+  plan: Plan,
+  file: Name,
+  at: Size,
+) {
+  require make(history, choice) returns made and made == plan
+  require file.kind == :file and plan.runs.has(at) and changes(history, at, file)
+  require every caution in plan.cautions {
+    not (caution is :older_file(named, _) and named == file)
+  }
+
+  claim history.source_now(file) is some(latest) and plan.runs.has(latest)
+
+  if history.source_now(file) is some(latest) {
+    prove plan.cautions.has(:older_file(file, latest)) == not plan.runs.has(latest)
+  }
+}
+
+// Nor does it give her another result without a word. With no cautions, whatever it reads is
+// either written by the replay, or is a file that's still as it was before the log began.
+pub proof fn no_input_is_swapped_silently(
+  history: History,
+  choice: Choice,
+  plan: Plan,
+  reader: Size,
+  name: Name,
+) {
+  require make(history, choice) returns made and made == plan and plan.cautions.is_empty()
+  require reader < history.runs.size
+    and plan.runs.has(reader)
+    and history.runs[reader].reads.has(name)
+
+  claim match history.source_before(reader, name) {
+    some(source) => plan.runs.has(source)
+    none => plan.inputs.has(name) and every run in history.runs { not run.changes.has(name) }
+  }
+
+  prove not plan.cautions.has(:unset_variable(reader, name))
+
+  if history.source_now(name) is some(changer) {
+    prove not plan.cautions.has(:changed_input(name, changer))
+  }
 }
 
 // Whether the interpreter restarted between this step of the plan and the one before.
@@ -95,8 +190,12 @@ fn find_maker(history: History, name: Name, after: Int?) -> Size {
 }
 
 fn find_inputs(history: History, runs: [Size]) -> List<Name> {
+  claim every file: Name { result.has(file) == is_input(history, runs, file) }
+
   var inputs = Set<Name>()
-  for at in runs {
+  for step, at in runs {
+    invariant every file: Name { inputs.has(file) == is_input(history, runs[..step], file) }
+
     for name in history.runs[at].reads {
       if name.kind == :file and history.source_before(at, name) is none { inputs.add(name) }
     }
@@ -106,30 +205,107 @@ fn find_inputs(history: History, runs: [Size]) -> List<Name> {
 }
 
 fn find_cautions(history: History, runs: [Size], inputs: [Name]) -> List<Caution> {
-  var cautions = List<Caution>(), replayed_writes = Map<Name, Size>()
+  proved require runs.is_sorted()
+  proved require every file: Name { inputs.has(file) == is_input(history, runs, file) }
+  claim every caution: Caution { result.has(caution) == is_due(history, runs, caution) }
+
+  changed_inputs(history, inputs) + unrepeatable_runs(history, runs) + older_files(history, runs)
+}
+
+fn changed_inputs(history: History, inputs: [Name]) -> List<Caution> {
+  proved require every input in inputs { input.kind == :file }
+  claim every caution: Caution {
+    result.has(caution)
+      == (caution is :changed_input(file, changer)
+        and inputs.has(file)
+        and is_on_disk(history, changer, file))
+  }
+
+  var cautions = List<Caution>()
   for input in inputs {
     if history.source_now(input) is some(changer) { cautions.push(:changed_input(input, changer)) }
   }
 
-  for at in runs {
-    run = history.runs[at]
-    for name in run.reads {
-      if name.kind == :variable and history.source_before(at, name) is none {
-        cautions.push(:unset_variable(at, name))
-      }
-    }
+  cautions
+}
 
-    if run.was_interrupted() { cautions.push(:interrupted(at)) }
-    for name in run.changes {
-      if name.kind == :file { replayed_writes[name] = at }
+fn unrepeatable_runs(history: History, runs: [Size]) -> List<Caution> {
+  claim every caution: Caution {
+    result.has(caution) == any at in runs { is_about_run(history, at, caution) }
+  }
+
+  runs.flat_map(at => cautions_about_run(history, at))
+}
+
+spec fn is_about_run(history: History, at: Size, caution: Caution) -> Bool {
+  match caution {
+    :unset_variable(reader, name) =>
+      reader == at and name.kind == :variable and reads_unwritten(history, at, name)
+    :interrupted(run) => run == at and at < history.runs.size and history.runs[at].was_interrupted()
+    :changed_input(_, _) | :older_file(_, _) => false
+  }
+}
+
+fn cautions_about_run(history: History, at: Size) -> List<Caution> {
+  claim every caution: Caution { result.has(caution) == is_about_run(history, at, caution) }
+
+  run = history.runs[at]
+  var cautions = List<Caution>()
+  for name in run.reads {
+    if name.kind == :variable and history.source_before(at, name) is none {
+      cautions.push(:unset_variable(at, name))
     }
   }
 
-  for file, writer in replayed_writes {
+  if run.was_interrupted() { cautions.push(:interrupted(at)) }
+  cautions
+}
+
+fn older_files(history: History, runs: [Size]) -> List<Caution> {
+  proved require runs.is_sorted()
+  claim every caution: Caution {
+    result.has(caution) == (caution is :older_file(_, _) and is_due(history, runs, caution))
+  }
+
+  writers = last_file_writers(history, runs)
+  var cautions = List<Caution>()
+  for file, writer in writers {
+    invariant every caution: Caution {
+      cautions.has(caution)
+        == (caution is :older_file(done, _)
+          and not _rest.has(done)
+          and is_due(history, runs, caution))
+    }
+
     if history.source_now(file) is some(latest) and latest != writer {
       cautions.push(:older_file(file, latest))
     }
   }
 
   cautions
+}
+
+// The last of `runs` to change each file.
+fn last_file_writers(history: History, runs: [Size]) -> Map<Name, Size> {
+  proved require runs.is_sorted()
+  claim every file, writer in result {
+    file.kind == :file and runs.has(writer) and changes(history, writer, file)
+  }
+
+  claim every at in runs {
+    every file: Name {
+      if file.kind == :file and changes(history, at, file) {
+        result.get(file) is some(writer) and at <= writer
+      }
+    }
+  }
+
+  var writers = Map<Name, Size>()
+  for at in runs {
+    for name in history.runs[at].changes {
+      if name.kind == :file { writers[name] = at }
+    }
+  }
+
+  writers
 }
