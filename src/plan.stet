@@ -170,6 +170,21 @@ pub fn Plan.restarts_before(self, history: History, step: Size) -> Bool {
   step > 0 and history.sessions[@runs[step - 1]] != history.sessions[@runs[step]]
 }
 
+// A replay's restarts fall between the same runs as the log's did.
+pub proof fn replay_restarts_where_the_log_did(
+  history: History,
+  choice: Choice,
+  plan: Plan,
+  first: Size,
+  last: Size,
+) {
+  require make(history, choice) returns made and made == plan
+  require first <= last < plan.runs.size
+
+  claim (every step in first + 1..last + 1 { not plan.restarts_before(history, step) })
+    == (history.sessions[plan.runs[first]] == history.sessions[plan.runs[last]])
+}
+
 fn find_run(history: History, number: Int) -> Size {
   count = history.runs.size
   if not (1 <= number <= count) { fail NoResult.no_such_run(number, count) }

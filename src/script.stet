@@ -10,21 +10,50 @@ const interpreter: Str = embed "python/interpreter.py"
 const closing: Str = embed "python/closing.py"
 
 pub fn write(history: History, plan: Plan, today: Notebook? = none) -> Text {
-  var script = header(history, plan) + "\n{opening}\n"
-  for step, at in plan.runs {
-    run = history.runs[at]
-    if plan.restarts_before(history, step) { script += "\nrestart()\n" }
-    failure = if run.exception() is some(name) { ", fails={quoted(name)}" } else { "" }
-    script += "\n# {wording.heading(history, at, today)}\n"
-    script += "run({at + 1}, {block(run.code)}{failure})\n"
+  // Between its fixed parts, the script has each step of the plan, in order, and nothing else.
+  claim if every step in 0..plan.runs.size { step_text(history, plan, step, today) returns _ } {
+    result
+      == header(history, plan)
+        + range_list(0, plan.runs.size)
+          .flat_map(step => step_text(history, plan, step, today).bytes)
+        + footer(plan)
   }
 
-  if plan.name is some(name) and name.kind == :variable {
-    script += "\nshow({quoted(name.text)})\n"
+  var script = header(history, plan)
+  for step in 0..plan.runs.size {
+    invariant every done in 0..step { step_text(history, plan, done, today) returns _ }
+    invariant script
+      == header(history, plan)
+        + range_list(0, step).flat_map(done => step_text(history, plan, done, today).bytes)
+
+    script += step_text(history, plan, step, today)
   }
 
-  script += "\n\n# The rest of this script runs the steps above, in a new interpreter after each restart.\n"
-  script + "INTERPRETER = {block(interpreter.trim_end())}\n\n{closing}"
+  script + footer(plan)
+}
+
+fn step_text(history: History, plan: Plan, step: Size, today: Notebook?) -> Text {
+  claim result.starts_with("\nrestart()\n") == plan.restarts_before(history, step)
+
+  // It runs the logged text, whatever today's notebook has.
+  claim result.ends_with(run_call(history, plan.runs[step]))
+
+  at = plan.runs[step]
+  restart = if plan.restarts_before(history, step) { "\nrestart()\n" } else { "" }
+  "{restart}\n# {wording.heading(history, at, today)}\n" + run_call(history, at)
+}
+
+fn run_call(history: History, at: Size) -> Text {
+  run = history.runs[at]
+  failure = if run.exception() is some(name) { ", fails={quoted(name)}" } else { "" }
+  "run({at + 1}, {block(run.code)}{failure})\n"
+}
+
+fn footer(plan: Plan) -> Text {
+  var text = ""
+  if plan.name is some(name) and name.kind == :variable { text += "\nshow({quoted(name.text)})\n" }
+  text += "\n\n# The rest of this script runs the steps above, in a new interpreter after each restart.\n"
+  text + "INTERPRETER = {block(interpreter.trim_end())}\n\n{closing}"
 }
 
 fn header(history: History, plan: Plan) -> Text {
@@ -35,7 +64,7 @@ fn header(history: History, plan: Plan) -> Text {
   )
   for input in plan.inputs { lines.push("# It reads {wording.name(input)}.") }
   for caution in plan.cautions { lines.push("# Caution: {wording.caution(caution)}") }
-  lines.join("\n") + "\n"
+  lines.join("\n") + "\n\n{opening}\n"
 }
 
 // A Python string of `code` between two line breaks. It's raw if it can be, which is easier to
