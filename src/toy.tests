@@ -1,0 +1,139 @@
+// A toy interpreter, written from the spec, and a person who works in it at random. It knows
+// nothing about tracing: it only passes values around, and logs what it did.
+import json
+import random
+import ./history { Kind, Name, Run }
+
+const names: List<Name> = [
+  Name { kind: :variable, text: "a" },
+  Name { kind: :variable, text: "b" },
+  Name { kind: :file, text: "a" },
+  Name { kind: :file, text: "b" },
+]
+
+// A cell's code. If it has a bug, it fails after its first change.
+pub data Program { version: Int, reads: List<Name>, changes: List<Name>, has_bug: Bool }
+
+pub fn Program.code(self) -> Text { "program {@version}" }
+
+pub data Cell { id: Int, program: Program }
+
+// Each value is a hash of all that went into it.
+pub data Machine { values: Map<Name, u64> = Map() }
+
+pub fn Machine.restart(edit self) { @values.retain((name, _) => name.kind == :file) }
+
+// What a recorder would log, and the value that the run displayed.
+pub data Outcome { run: Run, shown: u64 }
+
+pub fn Machine.execute(edit self, program: Program) -> Outcome {
+  var run = Run { code: program.code() }, value = mix(0, u64(program.version))
+  for name in program.reads {
+    run.reads.push(name)
+    if name.kind == :variable and not @values.has(name) {
+      run.error = "NameError"
+      return Outcome { run, shown: value }
+    }
+
+    value = mix(value, @values.get(name) else 0)  // 0 is a file from before the log.
+  }
+
+  for name in program.changes {
+    @values[name] = value
+    run.changes.push(name)
+    if program.has_bug {
+      run.error = "ValueError"
+      break
+    }
+  }
+
+  Outcome { run, shown: value }
+}
+
+fn mix(state: u64, input: u64) -> u64 {
+  product = ((state +% 1) *% 0x9e3779b97f4a7c15 +% input) *% 0xbf58476d1ce4e5b9
+  product ^ (product >> 31)
+}
+
+pub data Work {
+  rng: random.Rng,
+  machine: Machine = Machine {},
+  log: Text = "",
+  outcomes: List<Outcome> = [],  // one for each run
+  cells: List<Cell> = [],
+  programs: List<Program> = [],  // by version
+}
+
+pub fn random_work(seed: u64) -> Work {
+  var work = Work { rng: random.new(seed) }
+  for _ in 0..work.rng.below(40) { work.act() }
+  work
+}
+
+// Today's notebook, as an .ipynb file.
+pub fn Work.notebook(self) -> Text {
+  cells = @cells.map(cell => {
+    `{"cell_type": "code", ` + "\"id\": \"{cell.id}\", \"source\": \"{cell.program.code()}\"}"
+  })
+
+  "\{\"cells\": [{cells.join(", ")}]}"
+}
+
+// Does one thing that a person might do in a notebook.
+fn Work.act(edit self) {
+  if @cells.is_empty() or @rng.below(6) == 0 {
+    program = @write_program()
+    @cells.push(Cell { id: program.version, program })
+    return @run(@cells.size - 1)
+  }
+
+  cell = @rng.below(@cells.size)
+  match @rng.below(12) {
+    0 => @cells[cell].program = @write_program()
+    1 => _ = @cells.remove(cell)
+    2 => @cells.swap(cell, @rng.below(@cells.size))
+    3 => @cells.push(@cells[cell])
+    4 | 5 => {
+      @machine.restart()
+      @log += `{"event": "restart"}` + "\n"
+    }
+    6 | 7 => for each_cell in 0..@cells.size { @run(each_cell) }
+    else => @run(cell)
+  }
+}
+
+fn Work.write_program(edit self) -> Program {
+  reads = @some_names(2)
+  changes = @some_names(2)
+  program = Program { version: @programs.size, reads, changes, has_bug: @rng.below(10) == 0 }
+  @programs.push(program)
+  program
+}
+
+fn Work.some_names(edit self, most: Size) -> List<Name> {
+  var shuffled = copy names
+  @rng.shuffle(edit shuffled)
+  shuffled.truncate(@rng.below(most + 1))
+  shuffled
+}
+
+fn Work.run(edit self, at: Size) {
+  cell = @cells[at]
+  outcome = @machine.execute(cell.program)
+  @log += log_line(Run { ..outcome.run, cell_id: "{cell.id}" })
+  @outcomes.push(outcome)
+}
+
+fn log_line(run: Run) -> Text {
+  "\{\"event\": \"run\", \"code\": {json.encode(run.code)}, \"cell\": {json.encode(run.cell_id)}, "
+    + "\"reads\": {listed(run.reads)}, \"changes\": {listed(run.changes)}, "
+    + "\"error\": {json.encode(run.error)}}\n"
+}
+
+fn listed(all: [Name]) -> Text {
+  "\{\"variables\": {of_kind(all, :variable)}, \"files\": {of_kind(all, :file)}}"
+}
+
+fn of_kind(all: [Name], kind: Kind) -> Text {
+  json.encode(all.filter(name => name.kind == kind).map(name => name.text))
+}
