@@ -20,6 +20,7 @@
 - `trace` and `replay` give a caution, and still succeed, if an input file has since been changed, if the replay would overwrite a newer file, if a run read a variable that was unset, or if a run was interrupted by hand.
 - A replay of a variable ends by printing it.
 - A run's cell is found by its exact text, and failing that by its id. So a cell that was cut and pasted isn't called deleted.
+- If several cells have a run's text, and no id says which is its own, `compare --run` accepts any that repeats the output. If none does, it explains the last.
 - `compare` starts the notebook with no variables, and with the files that the log left. It looks at the notebook's final value of the result, even with `--after`.
 - A cell has to write the result for it to count as repeated. But an input that's left on the disk counts as the same if no run has since changed it to something else.
 - Any edit to a cell that feeds the result is a difference, even to a comment. Cells that have only comments are ignored.

@@ -41,12 +41,7 @@ pub fn Comparison.verdict(self) -> Verdict {
 }
 
 pub fn compare(plan: Plan, notebook: Notebook, forecast: Forecast) -> Comparison {
-  maker = if plan.name is some(name) {
-    forecast.cell_of(forecast.history.source_now(name))
-  } else {
-    notebook.cell_for(forecast.history.runs[plan.last])
-  }
-
+  maker = find_maker(plan, notebook, forecast)
   is_repeated = maker is some(cell) and forecast.are_twins(plan.last, forecast.step_of(cell))
   var differences = List<Difference>()
 
@@ -75,6 +70,15 @@ pub fn compare(plan: Plan, notebook: Notebook, forecast: Forecast) -> Comparison
 
   leftovers = if maker is some(cell) { find_leftovers(forecast, cell) } else { [] }
   Comparison { differences, doubts, untried, leftovers }
+}
+
+// Finds the cell that would make the result today.
+fn find_maker(plan: Plan, notebook: Notebook, forecast: Forecast) -> Size? {
+  if plan.name is some(name) { return forecast.cell_of(forecast.history.source_now(name)) }
+
+  // If no copy repeats the output, taking the last brings in the doubts about all of them.
+  cells = notebook.cells_for(forecast.history.runs[plan.last])
+  cells.first_where(cell => forecast.are_twins(plan.last, forecast.step_of(cell))) else cells.last()
 }
 
 // Finds the first cell before `end` that would fail.

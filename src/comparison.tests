@@ -1,4 +1,6 @@
-import ./helpers { history_of, name, notebook_of }
+import ./helpers { history_of, name, notebook_of, run_of }
+import ./history { Run }
+import ./notebook { Cell }
 import ./plan
 
 // Compares how o.csv was made.
@@ -93,4 +95,28 @@ test "a cell that never ran leaves the answer unknown, unless it's below a run's
   cells: List<Str> = [load, save, "new: ->"]
   expect compared([load, save], cells).verdict() == :unknown
   expect compared([load, save], cells, :output(2)).verdict() == :same
+}
+
+test "where no id says which cell a run came from, any with its text can repeat its output" {
+  peek = "peek: x ->"
+  var history = History.new()
+  for line in [load, peek, clean, peek] { history.add(Run { ..run_of(line), cell_id: none }) }
+  notebook = notebook_of([load, peek, clean, peek])
+  chosen = plan.make(history, :output(each(2, 4)))
+  expect compare(chosen, notebook, Forecast(history, notebook)).verdict() == :same
+}
+
+test "where an id does say, a copy of the cell doesn't count" {
+  peek = "peek: x ->"
+  cells: List<Cell> = [
+    Cell { number: 1, id: "load", code: load },
+    Cell { number: 2, id: "copy", code: peek },
+    Cell { number: 3, id: "clean", code: clean },
+    Cell { number: 4, id: "peek", code: peek },
+  ]
+
+  history = history_of([load, peek, clean])
+  notebook = Notebook(cells)
+  expect compare(plan.make(history, :output(2)), notebook, Forecast(history, notebook)).differences
+    == [other_input(1, 3, "x", 0, 5)]
 }

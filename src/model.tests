@@ -1,16 +1,18 @@
 // The toy interpreter really runs random sessions, their replay scripts and their notebooks, and
 // what happens is compared with what the tool says.
-import ./comparison { Verdict }
+import random
+import ./comparison { Comparison, Verdict }
 import ./forecast { Forecast }
-import ./history { History, Name }
 import ./log
 import ./notebook
-import ./plan { Plan }
+import ./plan { Choice }
 import ./script
-import ./toy { Machine, Work }
+import ./toy { Machine, Record, Work }
 
-// Runs a replay script's steps from its text. Each has to do just what its run did.
-fn run_script(work: Work, text: Str, edit machine: Machine) {
+// Runs a replay script's steps from its text. Each has to do just what its run did. Returns the
+// number of the last one.
+fn run_script(work: Work, text: Str, edit machine: Machine) -> Int {
+  var number = 0
   lines = text.lines()
   for at, line in lines {
     if line == "restart()" { machine.restart() }
@@ -20,58 +22,136 @@ fn run_script(work: Work, text: Str, edit machine: Machine) {
       else panic("a step has a program's code")
 
     outcome = machine.execute(program)
-    expect outcome == work.outcomes[number - 1]
+    expect outcome == work.records[number - 1].outcome
     failure = if outcome.run.error is some(error) { ", fails='{error}'" } else { "" }
     expect lines[at + 2] == "'''{failure})"
   }
+
+  number
 }
 
-fn check_replay(work: Work, history: History, chosen: Plan, result: Name) {
+// What was asked for, and its value in the toy. That's none if the toy never had it.
+fn value_of(work: Work, choice: Choice) -> u64? {
+  match choice {
+    :value(name, none) => work.machine.values.get(name)
+    :value(name, some(number)) => work.records[number - 1].after.values.get(name)
+    :output(number) => work.records[number - 1].outcome.shown
+  }
+}
+
+// Runs the script in a folder as it was before the log began.
+fn check_replay(work: Work, choice: Choice, text: Str) {
   var machine = Machine {}
-  run_script(work, script.write(history, chosen, notebook.parse(work.notebook())), edit machine)
-  expect machine.values.get(result) == work.machine.values.get(result)
+  last = run_script(work, text, edit machine)
+  match choice {
+    :value(name, _) => {
+      expect machine.values.get(name) == value_of(work, choice)
+      expect text.contains("\nshow('{name.text}')\n") == (name.kind == :variable)
+    }
+    :output(number) => expect last == number and not text.contains("\nshow(")
+  }
 }
 
-fn check_verdict(work: Work, history: History, chosen: Plan, result: Name) -> Verdict {
-  today = notebook.parse(work.notebook())
-  compared = comparison.compare(chosen, today, Forecast(history, today))
-
-  var machine = copy work.machine, is_written = false, has_failed = false
+// Runs today's notebook from the top, until a cell fails.
+fn run_notebook(work: Work) -> List<Record> {
+  var machine = copy work.machine, records = List<Record>()
   machine.restart()
   for cell in work.cells {
-    run = machine.execute(cell.program).run
-    if run.changes.has(result) { is_written = true }
-    has_failed = run.error is not none
-    if has_failed { break }
+    outcome = machine.execute(cell.program)
+    records.push(Record { cell, outcome, after: machine })
+    if outcome.run.error is not none { break }
   }
 
-  repeats = is_written and machine.values.get(result) == work.machine.values.get(result)
-  if compared.verdict() == :same { expect repeats }
-  if compared.doubts.is_empty() and not has_failed {
-    expect repeats == (compared.verdict() == :same)
-  }
-
-  compared.verdict()
+  records
 }
 
-// Checks every value that's left at the end, and returns the verdicts.
-fn check(seed: u64) -> List<Verdict> {
-  work = toy.random_work(seed)
-  history = log.parse(work.log)
-  var verdicts = List<Verdict>()
-  for result, _ in work.machine.values {
-    chosen = plan.make(history, :value(result, none))
-    check_replay(work, history, chosen, result)
-    verdicts.push(check_verdict(work, history, chosen, result))
+fn is_repeated(work: Work, choice: Choice, today: [Record]) -> Bool {
+  match choice {
+    :value(name, _) => today.any(record => record.outcome.run.changes.has(name))
+      and today[today.size - 1].after.values.get(name) == value_of(work, choice)
+    :output(number) => {
+      then = work.records[number - 1]
+
+      // If ids show that the run's cell is still there, a copy of it won't do.
+      if work.logs_ids and work.saves_ids and work.cells.find(then.cell) is some(at) {
+        today.get(at)?.outcome == then.outcome
+      } else {
+        today.any(record => record.outcome == then.outcome)
+      }
+    }
+  }
+}
+
+fn check_verdict(work: Work, choice: Choice, compared: Comparison) {
+  today = run_notebook(work)
+  repeats = is_repeated(work, choice, today)
+  if compared.verdict() == :same { expect repeats }
+  if compared.doubts.is_empty() and today.all(record => record.outcome.run.error is none) {
+    expect repeats == (compared.verdict() == :same)
+  }
+}
+
+// Each name's last value, and a few runs' outputs and the values after them.
+fn choices(work: Work, seed: u64) -> List<Choice> {
+  var found = toy.names.map(name => Choice.value(name, none)), rng = random.new(~seed)
+  for _ in 0..min(work.records.size, 3) {
+    number = 1 + rng.below(work.records.size)
+    found.push(:output(number))
+    found.push(:value(toy.names[rng.below(toy.names.size)], number))
   }
 
-  verdicts
+  found
+}
+
+type Option = last_value | after | run
+
+// The kind of case that a verdict was checked in.
+data Case { option: Option, logs_ids: Bool, saves_ids: Bool, verdict: Verdict }
+
+fn option_of(choice: Choice) -> Option {
+  match choice {
+    :value(_, none) => :last_value
+    :value(_, some(_)) => :after
+    :output(_) => :run
+  }
+}
+
+fn check(seed: u64) -> List<Case> {
+  work = toy.random_work(seed)
+  history = log.parse(work.log)
+  today = notebook.parse(work.notebook())
+  forecast = Forecast(history, today)
+  var cases = List<Case>()
+  for choice in choices(work, seed) {
+    if value_of(work, choice) is none {
+      expect plan.make(history, choice) fails _
+      continue
+    }
+
+    chosen = plan.make(history, choice)
+    check_replay(work, choice, script.write(history, chosen, today))
+    compared = comparison.compare(chosen, today, forecast)
+    check_verdict(work, choice, compared)
+    cases.push(Case {
+      option: option_of(choice),
+      logs_ids: work.logs_ids,
+      saves_ids: work.saves_ids,
+      verdict: compared.verdict(),
+    })
+  }
+
+  cases
 }
 
 test "replays and verdicts agree with what really happens" (seed: u64) { _ = check(seed) }
 
-test "the random sessions often reach every verdict" {
-  var verdicts = List<Verdict>()
-  for seed in 0..2000 { verdicts.append(check(u64(seed))) }
-  for verdict in Verdict.all { expect verdicts.count(found => found == verdict) >= 100 }
+test "the random sessions often reach every verdict, for each option, with and without ids" {
+  set_time_limit(120s)
+  var counts = Map<Case, Int>()
+  for seed in 0..4000 {
+    for case in check(u64(seed)) { counts.increment(case) }
+  }
+
+  expect counts.size == Option.all.size * 2 * 2 * Verdict.all.size
+  for _, count in counts { expect count >= 25 }
 }

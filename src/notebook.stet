@@ -50,6 +50,19 @@ pub fn Notebook.cell_for(self, run: Run) -> Size? {
   }
 }
 
+// Returns every cell that a run may have come from. There are several if they all have its text,
+// and none has its id too.
+pub fn Notebook.cells_for(self, run: Run) -> List<Size> {
+  var copies = List<Size>()
+  for at, cell in @cells {
+    if cell.code != run.code { continue }
+    if cell.id is not none and cell.id == run.cell_id { return [at] }
+    copies.push(at)
+  }
+
+  if copies.is_empty() and @cell_for(run) is some(edited) { [edited] } else { copies }
+}
+
 // Reads an .ipynb file of format 4. Cells have ids from format 4.5 on.
 pub fn parse(contents: [u8]) -> Notebook {
   // A plot's saved output may hold NaN, which strict JSON doesn't allow.

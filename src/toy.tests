@@ -4,7 +4,7 @@ import json
 import random
 import ./history { Kind, Name, Run }
 
-const names: List<Name> = [
+pub const names: List<Name> = [
   Name { kind: :variable, text: "a" },
   Name { kind: :variable, text: "b" },
   Name { kind: :file, text: "a" },
@@ -55,17 +55,25 @@ fn mix(state: u64, input: u64) -> u64 {
   product ^ (product >> 31)
 }
 
+// A run's cell as it was then, what the run did, and all the values that it left.
+pub data Record { cell: Cell, outcome: Outcome, after: Machine }
+
 pub data Work {
   rng: random.Rng,
   machine: Machine = Machine {},
   log: Text = "",
-  outcomes: List<Outcome> = [],  // one for each run
+  logs_ids: Bool,
+  saves_ids: Bool,
+  records: List<Record> = [],  // one for each run
   cells: List<Cell> = [],
   programs: List<Program> = [],  // by version
 }
 
 pub fn random_work(seed: u64) -> Work {
-  var work = Work { rng: random.new(seed) }
+  var rng = random.new(seed)
+  logs_ids = rng.below(3) > 0
+  saves_ids = rng.below(3) > 0
+  var work = Work { rng, logs_ids, saves_ids }
   for _ in 0..work.rng.below(40) { work.act() }
   work
 }
@@ -73,7 +81,8 @@ pub fn random_work(seed: u64) -> Work {
 // Today's notebook, as an .ipynb file.
 pub fn Work.notebook(self) -> Text {
   cells = @cells.map(cell => {
-    `{"cell_type": "code", ` + "\"id\": \"{cell.id}\", \"source\": \"{cell.program.code()}\"}"
+    id = if @saves_ids { "\"id\": \"{cell.id}\", " } else { "" }
+    "\{{id}\"cell_type\": \"code\", \"source\": \"{cell.program.code()}\"}"
   })
 
   "\{\"cells\": [{cells.join(", ")}]}"
@@ -88,7 +97,7 @@ fn Work.act(edit self) {
   }
 
   cell = @rng.below(@cells.size)
-  match @rng.below(12) {
+  match @rng.below(13) {
     0 => @cells[cell].program = @write_program()
     1 => _ = @cells.remove(cell)
     2 => @cells.swap(cell, @rng.below(@cells.size))
@@ -98,6 +107,7 @@ fn Work.act(edit self) {
       @log += `{"event": "restart"}` + "\n"
     }
     6 | 7 => for each_cell in 0..@cells.size { @run(each_cell) }
+    8 => @cells.push(Cell { ..@cells[cell], id: -1 - @rng.below(1000) })  // A paste has a new id.
     else => @run(cell)
   }
 }
@@ -120,8 +130,9 @@ fn Work.some_names(edit self, most: Size) -> List<Name> {
 fn Work.run(edit self, at: Size) {
   cell = @cells[at]
   outcome = @machine.execute(cell.program)
-  @log += log_line(Run { ..outcome.run, cell_id: "{cell.id}" })
-  @outcomes.push(outcome)
+  cell_id: Text? = if @logs_ids { "{cell.id}" } else { none }
+  @log += log_line(Run { ..outcome.run, cell_id })
+  @records.push(Record { cell, outcome, after: @machine })
 }
 
 fn log_line(run: Run) -> Text {
