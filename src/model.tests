@@ -3,9 +3,10 @@
 import random
 import ./comparison { Comparison, Verdict }
 import ./forecast { Forecast }
+import ./history { History, Name }
 import ./log
 import ./notebook
-import ./plan { Choice }
+import ./plan { Choice, Plan }
 import ./script
 import ./toy { Machine, Record, Work }
 
@@ -49,6 +50,34 @@ fn check_replay(work: Work, choice: Choice, text: Str) {
       expect text.contains("\nshow('{name.text}')\n") == (name.kind == :variable)
     }
     :output(number) => expect last == number and not text.contains("\nshow(")
+  }
+}
+
+// Runs the plan in the folder as it is today, where the cautions have to foretell any harm.
+fn check_cautions(work: Work, history: History, chosen: Plan) {
+  var machine = copy work.machine, written = Set<Name>(), inputs = Set<Name>()
+  var is_faithful = true, lacks_variable = false
+  machine.restart()
+  for step, at in chosen.runs {
+    if chosen.restarts_before(history, step) { machine.restart() }
+    then = work.records[at]
+    now = machine.execute(then.cell.program)
+    if now != then.outcome { is_faithful = false }
+    if then.outcome.run.error == "NameError" { lacks_variable = true }
+    inputs.extend(
+      then.outcome.run.reads.filter(name => name.kind == :file and not written.has(name))
+    )
+    written.extend(then.outcome.run.changes)
+  }
+
+  expect Set.of(chosen.inputs) == inputs
+  expect chosen.cautions.any(caution => caution is :unset_variable(_, _)) == lacks_variable
+  expect chosen.cautions.any(caution => caution is :changed_input(_, _)) == not is_faithful
+  if not is_faithful { return }
+
+  for file in toy.names.filter(name => name.kind == :file) {
+    is_named = chosen.cautions.any(caution => caution is :older_file(named, _) and named == file)
+    if machine.values.get(file) != work.machine.values.get(file) { expect is_named }
   }
 }
 
@@ -130,6 +159,7 @@ fn check(seed: u64) -> List<Case> {
 
     chosen = plan.make(history, choice)
     check_replay(work, choice, script.write(history, chosen, today))
+    check_cautions(work, history, chosen)
     compared = comparison.compare(chosen, today, forecast)
     check_verdict(work, choice, compared)
     cases.push(Case {
@@ -143,7 +173,7 @@ fn check(seed: u64) -> List<Case> {
   cases
 }
 
-test "replays and verdicts agree with what really happens" (seed: u64) { _ = check(seed) }
+test "replays, cautions and verdicts agree with what really happens" (seed: u64) { _ = check(seed) }
 
 test "the random sessions often reach every verdict, for each option, with and without ids" {
   set_time_limit(120s)
