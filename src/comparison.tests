@@ -120,3 +120,19 @@ test "where an id does say, a copy of the cell doesn't count" {
   expect compare(plan.make(history, :output(2)), notebook, Forecast(history, notebook)).differences
     == [other_input(1, 3, "x", 0, 5)]
 }
+
+test "a cell that only sometimes needs a variable that's unset leaves the answer unknown" {
+  plot = "plot: x ->"
+  frugal = Run { ..run_of(plot), reads: [name("w")] }
+  needy = Run { ..frugal, reads: [name("w"), name("x")] }
+  var history = history_of([load, save])
+  for run in each([frugal, needy], [needy, frugal]) {
+    history.add(run_of("old: w -> w"))
+    history.add(run)
+  }
+
+  history.add(run_of("new: -> w"))
+  notebook = notebook_of(["new: -> w", plot, load, save])
+  comparison = compare(plan.make(history, :output(2)), notebook, Forecast(history, notebook))
+  expect comparison.verdict() == :unknown and comparison.doubts == [(1, :may_lack(5, name("x")))]
+}

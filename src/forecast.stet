@@ -13,7 +13,8 @@ pub type Basis =
   | guess(Doubt)
 
 pub type Doubt =
-  | varying(Size)  // It has changed different things on different runs.
+  | varying(Size)         // It has changed different things on different runs.
+  | may_lack(Size, Name)  // On some runs but not all, it needed a variable that would be unset.
   | unfinished(Size)
   | earlier_edit(Size)
   | never_ran
@@ -78,25 +79,47 @@ fn has_no_code(code: Str) -> Bool {
 // Chooses among the runs of the next cell's text, of which there's at least one.
 fn Forecast.choose_basis(self, runs: [Size]) -> Basis {
   finished = runs.filter(at => @history.runs[at].error is none)
-  matching = runs.filter(at => @has_inputs(at, name => @history.source_now(name)))
+  matching = runs.filter(at => @has_todays_values(at, @history.runs[at].reads))
   if matching.last_where(at => @history.runs[at].error is none) is some(run) {
     return :same_inputs(run)
   }
 
-  // A failure such as a missing package isn't due to the inputs, if they've worked another time.
-  if matching.last_where(at => not @history.runs[at].was_interrupted()) is some(failed)
-      and not finished.any(at => @has_inputs(failed, name => @history.source_before(at, name))) {
-    return :same_inputs(failed)
-  }
+  if @lasting_failure(matching, finished) is some(run) { return :same_inputs(run) }
 
   latest = finished.last() else return :guess(:unfinished(runs[runs.size - 1]))
   is_steady = finished.all(at => @history.runs[at].changes == @history.runs[latest].changes)
-  if is_steady { :same_text(latest) } else { :guess(:varying(latest)) }
+  if not is_steady { return :guess(:varying(latest)) }
+
+  lacking = finished.filter_map(at => @lacking_variable(at))
+  if 0 < lacking.size < finished.size { return :guess(:may_lack(latest, lacking[0])) }
+  :same_text(latest)
 }
 
-// Whether `source` gives the same value as `run` had for everything that it read.
-fn Forecast.has_inputs(self, run: Size, source: fn(Name) -> Size?) -> Bool {
-  @history.runs[run].reads.all(name => @are_twins(@history.source_before(run, name), source(name)))
+// Finds a variable that was set when `run` read it, and that the next cell would find unset.
+fn Forecast.lacking_variable(self, run: Size) -> Name? {
+  @history.runs[run].reads.first_where(
+    name => @history.source_before(run, name) is not none and @history.source_now(name) is none
+  )
+}
+
+// Finds the last of the `failed` runs, which had today's inputs, that would fail again. A failure
+// such as a missing package isn't due to the inputs, if they've worked another time.
+fn Forecast.lasting_failure(self, failed: [Size], finished: [Size]) -> Size? {
+  // Remembering these keeps a long log from taking quadratic time.
+  var harmless = Set<List<Name>>()
+  for at in reverse failed {
+    run = @history.runs[at]
+    if run.was_interrupted() or harmless.has(run.reads) { continue }
+    if not finished.any(other => @has_todays_values(other, run.reads)) { return at }
+    harmless.add(run.reads)
+  }
+
+  none
+}
+
+// Whether `names` had the same values before `run` as the next cell would find.
+fn Forecast.has_todays_values(self, run: Size, names: [Name]) -> Bool {
+  names.all(name => @are_twins(@history.source_before(run, name), @history.source_now(name)))
 }
 
 fn Forecast.add_cell(edit self, cell: Cell, basis: Basis) {
@@ -104,11 +127,10 @@ fn Forecast.add_cell(edit self, cell: Cell, basis: Basis) {
   run = match basis {
     :no_code | :guess(:never_ran) => bare
     :same_inputs(like) => Run { ..@history.runs[like], cell_id: cell.id }
-    :same_text(like) | :guess(:varying(like) | :unfinished(like) | :earlier_edit(like)) => Run {
-      ..bare,
-      reads: @history.runs[like].reads,
-      changes: @history.runs[like].changes,
-    }
+    :same_text(like)
+      | :guess(
+        :varying(like) | :may_lack(like, _) | :unfinished(like) | :earlier_edit(like)
+      ) => Run { ..bare, reads: @history.runs[like].reads, changes: @history.runs[like].changes }
   }
 
   @history.add(run)

@@ -38,6 +38,12 @@ test "a failure that went away by itself isn't expected again" {
   expect Forecast(history, notebook_of(["c: x -> y"])).bases == [:same_text(2)]
 }
 
+test "a failure by chance doesn't hide an earlier one that today's inputs would bring back" {
+  var history = history_of(["b: -> x", "c: x -> y", "a: -> x", "c: x -> y ! KeyError"])
+  history.add(Run { code: "c: x -> y", error: "MemoryError" })
+  expect Forecast(history, notebook_of(["a: -> x", "c: x -> y"])).bases[1] == :same_inputs(3)
+}
+
 test "a cell is only a guess if the log doesn't show what it does" {
   log: List<Str> = ["a: -> x", "b: x -> y ! KeyError", "c: -> z ! KeyboardInterrupt"]
   forecast = forecast_of(log, ["a: -> w", "b: x -> y", "c: -> z", "d: -> v"])

@@ -111,10 +111,43 @@ fn is_repeated(work: Work, choice: Choice, today: [Record]) -> Bool {
   }
 }
 
+// NOTES.md lets `compare` expect a cell that has always made the same changes to make them with new
+// inputs too. This finds one that doesn't, because of what's in the data.
+fn is_surprise(work: Work, now: Record) -> Bool {
+  if not now.cell.program.depends_on_data() { return false }
+  if work.records.any(then => then.outcome == now.outcome) { return false }
+  finishes = work.finishes(now.cell.program)
+  usual = finishes.last() else return false
+  finishes.all(run => run.changes == usual.changes)
+    and (now.outcome.run.error is not none or now.outcome.run.changes != usual.changes)
+}
+
+// It also lets `compare` expect a cell to stop if it has always needed a variable that would be
+// unset. This finds one that gets by, on a path that the log never showed.
+fn gets_by(work: Work, today: [Record], at: Size) -> Bool {
+  before = if at == 0 { Machine {} } else { today[at - 1].after }
+  finishes = work.finishes(today[at].cell.program)
+  today[at].cell.program.habit == :branching
+    and not finishes.is_empty()
+    and finishes.all(
+      run => run.reads.any(name => name.kind == :variable and not before.values.has(name))
+    )
+}
+
 fn check_verdict(work: Work, choice: Choice, compared: Comparison) {
   today = run_notebook(work)
   repeats = is_repeated(work, choice, today)
+  if today.find_where(record => is_surprise(work, record)) is some(cell) {
+    // It may then be wrong, but only if it said what it had assumed.
+    if compared.verdict() == :same and not repeats { expect compared.untried.has(cell) }
+    return
+  }
+
   if compared.verdict() == :same { expect repeats }
+  for at in 0..today.size {
+    if gets_by(work, today, at) { return }
+  }
+
   if compared.doubts.is_empty() and today.all(record => record.outcome.run.error is none) {
     expect repeats == (compared.verdict() == :same)
   }
@@ -145,8 +178,8 @@ fn option_of(choice: Choice) -> Option {
   }
 }
 
-fn check(seed: u64) -> List<Case> {
-  work = toy.random_work(seed)
+fn check(seed: u64, is_rough: Bool) -> List<Case> {
+  work = toy.random_work(seed, is_rough)
   history = log.parse(work.log)
   today = notebook.parse(work.notebook())
   forecast = Forecast(history, today)
@@ -158,8 +191,14 @@ fn check(seed: u64) -> List<Case> {
     }
 
     chosen = plan.make(history, choice)
-    check_replay(work, choice, script.write(history, chosen, today))
-    check_cautions(work, history, chosen)
+
+    // A failure by chance changes nothing here, so it's in a plan only if its own output was
+    // chosen.
+    if not work.records[chosen.last].outcome.failed_by_chance() {
+      check_replay(work, choice, script.write(history, chosen, today))
+      check_cautions(work, history, chosen)
+    }
+
     compared = comparison.compare(chosen, today, forecast)
     check_verdict(work, choice, compared)
     cases.push(Case {
@@ -173,13 +212,20 @@ fn check(seed: u64) -> List<Case> {
   cases
 }
 
-test "replays, cautions and verdicts agree with what really happens" (seed: u64) { _ = check(seed) }
+test "replays, cautions and verdicts agree with what really happens" (seed: u64, is_rough: Bool) {
+  _ = check(seed, is_rough)
+}
+
+test "the rare sessions that long searches have found" {
+  _ = check(each(15224345227007578036, 18136659939675836201, 2948187713076096417), true)
+}
 
 test "the random sessions often reach every verdict, for each option, with and without ids" {
   set_time_limit(120s)
+  is_rough = each(false, true)
   var counts = Map<Case, Int>()
-  for seed in 0..4000 {
-    for case in check(u64(seed)) { counts.increment(case) }
+  for seed in 0..8000 {
+    for case in check(u64(seed), is_rough) { counts.increment(case) }
   }
 
   expect counts.size == Option.all.size * 2 * 2 * Verdict.all.size

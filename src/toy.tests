@@ -11,8 +11,18 @@ pub const names: List<Name> = [
   Name { kind: :file, text: "b" },
 ]
 
-// A cell's code. If it has a bug, it fails after its first change.
-pub data Program { version: Int, reads: List<Name>, changes: List<Name>, has_bug: Bool }
+// The last three depend on the data, so one run of such a cell doesn't show what another would do.
+pub type Habit =
+  | steady
+  | buggy      // It fails after its first change.
+  | picky      // It fails on half of all inputs, before it changes anything.
+  | sparing    // On half of all inputs, it skips its first change.
+  | branching  // On half of all values of its first read, it skips the second.
+
+// A cell's code.
+pub data Program { version: Int, reads: List<Name>, changes: List<Name>, habit: Habit }
+
+pub fn Program.depends_on_data(self) -> Bool { @habit is :picky | :sparing | :branching }
 
 pub fn Program.code(self) -> Text { "program {@version}" }
 
@@ -26,6 +36,10 @@ pub fn Machine.restart(edit self) { @values.retain((name, _) => name.kind == :fi
 // What a recorder would log, and the value that the run displayed.
 pub data Outcome { run: Run, shown: u64 }
 
+pub fn Outcome.failed_by_chance(self) -> Bool {
+  @run.error == "MemoryError" or @run.error == "KeyboardInterrupt"
+}
+
 pub fn Machine.execute(edit self, program: Program) -> Outcome {
   var run = Run { code: program.code() }, value = mix(0, u64(program.version))
   for name in program.reads {
@@ -36,12 +50,18 @@ pub fn Machine.execute(edit self, program: Program) -> Outcome {
     }
 
     value = mix(value, @values.get(name) else 0)  // 0 is a file from before the log.
+    if program.habit == :branching and value % 2 == 0 { break }
   }
 
-  for name in program.changes {
+  if program.habit == :picky and value % 2 == 0 {
+    return Outcome { run: Run { ..run, error: "KeyError" }, shown: value }
+  }
+
+  for at, name in program.changes {
+    if program.habit == :sparing and at == 0 and value % 2 == 0 { continue }
     @values[name] = value
     run.changes.push(name)
-    if program.has_bug {
+    if program.habit == :buggy {
       run.error = "ValueError"
       break
     }
@@ -64,16 +84,17 @@ pub data Work {
   log: Text = "",
   logs_ids: Bool,
   saves_ids: Bool,
+  is_rough: Bool,              // Cells may depend on the data, and runs may fail by chance.
   records: List<Record> = [],  // one for each run
   cells: List<Cell> = [],
   programs: List<Program> = [],  // by version
 }
 
-pub fn random_work(seed: u64) -> Work {
+pub fn random_work(seed: u64, is_rough: Bool) -> Work {
   var rng = random.new(seed)
   logs_ids = rng.below(3) > 0
   saves_ids = rng.below(3) > 0
-  var work = Work { rng, logs_ids, saves_ids }
+  var work = Work { rng, logs_ids, saves_ids, is_rough }
   for _ in 0..work.rng.below(40) { work.act() }
   work
 }
@@ -86,6 +107,13 @@ pub fn Work.notebook(self) -> Text {
   })
 
   "\{\"cells\": [{cells.join(", ")}]}"
+}
+
+// The runs in which a program finished.
+pub fn Work.finishes(self, program: Program) -> List<Run> {
+  @records
+    .filter(record => record.cell.program == program and record.outcome.run.error is none)
+    .map(record => record.outcome.run)
 }
 
 // Does one thing that a person might do in a notebook.
@@ -115,7 +143,15 @@ fn Work.act(edit self) {
 fn Work.write_program(edit self) -> Program {
   reads = @some_names(2)
   changes = @some_names(2)
-  program = Program { version: @programs.size, reads, changes, has_bug: @rng.below(10) == 0 }
+  habit: Habit = match @rng.below(10) {
+    0 => :buggy
+    1 | 2 if @is_rough => :picky
+    3 if @is_rough => :sparing
+    4 if @is_rough => :branching
+    else => :steady
+  }
+
+  program = Program { version: @programs.size, reads, changes, habit }
   @programs.push(program)
   program
 }
@@ -129,7 +165,15 @@ fn Work.some_names(edit self, most: Size) -> List<Name> {
 
 fn Work.run(edit self, at: Size) {
   cell = @cells[at]
-  outcome = @machine.execute(cell.program)
+
+  // Until a cell has finished, no log could show that its failure was by chance.
+  outcome = if @is_rough and @rng.below(8) == 0 and not @finishes(cell.program).is_empty() {
+    error = if @rng.below(2) == 0 { "MemoryError" } else { "KeyboardInterrupt" }
+    Outcome { run: Run { code: cell.program.code(), error }, shown: 0 }
+  } else {
+    @machine.execute(cell.program)
+  }
+
   cell_id: Text? = if @logs_ids { "{cell.id}" } else { none }
   @log += log_line(Run { ..outcome.run, cell_id })
   @records.push(Record { cell, outcome, after: @machine })
