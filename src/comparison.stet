@@ -58,7 +58,7 @@ pub fn compare(plan: Plan, notebook: Notebook, forecast: Forecast) -> Comparison
   }
 
   // Any cell might overwrite a file or a variable, but not what an earlier one has displayed.
-  relevant = if plan.name is none { needed } else { notebook.cells.size }
+  relevant = if plan.name is none and maker is some(cell) { cell + 1 } else { notebook.cells.size }
   var doubts = List<(Size, Doubt)>(), untried = List<Size>()
   for cell, basis in forecast.bases[..relevant] {
     match basis {

@@ -136,3 +136,14 @@ test "a cell that only sometimes needs a variable that's unset leaves the answer
   comparison = compare(plan.make(history, :output(2)), notebook, Forecast(history, notebook))
   expect comparison.verdict() == :unknown and comparison.doubts == [(1, :may_lack(5, name("x")))]
 }
+
+test "a cell that has changed different things on the very same inputs leaves the answer unknown" {
+  luck = "luck: x -> x"
+  var history = history_of([load, luck, load])
+  history.add(Run { ..run_of(luck), changes: [] })
+  history.add(run_of(save))
+  notebook = notebook_of([load, luck, save])
+  chosen = plan.make(history, each(:value(name("o.csv"), none), :output(4), :output(5)))
+  comparison = compare(chosen, notebook, Forecast(history, notebook))
+  expect comparison.verdict() == :unknown and comparison.doubts == [(1, :varying(3))]
+}

@@ -80,19 +80,23 @@ fn has_no_code(code: Str) -> Bool {
 fn Forecast.choose_basis(self, runs: [Size]) -> Basis {
   finished = runs.filter(at => @history.runs[at].error is none)
   matching = runs.filter(at => @has_todays_values(at, @history.runs[at].reads))
-  if matching.last_where(at => @history.runs[at].error is none) is some(run) {
-    return :same_inputs(run)
+  repeats = matching.filter(at => @history.runs[at].error is none)
+  if repeats.last() is some(run) {
+    return if @all_change_alike(repeats, run) { :same_inputs(run) } else { :guess(:varying(run)) }
   }
 
   if @lasting_failure(matching, finished) is some(run) { return :same_inputs(run) }
 
   latest = finished.last() else return :guess(:unfinished(runs[runs.size - 1]))
-  is_steady = finished.all(at => @history.runs[at].changes == @history.runs[latest].changes)
-  if not is_steady { return :guess(:varying(latest)) }
+  if not @all_change_alike(finished, latest) { return :guess(:varying(latest)) }
 
   lacking = finished.filter_map(at => @lacking_variable(at))
   if 0 < lacking.size < finished.size { return :guess(:may_lack(latest, lacking[0])) }
   :same_text(latest)
+}
+
+fn Forecast.all_change_alike(self, runs: [Size], like: Size) -> Bool {
+  runs.all(at => @history.runs[at].changes == @history.runs[like].changes)
 }
 
 // Finds a variable that was set when `run` read it, and that the next cell would find unset.
