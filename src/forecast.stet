@@ -72,8 +72,10 @@ pub fn Forecast.are_twins(self, first: Size?, second: Size?) -> Bool {
 
 fn Forecast.first_twin(self, step: Size?) -> Size? { @first_twins[try step] }
 
+const line_ends = ascii_set("\r\n")  // To Python, either is one by itself.
+
 fn has_no_code(code: Str) -> Bool {
-  code.lines().all(line => line.is_blank() or line.trim().starts_with("#"))
+  code.split_in(line_ends).all(line => line.is_blank() or line.trim().starts_with("#"))
 }
 
 // Chooses among the runs of the next cell's text, of which there's at least one.

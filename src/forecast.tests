@@ -62,6 +62,13 @@ test "a cell that has changed different things is a guess, given new inputs" {
 }
 
 test "a cell of comments needs no run" {
-  notebook = Notebook([Cell { number: 1, id: none, code: each("", "# later\n\n  # more") }])
+  notebook = Notebook([
+    Cell { number: 1, id: none, code: each("", "# later\n\n  # more", "# later\r\n# more\r") },
+  ])
   expect Forecast(History.new(), notebook).bases == [:no_code]
+}
+
+test "a carriage return ends a comment, as it does in Python" {
+  notebook = Notebook([Cell { number: 1, id: none, code: "# later\rx = 2" }])
+  expect Forecast(History.new(), notebook).bases == [:guess(:never_ran)]
 }
