@@ -71,7 +71,7 @@ pub fn file_name(path: Str) -> Name {
     if part == "" or part == "." { continue }
     if part == ".." and parts.last() is some(parent) and parent != ".." {
       _ = parts.pop()
-    } else {
+    } else if part != ".." or not path.starts_with("/") {  // The root is its own parent.
       parts.push(part)
     }
   }

@@ -60,3 +60,38 @@ test "a file has one name, however it's spelled" {
   expect file_name("/d/a.csv").text == "/d/a.csv"
   expect file_name("d/..").text == "."
 }
+
+type Part = a | b | empty | here | up
+
+fn spelled(parts: [Part]) -> Text {
+  parts
+    .map(part => match part {
+      :a => "a"
+      :b => "b"
+      :empty => ""
+      :here => "."
+      :up => ".."
+    })
+    .join("/")
+}
+
+// Where a path leads from a folder, on a disk that has no links.
+fn destination(from: [Text], path: Str) -> List<Text> {
+  var folder: List<Text> = if path.starts_with("/") { [] } else { copy from }
+  for part in path.split('/') {
+    if part == ".." { _ = folder.pop() } else if part != "" and part != "." { folder.push(part) }
+  }
+
+  folder
+}
+
+test "two paths get one name exactly if they lead to one place" (
+  first: List<Part>,
+  second: List<Part>,
+) {
+  from = List.filled_by(first.size + second.size + 1, depth => "folder {depth}")
+  is_one_place = destination(from, spelled(first)) == destination(from, spelled(second))
+  expect (file_name(spelled(first)) == file_name(spelled(second))) == is_one_place
+}
+
+test "there's nothing above the root" { expect file_name("/d/../../a.csv").text == "/a.csv" }
