@@ -3,6 +3,7 @@
 // log's, and they find the files that the log left behind.
 import ./history { History, Name, Run }
 import ./notebook { Cell, Notebook }
+import ./twins { Twins }
 
 // How we know what a cell would read and change. Each case holds the logged run that it's taken
 // from.
@@ -19,18 +20,14 @@ pub type Doubt =
   | earlier_edit(Size)
   | never_ran
 
-// All that decides what a run makes. An input is a name and the first twin of its source.
-data Recipe { code: Text, inputs: List<(Name, Size?)>, changes: List<Name>, exception: Text? }
-
-// A step is a position in `history`: a logged run, or else a cell. Steps with the same recipe are
-// twins, and are taken to make the same values.
+// A step is a position in `history`: a logged run, or else a cell.
 pub type Forecast {
   pub readonly history: History,
   pub readonly logged: Size,             // how many of the steps are logged runs
   pub readonly bases: List<Basis> = [],  // one for each cell
-  first_twins: List<Size> = [],          // one for each step
-  recipes: Map<Recipe, Size> = Map(),
+  twins: Twins,
 }
+  claim @history.runs.size == @logged + @bases.size and @twins.cover(@history, @history.runs.size)
 
 pub fn Forecast.new(take history: History, notebook: Notebook) -> Forecast {
   var by_code = Map<Text, List<Size>>(), by_id = Map<Text, Size>()
@@ -40,9 +37,8 @@ pub fn Forecast.new(take history: History, notebook: Notebook) -> Forecast {
   }
 
   logged = history.runs.size
-  var forecast = Forecast { history, logged }
-  for step in 0..logged { forecast.find_twin(step) }
-  forecast.history.restart()
+  history.restart()
+  var forecast = Forecast { twins: Twins(history), history, logged }
   for cell in notebook.cells {
     basis: Basis = if has_no_code(cell.code) {
       :no_code
@@ -67,10 +63,10 @@ pub fn Forecast.cell_of(self, step: Size?) -> Size? { Size.of(try step - @logged
 
 // Whether two sources give the same values. None is a name that nothing has written.
 pub fn Forecast.are_twins(self, first: Size?, second: Size?) -> Bool {
-  @first_twin(first) == @first_twin(second)
-}
+  claim result == twins.are_alike(@history, first, second)
 
-fn Forecast.first_twin(self, step: Size?) -> Size? { @first_twins[try step] }
+  @twins.has_pair(@history, first, second)
+}
 
 const line_ends = ascii_set("\r\n")  // To Python, either is one by itself.
 
@@ -139,15 +135,9 @@ fn Forecast.add_cell(edit self, cell: Cell, basis: Basis) {
       ) => Run { ..bare, reads: @history.runs[like].reads, changes: @history.runs[like].changes }
   }
 
+  spec before = @history
   @history.add(run)
+  proof twins.cover_lasts(@twins, before, @history)
   @bases.push(basis)
-  @find_twin(@history.runs.size - 1)
-}
-
-fn Forecast.find_twin(edit self, step: Size) {
-  run = @history.runs[step]
-  if run.was_interrupted() { return @first_twins.push(step) }
-  inputs = run.reads.map(name => (name, @first_twin(@history.source_before(step, name))))
-  recipe = Recipe { code: run.code, inputs, changes: run.changes, exception: run.exception() }
-  @first_twins.push(@recipes.get_or_insert(recipe, step))
+  @twins.add_next(@history)
 }

@@ -67,6 +67,26 @@ pub spec fn History.is_latest(self, source: Size?, name: Name, end: Int, session
   }
 }
 
+// The run whose value of `name` run `reader` found. Just past the end, it's what the next run
+// would.
+pub spec fn History.source_of(self, reader: Size, name: Name) -> Size? {
+  opaque
+
+  claim @is_latest(result, name, reader, @session_of(reader))
+
+  range_list(0, reader).find_last_where(writer => @is_visible(writer, name, @session_of(reader)))
+}
+
+pub spec fn History.session_of(self, run: Size) -> Int { @sessions.get(run) else @session }
+
+// Whether this has the runs of `earlier`, with the same sources, and perhaps more after them.
+pub spec fn History.continues(self, earlier: History) -> Bool {
+  earlier.runs.size <= @runs.size and every reader, run in earlier.runs {
+    @runs[reader] == run
+      and every name: Name { @source_of(reader, name) == earlier.source_of(reader, name) }
+  }
+}
+
 pub fn History.new() -> History {
   claim result.runs.is_empty()
 
@@ -76,6 +96,11 @@ pub fn History.new() -> History {
 pub fn History.add(edit self, take run: Run) {
   claim @runs == old @runs + [old run]
   claim @sessions == old @sessions + [@session] and @session == old @session
+  claim every reader in 0..@runs.size {
+    every name: Name {
+      @source_of(reader, name) == (old self).source_of(reader, name)
+    }
+  }
 
   add_writer(edit @writers, run.changes, @runs.size)
   @sessions.push(@session)
@@ -109,6 +134,11 @@ spec fn with_writer(writers: [Size], run: Size, is_writer: Bool) -> [Size] {
 pub fn History.restart(edit self) {
   claim @runs == old @runs and @sessions == old @sessions
   claim every each in @sessions { each < @session }
+  claim every reader in 0..@runs.size {
+    every name: Name {
+      @source_of(reader, name) == (old self).source_of(reader, name)
+    }
+  }
 
   @session += 1
 }
@@ -117,6 +147,7 @@ pub fn History.restart(edit self) {
 pub fn History.source_before(self, reader: Size, name: Name) -> Size? {
   require reader < @runs.size
   claim @is_latest(result, name, reader, @sessions[reader])
+  claim result == @source_of(reader, name)
 
   @latest_visible(name, reader, @sessions[reader])
 }
@@ -132,6 +163,7 @@ pub fn History.source_after(self, run: Size, name: Name) -> Size? {
 // Returns the run whose value of `name` the next run would see.
 pub fn History.source_now(self, name: Name) -> Size? {
   claim @is_latest(result, name, @runs.size, @session)
+  claim result == @source_of(@runs.size, name)
 
   @latest_visible(name, @runs.size, @session)
 }

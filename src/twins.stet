@@ -1,0 +1,152 @@
+// Finds which runs are twins: they had the same text and the same inputs, all the way back. Twins
+// are taken to make the same values.
+import ./history { History, Name, Run }
+
+// Whether two runs had the same text, and read, changed and raised the same things.
+pub spec fn did_the_same(first: Run, second: Run) -> Bool {
+  first.code == second.code
+    and first.reads == second.reads
+    and first.changes == second.changes
+    and first.exception() == second.exception()
+    and not first.was_interrupted()
+}
+
+// What it means to be twins. None is a name that nothing has written.
+pub spec fn are_alike(history: History, first: Size?, second: Size?) -> Bool {
+  decreases if first is some(run) { run + 1 } else { 0 }
+
+  if first == second { return true }
+  (some(a), some(b)) = (first, second) else return false
+  a < history.runs.size
+    and b < history.runs.size
+    and did_the_same(history.runs[a], history.runs[b])
+    and every name in history.runs[a].reads {
+      are_alike(history, history.source_of(a, name), history.source_of(b, name))
+    }
+}
+
+// All that decides what a run makes. An input is a name and the first twin of its source.
+data Recipe { code: Text, inputs: List<(Name, Size?)>, changes: List<Name>, exception: Text? }
+
+pub type Twins {
+  firsts: List<Size> = [],  // each run's first twin
+  by_recipe: Map<Recipe, Size> = Map(),
+  recipes: ProofOnly<List<Recipe>> = proof_only([]),  // one for each run
+}
+  claim @recipes.size == @firsts.size
+  claim every run, first in @firsts { first <= run }
+  claim every recipe, first in @by_recipe {
+    first < @firsts.size and @recipes[first] == recipe and not is_unique(recipe)
+  }
+  claim every run, recipe in @recipes {
+    if is_unique(recipe) { @firsts[run] == run } else { @by_recipe.get(recipe) == @firsts[run] }
+  }
+
+spec fn is_unique(recipe: Recipe) -> Bool { recipe.exception == "KeyboardInterrupt" }
+
+// Whether these are the twins of the first `count` runs of `history`.
+pub spec fn Twins.cover(self, history: History, count: Int) -> Bool {
+  @firsts.size == count
+    and count <= history.runs.size
+    and every run in 0..count { @is_recipe(history, run, @recipes[run]) }
+}
+
+spec fn Twins.is_recipe(self, history: History, at: Size, recipe: Recipe) -> Bool {
+  run = history.runs.get(at) else return false
+  recipe.code == run.code
+    and recipe.changes == run.changes
+    and recipe.exception == run.exception()
+    and recipe.inputs.size == run.reads.size
+    and every i, name in run.reads {
+      recipe.inputs[i].0 == name
+        and recipe.inputs[i].1 == @first_or_none(history.source_of(at, name))
+    }
+}
+
+spec fn Twins.first_or_none(self, run: Size?) -> Size? { @firsts.get(try run) }
+
+pub fn Twins.new(history: History) -> Twins {
+  claim result.cover(history, history.runs.size)
+
+  var twins = Twins {}
+  for run in 0..history.runs.size {
+    invariant twins.cover(history, run)
+
+    twins.add_next(history)
+  }
+
+  twins
+}
+
+// Takes in the first run of `history` that it doesn't cover yet.
+pub fn Twins.add_next(edit self, history: History) {
+  proved require @cover(history, @firsts.size)
+  claim @cover(history, (old @firsts).size + 1)
+
+  at = @firsts.size
+  recipe = @recipe_of(history, at)
+  @recipes = proof_only(@recipes + [recipe])
+  @firsts.push(
+    if history.runs[at].was_interrupted() { at } else { @by_recipe.get_or_insert(recipe, at) }
+  )
+}
+
+fn Twins.recipe_of(self, history: History, at: Size) -> Recipe {
+  proved require at <= @firsts.size
+  claim @is_recipe(history, at, result)
+
+  run = history.runs[at]
+  inputs = run.reads.map(name => (name, @first_of(history.source_before(at, name))))
+  Recipe { code: run.code, inputs, changes: run.changes, exception: run.exception() }
+}
+
+pub fn Twins.has_pair(self, history: History, first: Size?, second: Size?) -> Bool {
+  proved require @cover(history, history.runs.size)
+  claim result == are_alike(history, first, second)
+
+  is_pair = @first_of(first) == @first_of(second)
+  proof pairs_are_alike(self, history, first, second)
+  is_pair
+}
+
+fn Twins.first_of(self, run: Size?) -> Size? { @firsts[try run] }
+
+// Runs are paired exactly if they're alike.
+proof fn pairs_are_alike(twins: Twins, history: History, first: Size?, second: Size?) {
+  require twins.cover(history, history.runs.size)
+  require (first else -1) < history.runs.size and (second else -1) < history.runs.size
+  decreases if first is some(run) { run + 1 } else { 0 }
+  claim (twins.first_or_none(first) == twins.first_or_none(second))
+    == are_alike(history, first, second)
+
+  if first is some(a) and second is some(b) and a != b {
+    reads = history.runs[a].reads
+    prove every name in reads {
+      (twins.first_or_none(history.source_of(a, name))
+          == twins.first_or_none(history.source_of(b, name)))
+        == are_alike(history, history.source_of(a, name), history.source_of(b, name))
+    } by {
+      pairs_are_alike(twins, history, history.source_of(a, name), history.source_of(b, name))
+    }
+
+    prove twins.is_recipe(history, a, twins.recipes[a])
+      and twins.is_recipe(history, b, twins.recipes[b])
+    prove (twins.firsts[a] == twins.firsts[b])
+      == (twins.recipes[a] == twins.recipes[b] and not is_unique(twins.recipes[a]))
+    if twins.recipes[a] == twins.recipes[b] {
+      prove every i in 0..reads.size { reads[i] == history.runs[b].reads[i] }
+      prove reads == history.runs[b].reads
+    }
+
+    if are_alike(history, first, second) {
+      prove every i in 0..reads.size { twins.recipes[a].inputs[i] == twins.recipes[b].inputs[i] }
+      prove twins.recipes[a].inputs == twins.recipes[b].inputs
+    }
+  }
+}
+
+// What comes later in a history doesn't change the twins of the runs before it.
+pub proof fn cover_lasts(twins: Twins, before: History, after: History) {
+  require twins.cover(before, before.runs.size) and after.continues(before)
+  claim twins.cover(after, before.runs.size)
+}
