@@ -29,21 +29,114 @@ pub type Forecast {
 }
   claim @history.runs.size == @logged + @bases.size and @twins.cover(@history, @history.runs.size)
 
+  // The cells run in one new interpreter.
+  claim every step, session in @history.sessions {
+    (session == @history.session) == (step >= @logged)
+  }
+
+  claim every cell, basis in @bases {
+    is_grounded(@history, @logged, @logged + cell, @history.runs[@logged + cell].code, basis)
+      and follows(@history, @history.runs[@logged + cell], basis)
+  }
+
+// Whether the first `logged` runs bear out `basis`, for a cell at `step` that has this code.
+spec fn is_grounded(history: History, logged: Size, step: Size, code: Str, basis: Basis) -> Bool {
+  match basis {
+    :no_code => has_no_code(code)
+    :same_inputs(like) => like < logged
+      and is_run_of(history, like, code)
+      and has_same_inputs(history, like, step)
+      and not history.runs[like].was_interrupted()
+      and every run in 0..logged {
+        if is_finish_of(history, run, code) and has_same_inputs(history, run, step) {
+          history.runs[run].changes == history.runs[like].changes
+        }
+      }
+    :same_text(like) => like < logged
+      and is_finish_of(history, like, code)
+      and every run in 0..logged {
+        (if is_finish_of(history, run, code) {
+          history.runs[run].changes == history.runs[like].changes
+            and lacks_variable(history, run, step) == lacks_variable(history, like, step)
+        })
+          and (if is_run_of(history, run, code) and has_same_inputs(history, run, step) {
+            history.runs[run].error is not none
+              and (history.runs[run].was_interrupted() or any other in 0..logged {
+                is_finish_of(history, other, code)
+                  and has_same_values(history, other, step, history.runs[run].reads)
+              })
+          })
+      }
+    :guess(_) => true
+  }
+}
+
+// Whether a cell's step does what its basis says.
+spec fn follows(history: History, step: Run, basis: Basis) -> Bool {
+  match basis {
+    :no_code => step.reads.is_empty() and step.changes.is_empty() and step.error is none
+    :same_inputs(like) | :same_text(like) => history.runs.get(like) is some(run)
+      and step.reads == run.reads
+      and step.changes == run.changes
+      and step.error == run.error
+    :guess(_) => true
+  }
+}
+
+spec fn is_run_of(history: History, run: Size, code: Str) -> Bool {
+  run < history.runs.size and history.runs[run].code == code
+}
+
+spec fn is_finish_of(history: History, run: Size, code: Str) -> Bool {
+  is_run_of(history, run, code) and history.runs[run].error is none
+}
+
+spec fn has_same_inputs(history: History, run: Size, step: Size) -> Bool {
+  run < history.runs.size and has_same_values(history, run, step, history.runs[run].reads)
+}
+
+spec fn has_same_values(history: History, run: Size, step: Size, names: [Name]) -> Bool {
+  every name in names {
+    twins.are_alike(history, history.source_of(run, name), history.source_of(step, name))
+  }
+}
+
+// Whether something that was set when `run` read it would be unset at `step`.
+pub spec fn lacks_variable(history: History, run: Size, step: Size) -> Bool {
+  run < history.runs.size and any name in history.runs[run].reads {
+    history.source_of(run, name) is not none and history.source_of(step, name) is none
+  }
+}
+
 pub fn Forecast.new(take history: History, notebook: Notebook) -> Forecast {
-  var by_code = Map<Text, List<Size>>(), by_id = Map<Text, Size>()
+  claim result.logged == (old history).runs.size and result.history.continues(old history)
+  claim result.bases.size == notebook.cells.size
+  claim every at, cell in notebook.cells {
+    result.history.runs[result.logged + at].code == cell.code
+  }
+
+  spec log = history
+  logged = history.runs.size
+  history.restart()
+  by_code = runs_by_code(history)
+  var by_id = Map<Text, Size>()
   for at, run in history.runs {
-    by_code.get_or_insert(run.code, []).push(at)
     if run.cell_id is some(id) { by_id[id] = at }
   }
 
-  logged = history.runs.size
-  history.restart()
   var forecast = Forecast { twins: Twins(history), history, logged }
-  for cell in notebook.cells {
+  for at, cell in notebook.cells {
+    invariant forecast.logged == logged
+      and forecast.bases.size == at
+      and forecast.history.continues(log)
+    invariant every done in 0..at {
+      forecast.history.runs[logged + done].code == notebook.cells[done].code
+    }
+
     basis: Basis = if has_no_code(cell.code) {
       :no_code
     } else if by_code.get(cell.code) is some(runs) {
-      forecast.choose_basis(runs)
+      forecast.choose_basis(cell.code, runs)
     } else if cell.id is some(id) and by_id.get(id) is some(run) {
       :guess(:earlier_edit(run))
     } else {
@@ -54,6 +147,27 @@ pub fn Forecast.new(take history: History, notebook: Notebook) -> Forecast {
   }
 
   forecast
+}
+
+fn runs_by_code(history: History) -> Map<Text, List<Size>> {
+  claim every code, runs in result {
+    every at: Size { runs.has(at) == is_run_of(history, at, code) }
+  }
+
+  var by_code = Map<Text, List<Size>>()
+  for at, run in history.runs {
+    invariant every code, runs in by_code {
+      every other: Size {
+        runs.has(other) == (other < at and is_run_of(history, other, code))
+      }
+    }
+
+    invariant every other in 0..at { by_code.has(history.runs[other].code) }
+
+    by_code.get_or_insert(run.code, []).push(at)
+  }
+
+  by_code
 }
 
 pub fn Forecast.step_of(self, cell: Size) -> Size { @logged + cell }
@@ -75,7 +189,13 @@ fn has_no_code(code: Str) -> Bool {
 }
 
 // Chooses among the runs of the next cell's text, of which there's at least one.
-fn Forecast.choose_basis(self, runs: [Size]) -> Basis {
+fn Forecast.choose_basis(self, code: Str, runs: [Size]) -> Basis {
+  proved require every at: Size {
+    runs.has(at) == (at < @logged and is_run_of(@history, at, code))
+  }
+
+  claim is_grounded(@history, @logged, @history.runs.size, code, result)
+
   finished = runs.filter(at => @history.runs[at].error is none)
   matching = runs.filter(at => @has_todays_values(at, @history.runs[at].reads))
   repeats = matching.filter(at => @history.runs[at].error is none)
@@ -99,6 +219,8 @@ fn Forecast.all_change_alike(self, runs: [Size], like: Size) -> Bool {
 
 // Finds a variable that was set when `run` read it, and that the next cell would find unset.
 fn Forecast.lacking_variable(self, run: Size) -> Name? {
+  claim (result is not none) == lacks_variable(@history, run, @history.runs.size)
+
   @history.runs[run].reads.first_where(
     name => @history.source_before(run, name) is not none and @history.source_now(name) is none
   )
@@ -107,9 +229,28 @@ fn Forecast.lacking_variable(self, run: Size) -> Name? {
 // Finds the last of the `failed` runs, which had today's inputs, that would fail again. A failure
 // such as a missing package isn't due to the inputs, if they've worked another time.
 fn Forecast.lasting_failure(self, failed: [Size], finished: [Size]) -> Size? {
+  claim if result is some(run) {
+    failed.has(run) and run < @history.runs.size and not @history.runs[run].was_interrupted()
+  }
+
+  claim if result is none {
+    every run in failed {
+      run < @history.runs.size
+        and (@history.runs[run].was_interrupted()
+          or @have_worked(@history.runs[run].reads, finished))
+    }
+  }
+
   // Remembering these keeps a long log from taking quadratic time.
   var harmless = Set<List<Name>>()
-  for at in reverse failed {
+  for passed, at in reverse failed {
+    invariant every reads in harmless { @have_worked(reads, finished) }
+    invariant every run in failed[passed..] {
+      run < @history.runs.size
+        and (@history.runs[run].was_interrupted()
+          or @have_worked(@history.runs[run].reads, finished))
+    }
+
     run = @history.runs[at]
     if run.was_interrupted() or harmless.has(run.reads) { continue }
     if not finished.any(other => @has_todays_values(other, run.reads)) { return at }
@@ -119,12 +260,24 @@ fn Forecast.lasting_failure(self, failed: [Size], finished: [Size]) -> Size? {
   none
 }
 
+spec fn Forecast.have_worked(self, names: [Name], finished: [Size]) -> Bool {
+  any run in finished { has_same_values(@history, run, @history.runs.size, names) }
+}
+
 // Whether `names` had the same values before `run` as the next cell would find.
 fn Forecast.has_todays_values(self, run: Size, names: [Name]) -> Bool {
+  claim result == has_same_values(@history, run, @history.runs.size, names)
+
   names.all(name => @are_twins(@history.source_before(run, name), @history.source_now(name)))
 }
 
 fn Forecast.add_cell(edit self, cell: Cell, basis: Basis) {
+  proved require is_grounded(@history, @logged, @history.runs.size, cell.code, basis)
+  claim @logged == old @logged
+    and @bases == old @bases + [basis]
+    and @history.continues(old @history)
+  claim @history.runs[@history.runs.size - 1].code == cell.code
+
   bare = Run { code: cell.code, cell_id: cell.id }
   run = match basis {
     :no_code | :guess(:never_ran) => bare
@@ -138,6 +291,50 @@ fn Forecast.add_cell(edit self, cell: Cell, basis: Basis) {
   spec before = @history
   @history.add(run)
   proof twins.cover_lasts(@twins, before, @history)
+  prove every at, each in @bases + [basis] {
+    is_grounded(@history, @logged, @logged + at, @history.runs[@logged + at].code, each)
+  } by {
+    grounds_last(before, @history, @logged, @logged + at, @history.runs[@logged + at].code, each)
+  }
+
   @bases.push(basis)
   @twins.add_next(@history)
+}
+
+// Later cells don't change what the log shows about a cell.
+proof fn grounds_last(
+  before: History,
+  after: History,
+  logged: Size,
+  step: Size,
+  code: Str,
+  basis: Basis,
+) {
+  require after.continues(before) and logged <= step <= before.runs.size
+  require every name: Name { after.source_of(step, name) == before.source_of(step, name) }
+  require is_grounded(before, logged, step, code, basis)
+  claim is_grounded(after, logged, step, code, basis)
+
+  prove every run in 0..logged {
+    every name: Name {
+      twins.are_alike(after, after.source_of(run, name), after.source_of(step, name))
+        == twins.are_alike(before, before.source_of(run, name), before.source_of(step, name))
+    }
+  } by {
+    twins.likeness_lasts(before, after, before.source_of(run, name), before.source_of(step, name))
+  }
+
+  prove every run in 0..logged {
+    every other in 0..logged {
+      has_same_values(after, other, step, after.runs[run].reads)
+        == has_same_values(before, other, step, before.runs[run].reads)
+    }
+  }
+
+  prove every run in 0..logged {
+    has_same_inputs(after, run, step) == has_same_inputs(before, run, step)
+      and lacks_variable(after, run, step) == lacks_variable(before, run, step)
+      and is_run_of(after, run, code) == is_run_of(before, run, code)
+      and is_finish_of(after, run, code) == is_finish_of(before, run, code)
+  }
 }

@@ -79,7 +79,7 @@ pub spec fn History.source_of(self, reader: Size, name: Name) -> Size? {
 
 pub spec fn History.session_of(self, run: Size) -> Int { @sessions.get(run) else @session }
 
-// Whether this has the runs of `earlier`, with the same sources, and perhaps more after them.
+// Whether this starts with the runs of `earlier`, and each of them has the same sources.
 pub spec fn History.continues(self, earlier: History) -> Bool {
   earlier.runs.size <= @runs.size and every reader, run in earlier.runs {
     @runs[reader] == run

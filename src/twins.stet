@@ -150,3 +150,19 @@ pub proof fn cover_lasts(twins: Twins, before: History, after: History) {
   require twins.cover(before, before.runs.size) and after.continues(before)
   claim twins.cover(after, before.runs.size)
 }
+
+pub proof fn likeness_lasts(before: History, after: History, first: Size?, second: Size?) {
+  require after.continues(before)
+  require (first else -1) < before.runs.size and (second else -1) < before.runs.size
+  decreases if first is some(run) { run + 1 } else { 0 }
+  claim are_alike(after, first, second) == are_alike(before, first, second)
+
+  if first is some(a) and second is some(b) and a != b {
+    prove every name in before.runs[a].reads {
+      are_alike(after, before.source_of(a, name), before.source_of(b, name))
+        == are_alike(before, before.source_of(a, name), before.source_of(b, name))
+    } by {
+      likeness_lasts(before, after, before.source_of(a, name), before.source_of(b, name))
+    }
+  }
+}
