@@ -1,9 +1,10 @@
 // Finds where running today's notebook from the top would part from the runs behind a result.
-import ./forecast { Doubt, Forecast }
+import ./forecast { Doubt, Forecast, lacks_variable }
 import ./history { History, Name }
 import ./lineage
 import ./notebook { Notebook }
 import ./plan { Plan }
+import ./twins
 
 // `cell` stands in for `run`, but would get `name` from step `now`, where the run got it from
 // `then`.
@@ -40,7 +41,52 @@ pub fn Comparison.verdict(self) -> Verdict {
   }
 }
 
+// Whether `cell` would have the same text and inputs as step `then`, all the way back.
+spec fn is_like(forecast: Forecast, cell: Size, then: Size) -> Bool {
+  cell < forecast.bases.size and twins.are_alike(forecast.history, then, forecast.logged + cell)
+}
+
+// Whether the result would be taken from `cell`.
+spec fn would_make(plan: Plan, notebook: Notebook, forecast: Forecast, cell: Size) -> Bool {
+  history = forecast.history
+  cell < forecast.bases.size and match plan.name {
+    some(name) =>
+      history.is_latest(forecast.logged + cell, name, history.runs.size, history.session)
+    none => history.runs.get(plan.last) is some(run) and notebook.may_be_cell_of(cell, run)
+  }
+}
+
+spec fn would_stop(forecast: Forecast, cell: Size) -> Bool {
+  match forecast.bases.get(cell) {
+    some(:same_inputs(run)) =>
+      forecast.history.runs.get(run) is some(like) and like.error is not none
+    some(:same_text(run)) => lacks_variable(forecast.history, run, forecast.logged + cell)
+    else => false
+  }
+}
+
+// Whether the log shows that the notebook would reach `cell`, and repeat the result there.
+spec fn would_repeat(plan: Plan, notebook: Notebook, forecast: Forecast, cell: Size) -> Bool {
+  would_make(plan, notebook, forecast, cell)
+    and is_like(forecast, cell, plan.last)
+    and (every above in 0..cell { not would_stop(forecast, above) })
+    and every other, basis in forecast.bases {
+      basis is not :guess(_) or (plan.name is none and other > cell)
+    }
+}
+
 pub fn compare(plan: Plan, notebook: Notebook, forecast: Forecast) -> Comparison {
+  require notebook.cells.size == forecast.bases.size and plan.last < forecast.logged
+  claim (result.verdict() == :same)
+    == any cell in 0..forecast.bases.size { would_repeat(plan, notebook, forecast, cell) }
+
+  // Whenever no cell would repeat the result, the user is given a reason.
+  claim if every cell in 0..forecast.bases.size {
+    not (would_make(plan, notebook, forecast, cell) and is_like(forecast, cell, plan.last))
+  } {
+    not result.differences.is_empty()
+  }
+
   maker = find_maker(plan, notebook, forecast)
   is_repeated = maker is some(cell) and forecast.are_twins(plan.last, forecast.step_of(cell))
   var differences = List<Difference>()
@@ -61,6 +107,8 @@ pub fn compare(plan: Plan, notebook: Notebook, forecast: Forecast) -> Comparison
   relevant = if plan.name is none and maker is some(cell) { cell + 1 } else { notebook.cells.size }
   var doubts = List<(Size, Doubt)>(), untried = List<Size>()
   for cell, basis in forecast.bases[..relevant] {
+    invariant doubts.is_empty() == every above in 0..cell { forecast.bases[above] is not :guess(_) }
+
     match basis {
       :guess(doubt) => doubts.push((cell, doubt))
       :same_text(_) => untried.push(cell)
@@ -74,6 +122,17 @@ pub fn compare(plan: Plan, notebook: Notebook, forecast: Forecast) -> Comparison
 
 // Finds the cell that would make the result today.
 fn find_maker(plan: Plan, notebook: Notebook, forecast: Forecast) -> Size? {
+  proved require notebook.cells.size == forecast.bases.size
+  claim if result is some(cell) { would_make(plan, notebook, forecast, cell) }
+  claim every cell in 0..forecast.bases.size {
+    if would_make(plan, notebook, forecast, cell) {
+      result is some(found)
+        and if is_like(forecast, cell, plan.last) {
+          found <= cell and is_like(forecast, found, plan.last)
+        }
+    }
+  }
+
   if plan.name is some(name) { return forecast.cell_of(forecast.history.source_now(name)) }
 
   // If no copy repeats the output, taking the last brings in the doubts about all of them.
@@ -83,8 +142,12 @@ fn find_maker(plan: Plan, notebook: Notebook, forecast: Forecast) -> Size? {
 
 // Finds the first cell before `end` that would fail.
 fn first_stop(forecast: Forecast, end: Size) -> Difference? {
+  claim (result is none) == every cell in 0..end { not would_stop(forecast, cell) }
+
   history = forecast.history
   for cell, basis in forecast.bases[..end] {
+    invariant every above in 0..cell { not would_stop(forecast, above) }
+
     match basis {
       :same_inputs(run) => if history.runs[run].error is not none { return :would_fail(cell, run) }
       :same_text(run) => for name in history.runs[run].reads {
@@ -113,20 +176,54 @@ fn find_causes(
   forecast: Forecast,
   maker: Size?,
 ) -> List<Difference> {
+  proved require match maker {
+    some(cell) =>
+      would_make(plan, notebook, forecast, cell) and not is_like(forecast, cell, plan.last)
+    none => every cell in 0..notebook.cells.size { not would_make(plan, notebook, forecast, cell) }
+  }
+
+  proved require notebook.cells.size == forecast.bases.size and plan.last < forecast.logged
+  claim not result.is_empty()
+
   var walk = Walk {}
   if not walk.pair(notebook, forecast.history, plan.last, maker) and plan.name is some(name) {
     walk.found.push(:other_maker(name, maker))
   }
 
-  for run in reverse plan.runs {
+  for run in reverse 0..plan.last + 1 {
+    invariant walk.has_only_mismatches(forecast)
+
+    // Until a cause is found, there's always a lead left to follow.
+    invariant not walk.found.is_empty()
+      or (any lead in 0..run { walk.stand_ins.has(lead) })
+      or (run == plan.last + 1
+        and walk.suspects.has(plan.last)
+        and notebook.cell_for(forecast.history.runs[plan.last]) is none)
+
     if walk.suspects.has(run) { walk.examine(notebook, forecast, run) }
   }
 
   walk.found.reversed()
 }
 
+spec fn Walk.has_only_mismatches(self, forecast: Forecast) -> Bool {
+  every run, cell in @stand_ins {
+    @suspects.has(run) and cell < forecast.bases.size and not is_like(forecast, cell, run)
+  }
+}
+
 // Makes `run` a suspect. Returns whether `cell`, which supplies its value today, stands in for it.
 fn Walk.pair(edit self, notebook: Notebook, history: History, run: Size, cell: Size?) -> Bool {
+  claim @found == old @found and @suspects.has(run) and if result { @stand_ins.has(run) }
+  claim every other: Size {
+    if (old @suspects).has(other) { @suspects.has(other) }
+  }
+
+  claim every other: Size {
+    @stand_ins.get(other) == (old @stand_ins).get(other)
+      or (other == run and cell is not none and @stand_ins.get(run) == cell)
+  }
+
   @suspects.add(run)
   supplier = cell else return false
   logged = history.runs[run]
@@ -135,6 +232,19 @@ fn Walk.pair(edit self, notebook: Notebook, history: History, run: Size, cell: S
 }
 
 fn Walk.examine(edit self, notebook: Notebook, forecast: Forecast, run: Size) {
+  proved require @has_only_mismatches(forecast)
+  claim @has_only_mismatches(forecast) and @found.size >= (old @found).size
+  claim every lead: Size {
+    if (old @stand_ins).has(lead) { @stand_ins.has(lead) }
+  }
+
+  // A mismatch is either explained here, or traced to an earlier one.
+  claim if (old @stand_ins).has(run)
+      or (run < forecast.history.runs.size
+        and notebook.cell_for(forecast.history.runs[run]) is none) {
+    not @found.is_empty() or any lead in 0..run { @stand_ins.has(lead) }
+  }
+
   history = forecast.history
   logged = history.runs[run]
   stand_in: Size? = @stand_ins.get(run) else notebook.cell_for(logged)
@@ -147,6 +257,15 @@ fn Walk.examine(edit self, notebook: Notebook, forecast: Forecast, run: Size) {
   step = forecast.step_of(cell)
   var has_same_inputs = true
   for name in reverse logged.reads {
+    invariant @has_only_mismatches(forecast) and @found.size >= (old @found).size
+    invariant every lead: Size {
+      if (old @stand_ins).has(lead) { @stand_ins.has(lead) }
+    }
+
+    invariant has_same_inputs
+      or not @found.is_empty()
+      or any lead in 0..run { @stand_ins.has(lead) }
+
     then = history.source_before(run, name)
     now = history.source_before(step, name)
     if forecast.are_twins(then, now) { continue }
