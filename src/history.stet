@@ -88,7 +88,7 @@ pub spec fn History.continues(self, earlier: History) -> Bool {
 }
 
 pub fn History.new() -> History {
-  claim result.runs.is_empty()
+  claim result.runs.is_empty() and result.session == 0
 
   History {}
 }
@@ -133,7 +133,7 @@ spec fn with_writer(writers: [Size], run: Size, is_writer: Bool) -> [Size] {
 
 pub fn History.restart(edit self) {
   claim @runs == old @runs and @sessions == old @sessions
-  claim every each in @sessions { each < @session }
+  claim @session == old @session + 1 and every each in @sessions { each < @session }
   claim every reader in 0..@runs.size {
     every name: Name {
       @source_of(reader, name) == (old self).source_of(reader, name)

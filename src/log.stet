@@ -20,24 +20,72 @@ Entry is Json { tag = :member("event") }
 
 pub data BadLine { line_number: Int, reason: Text }
 
-pub fn parse(contents: [u8]) -> History {
-  var history = History.new(), line_number = 0
-  for line in (contents.strip_prefix("\u{feff}") else contents).split('\n') {
-    line_number += 1
-    if line.trim().is_empty() { continue }
+type Line = blank | run(Run) | restart | damaged(reason: Text)
 
-    // Strict, because skipping a misspelled "changes" would silently drop a run from the replay.
-    entry = json.decode_strict<Entry>(line) catch e {
-      fail BadLine { line_number, reason: explain(e) }
+pub fn parse(contents: [u8]) -> History {
+  spec lines = (contents.strip_prefix("\u{feff}") else contents).parts('\n')
+
+  // A log is refused if any line is damaged, and only then.
+  claim if succeeds {
+    every line in lines { read_line(line) is not :damaged(_) }
+  }
+
+  claim if fails BadLine { line_number: number, .. } {
+    1 <= number <= lines.size and read_line(lines[number - 1]) is :damaged(_)
+  }
+
+  // No run or restart is left out, or moved.
+  claim if succeeds { is_history_of(result, lines.map(line => read_line(line))) }
+
+  var history = History.new(), line_number = 0
+  spec var done = List<Line>()
+  for line in (contents.strip_prefix("\u{feff}") else contents).split('\n') {
+    invariant line_number <= lines.size and _rest.remaining() == lines[line_number..]
+    invariant done.size == line_number and every at in 0..line_number {
+      read_line(lines[at]) returns _
+        and read_line(lines[at]) == done[at]
+        and done[at] is not :damaged(_)
     }
 
-    match entry {
-      :run(logged) => history.add(logged.to_run())
+    invariant is_history_of(history, done)
+
+    line_number += 1
+    spec done = done + [read_line(line)]
+    match take read_line(line) {
+      :blank => {}
+      :run(run) => history.add(run)
       :restart => history.restart()
+      :damaged(reason) => fail BadLine { line_number, reason }
     }
   }
 
   history
+}
+
+spec fn is_history_of(history: History, lines: [Line]) -> Bool {
+  history.session == lines.count(line => line is :restart)
+    and history.runs == lines.filter_map(line => if line is :run(run) { some(run) } else { none })
+    and history.sessions == sessions_of(lines)
+}
+
+// For each run, the number of restarts above it.
+spec fn sessions_of(lines: [Line]) -> [Int] {
+  last = lines.last() else return []
+  above = lines[..lines.size - 1]
+  sessions_of(above) + if last is :run(_) { [above.count(line => line is :restart)] } else { [] }
+}
+
+fn read_line(line: [u8]) -> Line {
+  claim (result is :blank) == line.trim().is_empty()
+
+  if line.trim().is_empty() { return :blank }
+
+  // Strict, because skipping a misspelled "changes" would silently drop a run from the replay.
+  entry = json.decode_strict<Entry>(line) catch e { return :damaged(explain(e)) }
+  match entry {
+    :run(logged) => :run(logged.to_run())
+    :restart => :restart
+  }
 }
 
 // The library's own message may count lines, but it has seen only this one.
