@@ -1,5 +1,6 @@
 import ./comparison
-import ./helpers { history_of, name, notebook_of }
+import ./helpers { history_of, name, notebook_of, run_of }
+import ./history { Run }
 import ./plan
 
 // The lines that explain o.csv, without the blank ones.
@@ -85,6 +86,31 @@ test "cells that never ran are named, whatever the verdict" {
     "The log doesn't show what these cells would do:",
     "  Cell 1 (load) hasn't run since it was edited. It's taken to be like run 1.",
   ]
+}
+
+test "a result that no cell writes" {
+  expect explained([load, save], [load]).last()
+    == "No cell in the notebook is known to write file o.csv."
+}
+
+test "each kind of doubt has its reason" {
+  var history =
+    history_of(["a: -> x", "b: x -> y", "c: x -> z", "d: -> w", "e: -> v ! KeyboardInterrupt"])
+  history.add(Run { ..run_of("b: x -> y"), reads: [name("w")], changes: [] })
+  history.add(Run { ..run_of("c: x -> z"), reads: [name("t.csv")] })
+  history.add(run_of("f: -> t.csv"))
+  notebook = notebook_of(["b: x -> y", "c: x -> z", "e: -> v", "d: -> w"])
+  chosen = plan.make(history, :output(4))
+  forecast = Forecast(history, notebook)
+  expect explain(chosen, notebook, forecast, comparison.compare(chosen, notebook, forecast)) == """
+    The log can't tell whether the notebook, run from the top, would repeat the output of run 4.
+
+    The log doesn't show what these cells would do:
+      Cell 1 (b) has changed different things on different runs. It's taken to be like run 6.
+      Cell 2 (c) has sometimes needed variable x, which no cell above it sets. It's taken to be like run 7.
+      Cell 3 (e) has never finished. It's taken to be like run 5.
+
+    """
 }
 
 test "an edit is shown with a little context" {

@@ -112,6 +112,16 @@ test "replay marks the runs whose text has left the notebook" with scenarios {
   })
 }
 
+test "a log without ids is listed and traced" with scenarios {
+  with_example(() => {
+    write_file("plain", `{"event": "run", "code": "f()"}` + "\n" + `{"event": "restart"}`)
+    expect run_command("runs plain").stdout.lines().map(line => line.words().list().join(" "))
+      == ["Run Cell Changed Code", "1 f()", "(restart)"]
+    expect run_command("trace plain notebook --run 1").stdout
+      .contains("\nRun 1, since edited or deleted\n")
+  })
+}
+
 test "a damaged notebook is refused" with scenarios {
   with_example(() => {
     write_file("bad", "\{}")

@@ -2,6 +2,7 @@
 // what happens is compared with what the tool says.
 import random
 import ./comparison { Comparison, Verdict }
+import ./explanation
 import ./forecast { Forecast }
 import ./history { History, Name }
 import ./log
@@ -201,6 +202,9 @@ fn check(seed: u64, is_rough: Bool) -> List<Case> {
 
     compared = comparison.compare(chosen, today, forecast)
     check_verdict(work, choice, compared)
+    is_told_same = explanation.explain(chosen, today, forecast, compared)
+      .starts_with("Run from the top, the notebook would make ")
+    expect is_told_same == (compared.verdict() == :same)
     cases.push(Case {
       option: option_of(choice),
       logs_ids: work.logs_ids,
