@@ -39,8 +39,8 @@ fn step_text(history: History, plan: Plan, step: Size, today: Notebook?) -> Text
   claim result.ends_with(run_call(history, plan.runs[step]))
 
   at = plan.runs[step]
-  restart = if plan.restarts_before(history, step) { "\nrestart()\n" } else { "" }
-  "{restart}\n# {wording.heading(history, at, today)}\n" + run_call(history, at)
+  start: Str = if plan.restarts_before(history, step) { "\nrestart()\n\n# " } else { "\n# " }
+  "{start}{wording.heading(history, at, today)}\n{run_call(history, at)}"
 }
 
 fn run_call(history: History, at: Size) -> Text {
