@@ -31,3 +31,18 @@ test "a failed run's changes are seen like any others" {
   history.add(Run { code: "1 / 0; df = 3", error: "ZeroDivisionError" })
   expect history.source_now(df) == 1
 }
+
+// The claims on twins and cautions use these two as they are, so only this checks them.
+test "an error's kind is the last part of the name before its message" {
+  (error, kind) = each(
+    ("KeyError", "KeyError"),
+    ("KeyError: 'a.b': c", "KeyError"),
+    (" json.decoder.JSONDecodeError : line 1.", "JSONDecodeError"),
+    ("ValueError: KeyboardInterrupt", "ValueError"),
+    ("KeyboardInterrupt: ", "KeyboardInterrupt"),
+  )
+
+  run = Run { code: "f()", error }
+  expect run.exception() == kind and run.was_interrupted() == (kind == "KeyboardInterrupt")
+  expect Run { code: "f()" }.exception() is none
+}
