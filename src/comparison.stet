@@ -146,8 +146,6 @@ fn first_stop(forecast: Forecast, end: Size) -> Difference? {
 
   history = forecast.history
   for cell, basis in forecast.bases[..end] {
-    invariant every above in 0..cell { not would_stop(forecast, above) }
-
     match basis {
       :same_inputs(run) => if history.runs[run].error is not none { return :would_fail(cell, run) }
       :same_text(run) => for name in history.runs[run].reads {

@@ -290,7 +290,6 @@ fn Forecast.add_cell(edit self, cell: Cell, basis: Basis) {
 
   spec before = @history
   @history.add(run)
-  proof twins.cover_lasts(@twins, before, @history)
   prove every at, each in @bases + [basis] {
     is_grounded(@history, @logged, @logged + at, @history.runs[@logged + at].code, each)
   } by {

@@ -21,7 +21,6 @@ pub fn write(history: History, plan: Plan, today: Notebook? = none) -> Text {
 
   var script = header(history, plan)
   for step in 0..plan.runs.size {
-    invariant every done in 0..step { step_text(history, plan, done, today) returns _ }
     invariant script
       == header(history, plan)
         + range_list(0, step).flat_map(done => step_text(history, plan, done, today).bytes)

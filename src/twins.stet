@@ -128,29 +128,10 @@ proof fn pairs_are_alike(twins: Twins, history: History, first: Size?, second: S
     } by {
       pairs_are_alike(twins, history, history.source_of(a, name), history.source_of(b, name))
     }
-
-    prove twins.is_recipe(history, a, twins.recipes[a])
-      and twins.is_recipe(history, b, twins.recipes[b])
-    prove (twins.firsts[a] == twins.firsts[b])
-      == (twins.recipes[a] == twins.recipes[b] and not is_unique(twins.recipes[a]))
-    if twins.recipes[a] == twins.recipes[b] {
-      prove every i in 0..reads.size { reads[i] == history.runs[b].reads[i] }
-      prove reads == history.runs[b].reads
-    }
-
-    if are_alike(history, first, second) {
-      prove every i in 0..reads.size { twins.recipes[a].inputs[i] == twins.recipes[b].inputs[i] }
-      prove twins.recipes[a].inputs == twins.recipes[b].inputs
-    }
   }
 }
 
-// What comes later in a history doesn't change the twins of the runs before it.
-pub proof fn cover_lasts(twins: Twins, before: History, after: History) {
-  require twins.cover(before, before.runs.size) and after.continues(before)
-  claim twins.cover(after, before.runs.size)
-}
-
+// What comes later in a history doesn't change which of the runs before it are alike.
 pub proof fn likeness_lasts(before: History, after: History, first: Size?, second: Size?) {
   require after.continues(before)
   require (first else -1) < before.runs.size and (second else -1) < before.runs.size
