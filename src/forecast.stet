@@ -1,6 +1,8 @@
 // Works out what running today's notebook from the top would do, without running it. The cells are
 // added to the history as runs after a restart, so their reads are tied by the same rule as the
 // log's, and they find the files that the log left behind.
+part grounds
+
 import ./history { History, Name, Run }
 import ./notebook { Cell, Notebook }
 import ./twins { Twins }
@@ -38,75 +40,6 @@ pub type Forecast {
     is_grounded(@history, @logged, @logged + cell, @history.runs[@logged + cell].code, basis)
       and follows(@history, @history.runs[@logged + cell], basis)
   }
-
-// Whether the first `logged` runs bear out `basis`, for a cell at `step` that has this code.
-spec fn is_grounded(history: History, logged: Size, step: Size, code: Str, basis: Basis) -> Bool {
-  match basis {
-    :no_code => has_no_code(code)
-    :same_inputs(like) => like < logged
-      and is_run_of(history, like, code)
-      and has_same_inputs(history, like, step)
-      and not history.runs[like].was_interrupted()
-      and every run in 0..logged {
-        if is_finish_of(history, run, code) and has_same_inputs(history, run, step) {
-          history.runs[run].changes == history.runs[like].changes
-        }
-      }
-    :same_text(like) => like < logged
-      and is_finish_of(history, like, code)
-      and every run in 0..logged {
-        (if is_finish_of(history, run, code) {
-          history.runs[run].changes == history.runs[like].changes
-            and lacks_variable(history, run, step) == lacks_variable(history, like, step)
-        })
-          and (if is_run_of(history, run, code) and has_same_inputs(history, run, step) {
-            history.runs[run].error is not none
-              and (history.runs[run].was_interrupted() or any other in 0..logged {
-                is_finish_of(history, other, code)
-                  and has_same_values(history, other, step, history.runs[run].reads)
-              })
-          })
-      }
-    :guess(_) => true
-  }
-}
-
-// Whether a cell's step does what its basis says.
-spec fn follows(history: History, step: Run, basis: Basis) -> Bool {
-  match basis {
-    :no_code => step.reads.is_empty() and step.changes.is_empty() and step.error is none
-    :same_inputs(like) | :same_text(like) => history.runs.get(like) is some(run)
-      and step.reads == run.reads
-      and step.changes == run.changes
-      and step.error == run.error
-    :guess(_) => true
-  }
-}
-
-spec fn is_run_of(history: History, run: Size, code: Str) -> Bool {
-  run < history.runs.size and history.runs[run].code == code
-}
-
-spec fn is_finish_of(history: History, run: Size, code: Str) -> Bool {
-  is_run_of(history, run, code) and history.runs[run].error is none
-}
-
-spec fn has_same_inputs(history: History, run: Size, step: Size) -> Bool {
-  run < history.runs.size and has_same_values(history, run, step, history.runs[run].reads)
-}
-
-spec fn has_same_values(history: History, run: Size, step: Size, names: [Name]) -> Bool {
-  every name in names {
-    twins.are_alike(history, history.source_of(run, name), history.source_of(step, name))
-  }
-}
-
-// Whether something that was set when `run` read it would be unset at `step`.
-pub spec fn lacks_variable(history: History, run: Size, step: Size) -> Bool {
-  run < history.runs.size and any name in history.runs[run].reads {
-    history.source_of(run, name) is not none and history.source_of(step, name) is none
-  }
-}
 
 pub fn Forecast.new(take history: History, notebook: Notebook) -> Forecast {
   claim result.logged == (old history).runs.size and result.history.continues(old history)
@@ -188,7 +121,7 @@ fn has_no_code(code: Str) -> Bool {
   code.split_in(line_ends).all(line => line.is_blank() or line.trim().starts_with("#"))
 }
 
-// Chooses among the runs of the next cell's text, of which there's at least one.
+// Chooses among `runs`, which are all the runs of the next cell's `code`. There's at least one.
 fn Forecast.choose_basis(self, code: Str, runs: [Size]) -> Basis {
   proved require every at: Size {
     runs.has(at) == (at < @logged and is_run_of(@history, at, code))
@@ -230,7 +163,10 @@ fn Forecast.lacking_variable(self, run: Size) -> Name? {
 // such as a missing package isn't due to the inputs, if they've worked another time.
 fn Forecast.lasting_failure(self, failed: [Size], finished: [Size]) -> Size? {
   claim if result is some(run) {
-    failed.has(run) and run < @history.runs.size and not @history.runs[run].was_interrupted()
+    failed.has(run)
+      and run < @history.runs.size
+      and not @history.runs[run].was_interrupted()
+      and not @have_worked(@history.runs[run].reads, finished)
   }
 
   claim if result is none {
@@ -298,42 +234,4 @@ fn Forecast.add_cell(edit self, cell: Cell, basis: Basis) {
 
   @bases.push(basis)
   @twins.add_next(@history)
-}
-
-// Later cells don't change what the log shows about a cell.
-proof fn grounds_last(
-  before: History,
-  after: History,
-  logged: Size,
-  step: Size,
-  code: Str,
-  basis: Basis,
-) {
-  require after.continues(before) and logged <= step <= before.runs.size
-  require every name: Name { after.source_of(step, name) == before.source_of(step, name) }
-  require is_grounded(before, logged, step, code, basis)
-  claim is_grounded(after, logged, step, code, basis)
-
-  prove every run in 0..logged {
-    every name: Name {
-      twins.are_alike(after, after.source_of(run, name), after.source_of(step, name))
-        == twins.are_alike(before, before.source_of(run, name), before.source_of(step, name))
-    }
-  } by {
-    twins.likeness_lasts(before, after, before.source_of(run, name), before.source_of(step, name))
-  }
-
-  prove every run in 0..logged {
-    every other in 0..logged {
-      has_same_values(after, other, step, after.runs[run].reads)
-        == has_same_values(before, other, step, before.runs[run].reads)
-    }
-  }
-
-  prove every run in 0..logged {
-    has_same_inputs(after, run, step) == has_same_inputs(before, run, step)
-      and lacks_variable(after, run, step) == lacks_variable(before, run, step)
-      and is_run_of(after, run, code) == is_run_of(before, run, code)
-      and is_finish_of(after, run, code) == is_finish_of(before, run, code)
-  }
 }

@@ -204,6 +204,7 @@ fn find_maker(history: History, name: Name, after: Int?) -> Size {
   fail NoResult.lost_in_restart(name, changer)
 }
 
+// Each file that the runs read before any run had written it.
 fn find_inputs(history: History, runs: [Size]) -> List<Name> {
   claim every file: Name { result.has(file) == is_input(history, runs, file) }
 
