@@ -3,6 +3,7 @@
 ## Open questions
 - **The spec gives no format for the log.** README.md defines one. Recording it is left to whatever runs the notebook, and the log is trusted to list all that each run read and changed.
 - **The spec doesn't say what today's cells would read.** That's taken from logged runs of the same text. Where no run says, the answer is "can't tell", unless a difference is found anyway.
+- **Should a cell with new inputs make the answer "can't tell"?** Today it doesn't, if it has always finished with the same changes. `compare` exits with 0 and lists the cell as an assumption, though on other data it could fail or overwrite the result. A stricter reading of rule 5 would doubt it, and with it most notebooks that have a plot of data that has since changed.
 
 ## Rules that must always hold
 1. Every read is tied to the latest earlier write that it could have seen.

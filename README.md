@@ -40,13 +40,30 @@ It has one JSON object on each line, oldest first. `howmade` doesn't record it.
 | `error` | If it failed, the exception's name, and then any message after a colon. The lists have what it did before that. |
 
 ## What's proved, and what's tested
-Proved, for the runs and restarts that were read from the log:
-- Each read is tied to the latest earlier write that it could have seen. A variable is never tied to a write from before a restart, and a file's tie ignores restarts.
-- The runs that are chosen for a replay end with the one that made the result. They are every run that fed it, failed or not, and no other, each once and in order.
-- Leaving the other runs out doesn't change which write any of them reads.
+The proofs take the log's word for what each run read and changed. They cover the calls that return, so they don't rule out a crash: indexes are checked at run time.
 
-Only tested:
-- Reading the log and the notebook, and all that's printed.
-- The script, with its restarts and its quoting. The tests run it in Python, and in IPython if that's installed.
-- The cautions, and all of `compare`. Its verdicts and the replays are checked against a toy interpreter that runs random sessions.
-- Size: the tests use a log of 100,000 runs. By hand, a million runs (330 MB) took under 5 seconds for each command, and `compare` took 1 GB of memory.
+**Proved of the log**
+- It's refused exactly if some line can't be read as a run or a restart. Otherwise every run and restart is kept, in order. Reading a single line is only tested, and so is matching the spellings of a file's name.
+- Each read is tied to the latest earlier write that it could have seen. A variable is never tied to a write from before a restart, and a file's tie ignores restarts.
+
+**Proved of a trace or a replay**
+- A result is refused exactly if the log doesn't have it.
+- The chosen runs end with the one that made the result. They are every run that fed it, failed or not, and no other, each once and in order. Leaving the other runs out doesn't change which write any of them reads.
+- The script has a step for each of those runs, in order. Two steps have a `restart()` between them exactly if the log has a restart between their runs. Quoting a run's text in its step, and what Python does with the script, are only tested.
+- The inputs and the cautions are exactly those that NOTES.md calls for. If there's no caution, each file that the replay writes is written last by the same run as in the log, and all that it reads is either written by the replay or is a file that no run has changed. Printing them is only tested.
+
+**Proved of `compare`**
+- A cell that it doesn't list as a doubt either has only comments, or is taken to act like a logged run of its exact text. If that run had other inputs, then it finished, every other finished run of that text changed the same things, and any failure on today's inputs was an interruption or has been seen to go away.
+- Given what the cells are taken to do, the verdict is "same" exactly if all of these hold:
+  - The cell that would make the result has the same text and inputs as the run that did, all the way back.
+  - No cell above it is expected to fail.
+  - No cell is in doubt, apart from those below a `--run` result.
+- If no cell would make the result from the same text and inputs, at least one difference is listed. That the listed ones are the right ones is only tested, and so is that a cell isn't doubted without need.
+
+It can't be proved that a cell with new inputs will act as it did before. `compare` lists those cells under "This assumes that".
+
+**Only tested**
+- A toy interpreter runs random sessions, with and without ids, and then their replay scripts and their notebooks. What happens is checked against the replays, inputs, cautions and verdicts, for `--file`, `--var`, `--after` and `--run`. Some of its cells depend on their data, and some runs fail by chance.
+- Example tests cover the command line, the exit codes, reading the notebook, telling comments from code, reading an error's kind, and the wording.
+- Scripts are run in Python, and in IPython if that's installed.
+- Size: the tests use a log of 100,000 runs. By hand, a million runs (330 MB) took about 3 seconds and up to 1 GB of memory for each command.
