@@ -49,18 +49,18 @@ The proofs take the log's word for what each run read and changed. They cover th
 **Proved of a trace or a replay**
 - A result is refused exactly if the log doesn't have it.
 - The chosen runs end with the one that made the result. They are every run that fed it, failed or not, and no other, each once and in order. Leaving the other runs out doesn't change which write any of them reads.
-- The script has a step for each of those runs, in order. Two steps have a `restart()` between them exactly if the log has a restart between their runs. Quoting a run's text in its step, and what Python does with the script, are only tested.
+- The script has a step for each of those runs, in order. A step begins with `restart()` exactly if the log has a restart since the step before, so two runs share an interpreter exactly if they did in the log. Quoting a run's text in its step, and what Python does with the script, are only tested.
 - The inputs and the cautions are exactly those that NOTES.md calls for. If there's no caution, each file that the replay writes is written last by the same run as in the log, and all that it reads is either written by the replay or is a file that no run has changed. Printing them is only tested.
 
 **Proved of `compare`**
-- A cell that it doesn't list as a doubt either has only comments, or is taken to act like a logged run of its exact text. If that run had other inputs, then it finished, every other finished run of that text changed the same things, and any failure on today's inputs was an interruption or has been seen to go away.
+- A cell that isn't in doubt either has only comments, or is taken to act like a logged run of its exact text. If that run had other inputs, then it finished, every other finished run of that text changed the same things, and any failure on today's inputs was an interruption or has been seen to go away.
 - Given what the cells are taken to do, the verdict is "same" exactly if all of these hold:
   - The cell that would make the result has the same text and inputs as the run that did, all the way back.
   - No cell above it is expected to fail.
   - No cell is in doubt, apart from those below a `--run` result.
 - If no cell would make the result from the same text and inputs, at least one difference is listed. That the listed ones are the right ones is only tested, and so is that a cell isn't doubted without need.
 
-It can't be proved that a cell with new inputs will act as it did before. `compare` lists those cells under "This assumes that".
+It can't be proved that a cell with new inputs will act as it did before. When it finds no difference, `compare` lists those cells under "This assumes that".
 
 **Only tested**
 - A toy interpreter runs random sessions, with and without ids, and then their replay scripts and their notebooks. What happens is checked against the replays, inputs, cautions and verdicts, for `--file`, `--var`, `--after` and `--run`. Some of its cells depend on their data, and some runs fail by chance.
