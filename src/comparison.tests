@@ -147,3 +147,14 @@ test "a cell that has changed different things on the very same inputs leaves th
   comparison = compare(chosen, notebook, Forecast(history, notebook))
   expect comparison.verdict() == :unknown and comparison.doubts == [(1, :varying(3))]
 }
+
+test "a cell that has only finished with other inputs leaves the answer unknown" {
+  // `free` deletes x, which the log shows as a change in place. So `peek` would now fail.
+  (total, peek, free, write) = ("total: x -> t", "peek: x ->", "free: x -> x", "write: t -> o.csv")
+  log: List<Str> = [load, total, peek, free, write]
+  expect compared(log, [load, total, free, peek, write]).verdict() == :unknown
+
+  // Below the result it might overwrite a file, but not what has been displayed.
+  expect compared(log, [load, total, write, free, peek]).verdict() == :unknown
+  expect compared(log, [load, total, write, free, peek], :output(5)).verdict() == :same
+}
