@@ -71,7 +71,7 @@ spec fn would_repeat(plan: Plan, notebook: Notebook, forecast: Forecast, cell: S
     and is_like(forecast, cell, plan.last)
     and (every above in 0..cell { not would_stop(forecast, above) })
     and every other, basis in forecast.bases {
-      basis is not :guess(_) or (plan.name is none and other > cell)
+      basis is :no_code | :same_inputs(_) or (plan.name is none and other > cell)
     }
 }
 

@@ -138,15 +138,9 @@ fn gets_by(work: Work, today: [Record], at: Size) -> Bool {
 fn check_verdict(work: Work, choice: Choice, compared: Comparison) {
   today = run_notebook(work)
   repeats = is_repeated(work, choice, today)
-  if today.find_where(record => is_surprise(work, record)) is some(cell) {
-    // It may then be wrong, but only if it said what it had assumed.
-    if compared.verdict() == :same and not repeats { expect compared.untried.has(cell) }
-    return
-  }
-
   if compared.verdict() == :same { expect repeats }
-  for at in 0..today.size {
-    if gets_by(work, today, at) { return }
+  for at, record in today {
+    if is_surprise(work, record) or gets_by(work, today, at) { return }
   }
 
   if compared.doubts.is_empty() and today.all(record => record.outcome.run.error is none) {
