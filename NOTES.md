@@ -3,7 +3,7 @@
 ## Open questions
 - **The spec gives no format for the log.** README.md defines one. Recording it is left to whatever runs the notebook, and the log is trusted to list all that each run read and changed.
 - **The spec doesn't say what today's cells would read.** That's taken from logged runs of the same text. Where no run says, the answer is "can't tell", unless a difference is found anyway.
-- **Should a cell with new inputs make the answer "can't tell"?** Today it doesn't, if it has always finished with the same changes. `compare` exits with 0 and lists the cell as an assumption, though on other data it could fail or overwrite the result. A stricter reading of rule 5 would doubt it, and with it most notebooks that have a plot of data that has since changed.
+- **Is "can't tell" too strict for a cell with new inputs?** Rule 5 calls for it, since on other data the cell could fail or overwrite the result. So `compare` exits with 3 even for a plot of data that has since changed, until that cell is run again. The alternative is to exit with 0 and list the cell as an assumption, which is sometimes wrong.
 
 ## Rules that must always hold
 1. Every read is tied to the latest earlier write that it could have seen.
@@ -28,4 +28,4 @@
 - A cell that would fail before the result is made is a difference, even if it doesn't feed the result. Only the first is reported, and the other differences are found as if the notebook carried on.
 - If a cell has finished with today's inputs more than once, and changed different things, the log can't tell what it would do.
 - A cell that has failed with today's inputs is expected to fail again, unless it was interrupted by hand, or has also finished with the values that it had read by then.
-- A cell that has finished before, with the same changes each time, is expected to do so with new inputs too, unless a variable that it needs is unset. If only some of those runs needed that variable, the log can't tell. `compare` lists the cells that it expects this of, when it finds no difference.
+- In looking for differences, a cell that has finished before, with the same changes each time, is taken to do so with new inputs too, unless a variable that it needs is unset. If only some of those runs needed that variable, the log can't tell. If no difference is found, these cells are listed and the answer is "can't tell".

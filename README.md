@@ -21,7 +21,7 @@ The last one prints, among other things:
 - **The result** is `--file PATH`, `--var NAME`, or `--run N` for what a run displayed. `--after N` takes a file or a variable as it was after run N. `runs` lists the numbers.
 - **`trace` and `replay`** don't need the notebook. With it, they mark the runs whose cells were edited or deleted.
 - **The script** starts a new interpreter at each restart, and uses IPython if it's installed, so that magics work. A run that failed has to fail with the same kind of exception again, and the others have to finish, or the script stops. It writes the files that those runs wrote, so **run it in a copy of the notebook's folder**. `howmade` itself runs nothing and changes no file.
-- **`compare`** exits with 0 if the notebook would use the same code and inputs, 1 if it wouldn't, and 3 if the log can't tell, as when a cell has never run. It takes the same code with the same inputs to give the same values, so it can't see unseeded random numbers, the clock, or a file that was changed outside the notebook.
+- **`compare`** exits with 0 if the notebook would use the same code and inputs, 1 if it wouldn't, and 3 if the log can't tell, as when a cell has never run on the inputs that it would get. It takes the same code with the same inputs to give the same values, so it can't see unseeded random numbers, the clock, or a file that was changed outside the notebook.
 - Every command exits with 2 for a bad argument, log or notebook.
 
 ## The log
@@ -57,10 +57,8 @@ The proofs take the log's word for what each run read and changed. They cover th
 - Given what the cells are taken to do, the verdict is "same" exactly if all of these hold:
   - The cell that would make the result has the same text and inputs as the run that did, all the way back.
   - No cell above it is expected to fail.
-  - No cell is in doubt, apart from those below a `--run` result.
+  - No cell is in doubt or would get inputs that it has never run on, apart from those below a `--run` result.
 - If no cell would make the result from the same text and inputs, at least one difference is listed. That the listed ones are the right ones is only tested, and so is that a cell isn't doubted without need.
-
-It can't be proved that a cell with new inputs will act as it did before. When it finds no difference, `compare` lists those cells under "This assumes that".
 
 **Only tested**
 - A toy interpreter runs random sessions, with and without ids, and then their replay scripts and their notebooks. What happens is checked against the replays, inputs, cautions and verdicts, for `--file`, `--var`, `--after` and `--run`. Some of its cells depend on their data, and some runs fail by chance.

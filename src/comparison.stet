@@ -26,15 +26,15 @@ pub type Verdict = same | different | unknown
 
 pub data Comparison {
   differences: List<Difference>,  // where they begin, and not all that follows from them
-  doubts: List<(Size, Doubt)>,  // cells that the log can't speak for
-  untried: List<Size>,  // cells that are expected to finish, but never ran on these inputs
+  doubts: List<(Size, Doubt)>,    // cells that the log can't speak for
+  untried: List<Size>,            // cells that have finished, but never on these inputs
   leftovers: List<Leftover>,
 }
 
 pub fn Comparison.verdict(self) -> Verdict {
   if not @differences.is_empty() {
     :different
-  } else if @doubts.is_empty() {
+  } else if @doubts.is_empty() and @untried.is_empty() {
     :same
   } else {
     :unknown
@@ -108,6 +108,8 @@ pub fn compare(plan: Plan, notebook: Notebook, forecast: Forecast) -> Comparison
   var doubts = List<(Size, Doubt)>(), untried = List<Size>()
   for cell, basis in forecast.bases[..relevant] {
     invariant doubts.is_empty() == every above in 0..cell { forecast.bases[above] is not :guess(_) }
+    invariant untried.is_empty()
+      == every above in 0..cell { forecast.bases[above] is not :same_text(_) }
 
     match basis {
       :guess(doubt) => doubts.push((cell, doubt))

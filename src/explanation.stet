@@ -12,11 +12,7 @@ pub fn explain(plan: Plan, notebook: Notebook, forecast: Forecast, comparison: C
   explainer = Explainer { plan, notebook, forecast }
   var paragraphs: List<Text> = [explainer.headline(comparison)]
   for difference in comparison.differences { paragraphs.push(explainer.difference(difference)) }
-  if not comparison.doubts.is_empty() {
-    doubts = comparison.doubts.map(((cell, doubt)) => "  {explainer.doubt(cell, doubt)}\n")
-    paragraphs.push("The log doesn't show what these cells would do:\n" + doubts.join(""))
-  }
-
+  paragraphs.append(explainer.unknowns(comparison))
   if comparison.differences.is_empty() { paragraphs.append(explainer.assumptions(comparison)) }
   paragraphs.join("\n")
 }
@@ -93,6 +89,22 @@ fn Explainer.whereabouts(self, source: Size, reader: Size) -> Text {
   }
 }
 
+// The cells that the log can't speak for.
+fn Explainer.unknowns(self, comparison: Comparison) -> List<Text> {
+  var lines = comparison.doubts.map(((cell, doubt)) => @doubt(cell, doubt))
+
+  // After a difference, new inputs further down are no news.
+  if comparison.differences.is_empty() {
+    for cell in comparison.untried {
+      lines.push(
+        "{capitalized(@cell(cell))} has only finished with other inputs. It's taken to finish as before."
+      )
+    }
+  }
+
+  section("The log doesn't show what these cells would do:", lines)
+}
+
 fn Explainer.doubt(self, cell: Size, doubt: Doubt) -> Text {
   reason = match doubt {
     :varying(run) =>
@@ -120,12 +132,13 @@ fn Explainer.assumptions(self, comparison: Comparison) -> List<Text> {
     )
   }
 
-  for cell in comparison.untried {
-    lines.push("{capitalized(@cell(cell))} finishes as before, though its inputs would be new.")
-  }
+  section("This assumes that:", lines)
+}
 
+// Makes one paragraph, or none if there are no lines.
+fn section(title: Str, lines: [Text]) -> List<Text> {
   if lines.is_empty() { return [] }
-  ["This assumes that:\n" + lines.map(line => "  {line}\n").join("")]
+  ["{title}\n" + lines.map(line => "  {line}\n").join("")]
 }
 
 fn Explainer.run(self, run: Size) -> Text { wording.run(@forecast.history, run) }

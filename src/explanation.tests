@@ -18,13 +18,21 @@ const clean = "clean: x -> x"
 const save = "save: x -> o.csv"
 
 test "a match says what it rests on" {
-  log: List<Str> = ["a: in.csv -> raw.csv", load, "plot: x ->", clean, save]
-  expect explained(log, [load, clean, "plot: x ->", save]) == [
+  expect explained(["a: in.csv -> raw.csv", load, clean, save], [load, clean, save]) == [
     "Run from the top, the notebook would make file o.csv from the same code and inputs.",
     "This assumes that:",
     "  File in.csv hasn't changed.",
     "  File raw.csv is still as run 1 left it. No cell writes it before cell 1 (load) reads it.",
-    "  Cell 3 (plot) finishes as before, though its inputs would be new.",
+  ]
+}
+
+test "a cell with new inputs is named, if no difference is found" {
+  expect explained([load, "plot: x ->", clean, save], [load, clean, "plot: x ->", save]) == [
+    "The log can't tell whether the notebook, run from the top, would repeat file o.csv.",
+    "The log doesn't show what these cells would do:",
+    "  Cell 3 (plot) has only finished with other inputs. It's taken to finish as before.",
+    "This assumes that:",
+    "  File raw.csv hasn't changed.",
   ]
 }
 

@@ -136,7 +136,11 @@ test "compare explains the differences, and its exit code is the verdict" with s
   with_example(() => {
     different = run_command("compare log notebook --file clean.csv")
     expect different.stdout.bytes == example_comparison and different.exit_code == 1
-    expect run_command("compare log notebook --var limit").exit_code == 0
+    expect run_command("compare log notebook --run 2").exit_code == 0
+    expect run_command("compare log notebook --var limit").exit_code == 3
+
+    write_file("short", `{"cells": [{"cell_type": "code", "source": "limit = 250"}]}`)
+    expect run_command("compare log short --var limit").exit_code == 0
 
     write_file(
       "new",

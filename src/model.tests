@@ -112,8 +112,8 @@ fn is_repeated(work: Work, choice: Choice, today: [Record]) -> Bool {
   }
 }
 
-// NOTES.md lets `compare` expect a cell that has always made the same changes to make them with new
-// inputs too. This finds one that doesn't, because of what's in the data.
+// In looking for differences, `compare` takes a cell that has always made the same changes to make
+// them with new inputs too. This finds one that doesn't, because of what's in the data.
 fn is_surprise(work: Work, now: Record) -> Bool {
   if not now.cell.program.depends_on_data() { return false }
   if work.records.any(then => then.outcome == now.outcome) { return false }
@@ -123,7 +123,7 @@ fn is_surprise(work: Work, now: Record) -> Bool {
     and (now.outcome.run.error is not none or now.outcome.run.changes != usual.changes)
 }
 
-// It also lets `compare` expect a cell to stop if it has always needed a variable that would be
+// It also expects a cell to stop if it has always needed a variable that would be
 // unset. This finds one that gets by, on a path that the log never showed.
 fn gets_by(work: Work, today: [Record], at: Size) -> Bool {
   before = if at == 0 { Machine {} } else { today[at - 1].after }
@@ -144,7 +144,10 @@ fn check_verdict(work: Work, choice: Choice, compared: Comparison) {
   }
 
   if compared.doubts.is_empty() and today.all(record => record.outcome.run.error is none) {
-    expect repeats == (compared.verdict() == :same)
+    expect repeats == compared.differences.is_empty()
+    for cell in compared.untried {
+      expect not work.records.any(then => then.outcome == today[cell].outcome)
+    }
   }
 }
 
