@@ -158,3 +158,20 @@ test "a cell that has only finished with other inputs leaves the answer unknown"
   expect compared(log, [load, total, write, free, peek]).verdict() == :unknown
   expect compared(log, [load, total, write, free, peek], :output(5)).verdict() == :same
 }
+
+// Making a folder works once. The second time it fails, and the log may or may not say what it saw.
+fn compared_after_second_mkdir(reads: [Name]) -> Comparison {
+  mkdir = "mkdir: -> out.d"
+  var history = history_of([mkdir, load, save])
+  history.add(Run { ..run_of(mkdir), reads, changes: [], error: "FileExistsError" })
+  notebook = notebook_of([mkdir, load, save])
+  compare(plan.make(history, :value(name("o.csv"), none)), notebook, Forecast(history, notebook))
+}
+
+test "an earlier finish doesn't hide a failure on something that it never read" {
+  expect compared_after_second_mkdir([name("out.d")]).differences == [:would_fail(0, 3)]
+}
+
+test "a cell that has failed since it last finished on these inputs leaves the answer unknown" {
+  expect compared_after_second_mkdir([]).verdict() == :unknown
+}
