@@ -10,8 +10,8 @@ spec fn is_grounded(history: History, logged: Size, step: Size, code: Str, basis
       and has_same_inputs(history, like, step)
       and if history.runs[like].error is none {
         every run in 0..logged {
-          if is_finish_of(history, run, code) and has_same_inputs(history, run, step) {
-            history.runs[run].changes == history.runs[like].changes
+          if is_run_of(history, run, code) and has_same_inputs(history, run, step) {
+            bears_out(history, logged, step, run, like)
           }
         }
       } else {
@@ -26,6 +26,18 @@ spec fn is_grounded(history: History, logged: Size, step: Size, code: Str, basis
       }
     :guess(_) => true
   }
+}
+
+// Whether `run`, which had the inputs of `step`, leaves finished run `like` as the last word on
+// them.
+spec fn bears_out(history: History, logged: Size, step: Size, run: Size, like: Size) -> Bool {
+  run < history.runs.size
+    and like < history.runs.size
+    and if history.runs[run].error is none {
+      history.runs[run].changes == history.runs[like].changes
+    } else {
+      history.runs[run].was_interrupted() or (run < like and is_fluke(history, logged, step, run))
+    }
 }
 
 // Whether `run` gives no reason to doubt that the cell at `step` would finish as run `like` did.
