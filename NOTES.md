@@ -27,5 +27,5 @@
 - Any edit to a cell that feeds the result is a difference, even to a comment. Cells that have only comments are ignored.
 - A cell that would fail before the result is made is a difference, even if it doesn't feed the result. Only the first is reported, and the other differences are found as if the notebook carried on.
 - If a cell has finished with today's inputs more than once, and changed different things, the log can't tell what it would do.
-- A cell that has failed with today's inputs is expected to fail again, unless it was interrupted by hand, or has also finished with the values that it had read by then.
+- A cell that has failed with today's inputs is expected to fail again, unless it was interrupted by hand, or has also finished with the values that it had read by then. Even so, if it has failed with them since it last finished with them, the log can't tell.
 - In looking for differences, a cell that has finished before, with the same changes each time, is taken to do so with new inputs too, unless a variable that it needs is unset. If only some of those runs needed that variable, the log can't tell. If no difference is found, these cells are listed and the answer is "can't tell".

@@ -35,7 +35,7 @@ It has one JSON object on each line, oldest first. `howmade` doesn't record it.
 |-|-|
 | `code` | The text that ran. The other fields may be left out. |
 | `cell` | The cell's id in the .ipynb file. Without it, an edit can't be told from a deletion. |
-| `reads` | The `variables` and `files` from before the run that it used or tried to use, even through a function that it called. |
+| `reads` | The `variables` and `files` from before the run that it used or tried to use, even through a function that it called. A file that had to be absent, as for `os.mkdir`, counts. |
 | `changes` | Those that it set, changed or deleted. A change in place, an append or a deletion goes in `reads` too. |
 | `error` | If it failed, the exception's name, and then any message after a colon. The lists have what it did before that. |
 
@@ -53,7 +53,7 @@ The proofs take the log's word for what each run read and changed. They cover th
 - The inputs and the cautions are exactly those that NOTES.md calls for. If there's no caution, each file that the replay writes is written last by the same run as in the log, and all that it reads is either written by the replay or is a file that no run has changed. Printing them is only tested.
 
 **Proved of `compare`**
-- A cell that isn't in doubt either has only comments, or is taken to act like a logged run of its exact text. If that run had other inputs, then it finished, every other finished run of that text changed the same things, and any failure on today's inputs was an interruption or has been seen to go away.
+- A cell that isn't in doubt either has only comments, or is taken to act like a logged run of its exact text. If that run had today's inputs and finished, then every finish on them changed the same things, and only an interruption has stopped the cell on them since.
 - Given what the cells are taken to do, the verdict is "same" exactly if all of these hold:
   - The cell that would make the result has the same text and inputs as the run that did, all the way back.
   - No cell above it is expected to fail.

@@ -110,6 +110,7 @@ fn Explainer.doubt(self, cell: Size, doubt: Doubt) -> Text {
     :varying(run) =>
       "has changed different things on different runs. It's taken to be like run {run + 1}"
     :may_lack(run, variable) => "has sometimes needed {wording.name(variable)}, which no cell above it sets. It's taken to be like run {run + 1}"
+    :failed_since(run, failure) => "failed in run {failure + 1}, with inputs that had worked before. It's taken to be like run {run + 1}"
     :unfinished(run) => "has never finished. It's taken to be like run {run + 1}"
     :earlier_edit(run) => "hasn't run since it was edited. It's taken to be like run {run + 1}"
     :never_ran => "has never run. It's taken to change nothing"

@@ -121,6 +121,13 @@ test "each kind of doubt has its reason" {
     """
 }
 
+test "a cell that has failed since it finished is named, with both runs" {
+  expect explained([load, save, "{load} ! OSError"], [load, save])[1..3] == [
+    "The log doesn't show what these cells would do:",
+    "  Cell 1 (load) failed in run 3, with inputs that had worked before. It's taken to be like run 1.",
+  ]
+}
+
 test "an edit is shown with a little context" {
   expect changed_lines("a\nb\nc\nd\ne\nf", "a\nb\nc\nd\ne\ng")
     == "    ...\n    d\n    e\n  - f\n  + g\n"

@@ -18,6 +18,8 @@ pub type Basis =
 pub type Doubt =
   | varying(Size)         // It has changed different things on different runs.
   | may_lack(Size, Name)  // On some runs but not all, it needed a variable that would be unset.
+  // It finished with these inputs, but has failed with them since.
+  | failed_since(Size, failure: Size)
   | unfinished(Size)
   | earlier_edit(Size)
   | never_ran
@@ -131,12 +133,20 @@ fn Forecast.choose_basis(self, code: Str, runs: [Size]) -> Basis {
 
   finished = runs.filter(at => @history.runs[at].error is none)
   matching = runs.filter(at => @has_todays_values(at, @history.runs[at].reads))
+  failed = matching.filter(at => @history.runs[at].error is not none)
+  if @lasting_failure(failed, finished) is some(run) { return :same_inputs(run) }
+  prove every run in failed { is_fluke(@history, @logged, @history.runs.size, run) }
+
   repeats = matching.filter(at => @history.runs[at].error is none)
   if repeats.last() is some(run) {
-    return if @all_change_alike(repeats, run) { :same_inputs(run) } else { :guess(:varying(run)) }
+    if not @all_change_alike(repeats, run) { return :guess(:varying(run)) }
+    since = failed.last_where(at => at > run and not @history.runs[at].was_interrupted())
+    return if since is some(failure) {
+      :guess(:failed_since(run, failure))
+    } else {
+      :same_inputs(run)
+    }
   }
-
-  if @lasting_failure(matching, finished) is some(run) { return :same_inputs(run) }
 
   latest = finished.last() else return :guess(:unfinished(runs[runs.size - 1]))
   if not @all_change_alike(finished, latest) { return :guess(:varying(latest)) }
@@ -220,7 +230,11 @@ fn Forecast.add_cell(edit self, cell: Cell, basis: Basis) {
     :same_inputs(like) => Run { ..@history.runs[like], cell_id: cell.id }
     :same_text(like)
       | :guess(
-        :varying(like) | :may_lack(like, _) | :unfinished(like) | :earlier_edit(like)
+        :varying(like)
+          | :may_lack(like, _)
+          | :failed_since(like, _)
+          | :unfinished(like)
+          | :earlier_edit(like)
       ) => Run { ..bare, reads: @history.runs[like].reads, changes: @history.runs[like].changes }
   }
 

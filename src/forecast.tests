@@ -44,6 +44,12 @@ test "a failure by chance doesn't hide an earlier one that today's inputs would 
   expect Forecast(history, notebook_of(["a: -> x", "c: x -> y"])).bases[1] == :same_inputs(3)
 }
 
+test "a finish is trusted after an earlier failure or a later interruption" {
+  expect forecast_of(["a: -> x ! OSError", "a: -> x"], ["a: -> x"]).bases == [:same_inputs(1)]
+  expect forecast_of(["a: -> x", "a: -> x ! KeyboardInterrupt"], ["a: -> x"]).bases
+    == [:same_inputs(0)]
+}
+
 test "a cell is only a guess if the log doesn't show what it does" {
   log: List<Str> = ["a: -> x", "b: x -> y ! KeyError", "c: -> z ! KeyboardInterrupt"]
   forecast = forecast_of(log, ["a: -> w", "b: x -> y", "c: -> z", "d: -> v"])

@@ -15,9 +15,7 @@ spec fn is_grounded(history: History, logged: Size, step: Size, code: Str, basis
           }
         }
       } else {
-        not is_fluke(history, logged, step, like) and every run in 0..logged {
-          not (is_finish_of(history, run, code) and has_same_inputs(history, run, step))
-        }
+        not is_fluke(history, logged, step, like)
       }
     :same_text(like) => like < logged
       and is_finish_of(history, like, code)
