@@ -175,3 +175,14 @@ test "an earlier finish doesn't hide a failure on something that it never read" 
 test "a cell that has failed since it last finished on these inputs leaves the answer unknown" {
   expect compared_after_second_mkdir([]).verdict() == :unknown
 }
+
+test "a cell isn't said to read what it no longer does" {
+  (limit, cut) = ("limit: -> n", "clean: n x -> x")
+  expect compared([load, limit, cut, save, clean], [load, clean, save]).differences
+    == [:removed(1), :edited(2, 1)]
+
+  history = history_of([load, limit, cut])
+  notebook = Notebook([Cell { number: 1, id: "clean", code: "# {cut}" }])
+  expect compare(plan.make(history, :output(3)), notebook, Forecast(history, notebook)).differences
+    == [:removed(0), :removed(1), :edited(2, 0)]
+}
