@@ -151,6 +151,34 @@ fn check_verdict(work: Work, choice: Choice, compared: Comparison) {
   }
 }
 
+// A cell that's said to read something from another source really reads it, and finds another
+// value.
+fn check_other_inputs(work: Work, forecast: Forecast, compared: Comparison) {
+  var before = copy work.machine
+  before.restart()
+  for cell, now in run_notebook(work) {
+    if forecast.bases[cell] is :guess(_)
+        or now.outcome.run.error is not none
+        or is_surprise(work, now) {
+      return
+    }
+
+    for difference in compared.differences {
+      :other_input(input) = difference else continue
+      if input.cell != cell { continue }
+
+      // With new inputs, no log could show which way a cell would branch.
+      is_new = not work.records.any(then => then.outcome == now.outcome)
+      expect (if is_new { now.cell.program.reads } else { now.outcome.run.reads }).has(input.name)
+
+      then = if input.then is some(source) { work.records[source].after } else { Machine {} }
+      expect before.values.get(input.name) != then.values.get(input.name)
+    }
+
+    before = now.after
+  }
+}
+
 // Each name's last value, and a few runs' outputs and the values after them.
 fn choices(work: Work, seed: u64) -> List<Choice> {
   var found = toy.names.map(name => Choice.value(name, none)), rng = random.new(~seed)
@@ -199,6 +227,7 @@ fn check(seed: u64, is_rough: Bool) -> List<Case> {
 
     compared = comparison.compare(chosen, today, forecast)
     check_verdict(work, choice, compared)
+    check_other_inputs(work, forecast, compared)
     is_told_same = explanation.explain(chosen, today, forecast, compared)
       .starts_with("Run from the top, the notebook would make ")
     expect is_told_same == (compared.verdict() == :same)
