@@ -61,7 +61,7 @@ The proofs take the log's word for what each run read and changed. They cover th
 - If no cell would make the result from the same text and inputs, at least one difference is listed. That the listed ones are the right ones is only tested, and so is that a cell isn't doubted without need.
 
 **Only tested**
-- A toy interpreter runs random sessions, with and without ids, and then their replay scripts and their notebooks. What happens is checked against the replays, inputs, cautions and verdicts, for `--file`, `--var`, `--after` and `--run`. Some of its cells depend on their data, and some runs fail by chance.
+- A toy interpreter runs random sessions, with and without ids, and then their replay scripts and their notebooks. What happens is checked against the replays, inputs, cautions, verdicts and the reads that `compare` blames, for `--file`, `--var`, `--after` and `--run`. Some of its cells depend on their data, and some runs fail by chance.
 - Example tests cover the command line, the exit codes, reading the notebook, telling comments from code, reading an error's kind, and the wording.
 - Scripts are run in Python, and in IPython if that's installed.
 - Size: the tests use a log of 100,000 runs. By hand, a million runs (330 MB) took about 3 seconds and up to 1 GB of memory for each command.

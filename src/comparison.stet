@@ -1,6 +1,6 @@
 // Finds where running today's notebook from the top would part from the runs behind a result.
 import ./forecast { Doubt, Forecast, lacks_variable }
-import ./history { History, Name }
+import ./history { History, Name, Run }
 import ./lineage
 import ./notebook { Notebook }
 import ./plan { Plan }
@@ -269,6 +269,11 @@ fn Walk.examine(edit self, notebook: Notebook, forecast: Forecast, run: Size) {
     then = history.source_before(run, name)
     now = history.source_before(step, name)
     if forecast.are_twins(then, now) { continue }
+    if not would_read(forecast, cell, logged, name) {
+      if then is some(source) { @suspects.add(source) }
+      continue
+    }
+
     has_same_inputs = false
 
     // If the value comes from the matching cell, the cause lies further back.
@@ -281,6 +286,14 @@ fn Walk.examine(edit self, notebook: Notebook, forecast: Forecast, run: Size) {
   } else if has_same_inputs and not forecast.are_twins(run, step) {
     @found.push(:other_outcome(run, cell))
   }
+}
+
+// Whether `cell` would read `name`, as `run` did. The same text is taken to, unless it has finished
+// with today's inputs without doing so.
+fn would_read(forecast: Forecast, cell: Size, run: Run, name: Name) -> Bool {
+  step = forecast.history.runs[forecast.step_of(cell)]
+  is_known = forecast.bases[cell] is :same_inputs(_) and step.error is none
+  step.reads.has(name) or (step.code == run.code and not is_known)
 }
 
 fn find_leftovers(forecast: Forecast, maker: Size) -> List<Leftover> {

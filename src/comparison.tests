@@ -1,5 +1,4 @@
 import ./helpers { history_of, name, notebook_of, run_of }
-import ./history { Run }
 import ./notebook { Cell }
 import ./plan
 
