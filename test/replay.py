@@ -79,3 +79,4 @@ check_running(PLAIN)
 if importlib.util.find_spec("IPython"):
     check_running(os.environ)
     expect_shown(os.environ, [run("x = !echo hi\nx = list(x)", "", "x")], ["hi"])
+    expect_stop(os.environ, [run("x = 1", "", "x"), run("%%time\nimport missing\nx += 1", "x", "x")], "run 2 failed")
