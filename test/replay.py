@@ -74,9 +74,27 @@ def check_running(env):
     assert done.returncode == 0 and done.stdout.endswith("42\n"), done
 
 
+def check_magics():
+    """Code ends the same way under a magic as it does bare, so the script has to see that."""
+    endings = {"pass": None, "1 / 0": "ZeroDivisionError", "raise SystemExit(3)": "SystemExit", "1 +": "SyntaxError"}
+    magics = ["{}", "%time {}", "%%time\n{}", "%%capture\n{}", "%%capture\n%%time\n{}", "%%prun -q\n{}", "%run -i {}"]
+    log = [run("x = 1", "", "x")]
+    for at, (code, error) in enumerate(endings.items()):
+        pathlib.Path(f"part{at}.py").write_text(code)
+        for magic in magics:
+            if (magic, error) != ("%%prun -q\n{}", "SystemExit"):  # The profiler takes that for an end.
+                log.append(run(magic.format(f"part{at}.py" if "%run" in magic else code), "x", "x", error=error))
+
+    # A value that can't be displayed isn't a failure of its cell.
+    log.append(run("class Odd:\n    def _repr_html_(self): 1 / 0\ndisplay(Odd())\nOdd()", "x", "x"))
+    done = replay(os.environ, log, "--var", "x")
+    assert done.returncode == 0 and done.stdout.endswith("x = 1\n"), done
+
+
 check_awkward_text()
 check_running(PLAIN)
 if importlib.util.find_spec("IPython"):
     check_running(os.environ)
     expect_shown(os.environ, [run("x = !echo hi\nx = list(x)", "", "x")], ["hi"])
     expect_stop(os.environ, [run("x = 1", "", "x"), run("%%time\nimport missing\nx += 1", "x", "x")], "run 2 failed")
+    check_magics()
