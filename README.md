@@ -37,7 +37,7 @@ It has one JSON object on each line, oldest first. `howmade` doesn't record it.
 | `cell` | The cell's id in the .ipynb file. Without it, an edit can't be told from a deletion. |
 | `reads` | The `variables` and `files` from before the run that it used or tried to use, even through a function that it called. A file that had to be absent, as for `os.mkdir`, counts. |
 | `changes` | Those that it set, changed or deleted. A change in place, an append or a deletion goes in `reads` too. |
-| `error` | If it failed, the exception's name, and then any message after a colon. The lists have what it did before that. |
+| `error` | If it failed, the exception's name, and then any message after a colon. That includes an error which a magic such as `%%time` only showed. The lists have what it did before that. |
 
 ## What's proved, and what's tested
 The proofs take the log's word for what each run read and changed. They cover the calls that return, so they don't rule out a crash: indexes are checked at run time.

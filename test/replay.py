@@ -88,7 +88,7 @@ def check_magics():
     # A value that can't be displayed isn't a failure of its cell.
     log.append(run("class Odd:\n    def _repr_html_(self): 1 / 0\ndisplay(Odd())\nOdd()", "x", "x"))
     done = replay(os.environ, log, "--var", "x")
-    assert done.returncode == 0 and done.stdout.endswith("x = 1\n"), done
+    assert done.returncode == 0 and done.stdout.endswith("x = 1\n") and "_repr_html_" in done.stderr, done
 
 
 check_awkward_text()

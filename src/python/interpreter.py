@@ -14,16 +14,27 @@ except ImportError:
         exec(compile(ast.Module(body, []), label, "exec"), variables)
         exec(compile(ast.Interactive(shown), label, "single"), variables)
 else:
+    # Magics such as %%time and %run only show an error, and don't pass it on.
+    errors = []
+
     class Shell(InteractiveShell):
         def enable_gui(self, gui=None): pass
-        def showtraceback(self, *args, **options): pass
-        def showsyntaxerror(self, *args, **options): pass
+        def showsyntaxerror(self, *args, **options): errors.append(sys.exc_info()[1])
+
+        def showtraceback(self, exc_tuple=None, *args, **options):
+            if exc_tuple:  # A value couldn't be displayed, which doesn't stop its cell.
+                traceback.print_exception(*exc_tuple)
+            else:
+                errors.append(sys.exc_info()[1])
 
     shell = Shell.instance(ipython_dir=folder)
     variables = shell.user_ns
 
     def execute(code, label):
+        errors.clear()
         shell.run_cell(code).raise_error()
+        if errors:
+            raise errors[0]
 
 with open(os.path.join(folder, "steps.json")) as file:
     steps = json.load(file)
