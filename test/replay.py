@@ -70,8 +70,18 @@ def check_running(env):
     expect_stop(env, [run(failing, "", "x", error="OSError"), after], "in the log it failed with OSError")
     expect_stop(env, [run("x = 1", "", "x", error="KeyboardInterrupt"), after], "run 1 finished, but")
 
+    # A semicolon keeps a value from being displayed, and so from becoming _.
+    done = replay(env, [run("10", "", "_"), run("y = 5\ny;", "", "y"), run("x = _ + y", "_ y", "x")], "--var", "x")
+    assert done.stdout.endswith("x = 15\n"), done
+
     done = replay(env, [run("x = 6", "", "x"), run("x * 7", "x")], "--run", "2")
     assert done.returncode == 0 and done.stdout.endswith("42\n"), done
+
+
+def check_numbered_output():
+    log = [run("10", "", "_1"), run("y = 5\ny", "", "y _2"), run("x = _1 + y", "_1 y", "x")]
+    done = replay(os.environ, log, "--var", "x")
+    assert done.stdout.endswith("x = 15\n"), done
 
 
 def check_magics():
@@ -98,3 +108,4 @@ if importlib.util.find_spec("IPython"):
     expect_shown(os.environ, [run("x = !echo hi\nx = list(x)", "", "x")], ["hi"])
     expect_stop(os.environ, [run("x = 1", "", "x"), run("%%time\nimport missing\nx += 1", "x", "x")], "run 2 failed")
     check_magics()
+    check_numbered_output()
