@@ -1,6 +1,6 @@
 #!/usr/bin/env python3
 """Runs the scripts that $PROGRAM writes, in plain Python and in IPython if it's installed."""
-import importlib.util, json, os, pathlib, subprocess, sys
+import importlib.util, json, os, pathlib, random, re, subprocess, sys
 
 pathlib.Path("hidden").mkdir()
 pathlib.Path("hidden/IPython.py").write_text("raise ImportError")
@@ -84,6 +84,45 @@ def check_numbered_output():
     assert done.stdout.endswith("x = 15\n"), done
 
 
+def record_session(rng):
+    """Works at random in IPython, as Jupyter drives it. Returns the log, and the final x."""
+    from IPython.core.interactiveshell import InteractiveShell
+    from IPython.utils.capture import capture_output
+    from traitlets.config import Config
+
+    InteractiveShell.clear_instance()
+    shell = InteractiveShell.instance(ipython_dir=".", config=Config(HistoryManager={"enabled": False}))
+
+    def values():
+        return {name: value for name, value in shell.user_ns.items() if re.fullmatch(r"x|_\d*", name)}
+
+    log = []
+    for at in range(30):
+        before = values()
+        source = rng.choice(sorted(before))
+        spelled = rng.choice([source, re.sub(r"_(\d+)", r"Out[\1]", source)])
+        code, reads = rng.choice([
+            (f"[{at}]", ""),
+            (f"x = x + [{spelled}]", f"x {source}"),
+            (f"x = x + [{at}]\n[{at}]", "x"),
+            (f"x = x + [{at}]\n[{at}];  # hidden", "x"),
+        ]) if log else ("x = []", "")
+        with capture_output(display=False):
+            shell.run_cell(code, store_history=True).raise_error()
+        changes = [name for name, value in values().items() if value is not before.get(name)]
+        log.append(run(code, reads, " ".join(changes)))
+
+    return log, shell.user_ns["x"]
+
+
+def check_against_ipython(seed):
+    """A replay leaves runs out, and still has to give what IPython itself did."""
+    log, x = record_session(random.Random(seed))
+    earlier = [run("x = 0", "", "x"), RESTART]
+    done = replay(os.environ, earlier + log, "--var", "x")
+    assert done.returncode == 0 and done.stdout.endswith(f"x = {x!r}\n"), (seed, done)
+
+
 def check_magics():
     """Code ends the same way under a magic as it does bare, so the script has to see that."""
     endings = {"pass": None, "1 / 0": "ZeroDivisionError", "raise SystemExit(3)": "SystemExit", "1 +": "SyntaxError"}
@@ -109,3 +148,5 @@ if importlib.util.find_spec("IPython"):
     expect_stop(os.environ, [run("x = 1", "", "x"), run("%%time\nimport missing\nx += 1", "x", "x")], "run 2 failed")
     check_magics()
     check_numbered_output()
+    for seed in range(5):
+        check_against_ipython(seed)
