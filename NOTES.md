@@ -20,6 +20,7 @@
 - A variable that a restart has lost isn't traced, and the message gives the `--after` that finds it.
 - `trace` and `replay` give a caution, and still succeed, if an input file has since been changed, if the replay would overwrite a newer file, if a run read a variable that was unset, or if a run was interrupted by hand.
 - A replay of a variable ends by printing it.
+- In IPython, a run whose changes include a variable such as `_5` is displayed as `Out[5]`, so later runs can read it by either name. Any other run is displayed as `Out[0]`.
 - A run's cell is found by its exact text, and failing that by its id. So a cell that was cut and pasted isn't called deleted.
 - If several cells have a run's text, and no id says which is its own, `compare --run` accepts any that repeats the output. If none does, it explains the last.
 - `compare` starts the notebook with no variables, and with the files that the log left. It looks at the notebook's final value of the result, even with `--after`.

@@ -1,6 +1,6 @@
 // Writes a plan as a Python script. Each run's code is a string in it, and isn't pasted in, so
 // that it runs exactly as it was typed, and so that a restart can be a real one.
-import ./history { History }
+import ./history { History, Run }
 import ./notebook { Notebook }
 import ./plan { Plan }
 import ./wording
@@ -45,7 +45,16 @@ fn step_text(history: History, plan: Plan, step: Size, today: Notebook?) -> Text
 fn run_call(history: History, at: Size) -> Text {
   run = history.runs[at]
   failure = if run.exception() is some(name) { ", fails={quoted(name)}" } else { "" }
-  "run({at + 1}, {block(run.code)}{failure})\n"
+  output = if output_number(run) is some(number) { ", output={number}" } else { "" }
+  "run({at + 1}, {block(run.code)}{failure}{output})\n"
+}
+
+// IPython keeps what a run displays in a variable such as _5, and as Out[5].
+fn output_number(run: Run) -> Int? {
+  run.changes
+    .filter(name => name.kind == :variable)
+    .filter_map(name => (try name.text.strip_prefix("_")).parse_digits(10))
+    .max()
 }
 
 fn footer(plan: Plan) -> Text {

@@ -27,6 +27,11 @@ test "a script has the old text, its restarts and its failures" {
   expect not script.contains("u.csv")
 }
 
+test "a run that IPython numbered keeps its number" {
+  history = history_of(["a: -> _ _12 _x 7 _30.csv"])
+  expect write(history, plan.make(history, :output(1))).contains("\n''', output=12)\n")
+}
+
 test "a name can't break out of a comment" {
   history = history_of(["a\nevil(): -> x"])
   expect write(history, plan.make(history, :output(1))).lines().all(line => line != "evil())")

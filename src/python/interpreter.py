@@ -8,9 +8,13 @@ except ImportError:
     sys.modules["__main__"] = cells = types.ModuleType("__main__")
     variables = vars(cells)
 
-    def execute(code, label):
+    def is_shown(last, code):
+        rest = code.encode().splitlines()[last.end_lineno - 1][last.end_col_offset:]
+        return isinstance(last, ast.Expr) and not rest.lstrip().startswith(b";")
+
+    def execute(code, label, output):
         body = ast.parse(code, label).body
-        shown = [body.pop()] if body and isinstance(body[-1], ast.Expr) else []
+        shown = [body.pop()] if body and is_shown(body[-1], code) else []
         exec(compile(ast.Module(body, []), label, "exec"), variables)
         exec(compile(ast.Interactive(shown), label, "single"), variables)
 else:
@@ -30,7 +34,10 @@ else:
     shell = Shell.instance(ipython_dir=folder)
     variables = shell.user_ns
 
-    def execute(code, label):
+    def execute(code, label, output):
+        # These decide which Out[n] a value becomes, and whether a semicolon hides it.
+        shell.execution_count += output - shell.displayhook.prompt_count
+        shell.history_manager.input_hist_parsed[:] = [shell.transform_cell(code)]
         errors.clear()
         shell.run_cell(code).raise_error()
         if errors:
@@ -47,7 +54,7 @@ for step in steps:
 
     label, expected, outcome = f"run {step['run']}", step["fails"], None
     try:
-        execute(step["code"], label)
+        execute(step["code"], label, step["output"])
     except BaseException as error:
         outcome = type(error).__name__
         if outcome != expected:

@@ -1,8 +1,8 @@
 sessions = [[]]
 
 
-def run(number, code, fails=None):
-    sessions[-1].append({"run": number, "code": code[1:-1], "fails": fails})
+def run(number, code, fails=None, output=0):
+    sessions[-1].append({"run": number, "code": code[1:-1], "fails": fails, "output": output})
 
 
 def show(variable):
