@@ -62,6 +62,10 @@ def check_running(env):
         run("import helper, pickle\nclass P: pass\npickle.dumps(P())\nx = helper.n", "", "x"),
     ], 3)
 
+    # But as in Jupyter, a file there doesn't take the place of a standard module.
+    pathlib.Path("colorsys.py").write_text("ONE_THIRD = 'mine'")
+    expect_shown(env, [run("import colorsys\nx = colorsys.ONE_THIRD", "", "x")], 1 / 3)
+
     # A failed run keeps what it did first, and has to fail in the same way again.
     failing = "x = 1\n{}['k']\nx = 2"
     after = run("x += 10", "x", "x")
