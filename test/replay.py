@@ -82,6 +82,17 @@ def check_running(env):
     assert done.returncode == 0 and done.stdout.endswith("42\n"), done
 
 
+def check_crowded_folder(env):
+    """No part of the script imports a file that's named like a standard module."""
+    pathlib.Path("crowded").mkdir(exist_ok=True)
+    os.chdir("crowded")
+    for module in sys.stdlib_module_names:
+        if importlib.util.find_spec(module):
+            pathlib.Path(f"{module}.py").write_text(f"raise SystemExit('imported my {module}.py')")
+    expect_shown(env, [run("import statistics\nx = statistics.mean([1, 3])", "", "x")], 2)
+    os.chdir("..")
+
+
 def check_numbered_output():
     log = [run("10", "", "_1"), run("y = 5\ny", "", "y _2"), run("x = _1 + y", "_1 y", "x")]
     done = replay(os.environ, log, "--var", "x")
@@ -146,8 +157,10 @@ def check_magics():
 
 check_awkward_text()
 check_running(PLAIN)
+check_crowded_folder(PLAIN)
 if importlib.util.find_spec("IPython"):
     check_running(os.environ)
+    check_crowded_folder(os.environ)
     expect_shown(os.environ, [run("x = !echo hi\nx = list(x)", "", "x")], ["hi"])
     expect_stop(os.environ, [run("x = 1", "", "x"), run("%%time\nimport missing\nx += 1", "x", "x")], "run 2 failed")
     check_magics()
