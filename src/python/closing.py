@@ -1,5 +1,8 @@
 if __name__ == "__main__":
-    import json, os, subprocess, sys, tempfile
+    import sys
+
+    sys.path.append(sys.path.pop(0))  # A file beside this script mustn't replace a standard module.
+    import json, os, subprocess, tempfile
 
     for steps in sessions:
         with tempfile.TemporaryDirectory() as folder:

@@ -1,5 +1,12 @@
 # Runs one session's steps. IPython is used if it's installed, so that magics such as %time work.
-import ast, json, os, sys, traceback, types
+import sys
+
+# As in Jupyter, the working folder comes after the standard library and before other packages.
+paths = [path for path in sys.path if path]
+at = next((at for at, path in enumerate(paths) if path.endswith("-packages")), len(paths))
+sys.path[:] = paths[:at] + [""] + paths[at:]
+
+import ast, json, os, traceback, types
 
 folder = sys.argv.pop()
 try:
