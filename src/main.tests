@@ -103,6 +103,14 @@ test "trace and replay both give every kind of caution" with scenarios {
   })
 }
 
+test "replay says if a copy of the folder wouldn't protect a file" with scenarios {
+  with_example(() => {
+    write_file("up", `{"event": "run", "code": "f()", "changes": {"files": ["../data/a.csv"]}}`)
+    expect run_command("replay up --run 1").stderr
+      == "howmade: caution: The replay writes file ../data/a.csv, which a copy of the notebook's folder may not protect.\n"
+  })
+}
+
 test "replay marks the runs whose text has left the notebook" with scenarios {
   with_example(() => {
     script = run_command("replay log notebook --file clean.csv").stdout
