@@ -5,6 +5,12 @@ pub type Kind = variable | file
 // A variable and a file are different things, even if they're spelled alike.
 pub data Name { kind: Kind, text: Text }
 
+// Whether this is a file whose name leads out of the working folder, as /a, ../a, ~/a and s3://a do.
+pub fn Name.is_outside_folder(self) -> Bool {
+  (first, _) = @text.cut('/')
+  @kind == :file and (first is "" | ".." | "~" or first.ends_with(":"))
+}
+
 // One run of a cell. Its reads are of what was there when it began, so a change in place is both
 // a read and a change. A run that failed has an `error`, and lists what it did before that.
 pub data Run {

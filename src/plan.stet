@@ -16,6 +16,7 @@ pub type Caution =
   | changed_input(Name, changer: Size)  // The disk no longer has what the runs read.
   | older_file(Name, changer: Size)     // The replay would put an old version over a newer one.
   | interrupted(run: Size)
+  | outside_folder(Name)  // The replay may write the real file, even from a copy of the folder.
 
 pub data Plan {
   name: Name?,  // none if the result is what the last run displayed
@@ -68,6 +69,7 @@ spec fn is_due(history: History, runs: [Size], caution: Caution) -> Bool {
       and any at in runs { changes(history, at, file) }
     :interrupted(at) =>
       runs.has(at) and at < history.runs.size and history.runs[at].was_interrupted()
+    :outside_folder(file) => file.is_outside_folder() and any at in runs { changes(history, at, file) }
   }
 }
 
@@ -258,7 +260,7 @@ spec fn is_about_run(history: History, at: Size, caution: Caution) -> Bool {
     :unset_variable(reader, name) =>
       reader == at and name.kind == :variable and reads_unwritten(history, at, name)
     :interrupted(run) => run == at and at < history.runs.size and history.runs[at].was_interrupted()
-    :changed_input(_, _) | :older_file(_, _) => false
+    :changed_input(_, _) | :older_file(_, _) | :outside_folder(_) => false
   }
 }
 

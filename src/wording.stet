@@ -69,6 +69,8 @@ pub fn caution(reason: Caution) -> Text {
       "The replay overwrites {name(file)}, which run {changer + 1} has changed since."
     :interrupted(at) =>
       "Run {at + 1} was interrupted by hand, and the replay can't stop at the same point."
+    :outside_folder(file) =>
+      "The replay writes {name(file)}, which a copy of the notebook's folder may not protect."
   }
 }
 
