@@ -18,7 +18,7 @@
 - Blank lines in the log are skipped. An unknown field, or a last line that was cut short, is damage.
 - File names are compared after dropping `.`, `..` and doubled slashes, without looking at the disk. An absolute name never matches a relative one.
 - A variable that a restart has lost isn't traced, and the message gives the `--after` that finds it.
-- `trace` and `replay` give a caution, and still succeed, if an input file has since been changed, if the replay would overwrite a newer file, if a run read a variable that was unset, or if a run was interrupted by hand.
+- `trace` and `replay` give a caution, and still succeed, if an input file has since been changed, if the replay would overwrite a newer file, if it writes a file whose name leads out of the folder (`/a`, `../a`, `~/a`, `s3://a`), if a run read a variable that was unset, or if a run was interrupted by hand.
 - A replay of a variable ends by printing it.
 - In IPython, a run whose changes include a variable such as `_5` is displayed as `Out[5]`, so later runs can read it by either name. Any other run is displayed as `Out[0]`.
 - A run's cell is found by its exact text, and failing that by its id. So a cell that was cut and pasted isn't called deleted.

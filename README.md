@@ -20,7 +20,7 @@ The last one prints, among other things:
 
 - **The result** is `--file PATH`, `--var NAME`, or `--run N` for what a run displayed. `--after N` takes a file or a variable as it was after run N. `runs` lists the numbers.
 - **`trace` and `replay`** don't need the notebook. With it, they mark the runs whose cells were edited or deleted.
-- **The script** starts a new interpreter at each restart, and uses IPython if it's installed, so that magics work. A run that failed has to fail with the same kind of exception again, and the others have to finish, or the script stops. It writes the files that those runs wrote, so **run it in a copy of the notebook's folder**. `howmade` itself runs nothing and changes no file.
+- **The script** starts a new interpreter at each restart, and uses IPython if it's installed, so that magics work. A run that failed has to fail with the same kind of exception again, and the others have to finish, or the script stops. It writes the files that those runs wrote, so **run it in a copy of the notebook's folder**. A copy doesn't protect a file such as `../data/a.csv`, and you get a caution for each of those. `howmade` itself runs nothing and changes no file.
 - **`compare`** exits with 0 if the notebook would use the same code and inputs, 1 if it wouldn't, and 3 if the log can't tell, as when a cell has never run on the inputs that it would get. It takes the same code with the same inputs to give the same values, so it can't see unseeded random numbers, the clock, or a file that was changed outside the notebook.
 - Every command exits with 2 for a bad argument, log or notebook.
 

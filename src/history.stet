@@ -5,7 +5,8 @@ pub type Kind = variable | file
 // A variable and a file are different things, even if they're spelled alike.
 pub data Name { kind: Kind, text: Text }
 
-// Whether this is a file whose name leads out of the working folder, as /a, ../a, ~/a and s3://a do.
+// Whether this is a file whose name leads out of the working folder, as /a, ../a, ~/a and s3://a
+// do.
 pub fn Name.is_outside_folder(self) -> Bool {
   (first, _) = @text.cut('/')
   @kind == :file and (first is "" | ".." | "~" or first.ends_with(":"))

@@ -74,7 +74,7 @@ test "replay gives its cautions in the script and on standard error" with scenar
   })
 }
 
-test "trace and replay both give every kind of caution" with scenarios {
+test "trace and replay both give their cautions" with scenarios {
   with_example(() => {
     lines: List<Text> = [
       `{"event": "run", "code": "f()", "reads": {"variables": ["x"], "files": ["in"]},`

@@ -69,7 +69,8 @@ spec fn is_due(history: History, runs: [Size], caution: Caution) -> Bool {
       and any at in runs { changes(history, at, file) }
     :interrupted(at) =>
       runs.has(at) and at < history.runs.size and history.runs[at].was_interrupted()
-    :outside_folder(file) => file.is_outside_folder() and any at in runs { changes(history, at, file) }
+    :outside_folder(file) => file.is_outside_folder()
+      and any at in runs { changes(history, at, file) }
   }
 }
 
@@ -141,8 +142,8 @@ pub proof fn no_file_is_set_back_silently(
   }
 }
 
-// Nor does it give her another result without a word. With no cautions, whatever it reads is
-// either written by the replay, or is a file that's still as it was before the log began.
+// Nor does it give her another result without a word. Unless it's cautioned about more than where
+// it writes, all that it reads is written by the replay, or is a file that no run has changed.
 pub proof fn no_input_is_swapped_silently(
   history: History,
   choice: Choice,
@@ -150,7 +151,8 @@ pub proof fn no_input_is_swapped_silently(
   reader: Size,
   name: Name,
 ) {
-  require make(history, choice) returns made and made == plan and plan.cautions.is_empty()
+  require make(history, choice) returns made and made == plan
+  require every caution in plan.cautions { caution is :outside_folder(_) }
   require reader < history.runs.size
     and plan.runs.has(reader)
     and history.runs[reader].reads.has(name)
@@ -227,7 +229,10 @@ fn find_cautions(history: History, runs: [Size], inputs: [Name]) -> List<Caution
   proved require every file: Name { inputs.has(file) == is_input(history, runs, file) }
   claim every caution: Caution { result.has(caution) == is_due(history, runs, caution) }
 
-  changed_inputs(history, inputs) + unrepeatable_runs(history, runs) + older_files(history, runs)
+  changed_inputs(history, inputs)
+    + unrepeatable_runs(history, runs)
+    + older_files(history, runs)
+    + outside_files(history, runs)
 }
 
 fn changed_inputs(history: History, inputs: [Name]) -> List<Caution> {
@@ -298,6 +303,28 @@ fn older_files(history: History, runs: [Size]) -> List<Caution> {
     if history.source_now(file) is some(latest) and latest != writer {
       cautions.push(:older_file(file, latest))
     }
+  }
+
+  cautions
+}
+
+fn outside_files(history: History, runs: [Size]) -> List<Caution> {
+  proved require runs.is_sorted()
+  claim every caution: Caution {
+    result.has(caution) == (caution is :outside_folder(_) and is_due(history, runs, caution))
+  }
+
+  writers = last_file_writers(history, runs)
+  var cautions = List<Caution>()
+  for file, _ in writers {
+    invariant every caution: Caution {
+      cautions.has(caution)
+        == (caution is :outside_folder(done)
+          and not _rest.has(done)
+          and is_due(history, runs, caution))
+    }
+
+    if file.is_outside_folder() { cautions.push(:outside_folder(file)) }
   }
 
   cautions
