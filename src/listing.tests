@@ -1,0 +1,15 @@
+import ./helpers { history_of }
+
+// The table of runs, where the first changed many variables and files.
+fn list_after_changing(variables: Size, files: Size) -> Text {
+  names = List.filled_by(variables, at => "v{at}") + List.filled_by(files, at => "{at}.png")
+  list_runs(history_of(["many: ->\n{names.join(" ")}", "load: -> x"]))
+}
+
+test "a star import doesn't push the code off the screen" {
+  expect list_after_changing(900, 1).lines() == [
+    "Run  Cell  Changed               Code",
+    "  1  many  900 variables, 0.png  many: -> ...",
+    "  2  load  x                     load: -> x",
+  ]
+}
