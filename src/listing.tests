@@ -13,3 +13,7 @@ test "a star import doesn't push the code off the screen" {
     "  2  load  x                     load: -> x",
   ]
 }
+
+test "rows fit a screen, however many short names a run changed" (variables: u8, files: u8) {
+  expect list_after_changing(variables, files).lines().all(line => line.size <= 100)
+}
