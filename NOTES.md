@@ -15,6 +15,7 @@
 
 ## Other rules
 - Runs are numbered from 1, and restarts aren't counted. Cells are numbered from 1 at the top, and Markdown cells are counted.
+- If a run changed more than five variables, or more than five files, `runs` gives their number. `trace --run` names them all.
 - Blank lines in the log are skipped. An unknown field, or a last line that was cut short, is damage.
 - File names are compared after dropping `.`, `..` and doubled slashes, without looking at the disk. An absolute name never matches a relative one.
 - A variable that a restart has lost isn't traced, and the message gives the `--after` that finds it.

@@ -1,6 +1,6 @@
 // What the commands `runs` and `trace` print.
 import unicode
-import ./history { History }
+import ./history { History, Kind, Name }
 import ./notebook { Notebook }
 import ./plan { Plan }
 import ./wording
@@ -11,7 +11,7 @@ pub fn list_runs(history: History) -> Text {
   for at, run in history.runs {
     if at > 0 and history.sessions[at - 1] != history.sessions[at] { rows.push(["", "(restart)"]) }
     outcome = if run.error is none { "" } else { "(failed) " }
-    changed = run.changes.map(each => each.text).join(", ")
+    changed = Kind.all.flat_map(kind => names_or_count(run.changes, kind)).join(", ")
     rows.push(["{at + 1}", run.cell_id else "", changed, outcome + first_line(run.code)])
   }
 
@@ -20,6 +20,14 @@ pub fn list_runs(history: History) -> Text {
   }
 
   unicode.format_table(rows, [:right])
+}
+
+// Every row is padded to the widest, and a star import can set hundreds of variables.
+const most_names = 5
+
+fn names_or_count(names: [Name], kind: Kind) -> List<Text> {
+  texts: List<Text> = names.filter(name => name.kind == kind).map(name => name.text)
+  if texts.size <= most_names { texts } else { ["{texts.size} {kind.name}s"] }
 }
 
 fn first_line(code: Str) -> Text {
