@@ -4,6 +4,10 @@
 - **The spec gives no format for the log.** README.md defines one. Recording it is left to whatever runs the notebook, and the log is trusted to list all that each run read and changed.
 - **The spec doesn't say what today's cells would read.** That's taken from logged runs of the same text. Where no run says, the answer is "can't tell", unless a difference is found anyway.
 - **Is "can't tell" too strict for a cell with new inputs?** Rule 5 calls for it, since on other data the cell could fail or overwrite the result. So `compare` exits with 3 even for a plot of data that has since changed, until that cell is run again. The alternative is to exit with 0 and list the cell as an assumption, which is sometimes wrong.
+- **Should the log give the working folder?** It doesn't, so /p/a.csv and a.csv are two files, and so are the names of a file before and after `os.chdir`. A run that writes one is then left out of a replay that reads the other, with no caution, and `compare` can say "same". For now the recorder has to give each file one name.
+- **Should a replayed failure have to match the log's message too?** Only the kind is compared, since messages hold paths and addresses. So a loop that fails on an earlier missing file than it did passes for the same failure, and the script goes on with less data and exits with 0.
+- **Should a replay go on past a run that can't end as it did?** It stops at one that was interrupted, failed by chance or called `exit()`, so such a result can't be replayed without editing the script.
+- **Should a difference that rests on a guess be "can't tell"?** If a cell needs a variable that only a new cell, which has never run, would set, `compare` says that the notebook would stop "as far as the log shows", and exits with 1.
 
 ## Rules that must always hold
 1. Every read is tied to the latest earlier write that it could have seen.

@@ -21,11 +21,11 @@ The last one prints, among other things:
 - **The result** is `--file PATH`, `--var NAME`, or `--run N` for what a run displayed. `--after N` takes a file or a variable as it was after run N. `runs` lists the numbers.
 - **`trace` and `replay`** don't need the notebook. With it, they mark the runs whose cells were edited or deleted.
 - **The script** starts a new interpreter at each restart, and uses IPython if it's installed, so that magics work. A run that failed has to fail with the same kind of exception again, and the others have to finish, or the script stops. It writes the files that those runs wrote, so **run it in a copy of the notebook's folder**. A copy doesn't protect a file such as `../data/a.csv`, and you get a caution for each of those. `howmade` itself runs nothing and changes no file.
-- **`compare`** exits with 0 if the notebook would use the same code and inputs, 1 if it wouldn't, and 3 if the log can't tell, as when a cell has never run on the inputs that it would get. It takes the same code with the same inputs to give the same values, so it can't see unseeded random numbers, the clock, or a file that was changed outside the notebook.
+- **`compare`** exits with 0 if the notebook would use the same code and inputs, 1 if it finds a difference, and 3 if the log can't tell, as when a cell has never run on the inputs that it would get. It takes the same code with the same inputs to give the same values, so it can't see unseeded random numbers, the clock, or a file that was changed outside the notebook.
 - Every command exits with 2 for a bad argument, log or notebook.
 
 ## The log
-It has one JSON object on each line, oldest first. `howmade` doesn't record it.
+It has one JSON object on each line, oldest first. `howmade` doesn't record it. Each file has to go by one name throughout, best relative to the notebook's folder, or its reads aren't tied to its writes.
 
     {"event": "run", "cell": "load", "code": "df = pd.read_csv('raw.csv')", "reads": {"variables": ["pd"], "files": ["raw.csv"]}, "changes": {"variables": ["df"]}}
     {"event": "restart"}
@@ -50,7 +50,7 @@ The proofs take the log's word for what each run read and changed. They cover th
 - A result is refused exactly if the log doesn't have it.
 - The chosen runs end with the one that made the result. They are every run that fed it, failed or not, and no other, each once and in order. Leaving the other runs out doesn't change which write any of them reads.
 - The script has a step for each of those runs, in order. A step begins with `restart()` exactly if the log has a restart since the step before, so two runs share an interpreter exactly if they did in the log. Quoting a run's text in its step, and what Python does with the script, are only tested.
-- The inputs and the cautions are exactly those that NOTES.md calls for. If there's no caution, each file that the replay writes is written last by the same run as in the log, and all that it reads is either written by the replay or is a file that no run has changed. Printing them is only tested.
+- The inputs and the cautions are exactly those that NOTES.md calls for. If there's no caution, each file that the replay writes is written last by the same run as in the log, and all that it reads is either written by the replay or is a file that no run has changed. Printing them is only tested, and so is telling which names lead out of the folder.
 
 **Proved of `compare`**
 - A cell that isn't in doubt either has only comments, or is taken to act like a logged run of its exact text. If that run had today's inputs and finished, then every finish on them changed the same things, and only an interruption has stopped the cell on them since.
@@ -63,5 +63,5 @@ The proofs take the log's word for what each run read and changed. They cover th
 **Only tested**
 - A toy interpreter runs random sessions, with and without ids, and then their replay scripts and their notebooks. What happens is checked against the replays, inputs, cautions, verdicts and the reads that `compare` blames, for `--file`, `--var`, `--after` and `--run`. Some of its cells depend on their data, and some runs fail by chance.
 - Example tests cover the command line, the exit codes, reading the notebook, telling comments from code, reading an error's kind, and the wording.
-- Scripts are run in Python, and in IPython if that's installed.
+- Scripts are run in Python, and in IPython if that's installed. There they're checked against random sessions of IPython itself, and with errors under its magics.
 - Size: the tests use a log of 100,000 runs. By hand, a million runs (330 MB) took about 3 seconds and up to 1 GB of memory for each command.
