@@ -61,13 +61,14 @@ test "a file has one name, however it's spelled" {
   expect file_name("d/..").text == "."
 }
 
-type Part = a | b | empty | here | up
+type Part = a | b | ab | empty | here | up
 
 fn spelled(parts: [Part]) -> Text {
   parts
     .map(part => match part {
       :a => "a"
       :b => "b"
+      :ab => "ab"
       :empty => ""
       :here => "."
       :up => ".."
@@ -106,3 +107,73 @@ test "so is one in the home folder or on a server" {
 }
 
 test "there's nothing above the root" { expect file_name("/d/../../a.csv").text == "/a.csv" }
+
+fn folder_line(path: Str) -> Text { "\{\"event\": \"folder\", \"path\": \"{path}\"}\n" }
+
+// A run that lists one file, as a change or else as a read.
+fn line_using(path: Str, is_change: Bool) -> Text {
+  field: Str = if is_change { "changes" } else { "reads" }
+  "\{\"event\": \"run\", \"code\": \"\", \"{field}\": \{\"files\": [\"{path}\"]}}\n"
+}
+
+test "given the folder, a file's name depends only on where it leads" (
+  folder: List<Part>,
+  parts: List<Part>,
+  is_change: Bool,
+) {
+  root = "/{spelled(folder)}"
+  from = destination([], root)
+  for start in ["./", "/", "{root}/", "../".repeat(from.size) + "{from.join("/")}/"] {
+    path = start + spelled(parts)
+    place = destination(from, path)
+    expected: Text = if place == from {
+      "."
+    } else if place.starts_with(from) {
+      place[from.size..].join("/")
+    } else {
+      "/{place.join("/")}"
+    }
+
+    run = parse(folder_line(root) + line_using(path, is_change)).runs[0]
+    expect run.reads + run.changes == [Name { kind: :file, text: expected }]
+  }
+}
+
+// Whether the notebook could be in a folder from which both names lead to one file. A name such as
+// . or .. has no part of its own to go by.
+fn may_be_one_file(absolute: Str, relative: Str) -> Bool {
+  place = destination([], absolute)
+  for shared in 0..place.size {
+    for depth in 0..=relative.count("..") {
+      from = place[..shared] + List.filled(depth, "elsewhere")
+      if destination(from, relative) == place { return true }
+    }
+  }
+
+  false
+}
+
+data Use { is_absolute: Bool, parts: [Part; 3], is_change: Bool }
+
+fn Use.path(self) -> Text {
+  (if @is_absolute { "/" } else { "./" }) + spelled(@parts)
+}
+
+test "without the folder, a log is refused exactly if a change may have two names" (
+  uses: [Use; 4],
+) {
+  is_unclear = uses.any(first => uses.any(second => {
+    first.is_absolute
+      and not second.is_absolute
+      and (first.is_change or second.is_change)
+      and may_be_one_file(first.path(), second.path())
+  }))
+
+  log = uses.map(use => line_using(use.path(), use.is_change)).join("")
+  if is_unclear { expect parse(log) fails _ } else { expect parse(log).runs.size == uses.size }
+}
+
+test "given the folder, no names are refused" (uses: [Use; 4]) {
+  log = uses.map(use => line_using(use.path(), use.is_change)).join("")
+  expect parse(folder_line("/a") + log).runs.size == uses.size
+}

@@ -74,6 +74,13 @@ fn check_cautions(work: Work, history: History, chosen: Plan) {
   expect Set.of(chosen.inputs) == inputs
   expect chosen.cautions.any(caution => caution is :unset_variable(_, _)) == lacks_variable
   expect chosen.cautions.any(caution => caution is :changed_input(_, _)) == not is_faithful
+
+  unprotected = Set.of(chosen.runs.flat_map(at => work.records[at].unprotected))
+  for name in toy.names {
+    expect chosen.cautions.count(caution => caution == :outside_folder(name))
+      == if unprotected.has(name) { 1 } else { 0 }
+  }
+
   if not is_faithful { return }
 
   for file in toy.names.filter(name => name.kind == :file) {

@@ -76,12 +76,27 @@ fn mix(state: u64, input: u64) -> u64 {
 }
 
 // A run's cell as it was then, what the run did, and all the values that it left.
-pub data Record { cell: Cell, outcome: Outcome, after: Machine }
+pub data Record {
+  cell: Cell,
+  outcome: Outcome,
+  after: Machine,
+  unprotected: List<Name> = [],  // the files that it would still write from a copy of the folder
+}
+
+// The ways to spell a file in the folder /home/p.
+table Spelling | prefix: Str         | follows_a_copy: Bool {
+  plain        | ""                  | true
+  roundabout   | "./d/../"           | true
+  absolute     | "/home/p/"          | false
+  from_above   | "../p/"             | false
+  from_root    | "../../../home//p/" | false
+}
 
 pub data Work {
   rng: random.Rng,
   machine: Machine = Machine {},
   log: Text = "",
+  speller: random.Rng?,  // If the log gives the folder, this chooses how it spells each file.
   logs_ids: Bool,
   saves_ids: Bool,
   is_rough: Bool,              // Cells may depend on the data, and runs may fail by chance.
@@ -94,7 +109,12 @@ pub fn random_work(seed: u64, is_rough: Bool) -> Work {
   var rng = random.new(seed)
   logs_ids = rng.below(3) > 0
   saves_ids = rng.below(3) > 0
-  var work = Work { rng, logs_ids, saves_ids, is_rough }
+  var work = Work { rng, speller: none, logs_ids, saves_ids, is_rough }
+  if seed % 2 == 1 {
+    work.log = `{"event": "folder", "path": "/home/p"}` + "\n"
+    work.speller = random.new(seed / 2)
+  }
+
   for _ in 0..work.rng.below(40) { work.act() }
   work
 }
@@ -175,8 +195,24 @@ fn Work.run(edit self, at: Size) {
   }
 
   cell_id: Text? = if @logs_ids { "{cell.id}" } else { none }
-  @log += log_line(Run { ..outcome.run, cell_id })
-  @records.push(Record { cell, outcome, after: @machine })
+  var logged = Run { ..outcome.run, cell_id }, unprotected = List<Name>()
+  for edit name in logged.reads { name.text = @spelling_for(name).prefix + name.text }
+  for edit name in logged.changes {
+    spelling = @spelling_for(name)
+    if not spelling.follows_a_copy { unprotected.push(name) }
+    name.text = spelling.prefix + name.text
+  }
+
+  @log += log_line(logged)
+  @records.push(Record { cell, outcome, after: @machine, unprotected })
+}
+
+fn Work.spelling_for(edit self, name: Name) -> Spelling {
+  if name.kind == :file and edit @speller is some(speller) {
+    Spelling.all[speller.below(Spelling.all.size)]
+  } else {
+    :plain
+  }
 }
 
 fn log_line(run: Run) -> Text {
