@@ -20,13 +20,14 @@ The last one prints, among other things:
 
 - **The result** is `--file PATH`, `--var NAME`, or `--run N` for what a run displayed. `--after N` takes a file or a variable as it was after run N. `runs` lists the numbers.
 - **`trace` and `replay`** don't need the notebook. With it, they mark the runs whose cells were edited or deleted.
-- **The script** starts a new interpreter at each restart, and uses IPython if it's installed, so that magics work. A run that failed has to fail with the same kind of exception again, and the others have to finish, or the script stops. It writes the files that those runs wrote, so **run it in a copy of the notebook's folder**. A copy doesn't protect a file such as `../data/a.csv`, and you get a caution for each of those. `howmade` itself runs nothing and changes no file.
+- **The script** starts a new interpreter at each restart, and uses IPython if it's installed, so that magics work. A run that failed has to fail with the same kind of exception again, and the others have to finish, or the script stops. It writes the files that those runs wrote, so **run it in a copy of the notebook's folder**. A copy doesn't protect a file that a run spelled as `../data/a.csv` or `/p/a.csv`, even if it's in the folder, and you get a caution for each of those that it writes. `howmade` itself runs nothing and changes no file.
 - **`compare`** exits with 0 if the notebook would use the same code and inputs, 1 if it finds a difference, and 3 if the log can't tell, as when a cell has never run on the inputs that it would get. It takes the same code with the same inputs to give the same values, so it can't see unseeded random numbers, the clock, or a file that was changed outside the notebook.
 - Every command exits with 2 for a bad argument, log or notebook.
 
 ## The log
-It has one JSON object on each line, oldest first. `howmade` doesn't record it. Each file has to go by one name throughout, best relative to the notebook's folder, or its reads aren't tied to its writes.
+It has one JSON object on each line, oldest first. `howmade` doesn't record it.
 
+    {"event": "folder", "path": "/home/ada/heights"}
     {"event": "run", "cell": "load", "code": "df = pd.read_csv('raw.csv')", "reads": {"variables": ["pd"], "files": ["raw.csv"]}, "changes": {"variables": ["df"]}}
     {"event": "restart"}
     {"event": "run", "code": "df.head()", "reads": {"variables": ["df"]}, "error": "NameError: name 'df' is not defined"}
@@ -39,11 +40,16 @@ It has one JSON object on each line, oldest first. `howmade` doesn't record it. 
 | `changes` | Those that it set, changed or deleted. A change in place, an append or a deletion goes in `reads` too. |
 | `error` | If it failed, the exception's name, and then any message after a colon. That includes an error which a magic such as `%%time` only showed. The lists have what it did before that. |
 
+**The folder** is the notebook's. Its line may be left out, but if it's there, it has to come first and have an absolute path.
+- Relative names start from that folder, in `--file` too. So in /p, a.csv, /p/a.csv and ../p/a.csv are one file. A file inside the folder is shown by its relative name, and one outside by its absolute name.
+- Links and `~` aren't followed, so a file that's named both through one and directly counts as two.
+- The log's relative names must start from the notebook's folder, even after a cell changes the working folder.
+
 ## What's proved, and what's tested
 The proofs take the log's word for what each run read and changed. They cover the calls that return, so they don't rule out a crash: indexes are checked at run time.
 
 **Proved of the log**
-- It's refused exactly if some line can't be read as a run or a restart. Otherwise every run and restart is kept, in order. Reading a single line is only tested, and so is matching the spellings of a file's name.
+- It's refused exactly if some line can't be read as a run, a restart or the folder, or gives the folder too late. Otherwise every run and restart is kept, in order. Reading a single line is only tested, and so is matching the spellings of a file's name.
 - Each read is tied to the latest earlier write that it could have seen. A variable is never tied to a write from before a restart, and a file's tie ignores restarts.
 
 **Proved of a trace or a replay**

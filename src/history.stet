@@ -19,6 +19,7 @@ pub data Run {
   cell_id: Text? = none,
   reads: List<Name> = [],
   changes: List<Name> = [],
+  unprotected: List<Name> = [],  // the files that it changed by a path that leaves the folder
   error: Text? = none,
 }
 
@@ -35,6 +36,7 @@ pub fn Run.was_interrupted(self) -> Bool { @exception() == "KeyboardInterrupt" }
 
 // A run is known by its position in `runs`. A session is the life of one interpreter.
 pub type History {
+  pub readonly folder: Text?,  // the notebook's, if the log gives it
   pub readonly runs: List<Run> = [],
   pub readonly sessions: List<Int> = [],   // each run's session
   pub readonly session: Int = 0,           // the next run's session
@@ -94,10 +96,10 @@ pub spec fn History.continues(self, earlier: History) -> Bool {
   }
 }
 
-pub fn History.new() -> History {
-  claim result.runs.is_empty() and result.session == 0
+pub fn History.new(take folder: Text? = none) -> History {
+  claim result.runs.is_empty() and result.session == 0 and result.folder == old folder
 
-  History {}
+  History { folder }
 }
 
 pub fn History.add(edit self, take run: Run) {

@@ -1,8 +1,9 @@
-// Reads the log, which has one JSON object on each line, for a run or a restart.
+// Reads the log, which has one JSON object on each line, for a run or a restart. The first
+// may give the notebook's folder.
 import json { Json }
 import ./history { History, Name, Run }
 
-type Entry = run(LoggedRun) | restart
+type Entry = run(LoggedRun) | restart | folder(LoggedFolder)
 
 type Filled = Text where not it.is_blank(), "can't be blank"
 
@@ -16,50 +17,70 @@ data LoggedRun {
 
 data LoggedNames { variables: List<Filled> = [], files: List<Filled> = [] }
 
+data LoggedFolder { path: AbsolutePath }
+
+type AbsolutePath = Text where it.starts_with("/"), "has to be absolute"
+
 Entry is Json { tag = :member("event") }
 
 pub data BadLine { line_number: Int, reason: Text }
 
-type Line = blank | run(Run) | restart | damaged(reason: Text)
+type Line = blank | folder(Text) | run(Run) | restart | damaged(reason: Text)
 
 pub fn parse(contents: [u8]) -> History {
   spec lines = (contents.strip_prefix("\u{feff}") else contents).parts('\n')
+  spec given = find_folder(contents.strip_prefix("\u{feff}") else contents)
 
   // A log is refused if any line is damaged, and only then.
   claim if succeeds {
-    every line in lines { read_line(line) is not :damaged(_) }
+    every at, line in lines { not is_damage(read_line(line, given), lines[..at]) }
   }
 
   claim if fails BadLine { line_number: number, .. } {
-    1 <= number <= lines.size and read_line(lines[number - 1]) is :damaged(_)
+    1 <= number <= lines.size
+      and is_damage(read_line(lines[number - 1], given), lines[..number - 1])
   }
 
   // No run or restart is left out, or moved.
-  claim if succeeds { is_history_of(result, lines.map(line => read_line(line))) }
+  claim if succeeds {
+    result.folder == given and is_history_of(result, lines.map(line => read_line(line, given)))
+  }
 
-  var history = History.new(), line_number = 0
+  body = contents.strip_prefix("\u{feff}") else contents
+  folder = find_folder(body)
+  var history = History.new(folder), line_number = 0, has_begun = false
   spec var done = List<Line>()
-  for line in (contents.strip_prefix("\u{feff}") else contents).split('\n') {
+  for line in body.split('\n') {
     invariant line_number <= lines.size and _rest.remaining() == lines[line_number..]
     invariant done.size == line_number and every at in 0..line_number {
-      read_line(lines[at]) returns _
-        and read_line(lines[at]) == done[at]
-        and done[at] is not :damaged(_)
+      read_line(lines[at], folder) returns _
+        and read_line(lines[at], folder) == done[at]
+        and not is_damage(done[at], lines[..at])
     }
 
-    invariant is_history_of(history, done)
+    invariant has_begun == any above in lines[..line_number] { not above.trim().is_empty() }
+    invariant history.folder == folder and is_history_of(history, done)
 
     line_number += 1
-    spec done = done + [read_line(line)]
-    match take read_line(line) {
-      :blank => {}
+    spec done = done + [read_line(line, folder)]
+    match take read_line(line, folder) {
+      :blank => continue
+      :folder(_) => if has_begun {
+        fail BadLine { line_number, reason: "the folder has to be on the first line" }
+      }
       :run(run) => history.add(run)
       :restart => history.restart()
       :damaged(reason) => fail BadLine { line_number, reason }
     }
+
+    has_begun = true
   }
 
   history
+}
+
+spec fn is_damage(line: Line, above: [[u8]]) -> Bool {
+  line is :damaged(_) or (line is :folder(_) and any other in above { not other.trim().is_empty() })
 }
 
 spec fn is_history_of(history: History, lines: [Line]) -> Bool {
@@ -75,7 +96,12 @@ spec fn sessions_of(lines: [Line]) -> [Int] {
   sessions_of(above) + if last is :run(_) { [above.count(line => line is :restart)] } else { [] }
 }
 
-fn read_line(line: [u8]) -> Line {
+fn find_folder(body: [u8]) -> Text? {
+  first = try body.split('\n').first_where(line => not line.trim().is_empty())
+  if read_line(first, none) is :folder(path) { path } else { none }
+}
+
+fn read_line(line: [u8], folder: Text?) -> Line {
   claim (result is :blank) == line.trim().is_empty()
 
   if line.trim().is_empty() { return :blank }
@@ -83,7 +109,8 @@ fn read_line(line: [u8]) -> Line {
   // Strict, because skipping a misspelled "changes" would silently drop a run from the replay.
   entry = json.decode_strict<Entry>(line) catch e { return :damaged(explain(e)) }
   match entry {
-    :run(logged) => :run(logged.to_run())
+    :folder(logged) => :folder(tidied(logged.path))
+    :run(logged) => :run(logged.to_run(folder))
     :restart => :restart
   }
 }
@@ -94,26 +121,38 @@ fn explain(error: json.Error) -> Text {
   if error.path.is_empty() { reason } else { "\"{error.path}\": {reason}" }
 }
 
-fn LoggedRun.to_run(self) -> Run {
+fn LoggedRun.to_run(self, folder: Text?) -> Run {
+  outside = @changes.files.filter(path => file_name(path, none).is_outside_folder())
   Run {
     code: @code,
     cell_id: @cell,
-    reads: @reads.to_names(),
-    changes: @changes.to_names(),
+    reads: @reads.to_names(folder),
+    changes: @changes.to_names(folder),
+    unprotected: LoggedNames { files: outside }.to_names(folder),
     error: @error,
   }
 }
 
 // Sorted and without repeats, so that two runs' lists can be compared.
-fn LoggedNames.to_names(self) -> List<Name> {
-  var names = @variables.map(text => Name { kind: :variable, text }) + @files.map(file_name)
+fn LoggedNames.to_names(self, folder: Text?) -> List<Name> {
+  var names = @variables.map(text => Name { kind: :variable, text })
+    + @files.map(path => file_name(path, folder))
   names.sort_by(name => (Int(name.kind), name.text[..]))
   names.dedup()
   names
 }
 
-// Gives one name to spellings such as ./data/a.csv and data//a.csv. It doesn't look at the disk.
-pub fn file_name(path: Str) -> Name {
+// Gives one name to all the spellings of a file. If the history has a `folder`, that name is
+// relative for a file inside it, and absolute for any other.
+pub fn file_name(path: Str, folder: Text?) -> Name {
+  base = folder else return Name { kind: :file, text: tidied(path) }
+  full = if path.starts_with("/") { tidied(path) } else { tidied("{base}/{path}") }
+  inside = base.trim_suffix("/") + "/"  // The root already ends with a slash.
+  Name { kind: :file, text: if full == base { "." } else { full.trim_prefix(inside) } }
+}
+
+// Drops the detours from a path such as ./data//x/../a.csv. It doesn't look at the disk.
+fn tidied(path: Str) -> Text {
   var parts = List<Str>()
   for part in path.split('/') {
     if part == "" or part == "." { continue }
@@ -125,5 +164,5 @@ pub fn file_name(path: Str) -> Name {
   }
 
   root = if path.starts_with("/") { "/" } else if parts.is_empty() { "." } else { "" }
-  Name { kind: :file, text: root + parts.join("/") }
+  root + parts.join("/")
 }

@@ -38,6 +38,22 @@ test "a damaged line is refused" {
   expect parse(`{"event": "restart"}` + "\n\n{line}\n") fails BadLine { line_number: 3, .. }
 }
 
+test "the folder has to be absolute, and to have only blank lines above it" {
+  expect parse("\u{feff} \r\n\n" + folder_line("/p/./q/")).folder == "/p/q"
+  expect parse(folder_line(each("", "p", "../p", "~/p"))) fails BadLine { line_number: 1, .. }
+  expect parse(`{"event": "folder"}`) fails BadLine { line_number: 1, .. }
+
+  above: Text = each(`{"event": "restart"}` + "\n", line_using("a", true), folder_line("/p"))
+  expect parse(above + "\n" + folder_line("/p")) fails BadLine { line_number: 3, .. }
+}
+
+test "a run that spells a file in two ways lists it once, and either can make it unprotected" {
+  line = `{"event": "run", "code": "", "changes": {"files": ["b", "a", "/p/a", "~/c", "s3://d"]}}`
+  run = parse(folder_line("/p") + line).runs[0]
+  expect run.changes.map(name => name.text) == ["a", "b", "s3:/d", "~/c"]
+  expect run.unprotected.map(name => name.text) == ["a", "s3:/d", "~/c"]
+}
+
 test "a misspelled field is named" {
   expect parse("\n" + `{"event":"run","code":"x","write":1}`) fails BadLine {
     line_number: 2,
@@ -55,10 +71,11 @@ test "a log that's cut short keeps every whole line or is refused" (size: u16) {
 const example_log: [u8] = embed "../examples/heights.jsonl"
 
 test "a file has one name, however it's spelled" {
-  expect file_name(each("d/a.csv", "./d//a.csv", "d/./a.csv", "d/x/../a.csv")).text == "d/a.csv"
-  expect file_name("../../a.csv").text == "../../a.csv"
-  expect file_name("/d/a.csv").text == "/d/a.csv"
-  expect file_name("d/..").text == "."
+  expect file_name(each("d/a.csv", "./d//a.csv", "d/./a.csv", "d/x/../a.csv"), none).text
+    == "d/a.csv"
+  expect file_name("../../a.csv", none).text == "../../a.csv"
+  expect file_name("/d/a.csv", none).text == "/d/a.csv"
+  expect file_name("d/..", none).text == "."
 }
 
 type Part = a | b | ab | empty | here | up
@@ -92,21 +109,21 @@ test "two paths get one name exactly if they lead to one place" (
 ) {
   from = List.filled_by(first.size + second.size + 1, depth => "folder {depth}")
   is_one_place = destination(from, spelled(first)) == destination(from, spelled(second))
-  expect (file_name(spelled(first)) == file_name(spelled(second))) == is_one_place
+  expect (file_name(spelled(first), none) == file_name(spelled(second), none)) == is_one_place
 }
 
 test "a name is outside the folder exactly if it leads out of it" (parts: List<Part>) {
   from = List.filled_by(parts.size + 1, depth => "folder {depth}")
   is_inside = destination(from, spelled(parts)).first_items(from.size) == from
-  expect file_name(spelled(parts)).is_outside_folder() == not is_inside
+  expect file_name(spelled(parts), none).is_outside_folder() == not is_inside
 }
 
 test "so is one in the home folder or on a server" {
-  expect file_name(each("~/a.csv", "s3://bucket/a.csv")).is_outside_folder()
-  expect not file_name(each("~a.csv", "..a.csv", "12:30.csv")).is_outside_folder()
+  expect file_name(each("~/a.csv", "s3://bucket/a.csv"), none).is_outside_folder()
+  expect not file_name(each("~a.csv", "..a.csv", "12:30.csv"), none).is_outside_folder()
 }
 
-test "there's nothing above the root" { expect file_name("/d/../../a.csv").text == "/a.csv" }
+test "there's nothing above the root" { expect file_name("/d/../../a.csv", none).text == "/a.csv" }
 
 fn folder_line(path: Str) -> Text { "\{\"event\": \"folder\", \"path\": \"{path}\"}\n" }
 

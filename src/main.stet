@@ -41,8 +41,8 @@ Options is cli.Cli {
   file as "--file PATH", variable as "--var NAME", run as "--run N", after as "--after N"
 }
 
-fn Options.choice(self) -> Choice {
-  if @file is some(path) { return :value(log.file_name(path), @after) }
+fn Options.choice(self, folder: Text?) -> Choice {
+  if @file is some(path) { return :value(log.file_name(path, folder), @after) }
   if @variable is some(text) { return :value(Name { kind: :variable, text }, @after) }
   :output(@run else panic("Options has one of the three"))
 }
@@ -73,12 +73,12 @@ fn read_notebook_if_given(file: cli.File?) -> Notebook? { read_notebook(try file
 
 fn print(text: Str) { io.with_stdout(add => add(text)) }
 
-fn print_trace(history: History, today: Notebook?, choice: Choice) {
-  print(listing.list_trace(history, plan.make(history, choice), today))
+fn print_trace(history: History, today: Notebook?, options: Options) {
+  print(listing.list_trace(history, plan.make(history, options.choice(history.folder)), today))
 }
 
-fn print_replay(history: History, today: Notebook?, choice: Choice) {
-  chosen = plan.make(history, choice)
+fn print_replay(history: History, today: Notebook?, options: Options) {
+  chosen = plan.make(history, options.choice(history.folder))
   print(script.write(history, chosen, today))
 
   // The script usually goes straight to a file, where its own comments may not be read.
@@ -87,8 +87,8 @@ fn print_replay(history: History, today: Notebook?, choice: Choice) {
   }
 }
 
-fn print_comparison(take history: History, today: Notebook, choice: Choice) -> Verdict {
-  chosen = plan.make(history, choice)
+fn print_comparison(take history: History, today: Notebook, options: Options) -> Verdict {
+  chosen = plan.make(history, options.choice(history.folder))
   forecast = Forecast(history, today)
   compared = comparison.compare(chosen, today, forecast)
   print(explanation.explain(chosen, today, forecast, compared))
@@ -99,11 +99,11 @@ fn run(command: Command) -> u8 {
   match command {
     :runs(file) => print(listing.list_runs(read_log(file)))
     :trace(file, today, options) =>
-      print_trace(read_log(file), read_notebook_if_given(today), options.choice())
+      print_trace(read_log(file), read_notebook_if_given(today), options)
     :replay(file, today, options) =>
-      print_replay(read_log(file), read_notebook_if_given(today), options.choice())
+      print_replay(read_log(file), read_notebook_if_given(today), options)
     :compare(file, today, options) =>
-      return exit_code(print_comparison(read_log(file), read_notebook(today), options.choice()))
+      return exit_code(print_comparison(read_log(file), read_notebook(today), options))
   }
 
   0

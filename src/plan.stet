@@ -69,8 +69,9 @@ spec fn is_due(history: History, runs: [Size], caution: Caution) -> Bool {
       and any at in runs { changes(history, at, file) }
     :interrupted(at) =>
       runs.has(at) and at < history.runs.size and history.runs[at].was_interrupted()
-    :outside_folder(file) => file.is_outside_folder()
-      and any at in runs { changes(history, at, file) }
+    :outside_folder(file) => any at in runs {
+      at < history.runs.size and history.runs[at].unprotected.has(file)
+    }
   }
 }
 
@@ -309,25 +310,13 @@ fn older_files(history: History, runs: [Size]) -> List<Caution> {
 }
 
 fn outside_files(history: History, runs: [Size]) -> List<Caution> {
-  proved require runs.is_sorted()
   claim every caution: Caution {
     result.has(caution) == (caution is :outside_folder(_) and is_due(history, runs, caution))
   }
 
-  writers = last_file_writers(history, runs)
-  var cautions = List<Caution>()
-  for file, _ in writers {
-    invariant every caution: Caution {
-      cautions.has(caution)
-        == (caution is :outside_folder(done)
-          and not _rest.has(done)
-          and is_due(history, runs, caution))
-    }
-
-    if file.is_outside_folder() { cautions.push(:outside_folder(file)) }
-  }
-
-  cautions
+  var files = Set<Name>()
+  for at in runs { files.extend(history.runs[at].unprotected) }
+  files.map(file => Caution.outside_folder(file))
 }
 
 // The last of `runs` to change each file.
