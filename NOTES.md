@@ -5,6 +5,7 @@
 - **The spec doesn't say what today's cells would read.** That's taken from logged runs of the same text. Where no run says, the answer is "can't tell", unless a difference is found anyway.
 - **Is "can't tell" too strict for a cell with new inputs?** Rule 5 calls for it, since on other data the cell could fail or overwrite the result. So `compare` exits with 3 even for a plot of data that has since changed, until that cell is run again. The alternative is to exit with 0 and list the cell as an assumption, which is sometimes wrong.
 - **Should a replay in a copy of the folder warn of a file that it reads by its absolute name?** Only writes get a caution. If run 1 writes a.csv and run 2 reads /p/a.csv, then in a copy run 2 reads the original folder's file, and not the one that the replay wrote.
+- **Should a log with no folder be refused for two relative names, too?** In /p, a.csv and ../p/a.csv are one file, and so are . and /p. Without the folder they count as two, and the log is accepted.
 - **Should a replayed failure have to match the log's message too?** Only the kind is compared, since messages hold paths and addresses. So a loop that fails on an earlier missing file than it did passes for the same failure, and the script goes on with less data and exits with 0.
 - **Should a replay go on past a run that can't end as it did?** It stops at one that was interrupted, failed by chance or called `exit()`, so such a result can't be replayed without editing the script.
 - **Should a difference that rests on a guess be "can't tell"?** If a cell needs a variable that only a new cell, which has never run, would set, `compare` says that the notebook would stop "as far as the log shows", and exits with 1.

@@ -42,6 +42,7 @@ It has one JSON object on each line, oldest first. `howmade` doesn't record it.
 
 **The folder** is the notebook's. Its line may be left out, but if it's there, it has to come first and have an absolute path.
 - Relative names start from that folder, in `--file` too. So in /p, a.csv, /p/a.csv and ../p/a.csv are one file. A file inside the folder is shown by its relative name, and one outside by its absolute name.
+- Without the line, a log is refused if an absolute name ends with a relative one, as /p/a.csv does with a.csv or ../p/a.csv, and some run changed either.
 - Links and `~` aren't followed, so a file that's named both through one and directly counts as two.
 - The log's relative names must start from the notebook's folder, even after a cell changes the working folder.
 
@@ -49,7 +50,7 @@ It has one JSON object on each line, oldest first. `howmade` doesn't record it.
 The proofs take the log's word for what each run read and changed. They cover the calls that return, so they don't rule out a crash: indexes are checked at run time.
 
 **Proved of the log**
-- It's refused exactly if some line can't be read as a run, a restart or the folder, or gives the folder too late. Otherwise every run and restart is kept, in order. Reading a single line is only tested, and so is matching the spellings of a file's name.
+- It's refused if some line can't be read as a run, a restart or the folder, or gives the folder too late, and no other line is called damage. If it's accepted, every run and restart is kept, in order. Reading a single line is only tested, and so are matching the spellings of a file's name and telling which logs need a folder.
 - Each read is tied to the latest earlier write that it could have seen. A variable is never tied to a write from before a restart, and a file's tie ignores restarts.
 
 **Proved of a trace or a replay**
@@ -67,7 +68,7 @@ The proofs take the log's word for what each run read and changed. They cover th
 - If no cell would make the result from the same text and inputs, at least one difference is listed. That the listed ones are the right ones is only tested, and so is that a cell isn't doubted without need.
 
 **Only tested**
-- A toy interpreter runs random sessions, with and without ids, and then their replay scripts and their notebooks. What happens is checked against the replays, inputs, cautions, verdicts and the reads that `compare` blames, for `--file`, `--var`, `--after` and `--run`. Some of its cells depend on their data, and some runs fail by chance.
+- A toy interpreter runs random sessions, with and without ids, some with a folder and many spellings of each file, and then their replay scripts and their notebooks. What happens is checked against the replays, inputs, cautions, verdicts and the reads that `compare` blames, for `--file`, `--var`, `--after` and `--run`. Some of its cells depend on their data, and some runs fail by chance.
 - Example tests cover the command line, the exit codes, reading the notebook, telling comments from code, reading an error's kind, and the wording.
 - Scripts are run in Python, and in IPython if that's installed. There they're checked against random sessions of IPython itself, and with errors under its magics.
 - Size: the tests use a log of 100,000 runs. By hand, a million runs (330 MB) took about 3 seconds and up to 1 GB of memory for each command.

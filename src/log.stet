@@ -25,13 +25,16 @@ Entry is Json { tag = :member("event") }
 
 pub data BadLine { line_number: Int, reason: Text }
 
+// Two names that may be one file. Only the folder could say.
+pub data UnclearNames { absolute: Name, relative: Name }
+
 type Line = blank | folder(Text) | run(Run) | restart | damaged(reason: Text)
 
 pub fn parse(contents: [u8]) -> History {
   spec lines = (contents.strip_prefix("\u{feff}") else contents).parts('\n')
   spec given = find_folder(contents.strip_prefix("\u{feff}") else contents)
 
-  // A log is refused if any line is damaged, and only then.
+  // A log is refused if any line is damaged. The only other reason is that it needs a folder.
   claim if succeeds {
     every at, line in lines { not is_damage(read_line(line, given), lines[..at]) }
   }
@@ -40,6 +43,8 @@ pub fn parse(contents: [u8]) -> History {
     1 <= number <= lines.size
       and is_damage(read_line(lines[number - 1], given), lines[..number - 1])
   }
+
+  claim if fails UnclearNames { .. } { given is none }
 
   // No run or restart is left out, or moved.
   claim if succeeds {
@@ -76,6 +81,7 @@ pub fn parse(contents: [u8]) -> History {
     has_begun = true
   }
 
+  if folder is none and find_unclear_names(history.runs) is some(names) { fail names }
   history
 }
 
@@ -165,4 +171,40 @@ fn tidied(path: Str) -> Text {
 
   root = if path.starts_with("/") { "/" } else if parts.is_empty() { "." } else { "" }
   root + parts.join("/")
+}
+
+// Files that no run changed have no ties to miss, so one of the two has to be a change.
+fn find_unclear_names(runs: [Run]) -> UnclearNames? {
+  var changed = Set<Name>(), read = Set<Name>()
+  for run in runs {
+    for name in run.changes {
+      if name.kind == :file { changed.add(name) }
+    }
+
+    for name in run.reads {
+      if name.kind == :file { read.add(name) }
+    }
+  }
+
+  find_same_ending(changed, changed.union(read)) else find_same_ending(read, changed)
+}
+
+// Finds an absolute name in `first` that ends with a relative one in `second`, in whole parts and
+// leaving aside any leading `..`.
+fn find_same_ending(first: Set<Name>, second: Set<Name>) -> UnclearNames? {
+  var by_ending = Map<Text, Name>()
+  for name in second {
+    if name.text.starts_with("/") { continue }
+    by_ending[name.text.split('/').filter(part => part != "..").join("/")] = name
+  }
+
+  for absolute in first {
+    var ending = absolute.text.strip_prefix("/")
+    while ending is some(rest) and not rest.is_empty() {
+      if by_ending.get(rest) is some(relative) { return UnclearNames { absolute, relative } }
+      ending = rest.cut('/').1
+    }
+  }
+
+  none
 }

@@ -190,6 +190,19 @@ test "without the folder, a log is refused exactly if a change may have two name
   if is_unclear { expect parse(log) fails _ } else { expect parse(log).runs.size == uses.size }
 }
 
+test "the names have to end alike in whole parts, and be files" {
+  changed = line_using("/p/d/a.csv", true)
+  relative = each("a.csv", "d/a.csv", "../../p/d/a.csv")
+  expect parse(changed + line_using(relative, false)) fails UnclearNames {
+    absolute: Name { kind: :file, text: "/p/d/a.csv" },
+    relative: Name { kind: :file, text: relative },
+  }
+
+  other = each(".csv", "p/a.csv", "q/p/d/a.csv", "d", ".", "..", "/d/a.csv")
+  variable = `{"event": "run", "code": "", "changes": {"variables": ["a.csv"]}}`
+  expect parse(changed + line_using(other, true) + variable).runs.size == 3
+}
+
 test "given the folder, no names are refused" (uses: [Use; 4]) {
   log = uses.map(use => line_using(use.path(), use.is_change)).join("")
   expect parse(folder_line("/a") + log).runs.size == uses.size

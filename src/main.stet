@@ -58,8 +58,16 @@ table exit_code(verdict: Verdict) -> u8 {
 data Trouble { message: Text }
 
 fn read_log(file: cli.File) -> History {
-  log.parse(io.read(file.path())) catch log.BadLine(bad) {
-    fail Trouble { message: "{file.text()}, line {bad.line_number}: {bad.reason}" }
+  contents = io.read(file.path())
+  log.parse(contents) catch e {
+    match e {
+      log.BadLine(bad) => fail Trouble {
+        message: "{file.text()}, line {bad.line_number}: {bad.reason}",
+      }
+      log.UnclearNames(names) => fail Trouble {
+        message: "{file.text()}: {wording.unclear_names(names)}",
+      }
+    }
   }
 }
 

@@ -2,6 +2,7 @@
 // can't control a terminal or break out of a comment in the replay script.
 import printf
 import ./history { History, Name }
+import ./log { UnclearNames }
 import ./notebook { Notebook }
 import ./plan { Caution, NoResult, Plan }
 
@@ -83,4 +84,10 @@ pub fn no_result(reason: NoResult) -> Text {
     :lost_in_restart(named, at) =>
       "{name(named)} was lost in a restart. For its last value, use --after {at + 1}"
   }
+}
+
+pub fn unclear_names(names: UnclearNames) -> Text {
+  "{name(names.absolute)} and {name(names.relative)} may be the same. "
+    + "Give the notebook's folder on the log's first line, as "
+    + `{"event": "folder", "path": "/its/full/path"}`
 }
