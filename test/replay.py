@@ -82,6 +82,27 @@ def check_running(env):
     assert done.returncode == 0 and done.stdout.endswith("42\n"), done
 
 
+def check_earlier_failure(env):
+    """A loop that fails sooner than it did has loaded less, so nothing may be saved from it."""
+    load = "rows = []\nfor month in ['jan', 'feb', 'mar']:\n    rows.append(open(month + '.csv').read())"
+    missing = "FileNotFoundError: [Errno 2] No such file or directory: '{}.csv'"
+    log = [
+        run(load, "jan.csv feb.csv mar.csv", "rows month", error=missing.format("mar")),
+        run("open('all.csv', 'w').writelines(rows)", "rows", "all.csv"),
+    ]
+
+    saved = pathlib.Path("all.csv")
+    pathlib.Path("jan.csv").write_text("1")
+    pathlib.Path("feb.csv").write_text("2")
+    done = replay(env, log, "--file", "all.csv")
+    assert done.returncode == 0 and saved.read_text() == "12", done
+
+    os.remove("feb.csv")
+    done = replay(env, log, "--file", "all.csv")
+    assert done.returncode == 1 and saved.read_text() == "12", done
+    assert f"run 1 failed with {missing.format('feb')}, but in the log it failed with {missing.format('mar')}" in done.stderr, done
+
+
 def check_crowded_folder(env):
     """No part of the script imports a file that's named like a standard module."""
     pathlib.Path("crowded").mkdir(exist_ok=True)
@@ -157,9 +178,11 @@ def check_magics():
 
 check_awkward_text()
 check_running(PLAIN)
+check_earlier_failure(PLAIN)
 check_crowded_folder(PLAIN)
 if importlib.util.find_spec("IPython"):
     check_running(os.environ)
+    check_earlier_failure(os.environ)
     check_crowded_folder(os.environ)
     expect_shown(os.environ, [run("x = !echo hi\nx = list(x)", "", "x")], ["hi"])
     expect_stop(os.environ, [run("x = 1", "", "x"), run("%%time\nimport missing\nx += 1", "x", "x")], "run 2 failed")
