@@ -103,6 +103,49 @@ def check_earlier_failure(env):
     assert f"run 1 failed with {missing.format('feb')}, but in the log it failed with {missing.format('mar')}" in done.stderr, done
 
 
+def draw_failure(rng, folder, difference=None):
+    """Returns a run that fails otherwise than the log says, but only by `difference` in a way that counts."""
+    def address():
+        return "0x" + "".join(rng.choices("0123456789abcdefABCDEF", k=rng.randint(1, 12)))
+
+    def piece():
+        word, name = rng.choice(["a.b", "(", "[0-9]+", "\\", "it's", "k: v", "é", "/"]), rng.choice(["a.csv", "copy/a"])
+        pairs = [(word, word), (f"<P at {address()}>", f"<P at {address()}>")]
+        if folder:
+            now = rng.choice([folder, os.getcwd()])
+            pairs += [(repr(os.path.join(folder, name)), repr(os.path.join(now, name))), (f"in {folder}.", f"in {now}.")]
+        return rng.choice(pairs)
+
+    pieces = [piece() for _ in range(rng.randint(1, 4))]
+    if difference:
+        pieces.insert(rng.randint(0, len(pieces)), difference)
+    then, now = (
+        " " * rng.randrange(3) + " ".join(words) + rng.choice(["", " \t", f"\nline {rng.random()}", " \r\nmore"])
+        for words in zip(*pieces)
+    )
+    return run(f"import os\nos.chdir('/')\nraise OSError({now!r})", "x", "x", error=f"OSError:{then}")
+
+
+def check_messages(env, folder):
+    """A replay goes past a failure exactly if its message says what the log's did."""
+    rng, here = random.Random(0), os.getcwd()
+    start = [{"event": "folder", "path": folder}] if folder else []
+    start.append(run("x = 1", "", "x"))
+    expect_shown(env, start + [draw_failure(rng, folder) for _ in range(200)], 1)
+
+    differences = [
+        ("mar", "feb"), ("mar", "Mar"), ("mar", ""), ("", "mar"), ("a b", "a  b"), ("a.c", "abc"), ("a b", "a\nb"),
+        ("row 31", "row 3"), ("640x480", "640x48"), ("0x1f", "0x"), ("0x1f", "1f"),
+        (os.path.join(folder or here, "a"), f"{here}/b"), (os.path.join(folder or "/p", "a"), "/elsewhere/a"),
+        (f"{folder}2/a", f"{here}2/a"), (f"{folder}.old", f"{here}.old"), (f"old{folder}/a", f"old{here}/a"),
+    ]
+    if not folder:
+        differences.append(("/p/a", f"{here}/a"))
+    for then, now in differences:
+        if then != now:
+            expect_stop(env, start + [draw_failure(rng, folder, (then, now))], "but in the log it failed with OSError: ")
+
+
 def check_crowded_folder(env):
     """No part of the script imports a file that's named like a standard module."""
     pathlib.Path("crowded").mkdir(exist_ok=True)
@@ -179,6 +222,8 @@ def check_magics():
 check_awkward_text()
 check_running(PLAIN)
 check_earlier_failure(PLAIN)
+for folder in [None, "/p", "/", "/a (1)/0x1", os.getcwd(), os.path.dirname(os.getcwd()), os.getcwd() + "/copy"]:
+    check_messages(PLAIN, folder)
 check_crowded_folder(PLAIN)
 if importlib.util.find_spec("IPython"):
     check_running(os.environ)
