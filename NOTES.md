@@ -6,7 +6,6 @@
 - **Is "can't tell" too strict for a cell with new inputs?** Rule 5 calls for it, since on other data the cell could fail or overwrite the result. So `compare` exits with 3 even for a plot of data that has since changed, until that cell is run again. The alternative is to exit with 0 and list the cell as an assumption, which is sometimes wrong.
 - **Should a replay in a copy of the folder warn of a file that it reads by its absolute name?** Only writes get a caution. If run 1 writes a.csv and run 2 reads /p/a.csv, then in a copy run 2 reads the original folder's file, and not the one that the replay wrote.
 - **Should a log with no folder be refused for two relative names, too?** In /p, a.csv and ../p/a.csv are one file, and so are . and /p. Without the folder they count as two, and the log is accepted.
-- **Should a replayed failure have to match the log's message too?** Only the kind is compared, since messages hold paths and addresses. So a loop that fails on an earlier missing file than it did passes for the same failure, and the script goes on with less data and exits with 0.
 - **Should a replay go on past a run that can't end as it did?** It stops at one that was interrupted, failed by chance or called `exit()`, so such a result can't be replayed without editing the script.
 - **Should a difference that rests on a guess be "can't tell"?** If a cell needs a variable that only a new cell, which has never run, would set, `compare` says that the notebook would stop "as far as the log shows", and exits with 1.
 
@@ -18,6 +17,7 @@
 5. I'm never told that today's notebook repeats my result when it would use different inputs, or when the log can't tell.
 6. A damaged log is refused. It's never traced with a line left out.
 7. With the folder given, how a file's name is spelled never changes a tie or a verdict.
+8. A replay never goes on past a failure that doesn't match the log's.
 
 ## Other rules
 - Runs are numbered from 1, and restarts aren't counted. Cells are numbered from 1 at the top, and Markdown cells are counted.
@@ -26,6 +26,7 @@
 - File names are compared after dropping `.`, `..` and doubled slashes, without looking at the disk. Only a name that starts with a slash is absolute. The folder itself is shown as `.`.
 - A variable that a restart has lost isn't traced, and the message gives the `--after` that finds it.
 - `trace` and `replay` give a caution, and still succeed, if an input file has since been changed, if the replay would overwrite a newer file, if a replayed run wrote a file by a spelling that leads out of the folder (`/a`, `../a`, `~/a`, `s3://a`), if a run read a variable that was unset, or if a run was interrupted by hand.
+- In a failure's message, a folder counts only as whole parts at the start of a path, and the 0x in 640x480 isn't an address. The replay's folder is the one that the script starts in. A syntax error is a SyntaxError, an IndentationError or a TabError, so an XML ParseError's message is compared.
 - A replay of a variable ends by printing it.
 - In IPython, a run whose changes include a variable such as `_5` is displayed as `Out[5]`, so later runs can read it by either name. Any other run is displayed as `Out[0]`.
 - A run's cell is found by its exact text, and failing that by its id. So a cell that was cut and pasted isn't called deleted.

@@ -16,7 +16,7 @@ pub fn write(history: History, plan: Plan, today: Notebook? = none) -> Text {
       == header(history, plan)
         + range_list(0, plan.runs.size)
           .flat_map(step => step_text(history, plan, step, today).bytes)
-        + footer(plan)
+        + footer(history, plan)
   }
 
   var script = header(history, plan)
@@ -28,7 +28,7 @@ pub fn write(history: History, plan: Plan, today: Notebook? = none) -> Text {
     script += step_text(history, plan, step, today)
   }
 
-  script + footer(plan)
+  script + footer(history, plan)
 }
 
 fn step_text(history: History, plan: Plan, step: Size, today: Notebook?) -> Text {
@@ -45,8 +45,17 @@ fn step_text(history: History, plan: Plan, step: Size, today: Notebook?) -> Text
 fn run_call(history: History, at: Size) -> Text {
   run = history.runs[at]
   failure = if run.exception() is some(name) { ", fails={quoted(name)}" } else { "" }
+  message = if message_to_match(run) is some(line) { ", message={quoted(line)}" } else { "" }
   output = if output_number(run) is some(number) { ", output={number}" } else { "" }
-  "run({at + 1}, {block(run.code)}{failure}{output})\n"
+  "run({at + 1}, {block(run.code)}{failure}{message}{output})\n"
+}
+
+// The first line of a failed run's message. A syntax error's is left out, since it holds the name
+// that the interpreter gave the cell.
+fn message_to_match(run: Run) -> Str? {
+  if try run.exception() is "SyntaxError" | "IndentationError" | "TabError" { return none }
+  message = try (try run.error).cut(':').1
+  if message.is_blank() { none } else { message.cut('\n').0.trim() }
 }
 
 // IPython keeps what a run displays in a variable such as _5, and as Out[5].
@@ -57,10 +66,11 @@ fn output_number(run: Run) -> Int? {
     .max()
 }
 
-fn footer(plan: Plan) -> Text {
+fn footer(history: History, plan: Plan) -> Text {
   var text = ""
   if plan.name is some(name) and name.kind == :variable { text += "\nshow({quoted(name.text)})\n" }
   text += "\n\n# The rest of this script runs the steps above, in a new interpreter after each restart.\n"
+  text += "LOG_FOLDER = {history.folder.map(path => quoted(path)) else "None"}\n"
   text + "INTERPRETER = {block(interpreter.trim_end())}\n\n{closing}"
 }
 

@@ -20,11 +20,26 @@ test "a script has the old text, its restarts and its failures" {
     # Run 2 (cell b)
     run(2, r'''
     b: t.csv -> x
-    ''', fails='Oops')
+    ''', fails='Oops', message='1.5')
 
     show('x')
     """)
   expect not script.contains("u.csv")
+}
+
+test "a failure has its message's first line, unless it has no message or is a syntax error" {
+  (error, arguments) = each(
+    ("KeyError:  'a': b \r\nc", `fails='KeyError', message='\'a\': b'`),
+    ("ValueError: \nlater", "fails='ValueError', message=''"),
+    ("ElementTree.ParseError: no element", "fails='ParseError', message='no element'"),
+    ("KeyError", "fails='KeyError'"),
+    ("KeyError: \n", "fails='KeyError'"),
+    ("SyntaxError: invalid syntax (12.py, line 1)", "fails='SyntaxError'"),
+    ("IndentationError: unexpected indent (12.py, line 1)", "fails='IndentationError'"),
+    ("TabError: inconsistent use of tabs (12.py, line 1)", "fails='TabError'"),
+  )
+
+  expect run_call(history_of(["a: -> x ! {error}"]), 0).ends_with("\n''', {arguments})\n")
 }
 
 test "a run that IPython numbered keeps its number" {

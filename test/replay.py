@@ -74,6 +74,10 @@ def check_running(env):
     expect_stop(env, [run(failing, "", "x", error="OSError"), after], "in the log it failed with OSError")
     expect_stop(env, [run("x = 1", "", "x", error="KeyboardInterrupt"), after], "run 1 finished, but")
 
+    # The kind is enough if the log has no message, or for a syntax error.
+    expect_shown(env, [run(failing, "", "x", error="KeyError"), after], 11)
+    expect_shown(env, [run("x = 1\nexec('1 +')", "", "x", error="SyntaxError: invalid syntax (12.py, line 1)"), after], 11)
+
     # A semicolon keeps a value from being displayed, and so from becoming _.
     done = replay(env, [run("10", "", "_"), run("y = 5\ny;", "", "y"), run("x = _ + y", "_ y", "x")], "--var", "x")
     assert done.stdout.endswith("x = 15\n"), done
@@ -101,6 +105,12 @@ def check_earlier_failure(env):
     done = replay(env, log, "--file", "all.csv")
     assert done.returncode == 1 and saved.read_text() == "12", done
     assert f"run 1 failed with {missing.format('feb')}, but in the log it failed with {missing.format('mar')}" in done.stderr, done
+
+    # README.md says how to waive the message.
+    script = pathlib.Path("replay.py")
+    script.write_text(re.sub(r", message='.*'", "", script.read_text()))
+    subprocess.run([sys.executable, script], env=env, capture_output=True, check=True)
+    assert saved.read_text() == "1"
 
 
 def draw_failure(rng, folder, difference=None):
@@ -204,13 +214,18 @@ def check_against_ipython(seed):
 
 def check_magics():
     """Code ends the same way under a magic as it does bare, so the script has to see that."""
-    endings = {"pass": None, "1 / 0": "ZeroDivisionError", "raise SystemExit(3)": "SystemExit", "1 +": "SyntaxError"}
+    endings = {
+        "pass": None,
+        "1 / 0": "ZeroDivisionError: division by zero",
+        "raise SystemExit(3)": "SystemExit: 3",
+        "1 +": "SyntaxError: invalid syntax (12.py, line 1)",
+    }
     magics = ["{}", "%time {}", "%%time\n{}", "%%capture\n{}", "%%capture\n%%time\n{}", "%%prun -q\n{}", "%run -i {}"]
     log = [run("x = 1", "", "x")]
     for at, (code, error) in enumerate(endings.items()):
         pathlib.Path(f"part{at}.py").write_text(code)
         for magic in magics:
-            if (magic, error) != ("%%prun -q\n{}", "SystemExit"):  # The profiler takes that for an end.
+            if (magic, error) != ("%%prun -q\n{}", "SystemExit: 3"):  # The profiler takes that for an end.
                 log.append(run(magic.format(f"part{at}.py" if "%run" in magic else code), "x", "x", error=error))
 
     # A value that can't be displayed isn't a failure of its cell.

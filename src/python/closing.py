@@ -7,6 +7,6 @@ if __name__ == "__main__":
     for steps in sessions:
         with tempfile.TemporaryDirectory() as folder:
             with open(os.path.join(folder, "steps.json"), "w") as file:
-                json.dump(steps, file)
+                json.dump([LOG_FOLDER, steps], file)
             if subprocess.call([sys.executable, "-c", INTERPRETER, folder]) != 0:
                 sys.exit("replay: stopped, so the result was not repeated")

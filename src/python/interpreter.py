@@ -6,7 +6,7 @@ paths = [path for path in sys.path if path]
 at = next((at for at, path in enumerate(paths) if path.endswith("-packages")), len(paths))
 sys.path[:] = paths[:at] + [""] + paths[at:]
 
-import ast, json, os, traceback, types
+import ast, json, os, re, traceback, types
 
 folder = sys.argv.pop()
 try:
@@ -51,7 +51,29 @@ else:
             raise errors[0]
 
 with open(os.path.join(folder, "steps.json")) as file:
-    steps = json.load(file)
+    log_folder, steps = json.load(file)
+
+# These patterns match what may differ in a message: an address, and a folder that begins a path.
+# The working folder is taken now, since a cell may change it.
+varying = [r"(?<!\d)0x[0-9a-fA-F]+"]
+if log_folder:
+    varying.append("|".join(
+        rf"(?<![\w.~-])(?:{re.escape(os.path.join(path, ''))}|{re.escape(path)}(?![\w/-]|\.\w))"
+        for path in dict.fromkeys([log_folder, os.getcwd()])
+    ))
+
+
+def is_same_message(logged, line):
+    def widen(found):
+        return f"(?:{varying[found.lastindex - 1]})" if found.lastindex else re.escape(found[0])
+
+    pattern = re.sub("".join(f"({part})|" for part in varying) + ".", widen, logged.strip())
+    return re.fullmatch(pattern, line) is not None
+
+
+def ending(kind, message):
+    return f"failed with {kind}: {message}" if message else f"failed with {kind}" if kind else "finished"
+
 
 for step in steps:
     if "show" in step:
@@ -59,17 +81,21 @@ for step in steps:
         print(f"{name} = {variables[name]!r}" if name in variables else f"{name} is not defined")
         continue
 
-    label, expected, outcome = f"run {step['run']}", step["fails"], None
+    label, expected, message = f"run {step['run']}", step["fails"], step["message"]
+    outcome, line, matches = None, None, expected is None
     try:
         execute(step["code"], label, step["output"])
     except BaseException as error:
         outcome = type(error).__name__
-        if outcome != expected:
+        matches = outcome == expected
+        if matches and message is not None:
+            line = str(error).partition("\n")[0].strip()
+            matches = is_same_message(message, line)
+        if not matches:
             traceback.print_exc()
 
     # Going on after a different outcome could save a wrong result over the right one.
-    if outcome != expected:
-        now, then = (f"failed with {it}" if it else "finished" for it in (outcome, expected))
-        sys.exit(f"replay: {label} {now}, but in the log it {then}")
+    if not matches:
+        sys.exit(f"replay: {label} {ending(outcome, line)}, but in the log it {ending(expected, message)}")
     if outcome:
         print(f"replay: {label} failed with {outcome}, as it did in the log", file=sys.stderr)

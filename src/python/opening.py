@@ -1,8 +1,9 @@
 sessions = [[]]
 
 
-def run(number, code, fails=None, output=0):
-    sessions[-1].append({"run": number, "code": code[1:-1], "fails": fails, "output": output})
+def run(number, code, fails=None, message=None, output=0):
+    step = {"run": number, "code": code[1:-1], "fails": fails, "message": message, "output": output}
+    sessions[-1].append(step)
 
 
 def show(variable):
