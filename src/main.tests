@@ -279,3 +279,74 @@ test "without the folder, every command refuses two names that may be one file" 
     )
   })
 }
+
+const limit_log: List<Str> = [
+  `{"event": "run", "cell": "limit", "code": "limit = 250", "changes": {"variables": ["limit"]}}`,
+  `{"event": "run", "cell": "use", "code": "y = limit + 1", "reads": {"variables": ["limit"]}, "changes": {"variables": ["y"]}}`,
+  `{"event": "run", "cell": "z", "code": "z = 3", "changes": {"variables": ["z"]}}`,
+]
+
+const new_limit = `{"cell_type": "code", "id": "cfg", "source": "limit = 250\nother = 1"}`
+const use_limit = `{"cell_type": "code", "id": "use", "source": "y = limit + 1"}`
+const set_z = `{"cell_type": "code", "id": "z", "source": "z = 3"}`
+
+fn compare_z(log: [Str], cells: [Str]) -> CommandResult {
+  write_lines("log", log)
+  write_file("notebook", "\{\"nbformat\": 4, \"cells\": [{cells.join(", ")}]}")
+  run_command("compare log notebook --var z")
+}
+
+test "a cell only may stop, if a new cell above it could set its variable" with scenarios {
+  with_example(() => {
+    expect compare_z(limit_log, [new_limit, use_limit, set_z]) == CommandResult {
+      exit_code: 3,
+      stdout: """
+        The log can't tell whether the notebook, run from the top, would repeat variable z.
+
+        The notebook may stop at cell 2 (use), unless a cell above it sets variable limit.
+
+        The log doesn't show what these cells would do:
+          Cell 1 (cfg) has never run. It's taken to change nothing.
+
+        """,
+    }
+  })
+}
+
+test "it would stop, if the new cell is below it" with scenarios {
+  with_example(() => {
+    expect compare_z(limit_log, [use_limit, new_limit, set_z]) == CommandResult {
+      exit_code: 1,
+      stdout: """
+        Run from the top, the notebook would not make variable z in the same way, as far as the log shows.
+
+        The notebook would stop at cell 1 (use), since no cell above it sets variable limit.
+
+        The log doesn't show what these cells would do:
+          Cell 2 (cfg) has never run. It's taken to change nothing.
+
+        """,
+    }
+  })
+}
+
+test "a cell that has failed only may stop, if there's a new cell above it" with scenarios {
+  with_example(() => {
+    failed = `{"event": "run", "cell": "use", "code": "import helper", "error": "ModuleNotFoundError: No module named 'helper'"}`
+    setup = `{"cell_type": "code", "id": "setup", "source": "import sys\nsys.path.append('lib')"}`
+    use = `{"cell_type": "code", "id": "use", "source": "import helper"}`
+    expect compare_z([failed, limit_log[2]], [setup, use, set_z]) == CommandResult {
+      exit_code: 3,
+      stdout: """
+        The log can't tell whether the notebook, run from the top, would repeat variable z.
+
+        The notebook may stop at cell 2 (use). With the same inputs, run 1 failed:
+          ModuleNotFoundError: No module named 'helper'
+
+        The log doesn't show what these cells would do:
+          Cell 1 (setup) has never run. It's taken to change nothing.
+
+        """,
+    }
+  })
+}
