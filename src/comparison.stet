@@ -87,6 +87,13 @@ pub fn compare(plan: Plan, notebook: Notebook, forecast: Forecast) -> Comparison
     not result.differences.is_empty()
   }
 
+  // The user is told that the notebook would stop only if no cell above the stop is in doubt.
+  claim every difference in result.differences {
+    if difference is :would_fail(cell, _) | :would_lack(cell, _) {
+      would_stop(forecast, cell) and every above in 0..cell { forecast.bases[above] is not :guess(_) }
+    }
+  }
+
   maker = find_maker(plan, notebook, forecast)
   is_repeated = maker is some(cell) and forecast.are_twins(plan.last, forecast.step_of(cell))
   var differences = List<Difference>()

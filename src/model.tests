@@ -158,6 +158,20 @@ fn check_verdict(work: Work, choice: Choice, compared: Comparison) {
   }
 }
 
+// If the user is told that the notebook would stop at a cell, it really gets no further.
+fn check_stop(work: Work, told: Str) {
+  rest = told.cut_text("The notebook would stop at cell ").1 else return
+  number = rest[..rest.skip(0, digits)].to_int() else panic("a cell has a number")
+  today = run_notebook(work)
+  for at, record in today.first_items(number) {
+    if is_surprise(work, record) or gets_by(work, today, at) { return }
+  }
+
+  expect today.size <= number and today[today.size - 1].outcome.run.error is not none
+}
+
+const digits = ascii_set("0123456789")
+
 // A cell that's said to read something from another source really reads it, and finds another
 // value.
 fn check_other_inputs(work: Work, forecast: Forecast, compared: Comparison) {
@@ -235,8 +249,9 @@ fn check(seed: u64, is_rough: Bool) -> List<Case> {
     compared = comparison.compare(chosen, today, forecast)
     check_verdict(work, choice, compared)
     check_other_inputs(work, forecast, compared)
-    is_told_same = explanation.explain(chosen, today, forecast, compared)
-      .starts_with("Run from the top, the notebook would make ")
+    told = explanation.explain(chosen, today, forecast, compared)
+    check_stop(work, told)
+    is_told_same = told.starts_with("Run from the top, the notebook would make ")
     expect is_told_same == (compared.verdict() == :same)
     cases.push(Case {
       option: option_of(choice),
