@@ -7,7 +7,7 @@
 - **Should a replay in a copy of the folder warn of a file that it reads by its absolute name?** Only writes get a caution. If run 1 writes a.csv and run 2 reads /p/a.csv, then in a copy run 2 reads the original folder's file, and not the one that the replay wrote.
 - **Should a log with no folder be refused for two relative names, too?** In /p, a.csv and ../p/a.csv are one file, and so are . and /p. Without the folder they count as two, and the log is accepted.
 - **Should a replay go on past a run that can't end as it did?** It stops at one that was interrupted, failed by chance or called `exit()`, so such a result can't be replayed without editing the script.
-- **Should a difference that rests on a guess be "can't tell"?** If a cell needs a variable that only a new cell, which has never run, would set, `compare` says that the notebook would stop "as far as the log shows", and exits with 1.
+- **Should other differences that rest on a guess be "can't tell", too?** Only a stop is. If the cell that may stop feeds the result, `compare` still says that it would read its variable "before anything has set it", or that it isn't expected to do what its run did, and exits with 1, "as far as the log shows".
 
 ## Rules that must always hold
 1. Every read is tied to the latest earlier write that it could have seen.
@@ -18,6 +18,7 @@
 6. A damaged log is refused. It's never traced with a line left out.
 7. With the folder given, how a file's name is spelled never changes a tie or a verdict.
 8. A replay never goes on past a failure that doesn't match the log's.
+9. I'm never told that the notebook would stop at a cell below one that's in doubt. A cell that has only finished with other inputs doesn't count as in doubt.
 
 ## Other rules
 - Runs are numbered from 1, and restarts aren't counted. Cells are numbered from 1 at the top, and Markdown cells are counted.
@@ -34,7 +35,7 @@
 - `compare` starts the notebook with no variables, and with the files that the log left. It looks at the notebook's final value of the result, even with `--after`.
 - A cell has to write the result for it to count as repeated. But an input that's left on the disk counts as the same if no run has since changed it to something else.
 - Any edit to a cell that feeds the result is a difference, even to a comment. Cells that have only comments are ignored.
-- A cell that would fail before the result is made is a difference, even if it doesn't feed the result. Only the first is reported, and the other differences are found as if the notebook carried on.
+- A cell that would fail before the result is made is a difference, even if it doesn't feed the result, unless a cell above it is in doubt. Then it "may stop", and isn't also listed as taken to finish. Only the first is reported, and the other differences are found as if the notebook carried on.
 - If a cell has finished with today's inputs more than once, and changed different things, the log can't tell what it would do.
 - A cell that has failed with today's inputs is expected to fail again, unless it was interrupted by hand, or has also finished with the values that it had read by then. Even so, if it has failed with them since it last finished with them, the log can't tell.
 - In looking for differences, a cell that has finished before, with the same changes each time, is taken to do so with new inputs too, unless a variable that it needs is unset. If only some of those runs needed that variable, the log can't tell. If no difference is found, these cells are listed and the answer is "can't tell".

@@ -22,7 +22,7 @@ The last one prints, among other things:
 - **`trace` and `replay`** don't need the notebook. With it, they mark the runs whose cells were edited or deleted.
 - **The script** starts a new interpreter at each restart, and uses IPython if it's installed, so that magics work. A run that failed has to fail in the same way again, and the others have to finish, or the script stops and exits with 1. It writes the files that those runs wrote, so **run it in a copy of the notebook's folder**. A copy doesn't protect a file that a run spelled as `../data/a.csv` or `/p/a.csv`, even if it's in the folder, and you get a caution for each of those that it writes. `howmade` itself runs nothing and changes no file.
 - **A replayed failure** has to match the log's message as well as its kind. Their first lines are compared, without the spaces at their ends. Any two addresses such as `0x7f3a` count as equal, and so do the log's folder and the replay's. The kind is enough for a syntax error, or if the log has no message. **A match doesn't prove that the run got as far** as it did, since a loop can fail with the same words on an earlier item. To waive one run's message, delete `, message='…'` from the end of its step in the script.
-- **`compare`** exits with 0 if the notebook would use the same code and inputs, 1 if it finds a difference, and 3 if the log can't tell, as when a cell has never run on the inputs that it would get. It takes the same code with the same inputs to give the same values, so it can't see unseeded random numbers, the clock, or a file that was changed outside the notebook.
+- **`compare`** exits with 0 if the notebook would use the same code and inputs, 1 if it finds a difference, and 3 if the log can't tell, as when a cell has never run on the inputs that it would get. If it expects a cell to fail, but the log doesn't show what a cell above it would do, it says that the notebook "may stop", which isn't a difference. It takes the same code with the same inputs to give the same values, so it can't see unseeded random numbers, the clock, or a file that was changed outside the notebook.
 - Every command exits with 2 for a bad argument, log or notebook.
 
 ## The log
@@ -66,10 +66,11 @@ The proofs take the log's word for what each run read and changed. They cover th
   - The cell that would make the result has the same text and inputs as the run that did, all the way back.
   - No cell above it is expected to fail.
   - No cell is in doubt or would get inputs that it has never run on, apart from those below a `--run` result.
+- A stop counts as a difference only if no cell above it is in doubt, and as "may stop" only if one is. A cell that has only finished with other inputs isn't in doubt. Printing the right word for each is only tested.
 - If no cell would make the result from the same text and inputs, at least one difference is listed. That the listed ones are the right ones is only tested, and so is that a cell isn't doubted without need.
 
 **Only tested**
-- A toy interpreter runs random sessions, with and without ids, some with a folder and many spellings of each file, and then their replay scripts and their notebooks. What happens is checked against the replays, inputs, cautions, verdicts and the reads that `compare` blames, for `--file`, `--var`, `--after` and `--run`. Some of its cells depend on their data, and some runs fail by chance.
+- A toy interpreter runs random sessions, with and without ids, some with a folder and many spellings of each file, and then their replay scripts and their notebooks. What happens is checked against the replays, inputs, cautions, verdicts, stops and the reads that `compare` blames, for `--file`, `--var`, `--after` and `--run`. Some of its cells depend on their data, and some runs fail by chance.
 - Example tests cover the command line, the exit codes, reading the notebook, telling comments from code, reading an error's kind, and the wording.
 - Scripts are run in Python, and in IPython if that's installed. There they're checked against random sessions of IPython itself, and with errors under its magics. Random pairs of messages check which failures they go past.
 - Size: the tests use a log of 100,000 runs. By hand, a million runs (330 MB) took about 3 seconds and up to 1 GB of memory for each command.

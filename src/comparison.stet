@@ -10,9 +10,13 @@ import ./twins
 // `then`.
 pub data OtherInput { run: Size, cell: Size, name: Name, then: Size?, now: Size? }
 
+// A cell that's expected to fail.
+pub data Stop { cell: Size, cause: Cause }
+
+pub type Cause = failed(like_run: Size) | unset(variable: Name)
+
 pub type Difference =
-  | would_fail(cell: Size, like_run: Size)
-  | would_lack(cell: Size, variable: Name)
+  | stop(Stop)
   | removed(run: Size)
   | edited(run: Size, cell: Size)
   | other_input(OtherInput)
@@ -26,6 +30,7 @@ pub type Verdict = same | different | unknown
 
 pub data Comparison {
   differences: List<Difference>,  // where they begin, and not all that follows from them
+  possible_stop: Stop?,           // a stop that a cell in doubt, above it, may prevent
   doubts: List<(Size, Doubt)>,    // cells that the log can't speak for
   untried: List<Size>,            // cells that have finished, but never on these inputs
   leftovers: List<Leftover>,
@@ -65,6 +70,10 @@ spec fn would_stop(forecast: Forecast, cell: Size) -> Bool {
   }
 }
 
+spec fn is_below_doubt(forecast: Forecast, cell: Size) -> Bool {
+  any above, basis in forecast.bases { above < cell and basis is :guess(_) }
+}
+
 // Whether the log shows that the notebook would reach `cell`, and repeat the result there.
 spec fn would_repeat(plan: Plan, notebook: Notebook, forecast: Forecast, cell: Size) -> Bool {
   would_make(plan, notebook, forecast, cell)
@@ -89,9 +98,16 @@ pub fn compare(plan: Plan, notebook: Notebook, forecast: Forecast) -> Comparison
 
   // The user is told that the notebook would stop only if no cell above the stop is in doubt.
   claim every difference in result.differences {
-    if difference is :would_fail(cell, _) | :would_lack(cell, _) {
-      would_stop(forecast, cell) and every above in 0..cell { forecast.bases[above] is not :guess(_) }
+    if difference is :stop(stop) {
+      would_stop(forecast, stop.cell) and not is_below_doubt(forecast, stop.cell)
     }
+  }
+
+  // A stop is put down as only possible just if one is, and then some doubt is listed.
+  claim if result.possible_stop is some(stop) {
+    would_stop(forecast, stop.cell)
+      and is_below_doubt(forecast, stop.cell)
+      and not result.doubts.is_empty()
   }
 
   maker = find_maker(plan, notebook, forecast)
@@ -105,7 +121,15 @@ pub fn compare(plan: Plan, notebook: Notebook, forecast: Forecast) -> Comparison
     notebook.cells.size
   }
 
-  if first_stop(forecast, needed) is some(stop) { differences.push(stop) }
+  var possible_stop: Stop? = none
+  if first_stop(forecast, needed) is some(stop) {
+    if forecast.bases[..stop.cell].any(basis => basis is :guess(_)) {
+      possible_stop = stop
+    } else {
+      differences.push(:stop(stop))
+    }
+  }
+
   if not is_repeated {
     differences.append(find_causes(plan, notebook, forecast, maker))
   }
@@ -126,7 +150,7 @@ pub fn compare(plan: Plan, notebook: Notebook, forecast: Forecast) -> Comparison
   }
 
   leftovers = if maker is some(cell) { find_leftovers(forecast, cell) } else { [] }
-  Comparison { differences, doubts, untried, leftovers }
+  Comparison { differences, possible_stop, doubts, untried, leftovers }
 }
 
 // Finds the cell that would make the result today.
@@ -150,17 +174,20 @@ fn find_maker(plan: Plan, notebook: Notebook, forecast: Forecast) -> Size? {
 }
 
 // Finds the first cell before `end` that would fail.
-fn first_stop(forecast: Forecast, end: Size) -> Difference? {
+fn first_stop(forecast: Forecast, end: Size) -> Stop? {
   claim (result is none) == every cell in 0..end { not would_stop(forecast, cell) }
+  claim if result is some(stop) { stop.cell < end and would_stop(forecast, stop.cell) }
 
   history = forecast.history
   for cell, basis in forecast.bases[..end] {
     match basis {
-      :same_inputs(run) => if history.runs[run].error is not none { return :would_fail(cell, run) }
+      :same_inputs(run) => if history.runs[run].error is not none {
+        return Stop { cell, cause: :failed(run) }
+      }
       :same_text(run) => for name in history.runs[run].reads {
         was_set = history.source_before(run, name) is not none
         if was_set and history.source_before(forecast.step_of(cell), name) is none {
-          return :would_lack(cell, name)
+          return Stop { cell, cause: :unset(name) }
         }
       }
       :no_code | :guess(_) => {}
@@ -176,6 +203,7 @@ type Walk {
   stand_ins: Map<Size, Size> = Map(),  // the cell that each run is paired with
   found: List<Difference> = [],        // the latest first
 }
+  claim every difference in @found { difference is not :stop(_) }
 
 fn find_causes(
   plan: Plan,
@@ -190,7 +218,7 @@ fn find_causes(
   }
 
   proved require notebook.cells.size == forecast.bases.size and plan.last < forecast.logged
-  claim not result.is_empty()
+  claim not result.is_empty() and every difference in result { difference is not :stop(_) }
 
   var walk = Walk {}
   if not walk.pair(notebook, forecast.history, plan.last, maker) and plan.name is some(name) {

@@ -17,6 +17,8 @@ fn other_input(run: Size, cell: Size, word: Str, then: Size?, now: Size?) -> Dif
   :other_input(OtherInput { run, cell, name: name(word), then, now })
 }
 
+fn stop(cell: Size, cause: Cause) -> Difference { :stop(Stop { cell, cause }) }
+
 const load = "load: raw.csv -> x"
 const clean = "clean: x -> x"
 const save = "save: x -> o.csv"
@@ -77,10 +79,16 @@ test "a later cell may overwrite the result" {
 
 test "a cell that would fail matters only above the result" {
   log: List<Str> = [load, "plot: x -> ! KeyError", save]
-  expect compared(log, [load, "plot: x ->", save]).differences == [:would_fail(1, 1)]
+  expect compared(log, [load, "plot: x ->", save]).differences == [stop(1, :failed(1))]
   expect compared(log, [load, save, "plot: x ->"]).verdict() == :same
   expect compared([load, "plot: x ->", save], ["plot: x ->", load, save]).differences
-    == [:would_lack(0, name("x"))]
+    == [stop(0, :unset(name("x")))]
+}
+
+test "a cell above that has only finished with other inputs leaves a stop as a difference" {
+  log: List<Str> = [load, "peek: x ->", clean, "plot: -> ! KeyError", save]
+  comparison = compared(log, [load, clean, "peek: x ->", "plot: ->", save])
+  expect comparison.untried == [2] and comparison.differences == [stop(3, :failed(3))]
 }
 
 test "a run that failed by chance is expected to finish" {
@@ -168,7 +176,7 @@ fn compared_after_second_mkdir(reads: [Name]) -> Comparison {
 }
 
 test "an earlier finish doesn't hide a failure on something that it never read" {
-  expect compared_after_second_mkdir([name("out.d")]).differences == [:would_fail(0, 3)]
+  expect compared_after_second_mkdir([name("out.d")]).differences == [stop(0, :failed(3))]
 }
 
 test "a cell that has failed since it last finished on these inputs leaves the answer unknown" {

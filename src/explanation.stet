@@ -1,6 +1,6 @@
 // What the command `compare` prints.
 import diff
-import ./comparison { Comparison, Difference, OtherInput }
+import ./comparison { Comparison, Difference, OtherInput, Stop }
 import ./forecast { Doubt, Forecast }
 import ./notebook { Notebook }
 import ./plan { Plan }
@@ -11,6 +11,10 @@ type Explainer { plan: read Plan, notebook: read Notebook, forecast: read Foreca
 pub fn explain(plan: Plan, notebook: Notebook, forecast: Forecast, comparison: Comparison) -> Text {
   explainer = Explainer { plan, notebook, forecast }
   var paragraphs: List<Text> = [explainer.headline(comparison)]
+  if comparison.possible_stop is some(stop) {
+    paragraphs.push(explainer.stop(stop, is_sure: false))
+  }
+
   for difference in comparison.differences { paragraphs.push(explainer.difference(difference)) }
   paragraphs.append(explainer.unknowns(comparison))
   if comparison.differences.is_empty() { paragraphs.append(explainer.assumptions(comparison)) }
@@ -33,12 +37,7 @@ fn Explainer.headline(self, comparison: Comparison) -> Text {
 fn Explainer.difference(self, difference: Difference) -> Text {
   runs = @forecast.history.runs
   match difference {
-    :would_fail(cell, run) => {
-      error = runs[run].error else panic("only a failed run foretells a failure")
-      "The notebook would stop at {@cell(cell)}. With the same inputs, run {run + 1} failed:\n"
-        + "  {wording.safe(error)}\n"
-    }
-    :would_lack(cell, variable) => "The notebook would stop at {@cell(cell)}, since no cell above it sets {wording.name(variable)}.\n"
+    :stop(stop) => @stop(stop, is_sure: true)
     :removed(run) => "{capitalized(@run(run))} is no longer in the notebook:\n"
       + wording.code(runs[run].code, "  -")
     :edited(run, cell) => "{capitalized(@cell(cell))} has been edited since run {run + 1}:\n"
@@ -59,6 +58,18 @@ fn Explainer.difference(self, difference: Difference) -> Text {
     :other_maker(result, some(cell)) =>
       "{capitalized(wording.name(result))} would come from {@cell(cell)}.\n"
         + "  It came from {@run(@plan.last)}{@whereabouts(@plan.last, @notebook.cells.size)}.\n"
+  }
+}
+
+fn Explainer.stop(self, stop: Stop, is_sure: Bool) -> Text {
+  (verb, link): (Str, Str) = if is_sure { ("would", "since no") } else { ("may", "unless a") }
+  start = "The notebook {verb} stop at {@cell(stop.cell)}"
+  match stop.cause {
+    :failed(run) => {
+      error = @forecast.history.runs[run].error else panic("only a failed run foretells a failure")
+      "{start}. With the same inputs, run {run + 1} failed:\n  {wording.safe(error)}\n"
+    }
+    :unset(variable) => "{start}, {link} cell above it sets {wording.name(variable)}.\n"
   }
 }
 
@@ -96,6 +107,7 @@ fn Explainer.unknowns(self, comparison: Comparison) -> List<Text> {
   // After a difference, new inputs further down are no news.
   if comparison.differences.is_empty() {
     for cell in comparison.untried {
+      if cell == comparison.possible_stop?.cell { continue }
       lines.push(
         "{capitalized(@cell(cell))} has only finished with other inputs. It's taken to finish as before."
       )

@@ -51,6 +51,28 @@ test "a cell above the one that it needs" {
   ]
 }
 
+test "a possible stop comes before the differences, which still decide the verdict" {
+  expect explained([load, save], ["new: ->", save, load]) == [
+    "Run from the top, the notebook would not make file o.csv in the same way, as far as the log shows.",
+    "The notebook may stop at cell 2 (save), unless a cell above it sets variable x.",
+    "Cell 2 (save) would read variable x before anything has set it.",
+    "  Run 2 read it from run 1 (cell load), which is further down, at cell 3.",
+    "The log doesn't show what these cells would do:",
+    "  Cell 1 (new) has never run. It's taken to change nothing.",
+  ]
+}
+
+test "other cells with new inputs are still named after a possible stop" {
+  log: List<Str> = [load, "plot: x ->", "peek: x ->", clean, save]
+  expect explained(log, ["new: ->", "plot: x ->", load, clean, "peek: x ->", save])[1..6] == [
+    "The notebook may stop at cell 2 (plot), unless a cell above it sets variable x.",
+    "The log doesn't show what these cells would do:",
+    "  Cell 1 (new) has never run. It's taken to change nothing.",
+    "  Cell 5 (peek) has only finished with other inputs. It's taken to finish as before.",
+    "This assumes that:",
+  ]
+}
+
 test "a file that was cleaned in place" {
   cells: List<Str> = ["load: o.csv -> x", save]
   expect explained(cells, cells)[1..] == [
