@@ -1,12 +1,8 @@
 # Notes
 
 ## Open questions
-- **The spec gives no format for the log.** README.md defines one. Recording it is left to whatever runs the notebook, and the log is trusted to list all that each run read and changed.
-- **The spec doesn't say what today's cells would read.** That's taken from logged runs of the same text. Where no run says, the answer is "can't tell", unless a difference is found anyway.
-- **Is "can't tell" too strict for a cell with new inputs?** Rule 5 calls for it, since on other data the cell could fail or overwrite the result. So `compare` exits with 3 even for a plot of data that has since changed, until that cell is run again. The alternative is to exit with 0 and list the cell as an assumption, which is sometimes wrong.
 - **Should a replay in a copy of the folder warn of a file that it reads by its absolute name?** Only writes get a caution. If run 1 writes a.csv and run 2 reads /p/a.csv, then in a copy run 2 reads the original folder's file, and not the one that the replay wrote.
 - **Should a log with no folder be refused for two relative names, too?** In /p, a.csv and ../p/a.csv are one file, and so are . and /p. Without the folder they count as two, and the log is accepted.
-- **Should a replay go on past a run that can't end as it did?** It stops at one that was interrupted, failed by chance or called `exit()`, so such a result can't be replayed without editing the script.
 - **Should other differences that rest on a guess be "can't tell", too?** Only a stop is. If the cell that may stop feeds the result, `compare` still says that it would read its variable "before anything has set it", or that it isn't expected to do what its run did, and exits with 1, "as far as the log shows".
 
 ## Rules that must always hold
@@ -21,6 +17,9 @@
 9. I'm never told that the notebook would stop at a cell below one that's in doubt. A cell that has only finished with other inputs doesn't count as in doubt.
 
 ## Other rules
+- Settled by the owner: the log has README.md's format, and is trusted to list all that each run read and changed.
+- Settled by the owner: today's cells are judged by logged runs of the same text, and one with new inputs means "can't tell", unless a difference is found anyway.
+- Settled by the owner: a replay stops at a run that can't end as it did, such as one that was interrupted, failed by chance or called `exit()`.
 - Runs are numbered from 1, and restarts aren't counted. Cells are numbered from 1 at the top, and Markdown cells are counted.
 - If a run changed more than five variables, or more than five files, `runs` gives their number. `trace --run` names them all.
 - Blank lines in the log are skipped. An unknown field, or a last line that was cut short, is damage.
