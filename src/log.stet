@@ -173,36 +173,48 @@ fn tidied(path: Str) -> Text {
   root + parts.join("/")
 }
 
-// Files that no run changed have no ties to miss, so one of the two has to be a change.
+// Finds an absolute name that ends with a relative one. Files that no run changed have no ties to
+// miss, so one of the two has to be a change.
 fn find_unclear_names(runs: [Run]) -> UnclearNames? {
-  var changed = Set<Name>(), read = Set<Name>()
+  var changed = Endings {}, used = Endings {}
   for run in runs {
-    for name in run.changes {
-      if name.kind == :file { changed.add(name) }
-    }
-
-    for name in run.reads {
-      if name.kind == :file { read.add(name) }
-    }
+    changed.add(run.changes)
+    used.add(run.changes)
+    used.add(run.reads)
   }
 
-  find_same_ending(changed, changed.union(read)) else find_same_ending(read, changed)
+  for run in runs {
+    if (used.find_in(run.changes) else changed.find_in(run.reads)) is some(names) { return names }
+  }
+
+  none
 }
 
-// Finds an absolute name in `first` that ends with a relative one in `second`, in whole parts and
-// leaving aside any leading `..`.
-fn find_same_ending(first: Set<Name>, second: Set<Name>) -> UnclearNames? {
-  var by_ending = Map<Text, Name>()
-  for name in second {
-    if name.text.starts_with("/") { continue }
-    by_ending[name.text.split('/').filter(part => part != "..").join("/")] = name
-  }
+// Relative file names, by what's left of each without its leading `..`.
+type Endings { paths: Map<Str, Str> = Map() }
 
-  for absolute in first {
-    var ending = absolute.text.strip_prefix("/")
-    while ending is some(rest) and not rest.is_empty() {
-      if by_ending.get(rest) is some(relative) { return UnclearNames { absolute, relative } }
-      ending = rest.cut('/').1
+fn Endings.add(edit self, names: [Name]) {
+  from names
+
+  for name in names {
+    if name.kind != :file or name.text.starts_with("/") { continue }
+    var ending: Str = name.text
+    while ending.strip_prefix("../") is some(rest) { ending = rest }
+    @paths[ending] = name.text
+  }
+}
+
+// Finds an absolute file name that has one of these endings, in whole parts.
+fn Endings.find_in(self, names: [Name]) -> UnclearNames? {
+  for absolute in names {
+    if absolute.kind != :file { continue }
+    var rest = absolute.text.strip_prefix("/")
+    while rest is some(ending) {
+      if @paths.get(ending) is some(text) {
+        return UnclearNames { absolute, relative: Name { kind: :file, text } }
+      }
+
+      rest = ending.cut('/').1
     }
   }
 

@@ -38,3 +38,13 @@ assert output(0, "replay", *choice).count("\nrun(") == RUNS
 
 # Each pass through the notebook but the first began with the total from the pass before.
 assert output(1, "compare", *choice).count("\nCell 2 (c0) would read") == (RUNS - 2) // CELLS
+
+# Each run has files of its own. With no folder, their names are searched for one that ends another.
+for start in ["", json.dumps({"event": "folder", "path": "/p"})]:
+    with open("log", "w") as log:
+        print(start, file=log)
+        for at in range(RUNS):
+            reads, changes = {"files": [f"/d/{at - 1}.csv", f"{at}.txt"]}, {"files": [f"/d/{at}.csv"]}
+            print(json.dumps({"event": "run", "code": "f()", "reads": reads, "changes": changes}), file=log)
+
+    assert output(0, "trace", "log", "--run", str(RUNS)).count("\nCaution: ") == RUNS
