@@ -20,7 +20,7 @@ The last one prints, among other things:
 
 - **The result** is `--file PATH`, `--var NAME`, or `--run N` for what a run displayed. `--after N` takes a file or a variable as it was after run N. `runs` lists the numbers.
 - **`trace` and `replay`** don't need the notebook. With it, they mark the runs whose cells were edited or deleted.
-- **The script** starts a new interpreter at each restart, and uses IPython if it's installed, so that magics work. A run that failed has to fail in the same way again, and the others have to finish, or the script stops and exits with 1. It writes the files that those runs wrote, so **run it in a copy of the notebook's folder**. A copy doesn't protect a file that a run spelled as `../data/a.csv` or `/p/a.csv`, even if it's in the folder, and you get a caution for each of those that it writes. `howmade` itself runs nothing and changes no file.
+- **The script** starts a new interpreter at each restart, and uses IPython if it's installed, so that magics work. A run that failed has to fail in the same way again, and the others have to finish, or the script stops and exits with 1. It writes the files that those runs wrote, so **run it in a copy of the notebook's folder**. A copy doesn't protect a file that a run spelled as `../data/a.csv` or `/p/a.csv`, even if it's in the folder, and you get a caution for each of those that it writes. A run that reads by such a name gets the real file too, and not the copy's, with no caution. `howmade` itself runs nothing and changes no file.
 - **A replayed failure** has to match the log's message as well as its kind. Their first lines are compared, without the spaces at their ends. Any two addresses such as `0x7f3a` count as equal, and so do the log's folder and the replay's. The kind is enough for a syntax error, or if the log has no message. **A match doesn't prove that the run got as far** as it did, since a loop can fail with the same words on an earlier item. To waive one run's message, delete `, message='…'` from the end of its step in the script.
 - **`compare`** exits with 0 if the notebook would use the same code and inputs, 1 if it finds a difference, and 3 if the log can't tell, as when a cell has never run on the inputs that it would get. If it expects a cell to fail, but the log doesn't show what a cell above it would do, it says that the notebook "may stop", which isn't a difference. It takes the same code with the same inputs to give the same values, so it can't see unseeded random numbers, the clock, or a file that was changed outside the notebook.
 - Every command exits with 2 for a bad argument, log or notebook.
@@ -51,14 +51,14 @@ It has one JSON object on each line, oldest first. `howmade` doesn't record it.
 The proofs take the log's word for what each run read and changed. They cover the calls that return, so they don't rule out a crash: indexes are checked at run time.
 
 **Proved of the log**
-- It's refused if some line can't be read as a run, a restart or the folder, or gives the folder too late, and no other line is called damage. If it's accepted, every run and restart is kept, in order. Reading a single line is only tested, and so are matching the spellings of a file's name and telling which logs need a folder.
+- It's refused if some line can't be read as a run, a restart or the folder, or gives the folder too late, and no other line is called damage. If it's accepted, every run and restart is kept, in order. Reading a single line is only tested, and so are taking the folder from it, matching the spellings of a file's name and telling which logs need a folder.
 - Each read is tied to the latest earlier write that it could have seen. A variable is never tied to a write from before a restart, and a file's tie ignores restarts.
 
 **Proved of a trace or a replay**
 - A result is refused exactly if the log doesn't have it.
 - The chosen runs end with the one that made the result. They are every run that fed it, failed or not, and no other, each once and in order. Leaving the other runs out doesn't change which write any of them reads.
 - The script has a step for each of those runs, in order. A step begins with `restart()` exactly if the log has a restart since the step before, so two runs share an interpreter exactly if they did in the log. Quoting a run's text in its step, and what Python does with the script, are only tested.
-- The inputs and the cautions are exactly those that NOTES.md calls for. If there's no caution, each file that the replay writes is written last by the same run as in the log, and all that it reads is either written by the replay or is a file that no run has changed. Printing them is only tested, and so is telling which names lead out of the folder.
+- The inputs and the cautions are exactly those that NOTES.md calls for. If there's no caution, each file that the replay writes is written last by the same run as in the log, and all that it reads is either written by the replay or is a file that no run has changed. Printing them is only tested, and so is finding the writes whose spellings lead out of the folder.
 
 **Proved of `compare`**
 - A cell that isn't in doubt either has only comments, or is taken to act like a logged run of its exact text. If that run had today's inputs and finished, then every finish on them changed the same things, and only an interruption has stopped the cell on them since.
