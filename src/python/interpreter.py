@@ -63,6 +63,8 @@ if log_folder:
     ))
 
 
+# Turns the log's message into a pattern. Replacing the folders in both messages would go wrong when
+# one folder is inside the other.
 def is_same_message(logged, line):
     def widen(found):
         return f"(?:{varying[found.lastindex - 1]})" if found.lastindex else re.escape(found[0])
