@@ -1,9 +1,7 @@
 # Notes
 
 ## Open questions
-- **Should a replay in a copy of the folder warn of a file that it reads by its absolute name?** Only writes get a caution. If run 1 writes a.csv and run 2 reads /p/a.csv, then in a copy run 2 reads the original folder's file, and not the one that the replay wrote.
-- **Should a log with no folder be refused for two relative names, too?** In /p, a.csv and ../p/a.csv are one file, and so are . and /p. Without the folder they count as two, and the log is accepted.
-- **Should other differences that rest on a guess be "can't tell", too?** Only a stop is. If the cell that may stop feeds the result, `compare` still says that it would read its variable "before anything has set it", or that it isn't expected to do what its run did, and exits with 1, "as far as the log shows".
+None.
 
 ## Rules that must always hold
 1. Every read is tied to the latest earlier write that it could have seen.
@@ -15,13 +13,23 @@
 7. With the folder given, how a file's name is spelled never changes a tie or a verdict.
 8. A replay never goes on past a failure that doesn't match the log's.
 9. I'm never told that the notebook would stop at a cell below one that's in doubt. A cell that has only finished with other inputs doesn't count as in doubt.
+10. Recording never changes what my cells compute. If it can't log a run, it tells me, and logs no later run of that interpreter.
+11. Within README.md's limits, replaying a recorded result that has no caution repeats it.
+12. A read is never tied to a write from before an outside change that preceded the read.
 
 ## Other rules
 - Settled by the owner: the log has README.md's format, and is trusted to list all that each run read and changed.
 - Settled by the owner: today's cells are judged by logged runs of the same text, and one with new inputs means "can't tell", unless a difference is found anyway.
 - Settled by the owner: a replay stops at a run that can't end as it did, such as one that was interrupted, failed by chance or called `exit()`.
-- Runs are numbered from 1, and restarts aren't counted. Cells are numbered from 1 at the top, and Markdown cells are counted.
-- If a run changed more than five variables, or more than five files, `runs` gives their number. `trace --run` names them all.
+- Settled by the owner: a replay gives no caution for a file that it only reads by its absolute name.
+- Settled by the owner: with no folder, two relative names such as a.csv and ../p/a.csv are two files, and the log is accepted.
+- Settled by the owner: only a stop is softened by a doubt above it. Other differences that rest on a guess exit with 1, "as far as the log shows".
+- An outside change is damage if it names no file or no run precedes it. Its names count as changed, under the usual rules for spellings.
+- Each outside change is a version of its own. Later reads are tied to it, across restarts, until the file's next change. For a replay it's an input, and the run that wrote the file earlier isn't needed.
+- Each version that a replay needs and that's gone gets a caution, which names the file's latest change.
+- A `--file` result that was last changed outside is refused, with the `--after` that finds a run's last version before that, if any. `--after N` comes before any outside change that follows run N.
+- Runs are numbered from 1, and restarts and outside changes aren't counted. Cells are numbered from 1 at the top, and Markdown cells are counted.
+- If a run changed more than five variables, or more than five files, `runs` gives their number. `trace --run` names them all. An outside change's files are counted in the same way.
 - Blank lines in the log are skipped. An unknown field, or a last line that was cut short, is damage.
 - File names are compared after dropping `.`, `..` and doubled slashes, without looking at the disk. Only a name that starts with a slash is absolute. The folder itself is shown as `.`.
 - A variable that a restart has lost isn't traced, and the message gives the `--after` that finds it.
@@ -31,7 +39,7 @@
 - In IPython, a run whose changes include a variable such as `_5` is displayed as `Out[5]`, so later runs can read it by either name. Any other run is displayed as `Out[0]`.
 - A run's cell is found by its exact text, and failing that by its id. So a cell that was cut and pasted isn't called deleted.
 - If several cells have a run's text, and no id says which is its own, `compare --run` accepts any that repeats the output. If none does, it explains the last.
-- `compare` starts the notebook with no variables, and with the files that the log left. It looks at the notebook's final value of the result, even with `--after`.
+- `compare` starts the notebook with no variables, and with the files as last changed, by a run or outside. Reading another version is a difference, and a cell that hasn't run on this version has new inputs. It looks at the notebook's final value of the result, even with `--after`.
 - A cell has to write the result for it to count as repeated. But an input that's left on the disk counts as the same if no run has since changed it to something else.
 - Any edit to a cell that feeds the result is a difference, even to a comment. Cells that have only comments are ignored.
 - A cell that would fail before the result is made is a difference, even if it doesn't feed the result, unless a cell above it is in doubt. Then it "may stop", and isn't also listed as taken to finish. Only the first is reported, and the other differences are found as if the notebook carried on.
