@@ -22,7 +22,7 @@ pub fn explain(plan: Plan, notebook: Notebook, forecast: Forecast, comparison: C
 }
 
 fn Explainer.headline(self, comparison: Comparison) -> Text {
-  result = wording.result_of(@plan)
+  result = wording.result_of(@forecast.history, @plan)
   match comparison.verdict() {
     :same => "Run from the top, the notebook would make {result} from the same code and inputs.\n"
     :unknown =>
@@ -40,7 +40,7 @@ fn Explainer.difference(self, difference: Difference) -> Text {
     :stop(stop) => @stop(stop, is_sure: true)
     :removed(run) => "{capitalized(@run(run))} is no longer in the notebook:\n"
       + wording.code(runs[run].code, "  -")
-    :edited(run, cell) => "{capitalized(@cell(cell))} has been edited since run {run + 1}:\n"
+    :edited(run, cell) => "{capitalized(@cell(cell))} has been edited since run {@number(run)}:\n"
       + changed_lines(runs[run].code, @notebook.cells[cell].code)
     :other_input(input) => @other_input(input)
     :other_outcome(run, cell) => {
@@ -50,7 +50,7 @@ fn Explainer.difference(self, difference: Difference) -> Text {
         "finished"
       }
 
-      "{capitalized(@cell(cell))} has the code and inputs of run {run + 1}, but isn't expected to do the same.\n"
+      "{capitalized(@cell(cell))} has the code and inputs of run {@number(run)}, but isn't expected to do the same.\n"
         + "  That run {outcome}\n"
     }
     :other_maker(result, none) =>
@@ -67,7 +67,7 @@ fn Explainer.stop(self, stop: Stop, is_sure: Bool) -> Text {
   match stop.cause {
     :failed(run) => {
       error = @forecast.history.runs[run].error else panic("only a failed run foretells a failure")
-      "{start}. With the same inputs, run {run + 1} failed:\n  {wording.safe(error)}\n"
+      "{start}. With the same inputs, run {@number(run)} failed:\n  {wording.safe(error)}\n"
     }
     :unset(variable) => "{start}, {link} cell above it sets {wording.name(variable)}.\n"
   }
@@ -77,7 +77,7 @@ fn Explainer.other_input(self, input: OtherInput) -> Text {
   then = wording.source(@forecast.history, input.name, input.then)
   why = if input.then is some(source) { @whereabouts(source, input.cell) } else { "" }
   "{capitalized(@cell(input.cell))} would read {wording.name(input.name)} {@source_today(input.now)}.\n"
-    + "  Run {input.run + 1} read it {then}{why}.\n"
+    + "  Run {@number(input.run)} read it {then}{why}.\n"
 }
 
 fn Explainer.source_today(self, step: Size?) -> Text {
@@ -120,11 +120,11 @@ fn Explainer.unknowns(self, comparison: Comparison) -> List<Text> {
 fn Explainer.doubt(self, cell: Size, doubt: Doubt) -> Text {
   reason = match doubt {
     :varying(run) =>
-      "has changed different things on different runs. It's taken to be like run {run + 1}"
-    :may_lack(run, variable) => "has sometimes needed {wording.name(variable)}, which no cell above it sets. It's taken to be like run {run + 1}"
-    :failed_since(run, failure) => "failed in run {failure + 1}, with inputs that had worked before. It's taken to be like run {run + 1}"
-    :unfinished(run) => "has never finished. It's taken to be like run {run + 1}"
-    :earlier_edit(run) => "hasn't run since it was edited. It's taken to be like run {run + 1}"
+      "has changed different things on different runs. It's taken to be like run {@number(run)}"
+    :may_lack(run, variable) => "has sometimes needed {wording.name(variable)}, which no cell above it sets. It's taken to be like run {@number(run)}"
+    :failed_since(run, failure) => "failed in run {@number(failure)}, with inputs that had worked before. It's taken to be like run {@number(run)}"
+    :unfinished(run) => "has never finished. It's taken to be like run {@number(run)}"
+    :earlier_edit(run) => "hasn't run since it was edited. It's taken to be like run {@number(run)}"
     :never_ran => "has never run. It's taken to change nothing"
   }
 
@@ -135,12 +135,13 @@ fn Explainer.doubt(self, cell: Size, doubt: Doubt) -> Text {
 fn Explainer.assumptions(self, comparison: Comparison) -> List<Text> {
   var lines = List<Text>()
   for input in @plan.inputs {
-    lines.push("{capitalized(wording.name(input))} hasn't changed.")
+    again = if input.change is none { "" } else { " again" }
+    lines.push("{capitalized(wording.name(input.file))} hasn't changed{again}.")
   }
 
   for leftover in comparison.leftovers {
     lines.push(
-      "{capitalized(wording.name(leftover.file))} is still as run {leftover.run + 1} left it. "
+      "{capitalized(wording.name(leftover.file))} is still as run {@number(leftover.run)} left it. "
         + "No cell writes it before {@cell(leftover.cell)} reads it."
     )
   }
@@ -153,6 +154,8 @@ fn section(title: Str, lines: [Text]) -> List<Text> {
   if lines.is_empty() { return [] }
   ["{title}\n" + lines.map(line => "  {line}\n").join("")]
 }
+
+fn Explainer.number(self, run: Size) -> Size { @forecast.history.number(run) }
 
 fn Explainer.run(self, run: Size) -> Text { wording.run(@forecast.history, run) }
 

@@ -9,11 +9,17 @@ pub fn name(word: Str) -> Name {
 
 // Each line is "restart", or a run such as "save: df -> out.csv", which has the cell's id, what it
 // read and what it changed. The whole line is its code. "! KeyError" at the end makes it a failed
-// run, and isn't part of the code.
+// run, and isn't part of the code. "outside a.csv" is an outside change.
 pub fn history_of(lines: [Str]) -> History {
   var history = History.new()
   for line in lines {
-    if line == "restart" { history.restart() } else { history.add(run_of(line)) }
+    if line == "restart" {
+      history.restart()
+    } else if line.strip_prefix("outside ") is some(files) {
+      history.add(Run.outside(files.words().map(name)))
+    } else {
+      history.add(run_of(line))
+    }
   }
 
   history

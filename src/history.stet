@@ -21,6 +21,13 @@ pub data Run {
   changes: List<Name> = [],
   unprotected: List<Name> = [],  // the files that it changed by a path that leaves the folder
   error: Text? = none,
+  is_outside: Bool = false,
+} where not is_outside or changes.all(name => name.kind == :file)
+
+// A change to files that no logged run made. It stands among the runs, as one that read nothing, so
+// that reads are tied to it by the same rule. But it has no number, and can't be replayed.
+pub fn Run.outside(take files: List<Name>) -> Run {
+  Run { code: "", changes: files, is_outside: true }
 }
 
 // The kind of exception that the run failed with: "JSONDecodeError" for an error such as
@@ -34,15 +41,20 @@ pub fn Run.exception(self) -> Str? {
 // A run that was stopped by hand got as far as chance took it, so it can't be repeated exactly.
 pub fn Run.was_interrupted(self) -> Bool { @exception() == "KeyboardInterrupt" }
 
-// A run is known by its position in `runs`. A session is the life of one interpreter.
+// A run or an outside change is known by its position in `runs`. A session is the life of one
+// interpreter.
 pub type History {
   pub readonly folder: Text?,  // the notebook's, if the log gives it
   pub readonly runs: List<Run> = [],
+  pub readonly numbered: List<Size> = [],  // the positions of the user's run 1, run 2 and so on
   pub readonly sessions: List<Int> = [],   // each run's session
   pub readonly session: Int = 0,           // the next run's session
   writers: Map<Name, List<Size>> = Map(),  // the runs that changed each name
 }
   claim @sessions.size == @runs.size
+  claim @numbered.is_sorted() and every i in 1..@numbered.size { @numbered[i - 1] < @numbered[i] }
+  claim every at in @numbered { at < @runs.size and not @runs[at].is_outside }
+  claim every at, run in @runs { run.is_outside or @numbered.has(at) }
   claim @sessions.is_sorted() and every each in @sessions { each <= @session }
   claim every name: Name { lists_writers(writers_of(@writers, name), @runs, name) }
 
@@ -112,6 +124,7 @@ pub fn History.add(edit self, take run: Run) {
   }
 
   add_writer(edit @writers, run.changes, @runs.size)
+  if not run.is_outside { @numbered.push(@runs.size) }
   @sessions.push(@session)
   @runs.push(run)
 }
@@ -152,6 +165,15 @@ pub fn History.restart(edit self) {
   @session += 1
 }
 
+// The number that the user knows a run by. For an outside change, it's that of the run before.
+pub fn History.number(self, at: Size) -> Size {
+  claim if at < @runs.size and not @runs[at].is_outside {
+    1 <= result <= @numbered.size and @numbered[result - 1] == at
+  }
+
+  @numbered.partition_point(run => run <= at)
+}
+
 // Returns the run whose value of `name` was there when run `reader` began.
 pub fn History.source_before(self, reader: Size, name: Name) -> Size? {
   require reader < @runs.size
@@ -159,6 +181,18 @@ pub fn History.source_before(self, reader: Size, name: Name) -> Size? {
   claim result == @source_of(reader, name)
 
   @latest_visible(name, reader, @sessions[reader])
+}
+
+// A read is never tied to a write from before an outside change that preceded the read.
+pub proof fn no_tie_crosses_an_outside_change(
+  history: History,
+  change: Size,
+  reader: Size,
+  file: Name,
+) {
+  require change < reader < history.runs.size and file.kind == :file
+  require history.runs[change].is_outside and history.runs[change].changes.has(file)
+  claim history.source_before(reader, file) is some(source) and source >= change
 }
 
 // Returns the run whose value of `name` was there when run `run` ended.
@@ -177,8 +211,23 @@ pub fn History.source_now(self, name: Name) -> Size? {
   @latest_visible(name, @runs.size, @session)
 }
 
-// Returns the last run before `end` that changed `name`, whether or not a restart followed it.
-pub fn History.last_change(self, name: Name, end: Size) -> Size? {
+// Returns the last run before `end` that changed `name`, even if a restart or an outside change
+// followed it.
+pub fn History.last_run_to_change(self, name: Name, end: Size) -> Size? {
+  claim if result is some(at) {
+    at < end and at < @runs.size and @runs[at].changes.has(name) and not @runs[at].is_outside
+  }
+
+  claim every at in 0..min(end, @runs.size) {
+    if @runs[at].changes.has(name) and not @runs[at].is_outside {
+      result is some(last) and at <= last
+    }
+  }
+
+  (try @writers.get(name)).last_where(at => at < end and not @runs[at].is_outside)
+}
+
+fn History.last_change(self, name: Name, end: Size) -> Size? {
   claim if result is some(at) { at < end and at < @runs.size and @runs[at].changes.has(name) }
   claim every at in 0..min(end, @runs.size) {
     if @runs[at].changes.has(name) { result is some(last) and at <= last }

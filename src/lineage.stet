@@ -1,10 +1,11 @@
 // Finds the runs that a run depended on.
 import ./history { History, Name }
 
-// Whether run `reader` read a value that run `writer` wrote.
+// Whether run `reader` read a value that run `writer` wrote. An outside change is an input instead.
 spec fn feeds(history: History, writer: Size, reader: Size) -> Bool {
   reader < history.runs.size and any name in history.runs[reader].reads {
     history.is_latest(writer, name, reader, history.sessions[reader])
+      and not history.runs[writer].is_outside
   }
 }
 
@@ -40,7 +41,8 @@ pub fn runs_behind(history: History, last: Size) -> List<Size> {
 }
 
 // Leaving the other runs out never hands a run a different value: the latest write that it can
-// see among the kept runs is the one that it saw in the log.
+// see among the kept runs is the one that it saw in the log. If it saw an outside change, no kept
+// run comes between the two, and `plan` cautions about any that comes before.
 pub proof fn replay_reads_the_same(history: History, last: Size, reader: Size, name: Name) {
   require last < history.runs.size and reader <= last
   require runs_behind(history, last).has(reader) and history.runs[reader].reads.has(name)
@@ -48,7 +50,7 @@ pub proof fn replay_reads_the_same(history: History, last: Size, reader: Size, n
   spec kept = runs_behind(history, last)
   spec session = history.sessions[reader]
   claim match history.source_before(reader, name) {
-    some(source) => kept.has(source) and every other in kept {
+    some(source) => (kept.has(source) or history.runs[source].is_outside) and every other in kept {
       if other < reader and history.is_visible(other, name, session) { other <= source }
     }
     none => every other in kept {
@@ -102,6 +104,8 @@ fn mark_sources(history: History, reader: Size, edit marks: List<Bool>) {
 
   reads = history.runs[reader].reads
   for name in reads {
-    if history.source_before(reader, name) is some(writer) { marks[writer] = true }
+    if history.source_before(reader, name) is some(writer) and not history.runs[writer].is_outside {
+      marks[writer] = true
+    }
   }
 }

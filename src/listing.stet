@@ -10,9 +10,14 @@ pub fn list_runs(history: History) -> Text {
   var rows: List<List<Text>> = [["Run", "Cell", "Changed", "Code"]]
   for at, run in history.runs {
     if at > 0 and history.sessions[at - 1] != history.sessions[at] { rows.push(["", "(restart)"]) }
-    outcome = if run.error is none { "" } else { "(failed) " }
     changed = Kind.all.flat_map(kind => names_or_count(run.changes, kind)).join(", ")
-    rows.push(["{at + 1}", run.cell_id else "", changed, outcome + first_line(run.code)])
+    if run.is_outside {
+      rows.push(["", "(outside)", changed])
+    } else {
+      outcome = if run.error is none { "" } else { "(failed) " }
+      code = outcome + first_line(run.code)
+      rows.push(["{history.number(at)}", run.cell_id else "", changed, code])
+    }
   }
 
   if history.sessions.last() is some(last) and last != history.session {
@@ -56,6 +61,6 @@ pub fn list_trace(history: History, plan: Plan, today: Notebook?) -> Text {
   }
 
   if not plan.cautions.is_empty() { text += "\n" }
-  for caution in plan.cautions { text += "Caution: {wording.caution(caution)}\n" }
+  for caution in plan.cautions { text += "Caution: {wording.caution(history, caution)}\n" }
   text
 }

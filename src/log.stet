@@ -1,9 +1,9 @@
-// Reads the log, which has one JSON object on each line, for a run or a restart. The first
-// may give the notebook's folder.
+// Reads the log, which has one JSON object on each line, for a run, a restart or an outside change.
+// The first may give the notebook's folder.
 import json { Json }
 import ./history { History, Name, Run }
 
-type Entry = run(LoggedRun) | restart | folder(LoggedFolder)
+type Entry = run(LoggedRun) | restart | folder(LoggedFolder) | outside(LoggedOutside)
 
 type Filled = Text where not it.is_blank(), "can't be blank"
 
@@ -18,6 +18,10 @@ data LoggedRun {
 data LoggedNames { variables: List<Filled> = [], files: List<Filled> = [] }
 
 data LoggedFolder { path: AbsolutePath }
+
+data LoggedOutside { files: SomeFiles }
+
+type SomeFiles = List<Filled> where not it.is_empty(), "has to name a file"
 
 type AbsolutePath = Text where it.starts_with("/"), "has to be absolute"
 
@@ -36,17 +40,17 @@ pub fn parse(contents: [u8]) -> History {
 
   // A log is refused if any line is damaged. The only other reason is that it needs a folder.
   claim if succeeds {
-    every at, line in lines { not is_damage(read_line(line, given), lines[..at]) }
+    every at, line in lines { not is_damage(read_line(line, given), lines[..at], given) }
   }
 
   claim if fails BadLine { line_number: number, .. } {
     1 <= number <= lines.size
-      and is_damage(read_line(lines[number - 1], given), lines[..number - 1])
+      and is_damage(read_line(lines[number - 1], given), lines[..number - 1], given)
   }
 
   claim if fails UnclearNames { .. } { given is none }
 
-  // No run or restart is left out, or moved.
+  // No run, restart or outside change is left out, or moved.
   claim if succeeds {
     result.folder == given and is_history_of(result, lines.map(line => read_line(line, given)))
   }
@@ -60,10 +64,11 @@ pub fn parse(contents: [u8]) -> History {
     invariant done.size == line_number and every at in 0..line_number {
       read_line(lines[at], folder) returns _
         and read_line(lines[at], folder) == done[at]
-        and not is_damage(done[at], lines[..at])
+        and not is_damage(done[at], lines[..at], folder)
     }
 
     invariant has_begun == any above in lines[..line_number] { not above.trim().is_empty() }
+    invariant history.runs.is_empty() == not has_run(lines[..line_number], folder)
     invariant history.folder == folder and is_history_of(history, done)
 
     line_number += 1
@@ -73,7 +78,13 @@ pub fn parse(contents: [u8]) -> History {
       :folder(_) => if has_begun {
         fail BadLine { line_number, reason: "the folder has to be on the first line" }
       }
-      :run(run) => history.add(run)
+      :run(run) => {
+        if run.is_outside and history.runs.is_empty() {
+          fail BadLine { line_number, reason: "an outside change has to come after a run" }
+        }
+
+        history.add(run)
+      }
       :restart => history.restart()
       :damaged(reason) => fail BadLine { line_number, reason }
     }
@@ -85,8 +96,17 @@ pub fn parse(contents: [u8]) -> History {
   history
 }
 
-spec fn is_damage(line: Line, above: [[u8]]) -> Bool {
-  line is :damaged(_) or (line is :folder(_) and any other in above { not other.trim().is_empty() })
+spec fn is_damage(line: Line, above: [[u8]], folder: Text?) -> Bool {
+  match line {
+    :damaged(_) => true
+    :folder(_) => any other in above { not other.trim().is_empty() }
+    :run(run) => run.is_outside and not has_run(above, folder)
+    :blank | :restart => false
+  }
+}
+
+spec fn has_run(lines: [[u8]], folder: Text?) -> Bool {
+  any line in lines { read_line(line, folder) is :run(_) }
 }
 
 spec fn is_history_of(history: History, lines: [Line]) -> Bool {
@@ -117,6 +137,7 @@ fn read_line(line: [u8], folder: Text?) -> Line {
   match entry {
     :folder(logged) => :folder(tidied(logged.path))
     :run(logged) => :run(logged.to_run(folder))
+    :outside(logged) => :run(Run.outside(LoggedNames { files: logged.files }.to_names(folder)))
     :restart => :restart
   }
 }

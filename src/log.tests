@@ -54,6 +54,21 @@ test "a run that spells a file in two ways lists it once, and either can make it
   expect run.unprotected.map(name => name.text) == ["a", "s3:/d", "~/c"]
 }
 
+const outside_a = `{"event": "outside", "files": ["a"]}`
+
+test "an outside change has to name a file, and to come after a run" {
+  rest = each("", `, "files": []`, `, "files": [" "]`, `, "files": ["a"], "variables": ["x"]`)
+  damaged = `{"event": "outside"` + rest + "}"
+  expect parse(line_using("a", true) + damaged) fails BadLine { line_number: 2, .. }
+
+  above: Text = each("\n", `{"event": "restart"}` + "\n", folder_line("/p"))
+  expect parse(above + outside_a) fails BadLine { line_number: 2, .. }
+}
+
+test "an outside change's names count as changed, in telling whether a log needs a folder" {
+  expect parse(line_using("/p/a", false) + outside_a) fails UnclearNames { .. }
+}
+
 test "a misspelled field is named" {
   expect parse("\n" + `{"event":"run","code":"x","write":1}`) fails BadLine {
     line_number: 2,

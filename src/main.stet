@@ -91,7 +91,7 @@ fn print_replay(history: History, today: Notebook?, options: Options) {
 
   // The script usually goes straight to a file, where its own comments may not be read.
   for caution in chosen.cautions {
-    io.print_error("howmade: caution: {wording.caution(caution)}")
+    io.print_error("howmade: caution: {wording.caution(history, caution)}")
   }
 }
 

@@ -71,7 +71,7 @@ fn check_cautions(work: Work, history: History, chosen: Plan) {
     written.extend(then.outcome.run.changes)
   }
 
-  expect Set.of(chosen.inputs) == inputs
+  expect Set.of(chosen.inputs.map(input => input.file)) == inputs
   expect chosen.cautions.any(caution => caution is :unset_variable(_, _)) == lacks_variable
   expect chosen.cautions.any(caution => caution is :changed_input(_, _)) == not is_faithful
 

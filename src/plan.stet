@@ -8,13 +8,18 @@ pub type Choice = value(Name, after: Int?) | output(run: Int)
 pub type NoResult =
   | no_such_run(number: Int, count: Size)
   | never_changed(Name, after: Int?)
-  | lost_in_restart(Name, changer: Size)
+  | lost_in_restart(Name, after: Int)
+  | changed_outside(Name, after: Int?)
+
+// A version of a file that a replay needs and doesn't write. It's from an outside change, or else
+// from before the log began.
+pub data Input { file: Name, change: Size? = none }
 
 // A reason why the replay may not repeat the result, or may do harm.
 pub type Caution =
   | unset_variable(reader: Size, Name)
-  | changed_input(Name, changer: Size)  // The disk no longer has what the runs read.
-  | older_file(Name, changer: Size)     // The replay would put an old version over a newer one.
+  | changed_input(Input, changer: Size)  // The disk no longer has what the runs read.
+  | older_file(Name, changer: Size)      // The replay would put an old version over a newer one.
   | interrupted(run: Size)
   | outside_folder(Name)  // The replay may write the real file, even from a copy of the folder.
 
@@ -22,18 +27,26 @@ pub data Plan {
   name: Name?,  // none if the result is what the last run displayed
   last: Size,
   runs: List<Size>,
-  inputs: List<Name>,  // the files that were read before any run had written them
+  inputs: List<Input>,
   cautions: List<Caution>,
 }
 
 // Whether the log has the result that was asked for.
 spec fn is_in_log(history: History, choice: Choice) -> Bool {
-  count = history.runs.size
+  count = history.numbered.size
   match choice {
     :output(number) => 1 <= number <= count
-    :value(name, none) => any at in 0..count { history.is_visible(at, name, history.session) }
+    :value(name, none) => is_made_by_run(history, name, history.runs.size, history.session)
     :value(name, some(number)) => 1 <= number <= count
-      and any at in 0..number { history.is_visible(at, name, history.sessions[number - 1]) }
+      and history.numbered.get(number - 1) is some(run)
+      and is_made_by_run(history, name, run + 1, history.sessions[run])
+  }
+}
+
+// Whether the latest write before `end` that `session` could see is a run's.
+spec fn is_made_by_run(history: History, name: Name, end: Int, session: Int) -> Bool {
+  any at, run in history.runs {
+    history.is_latest(at, name, end, session) and not run.is_outside
   }
 }
 
@@ -53,8 +66,18 @@ spec fn is_on_disk(history: History, at: Size, name: Name) -> Bool {
   name.kind == :file and history.is_latest(at, name, history.runs.size, history.session)
 }
 
-spec fn is_input(history: History, runs: [Size], name: Name) -> Bool {
-  name.kind == :file and any at in runs { reads_unwritten(history, at, name) }
+spec fn is_input(history: History, runs: [Size], input: Input) -> Bool {
+  any at in runs {
+    is_input_of(history, at, input) and history.runs[at].reads.has(input.file)
+  }
+}
+
+// Whether run `at` would find this version of a file, and no run made it.
+spec fn is_input_of(history: History, at: Size, input: Input) -> Bool {
+  at < history.runs.size
+    and input.file.kind == :file
+    and input.change == history.source_of(at, input.file)
+    and if input.change is some(change) { history.runs[change].is_outside }
 }
 
 // Whether a replay of `runs` calls for this caution.
@@ -62,8 +85,9 @@ spec fn is_due(history: History, runs: [Size], caution: Caution) -> Bool {
   match caution {
     :unset_variable(reader, name) =>
       runs.has(reader) and name.kind == :variable and reads_unwritten(history, reader, name)
-    :changed_input(file, changer) =>
-      is_input(history, runs, file) and is_on_disk(history, changer, file)
+    :changed_input(input, changer) => is_input(history, runs, input)
+      and is_on_disk(history, changer, input.file)
+      and input.change != changer
     :older_file(file, changer) => is_on_disk(history, changer, file)
       and not runs.has(changer)
       and any at in runs { changes(history, at, file) }
@@ -79,8 +103,12 @@ pub fn make(history: History, choice: Choice) -> Plan {
   claim succeeds == is_in_log(history, choice)
 
   // A refusal's advice is good: `--after` with that run finds the value.
-  claim if fails NoResult.lost_in_restart(lost, changer) {
-    choice is :value(chosen, _) and lost == chosen and is_in_log(history, :value(lost, changer + 1))
+  claim if fails NoResult.lost_in_restart(lost, advice) {
+    choice is :value(chosen, _) and lost == chosen and is_in_log(history, :value(lost, advice))
+  }
+
+  claim if fails NoResult.changed_outside(lost, some(advice)) {
+    choice is :value(chosen, _) and lost == chosen and is_in_log(history, :value(lost, advice))
   }
 
   claim if succeeds {
@@ -89,18 +117,22 @@ pub fn make(history: History, choice: Choice) -> Plan {
 
   claim if succeeds { result.runs == lineage.runs_behind(history, result.last) }
   claim if succeeds {
+    every at in result.runs { not history.runs[at].is_outside }
+  }
+
+  claim if succeeds {
     match choice {
-      :output(number) => result.last == number - 1
+      :output(number) => result.last == history.numbered[number - 1]
       :value(chosen, none) =>
         history.is_latest(result.last, chosen, history.runs.size, history.session)
-      :value(chosen, some(number)) =>
-        history.is_latest(result.last, chosen, number, history.sessions[number - 1])
+      :value(chosen, some(number)) => history.numbered.get(number - 1) is some(run)
+        and history.is_latest(result.last, chosen, run + 1, history.sessions[run])
     }
   }
 
   claim if succeeds {
-    every file: Name {
-      result.inputs.has(file) == is_input(history, result.runs, file)
+    every input: Input {
+      result.inputs.has(input) == is_input(history, result.runs, input)
     }
   }
 
@@ -144,7 +176,8 @@ pub proof fn no_file_is_set_back_silently(
 }
 
 // Nor does it give her another result without a word. Unless it's cautioned about more than where
-// it writes, all that it reads is written by the replay, or is a file that no run has changed.
+// it writes, all that it reads is written by the replay, or is a version that's still on the disk
+// and that the replay doesn't overwrite.
 pub proof fn no_input_is_swapped_silently(
   history: History,
   choice: Choice,
@@ -159,14 +192,23 @@ pub proof fn no_input_is_swapped_silently(
     and history.runs[reader].reads.has(name)
 
   claim match history.source_before(reader, name) {
-    some(source) => plan.runs.has(source)
-    none => plan.inputs.has(name) and every run in history.runs { not run.changes.has(name) }
+    some(source) => if history.runs[source].is_outside {
+      plan.inputs.has(Input { file: name, change: source })
+        and is_on_disk(history, source, name)
+        and every at in plan.runs { not changes(history, at, name) }
+    } else {
+      plan.runs.has(source)
+    }
+    none => plan.inputs.has(Input { file: name })
+      and every run in history.runs { not run.changes.has(name) }
   }
 
   prove not plan.cautions.has(:unset_variable(reader, name))
 
   if history.source_now(name) is some(changer) {
-    prove not plan.cautions.has(:changed_input(name, changer))
+    input = Input { file: name, change: history.source_before(reader, name) }
+    prove not plan.cautions.has(:changed_input(input, changer))
+    prove not plan.cautions.has(:older_file(name, changer))
   }
 }
 
@@ -191,9 +233,9 @@ pub proof fn replay_restarts_where_the_log_did(
 }
 
 fn find_run(history: History, number: Int) -> Size {
-  count = history.runs.size
+  count = history.numbered.size
   if not (1 <= number <= count) { fail NoResult.no_such_run(number, count) }
-  number - 1
+  history.numbered[number - 1]
 }
 
 fn find_maker(history: History, name: Name, after: Int?) -> Size {
@@ -204,30 +246,35 @@ fn find_maker(history: History, name: Name, after: Int?) -> Size {
     (history.source_now(name), history.runs.size)
   }
 
-  if maker is some(run) { return run }
-  changer = history.last_change(name, end) else fail NoResult.never_changed(name, after)
-  fail NoResult.lost_in_restart(name, changer)
+  if maker is some(run) and not history.runs[run].is_outside { return run }
+  advice: Int? = history.last_run_to_change(name, end).map(run => history.number(run))
+  if maker is not none { fail NoResult.changed_outside(name, advice) }
+  number = advice else fail NoResult.never_changed(name, after)
+  fail NoResult.lost_in_restart(name, number)
 }
 
-// Each file that the runs read before any run had written it.
-fn find_inputs(history: History, runs: [Size]) -> List<Name> {
-  claim every file: Name { result.has(file) == is_input(history, runs, file) }
+// Each version of a file that the runs read, and that no run had made.
+fn find_inputs(history: History, runs: [Size]) -> List<Input> {
+  claim every input: Input { result.has(input) == is_input(history, runs, input) }
 
-  var inputs = Set<Name>()
+  var inputs = Set<Input>()
   for step, at in runs {
-    invariant every file: Name { inputs.has(file) == is_input(history, runs[..step], file) }
+    invariant every input: Input { inputs.has(input) == is_input(history, runs[..step], input) }
 
     for name in history.runs[at].reads {
-      if name.kind == :file and history.source_before(at, name) is none { inputs.add(name) }
+      if name.kind != :file { continue }
+      change = history.source_before(at, name)
+      if change is some(source) and not history.runs[source].is_outside { continue }
+      inputs.add(Input { file: name, change })
     }
   }
 
   inputs.keys()
 }
 
-fn find_cautions(history: History, runs: [Size], inputs: [Name]) -> List<Caution> {
+fn find_cautions(history: History, runs: [Size], inputs: [Input]) -> List<Caution> {
   proved require runs.is_sorted()
-  proved require every file: Name { inputs.has(file) == is_input(history, runs, file) }
+  proved require every input: Input { inputs.has(input) == is_input(history, runs, input) }
   claim every caution: Caution { result.has(caution) == is_due(history, runs, caution) }
 
   changed_inputs(history, inputs)
@@ -236,18 +283,21 @@ fn find_cautions(history: History, runs: [Size], inputs: [Name]) -> List<Caution
     + outside_files(history, runs)
 }
 
-fn changed_inputs(history: History, inputs: [Name]) -> List<Caution> {
-  proved require every input in inputs { input.kind == :file }
+fn changed_inputs(history: History, inputs: [Input]) -> List<Caution> {
+  proved require every input in inputs { input.file.kind == :file }
   claim every caution: Caution {
     result.has(caution)
-      == (caution is :changed_input(file, changer)
-        and inputs.has(file)
-        and is_on_disk(history, changer, file))
+      == (caution is :changed_input(input, changer)
+        and inputs.has(input)
+        and is_on_disk(history, changer, input.file)
+        and input.change != changer)
   }
 
   var cautions = List<Caution>()
   for input in inputs {
-    if history.source_now(input) is some(changer) { cautions.push(:changed_input(input, changer)) }
+    if history.source_now(input.file) is some(changer) and input.change != changer {
+      cautions.push(:changed_input(input, changer))
+    }
   }
 
   cautions

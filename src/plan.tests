@@ -9,7 +9,7 @@ test "the result is the last value, or the one after a chosen run" {
   expect plan_for(lines, "o.csv").runs == [2]
   expect plan_for(lines, "o.csv", 2).runs == [0]
   expect plan_for(lines, "x", 3).runs == [1]
-  expect plan_for(lines, "x") fails NoResult.lost_in_restart(name("x"), 1)
+  expect plan_for(lines, "x") fails NoResult.lost_in_restart(name("x"), 2)
   expect plan_for(lines, "x", 1) fails NoResult.never_changed(name("x"), 1)
 }
 
@@ -27,13 +27,13 @@ test "restarts are kept only between the plan's runs" {
 
 test "an ordinary history has inputs and no cautions" {
   plan = plan_for(["a: raw.csv -> x", "b: raw.csv x -> o.csv", "c: other.csv ->"], "o.csv")
-  expect plan.inputs == [name("raw.csv")]
+  expect plan.inputs == [Input { file: name("raw.csv") }]
   expect plan.cautions == []
 }
 
 test "a file that was cleaned in place has to be put back first" {
   plan = plan_for(["a: raw.csv -> x", "b: x -> raw.csv"], "raw.csv")
-  expect plan.cautions == [:changed_input(name("raw.csv"), 1)]
+  expect plan.cautions == [:changed_input(Input { file: name("raw.csv") }, 1)]
 }
 
 test "a replay that would overwrite newer work says so" {
@@ -44,4 +44,28 @@ test "a replay that would overwrite newer work says so" {
 test "an unset variable and an interrupted run are pointed out" {
   plan = plan_for(["a: -> x", "restart", "b: x -> y ! KeyboardInterrupt: "], "y")
   expect plan.cautions == [:unset_variable(1, name("x")), :interrupted(1)]
+}
+
+test "an outside change is an input, and takes no run number" {
+  history = history_of(["a: -> t.csv", "outside t.csv", "restart", "b: t.csv -> x"])
+  plan = make(history, :output(2))
+  expect plan.runs == [2] and plan.cautions == []
+  expect plan.inputs == [Input { file: name("t.csv"), change: 1 }]
+  expect make(history, :output(3)) fails NoResult.no_such_run(3, 2)
+}
+
+test "a replay that would overwrite the outside version that it needs says so" {
+  plan = plan_for(["a: -> x t.csv", "outside t.csv", "b: x t.csv -> y"], "y")
+  expect plan.cautions == [:older_file(name("t.csv"), 1)]
+}
+
+test "a file that was last changed outside is refused, with any run that changed it before" {
+  lines: List<Str> = [
+    "a: ->", "outside o.csv", "a: ->", "b: -> o.csv", "outside o.csv", "outside o.csv", "a: ->",
+  ]
+  expect plan_for(lines, "o.csv") fails NoResult.changed_outside(name("o.csv"), 3)
+  expect plan_for(lines, "o.csv", 4) fails NoResult.changed_outside(name("o.csv"), 3)
+  expect plan_for(lines, "o.csv", 3).runs == [3]
+  expect plan_for(lines, "o.csv", 2) fails NoResult.changed_outside(name("o.csv"), none)
+  expect plan_for(lines, "o.csv", 1) fails NoResult.never_changed(name("o.csv"), 1)
 }

@@ -47,7 +47,7 @@ fn run_call(history: History, at: Size) -> Text {
   failure = if run.exception() is some(name) { ", fails={quoted(name)}" } else { "" }
   message = if message_to_match(run) is some(line) { ", message={quoted(line)}" } else { "" }
   output = if output_number(run) is some(number) { ", output={number}" } else { "" }
-  "run({at + 1}, {block(run.code)}{failure}{message}{output})\n"
+  "run({history.number(at)}, {block(run.code)}{failure}{message}{output})\n"
 }
 
 // The first line of a failed run's message. A syntax error's is left out, since it holds the name
@@ -80,8 +80,9 @@ fn header(history: History, plan: Plan) -> Text {
   lines.push(
     "# Run this in a copy of the notebook's folder, since it writes the files that those runs wrote."
   )
-  for input in plan.inputs { lines.push("# It reads {wording.name(input)}.") }
-  for caution in plan.cautions { lines.push("# Caution: {wording.caution(caution)}") }
+  files = Set.of(plan.inputs.map(input => input.file))
+  for file in files { lines.push("# It reads {wording.name(file)}.") }
+  for caution in plan.cautions { lines.push("# Caution: {wording.caution(history, caution)}") }
   lines.join("\n") + "\n\n{opening}\n"
 }
 

@@ -51,3 +51,10 @@ test "a name can't break out of a comment" {
   history = history_of(["a\nevil(): -> x"])
   expect write(history, plan.make(history, :output(1))).lines().all(line => line != "evil())")
 }
+
+test "a script numbers its steps past an outside change, and names each input file once" {
+  history = history_of(["a: t.csv -> x", "outside t.csv", "b: x t.csv -> x"])
+  script = write(history, plan.make(history, :output(2)))
+  expect script.contains("# Run 2 (cell b)\nrun(2, r'''\nb: ")
+  expect script.count("# It reads file t.csv.\n") == 1
+}

@@ -4,7 +4,7 @@ import printf
 import ./history { History, Name }
 import ./log { UnclearNames }
 import ./notebook { Notebook }
-import ./plan { Caution, NoResult, Plan }
+import ./plan { Caution, Input, NoResult, Plan }
 
 pub fn safe(text: Str) -> Text { printf.replace_control_chars(text) }
 
@@ -12,10 +12,13 @@ pub fn name(named: Name) -> Text { "{named.kind.name} {safe(named.text)}" }
 
 pub fn capitalized(phrase: Str) -> Text { phrase[..1].upper_ascii() + phrase[1..] }
 
-// People count runs from 1.
 pub fn run(history: History, at: Size) -> Text {
-  cell_id = history.runs[at].cell_id else return "run {at + 1}"
-  "run {at + 1} (cell {safe(cell_id)})"
+  cell_id = history.runs[at].cell_id else return "run {history.number(at)}"
+  "run {history.number(at)} (cell {safe(cell_id)})"
+}
+
+pub fn changed_outside(history: History, change: Size) -> Text {
+  "changed outside the notebook after run {history.number(change)}"
 }
 
 // Heads a run in a trace or a script. Given today's notebook, it says if the text has left it.
@@ -30,8 +33,12 @@ pub fn heading(history: History, at: Size, today: Notebook?) -> Text {
   }
 }
 
-pub fn result_of(plan: Plan) -> Text {
-  if plan.name is some(named) { name(named) } else { "the output of run {plan.last + 1}" }
+pub fn result_of(history: History, plan: Plan) -> Text {
+  if plan.name is some(named) {
+    name(named)
+  } else {
+    "the output of run {history.number(plan.last)}"
+  }
 }
 
 // Shows code with `margin` before each line.
@@ -42,6 +49,7 @@ pub fn code(text: Str, margin: Str) -> Text {
 // Says where a read in the log got its value.
 pub fn source(history: History, named: Name, writer: Size?) -> Text {
   match (writer, named.kind) {
+    (some(at), _) if history.runs[at].is_outside => "as {changed_outside(history, at)}"
     (some(at), _) => "from {run(history, at)}"
     (none, :file) => "as it was before the log began"
     (none, :variable) => "unset"
@@ -56,23 +64,29 @@ pub fn summary(history: History, plan: Plan) -> Text {
     "this is {maker}"
   }
 
-  total = history.runs.size.with_noun("run", "runs")
+  total = history.numbered.size.with_noun("run", "runs")
   "{capitalized(origin)}. Repeating it takes {plan.runs.size} of the log's {total}."
 }
 
-pub fn caution(reason: Caution) -> Text {
+pub fn caution(history: History, reason: Caution) -> Text {
   match reason {
-    :unset_variable(reader, variable) =>
-      "Run {reader + 1} read {name(variable)}, which no run had set since the interpreter started."
-    :changed_input(file, changer) =>
-      "The replay needs the original {name(file)}, but run {changer + 1} has changed it."
+    :unset_variable(reader, variable) => "Run {history.number(reader)} read {name(variable)}, which no run had set since the interpreter started."
+    :changed_input(input, changer) if history.runs[changer].is_outside =>
+      "The replay needs {version(history, input)}, but it was {changed_outside(history, changer)}."
+    :changed_input(input, changer) => "The replay needs {version(history, input)}, but run {history.number(changer)} has changed it."
+    :older_file(file, changer) if history.runs[changer].is_outside =>
+      "The replay overwrites {name(file)}, which was {changed_outside(history, changer)}."
     :older_file(file, changer) =>
-      "The replay overwrites {name(file)}, which run {changer + 1} has changed since."
-    :interrupted(at) =>
-      "Run {at + 1} was interrupted by hand, and the replay can't stop at the same point."
+      "The replay overwrites {name(file)}, which run {history.number(changer)} has changed since."
+    :interrupted(at) => "Run {history.number(at)} was interrupted by hand, and the replay can't stop at the same point."
     :outside_folder(file) =>
       "The replay writes {name(file)}, which a copy of the notebook's folder may not protect."
   }
+}
+
+fn version(history: History, input: Input) -> Text {
+  change = input.change else return "the original {name(input.file)}"
+  "{name(input.file)} as {changed_outside(history, change)}"
 }
 
 pub fn no_result(reason: NoResult) -> Text {
@@ -81,8 +95,11 @@ pub fn no_result(reason: NoResult) -> Text {
       "there is no run {number}: the log has {count.with_noun("run", "runs")}"
     :never_changed(named, none) => "no run changed {name(named)}"
     :never_changed(named, some(number)) => "no run up to run {number} changed {name(named)}"
-    :lost_in_restart(named, at) =>
-      "{name(named)} was lost in a restart. For its last value, use --after {at + 1}"
+    :lost_in_restart(named, after) =>
+      "{name(named)} was lost in a restart. For its last value, use --after {after}"
+    :changed_outside(named, none) => "{name(named)} was last changed outside the notebook"
+    :changed_outside(named, some(after)) => "{name(named)} was last changed outside the notebook. "
+      + "For a run's last version, use --after {after}"
   }
 }
 
