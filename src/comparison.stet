@@ -86,6 +86,7 @@ spec fn would_repeat(plan: Plan, notebook: Notebook, forecast: Forecast, cell: S
 
 pub fn compare(plan: Plan, notebook: Notebook, forecast: Forecast) -> Comparison {
   require notebook.cells.size == forecast.bases.size and plan.last < forecast.logged
+  require not forecast.history.runs[plan.last].is_outside
   claim (result.verdict() == :same)
     == any cell in 0..forecast.bases.size { would_repeat(plan, notebook, forecast, cell) }
 
@@ -218,6 +219,7 @@ fn find_causes(
   }
 
   proved require notebook.cells.size == forecast.bases.size and plan.last < forecast.logged
+  proved require is_run(forecast.history, plan.last)
   claim not result.is_empty() and every difference in result { difference is not :stop(_) }
 
   var walk = Walk {}
@@ -235,15 +237,24 @@ fn find_causes(
         and walk.suspects.has(plan.last)
         and notebook.cell_for(forecast.history.runs[plan.last]) is none)
 
-    if walk.suspects.has(run) { walk.examine(notebook, forecast, run) }
+    if walk.suspects.has(run) and not forecast.history.runs[run].is_outside {
+      walk.examine(notebook, forecast, run)
+    }
   }
 
   walk.found.reversed()
 }
 
+spec fn is_run(history: History, at: Size) -> Bool {
+  at < history.runs.size and not history.runs[at].is_outside
+}
+
 spec fn Walk.has_only_mismatches(self, forecast: Forecast) -> Bool {
   every run, cell in @stand_ins {
-    @suspects.has(run) and cell < forecast.bases.size and not is_like(forecast, cell, run)
+    @suspects.has(run)
+      and cell < forecast.bases.size
+      and not is_like(forecast, cell, run)
+      and is_run(forecast.history, run)
   }
 }
 
@@ -256,12 +267,16 @@ fn Walk.pair(edit self, notebook: Notebook, history: History, run: Size, cell: S
 
   claim every other: Size {
     @stand_ins.get(other) == (old @stand_ins).get(other)
-      or (other == run and cell is not none and @stand_ins.get(run) == cell)
+      or (other == run
+        and is_run(history, run)
+        and cell is not none
+        and @stand_ins.get(run) == cell)
   }
 
   @suspects.add(run)
   supplier = cell else return false
   logged = history.runs[run]
+  if logged.is_outside { return false }
   is_alike = notebook.cells[supplier].code == logged.code or notebook.cell_for(logged) == supplier
   is_alike and @stand_ins.get_or_insert(run, supplier) == supplier
 }
@@ -337,7 +352,9 @@ fn find_leftovers(forecast: Forecast, maker: Size) -> List<Leftover> {
   for step in lineage.runs_behind(history, forecast.step_of(maker)) {
     cell = forecast.cell_of(step) else continue
     for file in history.runs[step].reads {
-      if history.source_before(step, file) is some(run) and run < forecast.logged {
+      if history.source_before(step, file) is some(run)
+          and run < forecast.logged
+          and not history.runs[run].is_outside {
         leftovers.push(Leftover { cell, file, run })
       }
     }

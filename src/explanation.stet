@@ -82,12 +82,17 @@ fn Explainer.other_input(self, input: OtherInput) -> Text {
 
 fn Explainer.source_today(self, step: Size?) -> Text {
   source = step else return "before anything has set it"
+  if @forecast.history.runs[source].is_outside {
+    return "as {wording.changed_outside(@forecast.history, source)}"
+  }
+
   cell = @forecast.cell_of(source) else return "as {@run(source)} left it on the disk"
   "from {@cell(cell)}"
 }
 
 // Says why the cell of run `source` wouldn't supply cell `reader`.
 fn Explainer.whereabouts(self, source: Size, reader: Size) -> Text {
+  if @forecast.history.runs[source].is_outside { return "" }
   cell = @notebook.cell_for(@forecast.history.runs[source])
     else return ", which is no longer in the notebook"
   number = @notebook.cells[cell].number

@@ -154,3 +154,19 @@ test "an edit is shown with a little context" {
   expect changed_lines("a\nb\nc\nd\ne\nf", "a\nb\nc\nd\ne\ng")
     == "    ...\n    d\n    e\n  - f\n  + g\n"
 }
+
+test "each outside change is a version of its own" {
+  expect explained([load, "outside raw.csv", load, save, "outside raw.csv"], [load, save])[1..] == [
+    "Cell 1 (load) would read file raw.csv as changed outside the notebook after run 3.",
+    "  Run 2 read it as changed outside the notebook after run 1.",
+  ]
+}
+
+test "a cell that hasn't run on the outside version has new inputs" {
+  peek = "peek: p.csv ->"
+  expect explained([peek, "outside p.csv", load, save], [peek, load, save])[..3] == [
+    "The log can't tell whether the notebook, run from the top, would repeat file o.csv.",
+    "The log doesn't show what these cells would do:",
+    "  Cell 1 (peek) has only finished with other inputs. It's taken to finish as before.",
+  ]
+}

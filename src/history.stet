@@ -41,6 +41,9 @@ pub fn Run.exception(self) -> Str? {
 // A run that was stopped by hand got as far as chance took it, so it can't be repeated exactly.
 pub fn Run.was_interrupted(self) -> Bool { @exception() == "KeyboardInterrupt" }
 
+// Whether no other run can be taken to make the same values.
+pub fn Run.is_unique(self) -> Bool { @is_outside or @was_interrupted() }
+
 // A run or an outside change is known by its position in `runs`. A session is the life of one
 // interpreter.
 pub type History {

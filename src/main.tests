@@ -290,9 +290,13 @@ const new_limit = `{"cell_type": "code", "id": "cfg", "source": "limit = 250\not
 const use_limit = `{"cell_type": "code", "id": "use", "source": "y = limit + 1"}`
 const set_z = `{"cell_type": "code", "id": "z", "source": "z = 3"}`
 
+fn write_notebook(cells: [Str]) {
+  write_file("notebook", "\{\"nbformat\": 4, \"cells\": [{cells.join(", ")}]}")
+}
+
 fn compare_z(log: [Str], cells: [Str]) -> CommandResult {
   write_lines("log", log)
-  write_file("notebook", "\{\"nbformat\": 4, \"cells\": [{cells.join(", ")}]}")
+  write_notebook(cells)
   run_command("compare log notebook --var z")
 }
 
@@ -475,6 +479,75 @@ test "each version that's gone gets a caution, which names the latest change" wi
 
         Caution: The replay needs the original file raw.csv, but run 3 has changed it.
         Caution: The replay needs file raw.csv as changed outside the notebook after run 1, but run 3 has changed it.
+
+        """,
+    }
+  })
+}
+
+const load_cell = `{"cell_type": "code", "id": "load", "source": "text = open('raw.csv').read()"}`
+
+const save_cell =
+  `{"cell_type": "code", "id": "save", "source": "open('clean.csv', 'w').write(text)"}`
+
+const count_cell =
+  `{"cell_type": "code", "id": "count", "source": "n = len(open('clean.csv').read())"}`
+
+test "compare finds that a cell would read a newer version" with scenarios {
+  with_example(() => {
+    write_lines("log", [load_text, save_text, `{"event": "outside", "files": ["raw.csv"]}`])
+    write_notebook([load_cell, save_cell])
+    expect run_command("compare log notebook --file clean.csv") == CommandResult {
+      exit_code: 1,
+      stdout: """
+        Run from the top, the notebook would not make file clean.csv in the same way.
+
+        Cell 1 (load) would read file raw.csv as changed outside the notebook after run 2.
+          Run 1 read it as it was before the log began.
+
+        """,
+    }
+  })
+}
+
+test "compare finds no difference once the cells have run on the new version" with scenarios {
+  with_example(() => {
+    write_lines("log", [
+      load_text,
+      save_text,
+      `{"event": "outside", "files": ["raw.csv"]}`,
+      load_text,
+      save_text,
+    ])
+    write_notebook([load_cell, save_cell])
+    expect run_command("compare log notebook --file clean.csv") == CommandResult {
+      stdout: """
+        Run from the top, the notebook would make file clean.csv from the same code and inputs.
+
+        This assumes that:
+          File raw.csv hasn't changed again.
+
+        """,
+    }
+  })
+}
+
+test "compare finds that a cell would overwrite the outside version" with scenarios {
+  with_example(() => {
+    write_lines("log", [
+      load_text,
+      save_text,
+      `{"event": "outside", "files": ["clean.csv"]}`,
+      count_clean,
+    ])
+    write_notebook([load_cell, save_cell, count_cell])
+    expect run_command("compare log notebook --var n") == CommandResult {
+      exit_code: 1,
+      stdout: """
+        Run from the top, the notebook would not make variable n in the same way.
+
+        Cell 3 (count) would read file clean.csv from cell 2 (save).
+          Run 3 read it as changed outside the notebook after run 2.
 
         """,
     }

@@ -8,7 +8,8 @@ pub spec fn did_the_same(first: Run, second: Run) -> Bool {
     and first.reads == second.reads
     and first.changes == second.changes
     and first.exception() == second.exception()
-    and not first.was_interrupted()
+    and not first.is_unique()
+    and not second.is_unique()
 }
 
 // What it means to be twins. None is a name that nothing has written.
@@ -26,7 +27,13 @@ pub spec fn are_alike(history: History, first: Size?, second: Size?) -> Bool {
 }
 
 // All that decides what a run makes. An input is a name and the first twin of its source.
-data Recipe { code: Text, inputs: List<(Name, Size?)>, changes: List<Name>, exception: Text? }
+data Recipe {
+  code: Text,
+  inputs: List<(Name, Size?)>,
+  changes: List<Name>,
+  exception: Text?,
+  is_unique: Bool,
+}
 
 pub type Twins {
   firsts: List<Size> = [],  // each run's first twin
@@ -36,13 +43,11 @@ pub type Twins {
   claim @recipes.size == @firsts.size
   claim every run, first in @firsts { first <= run }
   claim every recipe, first in @by_recipe {
-    first < @firsts.size and @recipes[first] == recipe and not is_unique(recipe)
+    first < @firsts.size and @recipes[first] == recipe and not recipe.is_unique
   }
   claim every run, recipe in @recipes {
-    if is_unique(recipe) { @firsts[run] == run } else { @by_recipe.get(recipe) == @firsts[run] }
+    if recipe.is_unique { @firsts[run] == run } else { @by_recipe.get(recipe) == @firsts[run] }
   }
-
-spec fn is_unique(recipe: Recipe) -> Bool { recipe.exception == "KeyboardInterrupt" }
 
 // Whether these are the twins of the first `count` runs of `history`.
 pub spec fn Twins.cover(self, history: History, count: Int) -> Bool {
@@ -56,6 +61,7 @@ spec fn Twins.is_recipe(self, history: History, at: Size, recipe: Recipe) -> Boo
   recipe.code == run.code
     and recipe.changes == run.changes
     and recipe.exception == run.exception()
+    and recipe.is_unique == run.is_unique()
     and recipe.inputs.size == run.reads.size
     and every i, name in run.reads {
       recipe.inputs[i].0 == name
@@ -86,9 +92,7 @@ pub fn Twins.add_next(edit self, history: History) {
   at = @firsts.size
   recipe = @recipe_of(history, at)
   @recipes = proof_only(@recipes + [recipe])
-  @firsts.push(
-    if history.runs[at].was_interrupted() { at } else { @by_recipe.get_or_insert(recipe, at) }
-  )
+  @firsts.push(if recipe.is_unique { at } else { @by_recipe.get_or_insert(recipe, at) })
 }
 
 fn Twins.recipe_of(self, history: History, at: Size) -> Recipe {
@@ -97,7 +101,13 @@ fn Twins.recipe_of(self, history: History, at: Size) -> Recipe {
 
   run = history.runs[at]
   inputs = run.reads.map(name => (name, @first_of(history.source_before(at, name))))
-  Recipe { code: run.code, inputs, changes: run.changes, exception: run.exception() }
+  Recipe {
+    code: run.code,
+    inputs,
+    changes: run.changes,
+    exception: run.exception(),
+    is_unique: run.is_unique(),
+  }
 }
 
 pub fn Twins.has_pair(self, history: History, first: Size?, second: Size?) -> Bool {
