@@ -11,11 +11,14 @@ import ./listing
 import ./log
 import ./notebook { Notebook }
 import ./plan { Choice }
+import ./recording
 import ./script
 import ./wording
 
 // Recovers the notebook cell runs behind a saved result.
 type Command =
+  // print a Python script that records the log, to run in the notebook's first cell
+  | record(log: cli.File)
   // list the runs in the log, with their numbers
   | runs(log: cli.File)
   // show the runs behind a result, and what each one read
@@ -105,6 +108,7 @@ fn print_comparison(take history: History, today: Notebook, options: Options) ->
 
 fn run(command: Command) -> u8 {
   match command {
+    :record(file) => print(recording.write(file.text()))
     :runs(file) => print(listing.list_runs(read_log(file)))
     :trace(file, today, options) =>
       print_trace(read_log(file), read_notebook_if_given(today), options)

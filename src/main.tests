@@ -553,3 +553,11 @@ test "compare finds that a cell would overwrite the outside version" with scenar
     }
   })
 }
+
+test "record prints a script that names the log, and doesn't make it" with scenarios {
+  with_example(() => {
+    printed = run_command("record new.jsonl")
+    expect printed.exit_code == 0 and printed.stdout.contains("'LOG': 'new.jsonl'")
+    expect scenarios.read_file("new.jsonl") is none
+  })
+}

@@ -23,6 +23,10 @@ fn run_script(work: Work, text: Str, edit machine: Machine) -> Int {
     program = work.programs.first_where(each_one => each_one.code() == lines[at + 1])
       else panic("a step has a program's code")
 
+    for (file, version) in work.records[number - 1].inputs {
+      if version is some(value) { machine.values[file] = value }
+    }
+
     outcome = machine.execute(program)
     expect outcome == work.records[number - 1].outcome
     failure = if outcome.run.error is some(error) { ", fails='{error}'" } else { "" }
@@ -41,7 +45,8 @@ fn value_of(work: Work, choice: Choice) -> u64? {
   }
 }
 
-// Runs the script in a folder as it was before the log began.
+// Runs the script in a folder as it was before the log began, where each outside version turns up
+// when it's needed.
 fn check_replay(work: Work, choice: Choice, text: Str) {
   var machine = Machine {}
   last = run_script(work, text, edit machine)
@@ -56,26 +61,32 @@ fn check_replay(work: Work, choice: Choice, text: Str) {
 
 // Runs the plan in the folder as it is today, where the cautions have to foretell any harm.
 fn check_cautions(work: Work, history: History, chosen: Plan) {
-  var machine = copy work.machine, written = Set<Name>(), inputs = Set<Name>()
+  var machine = copy work.machine, inputs = Set<(Name, u64?)>()
   var is_faithful = true, lacks_variable = false
   machine.restart()
   for step, at in chosen.runs {
     if chosen.restarts_before(history, step) { machine.restart() }
-    then = work.records[at]
+    then = work.records[history.number(at) - 1]
     now = machine.execute(then.cell.program)
     if now != then.outcome { is_faithful = false }
     if then.outcome.run.error == "NameError" { lacks_variable = true }
-    inputs.extend(
-      then.outcome.run.reads.filter(name => name.kind == :file and not written.has(name))
-    )
-    written.extend(then.outcome.run.changes)
+    inputs.extend(then.inputs)
   }
 
-  expect Set.of(chosen.inputs.map(input => input.file)) == inputs
+  expect Set.of(chosen.inputs.map(input => (input.file, work.value_from(input.change, input.file))))
+    == inputs
   expect chosen.cautions.any(caution => caution is :unset_variable(_, _)) == lacks_variable
-  expect chosen.cautions.any(caution => caution is :changed_input(_, _)) == not is_faithful
 
-  unprotected = Set.of(chosen.runs.flat_map(at => work.records[at].unprotected))
+  gone = inputs.count(((file, value)) => work.machine.value_of(file) != value)
+  expect chosen.cautions.count(caution => caution is :changed_input(_, _)) == gone
+
+  // With every input in place, a replay can only go wrong by overwriting one.
+  spoils_input = chosen.cautions.any(
+    caution => caution is :older_file(file, _) and inputs.has((file, work.machine.value_of(file)))
+  )
+  expect (gone > 0 or spoils_input) == not is_faithful
+
+  unprotected = Set.of(chosen.runs.flat_map(at => work.records[history.number(at) - 1].unprotected))
   for name in toy.names {
     expect chosen.cautions.count(caution => caution == :outside_folder(name))
       == if unprotected.has(name) { 1 } else { 0 }
@@ -192,8 +203,7 @@ fn check_other_inputs(work: Work, forecast: Forecast, compared: Comparison) {
       is_new = not work.records.any(then => then.outcome == now.outcome)
       expect (if is_new { now.cell.program.reads } else { now.outcome.run.reads }).has(input.name)
 
-      then = if input.then is some(source) { work.records[source].after } else { Machine {} }
-      expect before.values.get(input.name) != then.values.get(input.name)
+      expect before.value_of(input.name) != work.value_from(input.then, input.name)
     }
 
     before = now.after
@@ -225,8 +235,8 @@ fn option_of(choice: Choice) -> Option {
   }
 }
 
-fn check(seed: u64, is_rough: Bool) -> List<Case> {
-  work = toy.random_work(seed, is_rough)
+fn check(seed: u64, is_rough: Bool, has_meddler: Bool = false) -> List<Case> {
+  work = toy.random_work(seed, is_rough, has_meddler)
   history = log.parse(work.log)
   today = notebook.parse(work.notebook())
   forecast = Forecast(history, today)
@@ -237,11 +247,16 @@ fn check(seed: u64, is_rough: Bool) -> List<Case> {
       continue
     }
 
+    if value_of(work, choice) is some(value) and work.outside_values.has(value) {
+      expect plan.make(history, choice) fails plan.NoResult.changed_outside(_, _)
+      continue
+    }
+
     chosen = plan.make(history, choice)
 
     // A failure by chance changes nothing here, so it's in a plan only if its own output was
     // chosen.
-    if not work.records[chosen.last].outcome.failed_by_chance() {
+    if not work.records[history.number(chosen.last) - 1].outcome.failed_by_chance() {
       check_replay(work, choice, script.write(history, chosen, today))
       check_cautions(work, history, chosen)
     }
@@ -266,6 +281,10 @@ fn check(seed: u64, is_rough: Bool) -> List<Case> {
 
 test "replays, cautions and verdicts agree with what really happens" (seed: u64, is_rough: Bool) {
   _ = check(seed, is_rough)
+}
+
+test "they also agree when files change outside the notebook" (seed: u64, is_rough: Bool) {
+  _ = check(seed, is_rough, has_meddler: true)
 }
 
 test "the rare sessions that long searches have found" {

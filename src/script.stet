@@ -88,13 +88,13 @@ fn header(history: History, plan: Plan) -> Text {
 
 // A Python string of `code` between two line breaks. It's raw if it can be, which is easier to
 // read.
-fn block(code: Str) -> Text {
+pub fn block(code: Str) -> Text {
   is_plain = code.chars.all(c => c is '\n' | '\t' or not c.is_unsafe_to_print())
   if is_plain and not code.contains("'''") { return "r'''\n{code}\n'''" }
   "'''\n{code.split('\n').map(escaped).join("\n")}\n'''"
 }
 
-fn quoted(text: Str) -> Text { "'{escaped(text)}'" }
+pub fn quoted(text: Str) -> Text { "'{escaped(text)}'" }
 
 fn escaped(text: Str) -> Text {
   var result = ""

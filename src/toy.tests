@@ -31,6 +31,8 @@ pub data Cell { id: Int, program: Program }
 // Each value is a hash of all that went into it.
 pub data Machine { values: Map<Name, u64> = Map() }
 
+pub fn Machine.value_of(self, name: Name) -> u64? { @values.get(name) }
+
 pub fn Machine.restart(edit self) { @values.retain((name, _) => name.kind == :file) }
 
 // What a recorder would log, and the value that the run displayed.
@@ -80,7 +82,8 @@ pub data Record {
   cell: Cell,
   outcome: Outcome,
   after: Machine,
-  unprotected: List<Name> = [],  // the files that it would still write from a copy of the folder
+  inputs: List<(Name, u64?)> = [],  // the files that it read and no run had made, with their values
+  unprotected: List<Name> = [],     // the files that it would still write from a copy of the folder
 }
 
 // The ways to spell a file in the folder /home/p.
@@ -97,15 +100,18 @@ pub data Work {
   machine: Machine = Machine {},
   log: Text = "",
   speller: random.Rng?,  // If the log gives the folder, this chooses how it spells each file.
+  meddler: random.Rng? = none,  // If files change outside the notebook, this chooses when.
   logs_ids: Bool,
   saves_ids: Bool,
   is_rough: Bool,              // Cells may depend on the data, and runs may fail by chance.
   records: List<Record> = [],  // one for each run
+  states: List<Machine> = [],  // the values after each run or outside change
+  outside_values: Set<u64> = Set(),
   cells: List<Cell> = [],
   programs: List<Program> = [],  // by version
 }
 
-pub fn random_work(seed: u64, is_rough: Bool) -> Work {
+pub fn random_work(seed: u64, is_rough: Bool, has_meddler: Bool) -> Work {
   var rng = random.new(seed)
   logs_ids = rng.below(3) > 0
   saves_ids = rng.below(3) > 0
@@ -115,7 +121,12 @@ pub fn random_work(seed: u64, is_rough: Bool) -> Work {
     work.speller = random.new(seed / 2)
   }
 
-  for _ in 0..work.rng.below(40) { work.act() }
+  if has_meddler { work.meddler = random.new(seed / 3) }
+  for _ in 0..work.rng.below(40) {
+    work.act()
+    work.meddle()
+  }
+
   work
 }
 
@@ -127,6 +138,11 @@ pub fn Work.notebook(self) -> Text {
   })
 
   "\{\"cells\": [{cells.join(", ")}]}"
+}
+
+// The value of `name` after this run or outside change. None is before the log began.
+pub fn Work.value_from(self, source: Size?, name: Name) -> u64? {
+  @states[try source].value_of(name)
 }
 
 // The runs in which a program finished.
@@ -160,6 +176,19 @@ fn Work.act(edit self) {
   }
 }
 
+// Now and then, something else gives a file a value that it has never had.
+fn Work.meddle(edit self) {
+  edit meddler = @meddler else return
+  if @records.is_empty() or meddler.below(5) > 0 { return }
+  file = names[2 + meddler.below(2)]
+  value = mix(1, u64(@states.size))
+  @machine.values[file] = value
+  @outside_values.add(value)
+  @states.push(@machine)
+  path = @spelling_for(file).prefix + file.text
+  @log += "\{\"event\": \"outside\", \"files\": [\"{path}\"]}\n"
+}
+
 fn Work.write_program(edit self) -> Program {
   reads = @some_names(2)
   changes = @some_names(2)
@@ -185,6 +214,7 @@ fn Work.some_names(edit self, most: Size) -> List<Name> {
 
 fn Work.run(edit self, at: Size) {
   cell = @cells[at]
+  before = @machine
 
   // Until a cell has finished, no log could show that its failure was by chance.
   outcome = if @is_rough and @rng.below(8) == 0 and not @finishes(cell.program).is_empty() {
@@ -204,7 +234,12 @@ fn Work.run(edit self, at: Size) {
   }
 
   @log += log_line(logged)
-  @records.push(Record { cell, outcome, after: @machine, unprotected })
+  inputs = outcome.run.reads
+    .filter(name => name.kind == :file)
+    .map(file => (file, before.value_of(file)))
+    .filter(((_, value)) => if value is some(found) { @outside_values.has(found) } else { true })
+  @records.push(Record { cell, outcome, after: @machine, inputs, unprotected })
+  @states.push(@machine)
 }
 
 fn Work.spelling_for(edit self, name: Name) -> Spelling {

@@ -1,0 +1,82 @@
+"""The log, which one interpreter at a time appends to."""
+import contextlib, fcntl, json, os, stat
+
+
+class Trouble(Exception):
+    """A reason not to record, in words for the user."""
+
+
+class Log:
+    def __init__(self, name, folder):
+        self.name, self.folder = name, folder
+        self.path = os.path.realpath(os.path.join(folder, name))
+        self.descriptor = os.open(self.path, os.O_RDWR | os.O_APPEND | os.O_CREAT, 0o666)
+        self.opened = os.fstat(self.descriptor)
+        try:
+            self.lock()
+            self.begin()
+        except BaseException:
+            self.close()
+            raise
+
+        # A child that outlived this interpreter would otherwise keep the lock.
+        os.register_at_fork(after_in_child=self.close)
+
+    def lock(self):
+        if not stat.S_ISREG(self.opened.st_mode):
+            raise Trouble(f"{self.name} isn't a file")
+        try:
+            fcntl.flock(self.descriptor, fcntl.LOCK_EX | fcntl.LOCK_NB)
+        except BlockingIOError:
+            raise Trouble(f"another interpreter is recording to {self.name}") from None
+
+    def begin(self):
+        """Checks what the log has so far, and adds the folder or a restart."""
+        with open(self.path, "rb") as file:
+            contents = file.read()
+        self.size = len(contents)
+
+        is_new = True
+        for entry in self.entries(contents):
+            is_new = False
+            if entry.get("event") == "folder":
+                if os.path.realpath(entry["path"]) != self.folder:
+                    raise Trouble(f"{self.name} names another folder, {entry['path']}, and this is {self.folder}")
+
+        if contents and not contents.endswith(b"\n"):
+            self.write("\n")
+        self.append({"event": "folder", "path": self.folder} if is_new else {"event": "restart"})
+
+    def entries(self, contents):
+        lines = contents.removeprefix(b"\xef\xbb\xbf").rstrip().split(b"\n")
+        for number, line in enumerate(lines, 1):
+            try:
+                if line.strip():
+                    yield json.loads(line)
+            except ValueError:
+                problem = "ends in a cut line" if number == len(lines) else f"is damaged at line {number}"
+                raise Trouble(f"{self.name} {problem}") from None
+
+    def append(self, entry):
+        self.write(json.dumps(entry, ensure_ascii=False) + "\n")
+
+    def write(self, text):
+        data = text.encode()
+        found = os.stat(self.path)
+        if not (self.is_open() and os.path.samestat(found, self.opened) and found.st_size == self.size):
+            raise Trouble(f"something else has closed, changed or replaced {self.name}")
+        if os.write(self.descriptor, data) < len(data):
+            os.ftruncate(self.descriptor, self.size)
+            raise Trouble(f"{self.name} has no room for another line")
+        self.size += len(data)
+
+    def is_open(self):
+        """A cell may have closed the descriptor, and been given its number for a file of its own."""
+        with contextlib.suppress(OSError):
+            return os.path.samestat(os.fstat(self.descriptor), self.opened)
+        return False
+
+    def close(self):
+        if self.is_open():
+            os.close(self.descriptor)
+        self.descriptor = -1

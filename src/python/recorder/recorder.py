@@ -1,0 +1,123 @@
+"""Follows IPython's runs, and logs each one as it ends."""
+import contextlib, functools, os, sys
+
+from .logfile import Log, Trouble
+
+recorder = None  # An interpreter has one for life, even if it has stopped.
+
+
+def start(name):
+    global recorder
+    try:
+        shell = sys.modules["IPython"].get_ipython() if "IPython" in sys.modules else None
+        if shell is None:
+            raise Trouble("this isn't IPython or Jupyter")
+        if recorder is None:
+            recorder = Recorder(shell, Log(name, os.getcwd()))
+        elif recorder.has_stopped:
+            raise Trouble("a run of this interpreter wasn't logged. Restart it first")
+        elif recorder.log.path not in (os.path.realpath(os.path.join(at, name)) for at in (recorder.log.folder, "")):
+            raise Trouble(f"this interpreter already records to {recorder.log.name}")
+    except Exception as error:
+        print(f"howmade: not recording to {name}: {reason(error)}.", file=sys.stderr)
+
+
+def reason(error):
+    return str(error) if isinstance(error, Trouble) else describe(error)
+
+
+def describe(error):
+    """An exception as the log has it. A message that can't be had as text is left out."""
+    with contextlib.suppress(Exception):
+        if message := str(error).encode().decode():
+            return f"{type(error).__name__}: {message}"
+    return type(error).__name__
+
+
+class Run:
+    def __init__(self, cell):
+        self.cell = cell
+        self.shown_error = None
+
+
+class Recorder:
+    def __init__(self, shell, log):
+        self.shell, self.log = shell, log
+        self.run = None
+        self.has_stopped = False
+        with self.stopping_on_failure():
+            self.attach()
+            if cells := self.running_cells():
+                self.begin(cells[-1])
+
+    def attach(self):
+        self.shell.events.register("pre_run_cell", self.before_cell)
+        self.shell.events.register("post_run_cell", self.after_cell)
+        self.shell.showtraceback = self.noting_errors(self.shell.showtraceback)
+        self.shell.showsyntaxerror = self.noting_errors(self.shell.showsyntaxerror)
+        os.register_at_fork(after_in_child=self.stop)
+
+    def stop(self):
+        self.run, self.has_stopped = None, True
+        self.log.close()
+
+    @contextlib.contextmanager
+    def stopping_on_failure(self):
+        """After a gap in the log, later reads would be tied to the wrong writes."""
+        try:
+            yield
+        except BaseException as error:
+            self.stop()
+            print(
+                f"howmade: recording has stopped: {reason(error)}. This run wasn't logged to {self.log.name}, "
+                "and no later run of this interpreter will be.",
+                file=sys.stderr,
+            )
+
+    def running_cells(self):
+        """The innermost first. A magic such as %%capture runs a cell inside the user's."""
+        cells, frame = [], sys._getframe()
+        while frame := frame.f_back:
+            if frame.f_code.co_qualname == "InteractiveShell.run_cell_async":
+                cells.append(frame.f_locals["info"])
+        return cells
+
+    def noting_errors(self, show):
+        """Magics such as %%time only show an error. This counts the same ones as a replay does."""
+        @functools.wraps(show)
+        def show_and_note(*args, **options):
+            run, error = self.run, sys.exc_info()[1]
+            is_display_error = isinstance(args[0] if args else options.get("exc_tuple"), tuple)
+            if run and error is not None and not is_display_error:
+                run.shown_error = run.shown_error or describe(error)
+            return show(*args, **options)
+
+        return show_and_note
+
+    def before_cell(self, info):
+        if not self.has_stopped and len(self.running_cells()) == 1:
+            with self.stopping_on_failure():
+                self.begin(info)
+
+    def after_cell(self, result):
+        if self.run and not self.running_cells():
+            with self.stopping_on_failure():
+                self.end(result)
+
+    def begin(self, cell):
+        if self.run:
+            raise Trouble("the last run's end wasn't reported")
+        self.run = Run(cell)
+
+    def end(self, result):
+        run, self.run = self.run, None
+        raised = result.error_in_exec if result.error_before_exec is None else result.error_before_exec
+        error = run.shown_error if raised is None else describe(raised)
+
+        entry = {"event": "run"}
+        if cell_id := getattr(run.cell, "cell_id", None):
+            entry["cell"] = str(cell_id)
+        entry["code"] = run.cell.raw_cell
+        if error:
+            entry["error"] = error
+        self.log.append(entry)

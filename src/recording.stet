@@ -1,0 +1,16 @@
+// Writes the script that records a log from inside the notebook's interpreter.
+import ./script { block, quoted }
+
+const loader: Str = embed "python/recorder/loader.py"
+const logfile: Str = embed "python/recorder/logfile.py"
+const recorder: Str = embed "python/recorder/recorder.py"
+
+// The recorder's Python modules. Each comes after those that it imports.
+const modules: List<(Str, Str)> = [("logfile", logfile), ("recorder", recorder)]
+
+pub fn write(log: Str) -> Text {
+  var text = "# Run this in the notebook's first cell. From then on, howmade logs each run.\n"
+  text += "exec({block(loader.trim_end())}, \{'LOG': {quoted(log)}, 'SOURCES': \{\n"
+  for (name, source) in modules { text += "\n{quoted(name)}: {block(source.trim_end())},\n" }
+  text + "}})\n"
+}
