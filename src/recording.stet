@@ -3,10 +3,17 @@ import ./script { block, quoted }
 
 const loader: Str = embed "python/recorder/loader.py"
 const logfile: Str = embed "python/recorder/logfile.py"
+const disk: Str = embed "python/recorder/disk.py"
+const files: Str = embed "python/recorder/files.py"
 const recorder: Str = embed "python/recorder/recorder.py"
 
 // The recorder's Python modules. Each comes after those that it imports.
-const modules: List<(Str, Str)> = [("logfile", logfile), ("recorder", recorder)]
+const modules: List<(Str, Str)> = [
+  ("logfile", logfile),
+  ("disk", disk),
+  ("files", files),
+  ("recorder", recorder),
+]
 
 pub fn write(log: Str) -> Text {
   var text = "# Run this in the notebook's first cell. From then on, howmade logs each run.\n"

@@ -43,6 +43,14 @@ class Kernel:
         self.process.stdout.readline()
         return self.screen.read_text(errors="replace")
 
+    def expect(self, kind, *cases):
+        """Each case is a cell, with the "variables" or "files" that it has to read and to change."""
+        for code, reads, changes in cases:
+            printed = self.run(code)
+            run = entries()[-1]
+            found = [" ".join(run.get(part, {}).get(kind, [])) for part in ("reads", "changes")]
+            assert run["code"] == code and found == [reads, changes], (code, run, printed)
+
 
 def howmade(*arguments):
     return subprocess.run([os.environ["PROGRAM"], *arguments], capture_output=True, text=True)

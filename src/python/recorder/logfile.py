@@ -10,6 +10,8 @@ class Log:
     def __init__(self, name, folder):
         self.name, self.folder = name, folder
         self.path = os.path.realpath(os.path.join(folder, name))
+        self.has_folder = False
+        self.names = {}  # a name for each file in the log, by its absolute path
         self.descriptor = os.open(self.path, os.O_RDWR | os.O_APPEND | os.O_CREAT, 0o666)
         self.opened = os.fstat(self.descriptor)
         try:
@@ -42,6 +44,7 @@ class Log:
             if entry.get("event") == "folder":
                 if os.path.realpath(entry["path"]) != self.folder:
                     raise Trouble(f"{self.name} names another folder, {entry['path']}, and this is {self.folder}")
+            self.take_in(entry)
 
         if contents and not contents.endswith(b"\n"):
             self.write("\n")
@@ -57,8 +60,29 @@ class Log:
                 problem = "ends in a cut line" if number == len(lines) else f"is damaged at line {number}"
                 raise Trouble(f"{self.name} {problem}") from None
 
+    def take_in(self, entry):
+        self.has_folder |= entry["event"] == "folder"
+        for part in (entry, entry.get("reads", {}), entry.get("changes", {})):
+            for name in part.get("files", []):
+                self.names.setdefault(os.path.normpath(os.path.join(self.folder, name)), name)
+
+    def owns(self, path):
+        return path == self.path
+
+    def name_of(self, path, spelling=None):
+        """A write keeps a `spelling` that leads out of the folder, so that a replay of it gets a caution."""
+        relative = os.path.relpath(path, self.folder)
+        if relative.isspace():
+            relative = "./" + relative
+
+        # Without the folder, two names for a file would count as two files, or get the log refused.
+        if not self.has_folder:
+            return self.names.get(path, relative)
+        return spelling or (path if relative.split("/")[0] == ".." else relative)
+
     def append(self, entry):
         self.write(json.dumps(entry, ensure_ascii=False) + "\n")
+        self.take_in(entry)
 
     def write(self, text):
         data = text.encode()

@@ -1,7 +1,11 @@
 """Follows IPython's runs, and logs each one as it ends."""
-import contextlib, functools, os, sys
+import contextlib, functools, os, sys, threading
 
+from .disk import Disk
+from .files import FileUse
 from .logfile import Log, Trouble
+
+EVENTS = {*FileUse.HANDLERS}
 
 recorder = None  # An interpreter has one for life, even if it has stopped.
 
@@ -34,10 +38,16 @@ def describe(error):
     return type(error).__name__
 
 
+def listed(**kinds):
+    return {kind: sorted(names) for kind, names in kinds.items() if names}
+
+
 class Run:
-    def __init__(self, cell):
+    def __init__(self, cell, disk):
         self.cell = cell
+        self.files = FileUse(disk)
         self.shown_error = None
+        self.trouble = None  # why this run can't be logged
 
 
 class Recorder:
@@ -45,7 +55,10 @@ class Recorder:
         self.shell, self.log = shell, log
         self.run = None
         self.has_stopped = False
+        self.lock = threading.RLock()  # A cell's threads open files too.
+        self.is_in_event = False  # So does the recorder.
         with self.stopping_on_failure():
+            self.disk = Disk(log, shell.profile_dir.location)
             self.attach()
             if cells := self.running_cells():
                 self.begin(cells[-1])
@@ -56,6 +69,25 @@ class Recorder:
         self.shell.showtraceback = self.noting_errors(self.shell.showtraceback)
         self.shell.showsyntaxerror = self.noting_errors(self.shell.showsyntaxerror)
         os.register_at_fork(after_in_child=self.stop)
+
+        # This can't be removed, and is called for every id(), so it has to be quick.
+        def audit(event, args):
+            if event in EVENTS and (run := self.run):
+                self.on_event(run, event, args, sys._getframe().f_back)
+
+        sys.addaudithook(audit)
+
+    def on_event(self, run, event, args, caller):
+        with self.lock:
+            if self.is_in_event or run is not self.run or caller is None:
+                return
+            try:
+                self.is_in_event = True
+                FileUse.HANDLERS[event](run.files, caller, *args)
+            except Exception as error:  # It would otherwise be raised in the user's code.
+                run.trouble = describe(error)
+            finally:
+                self.is_in_event = False
 
     def stop(self):
         self.run, self.has_stopped = None, True
@@ -107,17 +139,25 @@ class Recorder:
     def begin(self, cell):
         if self.run:
             raise Trouble("the last run's end wasn't reported")
-        self.run = Run(cell)
+        self.run = Run(cell, self.disk)
 
     def end(self, result):
-        run, self.run = self.run, None
+        with self.lock:
+            run, self.run = self.run, None
+        if run.trouble:
+            raise Trouble(run.trouble)
         raised = result.error_in_exec if result.error_before_exec is None else result.error_before_exec
         error = run.shown_error if raised is None else describe(raised)
+        files_read, files_changed = run.files.finish()
 
         entry = {"event": "run"}
         if cell_id := getattr(run.cell, "cell_id", None):
             entry["cell"] = str(cell_id)
         entry["code"] = run.cell.raw_cell
+        if reads := listed(files=files_read):
+            entry["reads"] = reads
+        if changes := listed(files=files_changed):
+            entry["changes"] = changes
         if error:
             entry["error"] = error
         self.log.append(entry)

@@ -1,0 +1,81 @@
+"""Which files are the user's, and what each logged one held when it was last seen."""
+import hashlib, os, site, stat, sys, sysconfig, time
+
+FOLDER, SPECIAL, UNREADABLE = "folder", "special", "unreadable"
+
+# Some disks keep times to two seconds, so a file that's newer than this can change and keep its times.
+TICK_NS = 2 * 10**9
+
+
+def is_inside(path, folder):
+    return os.path.join(path, "").startswith(os.path.join(folder, ""))
+
+
+class Disk:
+    """A file's contents are its size and digest, one of the three words above, or None if it's absent."""
+
+    def __init__(self, log, profile):
+        self.log, self.folder = log, log.folder
+        self.seen = {}  # each logged file's contents, by its absolute path
+        self.settled = {}  # the contents of the files that can't change without their stamps
+        self.databases = set()
+        self.kept_open = {}
+
+        installed = [sysconfig.get_path(name) for name in ("stdlib", "platstdlib", "purelib", "platlib", "scripts")]
+        installed += [site.getusersitepackages(), os.path.join(sys.prefix, "pyvenv.cfg"), profile, "/proc", "/sys"]
+        installed += [path for path in sys.path if path.endswith(".zip") and is_inside(path, sys.base_prefix)]
+        self.installed = tuple(os.path.join(os.path.realpath(path), "") for path in installed)
+
+    def is_installed(self, path):
+        real = os.path.join(os.path.realpath(path), "")
+        return real.startswith(self.installed) or "/site-packages/" in real or "/dist-packages/" in real
+
+    def is_mine(self, path):
+        if path.startswith("/dev/") and not path.startswith("/dev/shm/"):
+            return False
+        return not (self.is_installed(path) or self.log.owns(os.path.realpath(path)))
+
+    def look(self, path):
+        try:
+            found = os.stat(path)
+            if not stat.S_ISREG(found.st_mode):
+                return FOLDER if stat.S_ISDIR(found.st_mode) else SPECIAL
+
+            stamp = (found.st_ino, found.st_size, found.st_mtime_ns, found.st_ctime_ns)
+            known, contents = self.settled.get(path, (None, None))
+            if known != stamp:
+                is_settled = time.time_ns() - found.st_ctime_ns > TICK_NS
+                contents = [found.st_size, self.digest(path, found.st_size)]
+                self.settled[path] = (stamp if is_settled else None, contents)
+            return contents
+        except (FileNotFoundError, NotADirectoryError):
+            return None
+        except OSError:
+            return UNREADABLE
+
+    def digest(self, path, size):
+        """Of the file's first `size` bytes."""
+        key = (path, os.stat(path).st_ino)
+        file = self.kept_open.get(key) or open(path, "rb", buffering=0)
+        try:
+            summary = hashlib.sha256()
+            for at in range(0, size, 2**20):
+                summary.update(os.pread(file.fileno(), min(size - at, 2**20), at))
+            return summary.hexdigest()
+        finally:
+            # Closing any descriptor of a file gives up the locks that SQLite holds on it.
+            if path in self.databases:
+                self.kept_open[key] = file
+            else:
+                file.close()
+
+    def has_grown_from(self, path, old):
+        new = self.seen[path]
+        if not (isinstance(old, list) and isinstance(new, list)):
+            return False
+        return 0 < old[0] < new[0] and self.digest(path, old[0]) == old[1]
+
+    def refresh(self):
+        """Looks at every logged file again, and returns the old contents of those that have changed."""
+        old, self.seen = self.seen, {path: self.look(path) for path in list(self.seen)}
+        return {path: old[path] for path, contents in self.seen.items() if contents != old[path]}

@@ -1,0 +1,191 @@
+"""The files that one run reads and changes, from Python's audit events.
+
+An event comes before its operation, and nothing says how that went. So a file counts as changed if
+its contents turn out to differ, or if it was written by an operation that had no reason to fail.
+"""
+import contextlib, importlib.util, os, urllib.parse
+
+from .disk import is_inside
+
+
+def is_writable(path):
+    if os.path.lexists(path):
+        return os.path.isfile(path) and os.access(path, os.W_OK)
+    parent = os.path.dirname(path)
+    return os.path.isdir(parent) and os.access(parent, os.W_OK)
+
+
+def source_of(path):
+    """An import opens a module's cached bytecode, and its source only if that's stale."""
+    with contextlib.suppress(ValueError):
+        return importlib.util.source_from_cache(path) if path.endswith(".pyc") else None
+
+
+def is_for_traceback(frame):
+    """Showing an error or a warning reads source files, but nothing is computed from them."""
+    while frame and frame.f_code.co_name not in ("showtraceback", "showsyntaxerror", "_showwarnmsg"):
+        frame = frame.f_back
+    return frame is not None
+
+
+def tree(path):
+    """What to add to a path to name it, and each thing below it."""
+    yield ""
+    if not os.path.islink(path):
+        for parent, folders, files in os.walk(path):
+            yield from (os.path.join(parent, name)[len(path):] for name in folders + files)
+
+
+def spelled(path, folder_descriptor=-1):
+    """A path from an event as text, or None if it doesn't name a file."""
+    with contextlib.suppress(TypeError, OSError):
+        text = os.fsdecode(path)
+        if text and "\0" not in text:
+            is_relative_to_descriptor = folder_descriptor is not None and folder_descriptor >= 0
+            parent = os.readlink(f"/proc/self/fd/{folder_descriptor}") if is_relative_to_descriptor else ""
+            return os.path.normpath(os.path.join(parent, text))
+
+
+class FileUse:
+    def __init__(self, disk):
+        self.disk = disk
+        self.reads, self.changes = set(), set()  # absolute paths
+        self.replaced = set()  # Nothing is left of what these held before the run.
+        self.created = set()  # These had to be absent.
+        self.spellings = {}  # of the writes that a copy of the folder wouldn't protect
+
+    def find(self, spelling, caller, is_write=False):
+        """Returns a file's absolute path if it's the user's, and notes what it holds so far."""
+        if caller.f_code.co_name.startswith("_rmtree"):  # Its own event has covered the whole tree.
+            return None
+        if spelling and "__pycache__" in spelling.split("/"):
+            spelling = None if is_write else source_of(spelling)
+        try:
+            path = spelling and os.path.abspath(spelling)
+        except FileNotFoundError:  # The working folder has been removed.
+            return None
+
+        if not path or not self.disk.is_mine(path) or self.is_package_setup(path, caller):
+            return None
+        if path not in self.disk.seen:
+            self.disk.seen[path] = self.disk.look(path)
+        if is_write:
+            self.note_spelling(path, spelling)
+        return path
+
+    def note_spelling(self, path, spelling):
+        if not os.path.isabs(spelling):
+            here = os.path.relpath(os.getcwd(), self.disk.folder)
+            spelling = os.path.normpath(os.path.join(here, spelling))
+        if spelling.startswith(("/", "../")):
+            self.spellings[path] = spelling
+
+    def is_package_setup(self, path, frame):
+        """As it's imported, an installed package may use settings and caches of its own anywhere."""
+        if is_inside(path, self.disk.folder):
+            return False
+        while frame and frame.f_code.co_name != "<module>":
+            frame = frame.f_back
+        return frame is not None and self.disk.is_installed(frame.f_code.co_filename)
+
+    def read(self, path):
+        if path and path not in self.replaced:
+            self.reads.add(path)
+
+    def replace(self, path):
+        if path:
+            self.changes.add(path)
+            self.replaced.add(path)
+
+    def on_open(self, caller, name, _mode, flags):
+        if is_for_traceback(caller) or os.path.isdir(spelled(name) or ""):
+            return
+        is_write = flags & (os.O_WRONLY | os.O_RDWR | os.O_CREAT)
+        path = self.find(spelled(name), caller, is_write)
+        if not path:
+            return
+
+        can_write = is_write and is_writable(path)
+        if flags & os.O_EXCL:
+            self.read(path)
+            if can_write and not os.path.lexists(path):
+                self.created.add(path)
+                self.replace(path)
+        elif can_write and flags & os.O_TRUNC:
+            self.replace(path)
+        else:
+            self.read(path)
+            if can_write and flags & os.O_APPEND:
+                self.changes.add(path)
+
+    def on_rename(self, caller, source, target, source_folder, target_folder):
+        source, target = spelled(source, source_folder), spelled(target, target_folder)
+        if not (source and target):
+            return
+        can_move = os.path.lexists(source) and is_writable(os.path.abspath(target))
+        for rest in tree(source):
+            path = self.find(source + rest, caller, True)
+            self.read(path)
+            if can_move:
+                self.replace(path)
+                self.replace(self.find(target + rest, caller, True))
+            else:
+                self.read(self.find(target + rest, caller, True))
+
+    def on_alter(self, caller, name, folder=-1):
+        self.read(self.find(spelled(name, folder), caller, True))
+
+    def on_mkdir(self, caller, name, _mode, folder):
+        path = self.find(spelled(name, folder), caller, True)
+        self.read(path)
+        if path and not os.path.lexists(path) and is_writable(path):
+            self.created.add(path)
+            self.replace(path)
+
+    def on_rmtree(self, caller, name, folder=None):
+        if top := spelled(name, folder):
+            for rest in tree(top):
+                self.on_alter(caller, top + rest)
+
+    def on_connect(self, caller, name):
+        name = spelled(name) or ""
+        if name.startswith("file:"):
+            name = urllib.parse.unquote(urllib.parse.urlsplit(name).path)
+        if name != ":memory:" and (path := self.find(name, caller, True)):
+            self.disk.databases.add(path)
+            self.read(path)
+
+    HANDLERS = {
+        "open": on_open,
+        "os.rename": on_rename,
+        "os.remove": on_alter,
+        "os.rmdir": on_alter,
+        "os.truncate": lambda self, caller, name, _size: self.on_alter(caller, name),
+        "os.link": lambda self, caller, _source, name, _source_folder, folder: self.on_alter(caller, name, folder),
+        "os.symlink": lambda self, caller, _source, name, folder: self.on_alter(caller, name, folder),
+        "os.mkdir": on_mkdir,
+        "shutil.rmtree": on_rmtree,
+        "sqlite3.connect": on_connect,
+    }
+
+    def finish(self):
+        """Returns the names of the files that were read, and of those that were changed."""
+        disk = self.disk
+        changed = disk.refresh()
+        for path, old in changed.items():
+            if path not in self.changes and (disk.seen[path] is None or disk.has_grown_from(path, old)):
+                self.read(path)
+            self.changes.add(path)
+
+        # A temporary file has another name each time, and is no part of any result.
+        for path in sorted(self.changes - changed.keys() - disk.log.names.keys()):
+            if disk.seen[path] is None and self.created & {path, os.path.dirname(path)}:
+                self.created.add(path)
+                self.reads.discard(path)
+                self.changes.discard(path)
+                del disk.seen[path]
+
+        return (
+            [disk.log.name_of(path) for path in self.reads],
+            [disk.log.name_of(path, self.spellings.get(path)) for path in self.changes],
+        )
