@@ -1,6 +1,6 @@
 #!/usr/bin/env python3
-"""The files that a recorded run reads and changes."""
-import json, os
+"""The files that a recorded run reads and changes, and those that change outside the notebook."""
+import json, os, time
 from kernel import Kernel, check, entries, events, howmade, read, replay, write
 
 
@@ -68,3 +68,67 @@ def an_import_reads_my_source_even_if_it_was_compiled():
         with Kernel() as kernel:
             kernel.run("import sys; sys.dont_write_bytecode = False")
             kernel.expect("files", ("import helper", "deeper.py helper.py", ""), ("helper.deeper.fail()", "", ""))
+
+
+def outside():
+    return [" ".join(entry["files"]) for entry in entries() if entry["event"] == "outside"]
+
+
+@check
+def a_logged_file_gets_a_line_exactly_if_its_contents_change():
+    write("raw", "1")
+    with Kernel() as kernel:
+        kernel.run("open('out', 'w').write(open('raw').read()); open('absent')")
+        time.sleep(2.1)  # From here on, the recorder goes by the files' stamps.
+        kernel.run("pass")
+        write("out", "1")
+        write("unlogged", "1")
+        kernel.run("pass")
+        assert outside() == []
+
+        times = os.stat("raw")
+        write("raw", "2")
+        os.utime("raw", ns=(times.st_atime_ns, times.st_mtime_ns))
+        write("absent", "")
+        os.remove("out")
+        kernel.expect("files", ("pass", "", ""), ("pass", "", ""))
+    assert outside() == ["absent out raw"] and events().endswith("run outside run run")
+
+
+@check
+def changes_between_interpreters_and_by_a_run_that_died_are_outside():
+    with Kernel() as kernel:
+        kernel.run("for name in 'abc': open(name, 'w')")
+    write("a", "1")
+    with Kernel() as kernel:
+        write("b", "1")
+        kernel.run("import os; open('c', 'w').write('1'); os._exit(1)")
+    with Kernel():
+        assert events() == "folder run run restart outside run outside restart outside run"
+        assert outside() == ["a", "b", "c"]
+
+
+@check
+def a_file_whose_contents_were_forgotten_counts_as_changed():
+    with Kernel() as kernel:
+        kernel.run("open('a', 'w').write('1')")
+        stale = read("log.seen")
+        kernel.run("open('a', 'w').write('2')")
+    write("a", "1")
+    write("log.seen", stale)
+    with Kernel():
+        assert outside() == ["a"]
+    os.remove("log.seen")
+    with Kernel():
+        assert outside() == ["a", "a"]
+
+
+@check
+def a_handwritten_log_is_trusted_unless_a_file_is_newer():
+    write("log", json.dumps({"event": "run", "code": "", "reads": {"files": ["old", "new", "absent"]}}))
+    write("old", "1")
+    write("new", "1")
+    for path in ("log", "old"):
+        os.utime(path, (1000, 1000))
+    with Kernel():
+        assert outside() == ["new"]

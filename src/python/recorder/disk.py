@@ -1,7 +1,7 @@
 """Which files are the user's, and what each logged one held when it was last seen."""
 import hashlib, os, site, stat, sys, sysconfig, time
 
-FOLDER, SPECIAL, UNREADABLE = "folder", "special", "unreadable"
+FOLDER, SPECIAL, UNREADABLE, FORGOTTEN = "folder", "special", "unreadable", "forgotten"
 
 # Some disks keep times to two seconds, so a file that's newer than this can change and keep its times.
 TICK_NS = 2 * 10**9
@@ -12,11 +12,10 @@ def is_inside(path, folder):
 
 
 class Disk:
-    """A file's contents are its size and digest, one of the three words above, or None if it's absent."""
+    """A file's contents are its size and digest, one of the words above, or None if it's absent."""
 
     def __init__(self, log, profile):
         self.log, self.folder = log, log.folder
-        self.seen = {}  # each logged file's contents, by its absolute path
         self.settled = {}  # the contents of the files that can't change without their stamps
         self.databases = set()
         self.kept_open = {}
@@ -25,6 +24,20 @@ class Disk:
         installed += [site.getusersitepackages(), os.path.join(sys.prefix, "pyvenv.cfg"), profile, "/proc", "/sys"]
         installed += [path for path in sys.path if path.endswith(".zip") and is_inside(path, sys.base_prefix)]
         self.installed = tuple(os.path.join(os.path.realpath(path), "") for path in installed)
+
+        saved = log.load_seen()
+        self.seen = {  # each logged file's contents, by its absolute path
+            path: saved[path] if path in saved else self.presume(path) for path in log.names if self.is_mine(path)
+        }
+
+    def presume(self, path):
+        """What a logged file held, if that wasn't saved.
+
+        A handwritten log is trusted unless the file is clearly newer. Copying a folder writes its
+        files in any order.
+        """
+        is_newer = os.path.isfile(path) and os.stat(path).st_mtime_ns > self.log.opened.st_mtime_ns + TICK_NS
+        return FORGOTTEN if is_newer or self.log.was_recorded else self.look(path)
 
     def is_installed(self, path):
         real = os.path.join(os.path.realpath(path), "")
@@ -79,3 +92,8 @@ class Disk:
         """Looks at every logged file again, and returns the old contents of those that have changed."""
         old, self.seen = self.seen, {path: self.look(path) for path in list(self.seen)}
         return {path: old[path] for path, contents in self.seen.items() if contents != old[path]}
+
+    def log_outside_changes(self):
+        if changed := self.refresh():
+            self.log.append({"event": "outside", "files": sorted(map(self.log.name_of, changed))})
+            self.log.save_seen(self.seen)

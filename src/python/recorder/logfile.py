@@ -10,7 +10,9 @@ class Log:
     def __init__(self, name, folder):
         self.name, self.folder = name, folder
         self.path = os.path.realpath(os.path.join(folder, name))
-        self.has_folder = False
+        self.seen_path = self.path + ".seen"
+        self.has_folder = self.was_recorded = False
+        self.run_count = 0
         self.names = {}  # a name for each file in the log, by its absolute path
         self.descriptor = os.open(self.path, os.O_RDWR | os.O_APPEND | os.O_CREAT, 0o666)
         self.opened = os.fstat(self.descriptor)
@@ -37,6 +39,7 @@ class Log:
         with open(self.path, "rb") as file:
             contents = file.read()
         self.size = len(contents)
+        self.was_recorded = b'\n{"event":"run",' in contents
 
         is_new = True
         for entry in self.entries(contents):
@@ -62,12 +65,13 @@ class Log:
 
     def take_in(self, entry):
         self.has_folder |= entry["event"] == "folder"
+        self.run_count += entry["event"] == "run"
         for part in (entry, entry.get("reads", {}), entry.get("changes", {})):
             for name in part.get("files", []):
                 self.names.setdefault(os.path.normpath(os.path.join(self.folder, name)), name)
 
     def owns(self, path):
-        return path == self.path
+        return path in (self.path, self.seen_path)
 
     def name_of(self, path, spelling=None):
         """A write keeps a `spelling` that leads out of the folder, so that a replay of it gets a caution."""
@@ -81,8 +85,23 @@ class Log:
         return spelling or (path if relative.split("/")[0] == ".." else relative)
 
     def append(self, entry):
-        self.write(json.dumps(entry, ensure_ascii=False) + "\n")
+        separators = (",", ":") if entry["event"] == "run" else None  # `was_recorded` goes by this.
+        self.write(json.dumps(entry, ensure_ascii=False, separators=separators) + "\n")
         self.take_in(entry)
+
+    def save_seen(self, seen):
+        """Keeps the files' contents beside the log, for the next interpreter."""
+        with open(self.seen_path + ".new", "w") as file:
+            file.write(json.dumps({"runs": self.run_count, "files": seen}))
+        os.replace(self.seen_path + ".new", self.seen_path)
+
+    def load_seen(self):
+        """They're no use unless they're from after the log's last run."""
+        with contextlib.suppress(FileNotFoundError, ValueError), open(self.seen_path) as file:
+            saved = json.load(file)
+            if saved["runs"] == self.run_count:
+                return saved["files"]
+        return {}
 
     def write(self, text):
         data = text.encode()

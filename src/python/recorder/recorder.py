@@ -59,6 +59,7 @@ class Recorder:
         self.is_in_event = False  # So does the recorder.
         with self.stopping_on_failure():
             self.disk = Disk(log, shell.profile_dir.location)
+            self.disk.log_outside_changes()
             self.attach()
             if cells := self.running_cells():
                 self.begin(cells[-1])
@@ -101,8 +102,8 @@ class Recorder:
         except BaseException as error:
             self.stop()
             print(
-                f"howmade: recording has stopped: {reason(error)}. This run wasn't logged to {self.log.name}, "
-                "and no later run of this interpreter will be.",
+                f"howmade: recording has stopped: {reason(error)}. This run may be missing from {self.log.name}, "
+                "and no later run of this interpreter will be logged.",
                 file=sys.stderr,
             )
 
@@ -139,6 +140,7 @@ class Recorder:
     def begin(self, cell):
         if self.run:
             raise Trouble("the last run's end wasn't reported")
+        self.disk.log_outside_changes()
         self.run = Run(cell, self.disk)
 
     def end(self, result):
@@ -161,3 +163,4 @@ class Recorder:
         if error:
             entry["error"] = error
         self.log.append(entry)
+        self.log.save_seen(self.disk.seen)
