@@ -5,6 +5,9 @@ const loader: Str = embed "python/recorder/loader.py"
 const logfile: Str = embed "python/recorder/logfile.py"
 const disk: Str = embed "python/recorder/disk.py"
 const files: Str = embed "python/recorder/files.py"
+const bytecode: Str = embed "python/recorder/bytecode.py"
+const variables: Str = embed "python/recorder/variables.py"
+const watcher: Str = embed "python/recorder/watcher.py"
 const recorder: Str = embed "python/recorder/recorder.py"
 
 // The recorder's Python modules. Each comes after those that it imports.
@@ -12,6 +15,9 @@ const modules: List<(Str, Str)> = [
   ("logfile", logfile),
   ("disk", disk),
   ("files", files),
+  ("bytecode", bytecode),
+  ("variables", variables),
+  ("watcher", watcher),
   ("recorder", recorder),
 ]
 

@@ -1,11 +1,14 @@
 """Follows IPython's runs, and logs each one as it ends."""
 import contextlib, functools, os, sys, threading
 
+from .bytecode import LOAD
 from .disk import Disk
 from .files import FileUse
 from .logfile import Log, Trouble
+from .variables import Variables, VariableUse
+from .watcher import Watcher
 
-EVENTS = {*FileUse.HANDLERS}
+EVENTS = {*FileUse.HANDLERS, "exec", "pickle.find_class"}
 
 recorder = None  # An interpreter has one for life, even if it has stopped.
 
@@ -43,11 +46,46 @@ def listed(**kinds):
 
 
 class Run:
-    def __init__(self, cell, disk):
+    def __init__(self, cell, disk, variables):
         self.cell = cell
         self.files = FileUse(disk)
+        self.variables = VariableUse(variables)
+        self.watcher = None
         self.shown_error = None
         self.trouble = None  # why this run can't be logged
+
+    def on_event(self, event, args, caller):
+        if event == "exec":
+            if caller.f_code.co_qualname == "InteractiveShell.run_code":
+                self.end_statement()
+                self.watcher = Watcher(args[0], self.variables)
+        elif event == "pickle.find_class":
+            if args[0] == "__main__":
+                self.variables.note(LOAD, args[1].partition(".")[0])
+        else:
+            FileUse.HANDLERS[event](self.files, caller, *args)
+
+    def end_statement(self):
+        if self.watcher:
+            self.watcher.finish()
+
+    def finish(self, result):
+        """Returns the run's entry for the log."""
+        self.end_statement()
+        if self.trouble:
+            raise Trouble(self.trouble)
+        raised = result.error_in_exec if result.error_before_exec is None else result.error_before_exec
+        variables_read, variables_changed = self.variables.finish()
+        files_read, files_changed = self.files.finish()
+        entry = {
+            "event": "run",
+            "cell": str(getattr(self.cell, "cell_id", None) or "").strip(),
+            "code": self.cell.raw_cell,
+            "reads": listed(variables=variables_read, files=files_read),
+            "changes": listed(variables=variables_changed, files=files_changed),
+            "error": self.shown_error if raised is None else describe(raised),
+        }
+        return {field: value for field, value in entry.items() if value}
 
 
 class Recorder:
@@ -60,6 +98,7 @@ class Recorder:
         with self.stopping_on_failure():
             self.disk = Disk(log, shell.profile_dir.location)
             self.disk.log_outside_changes()
+            self.variables = Variables(shell)
             self.attach()
             if cells := self.running_cells():
                 self.begin(cells[-1])
@@ -84,7 +123,7 @@ class Recorder:
                 return
             try:
                 self.is_in_event = True
-                FileUse.HANDLERS[event](run.files, caller, *args)
+                run.on_event(event, args, caller)
             except Exception as error:  # It would otherwise be raised in the user's code.
                 run.trouble = describe(error)
             finally:
@@ -141,26 +180,10 @@ class Recorder:
         if self.run:
             raise Trouble("the last run's end wasn't reported")
         self.disk.log_outside_changes()
-        self.run = Run(cell, self.disk)
+        self.run = Run(cell, self.disk, self.variables)
 
     def end(self, result):
         with self.lock:
             run, self.run = self.run, None
-        if run.trouble:
-            raise Trouble(run.trouble)
-        raised = result.error_in_exec if result.error_before_exec is None else result.error_before_exec
-        error = run.shown_error if raised is None else describe(raised)
-        files_read, files_changed = run.files.finish()
-
-        entry = {"event": "run"}
-        if cell_id := getattr(run.cell, "cell_id", None):
-            entry["cell"] = str(cell_id)
-        entry["code"] = run.cell.raw_cell
-        if reads := listed(files=files_read):
-            entry["reads"] = reads
-        if changes := listed(files=files_changed):
-            entry["changes"] = changes
-        if error:
-            entry["error"] = error
-        self.log.append(entry)
+        self.log.append(run.finish(result))
         self.log.save_seen(self.disk.seen)

@@ -1,0 +1,78 @@
+"""What compiled code would do with the notebook's variables."""
+import collections, dis, functools, re, types
+
+LOAD, STORE, DELETE = "load", "store", "delete"
+MENTION = "mention"  # It may be looked up by its name in a string.
+LOAD_ALL = "load all"
+STORE_ALL = "store all"  # The name is a module's, as in `from name import *`.
+
+# In a class's body, or under exec, a name may belong to the frame and not to the notebook.
+Use = collections.namedtuple("Use", "action name may_be_local", defaults=[False])
+
+ACTIONS = {"LOAD": LOAD, "STORE": STORE, "DELETE": DELETE}
+MAGICS_THAT_TAKE_NAMES = {"store", "pinfo", "pinfo2", "pdoc", "pdef", "psource", "save", "page"}
+
+
+def instructions(code):
+    """By the offset where each begins, which is that of its first prefix."""
+    found, start = {}, None
+    for instruction in dis.get_instructions(code):
+        start = instruction.offset if start is None else start
+        if instruction.opname != "EXTENDED_ARG":
+            found[start], start = instruction, None
+    return found
+
+
+@functools.lru_cache(maxsize=4096)
+def uses(code):
+    """Maps an offset to what its instruction does with variables, if anything."""
+    steps = [step for step in instructions(code).items() if step[1].opname not in ("PRECALL", "PUSH_NULL")]
+    texts = {constant for constant in code.co_consts if isinstance(constant, str)}
+    if "run_line_magic" in code.co_names and texts & MAGICS_THAT_TAKE_NAMES:
+        mention = r"\w+"
+    else:
+        mention = r"@(\w+)" if {"query", "eval"} & set(code.co_names) else None  # as in df.query("cm < @limit")
+
+    found, module = {}, None
+    for at, (offset, step) in enumerate(steps):
+        verb, _, scope = step.opname.partition("_")
+        ahead = [following for _, following in steps[at + 1:at + 4]]
+        here = []
+        if verb in ACTIONS and scope in ("NAME", "GLOBAL"):
+            here.append(Use(ACTIONS[verb], step.argval, scope == "NAME"))
+            getters = ("globals", "locals", "vars", "dir") if scope == "NAME" else ("globals",)
+            if verb == "LOAD" and step.argval in getters and (ahead[0].opname, ahead[0].arg) == ("CALL", 0):
+                here.append(use_of_namespace(ahead[1:]))
+        elif step.opname == "LOAD_ATTR" and step.argval in ("user_ns", "user_global_ns"):
+            here.append(use_of_namespace(ahead))
+        elif step.opname == "LOAD_CONST" and mention and isinstance(step.argval, str):
+            here += [Use(MENTION, name) for name in re.findall(mention, step.argval)]
+        elif step.opname == "IMPORT_NAME":
+            module = step.argval
+        elif step.opname == "IMPORT_STAR" or step.argrepr == "INTRINSIC_IMPORT_STAR":
+            here.append(Use(STORE_ALL, module))
+        if here:
+            found[offset] = here
+    return found
+
+
+def use_of_namespace(ahead):
+    """What's done with globals(). Unless that's plain from the next instructions, it may be anything."""
+    match [step.opname for step in ahead[:2]]:
+        case ["LOAD_CONST", "BINARY_SUBSCR"]:
+            return Use(LOAD, ahead[0].argval)
+        case ["LOAD_CONST", "STORE_SUBSCR"]:
+            return Use(STORE, ahead[0].argval)
+    return Use(LOAD_ALL, None)
+
+
+def names(code, *actions):
+    return {use.name for found in uses(code).values() for use in found if use.action in actions}
+
+
+def nested(code):
+    """The code, and that of each function or class that it defines."""
+    yield code
+    for constant in code.co_consts:
+        if isinstance(constant, types.CodeType):
+            yield from nested(constant)

@@ -1,0 +1,97 @@
+#!/usr/bin/env python3
+"""The variables that a recorded run reads and changes."""
+import json, pathlib, shutil
+from kernel import START, Kernel, check, entries, expect_replayed, howmade, read, replay, write
+
+EXAMPLES = pathlib.Path(__file__).resolve().parent.parent / "examples"
+
+
+def expect(*cases):
+    with Kernel() as kernel:
+        kernel.expect("variables", *cases)
+
+
+@check
+def the_example_gets_its_handwritten_log():
+    def comparable(entry):
+        names = {
+            (part, kind, name)
+            for part in ("reads", "changes") for kind, found in entry.get(part, {}).items() for name in found
+            if not name.startswith("_")
+        }
+        return [entry.get(field) for field in ("event", "cell", "code", "error")], names
+
+    shutil.copy(EXAMPLES / "raw.csv", ".")
+    text = read(EXAMPLES / "heights.jsonl")
+    for session in text.split('{"event": "restart"}\n'):
+        with Kernel() as kernel:
+            for run in map(json.loads, session.splitlines()):
+                kernel.run(run["code"], run["cell"])
+
+    recorded = [comparable(entry) for entry in entries()[1:] if entry.get("code") != START]
+    assert recorded == [comparable(json.loads(line)) for line in text.splitlines()], recorded
+    write("clean.csv", "")
+    replay("--file", "clean.csv")
+    assert read("../copy/clean.csv") == "Ada,165\nBo,211\n"
+
+
+@check
+def only_what_ran_counts():
+    expect(
+        ("a = b = c = 1", "", "a b c"),
+        ("a = 1", "", "a"),
+        ("a = 2\nb = a", "", "a b"),
+        ("a += b", "a b", "a"),
+        ("x = a if b else c", "a b", "x"),
+        ("if not a: b = c", "a", ""),
+        ("if a:\n    b = 2\n    1 / 0\n    c = x", "a", "b"),
+        ("missing", "missing", ""),
+        ("try: missing\nexcept NameError as e: pass", "missing", "e"),
+        ("del x", "x", "x"),
+        ("x: int = len([a for a in range(b)])", "b", "x"),
+        ("len = open = 1", "", "len open"),
+        ("del len", "len", "len"),
+        ("print(len, open)", "len open", ""),
+        ("class P:\n    a = b\n    c = a", "b", "P"),
+        ("if a: pass\nelse: " + ", ".join(f"v{at}" for at in range(300)), "a", ""),
+        ("if not a: " + ", ".join(f"v{at}" for at in range(300)) + "\nelse: b = b", "a b", "b"),
+    )
+
+
+@check
+def a_function_uses_its_variables_when_it_is_called():
+    expect(
+        ("import asyncio, pickle; a = b = 1", "", "a asyncio b pickle"),
+        ("def f(): return a\ndef g():\n    global b\n    b = f()", "", "f g"),
+        ("h = g", "g", "h"),
+        ("h()", "a f h", "b"),
+        ("class P:\n    def one(self): return a\n    def two(self): return b\np = P()", "", "P p"),
+        ("x = p.one()", "a p", "x"),
+        ("x = pickle.loads(b'c__main__\\nP\\n.')", "P pickle", "x"),
+        ("async def later():\n    await asyncio.sleep(0.01)\n    return a", "", "later"),
+        ("x = await later() + b", "a asyncio b later", "x"),
+    )
+
+
+@check
+def magics_and_names_in_strings_count():
+    write("setup.py", "n = 1")
+    write("step.py", "n += a")
+    expect(
+        ("a = b = 1", "", "a b"),
+        ("%time x = a", "a", "x"),
+        ("%%time\nx = a\n1 / 0\ny = b", "a", "x"),
+        ("%%capture out\nx = b", "b", "out x"),
+        ("%timeit -n1 -r1 a + b", "a b", ""),
+        ("%%prun -q\nx = a", "a", "x"),
+        ("x = !echo $a {b}", "a b", "x"),
+        ("!echo $HOME", "", ""),
+        *[("%run setup.py", "", "n"), ("from setup import *", "", "n")] * 2,
+        ("%run -i step.py", "a n", "n"),
+        ("%pdoc a", "a", ""),
+        ("%xdel out", "out", "out"),
+        ("exec('x = ' + str(eval('a')))", "a", "x"),
+        ("globals()['x'] = globals()['b']", "b", "x"),
+        ("x = globals().get('b')", "a b n x", "x"),
+        ("query = print; query('cm < @a')", "a", "query"),
+    )
