@@ -6,6 +6,7 @@ const logfile: Str = embed "python/recorder/logfile.py"
 const disk: Str = embed "python/recorder/disk.py"
 const files: Str = embed "python/recorder/files.py"
 const bytecode: Str = embed "python/recorder/bytecode.py"
+const values: Str = embed "python/recorder/values.py"
 const variables: Str = embed "python/recorder/variables.py"
 const watcher: Str = embed "python/recorder/watcher.py"
 const recorder: Str = embed "python/recorder/recorder.py"
@@ -16,6 +17,7 @@ const modules: List<(Str, Str)> = [
   ("disk", disk),
   ("files", files),
   ("bytecode", bytecode),
+  ("values", values),
   ("variables", variables),
   ("watcher", watcher),
   ("recorder", recorder),

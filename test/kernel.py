@@ -43,6 +43,12 @@ class Kernel:
         self.process.stdout.readline()
         return self.screen.read_text(errors="replace")
 
+    def changes(self, code):
+        printed = self.run(code)
+        run = entries()[-1]
+        assert run["code"] == code and "error" not in run, printed
+        return run.get("changes", {}).get("variables", [])
+
     def expect(self, kind, *cases):
         """Each case is a cell, with the "variables" or "files" that it has to read and to change."""
         for code, reads, changes in cases:

@@ -168,10 +168,18 @@ class FileUse:
         "sqlite3.connect": on_connect,
     }
 
-    def finish(self):
+    def finish(self, open_files):
         """Returns the names of the files that were read, and of those that were changed."""
         disk = self.disk
         changed = disk.refresh()
+
+        # The run used these through variables, and an earlier one had opened them.
+        for path in disk.seen if open_files else ():
+            with contextlib.suppress(OSError):
+                inode = os.stat(path).st_ino
+                if (inode, True) in open_files or ((inode, False) in open_files and path in changed):
+                    self.read(path)
+
         for path, old in changed.items():
             if path not in self.changes and (disk.seen[path] is None or disk.has_grown_from(path, old)):
                 self.read(path)

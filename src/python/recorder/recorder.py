@@ -76,7 +76,8 @@ class Run:
             raise Trouble(self.trouble)
         raised = result.error_in_exec if result.error_before_exec is None else result.error_before_exec
         variables_read, variables_changed = self.variables.finish()
-        files_read, files_changed = self.files.finish()
+        open_files = set().union(*(used.open_files for used in self.variables.used()))
+        files_read, files_changed = self.files.finish(open_files)
         entry = {
             "event": "run",
             "cell": str(getattr(self.cell, "cell_id", None) or "").strip(),
@@ -98,7 +99,7 @@ class Recorder:
         with self.stopping_on_failure():
             self.disk = Disk(log, shell.profile_dir.location)
             self.disk.log_outside_changes()
-            self.variables = Variables(shell)
+            self.variables = Variables(shell, self.disk)
             self.attach()
             if cells := self.running_cells():
                 self.begin(cells[-1])

@@ -1,10 +1,8 @@
 """The notebook's variables, and which of them one run reads and changes."""
-import builtins, re, sys
+import builtins, functools, re, sys
 
-from .bytecode import DELETE, LOAD, LOAD_ALL, MENTION, STORE, STORE_ALL
-
-# As good as id(), which raises an audit event at each call.
-identity = object.__hash__
+from .bytecode import DELETE, LOAD, LOAD_ALL, MENTION, STORE, STORE_ALL, nested
+from .values import LARGE, Snapshot, identity
 
 # Python and IPython keep these up themselves.
 BOOKKEEPING = re.compile(
@@ -22,10 +20,28 @@ def is_name(name):
 
 
 class Variables:
-    def __init__(self, shell):
+    def __init__(self, shell, disk):
         self.shell, self.namespace = shell, shell.user_ns
         self.logged = set()  # those that a run of this interpreter has changed
-        self.identities = {name: identity(value) for name, value in self.current().items()}
+        self.is_installed = functools.cache(disk.is_installed)
+        self.snapshots = {}
+        self.refresh(set(), set())
+
+    def refresh(self, used, stored):
+        """Takes new snapshots. A large value keeps its last, unless it shares a part with one that was used."""
+        old, values, taken = self.snapshots, self.current(), {}
+        touched = {old[name] for name in (used | stored) & old.keys()}
+        if idle := {snapshot for snapshot in old.values() if snapshot.size > LARGE} - touched:
+            parts = set().union(*(snapshot.parts for snapshot in {old[name] for name in used & old.keys()}))
+            idle = {snapshot for snapshot in idle if not parts or parts.isdisjoint(snapshot.parts)}
+
+        for name, value in values.items():
+            if old.get(name) in idle and old[name].identity == identity(value):
+                taken[identity(value)] = old[name]
+        for value in values.values():
+            if identity(value) not in taken:
+                taken[identity(value)] = Snapshot(value, self.namespace, self.is_installed)
+        self.snapshots = {name: taken[identity(value)] for name, value in values.items()}
 
     def current(self):
         return {name: value for name, value in list(self.namespace.items()) if self.is_mine(name, value)}
@@ -44,7 +60,8 @@ class Variables:
 class VariableUse:
     def __init__(self, variables):
         self.variables, self.namespace = variables, variables.namespace
-        self.before = variables.identities
+        self.before = variables.snapshots
+        self.called = set()  # the identities of the code of the notebook's functions that ran
         self.reads, self.stored = set(), set()
         self.star_imports = []
         self.scripts = []  # the variables of the scripts that %run copies to the notebook
@@ -67,7 +84,7 @@ class VariableUse:
         return name in self.namespace and self.variables.is_mine(name, value) and not self.is_same(name, value)
 
     def is_same(self, name, value):
-        return self.before.get(name) == identity(value)
+        return name in self.before and self.before[name].identity == identity(value)
 
     def is_known(self, name):
         return name in self.before or name in self.variables.logged
@@ -86,13 +103,28 @@ class VariableUse:
             self.stored.update(name for name in script.keys() & self.namespace if script[name] is self.namespace[name])
         self.star_imports, self.scripts = [], []
 
+    def used(self):
+        return {self.before[name] for name in self.reads & self.before.keys()}
+
+    def functions(self):
+        """The code that the run could have reached through what it read."""
+        return [inner for used in self.used() for code in used.functions.values() for inner in nested(code)]
+
     def finish(self):
         """Returns the names of the variables that were read, and of those that were changed."""
-        values = self.variables.current()
-        changes = {name for name in self.stored if is_name(name) and not HISTORY.fullmatch(name)}
-        changes.update(name for name, value in values.items() if not self.is_same(name, value))
-        altered = self.before.keys() - values.keys() - changes
+        # A package can call a function that it was given earlier, as IPython does with a user's magic.
+        if unexplained := self.called.difference(map(identity, self.functions())):
+            self.reads.update(name for name, old in self.before.items() if unexplained & old.functions.keys())
 
-        self.variables.identities = {name: identity(value) for name, value in values.items()}
+        self.variables.refresh(self.reads, self.stored)
+        before, after = self.before, self.variables.snapshots
+        changes = {name for name in self.stored if is_name(name) and not HISTORY.fullmatch(name)}
+        changes.update(name for name in after if name not in before or before[name].identity != after[name].identity)
+
+        opaque = set().union(*(used.opaque for used in self.used()))
+        altered = {
+            name for name in before.keys() - changes
+            if name not in after or before[name].digest != after[name].digest or before[name].opaque & opaque
+        }
         self.variables.logged |= changes | altered
         return self.reads | altered, changes | altered

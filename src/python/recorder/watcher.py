@@ -2,6 +2,7 @@
 import inspect, sys
 
 from .bytecode import LOAD, MENTION, names, nested, uses
+from .values import identity
 
 
 class Watcher:
@@ -31,6 +32,7 @@ class Watcher:
         if code.co_flags & inspect.CO_OPTIMIZED:
             if code not in self.unseen:
                 self.unseen[code] = dict(uses(code))
+            self.variables.called.add(identity(code))
             unseen, own = self.unseen[code], None
             if not unseen:
                 return None

@@ -1,0 +1,236 @@
+"""Snapshots of values, to tell whether they've been changed in place.
+
+Taking one mustn't change what cells compute. So it calls no method that the user could have written,
+and keeps no value alive that might do something, such as flush a file, when it's dropped.
+"""
+import array, builtins, collections, functools, gc, hashlib, io, itertools, marshal, os, random, sys, types, weakref
+
+# As good as id(), which raises an audit event at each call.
+identity = object.__hash__
+about = type.__getattribute__
+
+LARGE = 100_000  # objects, where 100 bytes of a buffer count as one
+
+# These lists are of types written in C. Any other such type can't be inspected.
+CONTAINERS = {"list", "tuple", "set", "frozenset", "dict", *(
+    f"collections.{name}" for name in ("deque", "defaultdict", "OrderedDict")
+)}
+WRAPPERS = set("""
+    object method builtin_function_or_method builtin_method method-wrapper cell property staticmethod classmethod
+    slice mappingproxy dict_keys dict_values dict_items types.SimpleNamespace functools.partial
+    functools._lru_cache_wrapper operator.itemgetter operator.attrgetter operator.methodcaller
+""".split())
+CONSTANTS = set("""
+    range code getset_descriptor member_descriptor method_descriptor classmethod_descriptor wrapper_descriptor
+    _collections._tuplegetter collections._tuplegetter types.GenericAlias types.UnionType re.Pattern re.Match
+    _struct.Struct decimal.Decimal datetime.date datetime.time datetime.datetime datetime.timedelta
+    datetime.timezone zoneinfo.ZoneInfo numpy.number numpy.bool numpy.bool_ numpy.character numpy.datetime64
+    numpy.dtype numpy.ufunc numpy._ArrayFunctionDispatcher
+""".split())
+
+# These lead into the interpreter, whose state changes with every run.
+MACHINERY = set("""
+    frame traceback logging.Manager traitlets.config.configurable.Configurable ipykernel.iostream.OutStream
+""".split())
+
+# Their values fill caches when they're merely looked at, and leave those out of what they pickle.
+# Other packages aren't asked, since pickling may have effects.
+CACHING_PACKAGES = ("pathlib.", "pandas.", "pyarrow.")
+
+
+def full_name(kind):
+    return f"{about(kind, '__module__')}.{about(kind, '__qualname__')}".removeprefix("builtins.")
+
+
+def native_base(kind):
+    """The nearest class with fields that Python code didn't declare."""
+    while (base := about(kind, "__base__")) is not None:
+        members = about(kind, "__dict__")
+        declared = sum(type(member) is types.MemberDescriptorType for member in members.values())
+        fields = declared if "__slots__" in members else 0
+        fields += sum(bool(about(kind, at)) > bool(about(base, at)) for at in ("__dictoffset__", "__weakrefoffset__"))
+        is_python = about(kind, "__flags__") & 0x300 == 0x200  # It's on the heap, and isn't immutable.
+        if about(kind, "__basicsize__") - about(base, "__basicsize__") > 8 * fields * is_python:
+            break
+        kind = base
+    return kind
+
+
+def by_type(values):
+    """Returns a hash of the values' types in order, and the values in groups of one type."""
+    keys = tuple(map(type, values))
+    if any(about(meta, "__hash__") is not identity for meta in set(map(type, keys))):
+        keys = tuple(map(identity, keys))
+    if len(set(keys)) == 1:
+        return hash(keys), [values]
+    groups = collections.defaultdict(list)
+    for key, value in zip(keys, values):
+        groups[key].append(value)
+    return hash(keys), groups.values()
+
+
+class Snapshot:
+    def __init__(self, value, namespace, is_installed):
+        self.identity = identity(value)
+        self.size = 0
+        self.parts = array.array("q")  # the identities of all that could change in it
+        self.opaque = set()  # those of the parts that can't be inspected
+        self.constants = []  # These are kept, so that no other value can be given one's identity.
+        self.functions = {}  # the code of the notebook's functions that it holds, by its identity
+        self.open_files = set()  # each one's inode, and whether it's readable
+        self.digest = Inspection(self, namespace, is_installed).digest_of(value)
+
+
+class Inspection:
+    """Goes through a value a level at a time, so that the loops over a million rows run in C."""
+
+    def __init__(self, snapshot, namespace, is_installed):
+        self.snapshot, self.namespace, self.is_installed = snapshot, namespace, is_installed
+        self.summary = hashlib.sha256()
+        self.pickled = []
+        shared = [namespace, vars(builtins), sys.modules, sys.__stdout__, sys.__stderr__, random.random.__self__]
+        self.seen = set(map(identity, shared))
+
+    def digest_of(self, value):
+        self.is_lasting = True
+        self.walk([value])
+
+        # What's made for pickling is new each time, so its identity means nothing.
+        self.is_lasting, done = False, 0
+        while rest := self.pickled[done:]:
+            done += len(rest)
+            self.walk(rest)
+        return self.summary.digest()
+
+    def add(self, plain):
+        self.summary.update(marshal.dumps(plain, 2))  # Later versions depend on reference counts.
+
+    def walk(self, level):
+        while level:
+            self.snapshot.size += len(level)
+            order, groups = by_type(level)
+            self.add(order)
+            level = []
+            for group in groups:
+                try:
+                    level += self.visit(type(group[0]), group)
+                except MemoryError:
+                    raise
+                except Exception:
+                    self.snapshot.opaque.update(map(identity, group))
+
+    def visit(self, kind, group):
+        """Sums up values of one type, and returns what they hold."""
+        if kind is str or kind is bytes:
+            self.add(hash(tuple(group)))
+            return []
+        if any(kind is plain for plain in (int, float, bool, complex, types.NoneType)):
+            self.add(group)
+            return []
+
+        identities = array.array("q", map(identity, group))
+        if self.is_lasting:
+            self.summary.update(identities)
+        if not MACHINERY.isdisjoint(map(full_name, about(kind, "__mro__"))):
+            return []
+
+        fresh = dict(zip(identities, group))
+        for known in self.seen.intersection(fresh):
+            del fresh[known]
+        self.seen.update(fresh)
+        if issubclass(kind, (type, types.ModuleType)):
+            fresh = {key: value for key, value in fresh.items() if self.is_mine(value)}
+        if kind is not tuple:
+            self.snapshot.parts.extend(fresh)
+
+        group = list(fresh.values())
+        if not group:
+            return []
+        if full_name(kind).startswith(CACHING_PACKAGES):
+            self.pickled += [value.__reduce_ex__(4) for value in group]
+            return []
+
+        # The attributes come first, since asking for a __dict__ can move them into it.
+        return self.attributes(kind, group) + self.contents(kind, native_base(kind), group)
+
+    def is_mine(self, value):
+        """Whether a class or a module is the user's."""
+        if issubclass(type(value), type):
+            name = about(value, "__module__")
+            return name == "__main__" or (name in sys.modules and self.is_mine(sys.modules[name]))
+        return self.is_my_scope(object.__getattribute__(value, "__dict__"))
+
+    def is_my_scope(self, scope):
+        path = scope.get("__file__")
+        return not self.is_installed(path) if type(path) is str else scope.get("__name__") in (None, "__main__")
+
+    def attributes(self, kind, group):
+        for base in () if issubclass(kind, type) else about(kind, "__mro__"):
+            getter = about(base, "__dict__").get("__dict__")
+            if type(getter) in (types.GetSetDescriptorType, types.MemberDescriptorType):
+                return list(map(getter.__get__, group))
+        return []
+
+    def contents(self, kind, native, group):
+        name = full_name(native)
+        if name in CONTAINERS:
+            self.summary.update(array.array("q", map(native.__len__, group)))
+            keys = itertools.chain.from_iterable(map(dict.keys, group)) if issubclass(native, dict) else []
+            return [*keys, *gc.get_referents(*group)]
+        if name in WRAPPERS or issubclass(native, (BaseException, types.ModuleType)):
+            return gc.get_referents(*group)
+        if CONSTANTS.isdisjoint(map(full_name, about(native, "__mro__"))):
+            return [kind, *(part for value in group for part in self.contents_of_one(native, name, value))]
+
+        if self.is_lasting and kind is native:
+            self.snapshot.constants += group
+        else:
+            self.add(list(map(native.__repr__, group)))
+        return [] if kind is native else [kind]
+
+    def contents_of_one(self, native, name, value):
+        if issubclass(native, type):
+            caches = ("__slotnames__", "__annotations__", "_abc_impl")
+            members = [member for member in about(value, "__dict__").items() if member[0] not in caches]
+            return [*itertools.chain(*members), *about(value, "__bases__")]
+
+        match name:
+            case "int" | "float" | "complex" | "str" | "bytes":
+                return native.__getnewargs__(value)
+            case "function":
+                if value.__globals__ is self.namespace:
+                    self.snapshot.functions[identity(value.__code__)] = value.__code__
+                scope = value.__globals__ if self.is_my_scope(value.__globals__) else None
+                return [value.__code__, value.__defaults__, value.__kwdefaults__, value.__closure__, scope]
+            case "bytearray" | "array.array":
+                return self.add_buffer(value)
+            case "memoryview":
+                return [value.obj]
+            case "numpy.ndarray":
+                plain, base = native.view(value, native), native.base.__get__(value)
+                self.add([plain.shape, plain.strides, str(plain.dtype)])
+                if plain.dtype.hasobject:
+                    columns = [plain[field] for field in plain.dtype.names] if plain.dtype.names else [plain]
+                    return [base, *itertools.chain(*(column.ravel().tolist() for column in columns))]
+                return self.add_buffer(plain.tobytes("A")) if base is None else [base]
+            case "_random.Random":
+                self.add(native.getstate(value))
+            case "_io.StringIO" | "_io.BytesIO":
+                self.add(hash((native.getvalue(value), native.tell(value))))
+            case "_thread.lock" | "_thread.RLock":
+                self.add(native.__repr__(value))
+            case "weakref.ReferenceType":
+                return [weakref.ref.__call__(value)]
+            case _:
+                if native is io.FileIO and not native.closed.__get__(value):
+                    self.snapshot.open_files.add((os.fstat(native.fileno(value)).st_ino, native.readable(value)))
+                self.snapshot.opaque.add(identity(value))
+                return gc.get_referents(value)
+        return []
+
+    def add_buffer(self, buffer):
+        with memoryview(buffer) as view:
+            self.snapshot.size += view.nbytes // 100
+            self.add(view.nbytes)
+            self.summary.update(view)
+        return []

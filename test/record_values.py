@@ -1,0 +1,120 @@
+#!/usr/bin/env python3
+"""Changes in place, and that looking for them changes nothing."""
+from kernel import Kernel, check, expect_replayed, write
+
+SETUP = """
+import abc, array, collections, copy, dataclasses, datetime, decimal, enum, io, pathlib, random, re, types
+class Plain(abc.ABC):
+    def __init__(self): self.n = 0
+class Slotted:
+    __slots__ = ('n',)
+class Text(str): pass
+@dataclasses.dataclass
+class Row:
+    cells: list[int]
+Color = enum.Enum('Color', 'red green')
+Pair = collections.namedtuple('Pair', 'a b')
+def counter():
+    n = [0]
+    return lambda step: n.append(step) if step else n
+"""
+
+# A value, a way to look at it, and a way to change it.
+KINDS = [
+    ("[[1, 2], [3]]", "len(v), sorted(v)", "v[1].insert(0, v[0].pop())"),
+    ("[1]", "v", "v[0] = 1.0"),
+    ("[-1, 0.0]", "sum(v)", "v[0] = -2"),
+    ("[[]]", "v == v", "v[0] = []"),
+    ("{'a': 1}", "list(v.items())", "v['b'] = v.pop('a')"),
+    ("{1, 'a', None}", "1 in v", "v.remove('a')"),
+    ("collections.OrderedDict(a=1, b=1)", "list(v)", "v.move_to_end('a')"),
+    ("collections.defaultdict(list)", "v.get(1)", "v[1]"),
+    ("collections.Counter('aab')", "v.most_common()", "v['a'] += 1"),
+    ("collections.deque([1, 2])", "v[0]", "v.rotate()"),
+    ("bytearray(2)", "bytes(v)", "v[1] = 1"),
+    ("memoryview(array.array('d', [1]))", "v.tolist()", "v[0] = 2"),
+    ("Plain()", "vars(v), copy.copy(v)", "v.n = 1"),
+    ("Slotted()", "hasattr(v, 'n')", "v.n = 1"),
+    ("Text('a')", "v.upper()", "v.n = 1"),
+    ("Row([Color.red, re.compile('a'), range(2), len])", "repr(v)", "v.cells[0] = Color.green"),
+    ("Pair([], decimal.Decimal(1))", "v._asdict()", "v.a.append(v)"),
+    ("[datetime.date(2020, 1, 1)]", "hash(v[0])", "v[0] = v[0].replace(day=2); v[0] = v[0].replace(day=3)"),
+    ("types.SimpleNamespace(path=pathlib.Path('a'))", "str(v.path), hash(v.path)", "v.path /= 'b'"),
+    ("random.Random(1)", "v.getstate()", "v.random()"),
+    ("io.StringIO('a')", "v.getvalue()", "v.read()"),
+    ("counter()", "v(0)", "v(1)"),
+    ("type('T', (), {})", "v()", "v.n = 1"),
+    ("__import__('helper')", "v.seen", "v.see()"),
+    ("[[n] for n in range(60_000)]", "len(v)", "v[-1][0] = 0"),
+]
+
+
+@check
+def a_change_reaches_every_holder_and_a_look_reaches_none():
+    write("helper.py", "seen = []\ndef see(): seen.append(1)")
+    with Kernel() as kernel:
+        kernel.run(SETUP)
+        for value, look, change in KINDS:
+            assert kernel.run(f"v = same = {value}\nholder = {{'k': [v]}}") == ""
+            assert kernel.changes(f"{look};") == [], look
+            assert kernel.changes(f"{change};") == ["holder", "same", "v"], change
+            kernel.expect("variables", ("holder['new'] = 1", "holder", "holder"))
+
+
+@check
+def a_large_value_is_changed_through_a_small_part():
+    with Kernel() as kernel:
+        kernel.run("rows = [[n] for n in range(60_000)]; first = rows[0]")
+        kernel.expect("variables", ("first.append(1); first = None", "first rows", "first rows"))
+        kernel.run("x = rows[0]")
+    expect_replayed("x", [0, 1])
+
+
+@check
+def what_cannot_be_inspected_is_changed_by_use_unless_it_is_a_module():
+    with Kernel() as kernel:
+        kernel.expect(
+            "variables",
+            ("import math; g = (n for n in range(9)); box = [g]; other = iter('ab')", "", "box g math other"),
+            ("x = next(g)", "box g", "box g x"),
+            ("x = math.floor(next(box[0]))", "box g math", "box g x"),
+        )
+    expect_replayed("x", 1)
+
+
+@check
+def a_file_that_stays_open_is_used_through_its_variable():
+    write("raw", "1\n2\n")
+    with Kernel() as kernel:
+        kernel.expect(
+            "files",
+            ("source, out = open('raw'), open('out', 'w')", "raw", "out"),
+            ("out.write(source.readline());", "raw", ""),
+            ("out.close()", "out", "out"),
+        )
+
+
+@check
+def a_function_that_a_package_calls_is_read():
+    with Kernel() as kernel:
+        kernel.run("def twice(line): return line * 2\nget_ipython().register_magic_function(twice)")
+        kernel.expect("variables", ("x = %twice a", "twice", "x"))
+
+
+@check
+def looking_calls_nothing_of_mine_and_keeps_nothing_alive():
+    with Kernel() as kernel:
+        kernel.run("""
+calls = []
+hooks = 'getattribute hash eq repr len iter bool reduce reduce_ex getstate getnewargs sizeof'.split()
+spies = {f'__{name}__': lambda *args, name=name: calls.append(name) for name in hooks}
+Meta = type('Meta', (type,), spies)
+values = [Meta('Spy', (base,), spies)() for base in (object, list, dict, str, int)]
+spy = values[0]
+class Noisy:
+    def __del__(self): calls.append('dropped')
+noisy, out = Noisy(), open('out', 'w')
+out.write('flushed')
+calls.clear()
+""")
+        assert kernel.run("noisy = out = None\nprint(calls, open('out').read())") == "['dropped'] flushed\n"
