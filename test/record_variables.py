@@ -95,3 +95,49 @@ def magics_and_names_in_strings_count():
         ("x = globals().get('b')", "a b n x", "x"),
         ("query = print; query('cm < @a')", "a", "query"),
     )
+
+
+@check
+def unwatched_code_is_taken_to_use_all_that_it_could():
+    slow = "%%time\nfor n in range(300_000): pass\n"
+    expect(
+        ("import multiprocessing, sys; from concurrent import futures", "", "futures multiprocessing sys"),
+        ("a = b = c = x = 1\ndef f(_=0): return a", "", "a b c f x"),
+        (slow + "x = f(); x += b if x else c", "a b c f", "n x"),
+        (slow + "c = 1", "", "c n"),
+        (slow + "if not n: c = 2", "c", "c n"),
+        (slow + "missing; c = 2", "c missing", "c n"),
+        ("pool = futures.ThreadPoolExecutor(1); pool.submit(int).result();", "futures", "pool"),
+        ("a = pool.submit(f).result()", "a f pool", "a pool"),
+        ("pool.shutdown()", "pool", "pool"),
+        ("with multiprocessing.Pool(1) as pool: x = pool.map(f, [0])", "a f multiprocessing", "pool x"),
+        ("if a: sys.settrace(lambda *_: None); x = b", "a b sys", "x"),
+        ("x = f() + eval('c'); assert sys.gettrace().__name__ == '<lambda>'", "a c f sys", "x"),
+    )
+
+
+@check
+def watching_changes_nothing_that_a_cell_computes():
+    cell = """
+def depth():
+    try: return depth() + 1
+    except RecursionError: return 0
+def names():
+    a = 1
+    for name in locals(): b = len(name)
+    return name
+print(depth(), names(), [name for name in dir() if not name.startswith('_')])
+"""
+    with Kernel() as recorded, Kernel("pass") as plain:
+        assert recorded.run(cell) == plain.run(cell)
+
+
+@check
+def the_starting_cell_may_do_other_things():
+    with Kernel(f"for a in range(2): pass\n{START}\nb = a") as kernel:
+        kernel.run("x = a + b")
+    expect_replayed("x", 2)
+
+    with Kernel("early = 1") as kernel:
+        kernel.expect("variables", (f"a = early\n{START}", "early", "a"))
+    assert "no run had set" in howmade("replay", "log", "--var", "a").stderr

@@ -76,3 +76,35 @@ def nested(code):
     for constant in code.co_consts:
         if isinstance(constant, types.CodeType):
             yield from nested(constant)
+
+
+def successors(code):
+    """Maps each offset to those that may run next. None stands for returning."""
+    steps, handlers, found = instructions(code), dis.Bytecode(code).exception_entries, {}
+    for (offset, step), following in zip(steps.items(), [*list(steps)[1:], None]):
+        found[offset] = [handler.target for handler in handlers if handler.start <= offset < handler.end]
+        if step.opcode in dis.hasjrel:
+            found[offset].append(step.argval)
+        if step.opname in ("RETURN_VALUE", "RETURN_CONST"):
+            found[offset].append(None)
+        elif not step.opname.startswith(("JUMP_FORWARD", "JUMP_BACKWARD", "RAISE", "RERAISE")):
+            found[offset].append(following)
+    return found
+
+
+def needed_from(code, start):
+    """The names that the code may load from `start` on before it stores them, and those that it may not store."""
+    after, loaded, skipped = successors(code), set(), set()
+    for name in names(code, LOAD, MENTION, DELETE, STORE):
+        reached, waiting = set(), [max(offset for offset in after if offset <= start)]
+        while waiting:
+            offset = waiting.pop()
+            actions = {use.action for use in uses(code).get(offset, ()) if use.name == name}
+            if offset is None:
+                skipped.add(name)
+            elif offset not in reached and STORE not in actions:
+                if actions:
+                    loaded.add(name)
+                reached.add(offset)
+                waiting += after[offset]
+    return loaded, skipped

@@ -1,5 +1,5 @@
 """Follows IPython's runs, and logs each one as it ends."""
-import contextlib, functools, os, sys, threading
+import ast, contextlib, functools, os, sys, threading
 
 from .bytecode import LOAD
 from .disk import Disk
@@ -8,7 +8,8 @@ from .logfile import Log, Trouble
 from .variables import Variables, VariableUse
 from .watcher import Watcher
 
-EVENTS = {*FileUse.HANDLERS, "exec", "pickle.find_class"}
+WORKER_EVENTS = ("os.fork", "_thread.start_new_thread", "_thread.start_joinable_thread")
+EVENTS = {*FileUse.HANDLERS, "exec", "pickle.find_class", "sys.settrace", *WORKER_EVENTS}
 
 recorder = None  # An interpreter has one for life, even if it has stopped.
 
@@ -46,8 +47,8 @@ def listed(**kinds):
 
 
 class Run:
-    def __init__(self, cell, disk, variables):
-        self.cell = cell
+    def __init__(self, cell, disk, variables, own_threads):
+        self.cell, self.own_threads = cell, own_threads
         self.files = FileUse(disk)
         self.variables = VariableUse(variables)
         self.watcher = None
@@ -59,6 +60,15 @@ class Run:
             if caller.f_code.co_qualname == "InteractiveShell.run_code":
                 self.end_statement()
                 self.watcher = Watcher(args[0], self.variables)
+                self.watcher.start()
+            elif self.watcher and self.watcher.unwatched and "importlib" not in caller.f_code.co_filename:
+                self.watcher.stray.add(args[0])
+        elif event == "sys.settrace":
+            if self.watcher:
+                self.watcher.let_go(caller)
+        elif event in WORKER_EVENTS:
+            if self.watcher:
+                self.watcher.has_workers = True
         elif event == "pickle.find_class":
             if args[0] == "__main__":
                 self.variables.note(LOAD, args[1].partition(".")[0])
@@ -67,7 +77,16 @@ class Run:
 
     def end_statement(self):
         if self.watcher:
+            self.watcher.has_workers |= not self.own_threads.issuperset(threading.enumerate())
             self.watcher.finish()
+
+    def catch_up(self, shell):
+        """The starting cell was already running, so what it has done is worked out from its text."""
+        if self.cell.store_history and len(shell.history_manager.input_hist_raw) <= 2:  # It's the first.
+            for name in self.variables.before.keys() - shell.user_ns_hidden:
+                del self.variables.before[name]
+        code = compile(shell.transform_cell(self.cell.raw_cell), "<cell>", "exec", ast.PyCF_ALLOW_TOP_LEVEL_AWAIT)
+        self.watcher = Watcher(code, self.variables)
 
     def finish(self, result):
         """Returns the run's entry for the log."""
@@ -75,7 +94,11 @@ class Run:
         if self.trouble:
             raise Trouble(self.trouble)
         raised = result.error_in_exec if result.error_before_exec is None else result.error_before_exec
-        variables_read, variables_changed = self.variables.finish()
+        error = self.shown_error if raised is None else raised
+        if type(error) is NameError and self.watcher and self.watcher.unwatched:
+            self.variables.note(LOAD, error.name)
+
+        variables_read, variables_changed = self.variables.finish(has_failed=error is not None)
         open_files = set().union(*(used.open_files for used in self.variables.used()))
         files_read, files_changed = self.files.finish(open_files)
         entry = {
@@ -84,7 +107,7 @@ class Run:
             "code": self.cell.raw_cell,
             "reads": listed(variables=variables_read, files=files_read),
             "changes": listed(variables=variables_changed, files=files_changed),
-            "error": self.shown_error if raised is None else describe(raised),
+            "error": None if error is None else describe(error),
         }
         return {field: value for field, value in entry.items() if value}
 
@@ -94,6 +117,7 @@ class Recorder:
         self.shell, self.log = shell, log
         self.run = None
         self.has_stopped = False
+        self.own_threads = set(threading.enumerate())  # the interpreter's, which run none of the user's code
         self.lock = threading.RLock()  # A cell's threads open files too.
         self.is_in_event = False  # So does the recorder.
         with self.stopping_on_failure():
@@ -103,6 +127,7 @@ class Recorder:
             self.attach()
             if cells := self.running_cells():
                 self.begin(cells[-1])
+                self.run.catch_up(shell)
 
     def attach(self):
         self.shell.events.register("pre_run_cell", self.before_cell)
@@ -131,7 +156,9 @@ class Recorder:
                 self.is_in_event = False
 
     def stop(self):
-        self.run, self.has_stopped = None, True
+        run, self.run, self.has_stopped = self.run, None, True
+        if run and run.watcher:
+            run.watcher.stop()
         self.log.close()
 
     @contextlib.contextmanager
@@ -159,10 +186,9 @@ class Recorder:
         """Magics such as %%time only show an error. This counts the same ones as a replay does."""
         @functools.wraps(show)
         def show_and_note(*args, **options):
-            run, error = self.run, sys.exc_info()[1]
             is_display_error = isinstance(args[0] if args else options.get("exc_tuple"), tuple)
-            if run and error is not None and not is_display_error:
-                run.shown_error = run.shown_error or describe(error)
+            if self.run and self.run.shown_error is None and not is_display_error:
+                self.run.shown_error = sys.exc_info()[1]
             return show(*args, **options)
 
         return show_and_note
@@ -181,7 +207,7 @@ class Recorder:
         if self.run:
             raise Trouble("the last run's end wasn't reported")
         self.disk.log_outside_changes()
-        self.run = Run(cell, self.disk, self.variables)
+        self.run = Run(cell, self.disk, self.variables, self.own_threads)
 
     def end(self, result):
         with self.lock:

@@ -1,7 +1,7 @@
 """The notebook's variables, and which of them one run reads and changes."""
 import builtins, functools, re, sys
 
-from .bytecode import DELETE, LOAD, LOAD_ALL, MENTION, STORE, STORE_ALL, nested
+from .bytecode import DELETE, LOAD, LOAD_ALL, MENTION, STORE, STORE_ALL, names, nested
 from .values import LARGE, Snapshot, identity
 
 # Python and IPython keep these up themselves.
@@ -63,6 +63,8 @@ class VariableUse:
         self.before = variables.snapshots
         self.called = set()  # the identities of the code of the notebook's functions that ran
         self.reads, self.stored = set(), set()
+        self.assumed = {}  # what unwatched code may have stored, and whether it must have unless it failed
+        self.executed = []
         self.star_imports = []
         self.scripts = []  # the variables of the scripts that %run copies to the notebook
 
@@ -94,6 +96,15 @@ class VariableUse:
         if name not in self.stored and (self.is_known(name) or not is_builtin):
             self.reads.add(name)
 
+    def assume(self, code, loaded, skipped, stored):
+        """Takes in code that wasn't watched, and that ran after the names in `stored` had been set."""
+        for name in (self.before.keys() if names(code, LOAD_ALL) else loaded) - stored:
+            if self.is_known(name):
+                self.reads.add(name)
+        for name in names(code, STORE) & self.before.keys():
+            self.assumed[name] = self.assumed.get(name) or name not in skipped
+        self.star_imports += names(code, STORE_ALL)
+
     def end_statement(self):
         """A star import or %run sets many variables at once, perhaps to the values that they had."""
         for module in filter(None, map(sys.modules.get, self.star_imports)):
@@ -102,19 +113,25 @@ class VariableUse:
         for script in self.scripts:
             self.stored.update(name for name in script.keys() & self.namespace if script[name] is self.namespace[name])
         self.star_imports, self.scripts = [], []
+        self.stored.update(filter(self.is_replaced, self.assumed))
 
     def used(self):
         return {self.before[name] for name in self.reads & self.before.keys()}
 
     def functions(self):
-        """The code that the run could have reached through what it read."""
-        return [inner for used in self.used() for code in used.functions.values() for inner in nested(code)]
+        """The code of those that the run has defined, or could have reached through what it read."""
+        held = [code for used in self.used() for code in used.functions.values()]
+        return [inner for code in held + self.executed for inner in nested(code) if inner.co_name != "<module>"]
 
-    def finish(self):
+    def finish(self, has_failed):
         """Returns the names of the variables that were read, and of those that were changed."""
         # A package can call a function that it was given earlier, as IPython does with a user's magic.
         if unexplained := self.called.difference(map(identity, self.functions())):
             self.reads.update(name for name, old in self.before.items() if unexplained & old.functions.keys())
+
+        # If one of these has the value that it had, there's no telling whether it was set again.
+        self.reads.update(name for name in self.assumed.keys() - self.stored if has_failed or not self.assumed[name])
+        self.stored.update(self.assumed)
 
         self.variables.refresh(self.reads, self.stored)
         before, after = self.before, self.variables.snapshots
