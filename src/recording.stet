@@ -7,6 +7,7 @@ const disk: Str = embed "python/recorder/disk.py"
 const files: Str = embed "python/recorder/files.py"
 const bytecode: Str = embed "python/recorder/bytecode.py"
 const values: Str = embed "python/recorder/values.py"
+const displays: Str = embed "python/recorder/displays.py"
 const variables: Str = embed "python/recorder/variables.py"
 const watcher: Str = embed "python/recorder/watcher.py"
 const recorder: Str = embed "python/recorder/recorder.py"
@@ -18,6 +19,7 @@ const modules: List<(Str, Str)> = [
   ("files", files),
   ("bytecode", bytecode),
   ("values", values),
+  ("displays", displays),
   ("variables", variables),
   ("watcher", watcher),
   ("recorder", recorder),

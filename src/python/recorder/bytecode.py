@@ -39,12 +39,15 @@ def uses(code):
         ahead = [following for _, following in steps[at + 1:at + 4]]
         here = []
         if verb in ACTIONS and scope in ("NAME", "GLOBAL"):
-            here.append(Use(ACTIONS[verb], step.argval, scope == "NAME"))
+            name = step.argval
+            if verb == "LOAD" and name == "Out" and type(number := use_of_item(ahead).name) is int:
+                name = f"Out[{number}]"
+            here.append(Use(ACTIONS[verb], name, scope == "NAME"))
             getters = ("globals", "locals", "vars", "dir") if scope == "NAME" else ("globals",)
             if verb == "LOAD" and step.argval in getters and (ahead[0].opname, ahead[0].arg) == ("CALL", 0):
-                here.append(use_of_namespace(ahead[1:]))
+                here.append(use_of_item(ahead[1:]))
         elif step.opname == "LOAD_ATTR" and step.argval in ("user_ns", "user_global_ns"):
-            here.append(use_of_namespace(ahead))
+            here.append(use_of_item(ahead))
         elif step.opname == "LOAD_CONST" and mention and isinstance(step.argval, str):
             here += [Use(MENTION, name) for name in re.findall(mention, step.argval)]
         elif step.opname == "IMPORT_NAME":
@@ -56,8 +59,8 @@ def uses(code):
     return found
 
 
-def use_of_namespace(ahead):
-    """What's done with globals(). Unless that's plain from the next instructions, it may be anything."""
+def use_of_item(ahead):
+    """What's done with globals() or Out. Unless that's plain from the next instructions, it may be anything."""
     match [step.opname for step in ahead[:2]]:
         case ["LOAD_CONST", "BINARY_SUBSCR"]:
             return Use(LOAD, ahead[0].argval)

@@ -88,7 +88,7 @@ class Run:
         code = compile(shell.transform_cell(self.cell.raw_cell), "<cell>", "exec", ast.PyCF_ALLOW_TOP_LEVEL_AWAIT)
         self.watcher = Watcher(code, self.variables)
 
-    def finish(self, result):
+    def finish(self, result, count):
         """Returns the run's entry for the log."""
         self.end_statement()
         if self.trouble:
@@ -98,7 +98,7 @@ class Run:
         if type(error) is NameError and self.watcher and self.watcher.unwatched:
             self.variables.note(LOAD, error.name)
 
-        variables_read, variables_changed = self.variables.finish(has_failed=error is not None)
+        variables_read, variables_changed = self.variables.finish(count, has_failed=error is not None)
         open_files = set().union(*(used.open_files for used in self.variables.used()))
         files_read, files_changed = self.files.finish(open_files)
         entry = {
@@ -212,5 +212,5 @@ class Recorder:
     def end(self, result):
         with self.lock:
             run, self.run = self.run, None
-        self.log.append(run.finish(result))
+        self.log.append(run.finish(result, result.execution_count or self.shell.execution_count))
         self.log.save_seen(self.disk.seen)

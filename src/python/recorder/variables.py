@@ -2,6 +2,7 @@
 import builtins, functools, re, sys
 
 from .bytecode import DELETE, LOAD, LOAD_ALL, MENTION, STORE, STORE_ALL, names, nested
+from .displays import Displays
 from .values import LARGE, Snapshot, identity
 
 # Python and IPython keep these up themselves.
@@ -24,6 +25,7 @@ class Variables:
         self.shell, self.namespace = shell, shell.user_ns
         self.logged = set()  # those that a run of this interpreter has changed
         self.is_installed = functools.cache(disk.is_installed)
+        self.displays = Displays()
         self.snapshots = {}
         self.refresh(set(), set())
 
@@ -76,7 +78,7 @@ class VariableUse:
             self.star_imports.append(name)
         elif is_name(name):
             if action in (LOAD, DELETE) or (action == MENTION and name in self.before):
-                if not self.is_replaced(name):
+                if name not in self.stored and not self.is_replaced(name):
                     self.read(name)
             if action == STORE or (action == DELETE and name in self.namespace):
                 self.stored.add(name)
@@ -93,14 +95,19 @@ class VariableUse:
 
     def read(self, name):
         is_builtin = name in vars(builtins) or name in PROVIDED
-        if name not in self.stored and (self.is_known(name) or not is_builtin):
+        if (variable := name.partition("[")[0]) in self.before:  # The user may have an Out of her own.
+            self.reads.add(variable)
+        elif (displayed := self.variables.displays.meant_by(name)) is not None:
+            self.reads.update(displayed)
+        elif self.is_known(name) or not is_builtin:
             self.reads.add(name)
 
     def assume(self, code, loaded, skipped, stored):
         """Takes in code that wasn't watched, and that ran after the names in `stored` had been set."""
         for name in (self.before.keys() if names(code, LOAD_ALL) else loaded) - stored:
-            if self.is_known(name):
-                self.reads.add(name)
+            is_ipythons = is_name(name) and name.partition("[")[0] in self.variables.shell.user_ns_hidden
+            if self.is_known(name) or is_ipythons:
+                self.read(name)
         for name in names(code, STORE) & self.before.keys():
             self.assumed[name] = self.assumed.get(name) or name not in skipped
         self.star_imports += names(code, STORE_ALL)
@@ -123,7 +130,14 @@ class VariableUse:
         held = [code for used in self.used() for code in used.functions.values()]
         return [inner for code in held + self.executed for inner in nested(code) if inner.co_name != "<module>"]
 
-    def finish(self, has_failed):
+    def shown(self, changes):
+        """The names under which IPython has kept what the run displayed."""
+        for name in changes & self.namespace.keys():
+            if re.fullmatch(r"_\d+", name) and self.variables.is_from_ipython(name, value := self.namespace[name]):
+                return {name, "_"} if self.namespace.get("_") is value else {name}
+        return set()
+
+    def finish(self, count, has_failed):
         """Returns the names of the variables that were read, and of those that were changed."""
         # A package can call a function that it was given earlier, as IPython does with a user's magic.
         if unexplained := self.called.difference(map(identity, self.functions())):
@@ -143,5 +157,9 @@ class VariableUse:
             name for name in before.keys() - changes
             if name not in after or before[name].digest != after[name].digest or before[name].opaque & opaque
         }
-        self.variables.logged |= changes | altered
-        return self.reads | altered, changes | altered
+
+        displays, shown = self.variables.displays, self.shown(changes)
+        reads = self.reads | displays.earlier_marks(self.reads) | (altered - shown - displays.marks.keys())
+        changes |= altered | shown | displays.take_in(count, shown, changes, altered)
+        self.variables.logged |= changes
+        return reads, changes
