@@ -10,6 +10,7 @@ const values: Str = embed "python/recorder/values.py"
 const displays: Str = embed "python/recorder/displays.py"
 const variables: Str = embed "python/recorder/variables.py"
 const watcher: Str = embed "python/recorder/watcher.py"
+const shared: Str = embed "python/recorder/shared.py"
 const recorder: Str = embed "python/recorder/recorder.py"
 
 // The recorder's Python modules. Each comes after those that it imports.
@@ -22,6 +23,7 @@ const modules: List<(Str, Str)> = [
   ("displays", displays),
   ("variables", variables),
   ("watcher", watcher),
+  ("shared", shared),
   ("recorder", recorder),
 ]
 

@@ -1,5 +1,5 @@
 """Which files are the user's, and what each logged one held when it was last seen."""
-import hashlib, os, site, stat, sys, sysconfig, time
+import hashlib, os, re, site, stat, sys, sysconfig, time
 
 FOLDER, SPECIAL, UNREADABLE, FORGOTTEN = "folder", "special", "unreadable", "forgotten"
 
@@ -19,6 +19,8 @@ class Disk:
         self.settled = {}  # the contents of the files that can't change without their stamps
         self.databases = set()
         self.kept_open = {}
+        self.is_anchored = False  # whether a replay in a copy would be in this very working folder
+        self.anchors = {self.folder: False}  # the same, for the earlier working folders
 
         installed = [sysconfig.get_path(name) for name in ("stdlib", "platstdlib", "purelib", "platlib", "scripts")]
         installed += [site.getusersitepackages(), os.path.join(sys.prefix, "pyvenv.cfg"), profile, "/proc", "/sys"]
@@ -47,6 +49,18 @@ class Disk:
         if path.startswith("/dev/") and not path.startswith("/dev/shm/"):
             return False
         return not (self.is_installed(path) or self.log.owns(os.path.realpath(path)))
+
+    def note_text(self, code):
+        """Once a cell has spelled out the folder, an absolute path may well have been typed."""
+        if re.search(rf"""[/'"]{re.escape(os.path.basename(self.folder))}(?![\w.-])""", code):
+            self.anchors = None
+
+    def note_move(self, path):
+        """An absolute path to an earlier working folder most likely came from os.getcwd()."""
+        anchors = {} if self.anchors is None else self.anchors
+        target = os.path.realpath(path)
+        is_anchored = anchors.get(target, True) if os.path.isabs(path) else self.is_anchored
+        self.is_anchored = anchors[target] = is_anchored
 
     def look(self, path):
         try:

@@ -75,7 +75,7 @@ class FileUse:
 
     def note_spelling(self, path, spelling):
         if not os.path.isabs(spelling):
-            here = os.path.relpath(os.getcwd(), self.disk.folder)
+            here = os.getcwd() if self.disk.is_anchored else os.path.relpath(os.getcwd(), self.disk.folder)
             spelling = os.path.normpath(os.path.join(here, spelling))
         if spelling.startswith(("/", "../")):
             self.spellings[path] = spelling

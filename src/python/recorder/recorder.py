@@ -3,13 +3,14 @@ import ast, contextlib, functools, os, sys, threading
 
 from .bytecode import LOAD
 from .disk import Disk
-from .files import FileUse
+from .files import FileUse, spelled
 from .logfile import Log, Trouble
+from .shared import CWD, CWD_EVENTS, SharedUse
 from .variables import Variables, VariableUse
 from .watcher import Watcher
 
 WORKER_EVENTS = ("os.fork", "_thread.start_new_thread", "_thread.start_joinable_thread")
-EVENTS = {*FileUse.HANDLERS, "exec", "pickle.find_class", "sys.settrace", *WORKER_EVENTS}
+EVENTS = {*FileUse.HANDLERS, "exec", "pickle.find_class", "sys.settrace", "os.chdir", *WORKER_EVENTS, *CWD_EVENTS}
 
 recorder = None  # An interpreter has one for life, even if it has stopped.
 
@@ -51,6 +52,8 @@ class Run:
         self.cell, self.own_threads = cell, own_threads
         self.files = FileUse(disk)
         self.variables = VariableUse(variables)
+        self.shared = SharedUse(disk)
+        self.logged = variables.logged
         self.watcher = None
         self.shown_error = None
         self.trouble = None  # why this run can't be logged
@@ -59,7 +62,7 @@ class Run:
         if event == "exec":
             if caller.f_code.co_qualname == "InteractiveShell.run_code":
                 self.end_statement()
-                self.watcher = Watcher(args[0], self.variables)
+                self.watcher = Watcher(args[0], self.variables, self.shared)
                 self.watcher.start()
             elif self.watcher and self.watcher.unwatched and "importlib" not in caller.f_code.co_filename:
                 self.watcher.stray.add(args[0])
@@ -69,6 +72,14 @@ class Run:
         elif event in WORKER_EVENTS:
             if self.watcher:
                 self.watcher.has_workers = True
+        elif event in CWD_EVENTS:
+            self.shared.reads.add(CWD)
+        elif event == "os.chdir":
+            path = spelled(args[0]) or "."
+            if not os.path.isabs(path):
+                self.shared.reads.add(CWD)
+            if os.path.isdir(path):
+                self.files.disk.note_move(path)
         elif event == "pickle.find_class":
             if args[0] == "__main__":
                 self.variables.note(LOAD, args[1].partition(".")[0])
@@ -86,7 +97,8 @@ class Run:
             for name in self.variables.before.keys() - shell.user_ns_hidden:
                 del self.variables.before[name]
         code = compile(shell.transform_cell(self.cell.raw_cell), "<cell>", "exec", ast.PyCF_ALLOW_TOP_LEVEL_AWAIT)
-        self.watcher = Watcher(code, self.variables)
+        self.watcher = Watcher(code, self.variables, self.shared)
+        self.shared.catch_up(code)
 
     def finish(self, result, count):
         """Returns the run's entry for the log."""
@@ -101,12 +113,14 @@ class Run:
         variables_read, variables_changed = self.variables.finish(count, has_failed=error is not None)
         open_files = set().union(*(used.open_files for used in self.variables.used()))
         files_read, files_changed = self.files.finish(open_files)
+        shared_read, shared_changed = self.shared.finish(self.logged, self.variables.words(), files_read or files_changed)
+        self.logged |= variables_changed | shared_changed
         entry = {
             "event": "run",
             "cell": str(getattr(self.cell, "cell_id", None) or "").strip(),
             "code": self.cell.raw_cell,
-            "reads": listed(variables=variables_read, files=files_read),
-            "changes": listed(variables=variables_changed, files=files_changed),
+            "reads": listed(variables=variables_read | shared_read, files=files_read),
+            "changes": listed(variables=variables_changed | shared_changed, files=files_changed),
             "error": None if error is None else describe(error),
         }
         return {field: value for field, value in entry.items() if value}
@@ -207,6 +221,7 @@ class Recorder:
         if self.run:
             raise Trouble("the last run's end wasn't reported")
         self.disk.log_outside_changes()
+        self.disk.note_text(cell.raw_cell)
         self.run = Run(cell, self.disk, self.variables, self.own_threads)
 
     def end(self, result):

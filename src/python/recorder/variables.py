@@ -130,6 +130,11 @@ class VariableUse:
         held = [code for used in self.used() for code in used.functions.values()]
         return [inner for code in held + self.executed for inner in nested(code) if inner.co_name != "<module>"]
 
+    def words(self):
+        """The names and strings in the code that the run may have run."""
+        codes = self.executed + self.functions()
+        return {word for code in codes for word in code.co_names + code.co_consts if type(word) is str}
+
     def shown(self, changes):
         """The names under which IPython has kept what the run displayed."""
         for name in changes & self.namespace.keys():
@@ -161,5 +166,4 @@ class VariableUse:
         displays, shown = self.variables.displays, self.shown(changes)
         reads = self.reads | displays.earlier_marks(self.reads) | (altered - shown - displays.marks.keys())
         changes |= altered | shown | displays.take_in(count, shown, changes, altered)
-        self.variables.logged |= changes
         return reads, changes

@@ -3,7 +3,7 @@
 Watching is slow, and can't be done in other threads or under a debugger. Code that isn't watched is
 taken to use every variable that it could have.
 """
-import inspect, sys
+import inspect, random, sys
 
 from .bytecode import DELETE, LOAD, MENTION, STORE, names, needed_from, nested, uses
 from .values import identity
@@ -14,7 +14,8 @@ BUDGET = 200_000  # calls and instructions for each statement, which take about 
 class Watcher:
     """IPython runs a cell as a series of top-level statements, and each has a watcher."""
 
-    def __init__(self, statement, variables):
+    def __init__(self, statement, variables, shared):
+        self.shared = shared
         self.statement, self.variables, self.namespace = statement, variables, variables.namespace
         self.stored_before = set(variables.stored)
         self.tracer, self.budget, self.calls = self.on_call, BUDGET, 0
@@ -41,7 +42,9 @@ class Watcher:
             return self.give_up(frame)
         if scope is self.namespace:
             return self.follow(frame)
-        if code.co_name == "<module>":
+        if scope is random.__dict__:
+            self.shared.on_random_call(frame)
+        elif code.co_name == "<module>":
             if "_oh" in scope:  # IPython fills in a magic's $x or {x} from a copy of the variables.
                 for inner in nested(code):
                     for name in names(inner, LOAD):
