@@ -11,6 +11,7 @@ const displays: Str = embed "python/recorder/displays.py"
 const variables: Str = embed "python/recorder/variables.py"
 const watcher: Str = embed "python/recorder/watcher.py"
 const shared: Str = embed "python/recorder/shared.py"
+const imports: Str = embed "python/recorder/imports.py"
 const recorder: Str = embed "python/recorder/recorder.py"
 
 // The recorder's Python modules. Each comes after those that it imports.
@@ -24,6 +25,7 @@ const modules: List<(Str, Str)> = [
   ("variables", variables),
   ("watcher", watcher),
   ("shared", shared),
+  ("imports", imports),
   ("recorder", recorder),
 ]
 

@@ -44,3 +44,33 @@ def a_replay_follows_the_working_folder():
         kernel.run(f"%cd {os.getcwd()}")
         kernel.run("open('out', 'w');")
     assert "may not protect" in howmade("replay", "log", "--file", "out").stderr
+
+
+@check
+def importing_my_module_again_needs_its_files_or_its_state():
+    write("lib/helper.py", "from deeper import n\nseen = []")
+    write("lib/deeper.py", "n = int(open('n').read())")
+    write("n", "3")
+    with Kernel() as kernel:
+        kernel.run("import sys; sys.path.append('lib')")
+        kernel.expect(
+            "files",
+            ("import deeper", "lib/deeper.py n", ""),
+            *[(code, "lib/deeper.py lib/helper.py n", "") for code in ("import helper", "from helper import n")],
+        )
+        expect_replayed("n", 3)
+        kernel.run("helper.seen.append(1)")
+        kernel.run("from helper import seen")
+        expect_replayed("seen", [1])
+
+        write("lib/deeper.py", "n = 4")
+        kernel.run("from deeper import n")
+    assert "needs the original file lib/deeper.py" in howmade("replay", "log", "--var", "n").stderr
+
+
+@check
+def a_package_keeps_the_submodules_of_earlier_runs():
+    with Kernel() as kernel:
+        for code in ["import xml.dom.pulldom", "import xml.etree", "x = xml.dom.pulldom.COMMENT"]:
+            kernel.run(code)
+    expect_replayed("x", "'COMMENT'")

@@ -3,6 +3,7 @@ import collections, dis, functools, re, types
 
 LOAD, STORE, DELETE = "load", "store", "delete"
 MENTION = "mention"  # It may be looked up by its name in a string.
+IMPORT = "import"  # The name is a module's.
 LOAD_ALL = "load all"
 STORE_ALL = "store all"  # The name is a module's, as in `from name import *`.
 
@@ -52,6 +53,7 @@ def uses(code):
             here += [Use(MENTION, name) for name in re.findall(mention, step.argval)]
         elif step.opname == "IMPORT_NAME":
             module = step.argval
+            here.append(Use(IMPORT, module))
         elif step.opname == "IMPORT_STAR" or step.argrepr == "INTRINSIC_IMPORT_STAR":
             here.append(Use(STORE_ALL, module))
         if here:

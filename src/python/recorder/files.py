@@ -28,6 +28,17 @@ def is_for_traceback(frame):
     return frame is not None
 
 
+def module_being_run(frame):
+    """The file of the innermost module whose top level is running, unless that's a cell."""
+    while frame and frame.f_code.co_name != "<module>":
+        frame = frame.f_back
+    return frame.f_code.co_filename if frame and frame.f_globals.get("__spec__") else None
+
+
+def is_importer(frame):
+    return frame.f_code.co_filename.startswith("<frozen importlib")
+
+
 def tree(path):
     """What to add to a path to name it, and each thing below it."""
     yield ""
@@ -51,6 +62,7 @@ class FileUse:
         self.disk = disk
         self.reads, self.changes = set(), set()  # absolute paths
         self.replaced = set()  # Nothing is left of what these held before the run.
+        self.imported = set()  # the reads that went into loading the user's modules
         self.created = set()  # These had to be absent.
         self.spellings = {}  # of the writes that a copy of the folder wouldn't protect
 
@@ -82,11 +94,8 @@ class FileUse:
 
     def is_package_setup(self, path, frame):
         """As it's imported, an installed package may use settings and caches of its own anywhere."""
-        if is_inside(path, self.disk.folder):
-            return False
-        while frame and frame.f_code.co_name != "<module>":
-            frame = frame.f_back
-        return frame is not None and self.disk.is_installed(frame.f_code.co_filename)
+        module = module_being_run(frame)
+        return module and self.disk.is_installed(module) and not is_inside(path, self.disk.folder)
 
     def read(self, path):
         if path and path not in self.replaced:
@@ -115,6 +124,9 @@ class FileUse:
             self.replace(path)
         else:
             self.read(path)
+            module = module_being_run(caller)
+            if is_importer(caller) or (module and not self.disk.is_installed(module)):
+                self.imported.add(path)
             if can_write and flags & os.O_APPEND:
                 self.changes.add(path)
 

@@ -3,9 +3,10 @@ import ast, contextlib, functools, os, sys, threading
 
 from .bytecode import LOAD
 from .disk import Disk
-from .files import FileUse, spelled
+from .files import FileUse, is_importer, spelled
+from .imports import ImportUse
 from .logfile import Log, Trouble
-from .shared import CWD, CWD_EVENTS, SharedUse
+from .shared import CWD, CWD_EVENTS, PATH, SharedUse
 from .variables import Variables, VariableUse
 from .watcher import Watcher
 
@@ -48,10 +49,11 @@ def listed(**kinds):
 
 
 class Run:
-    def __init__(self, cell, disk, variables, own_threads):
+    def __init__(self, cell, disk, variables, packages, own_threads):
         self.cell, self.own_threads = cell, own_threads
         self.files = FileUse(disk)
         self.variables = VariableUse(variables)
+        self.imports = ImportUse(packages, self.files, self.variables)
         self.shared = SharedUse(disk)
         self.logged = variables.logged
         self.watcher = None
@@ -64,7 +66,10 @@ class Run:
                 self.end_statement()
                 self.watcher = Watcher(args[0], self.variables, self.shared)
                 self.watcher.start()
-            elif self.watcher and self.watcher.unwatched and "importlib" not in caller.f_code.co_filename:
+            elif is_importer(caller):
+                if os.path.isfile(path := args[0].co_filename) and self.files.disk.is_mine(path):
+                    self.imports.on_load(args[0])
+            elif self.watcher and self.watcher.unwatched:
                 self.watcher.stray.add(args[0])
         elif event == "sys.settrace":
             if self.watcher:
@@ -90,6 +95,9 @@ class Run:
         if self.watcher:
             self.watcher.has_workers |= not self.own_threads.issuperset(threading.enumerate())
             self.watcher.finish()
+            self.imports.end_statement()
+        if self.files.imported:
+            self.shared.reads.add(PATH)
 
     def catch_up(self, shell):
         """The starting cell was already running, so what it has done is worked out from its text."""
@@ -131,6 +139,7 @@ class Recorder:
         self.shell, self.log = shell, log
         self.run = None
         self.has_stopped = False
+        self.packages = {}  # the user's own, by name
         self.own_threads = set(threading.enumerate())  # the interpreter's, which run none of the user's code
         self.lock = threading.RLock()  # A cell's threads open files too.
         self.is_in_event = False  # So does the recorder.
@@ -222,7 +231,7 @@ class Recorder:
             raise Trouble("the last run's end wasn't reported")
         self.disk.log_outside_changes()
         self.disk.note_text(cell.raw_cell)
-        self.run = Run(cell, self.disk, self.variables, self.own_threads)
+        self.run = Run(cell, self.disk, self.variables, self.packages, self.own_threads)
 
     def end(self, result):
         with self.lock:

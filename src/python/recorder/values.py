@@ -38,6 +38,11 @@ MACHINERY = set("""
 CACHING_PACKAGES = ("pathlib.", "pandas.", "pyarrow.")
 
 
+def scope_of(module):
+    """Unlike vars(), this doesn't wake a module that loads lazily."""
+    return object.__getattribute__(module, "__dict__") if issubclass(type(module), types.ModuleType) else {}
+
+
 def full_name(kind):
     return f"{about(kind, '__module__')}.{about(kind, '__qualname__')}".removeprefix("builtins.")
 
@@ -158,7 +163,7 @@ class Inspection:
         if issubclass(type(value), type):
             name = about(value, "__module__")
             return name == "__main__" or (name in sys.modules and self.is_mine(sys.modules[name]))
-        return self.is_my_scope(object.__getattribute__(value, "__dict__"))
+        return self.is_my_scope(scope_of(value))
 
     def is_my_scope(self, scope):
         path = scope.get("__file__")

@@ -1,7 +1,7 @@
 """The notebook's variables, and which of them one run reads and changes."""
 import builtins, functools, re, sys
 
-from .bytecode import DELETE, LOAD, LOAD_ALL, MENTION, STORE, STORE_ALL, names, nested
+from .bytecode import DELETE, IMPORT, LOAD, LOAD_ALL, MENTION, STORE, STORE_ALL, names, nested
 from .displays import Displays
 from .values import LARGE, Snapshot, identity
 
@@ -25,6 +25,7 @@ class Variables:
         self.shell, self.namespace = shell, shell.user_ns
         self.logged = set()  # those that a run of this interpreter has changed
         self.is_installed = functools.cache(disk.is_installed)
+        self.submodules = set()  # such as urllib.parse, if its import set the variable urllib
         self.displays = Displays()
         self.snapshots = {}
         self.refresh(set(), set())
@@ -42,8 +43,11 @@ class Variables:
                 taken[identity(value)] = old[name]
         for value in values.values():
             if identity(value) not in taken:
-                taken[identity(value)] = Snapshot(value, self.namespace, self.is_installed)
+                taken[identity(value)] = self.snapshot(value)
         self.snapshots = {name: taken[identity(value)] for name, value in values.items()}
+
+    def snapshot(self, value):
+        return Snapshot(value, self.namespace, self.is_installed)
 
     def current(self):
         return {name: value for name, value in list(self.namespace.items()) if self.is_mine(name, value)}
@@ -67,6 +71,8 @@ class VariableUse:
         self.reads, self.stored = set(), set()
         self.assumed = {}  # what unwatched code may have stored, and whether it must have unless it failed
         self.executed = []
+        self.imports = set()  # in this statement
+        self.submodules = set()
         self.star_imports = []
         self.scripts = []  # the variables of the scripts that %run copies to the notebook
 
@@ -74,6 +80,8 @@ class VariableUse:
         if action == LOAD_ALL:
             for each in self.before:
                 self.note(LOAD, each)
+        elif action == IMPORT:
+            self.imports.add(name)
         elif action == STORE_ALL:
             self.star_imports.append(name)
         elif is_name(name):
@@ -110,6 +118,7 @@ class VariableUse:
                 self.read(name)
         for name in names(code, STORE) & self.before.keys():
             self.assumed[name] = self.assumed.get(name) or name not in skipped
+        self.imports |= names(code, IMPORT)
         self.star_imports += names(code, STORE_ALL)
 
     def end_statement(self):
@@ -121,6 +130,7 @@ class VariableUse:
             self.stored.update(name for name in script.keys() & self.namespace if script[name] is self.namespace[name])
         self.star_imports, self.scripts = [], []
         self.stored.update(filter(self.is_replaced, self.assumed))
+        self.submodules.update(name for name in self.imports if "." in name)
 
     def used(self):
         return {self.before[name] for name in self.reads & self.before.keys()}
@@ -156,6 +166,10 @@ class VariableUse:
         before, after = self.before, self.variables.snapshots
         changes = {name for name in self.stored if is_name(name) and not HISTORY.fullmatch(name)}
         changes.update(name for name in after if name not in before or before[name].identity != after[name].identity)
+
+        # After `import urllib.parse`, urllib still has what an earlier `import urllib.request` put in it.
+        self.reads |= changes & {name.partition(".")[0] for name in self.variables.submodules - self.submodules}
+        self.variables.submodules.update(name for name in self.submodules if name.partition(".")[0] in changes)
 
         opaque = set().union(*(used.opaque for used in self.used()))
         altered = {
