@@ -12,6 +12,7 @@ const variables: Str = embed "python/recorder/variables.py"
 const watcher: Str = embed "python/recorder/watcher.py"
 const shared: Str = embed "python/recorder/shared.py"
 const imports: Str = embed "python/recorder/imports.py"
+const run: Str = embed "python/recorder/run.py"
 const recorder: Str = embed "python/recorder/recorder.py"
 
 // The recorder's Python modules. Each comes after those that it imports.
@@ -26,6 +27,7 @@ const modules: List<(Str, Str)> = [
   ("watcher", watcher),
   ("shared", shared),
   ("imports", imports),
+  ("run", run),
   ("recorder", recorder),
 ]
 

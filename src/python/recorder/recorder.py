@@ -1,17 +1,10 @@
 """Follows IPython's runs, and logs each one as it ends."""
-import ast, contextlib, functools, os, sys, threading
+import contextlib, functools, os, sys, threading
 
-from .bytecode import LOAD
 from .disk import Disk
-from .files import FileUse, is_importer, spelled
-from .imports import ImportUse
 from .logfile import Log, Trouble
-from .shared import CWD, CWD_EVENTS, PATH, SharedUse
-from .variables import Variables, VariableUse
-from .watcher import Watcher
-
-WORKER_EVENTS = ("os.fork", "_thread.start_new_thread", "_thread.start_joinable_thread")
-EVENTS = {*FileUse.HANDLERS, "exec", "pickle.find_class", "sys.settrace", "os.chdir", *WORKER_EVENTS, *CWD_EVENTS}
+from .run import EVENTS, Run, describe
+from .variables import Variables
 
 recorder = None  # An interpreter has one for life, even if it has stopped.
 
@@ -34,104 +27,6 @@ def start(name):
 
 def reason(error):
     return str(error) if isinstance(error, Trouble) else describe(error)
-
-
-def describe(error):
-    """An exception as the log has it. A message that can't be had as text is left out."""
-    with contextlib.suppress(Exception):
-        if message := str(error).encode().decode():
-            return f"{type(error).__name__}: {message}"
-    return type(error).__name__
-
-
-def listed(**kinds):
-    return {kind: sorted(names) for kind, names in kinds.items() if names}
-
-
-class Run:
-    def __init__(self, cell, disk, variables, packages, own_threads):
-        self.cell, self.own_threads = cell, own_threads
-        self.files = FileUse(disk)
-        self.variables = VariableUse(variables)
-        self.imports = ImportUse(packages, self.files, self.variables)
-        self.shared = SharedUse(disk)
-        self.logged = variables.logged
-        self.watcher = None
-        self.shown_error = None
-        self.trouble = None  # why this run can't be logged
-
-    def on_event(self, event, args, caller):
-        if event == "exec":
-            if caller.f_code.co_qualname == "InteractiveShell.run_code":
-                self.end_statement()
-                self.watcher = Watcher(args[0], self.variables, self.shared)
-                self.watcher.start()
-            elif is_importer(caller):
-                if os.path.isfile(path := args[0].co_filename) and self.files.disk.is_mine(path):
-                    self.imports.on_load(args[0])
-            elif self.watcher and self.watcher.unwatched:
-                self.watcher.stray.add(args[0])
-        elif event == "sys.settrace":
-            if self.watcher:
-                self.watcher.let_go(caller)
-        elif event in WORKER_EVENTS:
-            if self.watcher:
-                self.watcher.has_workers = True
-        elif event in CWD_EVENTS:
-            self.shared.reads.add(CWD)
-        elif event == "os.chdir":
-            path = spelled(args[0]) or "."
-            if not os.path.isabs(path):
-                self.shared.reads.add(CWD)
-            if os.path.isdir(path):
-                self.files.disk.note_move(path)
-        elif event == "pickle.find_class":
-            if args[0] == "__main__":
-                self.variables.note(LOAD, args[1].partition(".")[0])
-        else:
-            FileUse.HANDLERS[event](self.files, caller, *args)
-
-    def end_statement(self):
-        if self.watcher:
-            self.watcher.has_workers |= not self.own_threads.issuperset(threading.enumerate())
-            self.watcher.finish()
-            self.imports.end_statement()
-        if self.files.imported:
-            self.shared.reads.add(PATH)
-
-    def catch_up(self, shell):
-        """The starting cell was already running, so what it has done is worked out from its text."""
-        if self.cell.store_history and len(shell.history_manager.input_hist_raw) <= 2:  # It's the first.
-            for name in self.variables.before.keys() - shell.user_ns_hidden:
-                del self.variables.before[name]
-        code = compile(shell.transform_cell(self.cell.raw_cell), "<cell>", "exec", ast.PyCF_ALLOW_TOP_LEVEL_AWAIT)
-        self.watcher = Watcher(code, self.variables, self.shared)
-        self.shared.catch_up(code)
-
-    def finish(self, result, count):
-        """Returns the run's entry for the log."""
-        self.end_statement()
-        if self.trouble:
-            raise Trouble(self.trouble)
-        raised = result.error_in_exec if result.error_before_exec is None else result.error_before_exec
-        error = self.shown_error if raised is None else raised
-        if type(error) is NameError and self.watcher and self.watcher.unwatched:
-            self.variables.note(LOAD, error.name)
-
-        variables_read, variables_changed = self.variables.finish(count, has_failed=error is not None)
-        open_files = set().union(*(used.open_files for used in self.variables.used()))
-        files_read, files_changed = self.files.finish(open_files)
-        shared_read, shared_changed = self.shared.finish(self.logged, self.variables.words(), files_read or files_changed)
-        self.logged |= variables_changed | shared_changed
-        entry = {
-            "event": "run",
-            "cell": str(getattr(self.cell, "cell_id", None) or "").strip(),
-            "code": self.cell.raw_cell,
-            "reads": listed(variables=variables_read | shared_read, files=files_read),
-            "changes": listed(variables=variables_changed | shared_changed, files=files_changed),
-            "error": None if error is None else describe(error),
-        }
-        return {field: value for field, value in entry.items() if value}
 
 
 class Recorder:
