@@ -186,6 +186,7 @@ fn first_stop(forecast: Forecast, end: Size) -> Stop? {
         return Stop { cell, cause: :failed(run) }
       }
       :same_text(run) => for name in history.runs[run].reads {
+        if name.is_shared_state() { continue }
         was_set = history.source_before(run, name) is not none
         if was_set and history.source_before(forecast.step_of(cell), name) is none {
           return Stop { cell, cause: :unset(name) }

@@ -193,3 +193,8 @@ test "a cell isn't said to read what it no longer does" {
   expect compare(plan.make(history, :output(3)), notebook, Forecast(history, notebook)).differences
     == [:removed(0), :removed(1), :edited(2, 0)]
 }
+
+test "no cell stops for lack of a seed" {
+  draw = "draw: <random> -> <random>"
+  expect compared(["seed: -> <random>", draw, load, save], [draw, load, save]).verdict() == :unknown
+}

@@ -60,6 +60,7 @@ pub fn Forecast.new(take history: History, notebook: Notebook) -> Forecast {
   }
 
   var forecast = Forecast { twins: Twins(history), history, logged }
+  var count = 0  // IPython's, which skips blank cells
   for at, cell in notebook.cells {
     invariant forecast.logged == logged
       and forecast.bases.size == at
@@ -78,7 +79,8 @@ pub fn Forecast.new(take history: History, notebook: Notebook) -> Forecast {
       :guess(:never_ran)
     }
 
-    forecast.add_cell(cell, basis)
+    if not cell.code.is_blank() { count += 1 }
+    forecast.add_cell(cell, basis, count)
   }
 
   forecast
@@ -157,7 +159,8 @@ fn Forecast.choose_basis(self, code: Str, runs: [Size]) -> Basis {
 }
 
 fn Forecast.all_change_alike(self, runs: [Size], like: Size) -> Bool {
-  runs.all(at => @history.runs[at].changes == @history.runs[like].changes)
+  effects = @history.runs[like].effects()
+  runs.all(at => @history.runs[at].effects() == effects)
 }
 
 // Finds a variable that was set when `run` read it, and that the next cell would find unset.
@@ -165,7 +168,9 @@ fn Forecast.lacking_variable(self, run: Size) -> Name? {
   claim (result is not none) == lacks_variable(@history, run, @history.runs.size)
 
   @history.runs[run].reads.first_where(
-    name => @history.source_before(run, name) is not none and @history.source_now(name) is none
+    name => @history.source_before(run, name) is not none
+      and @history.source_now(name) is none
+      and not name.is_shared_state()
   )
 }
 
@@ -217,7 +222,7 @@ fn Forecast.has_todays_values(self, run: Size, names: [Name]) -> Bool {
   names.all(name => @are_twins(@history.source_before(run, name), @history.source_now(name)))
 }
 
-fn Forecast.add_cell(edit self, cell: Cell, basis: Basis) {
+fn Forecast.add_cell(edit self, cell: Cell, basis: Basis, count: Int) {
   proved require is_grounded(@history, @logged, @history.runs.size, cell.code, basis)
   claim @logged == old @logged
     and @bases == old @bases + [basis]
@@ -227,7 +232,12 @@ fn Forecast.add_cell(edit self, cell: Cell, basis: Basis) {
   bare = Run { code: cell.code, cell_id: cell.id }
   run = match basis {
     :no_code | :guess(:never_ran) => bare
-    :same_inputs(like) => Run { ..@history.runs[like], cell_id: cell.id }
+    :same_inputs(like) => Run {
+      ..bare,
+      reads: @history.runs[like].reads,
+      error: @history.runs[like].error,
+      changes: @history.runs[like].changes_as(count),
+    }
     :same_text(like)
       | :guess(
         :varying(like)
@@ -235,7 +245,11 @@ fn Forecast.add_cell(edit self, cell: Cell, basis: Basis) {
           | :failed_since(like, _)
           | :unfinished(like)
           | :earlier_edit(like)
-      ) => Run { ..bare, reads: @history.runs[like].reads, changes: @history.runs[like].changes }
+      ) => Run {
+        ..bare,
+        reads: @history.runs[like].reads,
+        changes: @history.runs[like].changes_as(count),
+      }
   }
 
   spec before = @history

@@ -32,7 +32,7 @@ spec fn bears_out(history: History, logged: Size, step: Size, run: Size, like: S
   run < history.runs.size
     and like < history.runs.size
     and if history.runs[run].error is none {
-      history.runs[run].changes == history.runs[like].changes
+      history.runs[run].effects() == history.runs[like].effects()
     } else {
       history.runs[run].was_interrupted() or (run < like and is_fluke(history, logged, step, run))
     }
@@ -44,7 +44,7 @@ spec fn agrees(history: History, logged: Size, step: Size, run: Size, like: Size
     and like < history.runs.size
     and if history.runs[run].error is none {
       not has_same_inputs(history, run, step)
-        and history.runs[run].changes == history.runs[like].changes
+        and history.runs[run].effects() == history.runs[like].effects()
         and lacks_variable(history, run, step) == lacks_variable(history, like, step)
     } else {
       not has_same_inputs(history, run, step) or is_fluke(history, logged, step, run)
@@ -66,7 +66,7 @@ spec fn follows(history: History, step: Run, basis: Basis) -> Bool {
     :no_code => step.reads.is_empty() and step.changes.is_empty() and step.error is none
     :same_inputs(like) | :same_text(like) => history.runs.get(like) is some(run)
       and step.reads == run.reads
-      and step.changes == run.changes
+      and (any count: Int { step.changes == run.changes_as(count) })
       and step.error == run.error
     :guess(_) => true
   }
@@ -93,7 +93,9 @@ spec fn has_same_values(history: History, run: Size, step: Size, names: [Name]) 
 // Whether something that was set when `run` read it would be unset at `step`.
 pub spec fn lacks_variable(history: History, run: Size, step: Size) -> Bool {
   run < history.runs.size and any name in history.runs[run].reads {
-    history.source_of(run, name) is not none and history.source_of(step, name) is none
+    history.source_of(run, name) is not none
+      and history.source_of(step, name) is none
+      and not name.is_shared_state()
   }
 }
 

@@ -12,6 +12,18 @@ pub fn Name.is_outside_folder(self) -> Bool {
   @kind == :file and (first is "" | ".." | "~" or first.ends_with(":"))
 }
 
+// Whether this is the recorder's name for state that no variable holds, such as <random>. Python
+// always has some such state, so no cell stops for lack of it.
+pub fn Name.is_shared_state(self) -> Bool {
+  @kind == :variable and @text is "<random>" | "<numpy.random>" | "<cwd>" | "<sys.path>"
+}
+
+// Whether IPython may keep a displayed value under this name, as it does under _ and _5.
+fn Name.is_for_display(self) -> Bool {
+  digits = @text.strip_prefix("_") else return false
+  @kind == :variable and digits.bytes.all(byte => byte.is_digit())
+}
+
 // One run of a cell. Its reads are of what was there when it began, so a change in place is both
 // a read and a change. A run that failed has an `error`, and lists what it did before that.
 pub data Run {
@@ -40,6 +52,36 @@ pub fn Run.exception(self) -> Str? {
 
 // A run that was stopped by hand got as far as chance took it, so it can't be repeated exactly.
 pub fn Run.was_interrupted(self) -> Bool { @exception() == "KeyboardInterrupt" }
+
+// If a recorded run displayed a value, or changed one that had been, it also changed a mark such as
+// _05. This returns IPython's count of runs from that mark.
+fn Run.display_count(self) -> Str? {
+  mark = try @changes.first_where(
+    name => name.text.starts_with("_0") and name.text.size > 2 and name.is_for_display()
+  )
+  mark.text.strip_prefix("_0")
+}
+
+// What the run changed, apart from the names that would be different each time.
+pub fn Run.effects(self) -> List<Name> {
+  if @display_count() is none {
+    @changes
+  } else {
+    @changes.filter(name => not name.is_for_display())
+  }
+}
+
+// What the run would have changed, had IPython given it this count.
+pub fn Run.changes_as(self, count: Int) -> List<Name> {
+  own = @display_count() else return @changes
+  @changes.map(name => match (name.kind, name.text.strip_suffix(own)) {
+    (:variable, some(start)) if start is "_" | "_0" => Name {
+      kind: :variable,
+      text: "{start}{count}",
+    }
+    else => name
+  })
+}
 
 // Whether no other run can be taken to make the same values.
 pub fn Run.is_unique(self) -> Bool { @is_outside or @was_interrupted() }

@@ -46,3 +46,14 @@ test "an error's kind is the last part of the name before its message" {
   expect run.exception() == kind and run.was_interrupted() == (kind == "KeyboardInterrupt")
   expect Run { code: "f()" }.exception() is none
 }
+
+test "only a run with the recorder's mark has names that change with IPython's count" {
+  shown = Name { kind: :variable, text: "_5" }
+  handwritten = Run { code: "df", changes: [shown, df] }
+  expect handwritten.effects() == [shown, df] and handwritten.changes_as(2) == [shown, df]
+
+  others = ["_05", "_15"].map(text => Name { kind: :variable, text })
+  recorded = Run { code: "df", changes: others + [shown, df] }
+  expect recorded.effects() == [df]
+  expect recorded.changes_as(2).map(name => name.text) == ["_02", "_15", "_2", "df"]
+}

@@ -6,7 +6,7 @@ import ./history { History, Name, Run }
 pub spec fn did_the_same(first: Run, second: Run) -> Bool {
   first.code == second.code
     and first.reads == second.reads
-    and first.changes == second.changes
+    and first.effects() == second.effects()
     and first.exception() == second.exception()
     and not first.is_unique()
     and not second.is_unique()
@@ -59,7 +59,7 @@ pub spec fn Twins.cover(self, history: History, count: Int) -> Bool {
 spec fn Twins.is_recipe(self, history: History, at: Size, recipe: Recipe) -> Bool {
   run = history.runs.get(at) else return false
   recipe.code == run.code
-    and recipe.changes == run.changes
+    and recipe.changes == run.effects()
     and recipe.exception == run.exception()
     and recipe.is_unique == run.is_unique()
     and recipe.inputs.size == run.reads.size
@@ -104,7 +104,7 @@ fn Twins.recipe_of(self, history: History, at: Size) -> Recipe {
   Recipe {
     code: run.code,
     inputs,
-    changes: run.changes,
+    changes: run.effects(),
     exception: run.exception(),
     is_unique: run.is_unique(),
   }

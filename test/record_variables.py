@@ -159,3 +159,18 @@ def a_displayed_value_feeds_only_the_runs_that_reuse_it():
     )
     for name, value in {"a": [1, 2], "b": "fivefive", "c": [1, 2], "d": {3: [1, 2], 5: "five"}}.items():
         expect_replayed(name, repr(value))
+
+
+@check
+def compare_minds_the_number_of_an_output_only_if_a_cell_uses_it():
+    def verdict(name, *cells):
+        write("notebook", json.dumps({"cells": [{"cell_type": "code", "source": cell} for cell in cells]}))
+        return howmade("compare", "log", "notebook", "--var", name).returncode
+
+    cells = ["rows = [1]", "rows", "rows.append(2)", "len(rows)", "n = _; n"]
+    with Kernel() as kernel:
+        for cell in cells + ["x = Out[6]", START] + cells:
+            kernel.run(cell)
+    assert verdict("n", START, *cells) == 0
+    assert verdict("x", START, "", *cells, "x = Out[6]") == 0
+    assert verdict("x", START, "# This cell takes a number.", *cells, "x = Out[6]") == 1
