@@ -83,6 +83,13 @@ def what_cannot_be_inspected_is_changed_by_use_unless_it_is_a_module():
 
 
 @check
+def a_compiled_function_is_not_changed_by_use():
+    with Kernel() as kernel:
+        if kernel.run("from yaml._yaml import get_version") == "":  # It's written in Cython, as much of pandas is.
+            assert kernel.changes("get_version();") == []
+
+
+@check
 def a_file_that_stays_open_is_used_through_its_variable():
     write("raw", "1\n2\n")
     with Kernel() as kernel:

@@ -184,7 +184,8 @@ class Inspection:
             return [*keys, *gc.get_referents(*group)]
         if name in WRAPPERS or issubclass(native, (BaseException, types.ModuleType)):
             return gc.get_referents(*group)
-        if CONSTANTS.isdisjoint(map(full_name, about(native, "__mro__"))):
+        is_compiled_function = "cython_function" in name  # Each version of Cython has a type of its own.
+        if CONSTANTS.isdisjoint(map(full_name, about(native, "__mro__"))) and not is_compiled_function:
             return [kind, *(part for value in group for part in self.contents_of_one(native, name, value))]
 
         if self.is_lasting and kind is native:
