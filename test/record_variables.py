@@ -94,6 +94,8 @@ def magics_and_names_in_strings_count():
         ("globals()['x'] = globals()['b']", "b", "x"),
         ("x = globals().get('b')", "a b n x", "x"),
         ("query = print; query('cm < @a')", "a", "query"),
+        ("%macro again 2", "", "again"),
+        ("again", "again", "a b"),
     )
 
 

@@ -4,6 +4,7 @@ import collections, dis, functools, re, types
 LOAD, STORE, DELETE = "load", "store", "delete"
 MENTION = "mention"  # It may be looked up by its name in a string.
 IMPORT = "import"  # The name is a module's.
+ASSIGN_INTO = "assign into"  # as in name.a.b = 1 or name.a["b"] = 1
 LOAD_ALL = "load all"
 STORE_ALL = "store all"  # The name is a module's, as in `from name import *`.
 
@@ -37,13 +38,16 @@ def uses(code):
     found, module = {}, None
     for at, (offset, step) in enumerate(steps):
         verb, _, scope = step.opname.partition("_")
-        ahead = [following for _, following in steps[at + 1:at + 4]]
+        ahead = [following for _, following in steps[at + 1:at + 8]]
         here = []
         if verb in ACTIONS and scope in ("NAME", "GLOBAL"):
             name = step.argval
             if verb == "LOAD" and name == "Out" and type(number := use_of_item(ahead).name) is int:
                 name = f"Out[{number}]"
             here.append(Use(ACTIONS[verb], name, scope == "NAME"))
+            next_names = " ".join(following.opname for following in ahead)
+            if verb == "LOAD" and re.match(r"(LOAD_ATTR )*(STORE_ATTR|LOAD_\w+ STORE_SUBSCR)", next_names):
+                here.append(Use(ASSIGN_INTO, name, scope == "NAME"))
             getters = ("globals", "locals", "vars", "dir") if scope == "NAME" else ("globals",)
             if verb == "LOAD" and step.argval in getters and (ahead[0].opname, ahead[0].arg) == ("CALL", 0):
                 here.append(use_of_item(ahead[1:]))

@@ -1,7 +1,7 @@
 """One run, from its first statement to its entry in the log."""
 import ast, contextlib, os, threading
 
-from .bytecode import LOAD
+from .bytecode import LOAD, MENTION
 from .files import FileUse, is_importer, spelled
 from .imports import ImportUse
 from .logfile import Log, Trouble
@@ -36,6 +36,7 @@ class Run:
         self.watcher = None
         self.shown_error = None
         self.trouble = None  # why this run can't be logged
+        self.variables.note(MENTION, cell.raw_cell.strip())  # It may be a macro, which IPython expands.
 
     def on_event(self, event, args, caller):
         if event == "exec":

@@ -1,7 +1,7 @@
 """The notebook's variables, and which of them one run reads and changes."""
-import builtins, functools, re, sys
+import builtins, functools, re, sys, types
 
-from .bytecode import DELETE, IMPORT, LOAD, LOAD_ALL, MENTION, STORE, STORE_ALL, names, nested
+from .bytecode import ASSIGN_INTO, DELETE, IMPORT, LOAD, LOAD_ALL, MENTION, STORE, STORE_ALL, names, nested
 from .displays import Displays
 from .values import LARGE, Snapshot, identity
 
@@ -26,6 +26,7 @@ class Variables:
         self.logged = set()  # those that a run of this interpreter has changed
         self.is_installed = functools.cache(disk.is_installed)
         self.submodules = set()  # such as urllib.parse, if its import set the variable urllib
+        self.configured = set()  # each module that was assigned into, as its identity and the code that did it
         self.displays = Displays()
         self.snapshots = {}
         self.refresh(set(), set())
@@ -73,6 +74,7 @@ class VariableUse:
         self.executed = []
         self.imports = set()  # in this statement
         self.submodules = set()
+        self.configured = set()
         self.star_imports = []
         self.scripts = []  # the variables of the scripts that %run copies to the notebook
 
@@ -80,6 +82,9 @@ class VariableUse:
         if action == LOAD_ALL:
             for each in self.before:
                 self.note(LOAD, each)
+        elif action == ASSIGN_INTO:
+            if issubclass(type(value := self.namespace.get(name)), types.ModuleType):
+                self.configured.add((identity(value), self.executed[-1]))
         elif action == IMPORT:
             self.imports.add(name)
         elif action == STORE_ALL:
@@ -118,8 +123,9 @@ class VariableUse:
                 self.read(name)
         for name in names(code, STORE) & self.before.keys():
             self.assumed[name] = self.assumed.get(name) or name not in skipped
-        self.imports |= names(code, IMPORT)
-        self.star_imports += names(code, STORE_ALL)
+        for action in (ASSIGN_INTO, IMPORT, STORE_ALL):
+            for name in names(code, action):
+                self.note(action, name)
 
     def end_statement(self):
         """A star import or %run sets many variables at once, perhaps to the values that they had."""
@@ -171,10 +177,16 @@ class VariableUse:
         self.reads |= changes & {name.partition(".")[0] for name in self.variables.submodules - self.submodules}
         self.variables.submodules.update(name for name in self.submodules if name.partition(".")[0] in changes)
 
+        # A module also keeps what other code has assigned into it.
+        kept = {module for module, _ in self.variables.configured - self.configured}
+        self.reads.update(name for name in changes & before.keys() & after.keys() if after[name].identity in kept)
+        self.variables.configured |= self.configured
+
         opaque = set().union(*(used.opaque for used in self.used()))
         altered = {
             name for name in before.keys() - changes
             if name not in after or before[name].digest != after[name].digest or before[name].opaque & opaque
+            or any(before[name].identity == module for module, _ in self.configured)
         }
 
         displays, shown = self.variables.displays, self.shown(changes)
