@@ -1,7 +1,9 @@
 # Notes
 
 ## Open questions
-None.
+- **Should `compare` know which reads are only a holder's?** After `b = a`, the run `a.append(1)` reads and changes b too, as the table asks. If the cell `b = a` is deleted, `compare` says that the notebook would stop for lack of b, though it wouldn't.
+- **Should "This assumes that" leave out an input that the log shows has changed?** If a deleted cell made staged.csv from raw.csv, the verdict doesn't rest on raw.csv. It's still listed as "hasn't changed" after an outside change, as it is after a run's.
+- **Should an interpreter be able to switch logs?** Starting with a second LOG is refused, and the first goes on, since either log would otherwise have a gap.
 
 ## Rules that must always hold
 1. Every read is tied to the latest earlier write that it could have seen.
@@ -28,6 +30,16 @@ None.
 - Each outside change is a version of its own. Later reads are tied to it, across restarts, until the file's next change. For a replay it's an input, and the run that wrote the file earlier isn't needed.
 - Each version that a replay needs and that's gone gets a caution, which names the file's latest change.
 - A `--file` result that was last changed outside is refused, with the `--after` that finds a run's last version before that, if any. `--after N` comes before any outside change that follows run N.
+- A refusal to record is printed on standard error, and doesn't fail the cell. A log with a line that isn't JSON is refused too. A last line that's whole, but has no line break, isn't cut.
+- Recording stops if anything else changes, moves or replaces LOG, or if I interrupt it while it's logging.
+- If LOG.seen is lost or out of date, every file in a recorded log counts as changed outside. In a handwritten log, only a file that's over two seconds newer than the log does.
+- A log with no folder is continued without one, and new files get relative names.
+- A blank cell isn't logged, and nor is a temporary file that one run makes and removes. Making a folder doesn't feed later writes into it.
+- A logged file that a shell command deletes, or adds to the end of, counts as read too.
+- A recorded write keeps a spelling that leads out of the folder, so it gets that caution. So does a write after moving to a folder by a typed absolute path.
+- Importing my own module again reads its files. If they or the module have changed since it was loaded, it reads the variables that hold the module instead, or else an unset `<module NAME>`, which brings a caution.
+- Seeding `random` before any draw doesn't depend on earlier draws. Seeding NumPy does, and isn't logged if the run ends on the same state as it began.
+- In a recorded log, `compare` gives a cell's displayed value the number of its place among the code cells that aren't blank. So `Out[5]`, `__`, or a `_` that was changed in place, is the same only if the numbers are. No cell is said to stop for lack of `<random>`, `<numpy.random>`, `<cwd>` or `<sys.path>`.
 - Runs are numbered from 1, and restarts and outside changes aren't counted. Cells are numbered from 1 at the top, and Markdown cells are counted.
 - If a run changed more than five variables, or more than five files, `runs` gives their number. `trace --run` names them all. An outside change's files are counted in the same way.
 - Blank lines in the log are skipped. An unknown field, or a last line that was cut short, is damage.

@@ -1,6 +1,6 @@
 # howmade
 
-How was that result made? `howmade` reads the log of a notebook's cell runs, and traces a file, a variable or a run's output back through the exact values that fed it, including cells that have since been edited or deleted. It prints a Python script that repeats those runs, and explains where running today's notebook from the top would use different inputs.
+How was that result made? `howmade` records a log of a notebook's cell runs, and traces a file, a variable or a run's output back through the exact values that fed it, including cells that have since been edited or deleted. It prints a Python script that repeats those runs, and explains where running today's notebook from the top would use different inputs.
 
 Build it with `stet release -o out/howmade`, and put out/ on your PATH.
 
@@ -22,15 +22,51 @@ The last one prints, among other things:
 - **`trace` and `replay`** don't need the notebook. With it, they mark the runs whose cells were edited or deleted.
 - **The script** starts a new interpreter at each restart, and uses IPython if it's installed, so that magics work. A run that failed has to fail in the same way again, and the others have to finish, or the script stops and exits with 1. It writes the files that those runs wrote, so **run it in a copy of the notebook's folder**. A copy doesn't protect a file that a run spelled as `../data/a.csv` or `/p/a.csv`, even if it's in the folder, and you get a caution for each of those that it writes. A run that reads by such a name gets the real file too, and not the copy's, with no caution. `howmade` itself runs nothing and changes no file.
 - **A replayed failure** has to match the log's message as well as its kind. Their first lines are compared, without the spaces at their ends. Any two addresses such as `0x7f3a` count as equal, and so do the log's folder and the replay's. The kind is enough for a syntax error, or if the log has no message. **A match doesn't prove that the run got as far** as it did, since a loop can fail with the same words on an earlier item. To waive one run's message, delete `, message='…'` from the end of its step in the script.
-- **`compare`** exits with 0 if the notebook would use the same code and inputs, 1 if it finds a difference, and 3 if the log can't tell, as when a cell has never run on the inputs that it would get. If it expects a cell to fail, but the log doesn't show what a cell above it would do, it says that the notebook "may stop", which isn't a difference. It takes the same code with the same inputs to give the same values, so it can't see unseeded random numbers, the clock, or a file that was changed outside the notebook.
+- **`compare`** exits with 0 if the notebook would use the same code and inputs, 1 if it finds a difference, and 3 if the log can't tell, as when a cell has never run on the inputs that it would get. If it expects a cell to fail, but the log doesn't show what a cell above it would do, it says that the notebook "may stop", which isn't a difference. It takes the same code with the same inputs to give the same values, so it can't see unseeded random numbers, the clock, or an outside change that isn't in the log yet.
 - Every command exits with 2 for a bad argument, log or notebook.
 
+## Recording
+In the notebook's folder:
+
+    howmade record log.jsonl > record.py
+
+Then make this the notebook's first cell, or paste the script there:
+
+    %run record.py
+
+From then on, each run is appended to log.jsonl as it ends. It needs IPython or Jupyter on Python 3.11 or later, and not Windows. It prints nothing unless it refuses to start, or has to stop. After it has stopped, restart the interpreter to record again. Keep log.jsonl.seen with the log: it says what the files last held, so that a change between interpreters is noticed.
+
+Besides your own variables, a recorded log has these:
+- `_` and `_5` for a displayed value, and `_05`, which marks the run that displayed or changed it.
+- `<random>` and `<numpy.random>` for the shared random numbers, `<cwd>` for the working folder, and `<sys.path>`. Drawing from `random` with no seed brings a caution that `<random>` was unset.
+
+**The delay**, measured with a million rows in memory:
+
+| The rows | A cell that uses them | A cell that doesn't |
+|-|-|-|
+| Lists of two strings | 0.8 s | 0.02 s |
+| Dicts of three values | 1.4 s | 0.02 s |
+| Objects with two attributes | 2 s | 0.04 s |
+
+A second list of the same rows doubles the first figure. A slow statement also takes about 0.1 s longer, and each logged file is read through at the start and whenever it changes.
+
+**What recording can't see.** A replay that depends on one of these may differ, or stop, with no caution.
+- What a shell command or another process reads, and the files that it writes if they aren't in the log yet. The same goes for a package that opens files from C, as pyarrow and h5py may, apart from sqlite3.
+- Listing a folder, or asking whether a file exists, as a failed import does.
+- State inside installed packages, such as pyplot's current figure, `%env`, and shared random numbers other than `random`'s and NumPy's. A plain assignment such as `os.environ["A"] = "1"` does count as a change to `os`.
+- A variable that a package looks up by its name, as in a formula or in SQL. `eval`, `globals()`, a magic's `$x` and a query's `@x` are seen.
+- The clock, the network, `input()`, unseeded random numbers, and the order of a set of strings.
+- Code that runs between cells, such as a widget's callback or a thread that's left running, and any files that the starting cell uses above the script. Variables from before the starting cell count as unset, which does bring a caution.
+
+**Where it logs too much.** A statement is watched for its first 200,000 or so steps. After that, and in threads, forked workers, deep recursion or a debugger, code is taken to use every variable that it could have. A replay then has more runs than it needs, and `compare` may find a difference that doesn't matter.
+
 ## The log
-It has one JSON object on each line, oldest first. `howmade` doesn't record it.
+It has one JSON object on each line, oldest first. You can also write it by hand.
 
     {"event": "folder", "path": "/home/ada/heights"}
     {"event": "run", "cell": "load", "code": "df = pd.read_csv('raw.csv')", "reads": {"variables": ["pd"], "files": ["raw.csv"]}, "changes": {"variables": ["df"]}}
     {"event": "restart"}
+    {"event": "outside", "files": ["raw.csv"]}
     {"event": "run", "code": "df.head()", "reads": {"variables": ["df"]}, "error": "NameError: name 'df' is not defined"}
 
 | A run's field | What it holds |
@@ -40,6 +76,8 @@ It has one JSON object on each line, oldest first. `howmade` doesn't record it.
 | `reads` | The `variables` and `files` from before the run that it used or tried to use, even through a function that it called. A file that had to be absent, as for `os.mkdir`, counts. |
 | `changes` | Those that it set, changed or deleted. A change in place, an append or a deletion goes in `reads` too. |
 | `error` | If it failed, the exception's name, and then any message after a colon. That includes an error which a magic such as `%%time` only showed. The lists have what it did before that. |
+
+**An outside change** names files that no logged run changed, such as a newer download. It has to name one, and to come after a run. Later reads are tied to it, and a replay takes that version as an input, with a caution if it's gone. A `--file` that was last changed outside is refused, with any `--after` that finds a run's version.
 
 **The folder** is the notebook's. Its line may be left out, but if it's there, it has to come first and have an absolute path.
 - Relative names start from that folder, in `--file` too. So in /p, a.csv, /p/a.csv and ../p/a.csv are one file. A file inside the folder is shown by its relative name, and one outside by its absolute name.
@@ -51,16 +89,18 @@ It has one JSON object on each line, oldest first. `howmade` doesn't record it.
 The proofs take the log's word for what each run read and changed. They cover the calls that return, so they don't rule out a crash: indexes are checked at run time.
 
 **Proved of the log**
-- It's refused if some line can't be read as a run, a restart or the folder, or gives the folder too late, and no other line is called damage. If it's accepted, every run and restart is kept, in order. Reading a single line is only tested, and so are taking the folder from it, matching the spellings of a file's name and telling which logs need a folder.
-- Each read is tied to the latest earlier write that it could have seen. A variable is never tied to a write from before a restart, and a file's tie ignores restarts.
+- It's refused if some line can't be read as a run, a restart, an outside change or the folder, or gives the folder too late or an outside change before any run, and no other line is called damage. If it's accepted, every run, restart and outside change is kept, in order. Reading a single line is only tested, and so are taking the folder from it, matching the spellings of a file's name and telling which logs need a folder.
+- Each read is tied to the latest earlier write that it could have seen. A variable is never tied to a write from before a restart, and a file's tie ignores restarts. No read is tied to a write from before an outside change that preceded it.
 
 **Proved of a trace or a replay**
-- A result is refused exactly if the log doesn't have it.
-- The chosen runs end with the one that made the result. They are every run that fed it, failed or not, and no other, each once and in order. Leaving the other runs out doesn't change which write any of them reads.
+- A result is refused exactly if the log doesn't have it, or it was last changed outside. Any `--after` that the refusal suggests does find a run's version.
+- The chosen runs end with the one that made the result. They are every run that fed it, failed or not, and no other, each once and in order. Leaving the other runs out doesn't change which run's write any of them reads.
 - The script has a step for each of those runs, in order. A step begins with `restart()` exactly if the log has a restart since the step before, so two runs share an interpreter exactly if they did in the log. Quoting a run's text in its step, and what Python does with the script, are only tested.
-- The inputs and the cautions are exactly those that NOTES.md calls for. If there's no caution, each file that the replay writes is written last by the same run as in the log, and all that it reads is either written by the replay or is a file that no run has changed. Printing them is only tested, and so is finding the writes whose spellings lead out of the folder.
+- The inputs and the cautions are exactly those that NOTES.md calls for. If there's no caution, each file that the replay writes is written last by the same run as in the log, and all that it reads is either written by the replay or is a version that the log leaves on the disk and the replay doesn't overwrite. Printing them is only tested, and so is finding the writes whose spellings lead out of the folder.
 
 **Proved of `compare`**
+
+In a recorded log, "the same changes" leaves out the names of displayed values. Telling those apart, and giving a cell today's number, are only tested.
 - A cell that isn't in doubt either has only comments, or is taken to act like a logged run of its exact text. If that run had today's inputs and finished, then every finish on them changed the same things, and only an interruption has stopped the cell on them since.
 - Given what the cells are taken to do, the verdict is "same" exactly if all of these hold:
   - The cell that would make the result has the same text and inputs as the run that did, all the way back.
@@ -70,7 +110,8 @@ The proofs take the log's word for what each run read and changed. They cover th
 - If no cell would make the result from the same text and inputs, at least one difference is listed. That the listed ones are the right ones is only tested, and so is that a cell isn't doubted without need.
 
 **Only tested**
-- A toy interpreter runs random sessions, with and without ids, some with a folder and many spellings of each file, and then their replay scripts and their notebooks. What happens is checked against the replays, inputs, cautions, verdicts, stops and the reads that `compare` blames, for `--file`, `--var`, `--after` and `--run`. Some of its cells depend on their data, and some runs fail by chance.
+- A toy interpreter runs random sessions, with and without ids, some with a folder and many spellings of each file, and then their replay scripts and their notebooks. What happens is checked against the replays, inputs, cautions, verdicts, stops and the reads that `compare` blames, for `--file`, `--var`, `--after` and `--run`. Some of its cells depend on their data, some runs fail by chance, and some files change outside.
 - Example tests cover the command line, the exit codes, reading the notebook, telling comments from code, reading an error's kind, and the wording.
 - Scripts are run in Python, and in IPython if that's installed. There they're checked against random sessions of IPython itself, and with errors under its magics. Random pairs of messages check which failures they go past.
+- The recorder is Python, so nothing about it is proved. It's run in real IPython 8.12 on Python 3.11, on Linux, with the heights example and with cells whose reads and changes are known. Random sessions have to compute the same with and without it, and their replays have to repeat them. **It hasn't been run under Jupyter's kernel, or with NumPy or pandas,** though it has code for them.
 - Size: the tests use a log of 100,000 runs. By hand, a million runs (330 MB) took about 3 seconds and up to 1 GB of memory for each command, or 1.3 GB if each run had files of its own.
