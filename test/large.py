@@ -48,3 +48,14 @@ for start in ["", json.dumps({"event": "folder", "path": "/p"})]:
             print(json.dumps({"event": "run", "code": "f()", "reads": reads, "changes": changes}), file=log)
 
     assert output(0, "trace", "log", "--run", str(RUNS)).count("\nCaution: ") == RUNS
+
+# Each run reads a new outside version of one file, and all but the last of those are gone.
+with open("log", "w") as log:
+    print(json.dumps({"event": "run", "code": "total = 0", "changes": total}), file=log)
+    for at in range(RUNS // 2):
+        print(json.dumps({"event": "outside", "files": ["raw.csv"]}), file=log)
+        reads = {**total, "files": ["raw.csv"]}
+        print(json.dumps({"event": "run", "code": code(at % CELLS), "reads": reads, "changes": total}), file=log)
+
+assert output(0, "trace", *choice).count("\nCaution: ") == RUNS // 2 - 1
+assert f"as changed outside the notebook after run {RUNS // 2}." in output(1, "compare", *choice)
