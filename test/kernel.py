@@ -96,6 +96,27 @@ def expect_replayed(name, value):
     assert shown.endswith(f"{name} = {value}\n"), (shown, value)
 
 
+def compare(name, *cells):
+    """Compares a variable with a notebook of these cells."""
+    write("notebook", json.dumps({"cells": [{"cell_type": "code", "source": cell} for cell in cells]}))
+    return howmade("compare", "log", "notebook", "--var", name)
+
+
+def expect_verdict(exit_code, name, *cells):
+    """Returns what `compare` said of a notebook that has the starting cell and then these."""
+    done = compare(name, START, *cells)
+    assert done.returncode == exit_code, (cells, done.stdout, done.stderr)
+    return done.stdout
+
+
+def record(*cells):
+    """Runs these cells in a new interpreter."""
+    with Kernel() as kernel:
+        for cell in cells:
+            printed = kernel.run(cell)
+            assert "error" not in entries()[-1] and "howmade" not in printed, printed
+
+
 def check(test):
     """Runs a test in a new folder, which has the script that records to `log`."""
     if not importlib.util.find_spec("IPython"):

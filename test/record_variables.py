@@ -1,7 +1,7 @@
 #!/usr/bin/env python3
 """The variables that a recorded run reads and changes."""
 import json, pathlib, shutil
-from kernel import START, Kernel, check, entries, expect_replayed, howmade, read, replay, write
+from kernel import START, Kernel, check, entries, expect_replayed, expect_verdict, howmade, read, replay, write
 
 EXAMPLES = pathlib.Path(__file__).resolve().parent.parent / "examples"
 
@@ -165,14 +165,10 @@ def a_displayed_value_feeds_only_the_runs_that_reuse_it():
 
 @check
 def compare_minds_the_number_of_an_output_only_if_a_cell_uses_it():
-    def verdict(name, *cells):
-        write("notebook", json.dumps({"cells": [{"cell_type": "code", "source": cell} for cell in cells]}))
-        return howmade("compare", "log", "notebook", "--var", name).returncode
-
     cells = ["rows = [1]", "rows", "rows.append(2)", "len(rows)", "n = _; n"]
     with Kernel() as kernel:
         for cell in cells + ["x = Out[6]", START] + cells:
             kernel.run(cell)
-    assert verdict("n", START, *cells) == 0
-    assert verdict("x", START, "", *cells, "x = Out[6]") == 0
-    assert verdict("x", START, "# This cell takes a number.", *cells, "x = Out[6]") == 1
+    expect_verdict(0, "n", *cells)
+    expect_verdict(0, "x", "", *cells, "x = Out[6]")
+    expect_verdict(1, "x", "# This cell takes a number.", *cells, "x = Out[6]")
