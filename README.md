@@ -56,6 +56,7 @@ A second list of the same rows doubles the first figure. A slow statement also t
 - State inside installed packages, such as pyplot's current figure, `%env`, and shared random numbers other than `random`'s and NumPy's. A plain assignment such as `os.environ["A"] = "1"` does count as a change to `os`.
 - A variable that a package looks up by its name, as in a formula or in SQL. `eval`, `globals()`, a magic's `$x` and a query's `@x` are seen.
 - The clock, the network, `input()`, unseeded random numbers, and the order of a set of strings.
+- The variables that your functions use in a thread which a package starts from C.
 - Code that runs between cells, such as a widget's callback or a thread that's left running, and any files that the starting cell uses above the script. Variables from before the starting cell count as unset, which does bring a caution.
 
 **Where it logs too much.** A statement is watched for its first 200,000 or so steps. After that, and in threads, forked workers, deep recursion or a debugger, code is taken to use every variable that it could have. A replay then has more runs than it needs, and `compare` may find a difference that doesn't matter.

@@ -1,7 +1,7 @@
 #!/usr/bin/env python3
 """The variables that a cell uses through its threads."""
 import itertools
-from kernel import check, expect_replayed, expect_verdict, record
+from kernel import Kernel, check, expect_replayed, expect_verdict, record
 
 DEFINE, CHANGE = "k = 1\ndef f(x): return x * k", "k = 3"
 
@@ -56,3 +56,10 @@ def a_replay_repeats_a_result_whichever_thread_or_process_worked_it_out():
         results.append(f"r{number}")
     record(*cells, f"found = [{', '.join(results)}]")
     expect_replayed("found", list(range(1, len(results) + 1)))
+
+
+@check
+def a_variable_that_a_thread_lacked_is_read():
+    with Kernel() as kernel:
+        kernel.run(IMPORTS + JOBS[0])
+        kernel.expect("variables", (WAYS[0][0], "ThreadPoolExecutor job k", "pool"))

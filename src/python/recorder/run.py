@@ -1,5 +1,5 @@
 """One run, from its first statement to its entry in the log."""
-import ast, contextlib, os, threading
+import ast, contextlib, os
 
 from .bytecode import LOAD, MENTION
 from .files import FileUse, is_importer, spelled
@@ -42,7 +42,7 @@ class Run:
         if event == "exec":
             if caller.f_code.co_qualname == "InteractiveShell.run_code":
                 self.end_statement()
-                self.watcher = Watcher(args[0], self.variables, self.shared)
+                self.watcher = Watcher(args[0], self.variables, self.shared, self.own_threads)
                 self.watcher.start()
             elif is_importer(caller):
                 if os.path.isfile(path := args[0].co_filename) and self.files.disk.is_mine(path):
@@ -71,7 +71,6 @@ class Run:
 
     def end_statement(self):
         if self.watcher:
-            self.watcher.has_workers |= not self.own_threads.issuperset(threading.enumerate())
             self.watcher.finish()
             self.imports.end_statement()
         if self.files.imported:
@@ -83,7 +82,7 @@ class Run:
             for name in self.variables.before.keys() - shell.user_ns_hidden:
                 del self.variables.before[name]
         code = compile(shell.transform_cell(self.cell.raw_cell), "<cell>", "exec", ast.PyCF_ALLOW_TOP_LEVEL_AWAIT)
-        self.watcher = Watcher(code, self.variables, self.shared)
+        self.watcher = Watcher(code, self.variables, self.shared, self.own_threads)
         self.shared.catch_up(code)
 
     def finish(self, result, count):
@@ -93,7 +92,7 @@ class Run:
             raise Trouble(self.trouble)
         raised = result.error_in_exec if result.error_before_exec is None else result.error_before_exec
         error = self.shown_error if raised is None else raised
-        if type(error) is NameError and self.watcher and self.watcher.unwatched:
+        if type(error) is NameError and self.watcher and (self.watcher.unwatched or self.watcher.has_workers):
             self.variables.note(LOAD, error.name)
 
         variables_read, variables_changed = self.variables.finish(count, has_failed=error is not None)

@@ -3,28 +3,35 @@
 Watching is slow, and can't be done in other threads or under a debugger. Code that isn't watched is
 taken to use every variable that it could have.
 """
-import inspect, random, sys
+import inspect, random, sys, threading
 
 from .bytecode import DELETE, LOAD, MENTION, STORE, names, needed_from, nested, uses
 from .values import identity
 
 BUDGET = 200_000  # calls and instructions for each statement, which take about a twentieth of a second
 
+# Not every Python has an audit event for a new thread, so code that names one of these is taken to start one.
+THREAD_STARTERS = {"start_new", "start_new_thread", "_start_new_thread", "_start_joinable_thread"}
+
 
 class Watcher:
     """IPython runs a cell as a series of top-level statements, and each has a watcher."""
 
-    def __init__(self, statement, variables, shared):
-        self.shared = shared
+    def __init__(self, statement, variables, shared, own_threads):
+        self.shared, self.own_threads = shared, own_threads
         self.statement, self.variables, self.namespace = statement, variables, variables.namespace
         self.stored_before = set(variables.stored)
         self.tracer, self.budget, self.calls = self.on_call, BUDGET, 0
-        self.is_watching = self.has_workers = False
+        self.is_watching = False
+        self.has_workers = self.has_other_threads()  # Threads or processes may run the user's code.
         self.top_level = [statement]  # It's joined by the code that a magic or exec runs at the top level.
         self.unseen = {}  # for each function, the uses that haven't been reached yet
         self.unwatched = [(statement, 0)]  # top-level code, with the offset where watching ended
         self.stray = set()  # code that was executed unwatched, perhaps with the notebook's variables
         variables.executed.append(statement)
+
+    def has_other_threads(self):
+        return not self.own_threads.issuperset(threading.enumerate())
 
     def start(self):
         if sys.gettrace() is None:
@@ -40,6 +47,8 @@ class Watcher:
             return self.stop()
         if self.budget <= 0 or (self.calls % 64 == 0 and is_deep()):
             return self.give_up(frame)
+        if not THREAD_STARTERS.isdisjoint(code.co_names):
+            self.has_workers = True
         if scope is self.namespace:
             return self.follow(frame)
         if scope is random.__dict__:
@@ -115,6 +124,7 @@ class Watcher:
         if self.is_watching and sys.gettrace() is not self.tracer:  # An interruption has ended the tracing.
             self.unwatched = [(code, 0) for code in self.top_level]
         self.stop()
+        self.has_workers |= self.has_other_threads()
         self.assume_the_rest()
         self.variables.end_statement()
 
@@ -129,7 +139,10 @@ class Watcher:
         stray, done = {inner for code in self.stray for inner in nested(code)}, set()
         while codes := stray.union(variables.functions() if may_call else ()) - done:
             for code in codes:
-                variables.assume(code, names(code, LOAD, MENTION, DELETE), names(code, STORE), stored)
+                loaded = names(code, LOAD, MENTION, DELETE)
+                if self.has_workers and loaded & {"eval", "exec"}:  # The code that a worker gives them isn't seen.
+                    loaded = variables.before.keys()
+                variables.assume(code, loaded, names(code, STORE), stored)
             done |= codes
 
 
