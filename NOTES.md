@@ -2,8 +2,6 @@
 
 ## Open questions
 - **Should `compare` know which reads are only a holder's?** After `b = a`, the run `a.append(1)` reads and changes b too, as the table asks. If the cell `b = a` is deleted, `compare` says that the notebook would stop for lack of b, though it wouldn't.
-- **Should "This assumes that" leave out an input that the log shows has changed?** If a deleted cell made staged.csv from raw.csv, the verdict doesn't rest on raw.csv. It's still listed as "hasn't changed" after an outside change, as it is after a run's.
-- **Should an interpreter be able to switch logs?** Starting with a second LOG is refused, and the first goes on, since either log would otherwise have a gap.
 
 ## Rules that must always hold
 1. Every read is tied to the latest earlier write that it could have seen.
@@ -26,6 +24,8 @@
 - Settled by the owner: a replay gives no caution for a file that it only reads by its absolute name.
 - Settled by the owner: with no folder, two relative names such as a.csv and ../p/a.csv are two files, and the log is accepted.
 - Settled by the owner: only a stop is softened by a doubt above it. Other differences that rest on a guess exit with 1, "as far as the log shows".
+- Settled by the owner: starting with a second LOG in one interpreter is refused, and the first goes on.
+- Settled by the owner: "This assumes that" leaves out an input whose version the log shows is gone, whether a run or an outside change replaced it.
 - An outside change is damage if it names no file or no run precedes it. Its names count as changed, under the usual rules for spellings.
 - Each outside change is a version of its own. Later reads are tied to it, across restarts, until the file's next change. For a replay it's an input, and the run that wrote the file earlier isn't needed.
 - Each version that a replay needs and that's gone gets a caution, which names the file's latest change.

@@ -138,8 +138,16 @@ fn Explainer.doubt(self, cell: Size, doubt: Doubt) -> Text {
 
 // What finding no difference rests on.
 fn Explainer.assumptions(self, comparison: Comparison) -> List<Text> {
+  // A version that's gone can't be what today's notebook rests on.
+  gone = Set.of(@plan.cautions.filter_map(caution => if caution is :changed_input(input, _) {
+    some(input)
+  } else {
+    none
+  }))
+
   var lines = List<Text>()
   for input in @plan.inputs {
+    if gone.has(input) { continue }
     again = if input.change is none { "" } else { " again" }
     lines.push("{capitalized(wording.name(input.file))} hasn't changed{again}.")
   }

@@ -561,3 +561,50 @@ test "record prints a script that names the log, and doesn't make it" with scena
     expect scenarios.read_file("new.jsonl") is none
   })
 }
+
+const stage_raw = `{"event": "run", "cell": "stage", "code": "open('staged.csv', 'w').write(open('raw.csv').read())", "reads": {"files": ["raw.csv"]}, "changes": {"files": ["staged.csv"]}}`
+const count_staged = `{"event": "run", "cell": "count", "code": "n = len(open('staged.csv').read())", "reads": {"files": ["staged.csv"]}, "changes": {"variables": ["n"]}}`
+const replace_raw = `{"event": "outside", "files": ["raw.csv"]}`
+
+fn staged_is_left_by(run: Int) -> Text {
+  "File staged.csv is still as run {run} left it. No cell writes it before cell 1 (count) reads it."
+}
+
+// The notebook has only the cell that makes n.
+fn expect_assumptions(log: [Str], source: Str, assumptions: [Text]) {
+  write_lines("log", log)
+  write_notebook(["\{\"cell_type\": \"code\", \"id\": \"count\", \"source\": \"{source}\"}"])
+  expect run_command("compare log notebook --var n") == CommandResult {
+    stdout: "Run from the top, the notebook would make variable n from the same code and inputs.\n"
+      + "\nThis assumes that:\n"
+      + assumptions.map(line => "  {line}\n").join(""),
+  }
+}
+
+test "compare assumes nothing of a version that an outside change replaced" with scenarios {
+  with_example(() => {
+    source = "n = len(open('staged.csv').read())"
+    expect_assumptions([stage_raw, count_staged, replace_raw], source, [staged_is_left_by(1)])
+    expect_assumptions([stage_raw, replace_raw, stage_raw, count_staged], source, [
+      "File raw.csv hasn't changed again.",
+      staged_is_left_by(2),
+    ])
+    expect_assumptions([stage_raw, replace_raw, stage_raw, count_staged, replace_raw], source, [
+      staged_is_left_by(2),
+    ])
+  })
+}
+
+test "compare assumes nothing of a version that a run replaced" with scenarios {
+  with_example(() => {
+    expect_assumptions(
+      [
+        stage_raw,
+        `{"event": "run", "cell": "count", "code": "n = len(open('staged.csv').read() + open('more.csv').read())", "reads": {"files": ["staged.csv", "more.csv"]}, "changes": {"variables": ["n"]}}`,
+        `{"event": "run", "cell": "wipe", "code": "open('raw.csv', 'w').close()", "changes": {"files": ["raw.csv"]}}`,
+      ],
+      "n = len(open('staged.csv').read() + open('more.csv').read())",
+      ["File more.csv hasn't changed.", staged_is_left_by(1)],
+    )
+  })
+}
