@@ -1,0 +1,28 @@
+#!/usr/bin/env python3
+"""Recorded sessions in which several variables hold the rows that a cell changes in place."""
+from kernel import check, expect_replayed, expect_verdict, howmade, record
+
+LOAD = "rows = [{'n': '1'}, {'n': '2'}]"
+CONVERT = "for each in rows: each['n'] = int(each['n'])"
+PRINT = "for row in rows: print(row)"
+
+
+@check
+def a_cell_that_only_looked_feeds_nothing():
+    for look in [PRINT, "bad = [x for x in rows if x['n'] > '1']"]:
+        record(LOAD, look, CONVERT, "r = str(rows)")
+        expect_verdict(0, "r", LOAD, CONVERT, "r = str(rows)")
+        expect_replayed("r", repr("[{'n': 1}, {'n': 2}]"))
+        for command in ("trace", "replay"):
+            assert look not in howmade(command, "log", "--var", "r").stdout
+
+
+@check
+def a_holder_comes_from_the_run_that_set_it_and_those_that_changed_it():
+    record(LOAD, PRINT, CONVERT, "r = str(row)")
+    for name, value in {"r": repr("{'n': 2}"), "row": "{'n': 2}"}.items():
+        expect_replayed(name, value)
+        expect_verdict(0, name, LOAD, PRINT, CONVERT, "r = str(row)")
+        for kept, deleted in [(PRINT, CONVERT), (CONVERT, PRINT)]:
+            told = expect_verdict(1, name, LOAD, kept, "r = str(row)")
+            assert f"is no longer in the notebook:\n  - {deleted}\n" in told, told
