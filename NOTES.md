@@ -1,7 +1,7 @@
 # Notes
 
 ## Open questions
-- **Should `compare` know which reads are only a holder's?** After `b = a`, the run `a.append(1)` reads and changes b too, as the table asks. If the cell `b = a` is deleted, `compare` says that the notebook would stop for lack of b, though it wouldn't.
+None.
 
 ## Rules that must always hold
 1. Every read is tied to the latest earlier write that it could have seen.
@@ -16,6 +16,7 @@
 10. Recording never changes what my cells compute. If it can't log a run, it tells me, and logs no later run of that interpreter.
 11. Within README.md's limits, replaying a recorded result that has no caution repeats it.
 12. A read is never tied to a write from before an outside change that preceded the read.
+13. Within README.md's limits, deleting a cell that only looked at my data, and whose variables no other cell uses, never makes `compare` find a difference.
 
 ## Other rules
 - Settled by the owner: the log has README.md's format, and is trusted to list all that each run read and changed.
@@ -26,6 +27,9 @@
 - Settled by the owner: only a stop is softened by a doubt above it. Other differences that rest on a guess exit with 1, "as far as the log shows".
 - Settled by the owner: starting with a second LOG in one interpreter is refused, and the first goes on.
 - Settled by the owner: "This assumes that" leaves out an input whose version the log shows is gone, whether a run or an outside change replaced it.
+- Settled by the owner: a run doesn't depend on a variable merely because that variable holds a value that the run changed.
+- A holder that isn't among its run's changes is damage. One that no run had set brings the same caution as reading it would.
+- A run that imports a module and assigns into it reads the variables that already held it, since nothing else shows what was assigned earlier.
 - An outside change is damage if it names no file or no run precedes it. Its names count as changed, under the usual rules for spellings.
 - Each outside change is a version of its own. Later reads are tied to it, across restarts, until the file's next change. For a replay it's an input, and the run that wrote the file earlier isn't needed.
 - Each version that a replay needs and that's gone gets a caution, which names the file's latest change.
@@ -39,7 +43,7 @@
 - A recorded write keeps a spelling that leads out of the folder, so it gets that caution. So does a write after moving to a folder by a typed absolute path.
 - Importing my own module again reads its files. If they or the module have changed since it was loaded, it reads the variables that hold the module instead, or else an unset `<module NAME>`, which brings a caution.
 - Seeding `random` before any draw doesn't depend on earlier draws. Seeding NumPy does, and isn't logged if the run ends on the same state as it began.
-- In a recorded log, `compare` gives a cell's displayed value the number of its place among the code cells that aren't blank. So `Out[5]`, `__`, or a `_` that was changed in place, is the same only if the numbers are. No cell is said to stop for lack of `<random>`, `<numpy.random>`, `<cwd>` or `<sys.path>`.
+- In a recorded log, `compare` gives a cell's displayed value the number of its place among the code cells that aren't blank. So `Out[5]` or `__` is the same only if the numbers are. No cell is said to stop for lack of `<random>`, `<numpy.random>`, `<cwd>` or `<sys.path>`.
 - Runs are numbered from 1, and restarts and outside changes aren't counted. Cells are numbered from 1 at the top, and Markdown cells are counted.
 - If a run changed more than five variables, or more than five files, `runs` gives their number. `trace --run` names them all. An outside change's files are counted in the same way.
 - Blank lines in the log are skipped. An unknown field, or a last line that was cut short, is damage.

@@ -37,7 +37,7 @@ Then make this the notebook's first cell, or paste the script there:
 From then on, each run is appended to log.jsonl as it ends. It needs IPython or Jupyter on Python 3.11 or later, and not Windows. It prints nothing unless it refuses to start, or has to stop. After it has stopped, restart the interpreter to record again. Keep log.jsonl.seen with the log: it says what the files last held, so that a change between interpreters is noticed.
 
 Besides your own variables, a recorded log has these:
-- `_` and `_5` for a displayed value, and `_05`, which marks the run that displayed or changed it.
+- `_` and `_5` for a displayed value, and `_05`, which marks the run that displayed it.
 - `<random>` and `<numpy.random>` for the shared random numbers, `<cwd>` for the working folder, and `<sys.path>`. Drawing from `random` with no seed brings a caution that `<random>` was unset.
 
 **The delay**, measured with a million rows in memory:
@@ -75,7 +75,8 @@ It has one JSON object on each line, oldest first. You can also write it by hand
 | `code` | The text that ran. The other fields may be left out. |
 | `cell` | The cell's id in the .ipynb file. Without it, an edit can't be told from a deletion. |
 | `reads` | The `variables` and `files` from before the run that it used or tried to use, even through a function that it called. A file that had to be absent, as for `os.mkdir`, counts. |
-| `changes` | Those that it set, changed or deleted. A change in place, an append or a deletion goes in `reads` too. |
+| `changes` | Those that it set, changed or deleted. A change in place, an append or a deletion goes in `reads` too, except for a holder. |
+| `holders` | Those of the changed variables that it didn't use, and that merely held a value which it changed in place, as `b` does for `a.append(1)` after `b = a`. The run doesn't depend on them. A later read of one depends on this run, and on those that made its value before. |
 | `error` | If it failed, the exception's name, and then any message after a colon. That includes an error which a magic such as `%%time` only showed. The lists have what it did before that. |
 
 **An outside change** names files that no logged run changed, such as a newer download. It has to name one, and to come after a run. Later reads are tied to it, and a replay takes that version as an input, with a caution if it's gone. A `--file` that was last changed outside is refused, with any `--after` that finds a run's version.

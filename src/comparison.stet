@@ -21,7 +21,7 @@ pub type Difference =
   | edited(run: Size, cell: Size)
   | other_input(OtherInput)
   | other_outcome(run: Size, cell: Size)  // The text and the inputs are the same.
-  | other_maker(result: Name, cell: Size?)
+  | other_maker(result: Name, run: Size, cell: Size?)
 
 // A cell that feeds the result reads a file which a logged run left behind.
 pub data Leftover { cell: Size, file: Name, run: Size }
@@ -51,6 +51,14 @@ spec fn is_like(forecast: Forecast, cell: Size, then: Size) -> Bool {
   cell < forecast.bases.size and twins.are_alike(forecast.history, then, forecast.logged + cell)
 }
 
+// The same of the result. If that's a holder, it also has to have had the same value before.
+spec fn is_like_result(plan: Plan, forecast: Forecast, cell: Size) -> Bool {
+  is_like(forecast, cell, plan.last)
+    and if plan.name is some(name) {
+      twins.left_alike(forecast.history, name, plan.last, forecast.logged + cell)
+    }
+}
+
 // Whether the result would be taken from `cell`.
 spec fn would_make(plan: Plan, notebook: Notebook, forecast: Forecast, cell: Size) -> Bool {
   history = forecast.history
@@ -77,7 +85,7 @@ spec fn is_below_doubt(forecast: Forecast, cell: Size) -> Bool {
 // Whether the log shows that the notebook would reach `cell`, and repeat the result there.
 spec fn would_repeat(plan: Plan, notebook: Notebook, forecast: Forecast, cell: Size) -> Bool {
   would_make(plan, notebook, forecast, cell)
-    and is_like(forecast, cell, plan.last)
+    and is_like_result(plan, forecast, cell)
     and (every above in 0..cell { not would_stop(forecast, above) })
     and every other, basis in forecast.bases {
       basis is :no_code | :same_inputs(_) or (plan.name is none and other > cell)
@@ -92,7 +100,7 @@ pub fn compare(plan: Plan, notebook: Notebook, forecast: Forecast) -> Comparison
 
   // Whenever no cell would repeat the result, the user is given a reason.
   claim if every cell in 0..forecast.bases.size {
-    not (would_make(plan, notebook, forecast, cell) and is_like(forecast, cell, plan.last))
+    not (would_make(plan, notebook, forecast, cell) and is_like_result(plan, forecast, cell))
   } {
     not result.differences.is_empty()
   }
@@ -112,7 +120,11 @@ pub fn compare(plan: Plan, notebook: Notebook, forecast: Forecast) -> Comparison
   }
 
   maker = find_maker(plan, notebook, forecast)
-  is_repeated = maker is some(cell) and forecast.are_twins(plan.last, forecast.step_of(cell))
+  is_repeated = maker is some(cell) and match plan.name {
+    some(name) => forecast.is_same_value(name, plan.last, forecast.step_of(cell))
+    none => forecast.are_twins(plan.last, forecast.step_of(cell))
+  }
+
   var differences = List<Difference>()
 
   // A failure stops the notebook, but that's no loss once the result has been made.
@@ -150,7 +162,7 @@ pub fn compare(plan: Plan, notebook: Notebook, forecast: Forecast) -> Comparison
     }
   }
 
-  leftovers = if maker is some(cell) { find_leftovers(forecast, cell) } else { [] }
+  leftovers = if maker is some(cell) { find_leftovers(forecast, cell, plan.name) } else { [] }
   Comparison { differences, possible_stop, doubts, untried, leftovers }
 }
 
@@ -215,7 +227,7 @@ fn find_causes(
 ) -> List<Difference> {
   proved require match maker {
     some(cell) =>
-      would_make(plan, notebook, forecast, cell) and not is_like(forecast, cell, plan.last)
+      would_make(plan, notebook, forecast, cell) and not is_like_result(plan, forecast, cell)
     none => every cell in 0..notebook.cells.size { not would_make(plan, notebook, forecast, cell) }
   }
 
@@ -224,8 +236,13 @@ fn find_causes(
   claim not result.is_empty() and every difference in result { difference is not :stop(_) }
 
   var walk = Walk {}
-  if not walk.pair(notebook, forecast.history, plan.last, maker) and plan.name is some(name) {
-    walk.found.push(:other_maker(name, maker))
+  if plan.name is some(name) {
+    (then, now) = find_parting(forecast, name, plan.last, maker.map(cell => forecast.step_of(cell)))
+    if not walk.pair_writes(notebook, forecast, name, then, now) {
+      walk.found.push(:other_maker(name, then, forecast.cell_of(now)))
+    }
+  } else {
+    _ = walk.pair(notebook, forecast.history, plan.last, maker)
   }
 
   for run in reverse 0..plan.last + 1 {
@@ -282,6 +299,55 @@ fn Walk.pair(edit self, notebook: Notebook, history: History, run: Size, cell: S
   is_alike and @stand_ins.get_or_insert(run, supplier) == supplier
 }
 
+// Two unlike values of `name` may end with the same changes in place. This goes back past those.
+fn find_parting(forecast: Forecast, name: Name, first: Size, second: Size?) -> (Size, Size?) {
+  proved require not twins.left_alike(forecast.history, name, first, second)
+  claim result.0 <= first and not twins.left_alike(forecast.history, name, result.0, result.1)
+
+  history = forecast.history
+  var then = first, now = second
+  while now is some(step)
+      and history.runs[then].has_holder(name)
+      and history.runs[step].has_holder(name)
+      and forecast.are_twins(then, step) {
+    invariant then <= first and not twins.left_alike(history, name, then, now)
+
+    then = history.source_before(then, name) else break
+    now = history.source_before(step, name)
+  }
+
+  (then, now)
+}
+
+// Makes suspects of the runs that went into what run `then` left in `name`. Returns whether step
+// `now`, which supplies that today, stands in for it.
+fn Walk.pair_writes(
+  edit self,
+  notebook: Notebook,
+  forecast: Forecast,
+  name: Name,
+  then: Size,
+  now: Size?,
+) -> Bool {
+  proved require @has_only_mismatches(forecast)
+  claim @has_only_mismatches(forecast)
+    and @found == old @found
+    and if result { @stand_ins.has(then) }
+  claim every lead: Size {
+    if (old @stand_ins).has(lead) { @stand_ins.has(lead) }
+  }
+
+  history = forecast.history
+  var later = then
+  while history.runs[later].has_holder(name)
+      and history.source_before(later, name) is some(earlier)
+      and @suspects.add(earlier) {
+    later = earlier
+  }
+
+  not forecast.are_twins(then, now) and @pair(notebook, history, then, forecast.cell_of(now))
+}
+
 fn Walk.examine(edit self, notebook: Notebook, forecast: Forecast, run: Size) {
   proved require @has_only_mismatches(forecast)
   claim @has_only_mismatches(forecast) and @found.size >= (old @found).size
@@ -317,9 +383,8 @@ fn Walk.examine(edit self, notebook: Notebook, forecast: Forecast, run: Size) {
       or not @found.is_empty()
       or any lead in 0..run { @stand_ins.has(lead) }
 
-    then = history.source_before(run, name)
-    now = history.source_before(step, name)
-    if forecast.are_twins(then, now) { continue }
+    var then = history.source_before(run, name), now = history.source_before(step, name)
+    if forecast.is_same_value(name, then, now) { continue }
     if not would_read(forecast, cell, logged, name) {
       if then is some(source) { @suspects.add(source) }
       continue
@@ -328,7 +393,13 @@ fn Walk.examine(edit self, notebook: Notebook, forecast: Forecast, run: Size) {
     has_same_inputs = false
 
     // If the value comes from the matching cell, the cause lies further back.
-    if then is some(source) and @pair(notebook, history, source, forecast.cell_of(now)) { continue }
+    if then is some(source) {
+      parting = find_parting(forecast, name, source, now)
+      if @pair_writes(notebook, forecast, name, parting.0, parting.1) { continue }
+      then = parting.0
+      now = parting.1
+    }
+
     @found.push(:other_input(OtherInput { run, cell, name, then, now }))
   }
 
@@ -347,10 +418,10 @@ fn would_read(forecast: Forecast, cell: Size, run: Run, name: Name) -> Bool {
   step.reads.has(name) or (step.code == run.code and not is_known)
 }
 
-fn find_leftovers(forecast: Forecast, maker: Size) -> List<Leftover> {
+fn find_leftovers(forecast: Forecast, maker: Size, chosen: Name?) -> List<Leftover> {
   history = forecast.history
   var leftovers = List<Leftover>()
-  for step in lineage.runs_behind(history, forecast.step_of(maker)) {
+  for step in lineage.runs_behind(history, forecast.step_of(maker), chosen) {
     cell = forecast.cell_of(step) else continue
     for file in history.runs[step].reads {
       if history.source_before(step, file) is some(run)

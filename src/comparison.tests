@@ -68,13 +68,13 @@ test "a file that's left over is the same input until it's overwritten" {
 
 test "a result that's merely still on the disk isn't repeated" {
   expect compared([load, save], [load]).differences
-    == [:removed(1), :other_maker(name("o.csv"), none)]
+    == [:removed(1), :other_maker(name("o.csv"), 1, none)]
 }
 
 test "a later cell may overwrite the result" {
   again = "again: -> o.csv"
   expect compared([again, load, save], [load, save, again]).differences
-    == [:other_maker(name("o.csv"), 2)]
+    == [:other_maker(name("o.csv"), 2, 2)]
 }
 
 test "a cell that would fail matters only above the result" {
@@ -197,4 +197,22 @@ test "a cell isn't said to read what it no longer does" {
 test "no cell stops for lack of a seed" {
   draw = "draw: <random> -> <random>"
   expect compared(["seed: -> <random>", draw, load, save], [draw, load, save]).verdict() == :unknown
+}
+
+const look = "look: x -> h"
+const grow = "grow: x -> x"
+const save_held = "save: h -> o.csv"
+
+test "a cell doesn't need the variables that merely held what it changed" {
+  expect compared([load, look, "{grow} & h", save], [load, grow, save]).verdict() == :same
+}
+
+test "a holder differs if the cell that set it does, though the change in place is the same" {
+  log: List<Str> = [load, look, "{grow} & h", save_held]
+  choice: plan.Choice = :value(name(each("o.csv", "h")), none)
+  expect compared(log, [load, look, grow, save_held], choice).verdict() == :same
+  expect compared(log, [load, "look: x raw.csv -> h", grow, save_held], choice).differences
+    == [:edited(1, 1)]
+  expect compared(log, [load, grow, save_held], choice).differences.has(:removed(1))
+  expect compared(log, [load, look, save_held], choice).differences.has(:removed(2))
 }

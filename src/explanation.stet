@@ -53,11 +53,11 @@ fn Explainer.difference(self, difference: Difference) -> Text {
       "{capitalized(@cell(cell))} has the code and inputs of run {@number(run)}, but isn't expected to do the same.\n"
         + "  That run {outcome}\n"
     }
-    :other_maker(result, none) =>
+    :other_maker(result, _, none) =>
       "No cell in the notebook is known to write {wording.name(result)}.\n"
-    :other_maker(result, some(cell)) =>
+    :other_maker(result, run, some(cell)) =>
       "{capitalized(wording.name(result))} would come from {@cell(cell)}.\n"
-        + "  It came from {@run(@plan.last)}{@whereabouts(@plan.last, @notebook.cells.size)}.\n"
+        + "  It came from {@run(run)}{@whereabouts(run, @notebook.cells.size)}.\n"
   }
 }
 

@@ -112,11 +112,18 @@ pub fn Forecast.step_of(self, cell: Size) -> Size { @logged + cell }
 // Returns none if the step is a logged run, or if there's no step.
 pub fn Forecast.cell_of(self, step: Size?) -> Size? { Size.of(try step - @logged) }
 
-// Whether two sources give the same values. None is a name that nothing has written.
+// Whether two steps had the same text and inputs, all the way back.
 pub fn Forecast.are_twins(self, first: Size?, second: Size?) -> Bool {
   claim result == twins.are_alike(@history, first, second)
 
   @twins.has_pair(@history, first, second)
+}
+
+// Whether two writes left the same value in `name`. None is a name that nothing has written.
+pub fn Forecast.is_same_value(self, name: Name, first: Size?, second: Size?) -> Bool {
+  claim result == twins.left_alike(@history, name, first, second)
+
+  @twins.has_same_value(@history, name, first, second)
 }
 
 const line_ends = ascii_set("\r\n")  // To Python, either is one by itself.
@@ -219,7 +226,9 @@ spec fn Forecast.have_worked(self, names: [Name], finished: [Size]) -> Bool {
 fn Forecast.has_todays_values(self, run: Size, names: [Name]) -> Bool {
   claim result == has_same_values(@history, run, @history.runs.size, names)
 
-  names.all(name => @are_twins(@history.source_before(run, name), @history.source_now(name)))
+  names.all(
+    name => @is_same_value(name, @history.source_before(run, name), @history.source_now(name))
+  )
 }
 
 fn Forecast.add_cell(edit self, cell: Cell, basis: Basis, count: Int) {
@@ -229,14 +238,11 @@ fn Forecast.add_cell(edit self, cell: Cell, basis: Basis, count: Int) {
     and @history.continues(old @history)
   claim @history.runs[@history.runs.size - 1].code == cell.code
 
-  bare = Run { code: cell.code, cell_id: cell.id }
   run = match basis {
-    :no_code | :guess(:never_ran) => bare
+    :no_code | :guess(:never_ran) => Run { code: cell.code, cell_id: cell.id }
     :same_inputs(like) => Run {
-      ..bare,
-      reads: @history.runs[like].reads,
+      ..@acting_like(like, cell, count),
       error: @history.runs[like].error,
-      changes: @history.runs[like].changes_as(count),
     }
     :same_text(like)
       | :guess(
@@ -245,11 +251,7 @@ fn Forecast.add_cell(edit self, cell: Cell, basis: Basis, count: Int) {
           | :failed_since(like, _)
           | :unfinished(like)
           | :earlier_edit(like)
-      ) => Run {
-        ..bare,
-        reads: @history.runs[like].reads,
-        changes: @history.runs[like].changes_as(count),
-      }
+      ) => @acting_like(like, cell, count)
   }
 
   spec before = @history
@@ -262,4 +264,17 @@ fn Forecast.add_cell(edit self, cell: Cell, basis: Basis, count: Int) {
 
   @bases.push(basis)
   @twins.add_next(@history)
+}
+
+// What the next cell would do if it went as run `like` did, and finished.
+fn Forecast.acting_like(self, like: Size, cell: Cell, count: Int) -> Run {
+  run = @history.runs[like]
+  holders = run.holders.filter(name => @history.source_now(name) is not none)
+  Run {
+    code: cell.code,
+    cell_id: cell.id,
+    reads: run.reads,
+    changes: run.changes_as(count) + holders,
+    holders,
+  }
 }

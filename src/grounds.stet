@@ -66,7 +66,7 @@ spec fn follows(history: History, step: Run, basis: Basis) -> Bool {
     :no_code => step.reads.is_empty() and step.changes.is_empty() and step.error is none
     :same_inputs(like) | :same_text(like) => history.runs.get(like) is some(run)
       and step.reads == run.reads
-      and (any count: Int { step.changes == run.changes_as(count) })
+      and (any count: Int { step.changes == run.changes_as(count) + step.holders })
       and step.error == run.error
     :guess(_) => true
   }
@@ -86,7 +86,7 @@ spec fn has_same_inputs(history: History, run: Size, step: Size) -> Bool {
 
 spec fn has_same_values(history: History, run: Size, step: Size, names: [Name]) -> Bool {
   every name in names {
-    twins.are_alike(history, history.source_of(run, name), history.source_of(step, name))
+    twins.left_alike(history, name, history.source_of(run, name), history.source_of(step, name))
   }
 }
 
@@ -115,11 +115,17 @@ proof fn grounds_last(
 
   prove every run in 0..logged {
     every name: Name {
-      twins.are_alike(after, after.source_of(run, name), after.source_of(step, name))
-        == twins.are_alike(before, before.source_of(run, name), before.source_of(step, name))
+      twins.left_alike(after, name, after.source_of(run, name), after.source_of(step, name))
+        == twins.left_alike(before, name, before.source_of(run, name), before.source_of(step, name))
     }
   } by {
-    twins.likeness_lasts(before, after, before.source_of(run, name), before.source_of(step, name))
+    twins.likeness_lasts(
+      before,
+      after,
+      name,
+      before.source_of(run, name),
+      before.source_of(step, name),
+    )
   }
 
   prove every run in 0..logged {

@@ -9,7 +9,8 @@ pub fn name(word: Str) -> Name {
 
 // Each line is "restart", or a run such as "save: df -> out.csv", which has the cell's id, what it
 // read and what it changed. The whole line is its code. "! KeyError" at the end makes it a failed
-// run, and isn't part of the code. "outside a.csv" is an outside change.
+// run, and "& a b" before that gives its holders. Neither is part of the code. "outside a.csv" is
+// an outside change.
 pub fn history_of(lines: [Str]) -> History {
   var history = History.new()
   for line in lines {
@@ -36,8 +37,17 @@ pub fn notebook_of(lines: [Str]) -> Notebook {
 }
 
 pub fn run_of(line: Str) -> Run {
-  (code, error) = line.cut_text(" ! ")
+  (start, error) = line.cut_text(" ! ")
+  (code, held) = start.cut_text(" & ")
+  holders = (held else "").words().map(name)
   (cell_id, some(effects)) = code.cut(':') else panic("a run begins with its cell's id")
   (reads, some(changes)) = effects.cut_text("->") else panic("a run has an arrow")
-  Run { code, cell_id, reads: reads.words().map(name), changes: changes.words().map(name), error }
+  Run {
+    code,
+    cell_id,
+    reads: reads.words().map(name),
+    changes: changes.words().map(name) + holders,
+    holders,
+    error,
+  }
 }

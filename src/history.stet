@@ -25,12 +25,14 @@ fn Name.is_for_display(self) -> Bool {
 }
 
 // One run of a cell. Its reads are of what was there when it began, so a change in place is both
-// a read and a change. A run that failed has an `error`, and lists what it did before that.
+// a read and a change, except for a holder. A run that failed has an `error`, and lists what it did
+// before that.
 pub data Run {
   code: Text,
   cell_id: Text? = none,
   reads: List<Name> = [],
   changes: List<Name> = [],
+  holders: List<Name> = [],      // the changed variables that merely held a value which it changed
   unprotected: List<Name> = [],  // the files that it changed by a path that leaves the folder
   error: Text? = none,
   is_outside: Bool = false,
@@ -53,8 +55,14 @@ pub fn Run.exception(self) -> Str? {
 // A run that was stopped by hand got as far as chance took it, so it can't be repeated exactly.
 pub fn Run.was_interrupted(self) -> Bool { @exception() == "KeyboardInterrupt" }
 
-// If a recorded run displayed a value, or changed one that had been, it also changed a mark such as
-// _05. This returns IPython's count of runs from that mark.
+// The run didn't depend on a holder, but what it left there still comes from the write before.
+pub fn Run.has_holder(self, name: Name) -> Bool { name.kind == :variable and @holders.has(name) }
+
+// The changes that it would have made whichever other variables there were.
+pub fn Run.own_changes(self) -> List<Name> { @changes.filter(name => not @has_holder(name)) }
+
+// If a recorded run displayed a value, it also changed a mark such as _05. So did an older
+// recording's run that changed such a value. This returns IPython's count of runs from that mark.
 fn Run.display_count(self) -> Str? {
   mark = try @changes.first_where(
     name => name.text.starts_with("_0") and name.text.size > 2 and name.is_for_display()
@@ -62,19 +70,19 @@ fn Run.display_count(self) -> Str? {
   mark.text.strip_prefix("_0")
 }
 
-// What the run changed, apart from the names that would be different each time.
+// The run's own changes, apart from the names that would be different each time.
 pub fn Run.effects(self) -> List<Name> {
   if @display_count() is none {
-    @changes
+    @own_changes()
   } else {
-    @changes.filter(name => not name.is_for_display())
+    @own_changes().filter(name => not name.is_for_display())
   }
 }
 
-// What the run would have changed, had IPython given it this count.
+// What its own changes would have been, had IPython given it this count.
 pub fn Run.changes_as(self, count: Int) -> List<Name> {
-  own = @display_count() else return @changes
-  @changes.map(name => match (name.kind, name.text.strip_suffix(own)) {
+  own = @display_count() else return @own_changes()
+  @own_changes().map(name => match (name.kind, name.text.strip_suffix(own)) {
     (:variable, some(start)) if start is "_" | "_0" => Name {
       kind: :variable,
       text: "{start}{count}",
@@ -130,6 +138,14 @@ pub spec fn History.is_latest(self, source: Size?, name: Name, end: Int, session
       and @is_visible(writer, name, session)
       and every later in writer + 1..end { not @is_visible(later, name, session) }
     none => every earlier in 0..end { not @is_visible(earlier, name, session) }
+  }
+}
+
+// Whether run `writer` went into the value of `name` that `session` found before run `end`. The
+// latest write did, and if that was to a holder, so did the one before it.
+pub spec fn History.went_into(self, writer: Int, name: Name, end: Int, session: Int) -> Bool {
+  writer < end and @is_visible(writer, name, session) and every later in writer + 1..end {
+    if @is_visible(later, name, session) { @runs[later].has_holder(name) }
   }
 }
 

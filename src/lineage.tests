@@ -1,4 +1,4 @@
-import ./helpers { history_of }
+import ./helpers { history_of, name }
 
 test "runs that were overwritten or never read are left out" {
   history = history_of(["a: -> x", "a: -> x", "b: x -> y", "c: x ->", "a: -> x", "d: y -> o.csv"])
@@ -19,4 +19,21 @@ test "only files lead back past a restart" {
 test "a failed run is kept only if the result read what it changed" {
   history = history_of(["a: -> x", "b: x -> x ! Error", "c: x -> y ! Error", "d: x -> o.csv"])
   expect runs_behind(history, 3) == [0, 1, 3]
+}
+
+test "a holder's earlier writes feed only the runs that read it" {
+  history = history_of([
+    "load: -> x",
+    "old: x -> h",
+    "hold: x -> h",
+    "grow: x -> x & h",
+    "own: -> y",
+    "join: y -> y & h",
+    "a: x ->",
+    "b: h ->",
+  ])
+  expect runs_behind(history, 6) == [0, 3, 6]
+  expect runs_behind(history, 7) == [0, 2, 3, 4, 5, 7]
+  expect runs_behind(history, 5) == [4, 5]
+  expect runs_behind(history, 5, name("h")) == [0, 2, 3, 4, 5]
 }

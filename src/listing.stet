@@ -49,8 +49,10 @@ pub fn list_trace(history: History, plan: Plan, today: Notebook?) -> Text {
     text += "\n{wording.heading(history, at, today)}\n"
     text += wording.code(run.code, "  |")
     for name in run.reads {
-      source = wording.source(history, name, history.source_before(at, name))
-      text += "  read {wording.name(name)} {source}\n"
+      writer = history.source_before(at, name)
+      is_held = writer is some(source) and history.runs[source].has_holder(name)
+      how: Str = if is_held { ", which changed it in place" } else { "" }
+      text += "  read {wording.name(name)} {wording.source(history, name, writer)}{how}\n"
     }
 
     if not run.changes.is_empty() {

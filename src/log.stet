@@ -12,8 +12,9 @@ data LoggedRun {
   cell: Filled?,
   reads: LoggedNames = LoggedNames {},
   changes: LoggedNames = LoggedNames {},
+  holders: List<Filled> = [],
   error: Filled?,
-}
+} where holders.all(name => changes.variables.has(name)), "a holder has to be among the changes"
 
 data LoggedNames { variables: List<Filled> = [], files: List<Filled> = [] }
 
@@ -155,6 +156,7 @@ fn LoggedRun.to_run(self, folder: Text?) -> Run {
     cell_id: @cell,
     reads: @reads.to_names(folder),
     changes: @changes.to_names(folder),
+    holders: LoggedNames { variables: @holders }.to_names(folder),
     unprotected: LoggedNames { files: outside }.to_names(folder),
     error: @error,
   }

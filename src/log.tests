@@ -28,6 +28,7 @@ test "a damaged line is refused" {
     `{"event": "run", "code": "x = 1", "changes": {"files": [""]}}`,
     `{"event": "run", "code": "x = 1", "changes": {"variables": ["x"]}, "changes": {}}`,
     `{"event": "run", "code": "x = 1", "error": ""}`,
+    `{"event": "run", "code": "x = 1", "changes": {"files": ["x"]}, "holders": ["x"]}`,
     `{"event": "run"}`,
     `{"event": "reboot"}`,
     `{"event": "restart", "code": "x = 1"}`,

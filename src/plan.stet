@@ -50,10 +50,10 @@ spec fn is_made_by_run(history: History, name: Name, end: Int, session: Int) -> 
   }
 }
 
-// Whether run `at` read `name` when there was no write for it to see.
+// Whether run `at` read `name`, or had it as a holder, when there was no write for it to see.
 spec fn reads_unwritten(history: History, at: Size, name: Name) -> Bool {
   at < history.runs.size
-    and history.runs[at].reads.has(name)
+    and (history.runs[at].reads.has(name) or history.runs[at].holders.has(name))
     and history.is_latest(none, name, at, history.sessions[at])
 }
 
@@ -115,7 +115,10 @@ pub fn make(history: History, choice: Choice) -> Plan {
     result.name == if choice is :value(chosen, _) { some(chosen) } else { none }
   }
 
-  claim if succeeds { result.runs == lineage.runs_behind(history, result.last) }
+  claim if succeeds {
+    result.runs == lineage.runs_behind(history, result.last, result.name)
+  }
+
   claim if succeeds {
     every at in result.runs { not history.runs[at].is_outside }
   }
@@ -148,7 +151,7 @@ pub fn make(history: History, choice: Choice) -> Plan {
     :output(number) => find_run(history, number)
   }
 
-  runs = lineage.runs_behind(history, last)
+  runs = lineage.runs_behind(history, last, name)
   inputs = find_inputs(history, runs)
   Plan { name, last, runs, inputs, cautions: find_cautions(history, runs, inputs) }
 }
@@ -325,7 +328,7 @@ fn cautions_about_run(history: History, at: Size) -> List<Caution> {
 
   run = history.runs[at]
   var cautions = List<Caution>()
-  for name in run.reads {
+  for name in run.reads + run.holders {
     if name.kind == :variable and history.source_before(at, name) is none {
       cautions.push(:unset_variable(at, name))
     }

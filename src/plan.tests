@@ -69,3 +69,8 @@ test "a file that was last changed outside is refused, with any run that changed
   expect plan_for(lines, "o.csv", 2) fails NoResult.changed_outside(name("o.csv"), none)
   expect plan_for(lines, "o.csv", 1) fails NoResult.never_changed(name("o.csv"), 1)
 }
+
+test "a holder that no run had set brings a caution" {
+  chosen = make(history_of(["a: -> x", "b: x -> x & h", "c: h -> o.csv"]), :output(3))
+  expect chosen.cautions == [:unset_variable(1, name("h"))]
+}

@@ -60,7 +60,7 @@ fn message_to_match(run: Run) -> Str? {
 
 // IPython keeps what a run displays in a variable such as _5, and as Out[5].
 fn output_number(run: Run) -> Int? {
-  run.changes
+  run.own_changes()
     .filter(name => name.kind == :variable)
     .filter_map(name => (try name.text.strip_prefix("_")).parse_digits(10))
     .max()

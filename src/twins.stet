@@ -14,7 +14,7 @@ pub spec fn did_the_same(first: Run, second: Run) -> Bool {
 
 // What it means to be twins. None is a name that nothing has written.
 pub spec fn are_alike(history: History, first: Size?, second: Size?) -> Bool {
-  decreases if first is some(run) { run + 1 } else { 0 }
+  decreases if first is some(run) { 2 * run + 2 } else { 0 }
 
   if first == second { return true }
   (some(a), some(b)) = (first, second) else return false
@@ -22,14 +22,33 @@ pub spec fn are_alike(history: History, first: Size?, second: Size?) -> Bool {
     and b < history.runs.size
     and did_the_same(history.runs[a], history.runs[b])
     and every name in history.runs[a].reads {
-      are_alike(history, history.source_of(a, name), history.source_of(b, name))
+      left_alike(history, name, history.source_of(a, name), history.source_of(b, name))
     }
 }
 
-// All that decides what a run makes. An input is a name and the first twin of its source.
+// Whether two writes left the same value in `name`. For a holder, that goes by what it had before.
+pub spec fn left_alike(history: History, name: Name, first: Size?, second: Size?) -> Bool {
+  decreases if first is some(run) { 2 * run + 3 } else { 1 }
+
+  if first == second { return true }
+  (some(a), some(b)) = (first, second) else return false
+  a < history.runs.size
+    and b < history.runs.size
+    and are_alike(history, a, b)
+    and history.runs[a].has_holder(name) == history.runs[b].has_holder(name)
+    and if history.runs[a].has_holder(name) {
+      left_alike(history, name, history.source_of(a, name), history.source_of(b, name))
+    }
+}
+
+// What a write left in a name: the first twin of its run, and for a holder, a number that stands
+// for the value before.
+data Value { maker: Size, earlier: Size? }
+
+// All that decides what a run makes.
 data Recipe {
   code: Text,
-  inputs: List<(Name, Size?)>,
+  inputs: List<(Name, Value?)>,
   changes: List<Name>,
   exception: Text?,
   is_unique: Bool,
@@ -39,7 +58,15 @@ pub type Twins {
   firsts: List<Size> = [],  // each run's first twin
   by_recipe: Map<Recipe, Size> = Map(),
   recipes: ProofOnly<List<Recipe>> = proof_only([]),  // one for each run
+  numbers: Map<Value?, Size> = Map(),
+  held: Map<Size, Map<Name, Size>> = Map(),  // by run, the number of each holder's value before it
 }
+  claim every _, number in @numbers { number < @numbers.size }
+  claim every value, number in @numbers {
+    every other, same in @numbers {
+      if same == number { other == value }
+    }
+  }
   claim @recipes.size == @firsts.size
   claim every run, first in @firsts { first <= run }
   claim every recipe, first in @by_recipe {
@@ -53,7 +80,22 @@ pub type Twins {
 pub spec fn Twins.cover(self, history: History, count: Int) -> Bool {
   @firsts.size == count
     and count <= history.runs.size
-    and every run in 0..count { @is_recipe(history, run, @recipes[run]) }
+    and (every run, _ in @held { run < count })
+    and every run in 0..count {
+      @is_recipe(history, run, @recipes[run]) and @has_held(history, run)
+    }
+}
+
+spec fn Twins.has_held(self, history: History, at: Size) -> Bool {
+  run = history.runs.get(at) else return false
+  every name: Name {
+    if run.has_holder(name) {
+      @earlier(at, name) is some(number)
+        and @numbers.get(@value_or_none(history.source_of(at, name), name)) == number
+    } else {
+      @earlier(at, name) is none
+    }
+  }
 }
 
 spec fn Twins.is_recipe(self, history: History, at: Size, recipe: Recipe) -> Bool {
@@ -65,11 +107,16 @@ spec fn Twins.is_recipe(self, history: History, at: Size, recipe: Recipe) -> Boo
     and recipe.inputs.size == run.reads.size
     and every i, name in run.reads {
       recipe.inputs[i].0 == name
-        and recipe.inputs[i].1 == @first_or_none(history.source_of(at, name))
+        and recipe.inputs[i].1 == @value_or_none(history.source_of(at, name), name)
     }
 }
 
 spec fn Twins.first_or_none(self, run: Size?) -> Size? { @firsts.get(try run) }
+
+spec fn Twins.value_or_none(self, source: Size?, name: Name) -> Value? {
+  run = try source
+  Value { maker: try @firsts.get(run), earlier: @earlier(run, name) }
+}
 
 pub fn Twins.new(history: History) -> Twins {
   claim result.cover(history, history.runs.size)
@@ -91,6 +138,12 @@ pub fn Twins.add_next(edit self, history: History) {
 
   at = @firsts.size
   recipe = @recipe_of(history, at)
+  for name in history.runs[at].holders {
+    before = @value_of(history.source_before(at, name), name)
+    number = @numbers.get_or_insert(before, @numbers.size)
+    @held.get_or_insert(at, Map())[name] = number
+  }
+
   @recipes = proof_only(@recipes + [recipe])
   @firsts.push(if recipe.is_unique { at } else { @by_recipe.get_or_insert(recipe, at) })
 }
@@ -100,7 +153,7 @@ fn Twins.recipe_of(self, history: History, at: Size) -> Recipe {
   claim @is_recipe(history, at, result)
 
   run = history.runs[at]
-  inputs = run.reads.map(name => (name, @first_of(history.source_before(at, name))))
+  inputs = run.reads.map(name => (name, @value_of(history.source_before(at, name), name)))
   Recipe {
     code: run.code,
     inputs,
@@ -119,41 +172,84 @@ pub fn Twins.has_pair(self, history: History, first: Size?, second: Size?) -> Bo
   is_pair
 }
 
+pub fn Twins.has_same_value(
+  self,
+  history: History,
+  name: Name,
+  first: Size?,
+  second: Size?,
+) -> Bool {
+  proved require @cover(history, history.runs.size)
+  claim result == left_alike(history, name, first, second)
+
+  is_same = @value_of(first, name) == @value_of(second, name)
+  proof values_are_alike(self, history, name, first, second)
+  is_same
+}
+
 fn Twins.first_of(self, run: Size?) -> Size? { @firsts[try run] }
+
+fn Twins.value_of(self, source: Size?, name: Name) -> Value? {
+  run = try source
+  Value { maker: @firsts[run], earlier: @earlier(run, name) }
+}
+
+fn Twins.earlier(self, run: Size, name: Name) -> Size? { (try @held.get(run)).get(name) }
 
 // Runs are paired exactly if they're alike.
 proof fn pairs_are_alike(twins: Twins, history: History, first: Size?, second: Size?) {
   require twins.cover(history, history.runs.size)
   require (first else -1) < history.runs.size and (second else -1) < history.runs.size
-  decreases if first is some(run) { run + 1 } else { 0 }
+  decreases if first is some(run) { 2 * run + 2 } else { 0 }
   claim (twins.first_or_none(first) == twins.first_or_none(second))
     == are_alike(history, first, second)
 
   if first is some(a) and second is some(b) and a != b {
     reads = history.runs[a].reads
     prove every name in reads {
-      (twins.first_or_none(history.source_of(a, name))
-          == twins.first_or_none(history.source_of(b, name)))
-        == are_alike(history, history.source_of(a, name), history.source_of(b, name))
+      (twins.value_or_none(history.source_of(a, name), name)
+          == twins.value_or_none(history.source_of(b, name), name))
+        == left_alike(history, name, history.source_of(a, name), history.source_of(b, name))
     } by {
-      pairs_are_alike(twins, history, history.source_of(a, name), history.source_of(b, name))
+      values_are_alike(twins, history, name, history.source_of(a, name), history.source_of(b, name))
     }
   }
 }
 
-// What comes later in a history doesn't change which of the runs before it are alike.
-pub proof fn likeness_lasts(before: History, after: History, first: Size?, second: Size?) {
+proof fn values_are_alike(twins: Twins, history: History, name: Name, first: Size?, second: Size?) {
+  require twins.cover(history, history.runs.size)
+  require (first else -1) < history.runs.size and (second else -1) < history.runs.size
+  decreases if first is some(run) { 2 * run + 3 } else { 1 }
+  claim (twins.value_or_none(first, name) == twins.value_or_none(second, name))
+    == left_alike(history, name, first, second)
+
+  if first is some(a) and second is some(b) and a != b {
+    pairs_are_alike(twins, history, a, b)
+    values_are_alike(twins, history, name, history.source_of(a, name), history.source_of(b, name))
+  }
+}
+
+// What comes later in a history doesn't change which of the writes before it are alike.
+pub proof fn likeness_lasts(
+  before: History,
+  after: History,
+  name: Name,
+  first: Size?,
+  second: Size?,
+) {
   require after.continues(before)
   require (first else -1) < before.runs.size and (second else -1) < before.runs.size
   decreases if first is some(run) { run + 1 } else { 0 }
-  claim are_alike(after, first, second) == are_alike(before, first, second)
+  claim left_alike(after, name, first, second) == left_alike(before, name, first, second)
 
   if first is some(a) and second is some(b) and a != b {
-    prove every name in before.runs[a].reads {
-      are_alike(after, before.source_of(a, name), before.source_of(b, name))
-        == are_alike(before, before.source_of(a, name), before.source_of(b, name))
+    prove every input: Name {
+      left_alike(after, input, before.source_of(a, input), before.source_of(b, input))
+        == left_alike(before, input, before.source_of(a, input), before.source_of(b, input))
     } by {
-      likeness_lasts(before, after, before.source_of(a, name), before.source_of(b, name))
+      likeness_lasts(before, after, input, before.source_of(a, input), before.source_of(b, input))
     }
+
+    prove are_alike(after, a, b) == are_alike(before, a, b)
   }
 }

@@ -1,7 +1,7 @@
 #!/usr/bin/env python3
 """State that recorded runs share, though no variable holds it."""
 import os
-from kernel import START, Kernel, check, expect_replayed, howmade, read, replay, write
+from kernel import START, Kernel, check, expect_replayed, howmade, read, record, replay, write
 
 
 @check
@@ -82,8 +82,11 @@ def assigning_into_a_module_changes_it():
         kernel.expect(
             "variables",
             *[("import os, os as same; os.mark = 'a'", "", "os same")] * 2,
-            ("same.environ['MARK'] = 'b'", "os same", "os same"),
+            ("same.environ['MARK'] = 'b'", "same", "os same"),
             ("import os", "os", "os"),
             ("x = os.mark + os.environ['MARK']", "os", "x"),
         )
+    expect_replayed("x", "'ab'")
+
+    record("import os", "os.mark = 'a'", "import os as other; other.mark = other.mark + 'b'", "x = other.mark")
     expect_replayed("x", "'ab'")

@@ -1,6 +1,6 @@
 #!/usr/bin/env python3
 """Changes in place, and that looking for them changes nothing."""
-from kernel import Kernel, check, expect_replayed, write
+from kernel import Kernel, check, entries, expect_replayed, write
 
 SETUP = """
 import abc, array, collections, copy, dataclasses, datetime, decimal, enum, io, pathlib, random, re, types
@@ -58,6 +58,7 @@ def a_change_reaches_every_holder_and_a_look_reaches_none():
             assert kernel.run(f"v = same = {value}\nholder = {{'k': [v]}}") == ""
             assert kernel.changes(f"{look};") == [], look
             assert kernel.changes(f"{change};") == ["holder", "same", "v"], change
+            assert entries()[-1]["holders"] == ["holder", "same"], change
             kernel.expect("variables", ("holder['new'] = 1", "holder", "holder"))
 
 
@@ -65,7 +66,7 @@ def a_change_reaches_every_holder_and_a_look_reaches_none():
 def a_large_value_is_changed_through_a_small_part():
     with Kernel() as kernel:
         kernel.run("rows = [[n] for n in range(60_000)]; first = rows[0]")
-        kernel.expect("variables", ("first.append(1); first = None", "first rows", "first rows"))
+        kernel.expect("variables", ("first.append(1); first = None", "first", "first rows"))
         kernel.run("x = rows[0]")
     expect_replayed("x", [0, 1])
 
@@ -76,8 +77,8 @@ def what_cannot_be_inspected_is_changed_by_use_unless_it_is_a_module():
         kernel.expect(
             "variables",
             ("import math; g = (n for n in range(9)); box = [g]; other = iter('ab')", "", "box g math other"),
-            ("x = next(g)", "box g", "box g x"),
-            ("x = math.floor(next(box[0]))", "box g math", "box g x"),
+            ("x = next(g)", "g", "box g x"),
+            ("x = math.floor(next(box[0]))", "box math", "box g x"),
         )
     expect_replayed("x", 1)
 

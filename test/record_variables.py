@@ -150,13 +150,13 @@ def a_displayed_value_feeds_only_the_runs_that_reuse_it():
     expect(
         ("rows = [1]", "", "rows"),
         ("rows", "rows", "_ _03 _3"),
-        ("rows.append(2)", "rows", "_ _04 _3 rows"),
+        ("rows.append(2)", "rows", "_ _3 rows"),
         ("'five'", "", "_ _05 _5"),
         ("rows = None", "", "rows"),
-        ("a = Out[3]", "_03 _3", "a"),
+        ("a = Out[3]", "_3", "a"),
         ("b = _ + _5", "_ _5", "b"),
-        ("c = __", "_03 _3 _5", "c"),
-        ("d = dict(Out)", "_03 _3 _5", "d"),
+        ("c = __", "_3 _5", "c"),
+        ("d = dict(Out)", "_3 _5", "d"),
         ("e = In[2]", "In", "e"),
     )
     for name, value in {"a": [1, 2], "b": "fivefive", "c": [1, 2], "d": {3: [1, 2], 5: "five"}}.items():

@@ -1,8 +1,7 @@
 """Displayed values, which a later run may reuse as _, __, _5 or Out[5].
 
-Most are never reused, and then the run that displayed one shouldn't feed a result. So a change in
-place changes _5 without reading it. Instead, each run that displays or changes such a value also
-changes a mark of its own, such as _05 for IPython's fifth run. A reuse reads the marks that it needs.
+A run that displays one also changes a mark, such as _05 for IPython's fifth run, which tells
+`compare` that those names depend on the count.
 """
 import re
 
@@ -10,7 +9,6 @@ import re
 class Displays:
     def __init__(self):
         self.order = []  # names such as _5, oldest first
-        self.marks = {}  # for each of those and for _, the marks of the runs that made its value
 
     def meant_by(self, name):
         """The names that stand in the log for one of IPython's, or None if it stands for itself."""
@@ -22,18 +20,7 @@ class Displays:
             return [f"_{found[1]}"]
         return None
 
-    def earlier_marks(self, names):
-        """The last run to make each value is already tied by its name."""
-        return {mark for name in names for mark in self.marks.get(name, [])[:-1]}
-
-    def take_in(self, count, shown, changes, altered):
-        """Notes what run `count` did, and returns its mark in a set, if it needs one."""
-        mark = f"_0{count}"
-        for name in changes:
-            self.marks.pop(name, None)
-        for name in altered & self.marks.keys():
-            self.marks[name].append(mark)
-        for name in shown:
-            self.marks[name] = [mark]
+    def take_in(self, count, shown):
+        """Notes what run `count` displayed, and returns its mark in a set, if it needs one."""
         self.order += shown - {"_"}
-        return {mark} if shown or altered & self.marks.keys() else set()
+        return {f"_0{count}"} if shown else set()

@@ -95,17 +95,18 @@ class Run:
         if type(error) is NameError and self.watcher and (self.watcher.unwatched or self.watcher.has_workers):
             self.variables.note(LOAD, error.name)
 
-        variables_read, variables_changed = self.variables.finish(count, has_failed=error is not None)
+        variables = self.variables.finish(count, has_failed=error is not None)
         open_files = set().union(*(used.open_files for used in self.variables.used()))
         files_read, files_changed = self.files.finish(open_files)
         shared_read, shared_changed = self.shared.finish(self.logged, self.variables.words(), files_read or files_changed)
-        self.logged |= variables_changed | shared_changed
+        self.logged |= variables.changes | shared_changed
         entry = {
             "event": "run",
             "cell": str(getattr(self.cell, "cell_id", None) or "").strip(),
             "code": self.cell.raw_cell,
-            "reads": listed(variables=variables_read | shared_read, files=files_read),
-            "changes": listed(variables=variables_changed | shared_changed, files=files_changed),
+            "reads": listed(variables=variables.reads | shared_read, files=files_read),
+            "changes": listed(variables=variables.changes | shared_changed, files=files_changed),
+            "holders": sorted(variables.holders),
             "error": None if error is None else describe(error),
         }
         return {field: value for field, value in entry.items() if value}

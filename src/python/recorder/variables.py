@@ -1,5 +1,5 @@
 """The notebook's variables, and which of them one run reads and changes."""
-import builtins, functools, re, sys, types
+import builtins, collections, functools, re, sys, types
 
 from .bytecode import ASSIGN_INTO, DELETE, IMPORT, LOAD, LOAD_ALL, MENTION, STORE, STORE_ALL, names, nested
 from .displays import Displays
@@ -14,6 +14,9 @@ BOOKKEEPING = re.compile(
 HISTORY = re.compile(r"_i{1,3}|_i\d+|_ih|_oh|_dh|_exit_code")
 
 PROVIDED = ("get_ipython", "exit", "quit", "open")
+
+# Sets of names, as the log has them.
+Outcome = collections.namedtuple("Outcome", "reads changes holders")
 
 
 def is_name(name):
@@ -159,7 +162,6 @@ class VariableUse:
         return set()
 
     def finish(self, count, has_failed):
-        """Returns the names of the variables that were read, and of those that were changed."""
         # A package can call a function that it was given earlier, as IPython does with a user's magic.
         if unexplained := self.called.difference(map(identity, self.functions())):
             self.reads.update(name for name, old in self.before.items() if unexplained & old.functions.keys())
@@ -182,14 +184,23 @@ class VariableUse:
         self.reads.update(name for name in changes & before.keys() & after.keys() if after[name].identity in kept)
         self.variables.configured |= self.configured
 
-        opaque = set().union(*(used.opaque for used in self.used()))
-        altered = {
-            name for name in before.keys() - changes
-            if name not in after or before[name].digest != after[name].digest or before[name].opaque & opaque
-            or any(before[name].identity == module for module, _ in self.configured)
-        }
-
         displays, shown = self.variables.displays, self.shown(changes)
-        reads = self.reads | displays.earlier_marks(self.reads) | (altered - shown - displays.marks.keys())
-        changes |= altered | shown | displays.take_in(count, shown, changes, altered)
-        return reads, changes
+        changes |= shown | displays.take_in(count, shown)
+        deleted = before.keys() - changes - after.keys()
+        altered = set(filter(self.is_altered, before.keys() - changes - deleted))
+
+        # Only a variable shows what has been assigned into a module, so a run that imports one for that reads it.
+        imported = {module for module, _ in self.configured} - {used.identity for used in self.used()}
+        reads = self.reads | {name for name in altered if before[name].identity in imported}
+        reads |= deleted - {"_", *displays.order}
+        return Outcome(reads, changes | deleted | altered, holders=altered - reads)
+
+    @functools.cached_property
+    def opaque(self):
+        return set().union(*(used.opaque for used in self.used()))
+
+    def is_altered(self, name):
+        """Whether the run has changed the value of a variable that it didn't set."""
+        old, new = self.before[name], self.variables.snapshots[name]
+        is_configured = any(old.identity == module for module, _ in self.configured)
+        return old.digest != new.digest or not old.opaque.isdisjoint(self.opaque) or is_configured
