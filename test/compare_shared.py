@@ -1,10 +1,15 @@
 #!/usr/bin/env python3
 """Recorded sessions in which several variables hold the rows that a cell changes in place."""
+import itertools, pathlib
 from kernel import check, expect_replayed, expect_verdict, howmade, record
 
 LOAD = "rows = [{'n': '1'}, {'n': '2'}]"
 CONVERT = "for each in rows: each['n'] = int(each['n'])"
 PRINT = "for row in rows: print(row)"
+
+
+def forget_the_log():
+    pathlib.Path("log").unlink(missing_ok=True)
 
 
 @check
@@ -26,3 +31,18 @@ def a_holder_comes_from_the_run_that_set_it_and_those_that_changed_it():
         for kept, deleted in [(PRINT, CONVERT), (CONVERT, PRINT)]:
             told = expect_verdict(1, name, LOAD, kept, "r = str(row)")
             assert f"is no longer in the notebook:\n  - {deleted}\n" in told, told
+
+
+@check
+def a_change_in_place_may_reach_a_variable_that_was_not_there_before():
+    for backup, restarts in itertools.product(["backup = list(rows)", "backup = rows"], [False, True]):
+        forget_the_log()
+        first, second = [LOAD, CONVERT], [LOAD, backup, "r = str(backup)"]
+        for cells in [first, second] if restarts else [first + second]:
+            record(*cells)
+
+        notebook = [LOAD, backup, CONVERT, "r = str(backup)"]
+        told = expect_verdict(3, "r", *notebook)
+        assert "Cell 4 changes a value in place" in told and "variable backup" in told, told
+        record(*notebook)
+        expect_verdict(0, "r", *notebook)
