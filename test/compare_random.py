@@ -1,7 +1,7 @@
 #!/usr/bin/env python3
 """Random recorded sessions whose variables share rows, and what's said of notebooks made from their cells."""
 import random, sys
-from kernel import check, expect_replayed, expect_verdict, howmade, record
+from kernel import START, check, compare, expect_replayed, expect_verdict, howmade, record
 
 SEEDS = range(*map(int, sys.argv[1:])) if sys.argv[1:] else range(4)
 
@@ -30,7 +30,7 @@ def values_after(cells):
     variables = {"print": repr}
     for cell in cells:
         exec(cell, variables)
-    return {name: repr(variables[name]) for name in "abcr"}
+    return {name: repr(variables.get(name)) for name in "abcr"}
 
 
 for seed in SEEDS:
@@ -52,3 +52,29 @@ for seed in SEEDS:
                 expect_verdict(0, name, *(cell for cell in cells if cell not in deleted))
         name = rng.choice("abcr")
         expect_replayed(name, values[name])
+
+    @check
+    def a_notebook_that_is_called_the_same_really_is():
+        rng = random.Random(seed)
+        load, show = "a = [[0], [1]]", "r = str(b)"
+        share = rng.choice(["b = a", "b = list(a)", "b = a[:1]"])
+        change = rng.choice(["for each in a: each.append(9)", "a[0].append(9); a = [[9]]", "a[0].append(9); r = str(b)"])
+        work = [load, share, change, draw(rng, WORK, 10), draw(rng, WORK, 11)]
+
+        def some_cells():
+            return [load, *rng.sample(work, rng.randint(1, 3)), show]
+
+        start = SETUP[1:]
+        for _ in range(3):
+            cells = start + [cell for _ in range(4) for cell in some_cells()]
+            record(*cells)
+            values = values_after(cells)
+            for notebook in [start + some_cells() for _ in range(100)]:
+                for name in "abr":
+                    verdict = compare(name, START, *notebook).returncode
+                    assert verdict in (1, 3) or values_after(notebook)[name] == values[name], (name, cells, notebook)
+
+        notebook = start + work + [show]
+        record(*notebook)
+        for name in values:
+            expect_verdict(0, name, *notebook)
