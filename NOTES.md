@@ -28,7 +28,7 @@ None.
 - Settled by the owner: starting with a second LOG in one interpreter is refused, and the first goes on.
 - Settled by the owner: "This assumes that" leaves out an input whose version the log shows is gone, whether a run or an outside change replaced it.
 - Settled by the owner: a run doesn't depend on a variable merely because that variable holds a value that the run changed.
-- A holder that isn't among its run's changes is damage. One that no run had set brings the same caution as reading it would.
+- A name in `holders`, `in_place` or `fixed` that isn't among its run's changes is damage, and so is one in `in_place` that it didn't read. A holder that no run had set brings the same caution as reading it would.
 - A run that imports a module and assigns into it reads the variables that already held it, since nothing else shows what was assigned earlier.
 - An outside change is damage if it names no file or no run precedes it. Its names count as changed, under the usual rules for spellings.
 - Each outside change is a version of its own. Later reads are tied to it, across restarts, until the file's next change. For a replay it's an input, and the run that wrote the file earlier isn't needed.

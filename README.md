@@ -77,6 +77,8 @@ It has one JSON object on each line, oldest first. You can also write it by hand
 | `reads` | The `variables` and `files` from before the run that it used or tried to use, even through a function that it called. A file that had to be absent, as for `os.mkdir`, counts. |
 | `changes` | Those that it set, changed or deleted. A change in place, an append or a deletion goes in `reads` too, except for a holder. |
 | `holders` | Those of the changed variables that it didn't use, and that merely held a value which it changed in place, as `b` does for `a.append(1)` after `b = a`. The run doesn't depend on them. A later read of one depends on this run, and on those that made its value before. |
+| `in_place` | Those that it read and changed, and whose old values it may have changed in place, as `a.sort()` does and `a = sorted(a)` doesn't. |
+| `fixed` | Those that it left with nothing that could be changed in place, such as a number, a string or an installed module. |
 | `error` | If it failed, the exception's name, and then any message after a colon. That includes an error which a magic such as `%%time` only showed. The lists have what it did before that. |
 
 **An outside change** names files that no logged run changed, such as a newer download. It has to name one, and to come after a run. Later reads are tied to it, and a replay takes that version as an input, with a caution if it's gone. A `--file` that was last changed outside is refused, with any `--after` that finds a run's version.

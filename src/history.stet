@@ -32,7 +32,9 @@ pub data Run {
   cell_id: Text? = none,
   reads: List<Name> = [],
   changes: List<Name> = [],
-  holders: List<Name> = [],      // the changed variables that merely held a value which it changed
+  holders: List<Name> = [],  // the changed variables that merely held a value which it changed
+  in_place: List<Name> = [],  // those that it read, and whose values it may have changed in place
+  fixed: List<Name> = [],  // those that it left with nothing that could be changed in place
   unprotected: List<Name> = [],  // the files that it changed by a path that leaves the folder
   error: Text? = none,
   is_outside: Bool = false,

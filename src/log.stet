@@ -13,10 +13,20 @@ data LoggedRun {
   reads: LoggedNames = LoggedNames {},
   changes: LoggedNames = LoggedNames {},
   holders: List<Filled> = [],
+  in_place: List<Filled> = [],
+  fixed: List<Filled> = [],
   error: Filled?,
-} where holders.all(name => changes.variables.has(name)), "a holder has to be among the changes"
+}
+  where changes.has_all(holders), "a holder has to be among the changes",
+    changes.has_all(fixed), "a fixed variable has to be among the changes",
+    changes.has_all(in_place) and reads.has_all(in_place),
+    "a variable that was changed in place has to be among the reads and the changes"
 
 data LoggedNames { variables: List<Filled> = [], files: List<Filled> = [] }
+
+fn LoggedNames.has_all(self, variables: [Filled]) -> Bool {
+  variables.is_empty() or Set.of(@variables).has_all(Set.of(variables))
+}
 
 data LoggedFolder { path: AbsolutePath }
 
@@ -157,6 +167,8 @@ fn LoggedRun.to_run(self, folder: Text?) -> Run {
     reads: @reads.to_names(folder),
     changes: @changes.to_names(folder),
     holders: LoggedNames { variables: @holders }.to_names(folder),
+    in_place: LoggedNames { variables: @in_place }.to_names(folder),
+    fixed: LoggedNames { variables: @fixed }.to_names(folder),
     unprotected: LoggedNames { files: outside }.to_names(folder),
     error: @error,
   }

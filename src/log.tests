@@ -29,6 +29,9 @@ test "a damaged line is refused" {
     `{"event": "run", "code": "x = 1", "changes": {"variables": ["x"]}, "changes": {}}`,
     `{"event": "run", "code": "x = 1", "error": ""}`,
     `{"event": "run", "code": "x = 1", "changes": {"files": ["x"]}, "holders": ["x"]}`,
+    `{"event": "run", "code": "x = 1", "changes": {"variables": ["x"]}, "in_place": ["x"]}`,
+    `{"event": "run", "code": "x = 1", "reads": {"variables": ["x"]}, "in_place": ["x"]}`,
+    `{"event": "run", "code": "x = 1", "fixed": ["x"]}`,
     `{"event": "run"}`,
     `{"event": "reboot"}`,
     `{"event": "restart", "code": "x = 1"}`,

@@ -58,8 +58,34 @@ def a_change_reaches_every_holder_and_a_look_reaches_none():
             assert kernel.run(f"v = same = {value}\nholder = {{'k': [v]}}") == ""
             assert kernel.changes(f"{look};") == [], look
             assert kernel.changes(f"{change};") == ["holder", "same", "v"], change
-            assert entries()[-1]["holders"] == ["holder", "same"], change
+            assert entries()[-1]["holders"] == ["holder", "same"] and entries()[-1]["in_place"] == ["v"], change
             kernel.expect("variables", ("holder['new'] = 1", "holder", "holder"))
+
+
+@check
+def setting_a_variable_is_told_from_changing_its_old_value():
+    with Kernel() as kernel:
+        for value, code, is_in_place in [
+            ("[[2], [1]]", "v = sorted(v)", False),
+            ("[[2], [1]]", "v = v", False),
+            ("[[2], [1]]", "del v", False),
+            ("(1, 'a')", "v += (2,)", False),
+            ("[[2], [1]]", "v += [[3]]", True),
+            ("[[2], [1]]", "v = list(v); v[0].clear()", True),
+            ("[[2], [1]]", "v.pop(); del v", True),
+            ("[{2}, {1}]", "v = [row.pop() for row in v]", True),
+            ("[[n] for n in range(60_000)]", "v[0].clear(); v = None", True),
+        ]:
+            kernel.run(f"v = {value}")
+            kernel.run(code)
+            assert entries()[-1].get("in_place", []) == ["v"] * is_in_place, code
+
+
+@check
+def a_variable_is_fixed_if_nothing_in_it_can_change():
+    with Kernel() as kernel:
+        kernel.run("import datetime; a = 'a'; b = (1, datetime.date.min); c = (1, []); d = lambda: 1; e = iter(a)")
+        assert entries()[-1]["fixed"] == ["a", "b", "datetime"]
 
 
 @check
@@ -126,3 +152,5 @@ out.write('flushed')
 calls.clear()
 """)
         assert kernel.run("noisy = out = None\nprint(calls, open('out').read())") == "['dropped'] flushed\n"
+        kernel.run("box = []")
+        assert kernel.run("box.append(Noisy()); box = None; print(len(calls))") == "2\n"

@@ -79,6 +79,13 @@ def names(code, *actions):
     return {use.name for found in uses(code).values() for use in found if use.action in actions}
 
 
+def last_store(code):
+    """The offset and the name, if the last thing that a statement does is to set or delete a variable."""
+    for offset, step in reversed(instructions(code).items()):
+        if step.opname not in ("LOAD_CONST", "RETURN_VALUE", "RETURN_CONST"):
+            return (offset, step.argval) if step.opname in ("STORE_NAME", "DELETE_NAME") else (None, None)
+
+
 def nested(code):
     """The code, and that of each function or class that it defines."""
     yield code

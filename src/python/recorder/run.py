@@ -107,6 +107,8 @@ class Run:
             "reads": listed(variables=variables.reads | shared_read, files=files_read),
             "changes": listed(variables=variables.changes | shared_changed, files=files_changed),
             "holders": sorted(variables.holders),
+            "in_place": sorted(variables.in_place),
+            "fixed": sorted(variables.fixed),
             "error": None if error is None else describe(error),
         }
         return {field: value for field, value in entry.items() if value}

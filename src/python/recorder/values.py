@@ -85,6 +85,10 @@ class Snapshot:
         self.open_files = set()  # each one's inode, and whether it's readable
         self.digest = Inspection(self, namespace, is_installed).digest_of(value)
 
+    def is_fixed(self):
+        """Whether it has nothing that could be changed in place, apart from installed packages."""
+        return len(self.parts) == len(self.constants) and not self.opaque
+
 
 class Inspection:
     """Goes through a value a level at a time, so that the loops over a million rows run in C."""

@@ -16,7 +16,7 @@ HISTORY = re.compile(r"_i{1,3}|_i\d+|_ih|_oh|_dh|_exit_code")
 PROVIDED = ("get_ipython", "exit", "quit", "open")
 
 # Sets of names, as the log has them.
-Outcome = collections.namedtuple("Outcome", "reads changes holders")
+Outcome = collections.namedtuple("Outcome", "reads changes holders in_place fixed")
 
 
 def is_name(name):
@@ -73,6 +73,7 @@ class VariableUse:
         self.before = variables.snapshots
         self.called = set()  # the identities of the code of the notebook's functions that ran
         self.reads, self.stored = set(), set()
+        self.intact = None  # a variable whose value was unchanged when the last statement ended by replacing it
         self.assumed = {}  # what unwatched code may have stored, and whether it must have unless it failed
         self.executed = []
         self.imports = set()  # in this statement
@@ -117,6 +118,13 @@ class VariableUse:
             self.reads.update(displayed)
         elif self.is_known(name) or not is_builtin:
             self.reads.add(name)
+
+    def before_last_store(self, name):
+        """Keeping the old value to look at later could delay what it does when it's dropped."""
+        old, value = self.before.get(name), self.namespace.get(name)
+        if name in self.reads and self.is_same(name, value) and old.size <= LARGE and not old.opaque:
+            if not old.is_fixed() and self.variables.snapshot(value).digest == old.digest:
+                self.intact = name
 
     def assume(self, code, loaded, skipped, stored):
         """Takes in code that wasn't watched, and that ran after the names in `stored` had been set."""
@@ -193,14 +201,28 @@ class VariableUse:
         imported = {module for module, _ in self.configured} - {used.identity for used in self.used()}
         reads = self.reads | {name for name in altered if before[name].identity in imported}
         reads |= deleted - {"_", *displays.order}
-        return Outcome(reads, changes | deleted | altered, holders=altered - reads)
+        changes |= deleted | altered
+        return Outcome(
+            reads,
+            changes,
+            holders=altered - reads,
+            in_place={name for name in reads & changes & before.keys() if name in altered or self.may_be_altered(name)},
+            fixed={name for name in changes & after.keys() if after[name].is_fixed()},
+        )
 
     @functools.cached_property
     def opaque(self):
         return set().union(*(used.opaque for used in self.used()))
 
     def is_altered(self, name):
-        """Whether the run has changed the value of a variable that it didn't set."""
+        """Whether the run has changed a value that's still in its variable."""
         old, new = self.before[name], self.variables.snapshots[name]
         is_configured = any(old.identity == module for module, _ in self.configured)
         return old.digest != new.digest or not old.opaque.isdisjoint(self.opaque) or is_configured
+
+    def may_be_altered(self, name):
+        """The same for a variable that the run has set or deleted. An old value that wasn't seen to go may have been."""
+        old, new = self.before[name], self.variables.snapshots.get(name)
+        if old.is_fixed() or name == self.intact:
+            return False
+        return new is None or new.identity != old.identity or self.is_altered(name)

@@ -5,7 +5,7 @@ taken to use every variable that it could have.
 """
 import inspect, random, sys, threading
 
-from .bytecode import DELETE, LOAD, MENTION, STORE, names, needed_from, nested, uses
+from .bytecode import DELETE, LOAD, MENTION, STORE, last_store, names, needed_from, nested, uses
 from .values import identity
 
 BUDGET = 200_000  # calls and instructions for each statement, which take about a twentieth of a second
@@ -28,7 +28,9 @@ class Watcher:
         self.unseen = {}  # for each function, the uses that haven't been reached yet
         self.unwatched = [(statement, 0)]  # top-level code, with the offset where watching ended
         self.stray = set()  # code that was executed unwatched, perhaps with the notebook's variables
+        self.last_offset, self.last_name = last_store(statement)
         variables.executed.append(statement)
+        variables.intact = None  # This statement may still reach that value.
 
     def has_other_threads(self):
         return not self.own_threads.issuperset(threading.enumerate())
@@ -90,6 +92,8 @@ class Watcher:
                 for action, name, may_be_local in unseen.pop(frame.f_lasti, ()):
                     if not may_be_local or own is None or (action == LOAD and not has_key(own, name)):
                         self.variables.note(action, name)
+                if code is self.statement and frame.f_lasti == self.last_offset:
+                    self.variables.before_last_store(self.last_name)
                 frame.f_trace_opcodes = bool(unseen)
 
         frame.f_trace, frame.f_trace_lines, frame.f_trace_opcodes = on_step, False, True
