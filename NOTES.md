@@ -59,6 +59,8 @@ None.
 - A cell has to write the result for it to count as repeated. But an input that's left on the disk counts as the same if no run has since changed it to something else.
 - Any edit to a cell that feeds the result is a difference, even to a comment. Cells that have only comments are ignored.
 - A cell that would fail before the result is made is a difference, even if it doesn't feed the result, unless a cell above it is in doubt. Then it "may stop", and isn't also listed as taken to finish. Only the first is reported, and the other differences are found as if the notebook carried on.
-- If a cell has finished with today's inputs more than once, and changed different things, the log can't tell what it would do.
+- If a cell has finished with today's inputs more than once, and changed different things, the log can't tell what it would do. A run whose inputs were shared otherwise may have changed more or fewer of them in place.
+- Two variables are made from the same changeable value if one cell went into both, through variables that aren't `fixed`. All cells that read a .py file count as one for this. A variable is used further down if it's the result, or if any logged run of a lower cell read it.
+- "In the same way" means that values which come from one cell today came from one run, and the other way round. That goes for the cell's own inputs too, and for each change in place behind the result, so a run from the top doesn't vouch for an earlier result that was shared otherwise.
 - A cell that has failed with today's inputs is expected to fail again, unless it was interrupted by hand, or has also finished with the values that it had read by then. Even so, if it has failed with them since it last finished with them, the log can't tell.
 - In looking for differences, a cell that has finished before, with the same changes each time, is taken to do so with new inputs too, unless a variable that it needs is unset. If only some of those runs needed that variable, the log can't tell. If no difference is found, these cells are listed and the answer is "can't tell".

@@ -8,9 +8,12 @@ fn compared(
   cells: [Str],
   choice: plan.Choice = :value(name("o.csv"), none),
 ) -> Comparison {
-  history = history_of(log)
-  notebook = notebook_of(cells)
-  compare(plan.make(history, choice), notebook, Forecast(history, notebook))
+  compare_in(history_of(log), notebook_of(cells), choice)
+}
+
+fn compare_in(history: History, notebook: Notebook, choice: plan.Choice) -> Comparison {
+  chosen = plan.make(history, choice)
+  compare(chosen, notebook, Forecast(history, notebook, chosen))
 }
 
 fn other_input(run: Size, cell: Size, word: Str, then: Size?, now: Size?) -> Difference {
@@ -110,7 +113,7 @@ test "where no id says which cell a run came from, any with its text can repeat 
   for line in [load, peek, clean, peek] { history.add(Run { ..run_of(line), cell_id: none }) }
   notebook = notebook_of([load, peek, clean, peek])
   chosen = plan.make(history, :output(each(2, 4)))
-  expect compare(chosen, notebook, Forecast(history, notebook)).verdict() == :same
+  expect compare(chosen, notebook, Forecast(history, notebook, chosen)).verdict() == :same
 }
 
 test "where an id does say, a copy of the cell doesn't count" {
@@ -124,8 +127,7 @@ test "where an id does say, a copy of the cell doesn't count" {
 
   history = history_of([load, peek, clean])
   notebook = Notebook(cells)
-  expect compare(plan.make(history, :output(2)), notebook, Forecast(history, notebook)).differences
-    == [other_input(1, 3, "x", 0, 5)]
+  expect compare_in(history, notebook, :output(2)).differences == [other_input(1, 3, "x", 0, 5)]
 }
 
 test "a cell that only sometimes needs a variable that's unset leaves the answer unknown" {
@@ -140,7 +142,7 @@ test "a cell that only sometimes needs a variable that's unset leaves the answer
 
   history.add(run_of("new: -> w"))
   notebook = notebook_of(["new: -> w", plot, load, save])
-  comparison = compare(plan.make(history, :output(2)), notebook, Forecast(history, notebook))
+  comparison = compare_in(history, notebook, :output(2))
   expect comparison.verdict() == :unknown and comparison.doubts == [(1, :may_lack(5, name("x")))]
 }
 
@@ -151,7 +153,7 @@ test "a cell that has changed different things on the very same inputs leaves th
   history.add(run_of(save))
   notebook = notebook_of([load, luck, save])
   chosen = plan.make(history, each(:value(name("o.csv"), none), :output(4), :output(5)))
-  comparison = compare(chosen, notebook, Forecast(history, notebook))
+  comparison = compare(chosen, notebook, Forecast(history, notebook, chosen))
   expect comparison.verdict() == :unknown and comparison.doubts == [(1, :varying(3))]
 }
 
@@ -172,7 +174,7 @@ fn compared_after_second_mkdir(reads: [Name]) -> Comparison {
   var history = history_of([mkdir, load, save])
   history.add(Run { ..run_of(mkdir), reads, changes: [], error: "FileExistsError" })
   notebook = notebook_of([mkdir, load, save])
-  compare(plan.make(history, :value(name("o.csv"), none)), notebook, Forecast(history, notebook))
+  compare_in(history, notebook, :value(name("o.csv"), none))
 }
 
 test "an earlier finish doesn't hide a failure on something that it never read" {
@@ -190,7 +192,7 @@ test "a cell isn't said to read what it no longer does" {
 
   history = history_of([load, limit, cut])
   notebook = Notebook([Cell { number: 1, id: "clean", code: "# {cut}" }])
-  expect compare(plan.make(history, :output(3)), notebook, Forecast(history, notebook)).differences
+  expect compare_in(history, notebook, :output(3)).differences
     == [:removed(0), :removed(1), :edited(2, 0)]
 }
 
@@ -215,4 +217,47 @@ test "a holder differs if the cell that set it does, though the change in place 
     == [:edited(1, 1)]
   expect compared(log, [load, grow, save_held], choice).differences.has(:removed(1))
   expect compared(log, [load, look, save_held], choice).differences.has(:removed(2))
+}
+
+test "a change in place may reach a variable that wasn't there, or came from another run" {
+  log: List<Str> = each(
+    [load, "{grow} &", load, look, save_held],
+    [load, "{grow} &", "restart", load, look, save_held],
+  )
+  choice: plan.Choice = :value(name(each("o.csv", "h")), none)
+  comparison = compared(log, [load, look, grow, save_held], choice)
+  expect comparison.verdict() == :unknown and comparison.doubts == [(2, :may_reach(1, name("h")))]
+
+  expect compared([load, look, load, "{grow} &", save_held], [load, look, grow, save_held]).doubts
+    == [(2, :shared_otherwise(3))]
+}
+
+test "it doesn't reach one that's fixed, made from something else, or never used" {
+  (other, use) = each(("count: x -> N", "use: N ->"), ("new: -> y", "use: y ->"), (look, save))
+  log: List<Str> = [load, "{grow} &", save, load, other]
+  history = history_of(if use == save { log } else { log + [use] })
+  notebook = notebook_of([load, other, grow, use, save])
+  expect compare_in(history, notebook, :value(name("o.csv"), none)).verdict() == :same
+}
+
+test "it may reach what another import of my module gave" {
+  (whole, part, poke) = ("whole: m.py -> m", "part: m.py -> h", "poke: m -> m")
+  log: List<Str> = [whole, "{poke} &", "restart", part, save_held]
+  expect compared(log, [whole, part, poke, save_held]).doubts == [(2, :may_reach(1, name("h")))]
+}
+
+test "a holder in the log isn't one today if it has another value" {
+  other = "other: -> h"
+  log: List<Str> = [load, look, "{grow} & h", other, save_held]
+  expect compared(log, [load, other, grow, save_held]).verdict() == :same
+}
+
+test "a run from the top doesn't vouch for a result whose values were shared otherwise" {
+  (both, poke, write) = ("both: h x -> b", "poke: b -> b", "write: b -> o.csv")
+  cells: List<Str> = [load, look, both, poke, write]
+  log: List<Str> = [load, look, load, both, "{poke} & x", write]
+    + ["restart", load, look, both, "{poke} & h x", write]
+  expect compared(log, cells).verdict() == :same
+  expect compared(log, cells, :value(name("o.csv"), 6)).doubts == [(3, :shared_otherwise(4))]
+  expect compared(log, cells, :output(6)).doubts == [(3, :shared_otherwise(4))]
 }

@@ -8,7 +8,7 @@ fn explained(log: [Str], cells: [Str]) -> List<Text> {
   history = history_of(log)
   notebook = notebook_of(cells)
   chosen = plan.make(history, :value(name("o.csv"), none))
-  forecast = Forecast(history, notebook)
+  forecast = Forecast(history, notebook, chosen)
   text = explain(chosen, notebook, forecast, comparison.compare(chosen, notebook, forecast))
   text.lines().filter(line => line != "").map(line => "{line}")
 }
@@ -131,7 +131,7 @@ test "each kind of doubt has its reason" {
   history.add(run_of("f: -> t.csv"))
   notebook = notebook_of(["b: x -> y", "c: x -> z", "e: -> v", "d: -> w"])
   chosen = plan.make(history, :output(4))
-  forecast = Forecast(history, notebook)
+  forecast = Forecast(history, notebook, chosen)
   expect explain(chosen, notebook, forecast, comparison.compare(chosen, notebook, forecast)) == """
     The log can't tell whether the notebook, run from the top, would repeat the output of run 4.
 
@@ -169,4 +169,13 @@ test "a cell that hasn't run on the outside version has new inputs" {
     "The log doesn't show what these cells would do:",
     "  Cell 1 (peek) has only finished with other inputs. It's taken to finish as before.",
   ]
+}
+
+test "a change in place is named if the log doesn't show what it would reach" {
+  (hold, write) = ("hold: x -> h", "write: h -> o.csv")
+  cells: List<Str> = [load, hold, clean, write]
+  expect explained([load, "{clean} &", load, hold, write], cells)[2]
+    == "  Cell 3 (clean) changes a value in place, which may reach variable h, and hasn't run with that as it would be here. It's taken to be like run 2."
+  expect explained([load, hold, load, "{clean} &", write], cells)[2]
+    == "  Cell 3 (clean) would get values that may be shared in another way than in run 4, which changed one in place."
 }

@@ -1,10 +1,11 @@
 // Works out what running today's notebook from the top would do, without running it. The cells are
 // added to the history as runs after a restart, so their reads are tied by the same rule as the
 // log's, and they find the files that the log left behind.
-part grounds
+part grounds, sharing
 
 import ./history { History, Name, Run }
 import ./notebook { Cell, Notebook }
+import ./plan { Plan }
 import ./twins { Twins }
 
 // How we know what a cell would read and change. Each case holds the logged run that it's taken
@@ -20,6 +21,9 @@ pub type Doubt =
   | may_lack(Size, Name)  // On some runs but not all, it needed a variable that would be unset.
   // It finished with these inputs, but has failed with them since.
   | failed_since(Size, failure: Size)
+  | may_reach(Size, Name)  // It changes a value in place, and hasn't with this variable around.
+  // That run changed a value in place, which may be shared otherwise today.
+  | shared_otherwise(Size)
   | unfinished(Size)
   | earlier_edit(Size)
   | never_ran
@@ -43,7 +47,9 @@ pub type Forecast {
       and follows(@history, @history.runs[@logged + cell], basis)
   }
 
-pub fn Forecast.new(take history: History, notebook: Notebook) -> Forecast {
+// Only the variables that the cells read, and the result of `plan`, are followed through changes in
+// place.
+pub fn Forecast.new(take history: History, notebook: Notebook, plan: Plan) -> Forecast {
   claim result.logged == (old history).runs.size and result.history.continues(old history)
   claim result.bases.size == notebook.cells.size
   claim every at, cell in notebook.cells {
@@ -59,6 +65,8 @@ pub fn Forecast.new(take history: History, notebook: Notebook) -> Forecast {
     if run.cell_id is some(id) { by_id[id] = at }
   }
 
+  has_sharing = history.runs.any(run => run.changed_in_place())
+  uses = if has_sharing { Uses(history, notebook, plan.name) } else { Uses {} }
   var forecast = Forecast { twins: Twins(history), history, logged }
   var count = 0  // IPython's, which skips blank cells
   for at, cell in notebook.cells {
@@ -72,7 +80,7 @@ pub fn Forecast.new(take history: History, notebook: Notebook) -> Forecast {
     basis: Basis = if has_no_code(cell.code) {
       :no_code
     } else if by_code.get(cell.code) is some(runs) {
-      forecast.choose_basis(cell.code, runs)
+      forecast.choose_basis(cell.code, runs, uses)
     } else if cell.id is some(id) and by_id.get(id) is some(run) {
       :guess(:earlier_edit(run))
     } else {
@@ -83,6 +91,7 @@ pub fn Forecast.new(take history: History, notebook: Notebook) -> Forecast {
     forecast.add_cell(cell, basis, count)
   }
 
+  if has_sharing { forecast.doubt_other_sharing(plan, notebook) }
   forecast
 }
 
@@ -133,7 +142,7 @@ fn has_no_code(code: Str) -> Bool {
 }
 
 // Chooses among `runs`, which are all the runs of the next cell's `code`. There's at least one.
-fn Forecast.choose_basis(self, code: Str, runs: [Size]) -> Basis {
+fn Forecast.choose_basis(self, code: Str, runs: [Size], uses: Uses) -> Basis {
   proved require every at: Size {
     runs.has(at) == (at < @logged and is_run_of(@history, at, code))
   }
@@ -143,12 +152,17 @@ fn Forecast.choose_basis(self, code: Str, runs: [Size]) -> Basis {
   finished = runs.filter(at => @history.runs[at].error is none)
   matching = runs.filter(at => @has_todays_values(at, @history.runs[at].reads))
   failed = matching.filter(at => @history.runs[at].error is not none)
-  if @lasting_failure(failed, finished) is some(run) { return :same_inputs(run) }
+  if @lasting_failure(failed, finished) is some(run) {
+    if @find_witness([run], uses) is none { return :guess(@doubt_about_reach(run, uses)) }
+    return :same_inputs(run)
+  }
+
   prove every run in failed { is_fluke(@history, @logged, @history.runs.size, run) }
 
   repeats = matching.filter(at => @history.runs[at].error is none)
-  if repeats.last() is some(run) {
-    if not @all_change_alike(repeats, run) { return :guess(:varying(run)) }
+  if repeats.last() is some(last) {
+    run = @find_witness(repeats, uses) else return :guess(@doubt_about_reach(last, uses))
+    if not repeats.all(at => @agrees_with(at, run)) { return :guess(:varying(run)) }
     since = failed.last_where(at => at > run and not @history.runs[at].was_interrupted())
     return if since is some(failure) {
       :guess(:failed_since(run, failure))
@@ -163,6 +177,15 @@ fn Forecast.choose_basis(self, code: Str, runs: [Size]) -> Basis {
   lacking = finished.filter_map(at => @lacking_variable(at))
   if 0 < lacking.size < finished.size { return :guess(:may_lack(latest, lacking[0])) }
   :same_text(latest)
+}
+
+// Whether a run with the same text and inputs as `witness` changed the same things. If it shared
+// them otherwise, a change in place may have reached more or fewer of them.
+fn Forecast.agrees_with(self, run: Size, witness: Size) -> Bool {
+  (other, like) = (@history.runs[run], @history.runs[witness])
+  other.effects() == like.effects()
+    or (other.differs_in_reach_from(like)
+      and not are_shared_alike(@history, run, witness, like.reads))
 }
 
 fn Forecast.all_change_alike(self, runs: [Size], like: Size) -> Bool {
@@ -249,6 +272,8 @@ fn Forecast.add_cell(edit self, cell: Cell, basis: Basis, count: Int) {
         :varying(like)
           | :may_lack(like, _)
           | :failed_since(like, _)
+          | :may_reach(like, _)
+          | :shared_otherwise(like)
           | :unfinished(like)
           | :earlier_edit(like)
       ) => @acting_like(like, cell, count)
@@ -269,12 +294,14 @@ fn Forecast.add_cell(edit self, cell: Cell, basis: Basis, count: Int) {
 // What the next cell would do if it went as run `like` did, and finished.
 fn Forecast.acting_like(self, like: Size, cell: Cell, count: Int) -> Run {
   run = @history.runs[like]
-  holders = run.holders.filter(name => @history.source_now(name) is not none)
+  holders = @holders_like(like)
   Run {
     code: cell.code,
     cell_id: cell.id,
     reads: run.reads,
     changes: run.changes_as(count) + holders,
     holders,
+    in_place: run.in_place,
+    fixed: run.fixed,
   }
 }

@@ -1,7 +1,9 @@
 import ./helpers { history_of, name, notebook_of, run_of }
 
+const first_run = Plan { name: none, last: 0, runs: [0], inputs: [], cautions: [] }
+
 fn forecast_of(log: [Str], cells: [Str]) -> Forecast {
-  Forecast(history_of(log), notebook_of(cells))
+  Forecast(history_of(log), notebook_of(cells), first_run)
 }
 
 test "the notebook starts with the log's files and none of its variables" {
@@ -35,13 +37,14 @@ test "a failure that went away by itself isn't expected again" {
   var history = history_of(["a: -> x"])
   history.add(Run { code: "c: x -> y", error: "ModuleNotFoundError" })
   history.add(run_of("c: x -> y"))
-  expect Forecast(history, notebook_of(["c: x -> y"])).bases == [:same_text(2)]
+  expect Forecast(history, notebook_of(["c: x -> y"]), first_run).bases == [:same_text(2)]
 }
 
 test "a failure by chance doesn't hide an earlier one that today's inputs would bring back" {
   var history = history_of(["b: -> x", "c: x -> y", "a: -> x", "c: x -> y ! KeyError"])
   history.add(Run { code: "c: x -> y", error: "MemoryError" })
-  expect Forecast(history, notebook_of(["a: -> x", "c: x -> y"])).bases[1] == :same_inputs(3)
+  expect Forecast(history, notebook_of(["a: -> x", "c: x -> y"]), first_run).bases[1]
+    == :same_inputs(3)
 }
 
 test "a finish is trusted after an earlier failure or a later interruption" {
@@ -64,17 +67,17 @@ test "a cell is only a guess if the log doesn't show what it does" {
 test "a cell that has changed different things is a guess, given new inputs" {
   var history = history_of(["a: -> x", "c: x -> y", "b: -> x"])
   history.add(Run { ..run_of("c: x -> y"), changes: [] })
-  expect Forecast(history, notebook_of(["c: x -> y"])).bases == [:guess(:varying(3))]
+  expect Forecast(history, notebook_of(["c: x -> y"]), first_run).bases == [:guess(:varying(3))]
 }
 
 test "a cell of comments needs no run" {
   notebook = Notebook([
     Cell { number: 1, id: none, code: each("", "# later\n\n  # more", "# later\r\n# more\r") },
   ])
-  expect Forecast(History.new(), notebook).bases == [:no_code]
+  expect Forecast(History.new(), notebook, first_run).bases == [:no_code]
 }
 
 test "a carriage return ends a comment, as it does in Python" {
   notebook = Notebook([Cell { number: 1, id: none, code: "# later\rx = 2" }])
-  expect Forecast(History.new(), notebook).bases == [:guess(:never_ran)]
+  expect Forecast(History.new(), notebook, first_run).bases == [:guess(:never_ran)]
 }

@@ -8,9 +8,9 @@ pub fn name(word: Str) -> Name {
 }
 
 // Each line is "restart", or a run such as "save: df -> out.csv", which has the cell's id, what it
-// read and what it changed. The whole line is its code. "! KeyError" at the end makes it a failed
-// run, and "& a b" before that gives its holders. Neither is part of the code. "outside a.csv" is
-// an outside change.
+// read and what it changed. That much is its code. A variable in capitals is fixed. "&" after that
+// makes it a change in place, and is followed by any holders. "! KeyError" at the end makes it a
+// failed run. "outside a.csv" is an outside change.
 pub fn history_of(lines: [Str]) -> History {
   var history = History.new()
   for line in lines {
@@ -38,16 +38,12 @@ pub fn notebook_of(lines: [Str]) -> Notebook {
 
 pub fn run_of(line: Str) -> Run {
   (start, error) = line.cut_text(" ! ")
-  (code, held) = start.cut_text(" & ")
-  holders = (held else "").words().map(name)
+  (code, held) = start.cut_text(" &")
   (cell_id, some(effects)) = code.cut(':') else panic("a run begins with its cell's id")
-  (reads, some(changes)) = effects.cut_text("->") else panic("a run has an arrow")
-  Run {
-    code,
-    cell_id,
-    reads: reads.words().map(name),
-    changes: changes.words().map(name) + holders,
-    holders,
-    error,
-  }
+  (before, some(after)) = effects.cut_text("->") else panic("a run has an arrow")
+  (reads, own) = (before.words().map(name), after.words().map(name))
+  holders = (held else "").words().map(name)
+  in_place = own.filter(changed => held is not none and reads.has(changed))
+  fixed = own.filter(changed => changed.text == changed.text.upper_ascii())
+  Run { code, cell_id, reads, changes: own + holders, holders, in_place, fixed, error }
 }

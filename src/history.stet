@@ -60,6 +60,9 @@ pub fn Run.was_interrupted(self) -> Bool { @exception() == "KeyboardInterrupt" }
 // The run didn't depend on a holder, but what it left there still comes from the write before.
 pub fn Run.has_holder(self, name: Name) -> Bool { name.kind == :variable and @holders.has(name) }
 
+// Handwritten logs and older recordings don't say.
+pub fn Run.changed_in_place(self) -> Bool { not (@in_place.is_empty() and @holders.is_empty()) }
+
 // The changes that it would have made whichever other variables there were.
 pub fn Run.own_changes(self) -> List<Name> { @changes.filter(name => not @has_holder(name)) }
 
@@ -79,6 +82,16 @@ pub fn Run.effects(self) -> List<Name> {
   } else {
     @own_changes().filter(name => not name.is_for_display())
   }
+}
+
+// Whether `like` changed a value in place, and the two runs' effects differ only in variables that
+// this one read.
+pub fn Run.differs_in_reach_from(self, like: Run) -> Bool {
+  like.changed_in_place() and @unread(@effects()) == @unread(like.effects())
+}
+
+fn Run.unread(self, names: [Name]) -> List<Name> {
+  names.filter(name => name.kind == :file or not @reads.has(name))
 }
 
 // What its own changes would have been, had IPython given it this count.
@@ -272,6 +285,11 @@ pub fn History.source_now(self, name: Name) -> Size? {
   claim result == @source_of(@runs.size, name)
 
   @latest_visible(name, @runs.size, @session)
+}
+
+// Like `source_before`, but `reader` may be the next run.
+pub fn History.source_at(self, reader: Size, name: Name) -> Size? {
+  if reader == @runs.size { @source_now(name) } else { @source_before(reader, name) }
 }
 
 // Returns the last run before `end` that changed `name`, even if a restart or an outside change

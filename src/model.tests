@@ -239,7 +239,6 @@ fn check(seed: u64, is_rough: Bool, has_meddler: Bool = false) -> List<Case> {
   work = toy.random_work(seed, is_rough, has_meddler)
   history = log.parse(work.log)
   today = notebook.parse(work.notebook())
-  forecast = Forecast(history, today)
   var cases = List<Case>()
   for choice in choices(work, seed) {
     if value_of(work, choice) is none {
@@ -261,6 +260,7 @@ fn check(seed: u64, is_rough: Bool, has_meddler: Bool = false) -> List<Case> {
       check_cautions(work, history, chosen)
     }
 
+    forecast = Forecast(history, today, chosen)
     compared = comparison.compare(chosen, today, forecast)
     check_verdict(work, choice, compared)
     check_other_inputs(work, forecast, compared)
