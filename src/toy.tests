@@ -72,7 +72,7 @@ pub fn Machine.execute(edit self, program: Program) -> Outcome {
   Outcome { run, shown: value }
 }
 
-fn mix(state: u64, input: u64) -> u64 {
+pub fn mix(state: u64, input: u64) -> u64 {
   product = ((state +% 1) *% 0x9e3779b97f4a7c15 +% input) *% 0xbf58476d1ce4e5b9
   product ^ (product >> 31)
 }
