@@ -1,7 +1,7 @@
 # Notes
 
 ## Open questions
-None.
+- **How far should a cell with new inputs be trusted below the result?** You settled that such a cell means "can't tell", and also that moving a printing cell to the bottom exits with 0. So it's let off only where it can't touch the result on any inputs: the result is a `fixed` variable, no cell below could set it, and every cell has a `could_set`. If the result is a list or a file, the same move exits with 3.
 
 ## Rules that must always hold
 1. Every read is tied to the latest earlier write that it could have seen.
@@ -20,7 +20,7 @@ None.
 
 ## Other rules
 - Settled by the owner: the log has README.md's format, and is trusted to list all that each run read and changed.
-- Settled by the owner: today's cells are judged by logged runs of the same text, and one with new inputs means "can't tell", unless a difference is found anyway.
+- Settled by the owner: today's cells are judged by logged runs of the same text, and one with new inputs means "can't tell", unless a difference is found anyway, or it's below a result that it can't touch.
 - Settled by the owner: a replay stops at a run that can't end as it did, such as one that was interrupted, failed by chance or called `exit()`.
 - Settled by the owner: a replay gives no caution for a file that it only reads by its absolute name.
 - Settled by the owner: with no folder, two relative names such as a.csv and ../p/a.csv are two files, and the log is accepted.

@@ -22,7 +22,7 @@ The last one prints, among other things:
 - **`trace` and `replay`** don't need the notebook. With it, they mark the runs whose cells were edited or deleted.
 - **The script** starts a new interpreter at each restart, and uses IPython if it's installed, so that magics work. A run that failed has to fail in the same way again, and the others have to finish, or the script stops and exits with 1. It writes the files that those runs wrote, so **run it in a copy of the notebook's folder**. A copy doesn't protect a file that a run spelled as `../data/a.csv` or `/p/a.csv`, even if it's in the folder, and you get a caution for each of those that it writes. A run that reads by such a name gets the real file too, and not the copy's, with no caution. `howmade` itself runs nothing and changes no file.
 - **A replayed failure** has to match the log's message as well as its kind. Their first lines are compared, without the spaces at their ends. Any two addresses such as `0x7f3a` count as equal, and so do the log's folder and the replay's. The kind is enough for a syntax error, or if the log has no message. **A match doesn't prove that the run got as far** as it did, since a loop can fail with the same words on an earlier item. To waive one run's message, delete `, message='…'` from the end of its step in the script.
-- **`compare`** exits with 0 if the notebook would use the same code and inputs, 1 if it finds a difference, and 3 if the log can't tell, as when a cell has never run on the inputs that it would get. If it expects a cell to fail, but the log doesn't show what a cell above it would do, it says that the notebook "may stop", which isn't a difference. It takes the same code with the same inputs to give the same values, so it can't see unseeded random numbers, the clock, or an outside change that isn't in the log yet.
+- **`compare`** exits with 0 if the notebook would use the same code and inputs, 1 if it finds a difference, and 3 if the log can't tell, as when a cell has never run on the inputs that it would get. Such a cell doesn't matter below a `--run` result, or below a recorded `--var` that nothing can change in place, such as a string, if no cell down there has a way to set it. If it expects a cell to fail, but the log doesn't show what a cell above it would do, it says that the notebook "may stop", which isn't a difference. It takes the same code with the same inputs to give the same values, so it can't see unseeded random numbers, the clock, or an outside change that isn't in the log yet.
 - **A change in place** may reach any variable that was made from the same changeable value, as `backup = list(rows)` is from `rows`. If such a variable is used further down, `compare` can't tell, unless the cell has run with that variable there, made by the same cells in the same way. Restarting and running from the top settles it.
 - Every command exits with 2 for a bad argument, log or notebook.
 
@@ -80,6 +80,7 @@ It has one JSON object on each line, oldest first. You can also write it by hand
 | `holders` | Those of the changed variables that it didn't use, and that merely held a value which it changed in place, as `b` does for `a.append(1)` after `b = a`. The run doesn't depend on them. A later read of one depends on this run, and on those that made its value before. |
 | `in_place` | Those that it read and changed, and whose old values it may have changed in place, as `a.sort()` does and `a = sorted(a)` doesn't. |
 | `fixed` | Those that it left with nothing that could be changed in place, such as a number, a string or an installed module. |
+| `could_set` | The variables that its text could set or delete on any inputs, with `*` for any at all, as for a magic or `exec`. It's left out if the run failed, or left a way for later cells to set one, such as a function with `global`. |
 | `error` | If it failed, the exception's name, and then any message after a colon. That includes an error which a magic such as `%%time` only showed. The lists have what it did before that. |
 
 **An outside change** names files that no logged run changed, such as a newer download. It has to name one, and to come after a run. Later reads are tied to it, and a replay takes that version as an input, with a caution if it's gone. A `--file` that was last changed outside is refused, with any `--after` that finds a run's version.

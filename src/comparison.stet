@@ -88,8 +88,20 @@ spec fn would_repeat(plan: Plan, notebook: Notebook, forecast: Forecast, cell: S
     and is_like_result(plan, forecast, cell)
     and (every above in 0..cell { not would_stop(forecast, above) })
     and every other, basis in forecast.bases {
-      basis is :no_code | :same_inputs(_) or (plan.name is none and other > cell)
+      basis is :no_code | :same_inputs(_) or (other > cell and is_safe_after(plan, forecast, cell))
     }
+}
+
+// Whether no cell below `maker` could change the result, whatever its inputs. That holds for what
+// has been displayed, and for a fixed variable that none of them has a way to set.
+fn is_safe_after(plan: Plan, forecast: Forecast, maker: Size) -> Bool {
+  require maker < forecast.bases.size
+
+  name = plan.name else return true
+  cells = forecast.history.runs[forecast.logged..]
+  cells[maker].fixed.has(name)
+    and cells.all(cell => cell.could_set is not none)
+    and cells[maker + 1..].all(cell => cell.cannot_set(name))
 }
 
 pub fn compare(plan: Plan, notebook: Notebook, forecast: Forecast) -> Comparison {
@@ -147,8 +159,12 @@ pub fn compare(plan: Plan, notebook: Notebook, forecast: Forecast) -> Comparison
     differences.append(find_causes(plan, notebook, forecast, maker))
   }
 
-  // Any cell might overwrite a file or a variable, but not what an earlier one has displayed.
-  relevant = if plan.name is none and maker is some(cell) { cell + 1 } else { notebook.cells.size }
+  relevant = if maker is some(cell) and is_safe_after(plan, forecast, cell) {
+    cell + 1
+  } else {
+    notebook.cells.size
+  }
+
   var doubts = List<(Size, Doubt)>(), untried = List<Size>()
   for cell, basis in forecast.bases[..relevant] {
     invariant doubts.is_empty() == every above in 0..cell { forecast.bases[above] is not :guess(_) }

@@ -261,3 +261,22 @@ test "a run from the top doesn't vouch for a result whose values were shared oth
   expect compared(log, cells, :value(name("o.csv"), 6)).doubts == [(3, :shared_otherwise(4))]
   expect compared(log, cells, :output(6)).doubts == [(3, :shared_otherwise(4))]
 }
+
+test "a cell with new inputs doesn't matter below a fixed variable that it can't set" {
+  (total, peek) = ("total: x -> N", "peek: x ->")
+  (could_set, verdict): (List<Name>?, Verdict) = each(
+    (some([name("x")]), :same),
+    (some([name("N")]), :unknown),
+    (some([name("*")]), :unknown),
+    (none, :unknown),
+  )
+
+  var history = History.new()
+  for line in [load, peek, clean, total] {
+    history.add(Run { ..run_of(line), could_set: if line == peek { could_set } else { some([]) } })
+  }
+
+  choice: plan.Choice = :value(name("N"), none)
+  expect compare_in(history, notebook_of([load, clean, total, peek]), choice).verdict() == verdict
+  expect compare_in(history, notebook_of([load, clean, peek, total]), choice).verdict() == :unknown
+}

@@ -262,7 +262,8 @@ fn Forecast.add_cell(edit self, cell: Cell, basis: Basis, count: Int) {
   claim @history.runs[@history.runs.size - 1].code == cell.code
 
   run = match basis {
-    :no_code | :guess(:never_ran) => Run { code: cell.code, cell_id: cell.id }
+    :no_code => Run { code: cell.code, cell_id: cell.id, could_set: some([]) }
+    :guess(:never_ran) => Run { code: cell.code, cell_id: cell.id }
     :same_inputs(like) => Run {
       ..@acting_like(like, cell, count),
       error: @history.runs[like].error,
@@ -303,5 +304,6 @@ fn Forecast.acting_like(self, like: Size, cell: Cell, count: Int) -> Run {
     holders,
     in_place: run.in_place,
     fixed: run.fixed,
+    could_set: if run.code == cell.code { run.could_set } else { none },
   }
 }

@@ -32,9 +32,12 @@ pub data Run {
   cell_id: Text? = none,
   reads: List<Name> = [],
   changes: List<Name> = [],
-  holders: List<Name> = [],  // the changed variables that merely held a value which it changed
+  holders: List<Name> = [],   // the changed variables that merely held a value which it changed
   in_place: List<Name> = [],  // those that it read, and whose values it may have changed in place
-  fixed: List<Name> = [],  // those that it left with nothing that could be changed in place
+  fixed: List<Name> = [],     // those that it left with nothing that could be changed in place
+  // What its text could set on any inputs, where * is any variable. None if the log doesn't say, or
+  // if it left a way for later runs to set a variable that they don't name.
+  could_set: List<Name>? = none,
   unprotected: List<Name> = [],  // the files that it changed by a path that leaves the folder
   error: Text? = none,
   is_outside: Bool = false,
@@ -62,6 +65,12 @@ pub fn Run.has_holder(self, name: Name) -> Bool { name.kind == :variable and @ho
 
 // Handwritten logs and older recordings don't say.
 pub fn Run.changed_in_place(self) -> Bool { not (@in_place.is_empty() and @holders.is_empty()) }
+
+// Whether its text could never set `name`. Any cell might display a value.
+pub fn Run.cannot_set(self, name: Name) -> Bool {
+  names = @could_set else return false
+  not name.is_for_display() and names.all(other => other != name and other.text != "*")
+}
 
 // The changes that it would have made whichever other variables there were.
 pub fn Run.own_changes(self) -> List<Name> { @changes.filter(name => not @has_holder(name)) }

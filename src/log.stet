@@ -15,6 +15,7 @@ data LoggedRun {
   holders: List<Filled> = [],
   in_place: List<Filled> = [],
   fixed: List<Filled> = [],
+  could_set: List<Filled>?,
   error: Filled?,
 }
   where changes.has_all(holders), "a holder has to be among the changes",
@@ -169,6 +170,7 @@ fn LoggedRun.to_run(self, folder: Text?) -> Run {
     holders: LoggedNames { variables: @holders }.to_names(folder),
     in_place: LoggedNames { variables: @in_place }.to_names(folder),
     fixed: LoggedNames { variables: @fixed }.to_names(folder),
+    could_set: @could_set.map(variables => LoggedNames { variables }.to_names(folder)),
     unprotected: LoggedNames { files: outside }.to_names(folder),
     error: @error,
   }

@@ -17,6 +17,7 @@ def a_cell_that_only_looked_feeds_nothing():
     for look in [PRINT, "bad = [x for x in rows if x['n'] > '1']"]:
         record(LOAD, look, CONVERT, "r = str(rows)")
         expect_verdict(0, "r", LOAD, CONVERT, "r = str(rows)")
+        expect_verdict(0, "r", LOAD, CONVERT, "r = str(rows)", look)
         expect_replayed("r", repr("[{'n': 1}, {'n': 2}]"))
         for command in ("trace", "replay"):
             assert look not in howmade(command, "log", "--var", "r").stdout
@@ -46,3 +47,22 @@ def a_change_in_place_may_reach_a_variable_that_was_not_there_before():
         assert "Cell 4 changes a value in place" in told and "variable backup" in told, told
         record(*notebook)
         expect_verdict(0, "r", *notebook)
+
+
+@check
+def a_cell_below_the_result_is_doubted_if_new_inputs_could_make_it_change_that():
+    if_converted = "if rows[0]['n'] == 1: "
+    for helper, result, harm in [
+        ("pass", "r = str(rows)", "r = None"),
+        ("pass", "r = str(rows)", "del r"),
+        ("pass", "r = str(rows)", "exec('r = None')"),
+        ("pass", "r = str(rows)", "globals()['R'.lower()] = None"),
+        ("pass", "r = str(rows)", "\n    %reset -f"),
+        ("pass", "r = list(rows)", "rows[0].clear()"),
+        ("def reset():\n    global r\n    r = None", "r = str(rows)", "reset()"),
+        ("exec('def reset(): global r; r = None')", "r = str(rows)", "reset()"),
+        ("mine = globals()", "r = str(rows)", "mine['r'] = None"),
+    ]:
+        forget_the_log()
+        record(helper, LOAD, if_converted + harm, CONVERT, result)
+        expect_verdict(3, "r", helper, LOAD, CONVERT, result, if_converted + harm)

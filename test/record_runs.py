@@ -9,7 +9,7 @@ from kernel import START, Kernel, check, entries, events, howmade, read, replay,
 def each_run_is_logged_as_it_ends():
     with Kernel() as kernel:
         assert kernel.greeting == ""
-        assert entries() == [{"event": "folder", "path": os.getcwd()}, {"event": "run", "code": START}]
+        assert entries() == [{"event": "folder", "path": os.getcwd()}, {"event": "run", "code": START, "could_set": ["*"]}]
         for code, error in {
             "\n  pass  # é😀\u2028 \\ \"\r\n\n": None,
             "1 / 0": "ZeroDivisionError: division by zero",
@@ -34,7 +34,7 @@ def only_a_new_interpreter_adds_a_restart():
     starts = [START, read("record.py"), "exec(open('record.py').read())", "%%capture\n%run -i record.py"]
     for start in starts:
         with Kernel(start) as kernel:
-            assert entries()[-1] == {"event": "run", "code": start}
+            assert entries()[-1] == {"event": "run", "code": start, "could_set": ["*"]}
             assert kernel.run(start) == ""
             assert kernel.run("%cd -q ..\n%run p/record.py") == ""
     assert events() == "folder " + " restart ".join(["run run run"] * len(starts))

@@ -1,5 +1,5 @@
 """What compiled code would do with the notebook's variables."""
-import collections, dis, functools, re, types
+import collections, dis, functools, inspect, re, types
 
 LOAD, STORE, DELETE = "load", "store", "delete"
 MENTION = "mention"  # It may be looked up by its name in a string.
@@ -13,6 +13,9 @@ Use = collections.namedtuple("Use", "action name may_be_local", defaults=[False]
 
 ACTIONS = {"LOAD": LOAD, "STORE": STORE, "DELETE": DELETE}
 MAGICS_THAT_TAKE_NAMES = {"store", "pinfo", "pinfo2", "pdoc", "pdef", "psource", "save", "page"}
+
+# Code that names one of these may set a variable that it doesn't name.
+INDIRECT = set("exec eval get_ipython user_ns globals locals vars __main__ modules f_globals f_locals __globals__".split())
 
 
 def instructions(code):
@@ -92,6 +95,21 @@ def nested(code):
     for constant in code.co_consts:
         if isinstance(constant, types.CodeType):
             yield from nested(constant)
+
+
+def settable(codes):
+    """The variables that these could set or delete on any inputs, with "*" for any at all.
+
+    It's None if they leave a way for later cells to set one, such as a function with `global`.
+    """
+    found = set()
+    for code in (inner for outer in codes for inner in nested(outer)):
+        is_indirect = names(code, STORE_ALL) or not INDIRECT.isdisjoint(code.co_names)
+        stored = {"*"} if is_indirect else names(code, STORE, DELETE)
+        if names(code, LOAD_ALL) or (stored and code.co_flags & inspect.CO_OPTIMIZED):
+            return None
+        found |= stored
+    return found
 
 
 def successors(code):

@@ -6,7 +6,7 @@ from .files import FileUse, is_importer, spelled
 from .imports import ImportUse
 from .logfile import Log, Trouble
 from .shared import CWD, CWD_EVENTS, PATH, SharedUse
-from .variables import VariableUse
+from .variables import VariableUse, is_name
 from .watcher import Watcher
 
 WORKER_EVENTS = ("os.fork", "_thread.start_new_thread", "_thread.start_joinable_thread")
@@ -111,4 +111,7 @@ class Run:
             "fixed": sorted(variables.fixed),
             "error": None if error is None else describe(error),
         }
-        return {field: value for field, value in entry.items() if value}
+        entry = {field: value for field, value in entry.items() if value}
+        if variables.could_set is not None:
+            entry["could_set"] = sorted(filter(is_name, variables.could_set))
+        return entry

@@ -1,7 +1,7 @@
 """The notebook's variables, and which of them one run reads and changes."""
 import builtins, collections, functools, re, sys, types
 
-from .bytecode import ASSIGN_INTO, DELETE, IMPORT, LOAD, LOAD_ALL, MENTION, STORE, STORE_ALL, names, nested
+from .bytecode import ASSIGN_INTO, DELETE, IMPORT, LOAD, LOAD_ALL, MENTION, STORE, STORE_ALL, names, nested, settable
 from .displays import Displays
 from .values import LARGE, Snapshot, identity
 
@@ -16,7 +16,7 @@ HISTORY = re.compile(r"_i{1,3}|_i\d+|_ih|_oh|_dh|_exit_code")
 PROVIDED = ("get_ipython", "exit", "quit", "open")
 
 # Sets of names, as the log has them.
-Outcome = collections.namedtuple("Outcome", "reads changes holders in_place fixed")
+Outcome = collections.namedtuple("Outcome", "reads changes holders in_place fixed could_set")
 
 
 def is_name(name):
@@ -202,12 +202,14 @@ class VariableUse:
         reads = self.reads | {name for name in altered if before[name].identity in imported}
         reads |= deleted - {"_", *displays.order}
         changes |= deleted | altered
+        held = [code for name in changes & after.keys() for code in after[name].functions.values()]
         return Outcome(
             reads,
             changes,
             holders=altered - reads,
             in_place={name for name in reads & changes & before.keys() if name in altered or self.may_be_altered(name)},
             fixed={name for name in changes & after.keys() if after[name].is_fixed()},
+            could_set=None if has_failed else settable(self.executed + held),  # A failed run has statements unseen.
         )
 
     @functools.cached_property
