@@ -62,6 +62,11 @@ A second list of the same rows doubles the first figure. A slow statement also t
 
 **Where it logs too much.** A statement is watched for its first 200,000 or so steps. After that, and in threads, forked workers, deep recursion or a debugger, code is taken to use every variable that it could have. A replay then has more runs than it needs, and `compare` may find a difference that doesn't matter.
 
+**Older recordings,** made before the log had `holders` and `in_place`, still open and can be continued. Make record.py again first. Their runs keep these faults, and so does a handwritten log without those fields, until you restart and run the notebook from the top:
+- A run may lack what its threads read. A replay can then give another result with no caution, and `compare` can miss a deleted cell.
+- `compare` takes a change in place to reach just the variables that it did in the log, so it can say "same" of a notebook that would also change a backup.
+- A run reads every variable that held what it changed. A replay then has cells that only looked, and `compare` can say that the notebook would stop without one.
+
 ## The log
 It has one JSON object on each line, oldest first. You can also write it by hand.
 

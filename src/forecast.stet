@@ -179,13 +179,14 @@ fn Forecast.choose_basis(self, code: Str, runs: [Size], uses: Uses) -> Basis {
   :same_text(latest)
 }
 
-// Whether a run with the same text and inputs as `witness` changed the same things. If it shared
-// them otherwise, a change in place may have reached more or fewer of them.
+// Whether a run with the same text and inputs as `witness` changed the same things. A change in
+// place may have reached more or fewer of its inputs if it shared them otherwise, or if it's from
+// an older recording, which has its holders among them.
 fn Forecast.agrees_with(self, run: Size, witness: Size) -> Bool {
   (other, like) = (@history.runs[run], @history.runs[witness])
   other.effects() == like.effects()
     or (other.differs_in_reach_from(like)
-      and not are_shared_alike(@history, run, witness, like.reads))
+      and (other.reads != like.reads or not are_shared_alike(@history, run, witness, like.reads)))
 }
 
 fn Forecast.all_change_alike(self, runs: [Size], like: Size) -> Bool {

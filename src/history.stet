@@ -5,6 +5,13 @@ pub type Kind = variable | file
 // A variable and a file are different things, even if they're spelled alike.
 pub data Name { kind: Kind, text: Text }
 
+// Sorted and without repeats, so that two runs' lists can be compared.
+pub fn in_order(take names: List<Name>) -> List<Name> {
+  names.sort_by(name => (Int(name.kind), name.text[..]))
+  names.dedup()
+  names
+}
+
 // Whether this is a file whose name leads out of the working folder, as /a, ../a, ~/a and s3://a
 // do.
 pub fn Name.is_outside_folder(self) -> Bool {
@@ -248,6 +255,31 @@ pub fn History.restart(edit self) {
   }
 
   @session += 1
+}
+
+// An older recording has a run's holders among its reads. Where any of `older` is like that, this
+// rewrites the newer runs of its text to match, so that they can still be its twins.
+pub fn History.match_older_runs(edit self, older: [Size]) {
+  claim @runs.size == (old @runs).size
+  claim every at, run in @runs { run.is_outside == (old @runs)[at].is_outside }
+
+  if @runs.all(run => run.holders.is_empty()) { return }
+  var read_and_changed = Set<(Text, Name)>()
+  for at in older {
+    run = @runs[at]
+    if run.changed_in_place() { continue }
+    for name in run.reads {
+      if run.changes.has(name) { read_and_changed.add((run.code, name)) }
+    }
+  }
+
+  for edit run in @runs {
+    names = run.holders.filter(name => read_and_changed.has((run.code, name)))
+    if names.is_empty() { continue }
+    run.holders.retain(name => not names.has(name))
+    run.in_place += names
+    run.reads = in_order(run.reads + names)
+  }
 }
 
 // The number that the user knows a run by. For an outside change, it's that of the run before.

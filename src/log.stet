@@ -1,7 +1,7 @@
 // Reads the log, which has one JSON object on each line, for a run, a restart or an outside change.
 // The first may give the notebook's folder.
 import json { Json }
-import ./history { History, Name, Run }
+import ./history { History, Name, Run, in_order }
 
 type Entry = run(LoggedRun) | restart | folder(LoggedFolder) | outside(LoggedOutside)
 
@@ -176,13 +176,11 @@ fn LoggedRun.to_run(self, folder: Text?) -> Run {
   }
 }
 
-// Sorted and without repeats, so that two runs' lists can be compared.
 fn LoggedNames.to_names(self, folder: Text?) -> List<Name> {
-  var names = @variables.map(text => Name { kind: :variable, text })
-    + @files.map(path => file_name(path, folder))
-  names.sort_by(name => (Int(name.kind), name.text[..]))
-  names.dedup()
-  names
+  in_order(
+    @variables.map(text => Name { kind: :variable, text })
+      + @files.map(path => file_name(path, folder))
+  )
 }
 
 // Gives one name to all the spellings of a file. If the history has a `folder`, that name is
