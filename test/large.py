@@ -59,3 +59,27 @@ with open("log", "w") as log:
 
 assert output(0, "trace", *choice).count("\nCaution: ") == RUNS // 2 - 1
 assert f"as changed outside the notebook after run {RUNS // 2}." in output(1, "compare", *choice)
+
+
+# Half of the cells change the rows in place, and the others look at them through a holder.
+def write_changes_in_place(passes):
+    def run(text, reads, changes, **more):
+        entry = {"event": "run", "code": text, "reads": {"variables": reads}, "changes": {"variables": changes}}
+        print(json.dumps({**entry, **more}), file=log)
+
+    with open("log", "w") as log:
+        for _ in range(passes):
+            run("total = 0", [], ["held", "rows", "total"], fixed=["total"])
+            for at in range(RUNS // passes):
+                if at % 2:
+                    run(code(at % CELLS), ["held", "total"], ["total"], fixed=["total"])
+                else:
+                    run(code(at % CELLS), ["rows"], ["held", "rows"], holders=["held"], in_place=["rows"])
+
+
+write_changes_in_place(passes=1)
+assert output(0, "trace", *choice).count("\nRun ") == RUNS + 1
+assert output(0, "replay", *choice).count("\nrun(") == RUNS + 1
+output(1, "compare", *choice)
+write_changes_in_place(passes=RUNS // CELLS)
+output(0, "compare", *choice)
