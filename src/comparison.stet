@@ -253,10 +253,13 @@ fn find_causes(
 
   var walk = Walk {}
   if plan.name is some(name) {
-    (then, now) = find_parting(forecast, name, plan.last, maker.map(cell => forecast.step_of(cell)))
-    if not walk.pair_writes(notebook, forecast, name, then, now) {
-      walk.found.push(:other_maker(name, then, forecast.cell_of(now)))
-    }
+    walk.begin_at_value(
+      notebook,
+      forecast,
+      name,
+      plan.last,
+      maker.map(cell => forecast.step_of(cell)),
+    )
   } else {
     _ = walk.pair(notebook, forecast.history, plan.last, maker)
   }
@@ -266,7 +269,7 @@ fn find_causes(
 
     // Until a cause is found, there's always a lead left to follow.
     invariant not walk.found.is_empty()
-      or (any lead in 0..run { walk.stand_ins.has(lead) })
+      or walk.has_lead_before(run)
       or (run == plan.last + 1
         and walk.suspects.has(plan.last)
         and notebook.cell_for(forecast.history.runs[plan.last]) is none)
@@ -281,6 +284,10 @@ fn find_causes(
 
 spec fn is_run(history: History, at: Size) -> Bool {
   at < history.runs.size and not history.runs[at].is_outside
+}
+
+spec fn Walk.has_lead_before(self, end: Int) -> Bool {
+  any lead, _ in @stand_ins { lead < end }
 }
 
 spec fn Walk.has_only_mismatches(self, forecast: Forecast) -> Bool {
@@ -313,6 +320,26 @@ fn Walk.pair(edit self, notebook: Notebook, history: History, run: Size, cell: S
   if logged.is_outside { return false }
   is_alike = notebook.cells[supplier].code == logged.code or notebook.cell_for(logged) == supplier
   is_alike and @stand_ins.get_or_insert(run, supplier) == supplier
+}
+
+// Starts from a file or a variable that run `last` made, and that step `today` wouldn't repeat.
+fn Walk.begin_at_value(
+  edit self,
+  notebook: Notebook,
+  forecast: Forecast,
+  name: Name,
+  last: Size,
+  today: Size?,
+) {
+  proved require @has_only_mismatches(forecast)
+    and not twins.left_alike(forecast.history, name, last, today)
+  claim @has_only_mismatches(forecast)
+  claim not @found.is_empty() or @has_lead_before(last + 1)
+
+  (then, now) = find_parting(forecast, name, last, today)
+  if not @pair_writes(notebook, forecast, name, then, now) {
+    @found.push(:other_maker(name, then, forecast.cell_of(now)))
+  }
 }
 
 // Two unlike values of `name` may end with the same changes in place. This goes back past those.
@@ -375,7 +402,7 @@ fn Walk.examine(edit self, notebook: Notebook, forecast: Forecast, run: Size) {
   claim if (old @stand_ins).has(run)
       or (run < forecast.history.runs.size
         and notebook.cell_for(forecast.history.runs[run]) is none) {
-    not @found.is_empty() or any lead in 0..run { @stand_ins.has(lead) }
+    not @found.is_empty() or @has_lead_before(run)
   }
 
   history = forecast.history
@@ -395,9 +422,7 @@ fn Walk.examine(edit self, notebook: Notebook, forecast: Forecast, run: Size) {
       if (old @stand_ins).has(lead) { @stand_ins.has(lead) }
     }
 
-    invariant has_same_inputs
-      or not @found.is_empty()
-      or any lead in 0..run { @stand_ins.has(lead) }
+    invariant has_same_inputs or not @found.is_empty() or @has_lead_before(run)
 
     var then = history.source_before(run, name), now = history.source_before(step, name)
     if forecast.is_same_value(name, then, now) { continue }

@@ -163,6 +163,7 @@ fn Forecast.choose_basis(self, code: Str, runs: [Size], uses: Uses) -> Basis {
   if repeats.last() is some(last) {
     run = @find_witness(repeats, uses) else return :guess(@doubt_about_reach(last, uses))
     if not repeats.all(at => @agrees_with(at, run)) { return :guess(:varying(run)) }
+    prove every at in repeats { bears_out(@history, @logged, @history.runs.size, at, run) }
     since = failed.last_where(at => at > run and not @history.runs[at].was_interrupted())
     return if since is some(failure) {
       :guess(:failed_since(run, failure))
@@ -183,6 +184,11 @@ fn Forecast.choose_basis(self, code: Str, runs: [Size], uses: Uses) -> Basis {
 // place may have reached more or fewer of its inputs if it shared them otherwise, or if it's from
 // an older recording, which has its holders among them.
 fn Forecast.agrees_with(self, run: Size, witness: Size) -> Bool {
+  claim if result {
+    @history.runs[run].effects() == @history.runs[witness].effects()
+      or @history.runs[run].differs_in_reach_from(@history.runs[witness])
+  }
+
   (other, like) = (@history.runs[run], @history.runs[witness])
   other.effects() == like.effects()
     or (other.differs_in_reach_from(like)

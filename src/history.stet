@@ -48,7 +48,9 @@ pub data Run {
   unprotected: List<Name> = [],  // the files that it changed by a path that leaves the folder
   error: Text? = none,
   is_outside: Bool = false,
-} where not is_outside or changes.all(name => name.kind == :file)
+}
+  where not is_outside or changes.all(name => name.kind == :file),
+    holders.all(name => name.kind == :variable)
 
 // A change to files that no logged run made. It stands among the runs, as one that read nothing, so
 // that reads are tied to it by the same rule. But it has no number, and can't be replayed.
@@ -68,7 +70,7 @@ pub fn Run.exception(self) -> Str? {
 pub fn Run.was_interrupted(self) -> Bool { @exception() == "KeyboardInterrupt" }
 
 // The run didn't depend on a holder, but what it left there still comes from the write before.
-pub fn Run.has_holder(self, name: Name) -> Bool { name.kind == :variable and @holders.has(name) }
+pub fn Run.has_holder(self, name: Name) -> Bool { @holders.has(name) }
 
 // Handwritten logs and older recordings don't say.
 pub fn Run.changed_in_place(self) -> Bool { not (@in_place.is_empty() and @holders.is_empty()) }

@@ -170,6 +170,30 @@ fn mark_makers(
 
   var next = source
   while next is some(run) and not history.runs[run].is_outside {
+    invariant marks.size == (old marks).size
+    invariant if next is some(end) {
+      source is some(at)
+        and end < marks.size
+        and history.went_into(end, name, at + 1, history.sessions[at])
+    }
+
+    // The makers that come after `next` are marked, and there are no others if it's none.
+    invariant every writer in 0..marks.size {
+      marks[writer]
+        == ((old marks)[writer]
+          or (source is some(at)
+            and made(history, writer, name, at, at + 1)
+            and writer > (next else -1)))
+    }
+
+    invariant every held in followed {
+      (old followed).has(held)
+        or (held.name == name
+          and held.run > (next else -1)
+          and source is some(at)
+          and made(history, held.run, name, at, at + 1))
+    }
+
     marks[run] = true
     if not history.runs[run].has_holder(name) or not followed.add(Held { run, name }) { return }
     next = history.source_before(run, name)

@@ -53,7 +53,7 @@ spec fn is_made_by_run(history: History, name: Name, end: Int, session: Int) -> 
 // Whether run `at` read `name`, or had it as a holder, when there was no write for it to see.
 spec fn reads_unwritten(history: History, at: Size, name: Name) -> Bool {
   at < history.runs.size
-    and (history.runs[at].reads.has(name) or history.runs[at].holders.has(name))
+    and (history.runs[at].reads.has(name) or history.runs[at].has_holder(name))
     and history.is_latest(none, name, at, history.sessions[at])
 }
 
@@ -327,14 +327,29 @@ fn cautions_about_run(history: History, at: Size) -> List<Caution> {
   claim every caution: Caution { result.has(caution) == is_about_run(history, at, caution) }
 
   run = history.runs[at]
+  var cautions = unset_variables(history, at, run.reads) + unset_variables(history, at, run.holders)
+  if run.was_interrupted() { cautions.push(:interrupted(at)) }
+  cautions
+}
+
+fn unset_variables(history: History, at: Size, names: [Name]) -> List<Caution> {
+  proved require at < history.runs.size
+  claim every caution: Caution {
+    result.has(caution)
+      == (caution is :unset_variable(reader, name)
+        and reader == at
+        and names.has(name)
+        and name.kind == :variable
+        and history.source_of(at, name) is none)
+  }
+
   var cautions = List<Caution>()
-  for name in run.reads + run.holders {
+  for name in names {
     if name.kind == :variable and history.source_before(at, name) is none {
       cautions.push(:unset_variable(at, name))
     }
   }
 
-  if run.was_interrupted() { cautions.push(:interrupted(at)) }
   cautions
 }
 

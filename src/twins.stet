@@ -45,6 +45,28 @@ pub spec fn left_alike(history: History, name: Name, first: Size?, second: Size?
 // for the value before.
 data Value { maker: Size, earlier: Size? }
 
+// Gives each value a number of its own.
+type Numbering { by_value: Map<Value?, Size> = Map() }
+  claim every _, number in @by_value { number < @by_value.size }
+  claim every value, number in @by_value {
+    every other, same in @by_value {
+      if same == number { other == value }
+    }
+  }
+
+fn Numbering.number_all(edit self, values: Map<Name, Value?>) -> Map<Name, Size> {
+  claim every value, number in old @by_value { @by_value.get(value) == number }
+  claim every name: Name { result.has(name) == values.has(name) }
+  claim every name, value in values { @by_value.get(value) == result.get(name) }
+
+  var numbers = Map<Name, Size>()
+  for name, value in values {
+    numbers[name] = @by_value.get_or_insert(value, @by_value.size)
+  }
+
+  numbers
+}
+
 // All that decides what a run makes.
 data Recipe {
   code: Text,
@@ -58,15 +80,9 @@ pub type Twins {
   firsts: List<Size> = [],  // each run's first twin
   by_recipe: Map<Recipe, Size> = Map(),
   recipes: ProofOnly<List<Recipe>> = proof_only([]),  // one for each run
-  numbers: Map<Value?, Size> = Map(),
+  numbers: Numbering = Numbering {},
   held: Map<Size, Map<Name, Size>> = Map(),  // by run, the number of each holder's value before it
 }
-  claim every _, number in @numbers { number < @numbers.size }
-  claim every value, number in @numbers {
-    every other, same in @numbers {
-      if same == number { other == value }
-    }
-  }
   claim @recipes.size == @firsts.size
   claim every run, first in @firsts { first <= run }
   claim every recipe, first in @by_recipe {
@@ -91,7 +107,7 @@ spec fn Twins.has_held(self, history: History, at: Size) -> Bool {
   every name: Name {
     if run.has_holder(name) {
       @earlier(at, name) is some(number)
-        and @numbers.get(@value_or_none(history.source_of(at, name), name)) == number
+        and @numbers.by_value.get(@value_or_none(history.source_of(at, name), name)) == number
     } else {
       @earlier(at, name) is none
     }
@@ -138,14 +154,37 @@ pub fn Twins.add_next(edit self, history: History) {
 
   at = @firsts.size
   recipe = @recipe_of(history, at)
-  for name in history.runs[at].holders {
-    before = @value_of(history.source_before(at, name), name)
-    number = @numbers.get_or_insert(before, @numbers.size)
-    @held.get_or_insert(at, Map())[name] = number
+  spec before = self
+  if not history.runs[at].holders.is_empty() {
+    values = @values_before(history, at)
+    @held[at] = @numbers.number_all(values)
   }
 
   @recipes = proof_only(@recipes + [recipe])
   @firsts.push(if recipe.is_unique { at } else { @by_recipe.get_or_insert(recipe, at) })
+  prove every run in 0..at + 1 {
+    every name: Name {
+      @value_or_none(history.source_of(run, name), name)
+        == before.value_or_none(history.source_of(run, name), name)
+    }
+  }
+
+  prove every run in 0..at { @has_held(history, run) }
+  prove @has_held(history, at)
+}
+
+// What each of a run's holders had before it.
+fn Twins.values_before(self, history: History, at: Size) -> Map<Name, Value?> {
+  proved require at <= @firsts.size
+  claim every name: Name { result.has(name) == history.runs[at].has_holder(name) }
+  claim every name, value in result { value == @value_or_none(history.source_of(at, name), name) }
+
+  var values = Map<Name, Value?>()
+  for name in history.runs[at].holders {
+    values[name] = @value_of(history.source_before(at, name), name)
+  }
+
+  values
 }
 
 fn Twins.recipe_of(self, history: History, at: Size) -> Recipe {
