@@ -353,8 +353,6 @@ fn find_parting(forecast: Forecast, name: Name, first: Size, second: Size?) -> (
       and history.runs[then].has_holder(name)
       and history.runs[step].has_holder(name)
       and forecast.are_twins(then, step) {
-    invariant then <= first and not twins.left_alike(history, name, then, now)
-
     then = history.source_before(then, name) else break
     now = history.source_before(step, name)
   }
@@ -418,9 +416,6 @@ fn Walk.examine(edit self, notebook: Notebook, forecast: Forecast, run: Size) {
   var has_same_inputs = true
   for name in reverse logged.reads {
     invariant @has_only_mismatches(forecast) and @found.size >= (old @found).size
-    invariant every lead: Size {
-      if (old @stand_ins).has(lead) { @stand_ins.has(lead) }
-    }
 
     invariant has_same_inputs or not @found.is_empty() or @has_lead_before(run)
 

@@ -100,7 +100,6 @@ fn mark_needed(history: History, last: Size, chosen: Name?) -> List<Bool> {
     // The marks are exactly those that the runs passed so far call for.
     invariant has_sources(history, is_needed, chosen, reader)
     invariant has_reasons(history, is_needed, chosen, reader)
-    invariant are_marked(history, followed, is_needed)
 
     if is_needed[reader] { mark_sources(history, reader, edit is_needed, edit followed) }
   }
