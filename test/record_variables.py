@@ -100,6 +100,11 @@ def magics_and_names_in_strings_count():
 
 
 @check
+def a_saved_globals_may_read_any_variable():
+    expect(("mine = globals()", "", "mine"), ("a = [1]", "", "a"), ("x = mine['a'].pop()", "a mine", "a x"))
+
+
+@check
 def unwatched_code_is_taken_to_use_all_that_it_could():
     slow = "%%time\nfor n in range(300_000): pass\n"
     expect(

@@ -113,7 +113,10 @@ class VariableUse:
     def read(self, name):
         is_builtin = name in vars(builtins) or name in PROVIDED
         if (variable := name.partition("[")[0]) in self.before:  # The user may have an Out of her own.
+            is_new = variable not in self.reads
             self.reads.add(variable)
+            if is_new and self.before[variable].identity == identity(self.namespace):  # It's a saved globals().
+                self.note(LOAD_ALL, None)
         elif (displayed := self.variables.displays.meant_by(name)) is not None:
             self.reads.update(displayed)
         elif self.is_known(name) or not is_builtin:
