@@ -52,7 +52,7 @@
 - `trace` and `replay` give a caution, and still succeed, if an input file has since been changed, if the replay would overwrite a newer file, if a replayed run wrote a file by a spelling that leads out of the folder (`/a`, `../a`, `~/a`, `s3://a`), if a run read a variable that was unset, or if a run was interrupted by hand.
 - In a failure's message, a folder counts only as whole parts at the start of a path, and the 0x in 640x480 isn't an address. The replay's folder is the one that the script starts in. A syntax error is a SyntaxError, an IndentationError or a TabError, so an XML ParseError's message is compared.
 - A replay of a variable ends by printing it.
-- In IPython, a run whose changes include a variable such as `_5` is displayed as `Out[5]`, so later runs can read it by either name. Any other run is displayed as `Out[0]`.
+- In IPython, a run whose changes include a variable such as `_5`, and not as a holder, is displayed as `Out[5]`, so later runs can read it by either name. Any other run is displayed as `Out[0]`.
 - A run's cell is found by its exact text, and failing that by its id. So a cell that was cut and pasted isn't called deleted.
 - If several cells have a run's text, and no id says which is its own, `compare --run` accepts any that repeats the output. If none does, it explains the last.
 - `compare` starts the notebook with no variables, and with the files as last changed, by a run or outside. Reading another version is a difference, and a cell that hasn't run on this version has new inputs. It looks at the notebook's final value of the result, even with `--after`.

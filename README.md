@@ -22,7 +22,7 @@ The last one prints, among other things:
 - **`trace` and `replay`** don't need the notebook. With it, they mark the runs whose cells were edited or deleted.
 - **The script** starts a new interpreter at each restart, and uses IPython if it's installed, so that magics work. A run that failed has to fail in the same way again, and the others have to finish, or the script stops and exits with 1. It writes the files that those runs wrote, so **run it in a copy of the notebook's folder**. A copy doesn't protect a file that a run spelled as `../data/a.csv` or `/p/a.csv`, even if it's in the folder, and you get a caution for each of those that it writes. A run that reads by such a name gets the real file too, and not the copy's, with no caution. `howmade` itself runs nothing and changes no file.
 - **A replayed failure** has to match the log's message as well as its kind. Their first lines are compared, without the spaces at their ends. Any two addresses such as `0x7f3a` count as equal, and so do the log's folder and the replay's. The kind is enough for a syntax error, or if the log has no message. **A match doesn't prove that the run got as far** as it did, since a loop can fail with the same words on an earlier item. To waive one run's message, delete `, message='…'` from the end of its step in the script.
-- **`compare`** exits with 0 if the notebook would use the same code and inputs, 1 if it finds a difference, and 3 if the log can't tell, as when a cell has never run on the inputs that it would get. Such a cell doesn't matter below a `--run` result, or below a recorded `--var` that nothing can change in place, such as a string, if no cell down there has a way to set it. If it expects a cell to fail, but the log doesn't show what a cell above it would do, it says that the notebook "may stop", which isn't a difference. It takes the same code with the same inputs to give the same values, so it can't see unseeded random numbers, the clock, or an outside change that isn't in the log yet.
+- **`compare`** exits with 0 if the notebook would use the same code and inputs, 1 if it finds a difference, and 3 if the log can't tell, as when a cell has never run on the inputs that it would get. Such a cell doesn't matter below a `--run` result, or below a recorded `--var` that nothing can change in place, such as a string, if no cell down there has a way to set it. If it expects a cell to fail, but the log doesn't show what a cell above it would do, it says that the notebook "may stop", which isn't a difference. It takes the same code with the same inputs to give the same values, so it can't see unseeded random numbers, the clock, or an outside change that isn't in the log yet. Nor can it see that a cell depends on whether two equal values are one object, as `a is b` does, or that moving a cell would bring it a change to a module's own state that it didn't get in the log.
 - **A change in place** may reach any variable that was made from the same changeable value, as `backup = list(rows)` is from `rows`. If such a variable is used further down, `compare` can't tell, unless the cell has run with that variable there, made by the same cells in the same way. Restarting and running from the top settles it.
 - Every command exits with 2 for a bad argument, log or notebook.
 
@@ -58,9 +58,10 @@ A second list of the same rows doubles the first figure. A slow statement also t
 - A variable that a package looks up by its name, as in a formula or in SQL. `eval`, `globals()`, a magic's `$x` and a query's `@x` are seen.
 - The clock, the network, `input()`, unseeded random numbers, and the order of a set of strings.
 - The variables that your functions use in a thread which a package starts from C.
+- A variable that's reached through the module `__main__`, or through a `globals()` that's kept inside another value.
 - Code that runs between cells, such as a widget's callback or a thread that's left running, and any files that the starting cell uses above the script. Variables from before the starting cell count as unset, which does bring a caution.
 
-**Where it logs too much.** A statement is watched for its first 200,000 or so steps. After that, and in threads, forked workers, deep recursion or a debugger, code is taken to use every variable that it could have. A replay then has more runs than it needs, and `compare` may find a difference that doesn't matter.
+**Where it logs too much.** A statement is watched for its first 200,000 or so steps. After that, and in threads, forked workers, deep recursion or a debugger, code is taken to use every variable that it could have. A value that can't be inspected, such as a generator, an open file or a connection, counts as changed by any cell that uses it, even to look. A replay then has more runs than it needs, and `compare` may find a difference that doesn't matter. A cell that reads a variable and then sets it anew is taken to have changed the old value in place too, unless that's its last step and the value is small and was unchanged, as in `a = sorted(a)`.
 
 **Older recordings,** made before the log had `holders` and `in_place`, still open and can be continued. Make record.py again first. Their runs keep these faults, and so does a handwritten log without those fields, until you restart and run the notebook from the top:
 - A run may lack what its threads read. A replay can then give another result with no caution, and `compare` can miss a deleted cell.
@@ -105,24 +106,25 @@ The proofs take the log's word for what each run read and changed. They cover th
 
 **Proved of a trace or a replay**
 - A result is refused exactly if the log doesn't have it, or it was last changed outside. Any `--after` that the refusal suggests does find a run's version.
-- The chosen runs end with the one that made the result. They are every run that fed it, failed or not, and no other, each once and in order. Leaving the other runs out doesn't change which run's write any of them reads.
+- The chosen runs end with the one that made the result. They are every run that fed it, failed or not, and no other, each once and in order. A holder's earlier writes feed the runs that read it, and not the run that changed it. Leaving the other runs out doesn't change which run's write any of them reads.
 - The script has a step for each of those runs, in order. A step begins with `restart()` exactly if the log has a restart since the step before, so two runs share an interpreter exactly if they did in the log. Quoting a run's text in its step, and what Python does with the script, are only tested.
 - The inputs and the cautions are exactly those that NOTES.md calls for. If there's no caution, each file that the replay writes is written last by the same run as in the log, and all that it reads is either written by the replay or is a version that the log leaves on the disk and the replay doesn't overwrite. Printing them is only tested, and so is finding the writes whose spellings lead out of the folder.
 
 **Proved of `compare`**
 
-In a recorded log, "the same changes" leaves out the names of displayed values. Telling those apart, and giving a cell today's number, are only tested.
-- A cell that isn't in doubt either has only comments, or is taken to act like a logged run of its exact text. If that run had today's inputs and finished, then every finish on them changed the same things, and only an interruption has stopped the cell on them since.
+In a recorded log, "the same changes" leaves out holders and the names of displayed values. Telling those apart, and giving a cell today's number, are only tested. So is all of the rule for a change in place: which of today's variables it's taken to reach, and when that puts a cell in doubt.
+- A cell that isn't in doubt either has only comments, or is taken to act like a logged run of its exact text. If that run had today's inputs and finished, then every finish on them changed the same things, apart from which of its inputs a change in place reached, and only an interruption has stopped the cell on them since.
 - Given what the cells are taken to do, the verdict is "same" exactly if all of these hold:
-  - The cell that would make the result has the same text and inputs as the run that did, all the way back.
+  - The cell that would make the result has the same text and inputs as the run that did, all the way back. A holder, as an input or as the result, also has to have had the same value before each change.
   - No cell above it is expected to fail.
-  - No cell is in doubt or would get inputs that it has never run on, apart from those below a `--run` result.
+  - No cell is in doubt or would get inputs that it has never run on, apart from those below a result that they can't touch. Telling which results those are is only tested.
 - A stop counts as a difference only if no cell above it is in doubt, and as "may stop" only if one is. A cell that has only finished with other inputs isn't in doubt. Printing the right word for each is only tested.
 - If no cell would make the result from the same text and inputs, at least one difference is listed. That the listed ones are the right ones is only tested, and so is that a cell isn't doubted without need.
 
 **Only tested**
 - A toy interpreter runs random sessions, with and without ids, some with a folder and many spellings of each file, and then their replay scripts and their notebooks. What happens is checked against the replays, inputs, cautions, verdicts, stops and the reads that `compare` blames, for `--file`, `--var`, `--after` and `--run`. Some of its cells depend on their data, some runs fail by chance, and some files change outside.
+- A second toy has variables that share values, and checks replays and the verdict "same" against what really happens.
 - Example tests cover the command line, the exit codes, reading the notebook, telling comments from code, reading an error's kind, and the wording.
 - Scripts are run in Python, and in IPython if that's installed. There they're checked against random sessions of IPython itself, and with errors under its magics. Random pairs of messages check which failures they go past.
-- The recorder is Python, so nothing about it is proved. It's run in real IPython 8.12 on Python 3.11, on Linux, with the heights example and with cells whose reads and changes are known. Random sessions have to compute the same with and without it, and their replays have to repeat them. **It hasn't been run under Jupyter's kernel, or with NumPy or pandas,** though it has code for them.
-- Size: the tests use a log of 100,000 runs. By hand, a million runs (330 MB) took about 3 seconds and up to 1 GB of memory for each command, or 1.3 GB if each run had files of its own.
+- The recorder is Python, so nothing about it is proved. It's run in real IPython 8.12 on Python 3.11, on Linux, with the heights example and with cells whose reads and changes are known. Random sessions have to compute the same with and without it, and their replays have to repeat them. So do 55 mixes of threads or processes and ways to use a variable. In random sessions that share rows, a notebook that's called the same has to give the same values, and cells that only looked are deleted. **It hasn't been run under Jupyter's kernel, or with NumPy or pandas,** though it has code for them.
+- Size: the tests use a log of 100,000 runs. By hand, a million runs (330 MB) took 2 to 5 seconds and up to 1.2 GB of memory for each command, or 1.4 GB if each run had files of its own or changed a value in place.
