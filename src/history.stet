@@ -72,7 +72,7 @@ pub fn Run.was_interrupted(self) -> Bool { @exception() == "KeyboardInterrupt" }
 // The run didn't depend on a holder, but what it left there still comes from the write before.
 pub fn Run.has_holder(self, name: Name) -> Bool { @holders.has(name) }
 
-// Handwritten logs and older recordings don't say.
+// Whether the log says so. An older recording never does.
 pub fn Run.changed_in_place(self) -> Bool { not (@in_place.is_empty() and @holders.is_empty()) }
 
 // Whether its text could never set `name`. Any cell might display a value.

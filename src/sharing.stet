@@ -130,8 +130,7 @@ fn Forecast.doubt_about_reach(self, like: Size, uses: Uses) -> Doubt {
   if unseen is some(name) { :may_reach(like, name) } else { :shared_otherwise(like) }
 }
 
-// A step and its twin behind `cell`, with the name that both had as a holder, if they're behind it
-// for that.
+// A logged run and its twin in the forecast. If they matter only for a holder, that's given too.
 data Pair { then: Size, now: Size, holder: Name? = none }
 
 // A cell's witness may not be the run behind the result, or behind another cell's basis. This

@@ -15,7 +15,9 @@ ACTIONS = {"LOAD": LOAD, "STORE": STORE, "DELETE": DELETE}
 MAGICS_THAT_TAKE_NAMES = {"store", "pinfo", "pinfo2", "pdoc", "pdef", "psource", "save", "page"}
 
 # Code that names one of these may set a variable that it doesn't name.
-INDIRECT = set("exec eval get_ipython user_ns globals locals vars __main__ modules f_globals f_locals __globals__".split())
+INDIRECT = set("""
+    exec eval get_ipython user_ns globals locals vars __main__ modules f_globals f_locals __globals__
+""".split())
 
 
 def instructions(code):
