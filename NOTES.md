@@ -1,12 +1,12 @@
 # Notes
 
 ## Open questions
-- **How far should a cell with new inputs be trusted below the result?** You settled that such a cell means "can't tell", and also that moving a printing cell to the bottom exits with 0. So it's let off only where it can't touch the result on any inputs: the result is a `fixed` variable, no cell below could set it, and every cell has a `could_set`. If the result is a list or a file, the same move exits with 3.
+- **What should `--reuse` do if the replay wouldn't find the version that was read?** The file may have been changed since, or a run that stays may write an older version over it first. The ticket doesn't say, and rule 11 forbids silence. So the runs are left out as you asked, with the caution that any other input gets: that the version is gone, or that the replay overwrites the file. It could instead keep the slow runs, or refuse.
 
 ## Rules that must always hold
 1. Every read is tied to the latest earlier write that it could have seen.
 2. Variables never survive a restart, though files do.
-3. The replay has every run that fed my result, in the order that I ran them, and no other. That includes a run that failed after it had changed something.
+3. The replay has every run that fed my result, in the order that I ran them, and no other. That includes a run that failed after it had changed something. With `--reuse`, it leaves out just those that were needed only to make the files that I name.
 4. The replay runs the text that I ran then, even if I've edited or deleted the cell since.
 5. I'm never told that today's notebook repeats my result when it would use different inputs, or when the log can't tell.
 6. A damaged log is refused. It's never traced with a line left out.
@@ -17,10 +17,11 @@
 11. Within README.md's limits, replaying a recorded result that has no caution repeats it.
 12. A read is never tied to a write from before an outside change that preceded the read.
 13. Within README.md's limits, deleting a cell that only looked at my data, and whose variables no other cell uses, never makes `compare` find a difference.
+14. `--reuse` never adds a run, and those that stay keep their text and their order.
 
 ## Other rules
 - Settled by the owner: the log has README.md's format, and is trusted to list all that each run read and changed.
-- Settled by the owner: today's cells are judged by logged runs of the same text, and one with new inputs means "can't tell", unless a difference is found anyway, or it's below a result that it can't touch.
+- Settled by the owner: today's cells are judged by logged runs of the same text, and one with new inputs means "can't tell", unless a difference is found anyway, or it's below a result that it can't touch on any inputs. That's a run's output, or a `fixed` variable that no cell below could set, where every cell has a `could_set`. A list or a file is never safe.
 - Settled by the owner: a replay stops at a run that can't end as it did, such as one that was interrupted, failed by chance or called `exit()`.
 - Settled by the owner: a replay gives no caution for a file that it only reads by its absolute name.
 - Settled by the owner: with no folder, two relative names such as a.csv and ../p/a.csv are two files, and the log is accepted.
@@ -33,6 +34,8 @@
 - An outside change is damage if it names no file or no run precedes it. Its names count as changed, under the usual rules for spellings.
 - Each outside change is a version of its own. Later reads are tied to it, across restarts, until the file's next change. For a replay it's an input, and the run that wrote the file earlier isn't needed.
 - Each version that a replay needs and that's gone gets a caution, which names the file's latest change.
+- `--reuse` applies to every read of the file, whichever version it saw. A version whose writer is left out is an input, with an input's cautions. One whose writer stays is made again, and isn't marked as reused. The run that made the result always stays, even if the result is that file.
+- A `--reuse` PATH is refused if no run in the trace without `--reuse` reads it, even if one writes it. Only the first such file is named, as a trace would spell it.
 - A `--file` result that was last changed outside is refused, with the `--after` that finds a run's last version before that, if any. `--after N` comes before any outside change that follows run N.
 - A refusal to record is printed on standard error, and doesn't fail the cell. A log with a line that isn't JSON is refused too. A last line that's whole, but has no line break, isn't cut.
 - Recording stops if anything else changes, moves or replaces LOG, or if I interrupt it while it's logging.
