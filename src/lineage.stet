@@ -1,6 +1,8 @@
 // Finds the runs that a run depended on.
 import ./history { History, Name }
 
+pub type Files = Set<Name> where it.all(name => name.kind == :file)
+
 // Whether run `writer` went into the value of `name` that run `at` found, or else left. An outside
 // change is an input instead.
 spec fn made(history: History, writer: Size, name: Name, at: Size, end: Int) -> Bool {
@@ -9,9 +11,11 @@ spec fn made(history: History, writer: Size, name: Name, at: Size, end: Int) -> 
     and not history.runs[writer].is_outside
 }
 
-spec fn feeds(history: History, writer: Size, reader: Size) -> Bool {
-  reader < history.runs.size
-    and any name in history.runs[reader].reads { made(history, writer, name, reader, reader) }
+// Whether run `writer` went into something that run `reader` read, and that isn't reused.
+spec fn feeds(history: History, writer: Size, reader: Size, reused: Files) -> Bool {
+  reader < history.runs.size and any name in history.runs[reader].reads {
+    not reused.has(name) and made(history, writer, name, reader, reader)
+  }
 }
 
 // Whether run `writer` is `last`, or went into what that left in `chosen`.
@@ -20,8 +24,13 @@ spec fn makes_result(history: History, writer: Size, last: Size, chosen: Name?) 
 }
 
 // Returns run `last` and every run that fed it, or fed what it left in `chosen`, directly or not,
-// in the order that they ran.
-pub fn runs_behind(history: History, last: Size, chosen: Name? = none) -> List<Size> {
+// in the order that they ran. A read of a `reused` file isn't followed.
+pub fn runs_behind(
+  history: History,
+  last: Size,
+  chosen: Name? = none,
+  reused: Files = Set(),
+) -> List<Size> {
   require last < history.runs.size
   claim result.last() == last and every i in 1..result.size { result[i - 1] < result[i] }
 
@@ -32,17 +41,17 @@ pub fn runs_behind(history: History, last: Size, chosen: Name? = none) -> List<S
 
   claim every reader in result {
     every writer in 0..reader {
-      if feeds(history, writer, reader) { result.has(writer) }
+      if feeds(history, writer, reader, reused) { result.has(writer) }
     }
   }
 
   // No run is there without a reason.
   claim every writer in result {
     makes_result(history, writer, last, chosen)
-      or any reader in result { feeds(history, writer, reader) }
+      or any reader in result { feeds(history, writer, reader, reused) }
   }
 
-  is_needed = mark_needed(history, last, chosen)
+  is_needed = mark_needed(history, last, chosen, reused)
   var runs = List<Size>()
   for run in 0..last + 1 {
     invariant every kept in runs { kept < run and is_needed[kept] }
@@ -57,24 +66,28 @@ pub fn runs_behind(history: History, last: Size, chosen: Name? = none) -> List<S
 }
 
 // Leaving the other runs out never hands a run a different value: the latest write that it can
-// see among the kept runs is the one that it saw in the log. If it saw an outside change, no kept
-// run comes between the two, and `plan` cautions about any that comes before.
+// see among the kept runs is the one that it saw in the log. If it saw an outside change, or a run
+// that's left out because the file is reused, no kept run comes between the two, and `plan`
+// cautions about any that comes before.
 pub proof fn replay_reads_the_same(
   history: History,
   last: Size,
   chosen: Name?,
+  reused: Files,
   reader: Size,
   name: Name,
 ) {
   require last < history.runs.size and reader <= last
-  require runs_behind(history, last, chosen).has(reader) and history.runs[reader].reads.has(name)
+  require runs_behind(history, last, chosen, reused).has(reader)
+    and history.runs[reader].reads.has(name)
 
-  spec kept = runs_behind(history, last, chosen)
+  spec kept = runs_behind(history, last, chosen, reused)
   spec session = history.sessions[reader]
   claim match history.source_before(reader, name) {
-    some(source) => (kept.has(source) or history.runs[source].is_outside) and every other in kept {
-      if other < reader and history.is_visible(other, name, session) { other <= source }
-    }
+    some(source) => (kept.has(source) or history.runs[source].is_outside or reused.has(name))
+      and every other in kept {
+        if other < reader and history.is_visible(other, name, session) { other <= source }
+      }
     none => every other in kept {
       other >= reader or not history.is_visible(other, name, session)
     }
@@ -85,10 +98,11 @@ pub proof fn replay_reads_the_same(
 data Held { run: Size, name: Name }
 
 // A write comes before its readers, so one pass from the end finds them all.
-fn mark_needed(history: History, last: Size, chosen: Name?) -> List<Bool> {
+fn mark_needed(history: History, last: Size, chosen: Name?, reused: Files) -> List<Bool> {
   proved require last < history.runs.size
   claim result.size == last + 1
-  claim has_sources(history, result, chosen, 0) and has_reasons(history, result, chosen, 0)
+  claim has_sources(history, result, chosen, reused, 0)
+    and has_reasons(history, result, chosen, reused, 0)
 
   var is_needed = List.filled(last + 1, false), followed = Set<Held>()
   is_needed[last] = true
@@ -98,33 +112,48 @@ fn mark_needed(history: History, last: Size, chosen: Name?) -> List<Bool> {
 
   for reader in reverse 0..last + 1 {
     // The marks are exactly those that the runs passed so far call for.
-    invariant has_sources(history, is_needed, chosen, reader)
-    invariant has_reasons(history, is_needed, chosen, reader)
+    invariant has_sources(history, is_needed, chosen, reused, reader)
+    invariant has_reasons(history, is_needed, chosen, reused, reader)
 
-    if is_needed[reader] { mark_sources(history, reader, edit is_needed, edit followed) }
+    if is_needed[reader] {
+      mark_sources(history, reader, reused, edit is_needed, edit followed)
+    }
   }
 
   is_needed
 }
 
 // The result's makers are marked, and so are the sources of the marked runs from `first` on.
-spec fn has_sources(history: History, marks: [Bool], chosen: Name?, first: Size) -> Bool {
+spec fn has_sources(
+  history: History,
+  marks: [Bool],
+  chosen: Name?,
+  reused: Files,
+  first: Size,
+) -> Bool {
   (every writer in 0..marks.size {
     if makes_result(history, writer, marks.size - 1, chosen) { marks[writer] }
   })
     and every reader in first..marks.size {
       every writer in 0..reader {
-        if marks[reader] and feeds(history, writer, reader) { marks[writer] }
+        if marks[reader] and feeds(history, writer, reader, reused) { marks[writer] }
       }
     }
 }
 
 // Each marked run makes the result, or feeds a marked run from `first` on.
-spec fn has_reasons(history: History, marks: [Bool], chosen: Name?, first: Size) -> Bool {
+spec fn has_reasons(
+  history: History,
+  marks: [Bool],
+  chosen: Name?,
+  reused: Files,
+  first: Size,
+) -> Bool {
   every writer in 0..marks.size {
     if marks[writer] {
-      makes_result(history, writer, marks.size - 1, chosen)
-        or any reader in first..marks.size { marks[reader] and feeds(history, writer, reader) }
+      makes_result(history, writer, marks.size - 1, chosen) or any reader in first..marks.size {
+        marks[reader] and feeds(history, writer, reader, reused)
+      }
     }
   }
 }
@@ -138,14 +167,21 @@ spec fn are_marked(history: History, followed: Set<Held>, marks: [Bool]) -> Bool
   }
 }
 
-fn mark_sources(history: History, reader: Size, edit marks: List<Bool>, edit followed: Set<Held>) {
+fn mark_sources(
+  history: History,
+  reader: Size,
+  reused: Files,
+  edit marks: List<Bool>,
+  edit followed: Set<Held>,
+) {
   proved require reader < marks.size <= history.runs.size and are_marked(history, followed, marks)
   claim marks.size == (old marks).size and are_marked(history, followed, marks)
   claim every writer in 0..marks.size {
-    marks[writer] == ((old marks)[writer] or feeds(history, writer, reader))
+    marks[writer] == ((old marks)[writer] or feeds(history, writer, reader, reused))
   }
 
   for name in history.runs[reader].reads {
+    if reused.has(name) { continue }
     mark_makers(history, name, history.source_before(reader, name), edit marks, edit followed)
   }
 }

@@ -37,3 +37,27 @@ test "a holder's earlier writes feed only the runs that read it" {
   expect runs_behind(history, 5) == [4, 5]
   expect runs_behind(history, 5, name("h")) == [0, 2, 3, 4, 5]
 }
+
+fn files(words: Str) -> Files { Set.of(words.words().map(name)) }
+
+test "a reused file's makers are left out, unless they're needed for something else" {
+  history = history_of([
+    "load: raw.csv -> x",
+    "stage: x -> n t.csv u.csv",
+    "a: t.csv ->",
+    "b: t.csv x ->",
+    "c: t.csv n ->",
+    "d: t.csv u.csv ->",
+  ])
+  expect runs_behind(history, 2, reused: files("t.csv")) == [2]
+  expect runs_behind(history, 3, reused: files("t.csv")) == [0, 3]
+  expect runs_behind(history, 4, reused: files("t.csv")) == [0, 1, 4]
+  expect runs_behind(history, 5, reused: files("t.csv")) == [0, 1, 5]
+  expect runs_behind(history, 5, reused: files("t.csv u.csv")) == [5]
+  expect runs_behind(history, 2, reused: files("raw.csv")) == [0, 1, 2]
+}
+
+test "the run that made the result stays, even if that file is reused" {
+  history = history_of(["a: -> t.csv", "b: t.csv -> t.csv"])
+  expect runs_behind(history, 1, name("t.csv"), files("t.csv")) == [1]
+}
