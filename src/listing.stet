@@ -50,8 +50,12 @@ pub fn list_trace(history: History, plan: Plan, today: Notebook?) -> Text {
     text += wording.code(run.code, "  |")
     for name in run.reads {
       writer = history.source_before(at, name)
-      is_held = writer is some(source) and history.runs[source].has_holder(name)
-      how: Str = if is_held { ", which changed it in place" } else { "" }
+      how: Str = match writer {
+        some(source) if history.runs[source].has_holder(name) => ", which changed it in place"
+        some(source) if plan.reuses(history, source) => ", reused"
+        else => ""
+      }
+
       text += "  read {wording.name(name)} {wording.source(history, name, writer)}{how}\n"
     }
 

@@ -10,7 +10,7 @@ import ./history { History, Name }
 import ./listing
 import ./log
 import ./notebook { Notebook }
-import ./plan { Choice }
+import ./plan { Choice, Plan }
 import ./recording
 import ./script
 import ./wording
@@ -22,9 +22,9 @@ type Command =
   // list the runs in the log, with their numbers
   | runs(log: cli.File)
   // show the runs behind a result, and what each one read
-  | trace(log: cli.File, notebook: cli.File?, Options)
+  | trace(log: cli.File, notebook: cli.File?, Options, Reuse)
   // print a Python script that repeats those runs
-  | replay(log: cli.File, notebook: cli.File?, Options)
+  | replay(log: cli.File, notebook: cli.File?, Options, Reuse)
   // explain where running the notebook from the top would use different inputs
   | compare(log: cli.File, notebook: cli.File, Options)
 
@@ -38,7 +38,12 @@ data Options {
     "choose the result with one of --file, --var and --run",
     run is none or after is none, "--after goes with --file or --var"
 
+data Reuse {
+  paths: List<Text>,  // take this file from the disk, and leave out the runs that only made it
+}
+
 Command is cli.Cli
+Reuse is cli.Cli { paths as "--reuse PATH" }
 
 Options is cli.Cli {
   file as "--file PATH", variable as "--var NAME", run as "--run N", after as "--after N"
@@ -84,12 +89,17 @@ fn read_notebook_if_given(file: cli.File?) -> Notebook? { read_notebook(try file
 
 fn print(text: Str) { io.with_stdout(add => add(text)) }
 
-fn print_trace(history: History, today: Notebook?, options: Options) {
-  print(listing.list_trace(history, plan.make(history, options.choice(history.folder)), today))
+fn make_plan(history: History, options: Options, reuse: Reuse) -> Plan {
+  files = Set.of(reuse.paths.map(path => log.file_name(path, history.folder)))
+  plan.make(history, options.choice(history.folder), files)
 }
 
-fn print_replay(history: History, today: Notebook?, options: Options) {
-  chosen = plan.make(history, options.choice(history.folder))
+fn print_trace(history: History, today: Notebook?, options: Options, reuse: Reuse) {
+  print(listing.list_trace(history, make_plan(history, options, reuse), today))
+}
+
+fn print_replay(history: History, today: Notebook?, options: Options, reuse: Reuse) {
+  chosen = make_plan(history, options, reuse)
   print(script.write(history, chosen, today))
 
   // The script usually goes straight to a file, where its own comments may not be read.
@@ -111,10 +121,10 @@ fn run(command: Command) -> u8 {
   match command {
     :record(file) => print(recording.write(file.text()))
     :runs(file) => print(listing.list_runs(read_log(file)))
-    :trace(file, today, options) =>
-      print_trace(read_log(file), read_notebook_if_given(today), options)
-    :replay(file, today, options) =>
-      print_replay(read_log(file), read_notebook_if_given(today), options)
+    :trace(file, today, options, reuse) =>
+      print_trace(read_log(file), read_notebook_if_given(today), options, reuse)
+    :replay(file, today, options, reuse) =>
+      print_replay(read_log(file), read_notebook_if_given(today), options, reuse)
     :compare(file, today, options) =>
       return exit_code(print_comparison(read_log(file), read_notebook(today), options))
   }
@@ -132,6 +142,7 @@ fn main() -> u8 {
     match e {
       Trouble(trouble) => refuse(trouble.message)
       plan.NoResult(reason) => refuse(wording.no_result(reason))
+      plan.UnreadFile(unread) => refuse(wording.unread_file(unread.file))
       io.Error(error) => io.report(trouble_code, "howmade: {error}")
     }
   }

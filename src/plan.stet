@@ -1,6 +1,6 @@
 // Turns the user's choice of a result into the runs that repeat it.
 import ./history { History, Name }
-import ./lineage
+import ./lineage { Files }
 
 // These have run numbers as the user typed them, which count from 1.
 pub type Choice = value(Name, after: Int?) | output(run: Int)
@@ -11,8 +11,11 @@ pub type NoResult =
   | lost_in_restart(Name, after: Int)
   | changed_outside(Name, after: Int?)
 
-// A version of a file that a replay needs and doesn't write. It's from an outside change, or else
-// from before the log began.
+// A file that was to be reused, but that no run behind the result reads.
+pub data UnreadFile { file: Name }
+
+// A version of a file that a replay needs and doesn't write. It's from an outside change, from a
+// run that's left out because the file is reused, or else from before the log began.
 pub data Input { file: Name, change: Size? = none }
 
 // A reason why the replay may not repeat the result, or may do harm.
@@ -67,17 +70,16 @@ spec fn is_on_disk(history: History, at: Size, name: Name) -> Bool {
 }
 
 spec fn is_input(history: History, runs: [Size], input: Input) -> Bool {
-  any at in runs {
-    is_input_of(history, at, input) and history.runs[at].reads.has(input.file)
-  }
+  any at in runs { is_input_of(history, runs, at, input) }
 }
 
-// Whether run `at` would find this version of a file, and no run made it.
-spec fn is_input_of(history: History, at: Size, input: Input) -> Bool {
+// Whether run `at` read this version of a file, and none of `runs` made it.
+spec fn is_input_of(history: History, runs: [Size], at: Size, input: Input) -> Bool {
   at < history.runs.size
     and input.file.kind == :file
+    and history.runs[at].reads.has(input.file)
     and input.change == history.source_of(at, input.file)
-    and if input.change is some(change) { history.runs[change].is_outside }
+    and if input.change is some(change) { not runs.has(change) }
 }
 
 // Whether a replay of `runs` calls for this caution.
@@ -99,8 +101,9 @@ spec fn is_due(history: History, runs: [Size], caution: Caution) -> Bool {
   }
 }
 
-pub fn make(history: History, choice: Choice) -> Plan {
-  claim succeeds == is_in_log(history, choice)
+pub fn make(history: History, choice: Choice, reused: Files = Set()) -> Plan {
+  claim (succeeds or fails UnreadFile { .. }) == is_in_log(history, choice)
+  claim if fails UnreadFile { file } { reused.has(file) }
 
   // A refusal's advice is good: `--after` with that run finds the value.
   claim if fails NoResult.lost_in_restart(lost, advice) {
@@ -116,7 +119,7 @@ pub fn make(history: History, choice: Choice) -> Plan {
   }
 
   claim if succeeds {
-    result.runs == lineage.runs_behind(history, result.last, result.name)
+    result.runs == lineage.runs_behind(history, result.last, result.name, reused)
   }
 
   claim if succeeds {
@@ -151,7 +154,11 @@ pub fn make(history: History, choice: Choice) -> Plan {
     :output(number) => find_run(history, number)
   }
 
-  runs = lineage.runs_behind(history, last, name)
+  if not reused.is_empty() {
+    refuse_unread(history, lineage.runs_behind(history, last, name), reused)
+  }
+
+  runs = lineage.runs_behind(history, last, name, reused)
   inputs = find_inputs(history, runs)
   Plan { name, last, runs, inputs, cautions: find_cautions(history, runs, inputs) }
 }
@@ -161,11 +168,12 @@ pub fn make(history: History, choice: Choice) -> Plan {
 pub proof fn no_file_is_set_back_silently(
   history: History,
   choice: Choice,
+  reused: Files,
   plan: Plan,
   file: Name,
   at: Size,
 ) {
-  require make(history, choice) returns made and made == plan
+  require make(history, choice, reused) returns made and made == plan
   require file.kind == :file and plan.runs.has(at) and changes(history, at, file)
   require every caution in plan.cautions {
     not (caution is :older_file(named, _) and named == file)
@@ -184,18 +192,20 @@ pub proof fn no_file_is_set_back_silently(
 pub proof fn no_input_is_swapped_silently(
   history: History,
   choice: Choice,
+  reused: Files,
   plan: Plan,
   reader: Size,
   name: Name,
 ) {
-  require make(history, choice) returns made and made == plan
+  require make(history, choice, reused) returns made and made == plan
   require every caution in plan.cautions { caution is :outside_folder(_) }
   require reader < history.runs.size
     and plan.runs.has(reader)
     and history.runs[reader].reads.has(name)
 
   claim match history.source_before(reader, name) {
-    some(source) => if history.runs[source].is_outside {
+    some(source) => if history.runs[source].is_outside
+        or (reused.has(name) and not plan.runs.has(source)) {
       plan.inputs.has(Input { file: name, change: source })
         and is_on_disk(history, source, name)
         and every at in plan.runs { not changes(history, at, name) }
@@ -215,6 +225,17 @@ pub proof fn no_input_is_swapped_silently(
   }
 }
 
+// Whether a read that's tied to `source` takes that run's file from the disk instead.
+pub fn Plan.reuses(self, history: History, source: Size) -> Bool {
+  not history.runs[source].is_outside and not is_among(@runs, source)
+}
+
+fn is_among(runs: [Size], run: Size) -> Bool {
+  claim if runs.is_sorted() { result == runs.has(run) }
+
+  runs.get(runs.partition_point(at => at < run)) == run
+}
+
 // Whether the interpreter restarted between this step of the plan and the one before.
 pub fn Plan.restarts_before(self, history: History, step: Size) -> Bool {
   step > 0 and history.sessions[@runs[step - 1]] != history.sessions[@runs[step]]
@@ -224,11 +245,12 @@ pub fn Plan.restarts_before(self, history: History, step: Size) -> Bool {
 pub proof fn replay_restarts_where_the_log_did(
   history: History,
   choice: Choice,
+  reused: Files,
   plan: Plan,
   first: Size,
   last: Size,
 ) {
-  require make(history, choice) returns made and made == plan
+  require make(history, choice, reused) returns made and made == plan
   require first <= last < plan.runs.size
 
   claim (every step in first + 1..last + 1 { not plan.restarts_before(history, step) })
@@ -256,18 +278,34 @@ fn find_maker(history: History, name: Name, after: Int?) -> Size {
   fail NoResult.lost_in_restart(name, number)
 }
 
-// Each version of a file that the runs read, and that no run had made.
+fn refuse_unread(history: History, runs: [Size], files: Files) {
+  var found = Set<Name>()
+  for at in runs {
+    for name in history.runs[at].reads {
+      if files.has(name) { found.add(name) }
+    }
+  }
+
+  for file in files {
+    if not found.has(file) { fail UnreadFile { file } }
+  }
+}
+
+// Each version of a file that the runs read, and that none of them had made.
 fn find_inputs(history: History, runs: [Size]) -> List<Input> {
+  proved require runs.is_sorted()
   claim every input: Input { result.has(input) == is_input(history, runs, input) }
 
   var inputs = Set<Input>()
   for step, at in runs {
-    invariant every input: Input { inputs.has(input) == is_input(history, runs[..step], input) }
+    invariant every input: Input {
+      inputs.has(input) == any done in runs[..step] { is_input_of(history, runs, done, input) }
+    }
 
     for name in history.runs[at].reads {
       if name.kind != :file { continue }
       change = history.source_before(at, name)
-      if change is some(source) and not history.runs[source].is_outside { continue }
+      if change is some(source) and is_among(runs, source) { continue }
       inputs.add(Input { file: name, change })
     }
   }

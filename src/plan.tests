@@ -74,3 +74,24 @@ test "a holder that no run had set brings a caution" {
   chosen = make(history_of(["a: -> x", "b: x -> x & h", "c: h -> o.csv"]), :output(3))
   expect chosen.cautions == [:unset_variable(1, name("h"))]
 }
+
+fn reusing(lines: [Str], word: Str) -> Plan {
+  make(history_of(lines), :value(name(word), none), Set.of([name("t.csv")]))
+}
+
+test "a replay that would overwrite the version that it reuses says so" {
+  plan = reusing(["a: -> x t.csv", "b: t.csv -> t.csv", "c: x t.csv -> y"], "y")
+  expect plan.runs == [0, 2] and plan.cautions == [:older_file(name("t.csv"), 1)]
+}
+
+test "a replay that would add to a reused file for a second time says so" {
+  plan = reusing(["a: -> t.csv", "b: t.csv -> t.csv"], "t.csv")
+  expect plan.runs == [1]
+  expect plan.cautions == [:changed_input(Input { file: name("t.csv"), change: 0 }, 1)]
+}
+
+test "of two reused versions, only the one that's gone gets a caution" {
+  plan = reusing(["a: -> t.csv", "b: t.csv -> x", "a: -> t.csv", "c: t.csv x -> y"], "y")
+  expect plan.runs == [1, 3] and plan.inputs.map(input => input.change) == [some(0), some(2)]
+  expect plan.cautions == [:changed_input(plan.inputs[0], 2)]
+}

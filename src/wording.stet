@@ -86,7 +86,11 @@ pub fn caution(history: History, reason: Caution) -> Text {
 
 fn version(history: History, input: Input) -> Text {
   change = input.change else return "the original {name(input.file)}"
-  "{name(input.file)} as {changed_outside(history, change)}"
+  if history.runs[change].is_outside {
+    "{name(input.file)} as {changed_outside(history, change)}"
+  } else {
+    "{name(input.file)} as run {history.number(change)} left it"
+  }
 }
 
 pub fn no_result(reason: NoResult) -> Text {
@@ -101,6 +105,10 @@ pub fn no_result(reason: NoResult) -> Text {
     :changed_outside(named, some(after)) => "{name(named)} was last changed outside the notebook. "
       + "For a run's last version, use --after {after}"
   }
+}
+
+pub fn unread_file(file: Name) -> Text {
+  "can't reuse {name(file)}: no run behind the result reads it"
 }
 
 pub fn unclear_names(names: UnclearNames) -> Text {
