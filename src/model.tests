@@ -10,6 +10,7 @@ import ./notebook
 import ./plan { Choice, Plan }
 import ./script
 import ./toy { Machine, Record, Work }
+import ./wording
 
 // Runs a replay script's steps from its text. Each has to do just what its run did. Returns the
 // number of the last one.
@@ -301,4 +302,83 @@ test "the random sessions often reach every verdict, for each option, with and w
 
   expect counts.size == Option.all.size * 2 * 2 * Verdict.all.size
   for _, count in counts { expect count >= 25 }
+}
+
+// What came of reusing some files.
+type Reuse = refused | no_shorter | shorter | cautioned
+
+// Runs the plan in the folder as it is today. It may only go wrong after a caution about a file
+// that it reads, and its script has to list each file that it takes from the disk.
+fn check_reuse(work: Work, history: History, choice: Choice, files: Set<Name>) -> Reuse {
+  whole = plan.make(history, choice)
+  read = whole.runs.flat_map(at => work.records[history.number(at) - 1].outcome.run.reads)
+  if not files.all(file => read.has(file)) {
+    expect plan.make(history, choice, files) fails plan.UnreadFile { .. }
+    return :refused
+  }
+
+  chosen = plan.make(history, choice, files)
+  expect chosen.runs == whole.runs.filter(at => chosen.runs.has(at))
+  if chosen.runs == whole.runs {
+    expect chosen == whole
+    return :no_shorter
+  }
+
+  listed = toy.names.filter(
+    file => script.write(history, chosen).contains("\n# It reads {wording.name(file)}.\n")
+  )
+
+  is_cautioned = chosen.cautions.any(
+    caution => caution is :changed_input(_, _)
+      or (caution is :older_file(file, _) and listed.has(file))
+  )
+
+  var machine = copy work.machine, written = Set<Name>()
+  machine.restart()
+  for step, at in chosen.runs {
+    if chosen.restarts_before(history, step) { machine.restart() }
+    then = work.records[history.number(at) - 1].outcome
+    for name in then.run.reads {
+      if name.kind == :file { expect written.has(name) or listed.has(name) }
+    }
+
+    written.extend(then.run.changes)
+    now = machine.execute(work.records[history.number(at) - 1].cell.program)
+    if not is_cautioned { expect now == then }
+  }
+
+  if is_cautioned { return :cautioned }
+  if choice is :value(name, _) { expect machine.value_of(name) == value_of(work, choice) }
+  :shorter
+}
+
+// Tries each file, and both, for each result that the log has.
+fn check_reuses(seed: u64, is_rough: Bool, has_meddler: Bool) -> List<Reuse> {
+  work = toy.random_work(seed, is_rough, has_meddler)
+  history = log.parse(work.log)
+  files = toy.names.filter(name => name.kind == :file)
+  var found = List<Reuse>()
+  for choice in choices(work, seed) {
+    value = value_of(work, choice) else continue
+    if work.outside_values.has(value) { continue }
+    for named in [files[..1], files[1..], files[..]] {
+      found.push(check_reuse(work, history, choice, Set.of(named)))
+    }
+  }
+
+  found
+}
+
+test "reusing files adds no run, and changes no result without a caution" (
+  seed: u64,
+  is_rough: Bool,
+  has_meddler: Bool,
+) {
+  _ = check_reuses(seed, is_rough, has_meddler)
+}
+
+test "the random sessions often reach every outcome of reusing a file" {
+  has_meddler = each(false, true)
+  found = List.filled_by(2000, seed => check_reuses(u64(seed), true, has_meddler))
+  for outcome in Reuse.all { expect found.count(outcomes => outcomes.has(outcome)) >= 100 }
 }

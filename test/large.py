@@ -49,6 +49,11 @@ for start in ["", json.dumps({"event": "folder", "path": "/p"})]:
 
     assert output(0, "trace", "log", "--run", str(RUNS)).count("\nCaution: ") == RUNS
 
+    # Every hundredth file of the first half is reused, so only the second half is left.
+    reused = [f"--reuse=/d/{at}.csv" for at in range(RUNS // 2 - 1, 0, -100)]
+    assert output(0, "trace", "log", "--run", str(RUNS), *reused).count(", reused\n") == 1
+    assert output(0, "replay", "log", "--run", str(RUNS), *reused).count("\nrun(") == RUNS - RUNS // 2
+
 # Each run reads a new outside version of one file, and all but the last of those are gone.
 with open("log", "w") as log:
     print(json.dumps({"event": "run", "code": "total = 0", "changes": total}), file=log)

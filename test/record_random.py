@@ -60,6 +60,9 @@ for seed in SEEDS:
             if has_no_caution("--var", name):
                 expect_replayed(name, value)
                 replayed.append(name)
+            for file in "st":
+                if has_no_caution("--var", name, "--reuse", file):
+                    assert replay("--var", name, "--reuse", file).endswith(f"{name} = {value}\n")
         for name in filter(os.path.exists, "st"):
             assert read(name) == read(f"../plain/{name}")
             if has_no_caution("--file", name):

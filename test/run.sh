@@ -11,3 +11,9 @@ cp "$here"/../examples/* .
 "$PROGRAM" replay heights.jsonl --file clean.csv > replay.py
 python3 replay.py
 printf 'Ada,165\r\nBo,211\r\n' | cmp - clean.csv
+
+# With the staged.csv that it left, the last cells make the same file, even with raw.csv gone.
+rm raw.csv clean.csv
+"$PROGRAM" replay heights.jsonl --file clean.csv --reuse staged.csv > replay.py
+python3 replay.py
+printf 'Ada,165\r\nBo,211\r\n' | cmp - clean.csv
