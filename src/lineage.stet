@@ -94,6 +94,24 @@ pub proof fn replay_reads_the_same(
   }
 }
 
+// Reusing files never adds a run. Both lists are in the log's order, so it moves none either.
+pub proof fn reuse_adds_no_run(
+  history: History,
+  last: Size,
+  chosen: Name?,
+  reused: Files,
+  run: Size,
+) {
+  require last < history.runs.size and runs_behind(history, last, chosen, reused).has(run)
+  claim runs_behind(history, last, chosen).has(run)
+  decreases last - run
+
+  spec kept = runs_behind(history, last, chosen, reused)
+  if kept.first_where(other => feeds(history, run, other, reused)) is some(reader) {
+    reuse_adds_no_run(history, last, chosen, reused, reader)
+  }
+}
+
 // A holder, after the run that changed it.
 data Held { run: Size, name: Name }
 
@@ -180,7 +198,15 @@ fn mark_sources(
     marks[writer] == ((old marks)[writer] or feeds(history, writer, reader, reused))
   }
 
-  for name in history.runs[reader].reads {
+  reads = history.runs[reader].reads
+  for at, name in reads {
+    invariant marks.size == (old marks).size and every writer in 0..marks.size {
+      marks[writer]
+        == ((old marks)[writer] or any done in reads[..at] {
+          not reused.has(done) and made(history, writer, done, reader, reader)
+        })
+    }
+
     if reused.has(name) { continue }
     mark_makers(history, name, history.source_before(reader, name), edit marks, edit followed)
   }

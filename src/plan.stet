@@ -46,6 +46,24 @@ spec fn is_in_log(history: History, choice: Choice) -> Bool {
   }
 }
 
+spec fn name_of(choice: Choice) -> Name? {
+  if choice is :value(chosen, _) { some(chosen) } else { none }
+}
+
+// Whether run `at` made the result that was asked for.
+spec fn is_maker(history: History, choice: Choice, at: Size) -> Bool {
+  match choice {
+    :output(number) => history.numbered.get(number - 1) == at
+    :value(name, none) => history.is_latest(at, name, history.runs.size, history.session)
+    :value(name, some(number)) => history.numbered.get(number - 1) is some(run)
+      and history.is_latest(at, name, run + 1, history.sessions[run])
+  }
+}
+
+spec fn is_read(history: History, runs: [Size], name: Name) -> Bool {
+  any at in runs { at < history.runs.size and history.runs[at].reads.has(name) }
+}
+
 // Whether the latest write before `end` that `session` could see is a run's.
 spec fn is_made_by_run(history: History, name: Name, end: Int, session: Int) -> Bool {
   any at, run in history.runs {
@@ -103,7 +121,21 @@ spec fn is_due(history: History, runs: [Size], caution: Caution) -> Bool {
 
 pub fn make(history: History, choice: Choice, reused: Files = Set()) -> Plan {
   claim (succeeds or fails UnreadFile { .. }) == is_in_log(history, choice)
-  claim if fails UnreadFile { file } { reused.has(file) }
+
+  // A file can be reused exactly if the result's runs would read it, with nothing reused.
+  claim if succeeds {
+    every file in reused {
+      is_read(history, lineage.runs_behind(history, result.last, result.name), file)
+    }
+  }
+
+  claim if fails UnreadFile { file } {
+    reused.has(file) and every maker in 0..history.runs.size {
+      if is_maker(history, choice, maker) {
+        not is_read(history, lineage.runs_behind(history, maker, name_of(choice)), file)
+      }
+    }
+  }
 
   // A refusal's advice is good: `--after` with that run finds the value.
   claim if fails NoResult.lost_in_restart(lost, advice) {
@@ -114,9 +146,7 @@ pub fn make(history: History, choice: Choice, reused: Files = Set()) -> Plan {
     choice is :value(chosen, _) and lost == chosen and is_in_log(history, :value(lost, advice))
   }
 
-  claim if succeeds {
-    result.name == if choice is :value(chosen, _) { some(chosen) } else { none }
-  }
+  claim if succeeds { result.name == name_of(choice) }
 
   claim if succeeds {
     result.runs == lineage.runs_behind(history, result.last, result.name, reused)
@@ -126,15 +156,7 @@ pub fn make(history: History, choice: Choice, reused: Files = Set()) -> Plan {
     every at in result.runs { not history.runs[at].is_outside }
   }
 
-  claim if succeeds {
-    match choice {
-      :output(number) => result.last == history.numbered[number - 1]
-      :value(chosen, none) =>
-        history.is_latest(result.last, chosen, history.runs.size, history.session)
-      :value(chosen, some(number)) => history.numbered.get(number - 1) is some(run)
-        and history.is_latest(result.last, chosen, run + 1, history.sessions[run])
-    }
-  }
+  claim if succeeds { is_maker(history, choice, result.last) }
 
   claim if succeeds {
     every input: Input {
@@ -218,6 +240,15 @@ pub proof fn no_input_is_swapped_silently(
 
   prove not plan.cautions.has(:unset_variable(reader, name))
 
+  if history.source_before(reader, name) is some(source) {
+    prove history.is_visible(source, name, history.sessions[reader])
+    prove plan.runs.has(source) or history.runs[source].is_outside or reused.has(name) by {
+      lineage.replay_reads_the_same(history, plan.last, plan.name, reused, reader, name)
+    }
+
+    prove plan.runs.has(source) or name.kind == :file
+  }
+
   if history.source_now(name) is some(changer) {
     input = Input { file: name, change: history.source_before(reader, name) }
     prove not plan.cautions.has(:changed_input(input, changer))
@@ -279,11 +310,14 @@ fn find_maker(history: History, name: Name, after: Int?) -> Size {
 }
 
 fn refuse_unread(history: History, runs: [Size], files: Files) {
+  claim succeeds == every file in files { is_read(history, runs, file) }
+  claim if fails UnreadFile { file } { files.has(file) and not is_read(history, runs, file) }
+
   var found = Set<Name>()
-  for at in runs {
-    for name in history.runs[at].reads {
-      if files.has(name) { found.add(name) }
-    }
+  for step, at in runs {
+    invariant every file in files { found.has(file) == is_read(history, runs[..step], file) }
+
+    found.extend(history.runs[at].reads.filter(name => files.has(name)))
   }
 
   for file in files {
