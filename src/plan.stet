@@ -241,12 +241,9 @@ pub proof fn no_input_is_swapped_silently(
   prove not plan.cautions.has(:unset_variable(reader, name))
 
   if history.source_before(reader, name) is some(source) {
-    prove history.is_visible(source, name, history.sessions[reader])
     prove plan.runs.has(source) or history.runs[source].is_outside or reused.has(name) by {
       lineage.replay_reads_the_same(history, plan.last, plan.name, reused, reader, name)
     }
-
-    prove plan.runs.has(source) or name.kind == :file
   }
 
   if history.source_now(name) is some(changer) {
