@@ -20,6 +20,7 @@ The last one prints, among other things:
 
 - **The result** is `--file PATH`, `--var NAME`, or `--run N` for what a run displayed. `--after N` takes a file or a variable as it was after run N. `runs` lists the numbers.
 - **`trace` and `replay`** don't need the notebook. With it, they mark the runs whose cells were edited or deleted.
+- **`--reuse PATH`** lets `trace` and `replay` take a file from the disk, and leave out the runs that were needed only to make it, as with `--file clean.csv --reuse staged.csv`. It may be given several times. A run that's needed for anything else stays, even the one that wrote the file. A trace marks a read whose writer was left out as `reused`, and the script lists the file among those that it reads. PATH is named as for `--file`, and is refused if no run in the trace without `--reuse` reads it. The disk isn't looked at, but you get a caution if the log shows that the file has changed since, or that the replay overwrites it. **After either caution the result may differ,** even in a copy of the folder, so drop that `--reuse`.
 - **The script** starts a new interpreter at each restart, and uses IPython if it's installed, so that magics work. A run that failed has to fail in the same way again, and the others have to finish, or the script stops and exits with 1. It writes the files that those runs wrote, so **run it in a copy of the notebook's folder**. A copy doesn't protect a file that a run spelled as `../data/a.csv` or `/p/a.csv`, even if it's in the folder, and you get a caution for each of those that it writes. A run that reads by such a name gets the real file too, and not the copy's, with no caution. `howmade` itself runs nothing and changes no file.
 - **A replayed failure** has to match the log's message as well as its kind. Their first lines are compared, without the spaces at their ends. Any two addresses such as `0x7f3a` count as equal, and so do the log's folder and the replay's. The kind is enough for a syntax error, or if the log has no message. **A match doesn't prove that the run got as far** as it did, since a loop can fail with the same words on an earlier item. To waive one run's message, delete `, message='…'` from the end of its step in the script.
 - **`compare`** exits with 0 if the notebook would use the same code and inputs, 1 if it finds a difference, and 3 if the log can't tell, as when a cell has never run on the inputs that it would get. Such a cell doesn't matter below a `--run` result, or below a recorded `--var` that nothing can change in place, such as a string, if no cell down there has a way to set it. If it expects a cell to fail, but the log doesn't show what a cell above it would do, it says that the notebook "may stop", which isn't a difference. It takes the same code with the same inputs to give the same values, so it can't see unseeded random numbers, the clock, or an outside change that isn't in the log yet. Nor can it see that a cell depends on whether two equal values are one object, as `a is b` does, or that moving a cell would bring it a change to a module's own state that it didn't get in the log.
@@ -105,10 +106,11 @@ The proofs take the log's word for what each run read and changed. They cover th
 - Each read is tied to the latest earlier write that it could have seen. A variable is never tied to a write from before a restart, and a file's tie ignores restarts. No read is tied to a write from before an outside change that preceded it.
 
 **Proved of a trace or a replay**
-- A result is refused exactly if the log doesn't have it, or it was last changed outside. Any `--after` that the refusal suggests does find a run's version.
-- The chosen runs end with the one that made the result. They are every run that fed it, failed or not, and no other, each once and in order. A holder's earlier writes feed the runs that read it, and not the run that changed it. Leaving the other runs out doesn't change which run's write any of them reads.
+- A result is refused exactly if the log doesn't have it, or it was last changed outside. Any `--after` that the refusal suggests does find a run's version. `--reuse` is refused exactly if it names a file that none of the runs chosen without it reads.
+- The chosen runs end with the one that made the result. They are every run that fed it, failed or not, and no other, each once and in order. A holder's earlier writes feed the runs that read it, and not the run that changed it. Leaving the other runs out doesn't change which run's write any of them reads, unless the file is reused.
+- With `--reuse`, a read of a named file feeds nothing, and the rest is as above. It never adds a run, and those that stay keep their order. Turning PATH into the log's name, and marking a read as reused, are only tested.
 - The script has a step for each of those runs, in order. A step begins with `restart()` exactly if the log has a restart since the step before, so two runs share an interpreter exactly if they did in the log. Quoting a run's text in its step, and what Python does with the script, are only tested.
-- The inputs and the cautions are exactly those that NOTES.md calls for. If there's no caution, each file that the replay writes is written last by the same run as in the log, and all that it reads is either written by the replay or is a version that the log leaves on the disk and the replay doesn't overwrite. Printing them is only tested, and so is finding the writes whose spellings lead out of the folder.
+- The inputs and the cautions are exactly those that NOTES.md calls for, with `--reuse` too. If there's no caution, each file that the replay writes is written last by the same run as in the log, and all that it reads is either written by the replay or is a version that the log leaves on the disk and the replay doesn't overwrite. Printing them is only tested, and so is finding the writes whose spellings lead out of the folder.
 
 **Proved of `compare`**
 
@@ -122,7 +124,7 @@ In a recorded log, "the same changes" leaves out holders and the names of displa
 - If no cell would make the result from the same text and inputs, at least one difference is listed. That the listed ones are the right ones is only tested, and so is that a cell isn't doubted without need.
 
 **Only tested**
-- A toy interpreter runs random sessions, with and without ids, some with a folder and many spellings of each file, and then their replay scripts and their notebooks. What happens is checked against the replays, inputs, cautions, verdicts, stops and the reads that `compare` blames, for `--file`, `--var`, `--after` and `--run`. Some of its cells depend on their data, some runs fail by chance, and some files change outside.
+- A toy interpreter runs random sessions, with and without ids, some with a folder and many spellings of each file, and then their replay scripts and their notebooks. What happens is checked against the replays, inputs, cautions, verdicts, stops and the reads that `compare` blames, for `--file`, `--var`, `--after` and `--run`. Some of its cells depend on their data, some runs fail by chance, and some files change outside. Replays that reuse files are run on the disk that the session left.
 - A second toy has variables that share values, and checks replays and the verdict "same" against what really happens.
 - Example tests cover the command line, the exit codes, reading the notebook, telling comments from code, reading an error's kind, and the wording.
 - Scripts are run in Python, and in IPython if that's installed. There they're checked against random sessions of IPython itself, and with errors under its magics. Random pairs of messages check which failures they go past.
