@@ -2,7 +2,7 @@
 import unicode
 import ./history { History, Kind, Name }
 import ./notebook { Notebook }
-import ./plan { Plan }
+import ./plan { Input, Plan }
 import ./wording
 
 // Lists every run on a line, to help choose one.
@@ -42,6 +42,7 @@ fn first_line(code: Str) -> Text {
 
 // Lists the runs behind a result, each with its code and the source of everything that it read.
 pub fn list_trace(history: History, plan: Plan, today: Notebook?) -> Text {
+  reused = plan.reused_inputs(history)
   var text = wording.summary(history, plan) + "\n"
   for step, at in plan.runs {
     run = history.runs[at]
@@ -52,7 +53,8 @@ pub fn list_trace(history: History, plan: Plan, today: Notebook?) -> Text {
       writer = history.source_before(at, name)
       how: Str = match writer {
         some(source) if history.runs[source].has_holder(name) => ", which changed it in place"
-        some(source) if plan.reuses(history, source) => ", reused"
+        some(_) if not reused.is_empty() and reused.has(Input { file: name, change: writer }) =>
+          ", reused"
         else => ""
       }
 

@@ -181,7 +181,7 @@ pub fn make(history: History, choice: Choice, reused: Files = Set()) -> Plan {
   }
 
   runs = lineage.runs_behind(history, last, name, reused)
-  inputs = find_inputs(history, runs)
+  inputs = find_inputs(history, runs, reused)
   Plan { name, last, runs, inputs, cautions: find_cautions(history, runs, inputs) }
 }
 
@@ -253,15 +253,9 @@ pub proof fn no_input_is_swapped_silently(
   }
 }
 
-// Whether a read that's tied to `source` takes that run's file from the disk instead.
-pub fn Plan.reuses(self, history: History, source: Size) -> Bool {
-  not history.runs[source].is_outside and not is_among(@runs, source)
-}
-
-fn is_among(runs: [Size], run: Size) -> Bool {
-  claim if runs.is_sorted() { result == runs.has(run) }
-
-  runs.get(runs.partition_point(at => at < run)) == run
+// The inputs that come from runs which were left out.
+pub fn Plan.reused_inputs(self, history: History) -> Set<Input> {
+  Set.of(@inputs.filter(input => input.change is some(at) and not history.runs[at].is_outside))
 }
 
 // Whether the interpreter restarted between this step of the plan and the one before.
@@ -323,8 +317,19 @@ fn refuse_unread(history: History, runs: [Size], files: Files) {
 }
 
 // Each version of a file that the runs read, and that none of them had made.
-fn find_inputs(history: History, runs: [Size]) -> List<Input> {
+fn find_inputs(history: History, runs: [Size], reused: Files) -> List<Input> {
   proved require runs.is_sorted()
+    and every at in runs { at < history.runs.size and not history.runs[at].is_outside }
+
+  // Only a reused file's writer can have been left out.
+  proved require every at in runs {
+    every name in history.runs[at].reads {
+      if history.source_of(at, name) is some(source) {
+        runs.has(source) or history.runs[source].is_outside or reused.has(name)
+      }
+    }
+  }
+
   claim every input: Input { result.has(input) == is_input(history, runs, input) }
 
   var inputs = Set<Input>()
@@ -336,12 +341,21 @@ fn find_inputs(history: History, runs: [Size]) -> List<Input> {
     for name in history.runs[at].reads {
       if name.kind != :file { continue }
       change = history.source_before(at, name)
-      if change is some(source) and is_among(runs, source) { continue }
+      is_made = change is some(source)
+        and not history.runs[source].is_outside
+        and (not reused.has(name) or is_among(runs, source))
+      if is_made { continue }
       inputs.add(Input { file: name, change })
     }
   }
 
   inputs.keys()
+}
+
+fn is_among(runs: [Size], run: Size) -> Bool {
+  claim if runs.is_sorted() { result == runs.has(run) }
+
+  runs.get(runs.partition_point(at => at < run)) == run
 }
 
 fn find_cautions(history: History, runs: [Size], inputs: [Input]) -> List<Caution> {
