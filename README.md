@@ -99,29 +99,43 @@ It has one JSON object on each line, oldest first. You can also write it by hand
 - The log's relative names must start from the notebook's folder, even after a cell changes the working folder.
 
 ## What's proved, and what's tested
-The proofs take the log's word for what each run read and changed. They cover the calls that return, so they don't rule out a crash: indexes are checked at run time.
+The proofs take the log's word for what each run read and changed, and nothing about the recorder is proved. **If the log misses a read or a change, a replay or a "same" can be wrong with no warning.** The proofs don't rule out a crash either.
+
+These jobs are only tested, and the rules below rely on them:
+- Reading the command line, the notebook and each single line of the log, including its folder and an error's kind.
+- Matching the spellings of a file's name, and telling which spellings lead out of the folder and which logs need a folder.
+- Printing the answers, including a trace's `reused` marks, and choosing the exit code.
 
 **Proved of the log**
-- It's refused if some line can't be read as a run, a restart, an outside change or the folder, or gives the folder too late or an outside change before any run, and no other line is called damage. If it's accepted, every run, restart and outside change is kept, in order. Reading a single line is only tested, and so are taking the folder from it, matching the spellings of a file's name and telling which logs need a folder.
+- It's refused if a line can't be read, if the folder isn't first, or if an outside change comes before any run. No other line is called damage. If it's accepted, every run, restart and outside change is kept, in order.
 - Each read is tied to the latest earlier write that it could have seen. A variable is never tied to a write from before a restart, and a file's tie ignores restarts. No read is tied to a write from before an outside change that preceded it.
 
 **Proved of a trace or a replay**
-- A result is refused exactly if the log doesn't have it, or it was last changed outside. Any `--after` that the refusal suggests does find a run's version. `--reuse` is refused exactly if it names a file that none of the runs chosen without it reads.
-- The chosen runs end with the one that made the result. They are every run that fed it, failed or not, and no other, each once and in order. A holder's earlier writes feed the runs that read it, and not the run that changed it. Leaving the other runs out doesn't change which run's write any of them reads, unless the file is reused.
-- With `--reuse`, a read of a named file feeds nothing, and the rest is as above. It never adds a run, and those that stay keep their order. Turning PATH into the log's name, and marking a read as reused, are only tested.
-- The script has a step for each of those runs, in order. A step begins with `restart()` exactly if the log has a restart since the step before, so two runs share an interpreter exactly if they did in the log. Quoting a run's text in its step, and what Python does with the script, are only tested.
-- The inputs and the cautions are exactly those that NOTES.md calls for, with `--reuse` too. If there's no caution, each file that the replay writes is written last by the same run as in the log, and all that it reads is either written by the replay or is a version that the log leaves on the disk and the replay doesn't overwrite. Printing them is only tested, and so is finding the writes whose spellings lead out of the folder.
+- A result is refused exactly if the log doesn't have it, or it was last changed outside. Any `--after` that the refusal suggests does find a run's version.
+- The chosen runs end with the one that made the result. They are every run that fed it, failed or not, and no other, each once and in order. Reading a holder brings in the runs that made its value, but merely changing it doesn't.
+- Each chosen run reads from the same run as it did in the log, unless it reads a file that was changed outside or is reused.
+- `--reuse` leaves out just the runs that were needed only to make the named files. It never adds a run, and those that stay keep their order. It's refused exactly if it names a file that no run would read without it.
+- The script has a step for each chosen run, in order, and two runs share an interpreter exactly if they did in the log. Quoting a run's text and its failure in its step, and what Python does with the script, are only tested.
+- The inputs and the cautions are exactly those that NOTES.md calls for, with `--reuse` too. If there's no caution, then as far as the log shows:
+  - Each file that the replay writes is written last by the same run as in the log.
+  - All that it reads is either made by the replay, or is a file that's still as the run found it and that the replay doesn't overwrite.
 
 **Proved of `compare`**
 
-In a recorded log, "the same changes" leaves out holders and the names of displayed values. Telling those apart, and giving a cell today's number, are only tested. So is all of the rule for a change in place: which of today's variables it's taken to reach, and when that puts a cell in doubt.
-- A cell that isn't in doubt either has only comments, or is taken to act like a logged run of its exact text. If that run had today's inputs and finished, then every finish on them changed the same things, apart from which of its inputs a change in place reached, and only an interruption has stopped the cell on them since.
+It first works out what each of today's cells would do, from the logged runs of its text. A cell is *in doubt* if those don't settle it. A cell that has finished, but only on other inputs, isn't in doubt.
+- A cell that isn't in doubt either has only comments, or is taken to act like a logged run of its exact text. If that run finished on today's inputs, then every finish on them changed the same things, and only an interruption has stopped the cell on them since. Those finishes may differ in which variables a change in place reached, and in the names of displayed values.
 - Given what the cells are taken to do, the verdict is "same" exactly if all of these hold:
-  - The cell that would make the result has the same text and inputs as the run that did, all the way back. A holder, as an input or as the result, also has to have had the same value before each change.
+  - The cell that would make the result has the same text, inputs and outcome as the run that did, all the way back. No cell counts as repeating an interrupted run. A holder also has to have had the same value before each change.
   - No cell above it is expected to fail.
-  - No cell is in doubt or would get inputs that it has never run on, apart from those below a result that they can't touch. Telling which results those are is only tested.
-- A stop counts as a difference only if no cell above it is in doubt, and as "may stop" only if one is. A cell that has only finished with other inputs isn't in doubt. Printing the right word for each is only tested.
-- If no cell would make the result from the same text and inputs, at least one difference is listed. That the listed ones are the right ones is only tested, and so is that a cell isn't doubted without need.
+  - No cell is in doubt or would get inputs that it has never run on, apart from those below a result that they can't touch.
+- A stop counts as a difference only if no cell above it is in doubt, and as "may stop" only if one is.
+- If no cell would make the result from the same text and inputs, at least one difference is listed.
+
+A cell's inputs here are just those that its logged run lists. Nothing proves that it would use no others in today's order. These parts of `compare` are only tested:
+- Which of today's variables a change in place would reach, and when that puts a cell in doubt.
+- Which results the cells below can't touch.
+- Telling comments from code, numbering displayed values, and matching an older recording's runs with newer ones.
+- That the listed differences are the right ones, and that a cell isn't doubted without need.
 
 **Only tested**
 - A toy interpreter runs random sessions, with and without ids, some with a folder and many spellings of each file, and then their replay scripts and their notebooks. What happens is checked against the replays, inputs, cautions, verdicts, stops and the reads that `compare` blames, for `--file`, `--var`, `--after` and `--run`. Some of its cells depend on their data, some runs fail by chance, and some files change outside. Replays that reuse files are run on the disk that the session left.
