@@ -86,6 +86,11 @@ def check_running(env):
     assert done.returncode == 0 and done.stdout.endswith("42\n"), done
 
 
+def check_sudden_exit(env):
+    log = [run("import os\nx = 1\nos._exit(0)", "", "x"), run("x += 1", "x", "x")]
+    expect_stop(env, log, "replay: stopped")
+
+
 def check_earlier_failure(env):
     """A loop that fails sooner than it did has loaded less, so nothing may be saved from it."""
     load = "rows = []\nfor month in ['jan', 'feb', 'mar']:\n    rows.append(open(month + '.csv').read())"
@@ -236,12 +241,14 @@ def check_magics():
 
 check_awkward_text()
 check_running(PLAIN)
+check_sudden_exit(PLAIN)
 check_earlier_failure(PLAIN)
 for folder in [None, "/p", "/", "/a (1)/0x1", os.getcwd(), os.path.dirname(os.getcwd()), os.getcwd() + "/copy"]:
     check_messages(PLAIN, folder)
 check_crowded_folder(PLAIN)
 if importlib.util.find_spec("IPython"):
     check_running(os.environ)
+    check_sudden_exit(os.environ)
     check_earlier_failure(os.environ)
     check_crowded_folder(os.environ)
     expect_shown(os.environ, [run("x = !echo hi\nx = list(x)", "", "x")], ["hi"])
