@@ -91,6 +91,29 @@ def check_sudden_exit(env):
     expect_stop(env, log, "replay: stopped")
 
 
+def check_every_run_is_reached(env):
+    """However a run leaves its interpreter, the script succeeds exactly if all of the runs got to their ends."""
+    endings = {
+        "pass": True,
+        "if not os.fork(): os._exit(0)\nos.wait()": True,
+        "os._exit(0)": False,
+        "os._exit(3)": False,
+        "os.execvp('true', ['true'])": False,
+        "os.kill(os.getpid(), 9)": False,
+        "import ctypes; ctypes.CDLL(None).exit(0)": False,
+        "import threading; t = threading.Thread(target=os._exit, args=[0]); t.start(); t.join()": False,
+    }
+    for at, (ending, goes_on) in enumerate(endings.items()):
+        def step(number):
+            code = f"import os\n{ending if number == at % 3 else 'pass'}\nwith open('n.txt', 'a') as f: f.write('{number}')"
+            return run(code, "n.txt", "n.txt")
+
+        pathlib.Path("n.txt").write_text("")
+        done = replay(env, [step(0), step(1), RESTART, step(2)], "--file", "n.txt")
+        assert pathlib.Path("n.txt").read_text() == ("012" if goes_on else "012"[:at % 3]), (ending, done)
+        assert (done.returncode, "replay: stopped" in done.stderr) == (0 if goes_on else 1, not goes_on), (ending, done)
+
+
 def check_earlier_failure(env):
     """A loop that fails sooner than it did has loaded less, so nothing may be saved from it."""
     load = "rows = []\nfor month in ['jan', 'feb', 'mar']:\n    rows.append(open(month + '.csv').read())"
@@ -241,6 +264,7 @@ def check_magics():
 
 check_awkward_text()
 check_running(PLAIN)
+check_every_run_is_reached(PLAIN)
 check_sudden_exit(PLAIN)
 check_earlier_failure(PLAIN)
 for folder in [None, "/p", "/", "/a (1)/0x1", os.getcwd(), os.path.dirname(os.getcwd()), os.getcwd() + "/copy"]:
