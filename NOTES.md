@@ -22,7 +22,7 @@
 ## Other rules
 - Settled by the owner: the log has README.md's format, and is trusted to list all that each run read and changed.
 - Settled by the owner: today's cells are judged by logged runs of the same text, and one with new inputs means "can't tell", unless a difference is found anyway, or it's below a result that it can't touch on any inputs. That's a run's output, or a `fixed` variable that no cell below could set, where every cell has a `could_set`. A list or a file is never safe.
-- Settled by the owner: a replay stops at a run that can't end as it did, such as one that was interrupted, failed by chance or called `exit()`.
+- Settled by the owner: a replay stops at a run that can't end as it did, such as one that was interrupted, failed by chance or called `exit()`. One that ends the interpreter itself, as `os._exit(0)` does, stops it too.
 - Settled by the owner: a replay gives no caution for a file that it only reads by its absolute name.
 - Settled by the owner: with no folder, two relative names such as a.csv and ../p/a.csv are two files, and the log is accepted.
 - Settled by the owner: only a stop is softened by a doubt above it. Other differences that rest on a guess exit with 1, "as far as the log shows".

@@ -8,5 +8,6 @@ if __name__ == "__main__":
         with tempfile.TemporaryDirectory() as folder:
             with open(os.path.join(folder, "steps.json"), "w") as file:
                 json.dump([LOG_FOLDER, steps], file)
-            if subprocess.call([sys.executable, "-c", INTERPRETER, folder]) != 0:
+            code = subprocess.call([sys.executable, "-c", INTERPRETER, folder])
+            if code != 0 or not os.path.exists(os.path.join(folder, "finished")):
                 sys.exit("replay: stopped, so the result was not repeated")

@@ -101,3 +101,6 @@ for step in steps:
         sys.exit(f"replay: {label} {ending(outcome, line)}, but in the log it {ending(expected, message)}")
     if outcome:
         print(f"replay: {label} failed with {outcome}, as it did in the log", file=sys.stderr)
+
+# An exit code of 0 doesn't show that it got here, since a run may call os._exit(0).
+os.mkdir(os.path.join(folder, "finished"))
