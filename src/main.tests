@@ -859,3 +859,28 @@ test "a reused version that's gone gets a caution" with scenarios {
       == "howmade: caution: The replay needs file staged.csv as run 2 left it, but {reason}.\n"
   })
 }
+
+test "an error that doesn't begin with an exception's name is damage" with scenarios {
+  with_example(() => {
+    set_x = `{"event": "run", "cell": "set", "code": "x = 1", "changes": {"variables": ["x"]}}`
+    error = each("ValueError('a. b')", ": oops", "division by zero")
+    write_lines("log", [set_x, `{"event": "run", "code": "f()", "error": "` + error + `"}`])
+    refused = run_command(each("runs log", "replay log --var x", "compare log notebook --var x"))
+    expect refused.exit_code == 2 and refused.stdout == ""
+    expect refused.stderr.starts_with("howmade: log, line 2: \"error\": ")
+  })
+}
+
+test "an exception's name may have dots, <locals>, any letters and spaces around it"
+    with scenarios {
+  with_example(() => {
+    error = each(
+      " json.decoder.JSONDecodeError : Expecting value: line 1 (char 0)",
+      "f.<locals>.Échec_2: it's bad",
+      "KeyboardInterrupt",
+    )
+
+    write_lines("log", [`{"event": "run", "code": "f()", "error": "` + error + `"}`])
+    expect run_command("runs log").exit_code == 0
+  })
+}
