@@ -226,3 +226,37 @@ test "given the folder, no names are refused" (uses: [Use; 4]) {
   log = uses.map(use => line_using(use.path(), use.is_change)).join("")
   expect parse(folder_line("/a") + log).runs.size == uses.size
 }
+
+// What may stand between the dots of an exception's name, and what may not.
+table Piece  | text: Str   | is_name: Bool {
+  plain      | "KeyError"  | true
+  private    | "_e2"       | true
+  accented   | "Échec"     | true
+  devanagari | "त्रुटि"      | true
+  middle_dot | "col·lapse" | true
+  locals     | "<locals>"  | true
+  empty      | ""          | false
+  number     | "2e"        | false
+  spaced     | "a b"       | false
+  called     | "f('a')"    | false
+  hyphenated | "a-b"       | false
+  dashed     | "a—b"       | false
+  unclosed   | "<locals"   | false
+  anonymous  | "<lambda>"  | false
+}
+
+test "an error is accepted exactly if it begins with a dotted name, whose last part is its kind" (
+  before: List<Piece>,
+  last: Piece,
+  message: Text?,
+) {
+  pieces = before.first_items(2) + [last]
+  name = pieces.map(piece => piece.text).join(".")
+  error = each("", " ") + name + each("", " \t") + (message.map(text => ":{text}") else "")
+  line = `{"event": "run", "code": "", "error": ` + json.encode(error) + "}"
+  if pieces.all(piece => piece.is_name) {
+    expect parse(line).runs[0].exception() == last.text
+  } else {
+    expect parse(line) fails BadLine { line_number: 1, .. }
+  }
+}

@@ -2,7 +2,7 @@
 """Starting, stopping and refusing to record, and what's logged of a run besides its reads and changes."""
 import json, os, subprocess, sys
 from concurrent.futures import ThreadPoolExecutor
-from kernel import START, Kernel, check, entries, events, howmade, read, replay, write
+from kernel import START, Kernel, check, entries, events, expect_replayed, howmade, read, replay, write
 
 
 @check
@@ -27,6 +27,16 @@ def each_run_is_logged_as_it_ends():
         kernel.run("1 +")
         assert entries()[-1]["error"].startswith("SyntaxError: ")
     assert howmade("runs", "log").returncode == 0
+
+
+@check
+def an_exception_of_any_name_is_logged_so_that_it_can_be_replayed():
+    names = ["Échec", "a·b", "not found", "Error[int]", "a.b", "a: b", "404", "²", ""]
+    with Kernel() as kernel:
+        kernel.run("x = 0")
+        for name in names:
+            kernel.run(f"x += 1; raise type({name!r}, (Exception,), {{}})('why')")
+    expect_replayed("x", len(names))
 
 
 @check
