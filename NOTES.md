@@ -31,6 +31,7 @@
 - Settled by the owner: a run doesn't depend on a variable merely because that variable holds a value that the run changed.
 - A name in `holders`, `in_place` or `fixed` that isn't among its run's changes is damage, and so is one in `in_place` that it didn't read. A holder that no run had set brings the same caution as reading it would.
 - A run that imports a module and assigns into it reads the variables that already held it, since nothing else shows what was assigned earlier.
+- An `error` is damage unless what precedes any first colon, trimmed, is one or more Python names joined by dots, where `<locals>` counts as one. An exception class with any other name is recorded with underscores, as `_not_found` for `not found`.
 - An outside change is damage if it names no file or no run precedes it. Its names count as changed, under the usual rules for spellings.
 - Each outside change is a version of its own. Later reads are tied to it, across restarts, until the file's next change. For a replay it's an input, and the run that wrote the file earlier isn't needed.
 - Each version that a replay needs and that's gone gets a caution, which names the file's latest change.

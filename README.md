@@ -88,7 +88,7 @@ It has one JSON object on each line, oldest first. You can also write it by hand
 | `in_place` | Those that it read and changed, and whose old values it may have changed in place, as `a.sort()` does and `a = sorted(a)` doesn't. |
 | `fixed` | Those that it left with nothing that could be changed in place, such as a number, a string or an installed module. |
 | `could_set` | The variables that its text could set or delete on any inputs, with `*` for any at all, as for a magic or `exec`. It's left out if the run failed, or left a way for later cells to set one, such as a function with `global`. |
-| `error` | If it failed, the exception's name, and then any message after a colon. That includes an error which a magic such as `%%time` only showed. The lists have what it did before that. |
+| `error` | If it failed, the exception's name, such as `KeyError` or `json.JSONDecodeError`, and then any message after a colon. Anything else, such as `ValueError('a')`, is damage. An error counts even if a magic such as `%%time` only showed it. The lists have what it did before that. |
 
 **An outside change** names files that no logged run changed, such as a newer download. It has to name one, and to come after a run. Later reads are tied to it, and a replay takes that version as an input, with a caution if it's gone. A `--file` that was last changed outside is refused, with any `--after` that finds a run's version.
 

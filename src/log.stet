@@ -1,11 +1,30 @@
 // Reads the log, which has one JSON object on each line, for a run, a restart or an outside change.
 // The first may give the notebook's folder.
 import json { Json }
+import unicode
 import ./history { History, Name, Run, in_order }
 
 type Entry = run(LoggedRun) | restart | folder(LoggedFolder) | outside(LoggedOutside)
 
 type Filled = Text where not it.is_blank(), "can't be blank"
+
+type Failure = Text
+  where it.cut(':').0.trim().split('.').all(part => part == "<locals>" or is_python_name(part)),
+    "has to be an exception's name, with any message after a colon"
+
+// Ranges of code points, as the first and last of each.
+const name_starts: List<Int> = unicode.property_ranges("XID_Start") else panic("it's Unicode's")
+const name_parts: List<Int> = unicode.property_ranges("XID_Continue") else panic("it's Unicode's")
+
+fn is_python_name(text: Str) -> Bool {
+  first = text.chars.first() else return false
+  (first == '_' or is_in(name_starts, first)) and text.chars.all(c => is_in(name_parts, c))
+}
+
+fn is_in(ranges: [Int], c: Char) -> Bool {
+  at = ranges.partition_point(bound => bound < Int(c))
+  at % 2 == 1 or ranges.get(at) == Int(c)
+}
 
 data LoggedRun {
   code: Text,
@@ -16,7 +35,7 @@ data LoggedRun {
   in_place: List<Filled> = [],
   fixed: List<Filled> = [],
   could_set: List<Filled>?,
-  error: Filled?,
+  error: Failure?,
 }
   where changes.has_all(holders), "a holder has to be among the changes",
     changes.has_all(fixed), "a fixed variable has to be among the changes",

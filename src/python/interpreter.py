@@ -89,6 +89,8 @@ for step in steps:
         execute(step["code"], label, step["output"])
     except BaseException as error:
         outcome = type(error).__name__
+        if not outcome.isidentifier():  # as the recorder logs it
+            outcome = "_" + re.sub(r"\W", "_", outcome, flags=re.ASCII)
         matches = outcome == expected
         if matches and message is not None:
             line = str(error).partition("\n")[0].strip()

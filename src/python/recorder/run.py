@@ -1,5 +1,5 @@
 """One run, from its first statement to its entry in the log."""
-import ast, contextlib, os
+import ast, contextlib, os, re
 
 from .bytecode import LOAD, MENTION
 from .files import FileUse, is_importer, spelled
@@ -15,10 +15,13 @@ EVENTS = {*FileUse.HANDLERS, "exec", "pickle.find_class", "sys.settrace", "os.ch
 
 def describe(error):
     """An exception as the log has it. A message that can't be had as text is left out."""
+    kind = type(error).__name__
+    if not kind.isidentifier():  # The log would be refused. A replay renames it in the same way.
+        kind = "_" + re.sub(r"\W", "_", kind, flags=re.ASCII)
     with contextlib.suppress(Exception):
         if message := str(error).encode().decode():
-            return f"{type(error).__name__}: {message}"
-    return type(error).__name__
+            return f"{kind}: {message}"
+    return kind
 
 
 def listed(**kinds):
