@@ -29,7 +29,7 @@
 - Settled by the owner: starting with a second LOG in one interpreter is refused, and the first goes on.
 - Settled by the owner: "This assumes that" leaves out an input whose version the log shows is gone, whether a run or an outside change replaced it.
 - Settled by the owner: a run doesn't depend on a variable merely because that variable holds a value that the run changed.
-- A name in `holders`, `in_place` or `fixed` that isn't among its run's changes is damage, and so is one in `in_place` that it didn't read. A holder that no run had set brings the same caution as reading it would.
+- A name in `holders`, `in_place`, `fixed` or `if_missing` that isn't among its run's changes is damage, and so is one in `in_place` that it didn't read. A holder that no run had set brings the same caution as reading it would.
 - A run that imports a module and assigns into it reads the variables that already held it, since nothing else shows what was assigned earlier.
 - An `error` is damage unless what precedes any first colon, trimmed, is one or more Python names joined by dots, where `<locals>` counts as one. An exception class with any other name is recorded with underscores, as `_not_found` for `not found`.
 - An outside change is damage if it names no file or no run precedes it. Its names count as changed, under the usual rules for spellings.
@@ -43,6 +43,7 @@
 - If LOG.seen is lost or out of date, every file in a recorded log counts as changed outside. In a handwritten log, only a file that's over two seconds newer than the log does.
 - A log with no folder is continued without one, and new files get relative names.
 - A blank cell isn't logged, and nor is a temporary file that one run makes and removes. Making a folder doesn't feed later writes into it.
+- With `exist_ok=True`, `os.makedirs` and `Path.mkdir` don't read the folder, unless they fail. They change it only if they make it, so a replay that would bring back a folder which has since been removed still gets a caution.
 - A logged file that a shell command deletes, or adds to the end of, counts as read too.
 - A recorded write keeps a spelling that leads out of the folder, so it gets that caution. So does a write after moving to a folder by a typed absolute path.
 - Importing my own module again reads its files. If they or the module have changed since it was loaded, it reads the variables that hold the module instead, or else an unset `<module NAME>`, which brings a caution.

@@ -82,11 +82,12 @@ It has one JSON object on each line, oldest first. You can also write it by hand
 |-|-|
 | `code` | The text that ran. The other fields may be left out. |
 | `cell` | The cell's id in the .ipynb file. Without it, an edit can't be told from a deletion. |
-| `reads` | The `variables` and `files` from before the run that it used or tried to use, even through a function that it called. A file that had to be absent, as for `os.mkdir`, counts. |
+| `reads` | The `variables` and `files` from before the run that it used or tried to use, even through a function that it called. A file that had to be absent, as for `os.mkdir` but not with `exist_ok=True`, counts. |
 | `changes` | Those that it set, changed or deleted. A change in place, an append or a deletion goes in `reads` too, except for a holder. |
 | `holders` | Those of the changed variables that it didn't use, and that merely held a value which it changed in place, as `b` does for `a.append(1)` after `b = a`. The run doesn't depend on them. A later read of one depends on this run, and on those that made its value before. |
 | `in_place` | Those that it read and changed, and whose old values it may have changed in place, as `a.sort()` does and `a = sorted(a)` doesn't. |
 | `fixed` | Those that it left with nothing that could be changed in place, such as a number, a string or an installed module. |
+| `if_missing` | Those of the changed files that are folders which it made only because they weren't there, as with `exist_ok=True`. A run that found them there counts as doing the same. |
 | `could_set` | The variables that its text could set or delete on any inputs, with `*` for any at all, as for a magic or `exec`. It's left out if the run failed, or left a way for later cells to set one, such as a function with `global`. |
 | `error` | If it failed, the exception's name, such as `KeyError` or `json.JSONDecodeError`, and then any message after a colon. Anything else, such as `ValueError('a')`, is damage. An error counts even if a magic such as `%%time` only showed it. The lists have what it did before that. |
 

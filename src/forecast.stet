@@ -311,6 +311,7 @@ fn Forecast.acting_like(self, like: Size, cell: Cell, count: Int) -> Run {
     holders,
     in_place: run.in_place,
     fixed: run.fixed,
+    if_missing: run.if_missing,
     could_set: if run.code == cell.code { run.could_set } else { none },
   }
 }

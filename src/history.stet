@@ -39,9 +39,10 @@ pub data Run {
   cell_id: Text? = none,
   reads: List<Name> = [],
   changes: List<Name> = [],
-  holders: List<Name> = [],   // the changed variables that merely held a value which it changed
-  in_place: List<Name> = [],  // those that it read, and whose values it may have changed in place
-  fixed: List<Name> = [],     // those that it left with nothing that could be changed in place
+  holders: List<Name> = [],     // the changed variables that merely held a value which it changed
+  in_place: List<Name> = [],    // those that it read, and whose values it may have changed in place
+  fixed: List<Name> = [],       // those that it left with nothing that could be changed in place
+  if_missing: List<Name> = [],  // the folders that it made only because they weren't there
   // What its text could set on any inputs, where * is any variable. None if the log doesn't say, or
   // if it left a way for later runs to set a variable that they don't name.
   could_set: List<Name>? = none,
@@ -93,13 +94,10 @@ fn Run.display_count(self) -> Str? {
   mark.text.strip_prefix("_0")
 }
 
-// The run's own changes, apart from the names that would be different each time.
+// The run's own changes, apart from those that may be different the next time.
 pub fn Run.effects(self) -> List<Name> {
-  if @display_count() is none {
-    @own_changes()
-  } else {
-    @own_changes().filter(name => not name.is_for_display())
-  }
+  (optional, has_display) = (Set.of(@if_missing), @display_count() is not none)
+  @own_changes().filter(name => not (optional.has(name) or (has_display and name.is_for_display())))
 }
 
 // Whether `like` changed a value in place, and the two runs' effects differ only in variables that

@@ -34,11 +34,14 @@ data LoggedRun {
   holders: List<Filled> = [],
   in_place: List<Filled> = [],
   fixed: List<Filled> = [],
+  if_missing: List<Filled> = [],
   could_set: List<Filled>?,
   error: Failure?,
 }
   where changes.has_all(holders), "a holder has to be among the changes",
     changes.has_all(fixed), "a fixed variable has to be among the changes",
+    if_missing.is_empty() or Set.of(changes.files).has_all(Set.of(if_missing)),
+    "a folder that was made if missing has to be among the changes",
     changes.has_all(in_place) and reads.has_all(in_place),
     "a variable that was changed in place has to be among the reads and the changes"
 
@@ -189,6 +192,7 @@ fn LoggedRun.to_run(self, folder: Text?) -> Run {
     holders: LoggedNames { variables: @holders }.to_names(folder),
     in_place: LoggedNames { variables: @in_place }.to_names(folder),
     fixed: LoggedNames { variables: @fixed }.to_names(folder),
+    if_missing: LoggedNames { files: @if_missing }.to_names(folder),
     could_set: @could_set.map(variables => LoggedNames { variables }.to_names(folder)),
     unprotected: LoggedNames { files: outside }.to_names(folder),
     error: @error,

@@ -3,9 +3,11 @@
 An event comes before its operation, and nothing says how that went. So a file counts as changed if
 its contents turn out to differ, or if it was written by an operation that had no reason to fail.
 """
-import contextlib, importlib.util, os, urllib.parse
+import collections, contextlib, importlib.util, os, pathlib, urllib.parse
 
 from .disk import is_inside
+
+Outcome = collections.namedtuple("Outcome", "reads changes if_missing")
 
 
 def is_writable(path):
@@ -39,6 +41,11 @@ def is_importer(frame):
     return frame.f_code.co_filename.startswith("<frozen importlib")
 
 
+def mkdir_options(frame):
+    """An event doesn't say that a folder may exist already, but the function that raised it does."""
+    return frame.f_locals if frame.f_code in (os.makedirs.__code__, pathlib.Path.mkdir.__code__) else {}
+
+
 def tree(path):
     """What to add to a path to name it, and each thing below it."""
     yield ""
@@ -63,7 +70,8 @@ class FileUse:
         self.reads, self.changes = set(), set()  # absolute paths
         self.replaced = set()  # Nothing is left of what these held before the run.
         self.imported = set()  # the reads that went into loading the user's modules
-        self.created = set()  # These had to be absent.
+        self.created = set()  # These were absent.
+        self.if_missing = set()  # the folders among them that could as well have been there
         self.spellings = {}  # of the writes that a copy of the folder wouldn't protect
 
     def find(self, spelling, caller, is_write=False):
@@ -148,9 +156,17 @@ class FileUse:
         self.read(self.find(spelled(name, folder), caller, True))
 
     def on_mkdir(self, caller, name, _mode, folder):
-        path = self.find(spelled(name, folder), caller, True)
-        self.read(path)
-        if path and not os.path.lexists(path) and is_writable(path):
+        spelling, options = spelled(name, folder), mkdir_options(caller)
+        may_exist = options.get("exist_ok") is True
+        if may_exist and os.path.isdir(spelling or ""):
+            return
+        path = self.find(spelling, caller, True)
+        is_absent = path and not os.path.lexists(path)
+        if not (may_exist and is_absent and (is_writable(path) or options.get("parents") is True)):
+            self.read(path)
+        if is_absent and is_writable(path):
+            if path not in self.reads and path not in self.changes:
+                self.if_missing.add(path)
             self.created.add(path)
             self.replace(path)
 
@@ -181,7 +197,7 @@ class FileUse:
     }
 
     def finish(self, open_files):
-        """Returns the names of the files that were read, and of those that were changed."""
+        """Returns the files' names, as the log has them."""
         disk = self.disk
         changed = disk.refresh()
 
@@ -205,7 +221,9 @@ class FileUse:
                 self.changes.discard(path)
                 del disk.seen[path]
 
-        return (
-            [disk.log.name_of(path) for path in self.reads],
-            [disk.log.name_of(path, self.spellings.get(path)) for path in self.changes],
+        written = {path: disk.log.name_of(path, self.spellings.get(path)) for path in self.changes}
+        return Outcome(
+            reads=[disk.log.name_of(path) for path in self.reads],
+            changes=list(written.values()),
+            if_missing=[written[path] for path in self.if_missing & self.changes],
         )

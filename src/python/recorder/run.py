@@ -100,18 +100,19 @@ class Run:
 
         variables = self.variables.finish(count, has_failed=error is not None)
         open_files = set().union(*(used.open_files for used in self.variables.used()))
-        files_read, files_changed = self.files.finish(open_files)
-        shared_read, shared_changed = self.shared.finish(self.logged, self.variables.words(), files_read or files_changed)
+        files = self.files.finish(open_files)
+        shared_read, shared_changed = self.shared.finish(self.logged, self.variables.words(), files.reads or files.changes)
         self.logged |= variables.changes | shared_changed
         entry = {
             "event": "run",
             "cell": str(getattr(self.cell, "cell_id", None) or "").strip(),
             "code": self.cell.raw_cell,
-            "reads": listed(variables=variables.reads | shared_read, files=files_read),
-            "changes": listed(variables=variables.changes | shared_changed, files=files_changed),
+            "reads": listed(variables=variables.reads | shared_read, files=files.reads),
+            "changes": listed(variables=variables.changes | shared_changed, files=files.changes),
             "holders": sorted(variables.holders),
             "in_place": sorted(variables.in_place),
             "fixed": sorted(variables.fixed),
+            "if_missing": sorted(files.if_missing),
             "error": None if error is None else describe(error),
         }
         entry = {field: value for field, value in entry.items() if value}
