@@ -62,6 +62,7 @@
 - If several cells have a run's text, and no id says which is its own, `compare --run` accepts any that repeats the output. If none does, it explains the last.
 - `compare` starts the notebook with no variables, and with the files as last changed, by a run or outside. Reading another version is a difference, and a cell that hasn't run on this version has new inputs. It looks at the notebook's final value of the result, even with `--after`.
 - A cell has to write the result for it to count as repeated. But an input that's left on the disk counts as the same if no run has since changed it to something else.
+- A cell has new inputs if a cell above it sets or deletes one of its run's `defaults`, so the answer is "can't tell" until it has run that way. A run with no such field is given those of the other runs of its text.
 - Any edit to a cell that feeds the result is a difference, even to a comment. Cells that have only comments are ignored.
 - A cell that would fail before the result is made is a difference, even if it doesn't feed the result, unless a cell above it is in doubt. Then it "may stop", and isn't also listed as taken to finish. Only the first is reported, and the other differences are found as if the notebook carried on.
 - If a cell has finished with today's inputs more than once, and changed different things, the log can't tell what it would do. A run whose inputs were shared otherwise may have changed more or fewer of them in place.

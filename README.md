@@ -69,6 +69,8 @@ A second list of the same rows doubles the first figure. A slow statement also t
 - `compare` takes a change in place to reach just the variables that it did in the log, so it can say "same" of a notebook that would also change a backup.
 - A run reads every variable that held what it changed. A replay then has cells that only looked, and `compare` can say that the notebook would stop without one.
 
+A run with no `defaults` can also be called the same below a cell that replaces a built-in or changes the working folder, until its cell is recorded again.
+
 ## The log
 It has one JSON object on each line, oldest first. You can also write it by hand.
 
@@ -83,6 +85,7 @@ It has one JSON object on each line, oldest first. You can also write it by hand
 | `code` | The text that ran. The other fields may be left out. |
 | `cell` | The cell's id in the .ipynb file. Without it, an edit can't be told from a deletion. |
 | `reads` | The `variables` and `files` from before the run that it used or tried to use, even through a function that it called. A file that had to be absent, as for `os.mkdir` but not with `exist_ok=True`, counts. |
+| `defaults` | What it used as Python provides it, since no run had set that name: a built-in such as `sum`, or `<cwd>` or `<sys.path>`. These feed nothing, but a cell above that sets one gives this cell new inputs. |
 | `changes` | Those that it set, changed or deleted. A change in place, an append or a deletion goes in `reads` too, except for a holder. |
 | `holders` | Those of the changed variables that it didn't use, and that merely held a value which it changed in place, as `b` does for `a.append(1)` after `b = a`. The run doesn't depend on them. A later read of one depends on this run, and on those that made its value before. |
 | `in_place` | Those that it read and changed, and whose old values it may have changed in place, as `a.sort()` does and `a = sorted(a)` doesn't. |
@@ -124,7 +127,7 @@ These jobs are only tested, and the rules below rely on them:
 **Proved of `compare`**
 
 It first works out what each of today's cells would do, from the logged runs of its text. A cell is *in doubt* if those don't settle it. A cell that has finished, but only on other inputs, isn't in doubt.
-- A cell that isn't in doubt either has only comments, or is taken to act like a logged run of its exact text. If that run finished on today's inputs, then every finish on them changed the same things, and only an interruption has stopped the cell on them since. Those finishes may differ in which variables a change in place reached, and in the names of displayed values.
+- A cell that isn't in doubt either has only comments, or is taken to act like a logged run of its exact text. That run didn't have today's inputs if a cell above sets one of its `defaults`. If that run finished on today's inputs, then every finish on them changed the same things, and only an interruption has stopped the cell on them since. Those finishes may differ in which variables a change in place reached, and in the names of displayed values.
 - Given what the cells are taken to do, the verdict is "same" exactly if all of these hold:
   - The cell that would make the result has the same text, inputs and outcome as the run that did, all the way back. No cell counts as repeating an interrupted run. A holder also has to have had the same value before each change.
   - No cell above it is expected to fail.

@@ -113,13 +113,22 @@ fn Explainer.unknowns(self, comparison: Comparison) -> List<Text> {
   if comparison.differences.is_empty() {
     for cell in comparison.untried {
       if cell == comparison.possible_stop?.cell { continue }
-      lines.push(
-        "{capitalized(@cell(cell))} has only finished with other inputs. It's taken to finish as before."
-      )
+      lines.push("{capitalized(@cell(cell))} {@new_inputs(cell)}. It's taken to finish as before.")
     }
   }
 
   section("The log doesn't show what these cells would do:", lines)
+}
+
+fn Explainer.new_inputs(self, cell: Size) -> Text {
+  (history, step) = (@forecast.history, @forecast.step_of(cell))
+  if @forecast.bases[cell] is :same_text(run)
+      and history.replaced_default(run, step) is some(name) {
+    source = @source_today(history.source_before(step, name))
+    return "would read {wording.name(name)} {source}, where run {@number(run)} used Python's own"
+  }
+
+  "has only finished with other inputs"
 }
 
 fn Explainer.doubt(self, cell: Size, doubt: Doubt) -> Text {

@@ -150,7 +150,7 @@ fn Forecast.choose_basis(self, code: Str, runs: [Size], uses: Uses) -> Basis {
   claim is_grounded(@history, @logged, @history.runs.size, code, result)
 
   finished = runs.filter(at => @history.runs[at].error is none)
-  matching = runs.filter(at => @has_todays_values(at, @history.runs[at].reads))
+  matching = runs.filter(at => @has_todays_inputs(at))
   failed = matching.filter(at => @history.runs[at].error is not none)
   if @lasting_failure(failed, finished) is some(run) {
     if @find_witness([run], uses) is none { return :guess(@doubt_about_reach(run, uses)) }
@@ -250,6 +250,14 @@ fn Forecast.lasting_failure(self, failed: [Size], finished: [Size]) -> Size? {
 
 spec fn Forecast.have_worked(self, names: [Name], finished: [Size]) -> Bool {
   any run in finished { has_same_values(@history, run, @history.runs.size, names) }
+}
+
+fn Forecast.has_todays_inputs(self, run: Size) -> Bool {
+  require run < @history.runs.size
+  claim result == has_same_inputs(@history, run, @history.runs.size)
+
+  @has_todays_values(run, @history.runs[run].reads)
+    and @history.replaced_default(run, @history.runs.size) is none
 }
 
 // Whether `names` had the same values before `run` as the next cell would find.

@@ -82,7 +82,9 @@ spec fn is_finish_of(history: History, run: Size, code: Str) -> Bool {
 }
 
 spec fn has_same_inputs(history: History, run: Size, step: Size) -> Bool {
-  run < history.runs.size and has_same_values(history, run, step, history.runs[run].reads)
+  run < history.runs.size
+    and has_same_values(history, run, step, history.runs[run].reads)
+    and history.keeps_defaults(run, step)
 }
 
 spec fn has_same_values(history: History, run: Size, step: Size, names: [Name]) -> Bool {

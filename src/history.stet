@@ -43,6 +43,9 @@ pub data Run {
   in_place: List<Name> = [],    // those that it read, and whose values it may have changed in place
   fixed: List<Name> = [],       // those that it left with nothing that could be changed in place
   if_missing: List<Name> = [],  // the folders that it made only because they weren't there
+  // What it used as Python provides it, such as sum, since no run had set that name. None if the
+  // log doesn't say.
+  defaults: List<Name>? = none,
   // What its text could set on any inputs, where * is any variable. None if the log doesn't say, or
   // if it left a way for later runs to set a variable that they don't name.
   could_set: List<Name>? = none,
@@ -280,6 +283,42 @@ pub fn History.match_older_runs(edit self, older: [Size]) {
     run.in_place += names
     run.reads = in_order(run.reads + names)
   }
+}
+
+// An older recording doesn't list a run's defaults. This gives it those of the newer runs of its
+// text, or else it would vouch for them where a cell above replaces one.
+pub fn History.fill_in_defaults(edit self) {
+  claim @runs.size == (old @runs).size
+  claim every at, run in @runs { run.is_outside == (old @runs)[at].is_outside }
+
+  if @runs.all(run => run.is_outside or run.defaults is not none) { return }
+  var by_code = Map<Text, Set<Name>>()
+  for run in @runs {
+    if run.defaults is some(names) { by_code.get_or_insert(run.code, Set()).extend(names) }
+  }
+
+  for at in 0..@runs.size {
+    if @runs[at].defaults is none and by_code.get(@runs[at].code) is some(names) {
+      @runs[at].defaults = names.keys().filter(name => @source_before(at, name) is none)
+    }
+  }
+}
+
+// Finds one of the defaults of `run` that a run before `reader` has replaced. That may be the next
+// run.
+pub fn History.replaced_default(self, run: Size, reader: Size) -> Name? {
+  require run < @runs.size and reader <= @runs.size
+  claim (result is none) == @keeps_defaults(run, reader)
+
+  (try @runs[run].defaults).first_where(name => @source_at(reader, name) is not none)
+}
+
+// Whether run `reader` would find each of the defaults of `run` as Python provides it.
+pub spec fn History.keeps_defaults(self, run: Size, reader: Size) -> Bool {
+  run < @runs.size
+    and if @runs[run].defaults is some(names) {
+      every name in names { @source_of(reader, name) is none }
+    }
 }
 
 // The number that the user knows a run by. For an outside change, it's that of the run before.

@@ -31,6 +31,7 @@ data LoggedRun {
   cell: Filled?,
   reads: LoggedNames = LoggedNames {},
   changes: LoggedNames = LoggedNames {},
+  defaults: List<Filled>?,
   holders: List<Filled> = [],
   in_place: List<Filled> = [],
   fixed: List<Filled> = [],
@@ -193,6 +194,7 @@ fn LoggedRun.to_run(self, folder: Text?) -> Run {
     in_place: LoggedNames { variables: @in_place }.to_names(folder),
     fixed: LoggedNames { variables: @fixed }.to_names(folder),
     if_missing: LoggedNames { files: @if_missing }.to_names(folder),
+    defaults: @defaults.map(variables => LoggedNames { variables }.to_names(folder)),
     could_set: @could_set.map(variables => LoggedNames { variables }.to_names(folder)),
     unprotected: LoggedNames { files: outside }.to_names(folder),
     error: @error,

@@ -884,3 +884,49 @@ test "an exception's name may have dots, <locals>, any letters and spaces around
     expect run_command("runs log").exit_code == 0
   })
 }
+
+test "a built-in that a cell above replaces is a new input, if the log lists it" with scenarios {
+  with_example(() => {
+    (field, is_above) = each(
+      ("", false),
+      ("", true),
+      (`, "defaults": ["sum"]`, false),
+      (`, "defaults": ["sum"]`, true),
+    )
+    write_lines("log", [
+      `{"event": "run", "cell": "data", "code": "xs = [1, 2]", "changes": {"variables": ["xs"]}}`,
+      `{"event": "run", "cell": "total", "code": "r = sum(xs)", "reads": {"variables": ["xs"]}, "changes": {"variables": ["r"]}`
+        + field
+        + "}",
+      `{"event": "run", "cell": "zero", "code": "sum = 0", "changes": {"variables": ["sum"]}}`,
+    ])
+
+    var cells: List<Text> = [
+      `{"cell_type": "code", "id": "data", "source": "xs = [1, 2]"}`,
+      `{"cell_type": "code", "id": "total", "source": "r = sum(xs)"}`,
+      `{"cell_type": "code", "id": "zero", "source": "sum = 0"}`,
+    ]
+    if is_above { cells.swap(1, 2) }
+    write_file("notebook", `{"cells": [` + cells.join(", ") + "]}")
+
+    expect not run_command("trace log --var r").stdout.contains("variable sum")
+    expect run_command("compare log notebook --var r")
+      == if is_above and field != "" {
+        CommandResult {
+          exit_code: 3,
+          stdout: """
+            The log can't tell whether the notebook, run from the top, would repeat variable r.
+
+            The log doesn't show what these cells would do:
+              Cell 3 (total) would read variable sum from cell 2 (zero), where run 2 used Python's own. It's taken to finish as before.
+
+            """,
+        }
+      } else {
+        CommandResult {
+          exit_code: 0,
+          stdout: "Run from the top, the notebook would make variable r from the same code and inputs.\n",
+        }
+      }
+  })
+}

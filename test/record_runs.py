@@ -9,7 +9,8 @@ from kernel import START, Kernel, check, entries, events, expect_replayed, howma
 def each_run_is_logged_as_it_ends():
     with Kernel() as kernel:
         assert kernel.greeting == ""
-        assert entries() == [{"event": "folder", "path": os.getcwd()}, {"event": "run", "code": START, "could_set": ["*"]}]
+        start = {"event": "run", "code": START, "defaults": ["get_ipython"], "could_set": ["*"]}
+        assert entries() == [{"event": "folder", "path": os.getcwd()}, start]
         for code, error in {
             "\n  pass  # é😀\u2028 \\ \"\r\n\n": None,
             "1 / 0": "ZeroDivisionError: division by zero",
@@ -41,10 +42,15 @@ def an_exception_of_any_name_is_logged_so_that_it_can_be_replayed():
 
 @check
 def only_a_new_interpreter_adds_a_restart():
-    starts = [START, read("record.py"), "exec(open('record.py').read())", "%%capture\n%run -i record.py"]
-    for start in starts:
+    starts = {
+        START: ["get_ipython"],
+        read("record.py"): ["exec"],
+        "exec(open('record.py').read())": ["exec", "open"],
+        "%%capture\n%run -i record.py": ["get_ipython"],
+    }
+    for start, defaults in starts.items():
         with Kernel(start) as kernel:
-            assert entries()[-1] == {"event": "run", "code": start, "could_set": ["*"]}
+            assert entries()[-1] == {"event": "run", "code": start, "defaults": defaults, "could_set": ["*"]}
             assert kernel.run(start) == ""
             assert kernel.run("%cd -q ..\n%run p/record.py") == ""
     assert events() == "folder " + " restart ".join(["run run run"] * len(starts))

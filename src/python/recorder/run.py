@@ -101,7 +101,9 @@ class Run:
         variables = self.variables.finish(count, has_failed=error is not None)
         open_files = set().union(*(used.open_files for used in self.variables.used()))
         files = self.files.finish(open_files)
-        shared_read, shared_changed = self.shared.finish(self.logged, self.variables.words(), files.reads or files.changes)
+        shared_read, shared_defaults, shared_changed = self.shared.finish(
+            self.logged, self.variables.words(), has_used_files=files.reads or files.changes
+        )
         self.logged |= variables.changes | shared_changed
         entry = {
             "event": "run",
@@ -116,6 +118,7 @@ class Run:
             "error": None if error is None else describe(error),
         }
         entry = {field: value for field, value in entry.items() if value}
+        entry["defaults"] = sorted(filter(is_name, variables.defaults | shared_defaults))
         if variables.could_set is not None:
             entry["could_set"] = sorted(filter(is_name, variables.could_set))
         return entry

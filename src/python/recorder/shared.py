@@ -46,7 +46,7 @@ class SharedUse:
                 self.reads.add(RANDOM)
 
     def finish(self, logged, words, has_used_files):
-        """Returns the names that were read, and those that were changed. Earlier runs changed those in `logged`."""
+        """Returns the names that were read, the defaults and the changes. Earlier runs changed those in `logged`."""
         changes = {name for name, state in probe(self.disk).items() if state != self.before.get(name, state)}
         for name in changes & {RANDOM, NUMPY_RANDOM}:
             # Where the seeding can't be watched, a first use that mentions it is taken to begin with it.
@@ -62,4 +62,5 @@ class SharedUse:
             self.reads.add(PATH)
 
         # A replay starts with the same folders, but with other random numbers, which calls for a caution.
-        return self.reads - ({CWD, PATH} - logged), changes
+        defaults = self.reads & ({CWD, PATH} - logged)
+        return self.reads - defaults, defaults, changes

@@ -16,11 +16,15 @@ HISTORY = re.compile(r"_i{1,3}|_i\d+|_ih|_oh|_dh|_exit_code")
 PROVIDED = ("get_ipython", "exit", "quit", "open")
 
 # Sets of names, as the log has them.
-Outcome = collections.namedtuple("Outcome", "reads changes holders in_place fixed could_set")
+Outcome = collections.namedtuple("Outcome", "reads defaults changes holders in_place fixed could_set")
 
 
 def is_name(name):
     return type(name) is str and name.isprintable() and bool(name.strip()) and not BOOKKEEPING.fullmatch(name)
+
+
+def is_builtin(name):
+    return name in vars(builtins) or name in PROVIDED
 
 
 class Variables:
@@ -73,6 +77,7 @@ class VariableUse:
         self.before = variables.snapshots
         self.called = set()  # the identities of the code of the notebook's functions that ran
         self.reads, self.stored = set(), set()
+        self.defaults = set()  # the built-ins that it used, since no variable had their names
         self.intact = None  # a variable whose value was unchanged when the last statement ended by replacing it
         self.assumed = {}  # what unwatched code may have stored, and whether it must have unless it failed
         self.executed = []
@@ -94,7 +99,7 @@ class VariableUse:
         elif action == STORE_ALL:
             self.star_imports.append(name)
         elif is_name(name):
-            if action in (LOAD, DELETE) or (action == MENTION and name in self.before):
+            if action in (LOAD, DELETE) or (action == MENTION and (name in self.before or is_builtin(name))):
                 if name not in self.stored and not self.is_replaced(name):
                     self.read(name)
             if action == STORE or (action == DELETE and name in self.namespace):
@@ -111,7 +116,6 @@ class VariableUse:
         return name in self.before or name in self.variables.logged
 
     def read(self, name):
-        is_builtin = name in vars(builtins) or name in PROVIDED
         if (variable := name.partition("[")[0]) in self.before:  # The user may have an Out of her own.
             is_new = variable not in self.reads
             self.reads.add(variable)
@@ -119,8 +123,10 @@ class VariableUse:
                 self.note(LOAD_ALL, None)
         elif (displayed := self.variables.displays.meant_by(name)) is not None:
             self.reads.update(displayed)
-        elif self.is_known(name) or not is_builtin:
+        elif self.is_known(name) or not is_builtin(name):
             self.reads.add(name)
+        else:
+            self.defaults.add(name)
 
     def before_last_store(self, name):
         """Keeping the old value to look at later could delay what it does when it's dropped."""
@@ -131,9 +137,9 @@ class VariableUse:
 
     def assume(self, code, loaded, skipped, stored):
         """Takes in code that wasn't watched, and that ran after the names in `stored` had been set."""
-        for name in (self.before.keys() if names(code, LOAD_ALL) else loaded) - stored:
+        for name in (self.before.keys() | loaded if names(code, LOAD_ALL) else loaded) - stored:
             is_ipythons = is_name(name) and name.partition("[")[0] in self.variables.shell.user_ns_hidden
-            if self.is_known(name) or is_ipythons:
+            if self.is_known(name) or is_ipythons or is_builtin(name):
                 self.read(name)
         for name in names(code, STORE) & self.before.keys():
             self.assumed[name] = self.assumed.get(name) or name not in skipped
@@ -208,6 +214,7 @@ class VariableUse:
         held = [code for name in changes & after.keys() for code in after[name].functions.values()]
         return Outcome(
             reads,
+            self.defaults,
             changes,
             holders=altered - reads,
             in_place={name for name in reads & changes & before.keys() if name in altered or self.may_be_altered(name)},

@@ -3,7 +3,7 @@
 Watching is slow, and can't be done in other threads or under a debugger. Code that isn't watched is
 taken to use every variable that it could have.
 """
-import inspect, random, sys, threading
+import builtins, inspect, random, sys, threading
 
 from .bytecode import DELETE, LOAD, MENTION, STORE, last_store, names, needed_from, nested, uses
 from .values import identity
@@ -145,7 +145,7 @@ class Watcher:
             for code in codes:
                 loaded = names(code, LOAD, MENTION, DELETE)
                 if self.has_workers and loaded & {"eval", "exec"}:  # The code that a worker gives them isn't seen.
-                    loaded = variables.before.keys()
+                    loaded = variables.before.keys() | vars(builtins).keys()
                 variables.assume(code, loaded, names(code, STORE), stored)
             done |= codes
 
