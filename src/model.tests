@@ -304,6 +304,28 @@ test "the random sessions often reach every verdict, for each option, with and w
   for _, count in counts { expect count >= 25 }
 }
 
+// The variable a is a built-in here, until a cell sets it.
+fn check_with_built_in(seed: u64, is_rough: Bool) {
+  work = toy.random_work(seed, is_rough, has_meddler: false, built_in: toy.names[0])
+  history = log.parse(work.log)
+  today = notebook.parse(work.notebook())
+  for choice in choices(work, seed) {
+    if value_of(work, choice) is none { continue }
+    chosen = plan.make(history, choice)
+    if work.records[history.number(chosen.last) - 1].outcome.failed_by_chance() { continue }
+    check_replay(work, choice, script.write(history, chosen, today))
+    check_cautions(work, history, chosen)
+    if comparison.compare(chosen, today, Forecast(history, today, chosen)).verdict() == :same {
+      expect is_repeated(work, choice, run_notebook(work))
+    }
+  }
+}
+
+test "a built-in brings no caution, and one that's replaced is never called the same" {
+  set_time_limit(120s)
+  for seed in 0..2000 { check_with_built_in(u64(seed), is_rough: seed % 3 == 0) }
+}
+
 // What came of reusing some files.
 type Reuse = refused | no_shorter | shorter | cautioned
 

@@ -20,7 +20,13 @@ pub type Habit =
   | branching  // On half of all values of its first read, it skips the second.
 
 // A cell's code.
-pub data Program { version: Int, reads: List<Name>, changes: List<Name>, habit: Habit }
+pub data Program {
+  version: Int,
+  reads: List<Name>,
+  changes: List<Name>,
+  habit: Habit,
+  built_in: Name?,  // It can read this variable even if nothing has set it.
+}
 
 pub fn Program.depends_on_data(self) -> Bool { @habit is :picky | :sparing | :branching }
 
@@ -45,6 +51,11 @@ pub fn Outcome.failed_by_chance(self) -> Bool {
 pub fn Machine.execute(edit self, program: Program) -> Outcome {
   var run = Run { code: program.code() }, value = mix(0, u64(program.version))
   for name in program.reads {
+    if name == program.built_in and not @values.has(name) {
+      run.defaults = [name]
+      continue
+    }
+
     run.reads.push(name)
     if name.kind == :variable and not @values.has(name) {
       run.error = "NameError"
@@ -103,6 +114,7 @@ pub data Work {
   meddler: random.Rng? = none,  // If files change outside the notebook, this chooses when.
   logs_ids: Bool,
   saves_ids: Bool,
+  built_in: Name?,
   is_rough: Bool,              // Cells may depend on the data, and runs may fail by chance.
   records: List<Record> = [],  // one for each run
   states: List<Machine> = [],  // the values after each run or outside change
@@ -111,11 +123,11 @@ pub data Work {
   programs: List<Program> = [],  // by version
 }
 
-pub fn random_work(seed: u64, is_rough: Bool, has_meddler: Bool) -> Work {
+pub fn random_work(seed: u64, is_rough: Bool, has_meddler: Bool, built_in: Name? = none) -> Work {
   var rng = random.new(seed)
   logs_ids = rng.below(3) > 0
   saves_ids = rng.below(3) > 0
-  var work = Work { rng, speller: none, logs_ids, saves_ids, is_rough }
+  var work = Work { rng, speller: none, logs_ids, saves_ids, built_in, is_rough }
   if seed % 2 == 1 {
     work.log = `{"event": "folder", "path": "/home/p"}` + "\n"
     work.speller = random.new(seed / 2)
@@ -200,7 +212,7 @@ fn Work.write_program(edit self) -> Program {
     else => :steady
   }
 
-  program = Program { version: @programs.size, reads, changes, habit }
+  program = Program { version: @programs.size, reads, changes, habit, built_in: @built_in }
   @programs.push(program)
   program
 }
@@ -253,6 +265,7 @@ fn Work.spelling_for(edit self, name: Name) -> Spelling {
 fn log_line(run: Run) -> Text {
   "\{\"event\": \"run\", \"code\": {json.encode(run.code)}, \"cell\": {json.encode(run.cell_id)}, "
     + "\"reads\": {listed(run.reads)}, \"changes\": {listed(run.changes)}, "
+    + "\"defaults\": {of_kind(run.defaults else [], :variable)}, "
     + "\"error\": {json.encode(run.error)}}\n"
 }
 
