@@ -97,9 +97,9 @@ def expect_replayed(name, value):
 
 
 def compare(name, *cells):
-    """Compares a variable with a notebook of these cells."""
+    """Compares a variable, or a result such as --file=a, with a notebook of these cells."""
     write("notebook", json.dumps({"cells": [{"cell_type": "code", "source": cell} for cell in cells]}))
-    return howmade("compare", "log", "notebook", "--var", name)
+    return howmade("compare", "log", "notebook", name if name.startswith("--") else f"--var={name}")
 
 
 def expect_verdict(exit_code, name, *cells):
