@@ -44,6 +44,7 @@
 - A log with no folder is continued without one, and new files get relative names.
 - A blank cell isn't logged, and nor is a temporary file that one run makes and removes. Making a folder doesn't feed later writes into it.
 - With `exist_ok=True`, `os.makedirs` and `Path.mkdir` don't read the folder, unless they fail. They change it only if they make it, so a replay that would bring back a folder which has since been removed still gets a caution.
+- A run that changes a file which an earlier run left open reads that file, unless it replaces it. If it sets or deletes a variable that held the file, which may flush it, it reads that variable too, unless the file ends up empty. Any other variable that holds the file is then a holder.
 - A logged file that a shell command deletes, or adds to the end of, counts as read too.
 - A recorded write keeps a spelling that leads out of the folder, so it gets that caution. So does a write after moving to a folder by a typed absolute path.
 - Importing my own module again reads its files. If they or the module have changed since it was loaded, it reads the variables that hold the module instead, or else an unset `<module NAME>`, which brings a caution.

@@ -60,7 +60,7 @@ def a_replay_repeats_a_file_however_it_was_held_and_let_go():
 
 @check
 def a_file_that_no_variable_holds_comes_from_the_run_that_opened_it():
-    record("import logging", "logging.basicConfig(filename='out', filemode='w')", "logging.error('text')")
+    record("import logging", "logging.basicConfig(stream=open('out', 'w'))", "logging.error('text')")
     os.remove("out")
     replay("--file", "out")
     assert read("../copy/out") == "ERROR:root:text\n"
@@ -73,3 +73,10 @@ def letting_go_of_a_file_with_nothing_to_flush_reads_nothing():
             kernel.run(start)
             kernel.expect("variables", ("with open('b', 'w') as f: f.write('2')", "", "f"))
         kernel.expect("variables", *[("f = open('a', 'w')", "", "f")] * 2)
+
+
+@check
+def closing_a_file_does_not_read_the_other_variables_that_hold_it():
+    with Kernel() as kernel:
+        kernel.run("f = open('a', 'w'); f.write('1'); box = [f]")
+        kernel.expect("variables", ("f.close()", "f", "box f"))

@@ -1,5 +1,5 @@
 """Which files are the user's, and what each logged one held when it was last seen."""
-import hashlib, os, re, site, stat, sys, sysconfig, time
+import contextlib, fcntl, hashlib, os, re, site, stat, sys, sysconfig, time
 
 FOLDER, SPECIAL, UNREADABLE, FORGOTTEN = "folder", "special", "unreadable", "forgotten"
 
@@ -9,6 +9,23 @@ TICK_NS = 2 * 10**9
 
 def is_inside(path, folder):
     return os.path.join(path, "").startswith(os.path.join(folder, ""))
+
+
+def inode_of(file):
+    """Takes a path or a descriptor, and returns None if there's no such file."""
+    with contextlib.suppress(OSError):
+        found = os.stat(file)
+        return found.st_dev, found.st_ino
+
+
+def open_for_writing():
+    """This process's descriptors that can write, each with its file's inode."""
+    found = set()
+    for descriptor in map(int, os.listdir("/dev/fd")):
+        with contextlib.suppress(OSError):  # The listing's own is closed by now.
+            if fcntl.fcntl(descriptor, fcntl.F_GETFL) & (os.O_WRONLY | os.O_RDWR):
+                found.add((descriptor, inode_of(descriptor)))
+    return found
 
 
 class Disk:

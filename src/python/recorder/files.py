@@ -5,7 +5,7 @@ its contents turn out to differ, or if it was written by an operation that had n
 """
 import collections, contextlib, importlib.util, os, pathlib, urllib.parse
 
-from .disk import is_inside
+from .disk import inode_of, is_inside, open_for_writing
 
 Outcome = collections.namedtuple("Outcome", "reads changes if_missing")
 
@@ -73,6 +73,8 @@ class FileUse:
         self.created = set()  # These were absent.
         self.if_missing = set()  # the folders among them that could as well have been there
         self.spellings = {}  # of the writes that a copy of the folder wouldn't protect
+        self.left_open = {inode for _, inode in open_for_writing()}  # by earlier runs
+        self.changed = {}  # the old contents of the files that turn out to differ
 
     def find(self, spelling, caller, is_write=False):
         """Returns a file's absolute path if it's the user's, and notes what it holds so far."""
@@ -196,19 +198,25 @@ class FileUse:
         "sqlite3.connect": on_connect,
     }
 
-    def finish(self, open_files):
-        """Returns the files' names, as the log has them."""
-        disk = self.disk
-        changed = disk.refresh()
+    def look_again(self):
+        """Returns the inodes of the files that the run has put something in."""
+        self.changed = self.disk.refresh()
+        found = {path: self.disk.seen[path] for path in self.changes | self.changed.keys()}
+        return {inode_of(path) for path, contents in found.items() if isinstance(contents, list) and contents[0]}
 
-        # The run used these through variables, and an earlier one had opened them.
-        for path in disk.seen if open_files else ():
-            with contextlib.suppress(OSError):
-                inode = os.stat(path).st_ino
-                if (inode, True) in open_files or ((inode, False) in open_files and path in changed):
-                    self.read(path)
+    def finish(self, used):
+        """Returns the files' names, as the log has them. The run used the values in `used`."""
+        disk, changed = self.disk, self.changed
+
+        # An earlier run had opened these.
+        readable = set().union(*(value.readable for value in used))
+        for path in disk.seen if readable else ():
+            if inode_of(path) in readable:
+                self.read(path)
 
         for path, old in changed.items():
+            if inode_of(path) in self.left_open:
+                self.read(path)
             if path not in self.changes and (disk.seen[path] is None or disk.has_grown_from(path, old)):
                 self.read(path)
             self.changes.add(path)

@@ -98,9 +98,8 @@ class Run:
         if type(error) is NameError and self.watcher and (self.watcher.unwatched or self.watcher.has_workers):
             self.variables.note(LOAD, error.name)
 
-        variables = self.variables.finish(count, has_failed=error is not None)
-        open_files = set().union(*(used.open_files for used in self.variables.used()))
-        files = self.files.finish(open_files)
+        variables = self.variables.finish(count, has_failed=error is not None, written=self.files.look_again())
+        files = self.files.finish(self.variables.used())
         shared_read, shared_defaults, shared_changed = self.shared.finish(
             self.logged, self.variables.words(), has_used_files=files.reads or files.changes
         )

@@ -3,7 +3,9 @@
 Taking one mustn't change what cells compute. So it calls no method that the user could have written,
 and keeps no value alive that might do something, such as flush a file, when it's dropped.
 """
-import array, builtins, collections, functools, gc, hashlib, io, itertools, marshal, os, random, sys, types, weakref
+import array, builtins, collections, functools, gc, hashlib, io, itertools, marshal, random, sys, types, weakref
+
+from .disk import inode_of
 
 # As good as id(), which raises an audit event at each call.
 identity = object.__hash__
@@ -82,7 +84,7 @@ class Snapshot:
         self.opaque = set()  # those of the parts that can't be inspected
         self.constants = []  # These are kept, so that no other value can be given one's identity.
         self.functions = {}  # the code of the notebook's functions that it holds, by its identity
-        self.open_files = set()  # each one's inode, and whether it's readable
+        self.readable, self.writable = set(), set()  # the inodes of the files that it has open
         self.digest = Inspection(self, namespace, is_installed).digest_of(value)
 
     def is_fixed(self):
@@ -233,7 +235,10 @@ class Inspection:
                 return [weakref.ref.__call__(value)]
             case _:
                 if native is io.FileIO and not native.closed.__get__(value):
-                    self.snapshot.open_files.add((os.fstat(native.fileno(value)).st_ino, native.readable(value)))
+                    if native.readable(value):
+                        self.snapshot.readable.add(inode_of(native.fileno(value)))
+                    if native.writable(value):
+                        self.snapshot.writable.add(inode_of(native.fileno(value)))
                 self.snapshot.opaque.add(identity(value))
                 return gc.get_referents(value)
         return []

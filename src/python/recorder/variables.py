@@ -178,7 +178,16 @@ class VariableUse:
                 return {name, "_"} if self.namespace.get("_") is value else {name}
         return set()
 
-    def finish(self, count, has_failed):
+    def dropped_files(self):
+        """The variables that held a file open for writing, and that the run has set anew or deleted."""
+        def is_kept(name, old):
+            new = self.variables.snapshots.get(name)  # A new value may have been given the old one's identity.
+            return new and new.identity == old.identity and (new.writable == old.writable or name not in self.stored)
+
+        return {name: old for name, old in self.before.items() if old.writable and not is_kept(name, old)}
+
+    def finish(self, count, has_failed, written):
+        """`written` has the inodes of the files that the run has put something in."""
         # A package can call a function that it was given earlier, as IPython does with a user's magic.
         if unexplained := self.called.difference(map(identity, self.functions())):
             self.reads.update(name for name, old in self.before.items() if unexplained & old.functions.keys())
@@ -191,6 +200,9 @@ class VariableUse:
         before, after = self.before, self.variables.snapshots
         changes = {name for name in self.stored if is_name(name) and not HISTORY.fullmatch(name)}
         changes.update(name for name in after if name not in before or before[name].identity != after[name].identity)
+
+        # Dropping a file flushes what earlier runs wrote through it.
+        self.reads.update(name for name, old in self.dropped_files().items() if old.writable & written)
 
         # After `import urllib.parse`, urllib still has what an earlier `import urllib.request` put in it.
         self.reads |= changes & {name.partition(".")[0] for name in self.variables.submodules - self.submodules}
@@ -224,7 +236,8 @@ class VariableUse:
 
     @functools.cached_property
     def opaque(self):
-        return set().union(*(used.opaque for used in self.used()))
+        """Dropping a file counts, since that decides when its other holders will flush it."""
+        return set().union(*(value.opaque for value in [*self.used(), *self.dropped_files().values()]))
 
     def is_altered(self, name):
         """Whether the run has changed a value that's still in its variable."""
