@@ -18,6 +18,7 @@
 12. A read is never tied to a write from before an outside change that preceded the read.
 13. Within README.md's limits, deleting a cell that only looked at my data, and whose variables no other cell uses, never makes `compare` find a difference.
 14. `--reuse` never adds a run, and those that stay keep their text and their order.
+15. Within README.md's limits, a replay in a copy never changes my real files without the caution that a copy may not protect them.
 
 ## Other rules
 - Settled by the owner: the log has README.md's format, and is trusted to list all that each run read and changed.
@@ -46,7 +47,9 @@
 - With `exist_ok=True`, `os.makedirs` and `Path.mkdir` don't read the folder, unless they fail. They change it only if they make it, so a replay that would bring back a folder which has since been removed still gets a caution.
 - A run that changes a file which an earlier run left open reads that file, unless it replaces it. If it sets or deletes a variable that held the file, which may flush it, it reads that variable too, unless the file ends up empty. Any other variable that holds the file is then a holder.
 - A logged file that a shell command deletes, or adds to the end of, counts as read too.
-- A recorded write keeps a spelling that leads out of the folder, so it gets that caution. So does a write after moving to a folder by a typed absolute path.
+- A recorded write keeps a spelling that leads out of the folder, so it gets that caution. So does a write after moving to a folder by a typed absolute path, through a link or by way of a folder outside, and a write through any link, wherever it leads. Opening a file by such a name and leaving it open to write, or removing one that's absent, counts as a write, but connecting to a database doesn't. While a file is open by such a name, every change to it gets the caution.
+- A logged file gets that caution too if it changes without having been opened or moved by a name that recording saw, or if it's written after the run starts another process and before the run next opens it to write. So a file that's written while it's open around a shell command gets one, whatever its name.
+- A commit to an SQLite database in WAL mode changes the database's own file in the log.
 - Importing my own module again reads its files. If they or the module have changed since it was loaded, it reads the variables that hold the module instead, or else an unset `<module NAME>`, which brings a caution.
 - Seeding `random` before any draw doesn't depend on earlier draws. Seeding NumPy does, and isn't logged if the run ends on the same state as it began.
 - In a recorded log, `compare` gives a cell's displayed value the number of its place among the code cells that aren't blank. So `Out[5]` or `__` is the same only if the numbers are. No cell is said to stop for lack of `<random>`, `<numpy.random>`, `<cwd>` or `<sys.path>`.
@@ -55,7 +58,7 @@
 - Blank lines in the log are skipped. An unknown field, or a last line that was cut short, is damage.
 - File names are compared after dropping `.`, `..` and doubled slashes, without looking at the disk. Only a name that starts with a slash is absolute. The folder itself is shown as `.`.
 - A variable that a restart has lost isn't traced, and the message gives the `--after` that finds it.
-- `trace` and `replay` give a caution, and still succeed, if an input file has since been changed, if the replay would overwrite a newer file, if a replayed run wrote a file by a spelling that leads out of the folder (`/a`, `../a`, `~/a`, `s3://a`), if a run read a variable that was unset, or if a run was interrupted by hand.
+- `trace` and `replay` give a caution, and still succeed, if an input file has since been changed, if the replay would overwrite a newer file, if a replayed run wrote a file by a spelling that leads out of the folder (`/a`, `../a`, `~/a`, `s3://a`) or lists it as `unprotected`, if a run read a variable that was unset, or if a run was interrupted by hand.
 - In a failure's message, a folder counts only as whole parts at the start of a path, and the 0x in 640x480 isn't an address. The replay's folder is the one that the script starts in. A syntax error is a SyntaxError, an IndentationError or a TabError, so an XML ParseError's message is compared.
 - A replay of a variable ends by printing it.
 - In IPython, a run whose changes include a variable such as `_5`, and not as a holder, is displayed as `Out[5]`, so later runs can read it by either name. Any other run is displayed as `Out[0]`.

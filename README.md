@@ -21,7 +21,7 @@ The last one prints, among other things:
 - **The result** is `--file PATH`, `--var NAME`, or `--run N` for what a run displayed. `--after N` takes a file or a variable as it was after run N. `runs` lists the numbers.
 - **`trace` and `replay`** don't need the notebook. With it, they mark the runs whose cells were edited or deleted.
 - **`--reuse PATH`** lets `trace` and `replay` take a file from the disk, and leave out the runs that were needed only to make it, as with `--file clean.csv --reuse staged.csv`. It may be given several times. A run that's needed for anything else stays, even the one that wrote the file. A trace marks a read whose writer was left out as `reused`, and the script lists the file among those that it reads. PATH is named as for `--file`, and is refused if no run in the trace without `--reuse` reads it. The disk isn't looked at, but you get a caution if the log shows that the file has changed since, or that the replay overwrites it. **After either caution the result may differ,** even in a copy of the folder, so drop that `--reuse`.
-- **The script** starts a new interpreter at each restart, and uses IPython if it's installed, so that magics work. A run that failed has to fail in the same way again, and the others have to finish, or the script stops and exits with 1. It writes the files that those runs wrote, so **run it in a copy of the notebook's folder**. A copy doesn't protect a file that a run spelled as `../data/a.csv` or `/p/a.csv`, even if it's in the folder, and you get a caution for each of those that it writes. A run that reads by such a name gets the real file too, and not the copy's, with no caution. `howmade` itself runs nothing and changes no file.
+- **The script** starts a new interpreter at each restart, and uses IPython if it's installed, so that magics work. A run that failed has to fail in the same way again, and the others have to finish, or the script stops and exits with 1. It writes the files that those runs wrote, so **run it in a copy of the notebook's folder**. A copy doesn't protect a file that a run spelled as `../data/a.csv` or `/p/a.csv`, even if it's in the folder, or one that it reached through a link. You get a caution for each of those that it writes, even if an earlier run opened it. **If recording can't see how a logged file was named, as when a shell command writes it, you always get that caution.** A run that reads by such a name gets the real file too, and not the copy's, with no caution. `howmade` itself runs nothing and changes no file.
 - **A replayed failure** has to match the log's message as well as its kind. Their first lines are compared, without the spaces at their ends. Any two addresses such as `0x7f3a` count as equal, and so do the log's folder and the replay's. The kind is enough for a syntax error, or if the log has no message. **A match doesn't prove that the run got as far** as it did, since a loop can fail with the same words on an earlier item. To waive one run's message, delete `, message='…'` from the end of its step in the script.
 - **`compare`** exits with 0 if the notebook would use the same code and inputs, 1 if it finds a difference, and 3 if the log can't tell, as when a cell has never run on the inputs that it would get. Such a cell doesn't matter below a `--run` result, or below a recorded `--var` that nothing can change in place, such as a string, if no cell down there has a way to set it. If it expects a cell to fail, but the log doesn't show what a cell above it would do, it says that the notebook "may stop", which isn't a difference. It takes the same code with the same inputs to give the same values, so it can't see unseeded random numbers, the clock, or an outside change that isn't in the log yet. Nor can it see that a cell depends on whether two equal values are one object, as `a is b` does, or that moving a cell would bring it a change to a module's own state that it didn't get in the log.
 - **A change in place** may reach any variable that was made from the same changeable value, as `backup = list(rows)` is from `rows`. If such a variable is used further down, `compare` can't tell, unless the cell has run with that variable there, made by the same cells in the same way. Restarting and running from the top settles it.
@@ -69,7 +69,7 @@ A second list of the same rows doubles the first figure. A slow statement also t
 - `compare` takes a change in place to reach just the variables that it did in the log, so it can say "same" of a notebook that would also change a backup.
 - A run reads every variable that held what it changed. A replay then has cells that only looked, and `compare` can say that the notebook would stop without one.
 
-A run with no `defaults` can also be called the same below a cell that replaces a built-in or changes the working folder, until its cell is recorded again.
+A run with no `defaults` can also be called the same below a cell that replaces a built-in or changes the working folder, until its cell is recorded again. Such an older run may also lack the caution that a copy doesn't protect a file, if that was opened by an earlier run, written by a shell command or reached through a link.
 
 ## The log
 It has one JSON object on each line, oldest first. You can also write it by hand.
@@ -91,6 +91,7 @@ It has one JSON object on each line, oldest first. You can also write it by hand
 | `in_place` | Those that it read and changed, and whose old values it may have changed in place, as `a.sort()` does and `a = sorted(a)` doesn't. |
 | `fixed` | Those that it left with nothing that could be changed in place, such as a number, a string or an installed module. |
 | `if_missing` | Those of the changed files that are folders which it made only because they weren't there, as with `exist_ok=True`. A run that found them there counts as doing the same. |
+| `unprotected` | The files that it wrote, or tried to, in a way that a copy of the folder may not protect. A change whose name leads out of the folder counts without this. |
 | `could_set` | The variables that its text could set or delete on any inputs, with `*` for any at all, as for a magic or `exec`. It's left out if the run failed, or left a way for later cells to set one, such as a function with `global`. |
 | `error` | If it failed, the exception's name, such as `KeyError` or `json.JSONDecodeError`, and then any message after a colon. Anything else, such as `ValueError('a')`, is damage. An error counts even if a magic such as `%%time` only showed it. The lists have what it did before that. |
 
@@ -99,7 +100,7 @@ It has one JSON object on each line, oldest first. You can also write it by hand
 **The folder** is the notebook's. Its line may be left out, but if it's there, it has to come first and have an absolute path.
 - Relative names start from that folder, in `--file` too. So in /p, a.csv, /p/a.csv and ../p/a.csv are one file. A file inside the folder is shown by its relative name, and one outside by its absolute name.
 - Without the line, a log is refused if an absolute name ends with a relative one, as /p/a.csv does with a.csv or ../p/a.csv, and some run changed either.
-- Links and `~` aren't followed, so a file that's named both through one and directly counts as two.
+- Links and `~` aren't followed, so a file that's named both through one and directly counts as two. Only `unprotected` can say that a write went through a link.
 - The log's relative names must start from the notebook's folder, even after a cell changes the working folder.
 
 ## What's proved, and what's tested

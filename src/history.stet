@@ -49,7 +49,7 @@ pub data Run {
   // What its text could set on any inputs, where * is any variable. None if the log doesn't say, or
   // if it left a way for later runs to set a variable that they don't name.
   could_set: List<Name>? = none,
-  unprotected: List<Name> = [],  // the files that it changed by a path that leaves the folder
+  unprotected: List<Name> = [],  // the files that it may write even from a copy of the folder
   error: Text? = none,
   is_outside: Bool = false,
 }

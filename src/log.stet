@@ -36,6 +36,7 @@ data LoggedRun {
   in_place: List<Filled> = [],
   fixed: List<Filled> = [],
   if_missing: List<Filled> = [],
+  unprotected: List<Filled> = [],
   could_set: List<Filled>?,
   error: Failure?,
 }
@@ -196,7 +197,7 @@ fn LoggedRun.to_run(self, folder: Text?) -> Run {
     if_missing: LoggedNames { files: @if_missing }.to_names(folder),
     defaults: @defaults.map(variables => LoggedNames { variables }.to_names(folder)),
     could_set: @could_set.map(variables => LoggedNames { variables }.to_names(folder)),
-    unprotected: LoggedNames { files: outside }.to_names(folder),
+    unprotected: LoggedNames { files: outside + @unprotected }.to_names(folder),
     error: @error,
   }
 }

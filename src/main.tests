@@ -930,3 +930,36 @@ test "a built-in that a cell above replaces is a new input, if the log lists it"
       }
   })
 }
+
+test "a database that a later run changes by its absolute name isn't protected" with scenarios {
+  with_example(() => {
+    // The log may show that by the change's spelling, or by a field of its own.
+    written = each(`["/p/a.db"]}`, `["a.db"]}, "unprotected": ["./a.db"]`)
+    write_lines("log", [
+      in_folder_p,
+      `{"event": "run", "cell": "open", "code": "import sqlite3; con = sqlite3.connect('/p/a.db')", "reads": {"files": ["/p/a.db"]}, "changes": {"variables": ["con", "sqlite3"]}}`,
+      `{"event": "run", "cell": "scale", "code": "con.execute('update t set x = x*10'); con.commit()", "reads": {"variables": ["con"], "files": ["/p/a.db"]}, "changes": {"variables": ["con"], "files": `
+        + written
+        + "}",
+    ])
+
+    expect run_command("trace log --file a.db").stdout == """
+      File a.db came from run 2 (cell scale). Repeating it takes 2 of the log's 2 runs.
+
+      Run 1 (cell open)
+        | import sqlite3; con = sqlite3.connect('/p/a.db')
+        read file a.db as it was before the log began
+        changed variable con, variable sqlite3
+
+      Run 2 (cell scale)
+        | con.execute('update t set x = x*10'); con.commit()
+        read variable con from run 1 (cell open)
+        read file a.db as it was before the log began
+        changed variable con, file a.db
+
+      Caution: The replay needs the original file a.db, but run 2 has changed it.
+      Caution: The replay writes file a.db, which a copy of the notebook's folder may not protect.
+
+      """
+  })
+}

@@ -4,6 +4,7 @@ import ./script { block, quoted }
 const loader: Str = embed "python/recorder/loader.py"
 const logfile: Str = embed "python/recorder/logfile.py"
 const disk: Str = embed "python/recorder/disk.py"
+const copies: Str = embed "python/recorder/copies.py"
 const files: Str = embed "python/recorder/files.py"
 const bytecode: Str = embed "python/recorder/bytecode.py"
 const values: Str = embed "python/recorder/values.py"
@@ -19,6 +20,7 @@ const recorder: Str = embed "python/recorder/recorder.py"
 const modules: List<(Str, Str)> = [
   ("logfile", logfile),
   ("disk", disk),
+  ("copies", copies),
   ("files", files),
   ("bytecode", bytecode),
   ("values", values),

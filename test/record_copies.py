@@ -140,9 +140,9 @@ def a_write_that_changed_nothing_may_still_do_harm():
 def reading_by_an_absolute_name_or_opening_again_by_a_relative_one_brings_no_caution():
     for name, mode in {"a.db": "delete", "wal.db": "wal"}.items():
         make_database(name, mode)
-        for reopen in ["con = sqlite3.connect('{}')", "con.close(); con = sqlite3.connect('{}')"]:
+        for reopen in ["con = sqlite3.connect('{}'); gc.collect()", "con.close(); con = sqlite3.connect('{}')"]:
             record(
-                f"import sqlite3; con = sqlite3.connect('{os.path.abspath(name)}')",
+                f"import gc, sqlite3; con = sqlite3.connect('{os.path.abspath(name)}')",
                 f"a = con.execute('select x from t').fetchall(); open('{os.getcwd()}/record.py', 'r+').close()",
                 reopen.format(name),
                 f"{UPDATE}; b = 1",

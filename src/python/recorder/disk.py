@@ -1,14 +1,20 @@
 """Which files are the user's, and what each logged one held when it was last seen."""
-import contextlib, fcntl, hashlib, os, re, site, stat, sys, sysconfig, time
+import contextlib, fcntl, hashlib, itertools, os, re, site, stat, sys, sysconfig, time
 
 FOLDER, SPECIAL, UNREADABLE, FORGOTTEN = "folder", "special", "unreadable", "forgotten"
 
 # Some disks keep times to two seconds, so a file that's newer than this can change and keep its times.
 TICK_NS = 2 * 10**9
 
+WAL_HEADER = re.compile(b"SQLite format 3\0..\2", re.DOTALL)
+
 
 def is_inside(path, folder):
     return os.path.join(path, "").startswith(os.path.join(folder, ""))
+
+
+def is_through_link(spelling):
+    return any(map(os.path.islink, itertools.accumulate(spelling.split("/"), "{}/{}".format)))
 
 
 def inode_of(file):
@@ -35,7 +41,9 @@ class Disk:
         self.log, self.folder = log, log.folder
         self.settled = {}  # the contents of the files that can't change without their stamps
         self.databases = set()
+        self.in_wal_mode = set()  # the databases whose commits go to a second file first
         self.kept_open = {}
+        self.descriptors = {}  # those that runs left open for writing, and whether a copy would protect each
         self.is_anchored = False  # whether a replay in a copy would be in this very working folder
         self.anchors = {self.folder: False}  # the same, for the earlier working folders
 
@@ -72,14 +80,45 @@ class Disk:
         if re.search(rf"""[/'"]{re.escape(os.path.basename(self.folder))}(?![\w.-])""", code):
             self.anchors = None
 
+    def from_folder(self, spelling):
+        """How a replay would reach a path, starting in its copy of the folder."""
+        if not os.path.isabs(spelling):
+            here = os.getcwd() if self.is_anchored else os.path.relpath(os.getcwd(), self.folder)
+            spelling = os.path.join(here, spelling)
+        return os.path.normpath(spelling)
+
     def note_move(self, path):
         """An absolute path to an earlier working folder most likely came from os.getcwd()."""
         anchors = {} if self.anchors is None else self.anchors
         target = os.path.realpath(path)
-        is_anchored = anchors.get(target, True) if os.path.isabs(path) else self.is_anchored
-        self.is_anchored = anchors[target] = is_anchored
+        if os.path.isabs(path):
+            is_anchored = anchors.get(target, True)
+        else:
+            is_anchored = self.from_folder(path).split("/")[0] in ("", "..")
+        self.is_anchored = anchors[target] = is_anchored or is_through_link(path)
+
+    def parts_of(self, path):
+        """The files that hold its contents."""
+        with contextlib.suppress(OSError):
+            if path in self.in_wal_mode and os.path.getsize(commits := os.path.realpath(path) + "-wal"):
+                return [path, commits]
+        return [path]
+
+    def stamp(self, path):
+        """This changes with a write, even if the contents don't."""
+        with contextlib.suppress(OSError):
+            return [
+                (found.st_ino, found.st_size, found.st_mtime_ns) if stat.S_ISREG(found.st_mode) else SPECIAL
+                for found in map(os.stat, self.parts_of(path))
+            ]
 
     def look(self, path):
+        contents = self.look_at_part(path)
+        if path in self.in_wal_mode and isinstance(contents, list):
+            return [*contents, *map(self.look_at_part, self.parts_of(path)[1:])]
+        return contents
+
+    def look_at_part(self, path):
         try:
             found = os.stat(path)
             if not stat.S_ISREG(found.st_mode):
@@ -102,6 +141,8 @@ class Disk:
         key = (path, os.stat(path).st_ino)
         file = self.kept_open.get(key) or open(path, "rb", buffering=0)
         try:
+            if WAL_HEADER.match(os.pread(file.fileno(), 19, 0)):
+                self.in_wal_mode.add(path)
             summary = hashlib.sha256()
             for at in range(0, size, 2**20):
                 summary.update(os.pread(file.fileno(), min(size - at, 2**20), at))

@@ -5,9 +5,10 @@ its contents turn out to differ, or if it was written by an operation that had n
 """
 import collections, contextlib, importlib.util, os, pathlib, urllib.parse
 
+from .copies import Protection
 from .disk import inode_of, is_inside, open_for_writing
 
-Outcome = collections.namedtuple("Outcome", "reads changes if_missing")
+Outcome = collections.namedtuple("Outcome", "reads changes if_missing unprotected")
 
 
 def is_writable(path):
@@ -61,7 +62,7 @@ def spelled(path, folder_descriptor=-1):
         if text and "\0" not in text:
             is_relative_to_descriptor = folder_descriptor is not None and folder_descriptor >= 0
             parent = os.readlink(f"/proc/self/fd/{folder_descriptor}") if is_relative_to_descriptor else ""
-            return os.path.normpath(os.path.join(parent, text))
+            return str(pathlib.PurePath(parent, text))  # This keeps a `..`, which may follow a link.
 
 
 class FileUse:
@@ -72,7 +73,7 @@ class FileUse:
         self.imported = set()  # the reads that went into loading the user's modules
         self.created = set()  # These were absent.
         self.if_missing = set()  # the folders among them that could as well have been there
-        self.spellings = {}  # of the writes that a copy of the folder wouldn't protect
+        self.protection = Protection(disk)
         self.left_open = {inode for _, inode in open_for_writing()}  # by earlier runs
         self.changed = {}  # the old contents of the files that turn out to differ
 
@@ -92,15 +93,8 @@ class FileUse:
         if path not in self.disk.seen:
             self.disk.seen[path] = self.disk.look(path)
         if is_write:
-            self.note_spelling(path, spelling)
+            self.protection.on_write(path, spelling)
         return path
-
-    def note_spelling(self, path, spelling):
-        if not os.path.isabs(spelling):
-            here = os.getcwd() if self.disk.is_anchored else os.path.relpath(os.getcwd(), self.disk.folder)
-            spelling = os.path.normpath(os.path.join(here, spelling))
-        if spelling.startswith(("/", "../")):
-            self.spellings[path] = spelling
 
     def is_package_setup(self, path, frame):
         """As it's imported, an installed package may use settings and caches of its own anywhere."""
@@ -155,7 +149,9 @@ class FileUse:
                 self.read(self.find(target + rest, caller, True))
 
     def on_alter(self, caller, name, folder=-1):
-        self.read(self.find(spelled(name, folder), caller, True))
+        path = self.find(spelled(name, folder), caller, True)
+        self.read(path)
+        self.protection.on_attempt(path)
 
     def on_mkdir(self, caller, name, _mode, folder):
         spelling, options = spelled(name, folder), mkdir_options(caller)
@@ -229,9 +225,10 @@ class FileUse:
                 self.changes.discard(path)
                 del disk.seen[path]
 
-        written = {path: disk.log.name_of(path, self.spellings.get(path)) for path in self.changes}
+        written = {path: disk.log.name_of(path, self.protection.spellings.get(path)) for path in self.changes}
         return Outcome(
             reads=[disk.log.name_of(path) for path in self.reads],
             changes=list(written.values()),
             if_missing=[written[path] for path in self.if_missing & self.changes],
+            unprotected=[disk.log.name_of(path) for path in self.protection.finish(self.changes)],
         )

@@ -10,6 +10,7 @@ from .variables import VariableUse, is_name
 from .watcher import Watcher
 
 WORKER_EVENTS = ("os.fork", "_thread.start_new_thread", "_thread.start_joinable_thread")
+PROGRAM_EVENTS = ("os.fork", "os.forkpty", "os.posix_spawn", "os.system", "subprocess.Popen")
 EVENTS = {*FileUse.HANDLERS, "exec", "pickle.find_class", "sys.settrace", "os.chdir", *WORKER_EVENTS, *CWD_EVENTS}
 
 
@@ -42,6 +43,8 @@ class Run:
         self.variables.note(MENTION, cell.raw_cell.strip())  # It may be a macro, which IPython expands.
 
     def on_event(self, event, args, caller):
+        if event in PROGRAM_EVENTS:
+            self.files.protection.on_program()
         if event == "exec":
             if caller.f_code.co_qualname == "InteractiveShell.run_code":
                 self.end_statement()
@@ -114,6 +117,7 @@ class Run:
             "in_place": sorted(variables.in_place),
             "fixed": sorted(variables.fixed),
             "if_missing": sorted(files.if_missing),
+            "unprotected": sorted(files.unprotected),
             "error": None if error is None else describe(error),
         }
         entry = {field: value for field, value in entry.items() if value}
