@@ -50,9 +50,10 @@
 - A recorded write keeps a spelling that leads out of the folder, so it gets that caution. So does a write after moving to a folder by a typed absolute path, through a link or by way of a folder outside, and a write through any link, wherever it leads. Opening a file by such a name and leaving it open to write, or removing one that's absent, counts as a write, but connecting to a database doesn't. While a file is open by such a name, every change to it gets the caution.
 - A logged file gets that caution too if it changes without having been opened or moved by a name that recording saw, or if it's written after the run starts another process and before the run next opens it to write. So a file that's written while it's open around a shell command gets one, whatever its name.
 - A commit to an SQLite database in WAL mode changes the database's own file in the log.
-- Importing my own module again reads its files. If they or the module have changed since it was loaded, it reads the variables that hold the module instead, or else an unset `<module NAME>`, which brings a caution.
+- Importing my own module again reads its files, whether a cell, a script, a function, `import_module` or `pickle` does it. A script or a module's function that runs is taken to reach each of its imports, and `__import__` of a name that's worked out to import any of my modules.
+- If those files or the module have changed since it was loaded, the run reads the variables that hold the module instead. A run that imports a package and changes it, where no variable holds all of it, changes `<state of NAME>`, which the next import reads. Failing both, it reads an unset `<module NAME>`. That brings a caution, and no cell counts as repeating such a run, unless it's from an older recording.
 - Seeding `random` before any draw doesn't depend on earlier draws. Seeding NumPy does, and isn't logged if the run ends on the same state as it began.
-- In a recorded log, `compare` gives a cell's displayed value the number of its place among the code cells that aren't blank. So `Out[5]` or `__` is the same only if the numbers are. No cell is said to stop for lack of `<random>`, `<numpy.random>`, `<cwd>` or `<sys.path>`.
+- In a recorded log, `compare` gives a cell's displayed value the number of its place among the code cells that aren't blank. So `Out[5]` or `__` is the same only if the numbers are. No cell is said to stop for lack of `<random>`, `<numpy.random>`, `<cwd>`, `<sys.path>` or `<state of NAME>`.
 - Runs are numbered from 1, and restarts and outside changes aren't counted. Cells are numbered from 1 at the top, and Markdown cells are counted.
 - If a run changed more than five variables, or more than five files, `runs` gives their number. `trace --run` names them all. An outside change's files are counted in the same way.
 - Blank lines in the log are skipped. An unknown field, or a last line that was cut short, is damage.

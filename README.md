@@ -41,6 +41,7 @@ From then on, each run is appended to log.jsonl as it ends. It needs IPython or 
 Besides your own variables, a recorded log has these:
 - `_` and `_5` for a displayed value, and `_05`, which marks the run that displayed it.
 - `<random>` and `<numpy.random>` for the shared random numbers, `<cwd>` for the working folder, and `<sys.path>`. Drawing from `random` with no seed brings a caution that `<random>` was unset.
+- `<state of config>` for your module config, if a run imports it and changes it while no variable holds it. Where the log can't say what changed it, an import reads an unset `<module config>`, which brings a caution and a difference.
 
 **The delay**, measured with a million rows in memory:
 
@@ -62,7 +63,7 @@ A second list of the same rows doubles the first figure. A slow statement also t
 - A variable that's reached through the module `__main__`, or through a `globals()` that's kept inside another value.
 - Code that runs between cells, such as a widget's callback or a thread that's left running, and any files that the starting cell uses above the script. Variables from before the starting cell count as unset, which does bring a caution.
 
-**Where it logs too much.** A statement is watched for its first 200,000 or so steps. After that, and in threads, forked workers, deep recursion or a debugger, code is taken to use every variable that it could have. A value that can't be inspected, such as a generator, an open file or a connection, counts as changed by any cell that uses it, even to look. A replay then has more runs than it needs, and `compare` may find a difference that doesn't matter. A cell that reads a variable and then sets it anew is taken to have changed the old value in place too, unless that's its last step and the value is small and was unchanged, as in `a = sorted(a)`.
+**Where it logs too much.** A statement is watched for its first 200,000 or so steps. After that, and in threads, forked workers, deep recursion or a debugger, code is taken to use every variable, and to import every module of yours, that it could have. A value that can't be inspected, such as a generator, an open file or a connection, counts as changed by any cell that uses it, even to look. A replay then has more runs than it needs, and `compare` may find a difference that doesn't matter. A cell that reads a variable and then sets it anew is taken to have changed the old value in place too, unless that's its last step and the value is small and was unchanged, as in `a = sorted(a)`.
 
 **Older recordings,** made before the log had `holders` and `in_place`, still open and can be continued. Make record.py again first. Their runs keep these faults, and so does a handwritten log without those fields, until you restart and run the notebook from the top:
 - A run may lack what its threads read. A replay can then give another result with no caution, and `compare` can miss a deleted cell.
@@ -130,7 +131,7 @@ These jobs are only tested, and the rules below rely on them:
 It first works out what each of today's cells would do, from the logged runs of its text. A cell is *in doubt* if those don't settle it. A cell that has finished, but only on other inputs, isn't in doubt.
 - A cell that isn't in doubt either has only comments, or is taken to act like a logged run of its exact text. That run didn't have today's inputs if a cell above sets one of its `defaults`. If that run finished on today's inputs, then every finish on them changed the same things, and only an interruption has stopped the cell on them since. Those finishes may differ in which variables a change in place reached, and in the names of displayed values.
 - Given what the cells are taken to do, the verdict is "same" exactly if all of these hold:
-  - The cell that would make the result has the same text, inputs and outcome as the run that did, all the way back. No cell counts as repeating an interrupted run. A holder also has to have had the same value before each change.
+  - The cell that would make the result has the same text, inputs and outcome as the run that did, all the way back. No cell counts as repeating an interrupted run, or a newly recorded one that read `<module NAME>`. A holder also has to have had the same value before each change.
   - No cell above it is expected to fail.
   - No cell is in doubt or would get inputs that it has never run on, apart from those below a result that they can't touch.
 - A stop counts as a difference only if no cell above it is in doubt, and as "may stop" only if one is.

@@ -46,6 +46,8 @@ fn Explainer.difference(self, difference: Difference) -> Text {
     :other_outcome(run, cell) => {
       outcome = if runs[run].error is some(error) {
         "failed with {wording.safe(error)}"
+      } else if runs[run].unexplained_module() is some(module) {
+        "read {wording.name(module)}, which wasn't as a fresh import would find it"
       } else {
         "finished"
       }

@@ -22,7 +22,9 @@ pub fn Name.is_outside_folder(self) -> Bool {
 // Whether this is the recorder's name for state that no variable holds, such as <random>. Python
 // always has some such state, so no cell stops for lack of it.
 pub fn Name.is_shared_state(self) -> Bool {
-  @kind == :variable and @text is "<random>" | "<numpy.random>" | "<cwd>" | "<sys.path>"
+  @kind == :variable
+    and (@text is "<random>" | "<numpy.random>" | "<cwd>" | "<sys.path>"
+      or @text.starts_with("<state of "))
 }
 
 // Whether IPython may keep a displayed value under this name, as it does under _ and _5.
@@ -125,8 +127,17 @@ pub fn Run.changes_as(self, count: Int) -> List<Name> {
   })
 }
 
+// The recorder's name for a module that the run found changed in a way that no run accounts for. An
+// older recording, which has no `defaults`, may have one for a module that hadn't changed.
+pub fn Run.unexplained_module(self) -> Name? {
+  if @defaults is none { return none }
+  @reads.first_where(name => name.kind == :variable and name.text.starts_with("<module "))
+}
+
 // Whether no other run can be taken to make the same values.
-pub fn Run.is_unique(self) -> Bool { @is_outside or @was_interrupted() }
+pub fn Run.is_unique(self) -> Bool {
+  @is_outside or @was_interrupted() or @unexplained_module() is not none
+}
 
 // A run or an outside change is known by its position in `runs`. A session is the life of one
 // interpreter.

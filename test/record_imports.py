@@ -34,12 +34,11 @@ FILES = {
     "slow#.py": f"def f():\n    import config#\n    return config#.K\n{SLOW}\nr# = f()",
     "outer#.py": "def f():\n    import model#\n    return model#.f()",
     "set#.py": f"{SLOW}\nimport config# as c\nc.K += 4\ndel c",
+    "finder#.py": "import importlib\ndef find(name): return importlib.import_module(name).K",
     "model#.py": f"""
-import importlib
 def f():
     from config# import K
     return K
-def by_name(name): return importlib.import_module(name).K
 def slowly():
     {SLOW}
     return f()
@@ -65,7 +64,7 @@ WAYS = [
     ("import importlib", f"%%time\n{SLOW}\nr# = importlib.import_module('config#').K"),
     ("import pickle", "r# = pickle.loads(b'cconfig#\\nK\\n.')"),
     ("import model#", "r# = model#.f()"),
-    ("import model#", "r# = model#.by_name('config#')"),
+    ("import finder#", "r# = finder#.find('config#')"),
     ("import model#", "r# = model#.slowly()"),
     ("from model# import Model; m# = Model()", "r# = m#.K"),
     ("import outer#", "r# = outer#.f()"),

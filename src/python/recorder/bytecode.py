@@ -3,7 +3,9 @@ import collections, dis, functools, inspect, re, types
 
 LOAD, STORE, DELETE = "load", "store", "delete"
 MENTION = "mention"  # It may be looked up by its name in a string.
-IMPORT = "import"  # The name is a module's.
+IMPORT = "import"  # The name is a module's, or one of the two below.
+IMPORT_BY_CALL = "import by call"  # The same for import_module, whose calls are seen if they're watched.
+OWN_PACKAGE, ANY_MODULE = "", "*"  # for a relative import, and for a name that's worked out
 ASSIGN_INTO = "assign into"  # as in name.a.b = 1 or name.a["b"] = 1
 LOAD_ALL = "load all"
 STORE_ALL = "store all"  # The name is a module's, as in `from name import *`.
@@ -11,6 +13,7 @@ STORE_ALL = "store all"  # The name is a module's, as in `from name import *`.
 # In a class's body, or under exec, a name may belong to the frame and not to the notebook.
 Use = collections.namedtuple("Use", "action name may_be_local", defaults=[False])
 
+IMPORTERS = {"__import__": IMPORT, "import_module": IMPORT_BY_CALL}
 ACTIONS = {"LOAD": LOAD, "STORE": STORE, "DELETE": DELETE}
 MAGICS_THAT_TAKE_NAMES = {"store", "pinfo", "pinfo2", "pdoc", "pdef", "psource", "save", "page"}
 
@@ -61,10 +64,12 @@ def uses(code):
         elif step.opname == "LOAD_CONST" and mention and isinstance(step.argval, str):
             here += [Use(MENTION, name) for name in re.findall(mention, step.argval)]
         elif step.opname == "IMPORT_NAME":
-            module = step.argval
+            module = OWN_PACKAGE if steps[at - 2][1].argval else step.argval  # That's its number of dots.
             here.append(Use(IMPORT, module))
         elif step.opname == "IMPORT_STAR" or step.argrepr == "INTRINSIC_IMPORT_STAR":
             here.append(Use(STORE_ALL, module))
+        if verb == "LOAD" and scope in ("NAME", "GLOBAL", "ATTR", "METHOD") and step.argval in IMPORTERS:
+            here.append(Use(IMPORTERS[step.argval], module_named(ahead)))
         if here:
             found[offset] = here
     return found
@@ -78,6 +83,14 @@ def use_of_item(ahead):
         case ["LOAD_CONST", "STORE_SUBSCR"]:
             return Use(STORE, ahead[0].argval)
     return Use(LOAD_ALL, None)
+
+
+def module_named(ahead):
+    """Which module a call would import, from the instructions that follow its function's."""
+    match [step.opname for step in ahead[:2]], ahead[0].argval:
+        case ["LOAD_CONST", "CALL"], str(module):
+            return module
+    return ANY_MODULE
 
 
 def names(code, *actions):

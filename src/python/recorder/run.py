@@ -3,7 +3,7 @@ import ast, contextlib, os, re
 
 from .bytecode import LOAD, MENTION
 from .files import FileUse, is_importer, spelled
-from .imports import ImportUse
+from .imports import LOADED_EVENT, ImportUse
 from .logfile import Log, Trouble
 from .shared import CWD, CWD_EVENTS, PATH, SharedUse
 from .variables import VariableUse, is_name
@@ -11,7 +11,10 @@ from .watcher import Watcher
 
 WORKER_EVENTS = ("os.fork", "_thread.start_new_thread", "_thread.start_joinable_thread")
 PROGRAM_EVENTS = ("os.fork", "os.forkpty", "os.posix_spawn", "os.system", "subprocess.Popen")
-EVENTS = {*FileUse.HANDLERS, "exec", "pickle.find_class", "sys.settrace", "os.chdir", *WORKER_EVENTS, *CWD_EVENTS}
+EVENTS = {
+    *FileUse.HANDLERS, *WORKER_EVENTS, *PROGRAM_EVENTS, *CWD_EVENTS,
+    "exec", "pickle.find_class", "sys.settrace", "os.chdir", LOADED_EVENT,
+}
 
 
 def describe(error):
@@ -48,13 +51,15 @@ class Run:
         if event == "exec":
             if caller.f_code.co_qualname == "InteractiveShell.run_code":
                 self.end_statement()
-                self.watcher = Watcher(args[0], self.variables, self.shared, self.own_threads)
+                self.watcher = Watcher(args[0], self.variables, self.shared, self.imports, self.own_threads)
                 self.watcher.start()
             elif is_importer(caller):
                 if os.path.isfile(path := args[0].co_filename) and self.files.disk.is_mine(path):
                     self.imports.on_load(args[0])
             elif self.watcher and self.watcher.unwatched:
                 self.watcher.stray.add(args[0])
+        elif event == LOADED_EVENT:
+            self.imports.on_loaded(args[0])
         elif event == "sys.settrace":
             if self.watcher:
                 self.watcher.let_go(caller)
@@ -72,6 +77,8 @@ class Run:
         elif event == "pickle.find_class":
             if args[0] == "__main__":
                 self.variables.note(LOAD, args[1].partition(".")[0])
+            else:
+                self.imports.note(args[0])
         else:
             FileUse.HANDLERS[event](self.files, caller, *args)
 
@@ -88,7 +95,7 @@ class Run:
             for name in self.variables.before.keys() - shell.user_ns_hidden:
                 del self.variables.before[name]
         code = compile(shell.transform_cell(self.cell.raw_cell), "<cell>", "exec", ast.PyCF_ALLOW_TOP_LEVEL_AWAIT)
-        self.watcher = Watcher(code, self.variables, self.shared, self.own_threads)
+        self.watcher = Watcher(code, self.variables, self.shared, self.imports, self.own_threads)
         self.shared.catch_up(code)
 
     def finish(self, result, count):
@@ -106,13 +113,14 @@ class Run:
         shared_read, shared_defaults, shared_changed = self.shared.finish(
             self.logged, self.variables.words(), has_used_files=files.reads or files.changes
         )
-        self.logged |= variables.changes | shared_changed
+        changes = variables.changes | shared_changed | self.imports.finish()
+        self.logged |= changes
         entry = {
             "event": "run",
             "cell": str(getattr(self.cell, "cell_id", None) or "").strip(),
             "code": self.cell.raw_cell,
             "reads": listed(variables=variables.reads | shared_read, files=files.reads),
-            "changes": listed(variables=variables.changes | shared_changed, files=files.changes),
+            "changes": listed(variables=changes, files=files.changes),
             "holders": sorted(variables.holders),
             "in_place": sorted(variables.in_place),
             "fixed": sorted(variables.fixed),

@@ -33,6 +33,7 @@ CONSTANTS = set("""
 # These lead into the interpreter, whose state changes with every run.
 MACHINERY = set("""
     frame traceback logging.Manager traitlets.config.configurable.Configurable ipykernel.iostream.OutStream
+    _frozen_importlib.ModuleSpec
 """.split())
 
 # Their values fill caches when they're merely looked at, and leave those out of what they pickle.
@@ -84,6 +85,7 @@ class Snapshot:
         self.opaque = set()  # those of the parts that can't be inspected
         self.constants = []  # These are kept, so that no other value can be given one's identity.
         self.functions = {}  # the code of the notebook's functions that it holds, by its identity
+        self.other_functions = []  # that of the functions of the user's modules and scripts
         self.readable, self.writable = set(), set()  # the inodes of the files that it has open
         self.digest = Inspection(self, namespace, is_installed).digest_of(value)
 
@@ -210,9 +212,11 @@ class Inspection:
             case "int" | "float" | "complex" | "str" | "bytes":
                 return native.__getnewargs__(value)
             case "function":
+                scope = value.__globals__ if self.is_my_scope(value.__globals__) else None
                 if value.__globals__ is self.namespace:
                     self.snapshot.functions[identity(value.__code__)] = value.__code__
-                scope = value.__globals__ if self.is_my_scope(value.__globals__) else None
+                elif scope is not None:
+                    self.snapshot.other_functions.append(value.__code__)
                 return [value.__code__, value.__defaults__, value.__kwdefaults__, value.__closure__, scope]
             case "bytearray" | "array.array":
                 return self.add_buffer(value)

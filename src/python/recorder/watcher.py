@@ -5,7 +5,7 @@ taken to use every variable that it could have.
 """
 import builtins, inspect, random, sys, threading
 
-from .bytecode import DELETE, LOAD, MENTION, STORE, last_store, names, needed_from, nested, uses
+from .bytecode import DELETE, IMPORT, LOAD, MENTION, STORE, last_store, names, needed_from, nested, uses
 from .values import identity
 
 BUDGET = 200_000  # calls and instructions for each statement, which take about a twentieth of a second
@@ -17,8 +17,8 @@ THREAD_STARTERS = {"start_new", "start_new_thread", "_start_new_thread", "_start
 class Watcher:
     """IPython runs a cell as a series of top-level statements, and each has a watcher."""
 
-    def __init__(self, statement, variables, shared, own_threads):
-        self.shared, self.own_threads = shared, own_threads
+    def __init__(self, statement, variables, shared, imports, own_threads):
+        self.shared, self.imports, self.own_threads = shared, imports, own_threads
         self.statement, self.variables, self.namespace = statement, variables, variables.namespace
         self.stored_before = set(variables.stored)
         self.tracer, self.budget, self.calls = self.on_call, BUDGET, 0
@@ -53,6 +53,8 @@ class Watcher:
             self.has_workers = True
         if scope is self.namespace:
             return self.follow(frame)
+        if self.imports.unread:
+            self.imports.on_call(frame)
         if scope is random.__dict__:
             self.shared.on_random_call(frame)
         elif code.co_name == "<module>":
@@ -90,6 +92,8 @@ class Watcher:
                 self.give_up(frame)
             elif event == "opcode":
                 for action, name, may_be_local in unseen.pop(frame.f_lasti, ()):
+                    if action == IMPORT:
+                        self.imports.note(name)
                     if not may_be_local or own is None or (action == LOAD and not has_key(own, name)):
                         self.variables.note(action, name)
                 if code is self.statement and frame.f_lasti == self.last_offset:
@@ -148,6 +152,8 @@ class Watcher:
                     loaded = variables.before.keys() | vars(builtins).keys()
                 variables.assume(code, loaded, names(code, STORE), stored)
             done |= codes
+        if self.imports.unread:
+            self.imports.assume([*done, *(code for code, _ in self.unwatched)], may_call)
 
 
 def is_deep():
