@@ -143,3 +143,17 @@ def a_module_that_failed_to_load_or_was_unloaded_is_loaded_afresh():
             kernel.run("from config import K")
             kernel.run("import sys; sys.modules.pop('config', None);")
     expect_replayed("K", 22)
+
+
+for loading in [
+    ["import pkg", "import pkg.plugin"],
+    ["import pkg", "import pkg; import pkg.plugin"],
+    ["import pkg; import pkg.plugin"],
+    ["from pkg import K", "from pkg.plugin import K"],
+]:
+    @check
+    def a_submodule_may_change_its_package_as_it_loads():
+        write("pkg/__init__.py", "K = 1")
+        write("pkg/plugin.py", "import pkg; K = pkg.K = 5")
+        record(*loading, "from pkg import K as r")
+        expect_replayed("r", 5)

@@ -37,9 +37,11 @@ class Package:
 class ImportUse:
     def __init__(self, packages, files, variables):
         self.packages, self.files, self.variables = packages, files, variables
-        self.unread = set(packages)  # those from earlier runs, until this one is logged as importing them
+        self.earlier = set(packages)
         self.found = {}  # the state of each that the run has come to, as it was then
-        self.imported, self.altered, self.extended = set(), set(), set()
+        self.imported, self.altered = set(), set()
+        self.settled = set()  # the imports whose reads have been noted
+        self.extended = set()  # those that have gained a submodule since the statement that loaded them
         self.called = {}  # the code of the user's modules and scripts that ran, by its identity
         self.loaded = set()  # in this statement
         self.loading = {}  # by module, a reference that raises an event when it has loaded
@@ -55,7 +57,7 @@ class ImportUse:
         if name in self.packages and name not in self.found:
             if not modules_of(name):  # It failed to load, or has been unloaded.
                 del self.packages[name]
-                self.unread.discard(name)
+                self.earlier.discard(name)
                 return
             if self.take_digests(name):
                 self.packages[name].state = CHANGED
@@ -111,8 +113,9 @@ class ImportUse:
 
     def begin_loading(self, module, name):
         package = self.packages.setdefault(name, Package())
-        if name in self.unread and module not in package.digests:
+        if package.digests and name not in self.loaded and module not in package.digests:
             self.extended.add(name)
+            self.settled.discard(name)
         if name not in self.found:
             self.come_to(name)
         elif not self.is_loading(name) and self.take_digests(name):
@@ -138,9 +141,9 @@ class ImportUse:
             self.on_loaded(module)
         for module in self.variables.imports:
             self.note(module)
-        for name in self.unread & (self.imported | self.extended):
+        for name in self.earlier & (self.imported | self.extended) - self.settled:
             self.import_again(name)
-            self.unread.remove(name)
+            self.settled.add(name)
         for name in self.loaded:
             self.packages[name].sources.update((path, self.files.disk.look(path)) for path in self.files.imported)
         self.loaded, self.variables.imports = set(), set()

@@ -53,7 +53,7 @@ class Watcher:
             self.has_workers = True
         if scope is self.namespace:
             return self.follow(frame)
-        if self.imports.unread:
+        if self.imports.earlier:
             self.imports.on_call(frame)
         if scope is random.__dict__:
             self.shared.on_random_call(frame)
@@ -152,7 +152,7 @@ class Watcher:
                     loaded = variables.before.keys() | vars(builtins).keys()
                 variables.assume(code, loaded, names(code, STORE), stored)
             done |= codes
-        if self.imports.unread:
+        if self.imports.earlier:
             self.imports.assume([*done, *(code for code, _ in self.unwatched)], may_call)
 
 
