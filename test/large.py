@@ -88,3 +88,17 @@ assert output(0, "replay", *choice).count("\nrun(") == RUNS + 1
 output(1, "compare", *choice)
 write_changes_in_place(passes=RUNS // CELLS)
 output(0, "compare", *choice)
+
+# Every cell uses a built-in, which only the newer half of the log lists, and which the first cell now replaces.
+with open("log", "w") as log:
+    for at in range(RUNS // CELLS):
+        defaults = {"defaults": ["len", "sum"]} if at % 2 else {}
+        print(json.dumps({"event": "run", "code": "total = 0", "changes": total}), file=log)
+        for cell in range(CELLS):
+            print(json.dumps({"event": "run", "code": code(cell), "reads": total, "changes": total, **defaults}), file=log)
+    print(json.dumps({"event": "run", "code": "sum = 0", "changes": {"variables": ["sum"]}}), file=log)
+
+output(0, "compare", *choice)
+with open("notebook", "w") as notebook:
+    json.dump({"cells": [{"cell_type": "code", "source": text} for _, text in [("", "sum = 0"), *sources]]}, notebook)
+assert output(3, "compare", *choice).count("would read variable sum from cell 1") == CELLS
