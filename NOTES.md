@@ -1,7 +1,7 @@
 # Notes
 
 ## Open questions
-- **What should `--reuse` do if the replay wouldn't find the version that was read?** The file may have been changed since, or a run that stays may write an older version over it first. The ticket doesn't say, and rule 11 forbids silence. So the runs are left out as you asked, with the caution that any other input gets: that the version is gone, or that the replay overwrites the file. It could instead keep the slow runs, or refuse.
+- **Should the other bugs in REVIEWS.md be fixed, or stay as limits?** Those that no ticket has named are now among README.md's limits, which rules 11 and 15 defer to. Rule 5 doesn't, and it's still broken where README.md says what `compare` can't see, as when a cell above now sets `_`.
 
 ## Rules that must always hold
 1. Every read is tied to the latest earlier write that it could have seen.
@@ -29,6 +29,7 @@
 - Settled by the owner: only a stop is softened by a doubt above it. Other differences that rest on a guess exit with 1, "as far as the log shows".
 - Settled by the owner: starting with a second LOG in one interpreter is refused, and the first goes on.
 - Settled by the owner: "This assumes that" leaves out an input whose version the log shows is gone, whether a run or an outside change replaced it.
+- Settled by the owner: `--reuse` leaves the runs out even if the replay wouldn't find the version that was read. It gives the caution that any other input gets.
 - Settled by the owner: a run doesn't depend on a variable merely because that variable holds a value that the run changed.
 - A name in `holders`, `in_place`, `fixed` or `if_missing` that isn't among its run's changes is damage, and so is one in `in_place` that it didn't read. A holder that no run had set brings the same caution as reading it would.
 - A run that imports a module and assigns into it reads the variables that already held it, since nothing else shows what was assigned earlier.

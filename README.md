@@ -21,9 +21,9 @@ The last one prints, among other things:
 - **The result** is `--file PATH`, `--var NAME`, or `--run N` for what a run displayed. `--after N` takes a file or a variable as it was after run N. `runs` lists the numbers.
 - **`trace` and `replay`** don't need the notebook. With it, they mark the runs whose cells were edited or deleted.
 - **`--reuse PATH`** lets `trace` and `replay` take a file from the disk, and leave out the runs that were needed only to make it, as with `--file clean.csv --reuse staged.csv`. It may be given several times. A run that's needed for anything else stays, even the one that wrote the file. A trace marks a read whose writer was left out as `reused`, and the script lists the file among those that it reads. PATH is named as for `--file`, and is refused if no run in the trace without `--reuse` reads it. The disk isn't looked at, but you get a caution if the log shows that the file has changed since, or that the replay overwrites it. **After either caution the result may differ,** even in a copy of the folder, so drop that `--reuse`.
-- **The script** starts a new interpreter at each restart, and uses IPython if it's installed, so that magics work. A run that failed has to fail in the same way again, and the others have to finish, or the script stops and exits with 1. It writes the files that those runs wrote, so **run it in a copy of the notebook's folder**. A copy doesn't protect a file that a run spelled as `../data/a.csv` or `/p/a.csv`, even if it's in the folder, or one that it reached through a link. You get a caution for each of those that it writes, even if an earlier run opened it. **If recording can't see how a logged file was named, as when a shell command writes it, you always get that caution.** A run that reads by such a name gets the real file too, and not the copy's, with no caution. `howmade` itself runs nothing and changes no file.
+- **The script** starts a new interpreter at each restart, and uses IPython if it's installed, so that magics work. A run that failed has to fail in the same way again, and the others have to finish, or the script stops and exits with 1, as it does if a run ends the interpreter. It writes the files that those runs wrote, so **run it in a copy of the notebook's folder**. A copy doesn't protect a file that a run spelled as `../data/a.csv` or `/p/a.csv`, even if it's in the folder, or one that it reached through a link. You get a caution for each of those that it writes, even if an earlier run opened it. **If recording can't see how a logged file was named, as when a shell command writes it, you always get that caution.** A run that reads by such a name gets the real file too, and not the copy's, with no caution. `howmade` itself runs nothing and changes no file.
 - **A replayed failure** has to match the log's message as well as its kind. Their first lines are compared, without the spaces at their ends. Any two addresses such as `0x7f3a` count as equal, and so do the log's folder and the replay's. The kind is enough for a syntax error, or if the log has no message. **A match doesn't prove that the run got as far** as it did, since a loop can fail with the same words on an earlier item. To waive one run's message, delete `, message='…'` from the end of its step in the script.
-- **`compare`** exits with 0 if the notebook would use the same code and inputs, 1 if it finds a difference, and 3 if the log can't tell, as when a cell has never run on the inputs that it would get. Such a cell doesn't matter below a `--run` result, or below a recorded `--var` that nothing can change in place, such as a string, if no cell down there has a way to set it. If it expects a cell to fail, but the log doesn't show what a cell above it would do, it says that the notebook "may stop", which isn't a difference. It takes the same code with the same inputs to give the same values, so it can't see unseeded random numbers, the clock, or an outside change that isn't in the log yet. Nor can it see that a cell depends on whether two equal values are one object, as `a is b` does, or that moving a cell would bring it a change to a module's own state that it didn't get in the log.
+- **`compare`** exits with 0 if the notebook would use the same code and inputs, 1 if it finds a difference, and 3 if the log can't tell, as when a cell has never run on the inputs that it would get. Such a cell doesn't matter below a `--run` result, or below a recorded `--var` that nothing can change in place, such as a string, if no cell down there has a way to set it. If it expects a cell to fail, but the log doesn't show what a cell above it would do, it says that the notebook "may stop", which isn't a difference. It takes the same code with the same inputs to give the same values, so it can't see unseeded random numbers, the clock, or an outside change that isn't in the log yet. Nor can it see that a cell depends on whether two equal values are one object, as `a is b` does, or that moving a cell would bring it a change to a module's own state that it didn't get in the log, a `_` of your own in place of a displayed value, or a variable that it looked for in vain through `globals()` or in unwatched code.
 - **A change in place** may reach any variable that was made from the same changeable value, as `backup = list(rows)` is from `rows`. If such a variable is used further down, `compare` can't tell, unless the cell has run with that variable there, made by the same cells in the same way. Restarting and running from the top settles it.
 - Every command exits with 2 for a bad argument, log or notebook.
 
@@ -53,24 +53,32 @@ Besides your own variables, a recorded log has these:
 
 A second list of the same rows doubles the first figure. A slow statement also takes about 0.1 s longer, and each logged file is read through at the start and whenever it changes.
 
-**What recording can't see.** A replay that depends on one of these may differ, or stop, with no caution.
-- What a shell command or another process reads, and the files that it writes if they aren't in the log yet. The same goes for a package that opens files from C, as pyarrow and h5py may, apart from sqlite3.
+**What recording can't see.** A replay that depends on one of these may differ, stop or write a real file with no caution, and `compare` may call a notebook the same.
+- What a shell command or another process reads, and the files that it writes if they aren't in the log yet. The same goes for a package that opens files from C, as pyarrow and h5py may, and for a database that sqlite3 attaches.
+- What an open sqlite3 connection reads of another's later writes, and some writes through `mmap`.
+- Who changed a file while a cell was running. That's put down to the cell, even if you edited the file by hand.
+- When a file that's left open is flushed, if no variable leads to it. A replay that has the run which opened a file, but not the one that closed it, may also flush it over a later version.
 - Listing a folder, or asking whether a file exists, as a failed import does.
-- State inside installed packages, such as pyplot's current figure, `%env`, and shared random numbers other than `random`'s and NumPy's. A plain assignment such as `os.environ["A"] = "1"` does count as a change to `os`.
+- State inside installed packages, such as pyplot's current figure, `%env`, `%store`, `%autoreload`, a `__future__` import, a class's list of subclasses, and shared random numbers other than `random`'s and NumPy's. A plain assignment such as `os.environ["A"] = "1"` does count as a change to `os`.
 - A variable that a package looks up by its name, as in a formula or in SQL. `eval`, `globals()`, a magic's `$x` and a query's `@x` are seen.
-- The clock, the network, `input()`, unseeded random numbers, and the order of a set of strings.
+- The clock, the network, `input()`, unseeded random numbers, and the order of a set of strings. A first draw gets no caution if its cell has the word `seed`.
 - The variables that your functions use in a thread which a package starts from C.
-- A variable that's reached through the module `__main__`, or through a `globals()` that's kept inside another value.
-- Code that runs between cells, such as a widget's callback or a thread that's left running, and any files that the starting cell uses above the script. Variables from before the starting cell count as unset, which does bring a caution.
+- A variable that's reached through the module `__main__`, or through a `globals()` that's kept inside another value, or that's used after `%run` of an .ipy file inside the same block.
+- A module of yours that's reached through `sys.modules`, or that unwatched code imports by another name for `import_module`. A change to a very large value in one can be missed too.
+- What a module of yours used or did as it first loaded, such as the working folder or a seed, if a replay has only a later import of it. A replay may also reload an older version of a module that it has just rewritten.
+- Code that runs between cells, such as a widget's callback or a thread that's left running, any files that the starting cell uses above the script, and its changes to `sys.path`. Variables from before the starting cell count as unset, which does bring a caution.
 
-**Where it logs too much.** A statement is watched for its first 200,000 or so steps. After that, and in threads, forked workers, deep recursion or a debugger, code is taken to use every variable, and to import every module of yours, that it could have. A value that can't be inspected, such as a generator, an open file or a connection, counts as changed by any cell that uses it, even to look. A replay then has more runs than it needs, and `compare` may find a difference that doesn't matter. A cell that reads a variable and then sets it anew is taken to have changed the old value in place too, unless that's its last step and the value is small and was unchanged, as in `a = sorted(a)`.
+**Where it logs too much.** A statement is watched for its first 200,000 or so steps. After that, and in threads, forked workers, deep recursion or a debugger, code is taken to use every variable, and to import every module of yours, that it could have. A value that can't be inspected, such as a generator, an open file or a connection, counts as changed by any cell that uses it, even to look. A script that changes your module, even a cache in it, depends on its own earlier runs. A replay then has more runs than it needs, and `compare` may find a difference that doesn't matter. A cell that reads a variable and then sets it anew is taken to have changed the old value in place too, unless that's its last step and the value is small and was unchanged, as in `a = sorted(a)`.
 
 **Older recordings,** made before the log had `holders` and `in_place`, still open and can be continued. Make record.py again first. Their runs keep these faults, and so does a handwritten log without those fields, until you restart and run the notebook from the top:
 - A run may lack what its threads read. A replay can then give another result with no caution, and `compare` can miss a deleted cell.
 - `compare` takes a change in place to reach just the variables that it did in the log, so it can say "same" of a notebook that would also change a backup.
 - A run reads every variable that held what it changed. A replay then has cells that only looked, and `compare` can say that the notebook would stop without one.
 
-A run with no `defaults` can also be called the same below a cell that replaces a built-in or changes the working folder, until its cell is recorded again. Such an older run may also lack the caution that a copy doesn't protect a file, if that was opened by an earlier run, written by a shell command or reached through a link.
+Those made before it had `defaults` keep their answers too, and so these faults, until you do the same:
+- A replay may lack the caution that a copy doesn't protect a file, if that was opened by an earlier run, written by a shell command or reached through a link.
+- A run may lack a module that a script or a function imported again, or a file that was left open. It needs a folder to be absent even with `exist_ok=True`.
+- `compare` can say "same" below a cell that replaces a built-in or changes the working folder.
 
 ## The log
 It has one JSON object on each line, oldest first. You can also write it by hand.
@@ -129,7 +137,7 @@ These jobs are only tested, and the rules below rely on them:
 **Proved of `compare`**
 
 It first works out what each of today's cells would do, from the logged runs of its text. A cell is *in doubt* if those don't settle it. A cell that has finished, but only on other inputs, isn't in doubt.
-- A cell that isn't in doubt either has only comments, or is taken to act like a logged run of its exact text. That run didn't have today's inputs if a cell above sets one of its `defaults`. If that run finished on today's inputs, then every finish on them changed the same things, and only an interruption has stopped the cell on them since. Those finishes may differ in which variables a change in place reached, and in the names of displayed values.
+- A cell that isn't in doubt either has only comments, or is taken to act like a logged run of its exact text. That run didn't have today's inputs if a cell above sets one of its `defaults`. If that run finished on today's inputs, then every finish on them changed the same things, and only an interruption has stopped the cell on them since. Those finishes may differ in which variables a change in place reached, in the names of displayed values, and in the folders that were made if missing.
 - Given what the cells are taken to do, the verdict is "same" exactly if all of these hold:
   - The cell that would make the result has the same text, inputs and outcome as the run that did, all the way back. No cell counts as repeating an interrupted run, or a newly recorded one that read `<module NAME>`. A holder also has to have had the same value before each change.
   - No cell above it is expected to fail.
@@ -137,16 +145,16 @@ It first works out what each of today's cells would do, from the logged runs of 
 - A stop counts as a difference only if no cell above it is in doubt, and as "may stop" only if one is.
 - If no cell would make the result from the same text and inputs, at least one difference is listed.
 
-A cell's inputs here are just those that its logged run lists. Nothing proves that it would use no others in today's order. These parts of `compare` are only tested:
+A cell's inputs here are just those that its logged run lists, as reads or as defaults. Nothing proves that it would use no others in today's order. These parts of `compare` are only tested:
 - Which of today's variables a change in place would reach, and when that puts a cell in doubt.
 - Which results the cells below can't touch.
 - Telling comments from code, numbering displayed values, and matching an older recording's runs with newer ones.
 - That the listed differences are the right ones, and that a cell isn't doubted without need.
 
 **Only tested**
-- A toy interpreter runs random sessions, with and without ids, some with a folder and many spellings of each file, and then their replay scripts and their notebooks. What happens is checked against the replays, inputs, cautions, verdicts, stops and the reads that `compare` blames, for `--file`, `--var`, `--after` and `--run`. Some of its cells depend on their data, some runs fail by chance, and some files change outside. Replays that reuse files are run on the disk that the session left.
+- A toy interpreter runs random sessions, with and without ids, some with a folder and many spellings of each file, and then their replay scripts and their notebooks. What happens is checked against the replays, inputs, cautions, verdicts, stops and the reads that `compare` blames, for `--file`, `--var`, `--after` and `--run`. Some of its cells depend on their data, some runs fail by chance, and some files change outside. Some sessions have a built-in that cells replace. Replays that reuse files are run on the disk that the session left.
 - A second toy has variables that share values, and checks replays and the verdict "same" against what really happens.
 - Example tests cover the command line, the exit codes, reading the notebook, telling comments from code, reading an error's kind, and the wording.
 - Scripts are run in Python, and in IPython if that's installed. There they're checked against random sessions of IPython itself, and with errors under its magics. Random pairs of messages check which failures they go past.
-- The recorder is Python, so nothing about it is proved. It's run in real IPython 8.12 on Python 3.11, on Linux, with the heights example and with cells whose reads and changes are known. Random sessions have to compute the same with and without it, and their replays have to repeat them. So do 55 mixes of threads or processes and ways to use a variable. In random sessions that share rows, a notebook that's called the same has to give the same values, and cells that only looked are deleted. **It hasn't been run under Jupyter's kernel, or with NumPy or pandas,** though it has code for them.
-- Size: the tests use a log of 100,000 runs. By hand, a million runs (330 MB) took 2 to 5 seconds and up to 1.2 GB of memory for each command, or 1.4 GB if each run had files of its own or changed a value in place.
+- The recorder is Python, so nothing about it is proved. It's run in real IPython 8.12 on Python 3.11, on Linux, with the heights example and with cells whose reads and changes are known. Random sessions have to compute the same with and without it, and their replays have to repeat them. So do 55 mixes of threads or processes and ways to use a variable. In random sessions that share rows, a notebook that's called the same has to give the same values, and cells that only looked are deleted. Replays of 20 ways to write a file, by 10 routes, are run in a copy while the real files are watched. Other scripts try many ways to leave a file open, to import a module again, to replace a built-in and to make a folder. **It hasn't been run under Jupyter's kernel, or with NumPy or pandas,** though it has code for them.
+- Size: the tests use a log of 100,000 runs. By hand, a million runs (330 MB) took 3 to 7 seconds and up to 1.5 GB of memory for each command.
