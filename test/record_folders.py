@@ -76,3 +76,11 @@ def a_folder_still_feeds_the_runs_that_need_it_or_fail_for_it():
             ("pathlib.Path('no/such').mkdir(exist_ok=True)", "no/such", ""),
         )
     assert howmade("replay", "log", "--file", "b").stderr == ""
+
+
+@check
+def finding_the_folder_there_depends_on_the_working_folder_as_making_it_does():
+    os.mkdir("sub")
+    cells = ["%cd -q sub", "import os; os.makedirs('out', exist_ok=True)", "r = os.sep"]
+    record(*cells, cells[1])
+    expect_verdict(0, "r", *cells)

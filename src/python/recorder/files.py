@@ -10,6 +10,8 @@ from .disk import inode_of, is_inside, open_for_writing
 
 Outcome = collections.namedtuple("Outcome", "reads changes if_missing unprotected")
 
+FOLDER_MAKERS = (os.makedirs.__code__, pathlib.Path.mkdir.__code__)
+
 
 def is_writable(path):
     if os.path.lexists(path):
@@ -44,7 +46,7 @@ def is_importer(frame):
 
 def mkdir_options(frame):
     """An event doesn't say that a folder may exist already, but the function that raised it does."""
-    return frame.f_locals if frame.f_code in (os.makedirs.__code__, pathlib.Path.mkdir.__code__) else {}
+    return frame.f_locals if frame.f_code in FOLDER_MAKERS else {}
 
 
 def tree(path):
@@ -73,12 +75,13 @@ class FileUse:
         self.imported = set()  # the reads that went into loading the user's modules
         self.created = set()  # These were absent.
         self.if_missing = set()  # the folders among them that could as well have been there
+        self.has_found_folder = False  # whether it would have made one that was there already
         self.protection = Protection(disk)
         self.left_open = {inode for _, inode in open_for_writing()}  # by earlier runs
         self.changed = {}  # the old contents of the files that turn out to differ
 
-    def find(self, spelling, caller, is_write=False):
-        """Returns a file's absolute path if it's the user's, and notes what it holds so far."""
+    def locate(self, spelling, caller, is_write):
+        """Returns a file's absolute path if it's the user's."""
         if caller.f_code.co_name.startswith("_rmtree"):  # Its own event has covered the whole tree.
             return None
         if spelling and "__pycache__" in spelling.split("/"):
@@ -88,11 +91,14 @@ class FileUse:
         except FileNotFoundError:  # The working folder has been removed.
             return None
 
-        if not path or not self.disk.is_mine(path) or self.is_package_setup(path, caller):
-            return None
-        if path not in self.disk.seen:
+        return path if path and self.disk.is_mine(path) and not self.is_package_setup(path, caller) else None
+
+    def find(self, spelling, caller, is_write=False):
+        """The same, and notes what it holds so far."""
+        path = self.locate(spelling, caller, is_write)
+        if path and path not in self.disk.seen:
             self.disk.seen[path] = self.disk.look(path)
-        if is_write:
+        if path and is_write:
             self.protection.on_write(path, spelling)
         return path
 
@@ -157,6 +163,7 @@ class FileUse:
         spelling, options = spelled(name, folder), mkdir_options(caller)
         may_exist = options.get("exist_ok") is True
         if may_exist and os.path.isdir(spelling or ""):
+            self.has_found_folder |= bool(self.locate(spelling, caller, True))
             return
         path = self.find(spelling, caller, True)
         is_absent = path and not os.path.lexists(path)

@@ -111,7 +111,7 @@ class Run:
         variables = self.variables.finish(count, has_failed=error is not None, written=self.files.look_again())
         files = self.files.finish(self.variables.used())
         shared_read, shared_defaults, shared_changed = self.shared.finish(
-            self.logged, self.variables.words(), has_used_files=files.reads or files.changes
+            self.logged, self.variables.words(), files.reads or files.changes or self.files.has_found_folder
         )
         changes = variables.changes | shared_changed | self.imports.finish()
         self.logged |= changes
