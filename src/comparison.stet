@@ -209,6 +209,8 @@ fn first_stop(forecast: Forecast, end: Size) -> Stop? {
 
   history = forecast.history
   for cell, basis in forecast.bases[..end] {
+    invariant every above in 0..cell { not would_stop(forecast, above) }
+
     match basis {
       :same_inputs(run) => if history.runs[run].error is not none {
         return Stop { cell, cause: :failed(run) }
