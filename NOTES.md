@@ -1,7 +1,7 @@
 # Notes
 
 ## Open questions
-- **Should the other bugs in REVIEWS.md be fixed, or stay as limits?** Those that no ticket has named are now among README.md's limits, which rules 11 and 15 defer to. Rule 5 doesn't, and it's still broken where README.md says what `compare` can't see, as when a cell above now sets `_`.
+- **Should the other bugs in REVIEWS.md be fixed, or stay as limits?** Those that can make a replay differ, and that no ticket has named, are among README.md's limits, which rules 11 and 15 defer to. Rule 5 doesn't, and it's still broken where README.md says what `compare` can't see, as when a cell above now sets `_`. So are rule 10, since recording gives up a `lockf` lock, and rule 13, for a look at a networkx graph.
 
 ## Rules that must always hold
 1. Every read is tied to the latest earlier write that it could have seen.
