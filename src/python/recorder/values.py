@@ -144,7 +144,8 @@ class Inspection:
         identities = array.array("q", map(identity, group))
         if self.is_lasting:
             self.summary.update(identities)
-        if not MACHINERY.isdisjoint(map(full_name, about(kind, "__mro__"))):
+        bases = set(map(full_name, about(kind, "__mro__")))
+        if bases & MACHINERY:
             return []
 
         fresh = dict(zip(identities, group))
@@ -163,8 +164,15 @@ class Inspection:
             self.pickled += [value.__reduce_ex__(4) for value in group]
             return []
 
-        # The attributes come first, since asking for a __dict__ can move them into it.
-        return self.attributes(kind, group) + self.contents(kind, native_base(kind), group)
+        attributes = self.attributes(kind, group)  # These come first, since asking for a __dict__ can move them into it.
+        if "logging.Logger" in bases:
+            self.pass_over_level_caches(attributes)
+        return attributes + self.contents(kind, native_base(kind), group)
+
+    def pass_over_level_caches(self, loggers):
+        """Any message may fill a logger's cache. It only repeats the levels, and that of logging.disable()."""
+        self.seen.update(identity(logger.get("_cache")) for logger in loggers)
+        self.add(sys.modules["logging"].root.manager.disable)
 
     def is_mine(self, value):
         """Whether a class or a module is the user's."""
