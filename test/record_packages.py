@@ -53,3 +53,118 @@ def a_plugin_that_changes_its_package_is_needed():
     expect_replayed("r", 5)
     expect_verdict(0, "r", *cells)
     expect_not_same("r", cells[1])
+
+
+SLOW = "for n in range(300_000): abs(n); (lambda: 0)()"
+FILES = {
+    "src#/data.py": "K = 5",
+    "src#/late.py": "import src#\nK = src#.data.K",
+    "src#/tools.py": """
+import src#
+def get(): return src#.data.K
+def get_from(package): return package.data.K
+def get_later():
+    import src# as package
+    return package.data.K
+def get_unless(is_needed):
+    if is_needed: from src#.data import K
+    return src#.data.K
+""",
+    "s#.py": "import src#\nr# = src#.data.K",
+    "slow#.py": f"{SLOW}\nimport src#\nr# = src#.data.K",
+}
+
+# Each is a cell that gets hold of the package, and one that reaches data through it without importing that.
+REACHES = [
+    ("import src#", "r# = src#.data.K"),
+    ("import src# as s#", "r# = s#.data.K"),
+    ("import src#.tools", "r# = src#.data.K"),
+    ("pass", "import src#; r# = src#.data.K; del src#"),
+    ("pass", "if True: import src# as s#; r# = s#.data.K; del s#"),
+    ("import src#", "if not src#.__name__: import src#.data\nr# = src#.data.K"),
+    ("import src#", "if True: r# = src#.data.K; import src#.data"),
+    ("import src#", "r# = getattr(src#, 'DATA'.lower()).K"),
+    ("import src#", "r# = vars(src#)['data'].K"),
+    ("import src#", "r# = src#.__dict__['data'].K"),
+    ("import src#", "r# = int('{0.data.K}'.format(src#))"),
+    ("import src#", "r# = globals()['src#'].data.K"),
+    ("import src#", "r# = eval('src#.data.K')"),
+    ("import src#", "r# = !echo {src#.data.K}\nr# = int(r#[0])"),
+    ("import src#", f"%%time\n{SLOW}\nr# = src#.data.K"),
+    ("import src#; box# = {'it': src#}", "r# = box#['it'].data.K"),
+    ("import src#\ndef f#(): return src#.data.K", "r# = f#()"),
+    ("import src#\ndef f#(package=src#): return package.data.K", "r# = f#()"),
+    ("import src#, multiprocessing.pool as mp", "with mp.ThreadPool(1) as p#: r# = p#.apply(lambda: src#.data.K)"),
+    ("import importlib", "r# = importlib.import_module('src#').data.K"),
+    ("pass", "r# = __import__('src#.tools').data.K"),
+    ("pass", "from src# import *; r# = data.K; del data"),
+    ("pass", "%run s#.py"),
+    ("pass", "%run slow#.py"),
+    ("pass", "from src#.late import K as r#"),
+    ("import src#.tools as t#", "r# = t#.get()"),
+    ("import src#.tools as t#", "r# = t#.src#.data.K"),
+    ("import src#.tools as t#", "r# = (lambda module: module.src#.data.K)(t#)"),
+    ("import src#.tools as t#, src#", "r# = t#.get_from(src#)"),
+    ("from src#.tools import get_later as f#", "r# = f#()"),
+    ("from src#.tools import get_unless as f#", "r# = f#(False)"),
+    ("from src#.tools import get as f#", f"%%time\n{SLOW}\nr# = f#()"),
+]
+
+for has_init, is_held_first in [(True, True), (True, False), (False, True), (False, False)]:
+    @check
+    def the_import_is_needed_however_the_submodule_is_reached():
+        ways = []
+        for number, (hold, reach) in enumerate(REACHES):
+            def fill(text):
+                return text.replace("#", str(number))
+
+            for path, text in {**FILES, **({"src#/__init__.py": ""} if has_init else {})}.items():
+                write(fill(path), fill(text))
+            loading = "from src#.data import K"
+            ways.append([*map(fill, (hold, loading, reach) if is_held_first else (loading, hold, reach))])
+
+        record(*(cell for way in ways for cell in way), f"found = [{', '.join(f'r{n}' for n in range(len(ways)))}]")
+        expect_replayed("found", [5] * len(ways))
+        for number, way in enumerate(ways):
+            loading = way[is_held_first]
+            rest = [cell for cell in way if cell != loading]
+            expect_verdict(0, f"r{number}", *way)
+            expect_not_same(f"r{number}", *rest)
+            expect_not_same(f"r{number}", *rest, loading)
+
+
+# Each is a module that has K, a cell that makes that 5, and what the cell needs in plugin.py.
+CHANGES = [
+    (module, cell, plugin.replace("@", module))
+    for module in ("src#", "src#.config", "config#")
+    for cell, plugin in [
+        ("import src#.plugin", "import @; @.K = 5"),
+        ("from src#.plugin import x", "import @ as it; x = it.K = 5; del it"),
+        ("import src#.main as main#", "from @ import change; change()"),
+        ("from src#.plugin import x; x()", "def x():\n    from @ import change\n    change()"),
+    ]
+]
+
+for start in ["pass", "import @", "from @ import K", "from src#.feat import top"]:
+    @check
+    def a_change_to_my_module_is_needed_wherever_it_is_made():
+        ways = []
+        for number, (module, change, plugin) in enumerate(CHANGES):
+            def fill(text):
+                return text.replace("@", module).replace("#", str(number))
+
+            config = "K = 1\ndef change():\n    global K\n    K = 5"
+            files = {"__init__": config, "config": config, "plugin": plugin, "main": "from . import plugin"}
+            for name, text in {**files, "feat": "import @\ndef top(): return @.K", "../config#": config}.items():
+                write(fill(f"src#/{name}.py"), fill(text))
+            uses = ["from @ import K as a#", "import @; b# = @.K", "from src#.feat import top; c# = top()"]
+            ways.append([*map(fill, [start, change, *uses, "r# = [a#, b#, c#]"])])
+
+        record(*(cell for way in ways for cell in way))
+        for number, way in enumerate(ways):
+            expect_verdict(0, f"r{number}", *way)
+            for result in "abc":
+                assert f"| {way[1]}\n" in howmade("trace", "log", "--var", f"{result}{number}").stdout, (result, way)
+                expect_not_same(f"{result}{number}", way[0], *way[2:])
+        record(*(cell for way in ways for cell in way), f"found = [{', '.join(f'r{n}' for n in range(len(ways)))}]")
+        expect_replayed("found", [[5] * 3] * len(ways))
