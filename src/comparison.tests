@@ -280,3 +280,17 @@ test "a cell with new inputs doesn't matter below a fixed variable that it can't
   expect compare_in(history, notebook_of([load, clean, total, peek]), choice).verdict() == verdict
   expect compare_in(history, notebook_of([load, clean, peek, total]), choice).verdict() == :unknown
 }
+
+test "a submodule's import is missed if it's gone, but no cell is said to stop for lack of it" {
+  marker = Name { kind: :variable, text: "<import of src.data>" }
+  (loads, reaches) = ("loads: -> load", "reaches: -> o.csv")
+  var history = History.new()
+  history.add(run_of(loads))  // This one does the same, though the log has no marker for it.
+  history.add(Run { ..run_of(loads), changes: [marker, name("load")] })
+  history.add(Run { ..run_of(reaches), reads: [marker] })
+
+  choice: plan.Choice = :value(name("o.csv"), none)
+  expect compare_in(history, notebook_of([loads, reaches]), choice).verdict() == :same
+  expect compare_in(history, notebook_of([reaches]), choice).differences
+    == [:removed(1), :other_input(OtherInput { run: 2, cell: 0, name: marker, then: 1, now: none })]
+}

@@ -24,8 +24,12 @@ pub fn Name.is_outside_folder(self) -> Bool {
 pub fn Name.is_shared_state(self) -> Bool {
   @kind == :variable
     and (@text is "<random>" | "<numpy.random>" | "<cwd>" | "<sys.path>"
-      or @text.starts_with("<state of "))
+      or @text.starts_with("<state of ")
+      or @is_for_import())
 }
+
+// Whether this is the recorder's name for having imported a submodule, such as <import of a.b>.
+fn Name.is_for_import(self) -> Bool { @kind == :variable and @text.starts_with("<import of ") }
 
 // Whether IPython may keep a displayed value under this name, as it does under _ and _5.
 fn Name.is_for_display(self) -> Bool {
@@ -102,7 +106,11 @@ fn Run.display_count(self) -> Str? {
 // The run's own changes, apart from those that may be different the next time.
 pub fn Run.effects(self) -> List<Name> {
   (optional, has_display) = (Set.of(@if_missing), @display_count() is not none)
-  @own_changes().filter(name => not (optional.has(name) or (has_display and name.is_for_display())))
+  @own_changes().filter(
+    name => not (optional.has(name)
+      or name.is_for_import()
+      or (has_display and name.is_for_display()))
+  )
 }
 
 // Whether `like` changed a value in place, and the two runs' effects differ only in variables that

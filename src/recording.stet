@@ -12,6 +12,8 @@ const displays: Str = embed "python/recorder/displays.py"
 const variables: Str = embed "python/recorder/variables.py"
 const watcher: Str = embed "python/recorder/watcher.py"
 const shared: Str = embed "python/recorder/shared.py"
+const own_modules: Str = embed "python/recorder/modules.py"
+const loads: Str = embed "python/recorder/loads.py"
 const imports: Str = embed "python/recorder/imports.py"
 const run: Str = embed "python/recorder/run.py"
 const recorder: Str = embed "python/recorder/recorder.py"
@@ -28,6 +30,8 @@ const modules: List<(Str, Str)> = [
   ("variables", variables),
   ("watcher", watcher),
   ("shared", shared),
+  ("modules", own_modules),
+  ("loads", loads),
   ("imports", imports),
   ("run", run),
   ("recorder", recorder),

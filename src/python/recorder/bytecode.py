@@ -3,15 +3,19 @@ import collections, dis, functools, inspect, re, types
 
 LOAD, STORE, DELETE = "load", "store", "delete"
 MENTION = "mention"  # It may be looked up by its name in a string.
-IMPORT = "import"  # The name is a module's, or one of the two below.
+IMPORT = "import"  # The name is an Import.
 IMPORT_BY_CALL = "import by call"  # The same for import_module, whose calls are seen if they're watched.
-OWN_PACKAGE, ANY_MODULE = "", "*"  # for a relative import, and for a name that's worked out
 ASSIGN_INTO = "assign into"  # as in name.a.b = 1 or name.a["b"] = 1
 LOAD_ALL = "load all"
 STORE_ALL = "store all"  # The name is a module's, as in `from name import *`.
 
 # In a class's body, or under exec, a name may belong to the frame and not to the notebook.
 Use = collections.namedtuple("Use", "action name may_be_local", defaults=[False])
+
+# A relative module keeps its dots. The item is what follows `from module import`, if anything.
+Import = collections.namedtuple("Import", "module item", defaults=[None])
+ANY_MODULE = "*"  # for a name that's worked out
+STAR, WHOLE = "*", ""  # The second is the item of a call, which returns the module itself.
 
 IMPORTERS = {"__import__": IMPORT, "import_module": IMPORT_BY_CALL}
 ACTIONS = {"LOAD": LOAD, "STORE": STORE, "DELETE": DELETE}
@@ -64,12 +68,17 @@ def uses(code):
         elif step.opname == "LOAD_CONST" and mention and isinstance(step.argval, str):
             here += [Use(MENTION, name) for name in re.findall(mention, step.argval)]
         elif step.opname == "IMPORT_NAME":
-            module = OWN_PACKAGE if steps[at - 2][1].argval else step.argval  # That's its number of dots.
-            here.append(Use(IMPORT, module))
+            dots, items = (earlier.argval for _, earlier in steps[at - 2:at])
+            module = "." * dots + step.argval
+            here += [Use(IMPORT, Import(module, item)) for item in items or [None]]
+            if not items and "." in module and ahead[0].opname != "IMPORT_FROM":  # It sets the package's variable.
+                here.append(Use(IMPORT, Import(module.partition(".")[0])))
         elif step.opname == "IMPORT_STAR" or step.argrepr == "INTRINSIC_IMPORT_STAR":
             here.append(Use(STORE_ALL, module))
         if verb == "LOAD" and scope in ("NAME", "GLOBAL", "ATTR", "METHOD") and step.argval in IMPORTERS:
-            here.append(Use(IMPORTERS[step.argval], module_named(ahead)))
+            called = module_named(ahead)
+            returned = called.partition(".")[0] if step.argval == "__import__" else called
+            here += [Use(IMPORTERS[step.argval], wanted) for wanted in (Import(called), Import(returned, WHOLE))]
         if here:
             found[offset] = here
     return found
@@ -95,6 +104,11 @@ def module_named(ahead):
 
 def names(code, *actions):
     return {use.name for found in uses(code).values() for use in found if use.action in actions}
+
+
+def imports_in(code, *actions):
+    """In order."""
+    return [use.name for found in uses(code).values() for use in found if use.action in actions]
 
 
 def last_store(code):
@@ -139,6 +153,25 @@ def successors(code):
         elif not step.opname.startswith(("JUMP_FORWARD", "JUMP_BACKWARD", "RAISE", "RERAISE")):
             found[offset].append(following)
     return found
+
+
+@functools.lru_cache(maxsize=256)
+def imports_before(code):
+    """Maps each offset to the imports that are on every way to it. None stands for returning."""
+    after, found, waiting = successors(code), {0: frozenset()}, [0]
+    while waiting:
+        done = found[offset := waiting.pop()]
+        if made := [use.name for use in uses(code).get(offset, ()) if use.action == IMPORT]:
+            done = done.union(made)
+        for following in after.get(offset, ()):
+            if following not in found or not found[following] <= done:
+                found[following] = found[following] & done if following in found else done
+                waiting.append(following)
+    return found
+
+
+def sure_imports(code):
+    return imports_before(code).get(None, ())
 
 
 def needed_from(code, start):

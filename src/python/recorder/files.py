@@ -72,7 +72,7 @@ class FileUse:
         self.disk = disk
         self.reads, self.changes = set(), set()  # absolute paths
         self.replaced = set()  # Nothing is left of what these held before the run.
-        self.imported = set()  # the reads that went into loading the user's modules
+        self.imported = []  # the reads that went into loading the user's modules, in order
         self.created = set()  # These were absent.
         self.if_missing = set()  # the folders among them that could as well have been there
         self.has_found_folder = False  # whether it would have made one that was there already
@@ -136,7 +136,7 @@ class FileUse:
             self.read(path)
             module = module_being_run(caller)
             if is_importer(caller) or (module and not self.disk.is_installed(module)):
-                self.imported.add(path)
+                self.imported.append(path)
             if can_write and flags & os.O_APPEND:
                 self.changes.add(path)
 

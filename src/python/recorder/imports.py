@@ -1,179 +1,170 @@
-"""The user's own modules. Python loads one once, but a replay may leave out the run that did.
+"""The user's modules that one run imports. Python loads one once, but a replay may leave out the run that did."""
+import collections, functools
 
-They're followed by package, which for most is a single module.
-"""
-import functools, importlib, sys, weakref
+from .bytecode import ANY_MODULE, IMPORT, IMPORT_BY_CALL, WHOLE, Import, imports_in, nested, sure_imports
+from .loads import IMPORTER, LoadUse, names_of
+from .modules import AS_LOADED, absolute, import_of, is_package, scope_named, state_of, top_of
+from .values import identity
 
-from .bytecode import ANY_MODULE, IMPORT, IMPORT_BY_CALL, OWN_PACKAGE, names, nested
-from .values import identity, scope_of
-
-IMPORTER = vars(importlib._bootstrap)
-LOADED_EVENT = "howmade.loaded"
-
-# What a run that imports a package again depends on: its files, the log's <state of NAME>, or its variables.
-AS_LOADED, LOGGED, CHANGED = "as loaded", "logged", "changed"
-
-
-def package_of(name):
-    return name.partition(".")[0]
-
-
-def modules_of(package):
-    return {name: module for name, module in list(sys.modules.items()) if package_of(name) == package}
-
-
-def scopes_of(package):
-    return {identity(scope_of(module)) for module in modules_of(package).values()}
-
-
-class Package:
-    def __init__(self):
-        self.sources = {}  # the files that loading it read, with their contents then
-        self.code = {}  # its modules' own, by their files
-        self.digests = {}  # of its modules, when they were last looked at
-        self.state = AS_LOADED
+# An import that the run made, or may have made, in loading the modules in `loaders`.
+Note = collections.namedtuple("Note", "wanted is_sure loaders")
 
 
 class ImportUse:
-    def __init__(self, packages, files, variables):
-        self.packages, self.files, self.variables = packages, files, variables
-        self.earlier = set(packages)
-        self.found = {}  # the state of each that the run has come to, as it was then
-        self.imported, self.altered = set(), set()
-        self.settled = set()  # the imports whose reads have been noted
-        self.extended = set()  # those that have gained a submodule since the statement that loaded them
+    def __init__(self, modules, files, variables):
+        self.modules, self.files, self.variables = modules, files, variables
+        self.loads = LoadUse(modules, files, variables)
+        self.notes = {}  # in this statement, in order
+        self.taken = set()  # the modules whose values the run may have taken
+        self.sure = set()  # those that a replay of it would import
+        self.reads = set()
+        self.has_searched = False  # whether a replay of it would look for one
         self.called = {}  # the code of the user's modules and scripts that ran, by its identity
-        self.loaded = set()  # in this statement
-        self.loading = {}  # by module, a reference that raises an event when it has loaded
+        self.followed = set()  # the same identities, since the statement or the latest module began
+        self.look = functools.cache(files.disk.look)  # as files are when a statement ends
 
-    def take_digests(self, name):
-        """Returns whether one of the package's modules has changed since the last time."""
-        package, snapshot = self.packages[name], self.variables.variables.snapshot
-        old, package.digests = package.digests, {key: snapshot(module).digest for key, module in modules_of(name).items()}
-        return not old.items() <= package.digests.items()
+    def note(self, wanted, is_sure, loaders=None):
+        for name in list(self.modules) if wanted.module == ANY_MODULE else [wanted.module]:
+            self.loads.come_to(top_of(name))
+        loaders = tuple(self.loads.loading if loaders is None else loaders)
+        self.notes[Note(wanted, is_sure and wanted.module != ANY_MODULE, loaders)] = None
 
-    def come_to(self, name):
-        """The sooner the better, since the run may go on to change the package, or to undo a change."""
-        if name in self.packages and name not in self.found:
-            if not modules_of(name):  # It failed to load, or has been unloaded.
-                del self.packages[name]
-                self.earlier.discard(name)
-                return
-            if self.take_digests(name):
-                self.packages[name].state = CHANGED
-            self.found[name] = self.packages[name].state
-
-    def note(self, module):
-        for name in list(self.packages) if module == ANY_MODULE else [package_of(module)]:
-            self.come_to(name)
-            self.imported.add(name)
-
-    def note_code(self, code, *actions):
-        for module in names(code, *actions):
-            if module == OWN_PACKAGE:
-                for name in [name for name, package in list(self.packages.items()) if code.co_filename in package.code]:
-                    self.note(name)
-            else:
-                self.note(module)
+    def note_code(self, code, scope):
+        """Takes in code that has begun to run."""
+        for wanted in imports_in(code, IMPORT):
+            self.note(absolute(wanted, scope.get("__package__")), wanted in sure_imports(code))
 
     def on_call(self, frame):
         """Python has no event for importing a module that it has loaded, so this goes by the code that runs."""
         code = frame.f_code
         if frame.f_globals is IMPORTER:
-            if code.co_name == "_find_and_load":
-                self.note(frame.f_locals["name"])
-        elif identity(code) not in self.called and not self.variables.variables.is_installed(code.co_filename):
+            if code.co_name == "_gcd_import" and frame.f_back.f_code.co_name in ("import_module", "__import__"):
+                if type(name := frame.f_locals["name"]) is str:
+                    self.note(absolute(Import("." * frame.f_locals["level"] + name, WHOLE), frame.f_locals["package"]), True)
+        elif identity(code) not in self.followed and not self.variables.variables.is_installed(code.co_filename):
             if not code.co_filename.startswith(("<frozen ", "<howmade ")):
+                self.followed.add(identity(code))
                 self.called[identity(code)] = code
-                self.note_code(code, IMPORT)
-
-    def assume(self, codes, may_call):
-        """Takes in code that wasn't watched, and the functions of the user's modules that it may have called."""
-        codes, done = [*codes], set()
-        if may_call:
-            codes += [*self.called.values(), *(code for used in self.variables.used() for code in used.other_functions)]
-        while codes:
-            for inner in nested(codes.pop()):
-                self.note_code(inner, IMPORT, IMPORT_BY_CALL)
-            for name in self.imported.intersection(self.packages) - done if may_call else ():
-                codes += self.packages[name].code.values()
-                done.add(name)
-
-    def is_edited(self, name):
-        return any(self.files.disk.look(path) != contents for path, contents in self.packages[name].sources.items())
+                self.note_code(code, frame.f_globals)
 
     def on_load(self, code):
-        for key, module in list(sys.modules.items()):
-            if scope_of(module).get("__file__") == code.co_filename:
-                self.begin_loading(key, package_of(key))
-                self.packages[package_of(key)].code[code.co_filename] = code
+        for name in names_of(code):
+            self.loads.begin(name, code)
+            self.note_code(code, scope_named(name))
+        self.followed = {identity(code)}
+        for wanted in (wanted for inner in nested(code) for wanted in imports_in(inner, IMPORT)):
+            self.loads.come_to(top_of(wanted.module))
+            self.variables.imports.add(wanted.module)
+
+    def on_loaded(self, name):
+        if name in self.loads.loading:
+            module = self.loads.loads[-1].loaded[name]
+            for note in self.notes:
+                if name in note.loaders:
+                    module.takes |= (named := self.modules.named_by(note.wanted) - {name})
+                    module.imports |= named if note.is_sure else set()
+            self.loads.end(name)
+
+    def loaded(self):
+        """In this statement."""
+        return {name: module for load in self.loads.loads for name, module in load.loaded.items()}
+
+    def assume(self, begun, codes, may_call):
+        """Takes in code that wasn't watched, and the functions of the user's modules that it may have called."""
+        for code in begun:
+            self.note_code(code, {})
+        if may_call:
+            codes = [*codes, *self.called.values(), *(code for used in self.variables.used() for code in used.other_functions)]
+        for code in [*begun, *codes]:
+            self.assume_code(code, ())
+
+        taken = self.taken.union(*(self.modules.named_by(note.wanted) for note in self.notes)) if may_call else ()
+        loaders = {name: [] for name in self.modules.callable_from(self.modules.in_hand_with(taken))}
+        for loader in self.loaded() if begun or codes else ():
+            for name in self.modules.callable_from([loader]):
+                loaders.setdefault(name, []).append(loader)
+        for name, code in [(name, self.modules[name].code) for name in loaders if self.modules[name].code]:
+            self.assume_code(code, loaders[name])
+
+    def assume_code(self, code, loaders):
+        package = self.modules.scope_for(code).get("__package__")
         for inner in nested(code):
-            self.note_code(inner, IMPORT)
-            self.variables.imports |= names(inner, IMPORT)
-
-    def begin_loading(self, module, name):
-        package = self.packages.setdefault(name, Package())
-        if package.digests and name not in self.loaded and module not in package.digests:
-            self.extended.add(name)
-            self.settled.discard(name)
-        if name not in self.found:
-            self.come_to(name)
-        elif not self.is_loading(name) and self.take_digests(name):
-            self.altered.add(name)
-        if package.state == AS_LOADED and self.is_edited(name):
-            package.state = self.found[name] = CHANGED
-
-        # Python drops a module's lock once it has loaded. What the statement does after that is a change.
-        lock = IMPORTER["_module_locks"].get(module, lambda: None)()
-        self.loading[module] = lock and weakref.ref(lock, functools.partial(sys.audit, LOADED_EVENT, module))
-        self.loaded.add(name)
-
-    def is_loading(self, name):
-        return name in map(package_of, self.loading)
-
-    def on_loaded(self, module):
-        self.loading.pop(module, None)
-        if (name := package_of(module)) in self.packages and not self.is_loading(name):
-            self.take_digests(name)
+            for wanted in imports_in(inner, IMPORT, IMPORT_BY_CALL):
+                self.note(absolute(wanted, package), False, loaders)
 
     def end_statement(self):
-        for module in list(self.loading):
-            self.on_loaded(module)
-        for module in self.variables.imports:
-            self.note(module)
-        for name in self.earlier & (self.imported | self.extended) - self.settled:
-            self.import_again(name)
-            self.settled.add(name)
-        for name in self.loaded:
-            self.packages[name].sources.update((path, self.files.disk.look(path)) for path in self.files.imported)
-        self.loaded, self.variables.imports = set(), set()
+        for name in reversed(list(self.loads.loading)):
+            self.on_loaded(name)
+        for name in filter(is_package, {note.wanted.module for note in self.notes} - self.modules.keys()):
+            self.loads.altered |= self.loads.look_at(top_of(name))
 
-    def import_again(self, name):
-        package, scopes = self.packages[name], scopes_of(name)
-        if self.found[name] == AS_LOADED and self.is_edited(name):
-            package.state = self.found[name] = CHANGED
+        self.look.cache_clear()
+        loaded = self.loaded()
+        for note in self.notes:
+            named = self.modules.named_by(note.wanted)
+            for loader in note.loaders:
+                loaded[loader].takes |= named - {loader}
+            if note.is_sure:
+                self.make_sure(named)
+            for name in named:
+                self.take(name)
+        for load in self.loads.loads:
+            self.loads.settle(load)
+            for name in load.changed:
+                self.take(name)
+        for name in self.modules.used_by(loaded.values()) - loaded.keys() - self.loads.new:
+            self.read_files(name)
+        self.sure |= self.modules.imported_with(loaded)
+        self.notes, self.followed, self.loads.loads, self.variables.imports = {}, set(), [], set()
 
-        holders = set()
-        if self.found[name] == CHANGED or name in self.extended:  # A new submodule may build on the others.
-            holders = {holder for holder, old in self.variables.before.items() if not scopes.isdisjoint(old.parts)}
-        if self.found[name] == LOGGED:
-            self.variables.reads.add(f"<state of {name}>")
-        elif holders or self.found[name] == CHANGED:
-            # Loading it afresh won't do. If no variable leads to it, a name that's unset brings a caution.
-            self.variables.reads |= holders or {f"<module {name}>"}
+    def make_sure(self, named):
+        imported = self.modules.imported_with(named) - self.sure
+        self.sure |= imported
+        for module in [module for name, module in self.modules.items() if name in imported and module.load]:
+            if not module.is_edited(self.look):
+                self.reads |= self.loads.repeat(module.load)
+
+    def take(self, name):
+        if name in self.taken:
+            return
+        self.taken.add(name)
+        self.loads.come_to(top_of(name))
+        self.reads.update(*map(self.loads.state_reads, self.modules.in_hand_with([name])))
+        if name in self.modules.keys() - self.loads.new:
+            if self.loads.state(name) == AS_LOADED:
+                self.read_files(name)
+            if not self.is_as_loaded(name):
+                self.reads |= import_of(name)
+
+    def read_files(self, name):
+        if self.modules[name].is_edited(self.look):
+            self.reads |= self.loads.holders_of(name)
         else:
-            for path in package.sources:
+            self.has_searched = True
+            for path in self.modules[name].sources:
                 self.files.read(path)
-                self.files.imported.add(path)
+
+    def is_as_loaded(self, name):
+        """Whether a replay may load it at this run, and not before those that changed it or what it used."""
+        if name in self.loads.new or (name in self.loads.logged and self.loads.state(name) == AS_LOADED):
+            return True
+        used = self.modules.closure([name], lambda module: module.takes)
+        return not self.modules[name].causes and all(self.loads.state(each) == AS_LOADED for each in used)
+
+    def look_again(self, has_failed):
+        """This comes before the run's variables are looked at."""
+        self.loads.look_again(self.sure | self.modules.imported_with(self.taken))
+        for name in list(self.loads.altered):
+            self.take(name)
+        if has_failed:  # It may have stopped short of an import.
+            self.sure = set()
+            self.reads |= set(map(state_of, self.loads.logged)) & self.variables.variables.logged
+        self.has_searched |= bool(self.loads.new)
+        self.variables.reads |= self.reads
 
     def finish(self):
-        """Returns a name for each package that the run has changed, unless a variable shows that."""
-        changes = set()
-        for name in self.found:
-            if self.take_digests(name) or name in self.altered | self.extended:
-                scopes, values = scopes_of(name), set(self.variables.variables.snapshots.values())
-                is_held = any(len(scopes.intersection(value.parts)) == len(scopes) for value in values)
-                self.packages[name].state = CHANGED if is_held else LOGGED
-                if not is_held:
-                    changes.add(f"<state of {name}>")
-        return changes
+        """Returns the defaults and the changes."""
+        modules, in_hand = self.modules, self.modules.in_hand_with(self.taken)
+        held = modules.keys() & in_hand.union(*(modules[name].holds for name in in_hand))
+        imported = set().union(*map(import_of, filter(self.is_as_loaded, modules.keys() & (self.sure | self.loads.new))))
+        return set(map(state_of, held)) - self.variables.variables.logged, self.loads.finish() | (imported - self.reads)

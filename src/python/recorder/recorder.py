@@ -3,6 +3,7 @@ import contextlib, functools, os, sys, threading
 
 from .disk import Disk
 from .logfile import Log, Trouble
+from .modules import Modules
 from .run import EVENTS, Run, describe
 from .variables import Variables
 
@@ -34,7 +35,6 @@ class Recorder:
         self.shell, self.log = shell, log
         self.run = None
         self.has_stopped = False
-        self.packages = {}  # the user's own, by name
         self.own_threads = set(threading.enumerate())  # the interpreter's, which run none of the user's code
         self.lock = threading.RLock()  # A cell's threads open files too.
         self.is_in_event = False  # So does the recorder.
@@ -42,6 +42,7 @@ class Recorder:
             self.disk = Disk(log, shell.profile_dir.location)
             self.disk.log_outside_changes()
             self.variables = Variables(shell, self.disk)
+            self.modules = Modules(self.variables)
             self.attach()
             if cells := self.running_cells():
                 self.begin(cells[-1])
@@ -126,7 +127,7 @@ class Recorder:
             raise Trouble("the last run's end wasn't reported")
         self.disk.log_outside_changes()
         self.disk.note_text(cell.raw_cell)
-        self.run = Run(cell, self.disk, self.variables, self.packages, self.own_threads)
+        self.run = Run(cell, self.disk, self.variables, self.modules, self.own_threads)
 
     def end(self, result):
         with self.lock:

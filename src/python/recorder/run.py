@@ -1,9 +1,10 @@
 """One run, from its first statement to its entry in the log."""
 import ast, contextlib, os, re
 
-from .bytecode import LOAD, MENTION
+from .bytecode import LOAD, MENTION, Import
 from .files import FileUse, is_importer, spelled
-from .imports import LOADED_EVENT, ImportUse
+from .imports import ImportUse
+from .loads import LOADED_EVENT
 from .logfile import Log, Trouble
 from .shared import CWD, CWD_EVENTS, PATH, SharedUse
 from .variables import VariableUse, is_name
@@ -33,11 +34,11 @@ def listed(**kinds):
 
 
 class Run:
-    def __init__(self, cell, disk, variables, packages, own_threads):
+    def __init__(self, cell, disk, variables, modules, own_threads):
         self.cell, self.own_threads = cell, own_threads
         self.files = FileUse(disk)
         self.variables = VariableUse(variables)
-        self.imports = ImportUse(packages, self.files, self.variables)
+        self.imports = ImportUse(modules, self.files, self.variables)
         self.shared = SharedUse(disk)
         self.logged = variables.logged
         self.watcher = None
@@ -78,7 +79,7 @@ class Run:
             if args[0] == "__main__":
                 self.variables.note(LOAD, args[1].partition(".")[0])
             else:
-                self.imports.note(args[0])
+                self.imports.note(Import(args[0], args[1].partition(".")[0]), is_sure=True)
         else:
             FileUse.HANDLERS[event](self.files, caller, *args)
 
@@ -86,8 +87,6 @@ class Run:
         if self.watcher:
             self.watcher.finish()
             self.imports.end_statement()
-        if self.files.imported:
-            self.shared.reads.add(PATH)
 
     def catch_up(self, shell):
         """The starting cell was already running, so what it has done is worked out from its text."""
@@ -108,12 +107,16 @@ class Run:
         if type(error) is NameError and self.watcher and (self.watcher.unwatched or self.watcher.has_workers):
             self.variables.note(LOAD, error.name)
 
+        self.imports.look_again(has_failed=error is not None)
+        if self.files.imported or self.imports.has_searched:
+            self.shared.reads |= {CWD, PATH}
         variables = self.variables.finish(count, has_failed=error is not None, written=self.files.look_again())
         files = self.files.finish(self.variables.used())
         shared_read, shared_defaults, shared_changed = self.shared.finish(
             self.logged, self.variables.words(), files.reads or files.changes or self.files.has_found_folder
         )
-        changes = variables.changes | shared_changed | self.imports.finish()
+        import_defaults, import_changes = self.imports.finish()
+        changes = variables.changes | shared_changed | import_changes
         self.logged |= changes
         entry = {
             "event": "run",
@@ -129,7 +132,7 @@ class Run:
             "error": None if error is None else describe(error),
         }
         entry = {field: value for field, value in entry.items() if value}
-        entry["defaults"] = sorted(filter(is_name, variables.defaults | shared_defaults))
+        entry["defaults"] = sorted(filter(is_name, variables.defaults | shared_defaults | import_defaults))
         if variables.could_set is not None:
             entry["could_set"] = sorted(filter(is_name, variables.could_set))
         return entry

@@ -33,7 +33,7 @@ CONSTANTS = set("""
 # These lead into the interpreter, whose state changes with every run.
 MACHINERY = set("""
     frame traceback logging.Manager traitlets.config.configurable.Configurable ipykernel.iostream.OutStream
-    _frozen_importlib.ModuleSpec
+    _frozen_importlib.ModuleSpec _frozen_importlib_external._NamespacePath
 """.split())
 
 # Their values fill caches when they're merely looked at, and leave those out of what they pickle.
@@ -44,6 +44,15 @@ CACHING_PACKAGES = ("pathlib.", "pandas.", "pyarrow.")
 def scope_of(module):
     """Unlike vars(), this doesn't wake a module that loads lazily."""
     return object.__getattribute__(module, "__dict__") if issubclass(type(module), types.ModuleType) else {}
+
+
+def is_my_scope(scope, is_installed):
+    path, folders = scope.get("__file__"), scope.get("__path__")
+    if type(path) is str:
+        return not is_installed(path)
+    if full_name(type(folders)) == "_frozen_importlib_external._NamespacePath":  # It has no __init__.py.
+        return not all(map(is_installed, folders._path))
+    return scope.get("__name__") in (None, "__main__")
 
 
 def full_name(kind):
@@ -78,7 +87,9 @@ def by_type(values):
 
 
 class Snapshot:
-    def __init__(self, value, namespace, is_installed):
+    """`stand_ins` has dicts to go through in place of others, by the others' identities."""
+
+    def __init__(self, value, namespace, is_installed, stand_ins):
         self.identity = identity(value)
         self.size = 0
         self.parts = array.array("q")  # the identities of all that could change in it
@@ -86,8 +97,9 @@ class Snapshot:
         self.constants = []  # These are kept, so that no other value can be given one's identity.
         self.functions = {}  # the code of the notebook's functions that it holds, by its identity
         self.other_functions = []  # that of the functions of the user's modules and scripts
+        self.modules = set()  # the names of the user's modules that it leads to
         self.readable, self.writable = set(), set()  # the inodes of the files that it has open
-        self.digest = Inspection(self, namespace, is_installed).digest_of(value)
+        self.digest = Inspection(self, namespace, is_installed, stand_ins).digest_of(value)
 
     def is_fixed(self):
         """Whether it has nothing that could be changed in place, apart from installed packages."""
@@ -97,8 +109,8 @@ class Snapshot:
 class Inspection:
     """Goes through a value a level at a time, so that the loops over a million rows run in C."""
 
-    def __init__(self, snapshot, namespace, is_installed):
-        self.snapshot, self.namespace, self.is_installed = snapshot, namespace, is_installed
+    def __init__(self, snapshot, namespace, is_installed, stand_ins):
+        self.snapshot, self.namespace, self.is_installed, self.stand_ins = snapshot, namespace, is_installed, stand_ins
         self.summary = hashlib.sha256()
         self.pickled = []
         shared = [namespace, vars(builtins), sys.modules, sys.__stdout__, sys.__stderr__, random.random.__self__]
@@ -156,6 +168,10 @@ class Inspection:
             fresh = {key: value for key, value in fresh.items() if self.is_mine(value)}
         if kind is not tuple:
             self.snapshot.parts.extend(fresh)
+        if issubclass(kind, types.ModuleType):
+            for module in fresh.values():
+                self.come_to(scope_of(module))
+        fresh.update((key, stand_in) for key, stand_in in self.stand_ins.items() if key in fresh)
 
         group = list(fresh.values())
         if not group:
@@ -179,11 +195,11 @@ class Inspection:
         if issubclass(type(value), type):
             name = about(value, "__module__")
             return name == "__main__" or (name in sys.modules and self.is_mine(sys.modules[name]))
-        return self.is_my_scope(scope_of(value))
+        return is_my_scope(scope_of(value), self.is_installed)
 
-    def is_my_scope(self, scope):
-        path = scope.get("__file__")
-        return not self.is_installed(path) if type(path) is str else scope.get("__name__") in (None, "__main__")
+    def come_to(self, scope):
+        if type(name := scope.get("__name__")) is str:
+            self.snapshot.modules.add(name)
 
     def attributes(self, kind, group):
         for base in () if issubclass(kind, type) else about(kind, "__mro__"):
@@ -220,11 +236,12 @@ class Inspection:
             case "int" | "float" | "complex" | "str" | "bytes":
                 return native.__getnewargs__(value)
             case "function":
-                scope = value.__globals__ if self.is_my_scope(value.__globals__) else None
+                scope = value.__globals__ if is_my_scope(value.__globals__, self.is_installed) else None
                 if value.__globals__ is self.namespace:
                     self.snapshot.functions[identity(value.__code__)] = value.__code__
                 elif scope is not None:
                     self.snapshot.other_functions.append(value.__code__)
+                    self.come_to(scope)
                 return [value.__code__, value.__defaults__, value.__kwdefaults__, value.__closure__, scope]
             case "bytearray" | "array.array":
                 return self.add_buffer(value)

@@ -54,8 +54,8 @@ class Variables:
                 taken[identity(value)] = self.snapshot(value)
         self.snapshots = {name: taken[identity(value)] for name, value in values.items()}
 
-    def snapshot(self, value):
-        return Snapshot(value, self.namespace, self.is_installed)
+    def snapshot(self, value, stand_ins=None):
+        return Snapshot(value, self.namespace, self.is_installed, stand_ins or {})
 
     def current(self):
         return {name: value for name, value in list(self.namespace.items()) if self.is_mine(name, value)}
@@ -95,7 +95,7 @@ class VariableUse:
             if issubclass(type(value := self.namespace.get(name)), types.ModuleType):
                 self.configured.add((identity(value), self.executed[-1]))
         elif action == IMPORT:
-            self.imports.add(name)
+            self.imports.add(name.module)
         elif action == STORE_ALL:
             self.star_imports.append(name)
         elif is_name(name):

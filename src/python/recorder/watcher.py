@@ -53,7 +53,7 @@ class Watcher:
             self.has_workers = True
         if scope is self.namespace:
             return self.follow(frame)
-        if self.imports.earlier:
+        if self.imports.modules:
             self.imports.on_call(frame)
         if scope is random.__dict__:
             self.shared.on_random_call(frame)
@@ -93,7 +93,7 @@ class Watcher:
             elif event == "opcode":
                 for action, name, may_be_local in unseen.pop(frame.f_lasti, ()):
                     if action == IMPORT:
-                        self.imports.note(name)
+                        self.imports.note(name, is_sure=True)
                     if not may_be_local or own is None or (action == LOAD and not has_key(own, name)):
                         self.variables.note(action, name)
                 if code is self.statement and frame.f_lasti == self.last_offset:
@@ -152,8 +152,7 @@ class Watcher:
                     loaded = variables.before.keys() | vars(builtins).keys()
                 variables.assume(code, loaded, names(code, STORE), stored)
             done |= codes
-        if self.imports.earlier:
-            self.imports.assume([*done, *(code for code, _ in self.unwatched)], may_call)
+        self.imports.assume([code for code, _ in self.unwatched], done, may_call)
 
 
 def is_deep():

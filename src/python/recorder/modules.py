@@ -1,0 +1,158 @@
+"""The user's own modules that Python has loaded, and how they lead to each other."""
+import functools, sys
+
+from .bytecode import ANY_MODULE, IMPORT, IMPORT_BY_CALL, STAR, imports_in, nested
+from .values import identity, is_my_scope, scope_of
+
+# What a run that imports a module again depends on: its files, the log's <state of NAME>, or its variables.
+AS_LOADED, LOGGED, CHANGED = "as loaded", "logged", "changed"
+
+
+def top_of(name):
+    return name.partition(".")[0]
+
+
+def parent_of(name):
+    return name.rpartition(".")[0]
+
+
+def scope_named(name):
+    return scope_of(sys.modules.get(name))
+
+
+def is_package(name):
+    return "__path__" in scope_named(name)
+
+
+def state_of(name):
+    return f"<state of {name}>"
+
+
+def import_of(name):
+    """As a set, since only a submodule has such a name in the log."""
+    return {f"<import of {name}>"} if "." in name else set()
+
+
+def absolute(wanted, package):
+    name = wanted.module.lstrip(".")
+    if name == wanted.module or type(package) is not str:
+        return wanted
+    base = package.rsplit(".", len(wanted.module) - len(name) - 1)[0]
+    return wanted._replace(module=f"{base}.{name}" if name else base)
+
+
+class Module:
+    """Its sets have the names of other modules."""
+
+    def __init__(self, name, code):
+        self.code = code  # None if it wasn't seen to run any, as a folder with no __init__.py doesn't
+        self.scope, self.package = identity(scope_named(name)), scope_named(name).get("__package__")
+        self.sources = {}  # the files that loading it read, with their contents then
+        self.imports = {parent_of(name)}  # those that importing it is sure to import
+        self.takes = set()  # those whose values it may have used as it loaded
+        self.holds = set()  # those that its own values lead to
+        self.causes = set()  # those that a run changed, and so changed this one without importing it
+        self.digest, self.version = None, 0  # when it was last looked at, and the number of changes so far
+        self.state = AS_LOADED
+        self.load = None  # if loading it involved a change, and importing it again may stand in for that
+
+    def is_edited(self, look):
+        return any(look(path) != contents for path, contents in self.sources.items())
+
+    @functools.cached_property
+    def all_imports(self):
+        """Even those in its functions."""
+        codes = nested(self.code) if self.code else ()
+        return {absolute(wanted, self.package) for code in codes for wanted in imports_in(code, IMPORT, IMPORT_BY_CALL)}
+
+
+class Modules(dict):
+    """By name. Python links a submodule to its package as an attribute, but each is followed by itself."""
+
+    def __init__(self, variables):
+        self.variables = variables
+
+    def closure(self, names, step):
+        found, waiting = set(), [*names]
+        while waiting:
+            if (name := waiting.pop()) in self and name not in found:
+                found.add(name)
+                waiting += step(self[name])
+        return found
+
+    def imported_with(self, names):
+        return self.closure(names, lambda module: module.imports)
+
+    def used_by(self, modules):
+        def step(module):
+            return module.imports | module.takes
+
+        return self.closure(set().union(*map(step, modules)), step)
+
+    def callable_from(self, names):
+        return self.closure(names, lambda module: module.takes.union(*map(self.named_by, module.all_imports)))
+
+    def in_hand_with(self, names):
+        """To hold a package is to hold all its submodules."""
+        children = {}
+        for name in self:
+            children.setdefault(parent_of(name), []).append(name)
+        return self.closure(names, lambda module: [
+            *module.causes, *(child for held in module.holds for child in children.pop(held, ()))
+        ])
+
+    def under(self, top):
+        return [name for name in self if top_of(name) == top]
+
+    def scope_for(self, code):
+        named = (name for name, module in self.items() if module.code and module.code.co_filename == code.co_filename)
+        return scope_named(next(named, None))
+
+    def is_linked(self, name):
+        link = scope_named(parent_of(name)).get(name.rpartition(".")[2])
+        return name in self and link is not None and link is sys.modules.get(name)
+
+    def named_by(self, wanted):
+        """The modules that an import takes something from, or takes whole."""
+        if wanted.module == ANY_MODULE:
+            return set(self)
+        name, scope = wanted.module, scope_named(wanted.module)
+        while name not in self and name in sys.modules:  # It may be compiled, and in a package of the user's.
+            name = parent_of(name)
+        if wanted.item == STAR and type(scope.get("__all__")) in (list, tuple):
+            return self.keys() & {name, *(f"{name}.{item}" for item in scope["__all__"] if type(item) is str)}
+        inner = f"{name}.{wanted.item}"
+        is_submodule = self.is_linked(inner) or (inner in self and wanted.item not in scope)
+        return self.keys() & {inner if is_submodule else name}
+
+    def without_links(self, names):
+        """Stand-ins for the scopes of these submodules' packages, by the scopes' identities."""
+        found = {}
+        for name in filter(self.is_linked, names):
+            scope = scope_named(parent_of(name))
+            if identity(scope) not in found:
+                found[identity(scope)] = dict(scope)
+            del found[identity(scope)][name.rpartition(".")[2]]
+        return found
+
+    def discover(self, top):
+        """A folder with no __init__.py raises no event as it loads. Returns those that are new."""
+        if not is_package(top) or not is_my_scope(scope_named(top), self.variables.is_installed):
+            return []
+        found = [name for name in list(sys.modules) if top_of(name) == top and name not in self and is_package(name)]
+        self.update((name, Module(name, None)) for name in found)
+        return found
+
+    def take_digests(self, names):
+        """Returns those that have changed since the last time."""
+        changed, stand_ins = set(), self.without_links(list(self))
+        for name in names:
+            if name not in sys.modules:  # It failed to load, or has been unloaded.
+                del self[name]
+                continue
+            module, snapshot = self[name], self.variables.snapshot(sys.modules[name], stand_ins)
+            if module.digest not in (None, snapshot.digest):
+                module.version += 1
+                changed.add(name)
+            module.digest, module.holds = snapshot.digest, snapshot.modules
+        return changed
