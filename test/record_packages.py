@@ -168,3 +168,12 @@ for start in ["pass", "import @", "from @ import K", "from src#.feat import top"
                 expect_not_same(f"{result}{number}", way[0], *way[2:])
         record(*(cell for way in ways for cell in way), f"found = [{', '.join(f'r{n}' for n in range(len(ways)))}]")
         expect_replayed("found", [[5] * 3] * len(ways))
+
+
+@check
+def an_import_that_is_moved_above_may_be_found():
+    write_package()
+    for look in ["r = hasattr(src, 'data')", "try: r = src.data.load()\nexcept AttributeError: r = None"]:
+        record("import src", look, DATA)
+        expect_verdict(0, "r", "import src", look, DATA)
+        expect_not_same("r", "import src", DATA, look)

@@ -1,5 +1,5 @@
 """What compiled code would do with the notebook's variables."""
-import collections, dis, functools, inspect, re, types
+import collections, dis, functools, inspect, itertools, re, types
 
 LOAD, STORE, DELETE = "load", "store", "delete"
 MENTION = "mention"  # It may be looked up by its name in a string.
@@ -13,7 +13,7 @@ STORE_ALL = "store all"  # The name is a module's, as in `from name import *`.
 Use = collections.namedtuple("Use", "action name may_be_local", defaults=[False])
 
 # A relative module keeps its dots. The item is what follows `from module import`, if anything.
-Import = collections.namedtuple("Import", "module item", defaults=[None])
+Import = collections.namedtuple("Import", "module item variable", defaults=[None, None])
 ANY_MODULE = "*"  # for a name that's worked out
 STAR, WHOLE = "*", ""  # The second is the item of a call, which returns the module itself.
 
@@ -70,9 +70,13 @@ def uses(code):
         elif step.opname == "IMPORT_NAME":
             dots, items = (earlier.argval for _, earlier in steps[at - 2:at])
             module = "." * dots + step.argval
-            here += [Use(IMPORT, Import(module, item)) for item in items or [None]]
-            if not items and "." in module and ahead[0].opname != "IMPORT_FROM":  # It sets the package's variable.
-                here.append(Use(IMPORT, Import(module.partition(".")[0])))
+            following = (steps[later][1] for later in range(at + 1, len(steps)))
+            stores = (operands(later)[0] for later in following if later.opname.startswith("STORE_"))
+            if not items and "." in module and ahead[0].opname != "IMPORT_FROM":  # Its variable gets the package.
+                made = [Import(module), Import(module.partition(".")[0], None, next(stores))]
+            else:
+                made = [Import(module, item, None if item == STAR else next(stores)) for item in items or [None]]
+            here += [Use(IMPORT, wanted) for wanted in made]
         elif step.opname == "IMPORT_STAR" or step.argrepr == "INTRINSIC_IMPORT_STAR":
             here.append(Use(STORE_ALL, module))
         if verb == "LOAD" and scope in ("NAME", "GLOBAL", "ATTR", "METHOD") and step.argval in IMPORTERS:
@@ -81,6 +85,28 @@ def uses(code):
             here += [Use(IMPORTERS[step.argval], wanted) for wanted in (Import(called), Import(returned, WHOLE))]
         if here:
             found[offset] = here
+    return found
+
+
+def operands(step):
+    """Python 3.13 has instructions that name two locals."""
+    return step.argval if type(step.argval) is tuple else (step.argval,)
+
+
+@functools.lru_cache(maxsize=4096)
+def paths(code):
+    """Each load of a name, as its offset, a path such as ("src", "data", "load"), and whether it may be a global."""
+    steps, found = list(instructions(code).items()), []
+    for at, (offset, step) in enumerate(steps):
+        if re.search("LOAD_(NAME|GLOBAL|FAST|DEREF|CLASSDEREF|FROM_DICT)", step.opname):
+            following = (steps[later][1] for later in range(at + 1, len(steps)))
+            taken = itertools.takewhile(lambda later: later.opname.endswith(("_ATTR", "_METHOD")), following)
+            *others, name = operands(step)
+            is_global = step.opname.endswith(("NAME", "GLOBAL", "GLOBALS"))
+            found += [(offset, (other,), False) for other in others]
+            found.append((offset, (name, *(later.argval for later in taken)), is_global))
+        by_text = [use for use in uses(code).get(offset, ()) if use.action in (LOAD, MENTION) and use.name != step.argval]
+        found += [(offset, (use.name,), True) for use in by_text]
     return found
 
 

@@ -3,7 +3,8 @@ import collections, functools
 
 from .bytecode import ANY_MODULE, IMPORT, IMPORT_BY_CALL, WHOLE, Import, imports_in, nested, sure_imports
 from .loads import IMPORTER, LoadUse, names_of
-from .modules import AS_LOADED, absolute, import_of, is_package, scope_named, state_of, top_of
+from .modules import AS_LOADED, absolute, import_of, is_package, parent_of, scope_named, state_of, top_of
+from .submodules import SubmoduleUse
 from .values import identity
 
 # An import that the run made, or may have made, in loading the modules in `loaders`.
@@ -14,6 +15,7 @@ class ImportUse:
     def __init__(self, modules, files, variables):
         self.modules, self.files, self.variables = modules, files, variables
         self.loads = LoadUse(modules, files, variables)
+        self.submodules = SubmoduleUse(modules, variables)
         self.notes = {}  # in this statement, in order
         self.taken = set()  # the modules whose values the run may have taken
         self.sure = set()  # those that a replay of it would import
@@ -31,6 +33,7 @@ class ImportUse:
 
     def note_code(self, code, scope):
         """Takes in code that has begun to run."""
+        self.submodules.note_code(code, scope, self.loads.loading)
         for wanted in imports_in(code, IMPORT):
             self.note(absolute(wanted, scope.get("__package__")), wanted in sure_imports(code))
 
@@ -72,7 +75,7 @@ class ImportUse:
     def assume(self, begun, codes, may_call):
         """Takes in code that wasn't watched, and the functions of the user's modules that it may have called."""
         for code in begun:
-            self.note_code(code, {})
+            self.note_code(code, self.variables.namespace)
         if may_call:
             codes = [*codes, *self.called.values(), *(code for used in self.variables.used() for code in used.other_functions)]
         for code in [*begun, *codes]:
@@ -87,10 +90,11 @@ class ImportUse:
             self.assume_code(code, loaders[name])
 
     def assume_code(self, code, loaders):
-        package = self.modules.scope_for(code).get("__package__")
+        scope = self.modules.scope_for(code)
         for inner in nested(code):
+            self.submodules.note_code(inner, scope, loaders)
             for wanted in imports_in(inner, IMPORT, IMPORT_BY_CALL):
-                self.note(absolute(wanted, package), False, loaders)
+                self.note(absolute(wanted, scope.get("__package__")), False, loaders)
 
     def end_statement(self):
         for name in reversed(list(self.loads.loading)):
@@ -99,7 +103,7 @@ class ImportUse:
             self.loads.altered |= self.loads.look_at(top_of(name))
 
         self.look.cache_clear()
-        loaded = self.loaded()
+        loaded, earlier = self.loaded(), self.sure | self.loads.new
         for note in self.notes:
             named = self.modules.named_by(note.wanted)
             for loader in note.loaders:
@@ -114,7 +118,8 @@ class ImportUse:
                 self.take(name)
         for name in self.modules.used_by(loaded.values()) - loaded.keys() - self.loads.new:
             self.read_files(name)
-        self.sure |= self.modules.imported_with(loaded)
+        self.sure |= self.modules.imported_with(loaded) | self.loads.new
+        self.submodules.end_statement(self.notes, earlier, self.sure)
         self.notes, self.followed, self.loads.loads, self.variables.imports = {}, set(), [], set()
 
     def make_sure(self, named):
@@ -153,7 +158,9 @@ class ImportUse:
 
     def look_again(self, has_failed):
         """This comes before the run's variables are looked at."""
-        self.loads.look_again(self.sure | self.modules.imported_with(self.taken))
+        self.submodules.finish(self.sure)
+        self.reads.update(*map(import_of, self.submodules.needed))
+        self.loads.look_again(self.sure | self.modules.imported_with(self.taken) | self.submodules.reached)
         for name in list(self.loads.altered):
             self.take(name)
         if has_failed:  # It may have stopped short of an import.
@@ -161,10 +168,15 @@ class ImportUse:
             self.reads |= set(map(state_of, self.loads.logged)) & self.variables.variables.logged
         self.has_searched |= bool(self.loads.new)
         self.variables.reads |= self.reads
+        self.variables.note_growth(
+            packages=set(map(parent_of, self.loads.new)),
+            stand_ins=self.modules.without_links(self.loads.new - self.loads.altered - self.loads.logged),
+        )
 
     def finish(self):
         """Returns the defaults and the changes."""
         modules, in_hand = self.modules, self.modules.in_hand_with(self.taken)
         held = modules.keys() & in_hand.union(*(modules[name].holds for name in in_hand))
         imported = set().union(*map(import_of, filter(self.is_as_loaded, modules.keys() & (self.sure | self.loads.new))))
-        return set(map(state_of, held)) - self.variables.variables.logged, self.loads.finish() | (imported - self.reads)
+        defaults = set(map(state_of, held)).union(*map(import_of, self.submodules.absent))
+        return defaults - self.variables.variables.logged, self.loads.finish() | (imported - self.reads)

@@ -51,6 +51,8 @@ class Module:
         self.imports = {parent_of(name)}  # those that importing it is sure to import
         self.takes = set()  # those whose values it may have used as it loaded
         self.holds = set()  # those that its own values lead to
+        self.loose = set()  # those of them that it holds in some other way than as a module's global
+        self.needs = set()  # the submodules that loading it reached through their package
         self.causes = set()  # those that a run changed, and so changed this one without importing it
         self.digest, self.version = None, 0  # when it was last looked at, and the number of changes so far
         self.state = AS_LOADED
@@ -105,8 +107,22 @@ class Modules(dict):
         return [name for name in self if top_of(name) == top]
 
     def scope_for(self, code):
-        named = (name for name, module in self.items() if module.code and module.code.co_filename == code.co_filename)
-        return scope_named(next(named, None))
+        """A script's globals are taken to be the notebook's, to which %run copies them."""
+        for name, module in self.items():
+            if module.code and module.code.co_filename == code.co_filename:
+                return scope_named(name)
+        return self.variables.namespace
+
+    def name_of_scope(self, scope):
+        name = scope.get("__name__")
+        return name if type(name) is str and name in self and scope_named(name) is scope else None
+
+    def name_of(self, value):
+        return self.name_of_scope(scope_of(value))
+
+    def bound_by(self, wanted):
+        """The module that an import puts in its variable, if any."""
+        return self.name_of(scope_named(wanted.module).get(wanted.item)) if wanted.item else wanted.module
 
     def is_linked(self, name):
         link = scope_named(parent_of(name)).get(name.rpartition(".")[2])
@@ -154,5 +170,5 @@ class Modules(dict):
             if module.digest not in (None, snapshot.digest):
                 module.version += 1
                 changed.add(name)
-            module.digest, module.holds = snapshot.digest, snapshot.modules
+            module.digest, module.holds, module.loose = snapshot.digest, snapshot.modules, snapshot.loose
         return changed

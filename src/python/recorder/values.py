@@ -98,6 +98,7 @@ class Snapshot:
         self.functions = {}  # the code of the notebook's functions that it holds, by its identity
         self.other_functions = []  # that of the functions of the user's modules and scripts
         self.modules = set()  # the names of the user's modules that it leads to
+        self.loose = set()  # those of them that it holds in some other way than as a module's global
         self.readable, self.writable = set(), set()  # the inodes of the files that it has open
         self.digest = Inspection(self, namespace, is_installed, stand_ins).digest_of(value)
 
@@ -113,6 +114,8 @@ class Inspection:
         self.snapshot, self.namespace, self.is_installed, self.stand_ins = snapshot, namespace, is_installed, stand_ins
         self.summary = hashlib.sha256()
         self.pickled = []
+        self.scopes = {}  # of the user's modules, by their names
+        self.mentions = collections.Counter()  # of those modules themselves, by their identities
         shared = [namespace, vars(builtins), sys.modules, sys.__stdout__, sys.__stderr__, random.random.__self__]
         self.seen = set(map(identity, shared))
 
@@ -125,7 +128,16 @@ class Inspection:
         while rest := self.pickled[done:]:
             done += len(rest)
             self.walk(rest)
+        self.find_modules(value)
         return self.summary.digest()
+
+    def find_modules(self, value):
+        self.snapshot.modules = set(self.scopes)
+        if self.mentions:
+            scopes = [self.stand_ins.get(identity(scope), scope) for scope in self.scopes.values()]
+            bound = itertools.chain([value], *(list(scope.values()) for scope in scopes))
+            loose = self.mentions - collections.Counter(map(identity, bound))
+            self.snapshot.loose = {name for name in self.scopes if identity(sys.modules.get(name)) in loose}
 
     def add(self, plain):
         self.summary.update(marshal.dumps(plain, 2))  # Later versions depend on reference counts.
@@ -169,7 +181,8 @@ class Inspection:
         if kind is not tuple:
             self.snapshot.parts.extend(fresh)
         if issubclass(kind, types.ModuleType):
-            for module in fresh.values():
+            for module in filter(self.is_mine, group):
+                self.mentions[identity(module)] += 1
                 self.come_to(scope_of(module))
         fresh.update((key, stand_in) for key, stand_in in self.stand_ins.items() if key in fresh)
 
@@ -199,7 +212,7 @@ class Inspection:
 
     def come_to(self, scope):
         if type(name := scope.get("__name__")) is str:
-            self.snapshot.modules.add(name)
+            self.scopes[name] = scope
 
     def attributes(self, kind, group):
         for base in () if issubclass(kind, type) else about(kind, "__mro__"):

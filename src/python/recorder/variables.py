@@ -86,6 +86,8 @@ class VariableUse:
         self.configured = set()
         self.star_imports = []
         self.scripts = []  # the variables of the scripts that %run copies to the notebook
+        self.grown = set()  # the variables that hold a package which has gained a submodule
+        self.stand_ins = {}  # for those packages' scopes, as they would be without that
 
     def note(self, action, name):
         if action == LOAD_ALL:
@@ -158,6 +160,11 @@ class VariableUse:
         self.stored.update(filter(self.is_replaced, self.assumed))
         self.submodules.update(name for name in self.imports if "." in name)
 
+    def note_growth(self, packages, stand_ins):
+        """A submodule that has merely been loaded is no change to what holds its package."""
+        self.grown = {name for name, old in self.before.items() if old.modules & packages}
+        self.stand_ins = stand_ins
+
     def used(self):
         return {self.before[name] for name in self.reads & self.before.keys()}
 
@@ -196,7 +203,7 @@ class VariableUse:
         self.reads.update(name for name in self.assumed.keys() - self.stored if has_failed or not self.assumed[name])
         self.stored.update(self.assumed)
 
-        self.variables.refresh(self.reads, self.stored)
+        self.variables.refresh(self.reads, self.stored | self.grown)
         before, after = self.before, self.variables.snapshots
         changes = {name for name in self.stored if is_name(name) and not HISTORY.fullmatch(name)}
         changes.update(name for name in after if name not in before or before[name].identity != after[name].identity)
@@ -242,6 +249,8 @@ class VariableUse:
     def is_altered(self, name):
         """Whether the run has changed a value that's still in its variable."""
         old, new = self.before[name], self.variables.snapshots[name]
+        if name in self.grown:
+            new = self.variables.snapshot(self.namespace[name], self.stand_ins)
         is_configured = any(old.identity == module for module, _ in self.configured)
         return old.digest != new.digest or not old.opaque.isdisjoint(self.opaque) or is_configured
 

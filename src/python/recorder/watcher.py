@@ -25,6 +25,7 @@ class Watcher:
         self.is_watching = False
         self.has_workers = self.has_other_threads()  # Threads or processes may run the user's code.
         self.top_level = [statement]  # It's joined by the code that a magic or exec runs at the top level.
+        self.followed = set()  # the notebook's code that ran
         self.unseen = {}  # for each function, the uses that haven't been reached yet
         self.unwatched = [(statement, 0)]  # top-level code, with the offset where watching ended
         self.stray = set()  # code that was executed unwatched, perhaps with the notebook's variables
@@ -67,6 +68,7 @@ class Watcher:
 
     def follow(self, frame):
         code, own = frame.f_code, None
+        self.followed.add(code)
         if code.co_flags & inspect.CO_OPTIMIZED:
             self.variables.called.add(identity(code))
             if code not in self.unseen:
@@ -134,6 +136,8 @@ class Watcher:
         self.stop()
         self.has_workers |= self.has_other_threads()
         self.assume_the_rest()
+        for code in self.followed:
+            self.imports.submodules.note_code(code, self.namespace)
         self.variables.end_statement()
 
     def assume_the_rest(self):
