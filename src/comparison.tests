@@ -282,7 +282,7 @@ test "a cell with new inputs doesn't matter below a fixed variable that it can't
 }
 
 test "a submodule's import is missed if it's gone, but no cell is said to stop for lack of it" {
-  marker = Name { kind: :variable, text: "<import of src.data>" }
+  marker = variable("<import of src.data>")
   (loads, reaches) = ("loads: -> load", "reaches: -> o.csv")
   var history = History.new()
   history.add(run_of(loads))  // This one does the same, though the log has no marker for it.
@@ -293,4 +293,33 @@ test "a submodule's import is missed if it's gone, but no cell is said to stop f
   expect compare_in(history, notebook_of([loads, reaches]), choice).verdict() == :same
   expect compare_in(history, notebook_of([reaches]), choice).differences
     == [:removed(1), :other_input(OtherInput { run: 2, cell: 0, name: marker, then: 1, now: none })]
+}
+
+// A run of `import src.data` or the like, which sets src and a part of it.
+fn importing(line: Str, part: Str) -> Run {
+  imported: List<Name> = [name("src"), variable(part)]
+  Run { ..run_of(line), changes: imported, imported }
+}
+
+fn variable(text: Str) -> Name { Name { kind: :variable, text } }
+
+test "a part of a package outlasts other imports, but nothing else that sets or changes it" {
+  (data, feat, part, whole) = ("data: ->", "feat: ->", "part: -> o.csv", "whole: src -> w.csv")
+  (set, poke) = ("set: -> src", "poke: src -> src")
+  var history = History.new()
+  history.add(importing(feat, "src.feat"))
+  history.add(importing(data, "src.data"))
+  history.add(Run { ..run_of(part), reads: [variable("src.feat")] })
+  for line in [whole, "{poke} &", set] { history.add(run_of(line)) }
+
+  choice: plan.Choice = :value(name("o.csv"), none)
+  same: List<Str> = each([feat, part], [data, feat, part], [set, feat, data, part])
+  expect compare_in(history, notebook_of(same), choice).verdict() == :same
+  other: List<Str> = each([data, part], [feat, set, data, part], [feat, data, poke, part])
+  expect compare_in(history, notebook_of(other), choice).verdict() == :different
+
+  // The second import would keep the change, which it didn't have in the log.
+  kept =
+    compare_in(history, notebook_of([feat, data, poke, data, whole]), :value(name("w.csv"), none))
+  expect kept.doubts == [(3, :may_keep(1, name("src")))]
 }

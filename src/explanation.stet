@@ -141,6 +141,7 @@ fn Explainer.doubt(self, cell: Size, doubt: Doubt) -> Text {
     :failed_since(run, failure) => "failed in run {@number(failure)}, with inputs that had worked before. It's taken to be like run {@number(run)}"
     :may_reach(run, variable) => "changes a value in place, which may reach {wording.name(variable)}, and hasn't run with that as it would be here. It's taken to be like run {@number(run)}"
     :shared_otherwise(run) => "would get values that may be shared in another way than in run {@number(run)}, which changed one in place"
+    :may_keep(run, variable) => "imports {wording.name(variable)}, which would keep a change from a cell above, and hasn't run that way. It's taken to be like run {@number(run)}"
     :unfinished(run) => "has never finished. It's taken to be like run {@number(run)}"
     :earlier_edit(run) => "hasn't run since it was edited. It's taken to be like run {@number(run)}"
     :never_ran => "has never run. It's taken to change nothing"

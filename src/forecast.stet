@@ -24,6 +24,7 @@ pub type Doubt =
   | may_reach(Size, Name)  // It changes a value in place, and hasn't with this variable around.
   // That run changed a value in place, which may be shared otherwise today.
   | shared_otherwise(Size)
+  | may_keep(Size, Name)  // It imports this package, and hasn't since such a change as one above.
   | unfinished(Size)
   | earlier_edit(Size)
   | never_ran
@@ -34,6 +35,7 @@ pub type Forecast {
   pub readonly logged: Size,             // how many of the steps are logged runs
   pub readonly bases: List<Basis> = [],  // one for each cell
   twins: Twins,
+  parts: Set<Name> = Set(),  // those that the cells have set, such as src.data
 }
   claim @history.runs.size == @logged + @bases.size and @twins.cover(@history, @history.runs.size)
 
@@ -163,6 +165,7 @@ fn Forecast.choose_basis(self, code: Str, runs: [Size], uses: Uses) -> Basis {
   if repeats.last() is some(last) {
     run = @find_witness(repeats, uses) else return :guess(@doubt_about_reach(last, uses))
     if not repeats.all(at => @agrees_with(at, run)) { return :guess(:varying(run)) }
+    if @changed_package(run) is some(name) { return :guess(:may_keep(run, name)) }
     prove every at in repeats { bears_out(@history, @logged, @history.runs.size, at, run) }
     since = failed.last_where(at => at > run and not @history.runs[at].was_interrupted())
     return if since is some(failure) {
@@ -193,6 +196,16 @@ fn Forecast.agrees_with(self, run: Size, witness: Size) -> Bool {
   other.effects() == like.effects()
     or (other.differs_in_reach_from(like)
       and (other.reads != like.reads or not are_shared_alike(@history, run, witness, like.reads)))
+}
+
+// Finds a package that `run` imported afresh, and that the next cell would find changed.
+fn Forecast.changed_package(self, run: Size) -> Name? {
+  (try @history.runs[run].imported).first_where(
+    name => @history.source_now(name) is some(step)
+      and (@history.runs[step].in_place.has(name) or @history.runs[step].has_holder(name))
+      and not @history.runs[run].has_part(name)
+      and not @has_todays_values(run, [name])
+  )
 }
 
 fn Forecast.all_change_alike(self, runs: [Size], like: Size) -> Bool {
@@ -290,11 +303,13 @@ fn Forecast.add_cell(edit self, cell: Cell, basis: Basis, count: Int) {
           | :failed_since(like, _)
           | :may_reach(like, _)
           | :shared_otherwise(like)
+          | :may_keep(like, _)
           | :unfinished(like)
           | :earlier_edit(like)
       ) => @acting_like(like, cell, count)
   }
 
+  @parts.extend(run.changes.filter(name => run.has_part(name)))
   spec before = @history
   @history.add(run)
   prove every at, each in @bases + [basis] {
@@ -310,7 +325,8 @@ fn Forecast.add_cell(edit self, cell: Cell, basis: Basis, count: Int) {
 // What the next cell would do if it went as run `like` did, and finished.
 fn Forecast.acting_like(self, like: Size, cell: Cell, count: Int) -> Run {
   run = @history.runs[like]
-  holders = @holders_like(like)
+  var holders = @holders_like(like)
+  holders.append(@parts_reached(run, run.changes_as(count) + holders))
   Run {
     code: cell.code,
     cell_id: cell.id,
@@ -320,6 +336,12 @@ fn Forecast.acting_like(self, like: Size, cell: Cell, count: Int) -> Run {
     in_place: run.in_place,
     fixed: run.fixed,
     if_missing: run.if_missing,
+    imported: run.imported,
     could_set: if run.code == cell.code { run.could_set } else { none },
   }
+}
+
+// A cell that sets or changes src, other than by importing it, changes what src.data would give.
+fn Forecast.parts_reached(self, run: Run, changes: [Name]) -> List<Name> {
+  @parts.keys().filter(part => changes.has(part.package()) and not run.has_imported(part.package()))
 }

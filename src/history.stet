@@ -31,6 +31,9 @@ pub fn Name.is_shared_state(self) -> Bool {
 // Whether this is the recorder's name for having imported a submodule, such as <import of a.b>.
 fn Name.is_for_import(self) -> Bool { @kind == :variable and @text.starts_with("<import of ") }
 
+// The variable src, for a part such as src.data.
+pub fn Name.package(self) -> Name { Name { kind: @kind, text: @text.cut('.').0 } }
+
 // Whether IPython may keep a displayed value under this name, as it does under _ and _5.
 fn Name.is_for_display(self) -> Bool {
   digits = @text.strip_prefix("_") else return false
@@ -52,6 +55,9 @@ pub data Run {
   // What it used as Python provides it, such as sum, since no run had set that name. None if the
   // log doesn't say.
   defaults: List<Name>? = none,
+  // The variables that it set just by importing the user's package, such as src, and their parts,
+  // such as src.data. None if the log doesn't say.
+  imported: List<Name>? = none,
   // What its text could set on any inputs, where * is any variable. None if the log doesn't say, or
   // if it left a way for later runs to set a variable that they don't name.
   could_set: List<Name>? = none,
@@ -82,6 +88,11 @@ pub fn Run.was_interrupted(self) -> Bool { @exception() == "KeyboardInterrupt" }
 // The run didn't depend on a holder, but what it left there still comes from the write before.
 pub fn Run.has_holder(self, name: Name) -> Bool { @holders.has(name) }
 
+pub fn Run.has_imported(self, name: Name) -> Bool { @imported is some(names) and names.has(name) }
+
+// Whether it set `name` as a part of a package's variable, as `import src.data` sets src.data.
+pub fn Run.has_part(self, name: Name) -> Bool { @has_imported(name) and name.text.contains(".") }
+
 // Whether the log says so. An older recording never does.
 pub fn Run.changed_in_place(self) -> Bool { not (@in_place.is_empty() and @holders.is_empty()) }
 
@@ -109,6 +120,7 @@ pub fn Run.effects(self) -> List<Name> {
   @own_changes().filter(
     name => not (optional.has(name)
       or name.is_for_import()
+      or @has_part(name)
       or (has_display and name.is_for_display()))
   )
 }

@@ -35,6 +35,7 @@ data LoggedRun {
   holders: List<Filled> = [],
   in_place: List<Filled> = [],
   fixed: List<Filled> = [],
+  imported: List<Filled>?,
   if_missing: List<Filled> = [],
   unprotected: List<Filled> = [],
   could_set: List<Filled>?,
@@ -42,6 +43,7 @@ data LoggedRun {
 }
   where changes.has_all(holders), "a holder has to be among the changes",
     changes.has_all(fixed), "a fixed variable has to be among the changes",
+    changes.has_all(imported else []), "an imported variable has to be among the changes",
     if_missing.is_empty() or Set.of(changes.files).has_all(Set.of(if_missing)),
     "a folder that was made if missing has to be among the changes",
     changes.has_all(in_place) and reads.has_all(in_place),
@@ -196,6 +198,7 @@ fn LoggedRun.to_run(self, folder: Text?) -> Run {
     fixed: LoggedNames { variables: @fixed }.to_names(folder),
     if_missing: LoggedNames { files: @if_missing }.to_names(folder),
     defaults: @defaults.map(variables => LoggedNames { variables }.to_names(folder)),
+    imported: @imported.map(variables => LoggedNames { variables }.to_names(folder)),
     could_set: @could_set.map(variables => LoggedNames { variables }.to_names(folder)),
     unprotected: LoggedNames { files: outside + @unprotected }.to_names(folder),
     error: @error,

@@ -32,6 +32,7 @@ test "a damaged line is refused" {
     `{"event": "run", "code": "x = 1", "changes": {"variables": ["x"]}, "in_place": ["x"]}`,
     `{"event": "run", "code": "x = 1", "reads": {"variables": ["x"]}, "in_place": ["x"]}`,
     `{"event": "run", "code": "x = 1", "fixed": ["x"]}`,
+    `{"event": "run", "code": "x = 1", "imported": ["x"]}`,
     `{"event": "run", "code": "x = 1", "changes": {"variables": ["x"]}, "if_missing": ["x"]}`,
     `{"event": "run"}`,
     `{"event": "reboot"}`,

@@ -14,6 +14,7 @@ const watcher: Str = embed "python/recorder/watcher.py"
 const shared: Str = embed "python/recorder/shared.py"
 const own_modules: Str = embed "python/recorder/modules.py"
 const loads: Str = embed "python/recorder/loads.py"
+const bindings: Str = embed "python/recorder/bindings.py"
 const submodules: Str = embed "python/recorder/submodules.py"
 const imports: Str = embed "python/recorder/imports.py"
 const run: Str = embed "python/recorder/run.py"
@@ -33,6 +34,7 @@ const modules: List<(Str, Str)> = [
   ("shared", shared),
   ("modules", own_modules),
   ("loads", loads),
+  ("bindings", bindings),
   ("submodules", submodules),
   ("imports", imports),
   ("run", run),

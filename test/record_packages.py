@@ -177,3 +177,16 @@ def an_import_that_is_moved_above_may_be_found():
         record("import src", look, DATA)
         expect_verdict(0, "r", "import src", look, DATA)
         expect_not_same("r", "import src", DATA, look)
+
+
+for use in ["r = src.feat.top()", "r = src.K"]:
+    @check
+    def a_cell_that_sets_or_changes_the_package_counts_wherever_it_is_moved():
+        write_package(__init__="K = 1", data="rows = []", feat="import src.data\ndef top(): return src.K, src.data.rows[:]")
+        imports = ["from src.data import rows", "import src.data", "import src.feat"]
+        for change in ["src.K = 5", "src.data.rows.append(1)", "rows.append(2)", "src = None", "del src"]:
+            record(*imports, use, change)
+            expect_verdict(0, "r", *imports, use, change)
+            expect_verdict(1, "r", *imports, change, use)
+            if "src" not in change.split():
+                expect_not_same("r", *imports[:2], change, imports[2], use)

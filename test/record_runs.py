@@ -9,7 +9,7 @@ from kernel import START, Kernel, check, entries, events, expect_replayed, howma
 def each_run_is_logged_as_it_ends():
     with Kernel() as kernel:
         assert kernel.greeting == ""
-        start = {"event": "run", "code": START, "defaults": ["get_ipython"], "could_set": ["*"]}
+        start = {"event": "run", "code": START, "imported": [], "defaults": ["get_ipython"], "could_set": ["*"]}
         assert entries() == [{"event": "folder", "path": os.getcwd()}, start]
         for code, error in {
             "\n  pass  # é😀\u2028 \\ \"\r\n\n": None,
@@ -50,7 +50,7 @@ def only_a_new_interpreter_adds_a_restart():
     }
     for start, defaults in starts.items():
         with Kernel(start) as kernel:
-            assert entries()[-1] == {"event": "run", "code": start, "defaults": defaults, "could_set": ["*"]}
+            assert entries()[-1] == {"event": "run", "code": start, "imported": [], "defaults": defaults, "could_set": ["*"]}
             assert kernel.run(start) == ""
             assert kernel.run("%cd -q ..\n%run p/record.py") == ""
     assert events() == "folder " + " restart ".join(["run run run"] * len(starts))

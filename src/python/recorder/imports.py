@@ -1,6 +1,7 @@
 """The user's modules that one run imports. Python loads one once, but a replay may leave out the run that did."""
 import collections, functools
 
+from .bindings import BindingUse
 from .bytecode import ANY_MODULE, IMPORT, IMPORT_BY_CALL, WHOLE, Import, imports_in, nested, sure_imports
 from .loads import IMPORTER, LoadUse, names_of
 from .modules import AS_LOADED, absolute, import_of, is_package, parent_of, scope_named, state_of, top_of
@@ -15,7 +16,8 @@ class ImportUse:
     def __init__(self, modules, files, variables):
         self.modules, self.files, self.variables = modules, files, variables
         self.loads = LoadUse(modules, files, variables)
-        self.submodules = SubmoduleUse(modules, variables)
+        self.bindings = BindingUse(modules, variables)
+        self.submodules = SubmoduleUse(modules, variables, self.bindings)
         self.notes = {}  # in this statement, in order
         self.taken = set()  # the modules whose values the run may have taken
         self.sure = set()  # those that a replay of it would import
@@ -110,6 +112,8 @@ class ImportUse:
                 loaded[loader].takes |= named - {loader}
             if note.is_sure:
                 self.make_sure(named)
+                if not note.loaders:
+                    self.bindings.note_import(note.wanted)
             for name in named:
                 self.take(name)
         for load in self.loads.loads:
@@ -120,6 +124,7 @@ class ImportUse:
             self.read_files(name)
         self.sure |= self.modules.imported_with(loaded) | self.loads.new
         self.submodules.end_statement(self.notes, earlier, self.sure)
+        self.bindings.end_statement()
         self.notes, self.followed, self.loads.loads, self.variables.imports = {}, set(), [], set()
 
     def make_sure(self, named):
@@ -164,19 +169,30 @@ class ImportUse:
         for name in list(self.loads.altered):
             self.take(name)
         if has_failed:  # It may have stopped short of an import.
-            self.sure = set()
+            self.sure = self.modules.keys() & self.loads.new
             self.reads |= set(map(state_of, self.loads.logged)) & self.variables.variables.logged
         self.has_searched |= bool(self.loads.new)
         self.variables.reads |= self.reads
+        self.variables.set_afresh = self.bindings.packages_set_afresh()
         self.variables.note_growth(
             packages=set(map(parent_of, self.loads.new)),
             stand_ins=self.modules.without_links(self.loads.new - self.loads.altered - self.loads.logged),
         )
 
-    def finish(self):
-        """Returns the defaults and the changes."""
+    def is_unchanged(self, package):
+        """Whether all that's in it is as loaded."""
+        changed = self.loads.altered | self.loads.logged
+        in_hand = self.modules.in_hand_with([package])
+        return all(self.loads.state(name) == AS_LOADED and name not in changed for name in in_hand)
+
+    def finish(self, outcome):
+        """Adds to the variables' outcome. Also returns what goes in the log's `imported`."""
+        outcome, imported = self.bindings.finish(outcome, self.reads, self.is_unchanged, self.sure)
         modules, in_hand = self.modules, self.modules.in_hand_with(self.taken)
         held = modules.keys() & in_hand.union(*(modules[name].holds for name in in_hand))
-        imported = set().union(*map(import_of, filter(self.is_as_loaded, modules.keys() & (self.sure | self.loads.new))))
+        loaded = set().union(*map(import_of, filter(self.is_as_loaded, modules.keys() & (self.sure | self.loads.new))))
         defaults = set(map(state_of, held)).union(*map(import_of, self.submodules.absent))
-        return defaults - self.variables.variables.logged, self.loads.finish() | (imported - self.reads)
+        return outcome._replace(
+            defaults=outcome.defaults | (defaults - self.variables.variables.logged),
+            changes=outcome.changes | self.loads.finish() | (loaded - self.reads),
+        ), imported

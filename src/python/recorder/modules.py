@@ -73,6 +73,7 @@ class Modules(dict):
 
     def __init__(self, variables):
         self.variables = variables
+        self.parts = {}  # by each variable that was last set by importing its package, names such as src.data
 
     def closure(self, names, step):
         found, waiting = set(), [*names]

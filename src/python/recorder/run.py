@@ -111,12 +111,12 @@ class Run:
         if self.files.imported or self.imports.has_searched:
             self.shared.reads |= {CWD, PATH}
         variables = self.variables.finish(count, has_failed=error is not None, written=self.files.look_again())
+        variables, imported = self.imports.finish(variables)
         files = self.files.finish(self.variables.used())
         shared_read, shared_defaults, shared_changed = self.shared.finish(
             self.logged, self.variables.words(), files.reads or files.changes or self.files.has_found_folder
         )
-        import_defaults, import_changes = self.imports.finish()
-        changes = variables.changes | shared_changed | import_changes
+        changes = variables.changes | shared_changed
         self.logged |= changes
         entry = {
             "event": "run",
@@ -132,7 +132,8 @@ class Run:
             "error": None if error is None else describe(error),
         }
         entry = {field: value for field, value in entry.items() if value}
-        entry["defaults"] = sorted(filter(is_name, variables.defaults | shared_defaults | import_defaults))
+        entry["defaults"] = sorted(filter(is_name, variables.defaults | shared_defaults))
+        entry["imported"] = sorted(imported)
         if variables.could_set is not None:
             entry["could_set"] = sorted(filter(is_name, variables.could_set))
         return entry

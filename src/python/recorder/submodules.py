@@ -28,8 +28,8 @@ class Ran:
 class SubmoduleUse:
     """Its sets have the names of modules."""
 
-    def __init__(self, modules, variables):
-        self.modules, self.variables = modules, variables
+    def __init__(self, modules, variables, bindings):
+        self.modules, self.variables, self.bindings = modules, variables, bindings
         self.ran = {}  # in this statement, by the code's identity
         self.needed = set()  # those that the run doesn't import itself, or not in time
         self.reached = set()
@@ -70,10 +70,12 @@ class SubmoduleUse:
 
         self.has_read_all |= ran.is_from_cell and bool(names(ran.code, LOAD_ALL))
         for offset, path, is_global in paths(ran.code):
+            part = self.bindings.note_path(path) if ran.is_from_cell and is_global else None
             starts = [(name, path[1:]) for name in bound.get((ran.code.co_filename, path[0]), ())]
             for start, attributes in starts + (self.starts_of(ran, path) if is_global else []):
                 if start in self.modules and (missing := self.follow(start, attributes)):
-                    missing -= self.modules.imported_with([ran.owner]) | imported(imports_before(ran.code).get(offset, ()))
+                    missing -= self.modules.imported_with([ran.owner, part])
+                    missing -= imported(imports_before(ran.code).get(offset, ()))
                     self.need(missing, ran.loaders, earlier | (sure - imported(imports_in(ran.code, IMPORT))))
 
     def starts_of(self, ran, path):
@@ -126,6 +128,7 @@ class SubmoduleUse:
             starts = self.variables.before[variable].loose
             if self.has_read_all or variable not in self.followed:
                 starts = starts | {self.module_read_as(variable)}
+                self.bindings.whole.add(variable)
             if starts := self.modules.keys() & starts:
                 self.need(self.take_whole(starts), (), sure)
         self.absent -= self.modules.keys()

@@ -86,6 +86,7 @@ class VariableUse:
         self.configured = set()
         self.star_imports = []
         self.scripts = []  # the variables of the scripts that %run copies to the notebook
+        self.set_afresh = set()  # those that an import has set to the user's package, and that kept nothing
         self.grown = set()  # the variables that hold a package which has gained a submodule
         self.stand_ins = {}  # for those packages' scopes, as they would be without that
 
@@ -212,7 +213,8 @@ class VariableUse:
         self.reads.update(name for name, old in self.dropped_files().items() if old.writable & written)
 
         # After `import urllib.parse`, urllib still has what an earlier `import urllib.request` put in it.
-        self.reads |= changes & {name.partition(".")[0] for name in self.variables.submodules - self.submodules}
+        extended = {name.partition(".")[0] for name in self.variables.submodules - self.submodules}
+        self.reads |= changes & extended - self.set_afresh
         self.variables.submodules.update(name for name in self.submodules if name.partition(".")[0] in changes)
 
         # A module also keeps what other code has assigned into it.
