@@ -82,7 +82,7 @@ pub fn Forecast.new(take history: History, notebook: Notebook, plan: Plan) -> Fo
     basis: Basis = if has_no_code(cell.code) {
       :no_code
     } else if by_code.get(cell.code) is some(runs) {
-      forecast.choose_basis(cell.code, runs, uses)
+      forecast.choose_basis(cell.code, runs, uses, plan)
     } else if cell.id is some(id) and by_id.get(id) is some(run) {
       :guess(:earlier_edit(run))
     } else {
@@ -144,7 +144,7 @@ fn has_no_code(code: Str) -> Bool {
 }
 
 // Chooses among `runs`, which are all the runs of the next cell's `code`. There's at least one.
-fn Forecast.choose_basis(self, code: Str, runs: [Size], uses: Uses) -> Basis {
+fn Forecast.choose_basis(self, code: Str, runs: [Size], uses: Uses, plan: Plan) -> Basis {
   proved require every at: Size {
     runs.has(at) == (at < @logged and is_run_of(@history, at, code))
   }
@@ -162,8 +162,9 @@ fn Forecast.choose_basis(self, code: Str, runs: [Size], uses: Uses) -> Basis {
   prove every run in failed { is_fluke(@history, @logged, @history.runs.size, run) }
 
   repeats = matching.filter(at => @history.runs[at].error is none)
-  if repeats.last() is some(last) {
-    run = @find_witness(repeats, uses) else return :guess(@doubt_about_reach(last, uses))
+  candidates = @candidates(repeats, plan)
+  if candidates.last() is some(last) {
+    run = @find_witness(candidates, uses) else return :guess(@doubt_about_reach(last, uses))
     if not repeats.all(at => @agrees_with(at, run)) { return :guess(:varying(run)) }
     if @changed_package(run) is some(name) { return :guess(:may_keep(run, name)) }
     prove every at in repeats { bears_out(@history, @logged, @history.runs.size, at, run) }
@@ -183,6 +184,21 @@ fn Forecast.choose_basis(self, code: Str, runs: [Size], uses: Uses) -> Basis {
   :same_text(latest)
 }
 
+// Those of a cell's `repeats` that it may be taken to act like. An older result is judged by older
+// runs, where a newer one was logged otherwise and so couldn't count as repeating them.
+fn Forecast.candidates(self, repeats: [Size], plan: Plan) -> List<Size> {
+  claim result.is_empty() == repeats.is_empty() and every at in result { repeats.has(at) }
+
+  older = repeats.filter(at => @history.runs[at].is_older())
+  is_needed = older.size < repeats.size
+    and older.any(
+      at => (@history.runs[plan.last].is_older() or plan.has_run(at))
+        and not @are_twins(at, repeats.last())
+    )
+
+  if is_needed { older } else { repeats }
+}
+
 // Whether a run with the same text and inputs as `witness` changed the same things. A change in
 // place may have reached more or fewer of its inputs if it shared them otherwise, or if it's from
 // an older recording, which has its holders among them.
@@ -190,10 +206,12 @@ fn Forecast.agrees_with(self, run: Size, witness: Size) -> Bool {
   claim if result {
     @history.runs[run].effects() == @history.runs[witness].effects()
       or @history.runs[run].differs_in_reach_from(@history.runs[witness])
+      or @history.runs[run].differs_in_age_from(@history.runs[witness])
   }
 
   (other, like) = (@history.runs[run], @history.runs[witness])
   other.effects() == like.effects()
+    or other.differs_in_age_from(like)
     or (other.differs_in_reach_from(like)
       and (other.reads != like.reads or not are_shared_alike(@history, run, witness, like.reads)))
 }

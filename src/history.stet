@@ -24,9 +24,11 @@ pub fn Name.is_outside_folder(self) -> Bool {
 pub fn Name.is_shared_state(self) -> Bool {
   @kind == :variable
     and (@text is "<random>" | "<numpy.random>" | "<cwd>" | "<sys.path>"
-      or @text.starts_with("<state of ")
+      or @is_module_state()
       or @is_for_import())
 }
+
+fn Name.is_module_state(self) -> Bool { @kind == :variable and @text.starts_with("<state of ") }
 
 // Whether this is the recorder's name for having imported a submodule, such as <import of a.b>.
 fn Name.is_for_import(self) -> Bool { @kind == :variable and @text.starts_with("<import of ") }
@@ -129,6 +131,18 @@ pub fn Run.effects(self) -> List<Name> {
 // this one read.
 pub fn Run.differs_in_reach_from(self, like: Run) -> Bool {
   like.changed_in_place() and @unread(@effects()) == @unread(like.effects())
+}
+
+// Whether it was logged before a submodule's loading, or a logger's message, ceased to be a change.
+pub fn Run.is_older(self) -> Bool { @imported is none }
+
+// Whether just one of two runs is older, and their effects differ only as that could explain: in
+// the state of modules, and in variables that the older one read.
+pub fn Run.differs_in_age_from(self, like: Run) -> Bool {
+  older = if @is_older() { self } else { like }
+  @is_older() != like.is_older()
+    and older.unread(@effects()).filter(name => not name.is_module_state())
+      == older.unread(like.effects()).filter(name => not name.is_module_state())
 }
 
 fn Run.unread(self, names: [Name]) -> List<Name> {

@@ -34,6 +34,10 @@ pub data Plan {
   cautions: List<Caution>,
 }
 
+pub fn Plan.has_run(self, at: Size) -> Bool {
+  @runs.get(@runs.partition_point(run => run < at)) == at
+}
+
 // Whether the log has the result that was asked for.
 spec fn is_in_log(history: History, choice: Choice) -> Bool {
   count = history.numbered.size
