@@ -136,6 +136,12 @@ pub fn Run.differs_in_reach_from(self, like: Run) -> Bool {
 // Whether it was logged before a submodule's loading, or a logger's message, ceased to be a change.
 pub fn Run.is_older(self) -> Bool { @imported is none }
 
+// If a module changes another as it loads, importing it again sets the same state in the log. But
+// only the run that loaded it shows which variables that reaches.
+pub fn Run.may_stand_in_for_load(self) -> Bool {
+  not @is_older() and @changes.any(name => name.is_module_state())
+}
+
 // Whether just one of two runs is older, and their effects differ only as that could explain: in
 // the state of modules, and in variables that the older one read.
 pub fn Run.differs_in_age_from(self, like: Run) -> Bool {

@@ -114,8 +114,10 @@ fn Forecast.find_witness(self, repeats: [Size], uses: Uses) -> Size? {
   claim if result is some(at) { repeats.has(at) }
 
   latest = try repeats.last()
-  if not @history.runs[latest].changed_in_place() { return latest }
-  repeats.last_where(at => @history.runs[at].changed_in_place() and @is_witness(at, uses))
+  is_plain = not @history.runs[latest].changed_in_place()
+  if is_plain and not @history.runs[latest].may_stand_in_for_load() { return latest }
+  found = repeats.last_where(at => @history.runs[at].changed_in_place() and @is_witness(at, uses))
+  if is_plain and found is none { latest } else { found }
 }
 
 fn Forecast.is_witness(self, run: Size, uses: Uses) -> Bool {

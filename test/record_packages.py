@@ -193,6 +193,28 @@ for use in ["r = src.feat.top()", "r = src.K"]:
                 expect_not_same("r", *imports[:2], change, imports[2], use)
 
 
+@check
+def a_submodule_is_loaded_before_a_change_to_what_it_was_built_on():
+    write_package(data="rows = [1]", feat="import src\nN = len(src.data.rows)")
+    cells = ["import src.data", "import src.feat as f", "src.data.rows.append(2)", "from src.feat import N as r"]
+    record(*cells)
+    expect_replayed("r", 1)
+    expect_not_same("r", cells[0], *cells[2:])
+
+
+for plugin in ["import src.plugin", "from src.plugin import x", "import outer"]:
+    @check
+    def a_plugin_may_be_imported_again_but_not_moved():
+        write_package(__init__="K = 1", plugin="import src; x = src.K = 5")
+        write("outer.py", "import src.plugin")
+        record("import src", "early = src.K", plugin, plugin, "r = src.K", "from src import K")
+        for name in ("r", "K"):
+            expect_replayed(name, 5)
+            expect_verdict(0, name, "import src", plugin, "r = src.K", "from src import K")
+            expect_not_same(name, "import src", "r = src.K", "from src import K", plugin)
+        expect_not_same("early", "import src", plugin, "early = src.K")
+
+
 def older_run(code, reads, files, changes, **more):
     """As the recorder logged it before it had `imported`."""
     used = {"reads": {"variables": reads.split(), "files": files.split()}, "changes": {"variables": changes.split(",")}}

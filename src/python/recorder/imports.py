@@ -158,7 +158,7 @@ class ImportUse:
         """Whether a replay may load it at this run, and not before those that changed it or what it used."""
         if name in self.loads.new or (name in self.loads.logged and self.loads.state(name) == AS_LOADED):
             return True
-        used = self.modules.closure([name], lambda module: module.takes)
+        used = self.modules.closure([name], lambda module: module.takes | module.needs)
         return not self.modules[name].causes and all(self.loads.state(each) == AS_LOADED for each in used)
 
     def look_again(self, has_failed):
