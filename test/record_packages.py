@@ -207,12 +207,25 @@ for plugin in ["import src.plugin", "from src.plugin import x", "import outer"]:
     def a_plugin_may_be_imported_again_but_not_moved():
         write_package(__init__="K = 1", plugin="import src; x = src.K = 5")
         write("outer.py", "import src.plugin")
+        record("import src", "early = src.K", "import src.data", plugin)
+        expect_not_same("early", "import src", plugin, "early = src.K")
         record("import src", "early = src.K", plugin, plugin, "r = src.K", "from src import K")
         for name in ("r", "K"):
             expect_replayed(name, 5)
             expect_verdict(0, name, "import src", plugin, "r = src.K", "from src import K")
             expect_not_same(name, "import src", "r = src.K", "from src import K", plugin)
         expect_not_same("early", "import src", plugin, "early = src.K")
+
+
+for module in ["src", "src.config", "config"]:
+    @check
+    def a_change_that_is_moved_above_an_import_is_not_the_same():
+        write_package(__init__="K = 1", config="K = 1")
+        write("config.py", "K = 1")
+        cells = [f"import {module} as held", f"from {module} import K as r", f"import {module} as it; it.K = 5"]
+        record(*cells)
+        expect_verdict(0, "r", *cells)
+        expect_not_same("r", cells[0], cells[2], cells[1])
 
 
 def older_run(code, reads, files, changes, **more):

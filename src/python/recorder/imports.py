@@ -189,9 +189,9 @@ class ImportUse:
         """Adds to the variables' outcome. Also returns what goes in the log's `imported`."""
         outcome, imported = self.bindings.finish(outcome, self.reads, self.is_unchanged, self.sure)
         modules, in_hand = self.modules, self.modules.in_hand_with(self.taken)
-        held = modules.keys() & in_hand.union(*(modules[name].holds for name in in_hand))
+        held = in_hand.union(*(modules[name].holds for name in in_hand), *(old.modules for old in self.variables.used()))
         loaded = set().union(*map(import_of, filter(self.is_as_loaded, modules.keys() & (self.sure | self.loads.new))))
-        defaults = set(map(state_of, held)).union(*map(import_of, self.submodules.absent))
+        defaults = set(map(state_of, modules.keys() & held)).union(*map(import_of, self.submodules.absent))
         return outcome._replace(
             defaults=outcome.defaults | (defaults - self.variables.variables.logged),
             changes=outcome.changes | self.loads.finish() | (loaded - self.reads),

@@ -44,7 +44,7 @@ class LoadUse:
         self.found = {}  # the state of each of their modules, as it was then
         self.new = set()  # those that it has loaded for the first time
         self.altered = set()  # those that its own code has changed
-        self.logged = set()  # those whose <state of NAME> it sets
+        self.logged = set()  # those that its imports have changed, or would have in a replay
         self.loads = []  # in this statement
         self.loading = {}  # by module, the number of files read before it, and a reference that tells when it's done
         self.holders_of = functools.cache(self.holders_of)
@@ -186,13 +186,7 @@ class LoadUse:
         self.pass_on(self.altered, bystanders)
 
     def finish(self):
-        """Returns a name for each module that the run has changed, unless its own code did and a variable shows that."""
-        values = set(self.variables.variables.snapshots.values())
-        for name in self.altered - self.logged:
-            if any(identity(scope_named(name)) in value.parts for value in values):
-                self.modules[name].state = CHANGED
-            else:
-                self.logged.add(name)
-        for name in self.logged & self.modules.keys():
+        """Returns a name for each module that the run has changed."""
+        for name in self.modules.keys() & (self.altered | self.logged):
             self.modules[name].state = LOGGED
-        return set(map(state_of, self.logged))
+        return set(map(state_of, self.altered | self.logged))
