@@ -1,7 +1,7 @@
 #!/usr/bin/env python3
 """My own package, whose modules several cells import."""
 import json
-from kernel import START, check, compare, expect_replayed, expect_verdict, howmade, record, write
+from kernel import START, Kernel, check, compare, expect_replayed, expect_verdict, howmade, record, write
 
 
 def write_package(**more):
@@ -226,6 +226,38 @@ for module in ["src", "src.config", "config"]:
         record(*cells)
         expect_verdict(0, "r", *cells)
         expect_not_same("r", cells[0], cells[2], cells[1])
+
+
+@check
+def a_submodule_may_replace_a_value_in_its_package():
+    write_package(__init__="data = 5")
+    record(DATA, "from src import data", "r = data.load()")
+    expect_replayed("r", [3, 1, 2])
+
+
+@check
+def a_script_may_change_a_folder_that_it_is_the_first_to_import():
+    write("src/data.py", "")
+    write("s.py", "import src; src.K = 5; del src")
+    record("%run s.py", "from src import K as r")
+    expect_replayed("r", 5)
+
+
+@check
+def an_edit_counts_only_for_the_submodules_that_it_went_into():
+    write_package(other="from .data import load")
+    cells = [DATA, FEAT, "r = top()", "from src.other import load; s = load()", "import src", "t = src.data.load()"]
+    with Kernel() as kernel:
+        kernel.run(DATA)
+        kernel.run(FEAT)
+        write("src/data.py", "def load(): return []")
+        for cell in cells[1:]:
+            kernel.run(cell)
+    expect_replayed("r", 3)
+    expect_verdict(0, "r", *cells[1:3])
+    for name in "st":
+        assert "needs the original file src/data.py" in howmade("replay", "log", "--var", name).stderr
+        expect_verdict(1, name, *cells)
 
 
 def older_run(code, reads, files, changes, **more):

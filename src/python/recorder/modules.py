@@ -47,6 +47,8 @@ class Module:
     def __init__(self, name, code):
         self.code = code  # None if it wasn't seen to run any, as a folder with no __init__.py doesn't
         self.scope, self.package = identity(scope_named(name)), scope_named(name).get("__package__")
+        itself = sys.modules.get(name)  # If its package had another value of its name, `from` doesn't load it.
+        self.is_hidden = scope_named(parent_of(name)).get(name.rpartition(".")[2], itself) is not itself
         self.sources = {}  # the files that loading it read, with their contents then
         self.imports = {parent_of(name)}  # those that importing it is sure to import
         self.takes = set()  # those whose values it may have used as it loaded
@@ -139,7 +141,7 @@ class Modules(dict):
         if wanted.item == STAR and type(scope.get("__all__")) in (list, tuple):
             return self.keys() & {name, *(f"{name}.{item}" for item in scope["__all__"] if type(item) is str)}
         inner = f"{name}.{wanted.item}"
-        is_submodule = self.is_linked(inner) or (inner in self and wanted.item not in scope)
+        is_submodule = inner in self and not self[inner].is_hidden and (self.is_linked(inner) or wanted.item not in scope)
         return self.keys() & {inner if is_submodule else name}
 
     def without_links(self, names):

@@ -54,7 +54,7 @@ class Watcher:
             self.has_workers = True
         if scope is self.namespace:
             return self.follow(frame)
-        if self.imports.modules:
+        if self.imports.modules or code.co_name == "<module>":
             self.imports.on_call(frame)
         if scope is random.__dict__:
             self.shared.on_random_call(frame)
