@@ -165,15 +165,15 @@ fn Forecast.choose_basis(self, code: Str, runs: [Size], uses: Uses, plan: Plan) 
   candidates = @candidates(repeats, plan)
   if candidates.last() is some(last) {
     run = @find_witness(candidates, uses) else return :guess(@doubt_about_reach(last, uses))
+    prove repeats.has(run) and @history.runs[run].error is none
     if not repeats.all(at => @agrees_with(at, run)) { return :guess(:varying(run)) }
     if @changed_package(run) is some(name) { return :guess(:may_keep(run, name)) }
     prove every at in repeats { bears_out(@history, @logged, @history.runs.size, at, run) }
     since = failed.last_where(at => at > run and not @history.runs[at].was_interrupted())
-    return if since is some(failure) {
-      :guess(:failed_since(run, failure))
-    } else {
-      :same_inputs(run)
-    }
+    if since is some(failure) { return :guess(:failed_since(run, failure)) }
+    prove every at in failed { bears_out(@history, @logged, @history.runs.size, at, run) }
+    prove every at in matching { bears_out(@history, @logged, @history.runs.size, at, run) }
+    return :same_inputs(run)
   }
 
   latest = finished.last() else return :guess(:unfinished(runs[runs.size - 1]))
