@@ -40,15 +40,13 @@ class BindingUse:
 
     def packages_set(self):
         """The variables that the run's imports have left with the user's packages."""
-        stored = self.imported & self.variables.stored
-        return {name for name in stored if is_package(name) and self.modules.name_of(self.variables.namespace.get(name)) == name}
+        stored = filter(is_package, self.imported & self.variables.stored)
+        return {name for name in stored if self.modules.name_of(self.variables.namespace.get(name)) == name}
 
     def packages_set_afresh(self):
         """Those of them whose old values had nothing that the import would keep."""
-        def held_package(name):
-            return name in self.variables.before and self.variables.is_same(name, self.variables.namespace[name])
-
-        return {name for name in self.packages_set() if name in self.parts or not held_package(name)}
+        is_same, namespace = self.variables.is_same, self.variables.namespace
+        return {name for name in self.packages_set() if name in self.parts or not is_same(name, namespace[name])}
 
     def finish(self, outcome, whole, is_unchanged, sure):
         """Returns the variables' outcome with the parts in it, and what goes in the log's `imported`."""

@@ -105,8 +105,9 @@ def paths(code):
             is_global = step.opname.endswith(("NAME", "GLOBAL", "GLOBALS"))
             found += [(offset, (other,), False) for other in others]
             found.append((offset, (name, *(later.argval for later in taken)), is_global))
-        by_text = [use for use in uses(code).get(offset, ()) if use.action in (LOAD, MENTION) and use.name != step.argval]
-        found += [(offset, (use.name,), True) for use in by_text]
+        for use in uses(code).get(offset, ()):
+            if use.action in (LOAD, MENTION) and use.name != step.argval:  # as in globals()["src"]
+                found.append((offset, (use.name,), True))
     return found
 
 

@@ -13,6 +13,8 @@ Note = collections.namedtuple("Note", "wanted is_sure loaders")
 
 
 class ImportUse:
+    """Its sets have the names of modules, apart from `reads`, which has the log's."""
+
     def __init__(self, modules, files, variables):
         self.modules, self.files, self.variables = modules, files, variables
         self.loads = LoadUse(modules, files, variables)
@@ -45,7 +47,8 @@ class ImportUse:
         if frame.f_globals is IMPORTER:
             if code.co_name == "_gcd_import" and frame.f_back.f_code.co_name in ("import_module", "__import__"):
                 if type(name := frame.f_locals["name"]) is str:
-                    self.note(absolute(Import("." * frame.f_locals["level"] + name, WHOLE), frame.f_locals["package"]), True)
+                    wanted = Import("." * frame.f_locals["level"] + name, WHOLE)
+                    self.note(absolute(wanted, frame.f_locals["package"]), is_sure=True)
         elif identity(code) not in self.followed and not self.variables.variables.is_installed(code.co_filename):
             if not code.co_filename.startswith(("<frozen ", "<howmade ")):
                 self.followed.add(identity(code))
@@ -79,7 +82,8 @@ class ImportUse:
         for code in begun:
             self.note_code(code, self.variables.namespace)
         if may_call:
-            codes = [*codes, *self.called.values(), *(code for used in self.variables.used() for code in used.other_functions)]
+            held = [code for used in self.variables.used() for code in used.other_functions]
+            codes = [*codes, *self.called.values(), *held]
         for code in [*begun, *codes]:
             self.assume_code(code, ())
 
@@ -135,6 +139,7 @@ class ImportUse:
                 self.reads |= self.loads.repeat(module.load)
 
     def take(self, name):
+        """Reads what a replay needs for the module to be as the run found it."""
         if name in self.taken:
             return
         self.taken.add(name)
@@ -189,9 +194,12 @@ class ImportUse:
         """Adds to the variables' outcome. Also returns what goes in the log's `imported`."""
         outcome, imported = self.bindings.finish(outcome, self.reads, self.is_unchanged, self.sure)
         modules, in_hand = self.modules, self.modules.in_hand_with(self.taken)
-        held = in_hand.union(*(modules[name].holds for name in in_hand), *(old.modules for old in self.variables.used()))
-        loaded = set().union(*map(import_of, filter(self.is_as_loaded, modules.keys() & (self.sure | self.loads.new))))
+        held = in_hand.union(*(modules[name].holds for name in in_hand))
+        held.update(*(used.modules for used in self.variables.used()))
         defaults = set(map(state_of, modules.keys() & held)).union(*map(import_of, self.submodules.absent))
+
+        # A run that needed an earlier import of a module doesn't stand in for it.
+        loaded = set().union(*map(import_of, filter(self.is_as_loaded, modules.keys() & (self.sure | self.loads.new))))
         return outcome._replace(
             defaults=outcome.defaults | (defaults - self.variables.variables.logged),
             changes=outcome.changes | self.loads.finish() | (loaded - self.reads),

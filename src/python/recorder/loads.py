@@ -19,8 +19,10 @@ def names_of(code):
 
 
 def has_attributes(folder):
+    """One with no __init__.py loads with none, so it has been changed."""
     scope = scope_named(folder)
-    return scope.get("__file__") is None and any(key[:2] != "__" and f"{folder}.{key}" not in sys.modules for key in scope)
+    own = [key for key in scope if not key.startswith("__") and f"{folder}.{key}" not in sys.modules]
+    return scope.get("__file__") is None and bool(own)
 
 
 class Load:
@@ -54,7 +56,8 @@ class LoadUse:
         folders = self.modules.discover(top)
         self.new.update(folders)
         self.altered.update(filter(has_attributes, folders))
-        return self.modules.take_digests([name for name in self.modules.under(top) if self.modules[name].digest] + folders)
+        settled = [name for name in self.modules.under(top) if self.modules[name].digest]
+        return self.modules.take_digests(settled + folders)
 
     def come_to(self, top):
         """The sooner the better, since the run may go on to change the package, or to undo a change."""
@@ -78,7 +81,7 @@ class LoadUse:
         return self.found.get(name, self.modules[name].state)
 
     def holders_of(self, name):
-        """For a module that can't be loaded afresh. If no variable leads to it, a name that's unset brings a caution."""
+        """Loading it afresh won't do. If no variable leads to it, a name that's unset brings a caution."""
         scope = identity(scope_named(name))
         holders = {holder for holder, old in self.variables.before.items() if scope in old.parts}
         return frozenset(holders or {f"<module {name}>"}) | import_of(name)
@@ -95,7 +98,8 @@ class LoadUse:
 
         # Python drops a module's lock once it has loaded. What the statement does after that is a change.
         lock = lock_of(name)
-        self.loading[name] = len(self.files.imported), lock and weakref.ref(lock, functools.partial(sys.audit, LOADED_EVENT, name))
+        reference = lock and weakref.ref(lock, functools.partial(sys.audit, LOADED_EVENT, name))
+        self.loading[name] = len(self.files.imported), reference
 
         old, module, loaded = self.modules.get(name), Module(name, code), self.loads[-1].loaded
         if old and old.scope == module.scope:  # It's being reloaded.

@@ -136,13 +136,14 @@ class Modules(dict):
         if wanted.module == ANY_MODULE:
             return set(self)
         name, scope = wanted.module, scope_named(wanted.module)
-        while name not in self and name in sys.modules:  # It may be compiled, and in a package of the user's.
+        while name and name not in self and name in sys.modules:  # It may be compiled, in the user's package.
             name = parent_of(name)
         if wanted.item == STAR and type(scope.get("__all__")) in (list, tuple):
             return self.keys() & {name, *(f"{name}.{item}" for item in scope["__all__"] if type(item) is str)}
         inner = f"{name}.{wanted.item}"
-        is_submodule = inner in self and not self[inner].is_hidden and (self.is_linked(inner) or wanted.item not in scope)
-        return self.keys() & {inner if is_submodule else name}
+        if inner in self and not self[inner].is_hidden and (self.is_linked(inner) or wanted.item not in scope):
+            return {inner}
+        return self.keys() & {name}
 
     def without_links(self, names):
         """Stand-ins for the scopes of these submodules' packages, by the scopes' identities."""

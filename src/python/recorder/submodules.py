@@ -88,7 +88,8 @@ class SubmoduleUse:
         if root not in variables.reads and root not in variables.stored:
             return []
         self.followed.add(root)
-        return [(name, path[1:]) for name in (self.module_read_as(root), self.modules.name_of(variables.namespace.get(root)))]
+        before, after = self.module_read_as(root), self.modules.name_of(variables.namespace.get(root))
+        return [(name, path[1:]) for name in {before, after}]
 
     def module_read_as(self, variable):
         if variable in self.variables.reads and (old := self.variables.before.get(variable)):

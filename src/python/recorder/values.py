@@ -193,7 +193,8 @@ class Inspection:
             self.pickled += [value.__reduce_ex__(4) for value in group]
             return []
 
-        attributes = self.attributes(kind, group)  # These come first, since asking for a __dict__ can move them into it.
+        # The attributes come first, since asking for a __dict__ can move them into it.
+        attributes = self.attributes(kind, group)
         if "logging.Logger" in bases:
             self.pass_over_level_caches(attributes)
         return attributes + self.contents(kind, native_base(kind), group)
