@@ -260,6 +260,20 @@ def an_edit_counts_only_for_the_submodules_that_it_went_into():
         expect_verdict(1, name, *cells)
 
 
+@check
+def a_submodule_may_be_too_slow_to_watch_as_it_loads():
+    write_package(data=f"{SLOW}\ndef load(): return 1", feat=f"{SLOW}\ndef top(): return 3")
+    for imports in [["import src.data", "import src.feat"], ["import src.feat", "import src.data"]]:
+        record(*imports, "r = src.feat.top()", *imports)
+        for notebook in [["import src.feat"], imports, imports[::-1]]:
+            expect_verdict(0, "r", *notebook, "r = src.feat.top()")
+
+    record("import src.data", "import src.feat\nr = src.feat.top()")
+    expect_verdict(0, "r", "import src.feat\nr = src.feat.top()")
+    record(DATA, "import src.feat\nr = src.data.load()")
+    expect_replayed("r", 1)
+
+
 def older_run(code, reads, files, changes, **more):
     """As the recorder logged it before it had `imported`."""
     used = {"reads": {"variables": reads.split(), "files": files.split()}, "changes": {"variables": changes.split(",")}}

@@ -35,12 +35,14 @@ class BindingUse:
                 return part
         self.whole.add(root)
 
-    def end_statement(self):
+    def begin_statement(self):
+        """The last one has finished, so it made its imports even if it wasn't watched."""
+        self.variables.stored |= self.packages_set()
         self.stored = set(self.variables.stored)
 
     def packages_set(self):
         """The variables that the run's imports have left with the user's packages."""
-        stored = filter(is_package, self.imported & self.variables.stored)
+        stored = filter(self.variables.has_set, filter(is_package, self.imported))
         return {name for name in stored if self.modules.name_of(self.variables.namespace.get(name)) == name}
 
     def packages_set_afresh(self):

@@ -128,7 +128,6 @@ class ImportUse:
             self.read_files(name)
         self.sure |= self.modules.imported_with(loaded) | self.loads.new
         self.submodules.end_statement(self.notes, earlier, self.sure)
-        self.bindings.end_statement()
         self.notes, self.followed, self.loads.loads, self.variables.imports = {}, set(), [], set()
 
     def make_sure(self, named):

@@ -52,6 +52,7 @@ class Run:
         if event == "exec":
             if caller.f_code.co_qualname == "InteractiveShell.run_code":
                 self.end_statement()
+                self.imports.bindings.begin_statement()
                 self.watcher = Watcher(args[0], self.variables, self.shared, self.imports, self.own_threads)
                 self.watcher.start()
             elif is_importer(caller):

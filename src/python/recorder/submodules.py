@@ -69,14 +69,15 @@ class SubmoduleUse:
             return self.modules.imported_with(named)
 
         self.has_read_all |= ran.is_from_cell and bool(names(ran.code, LOAD_ALL))
+        own = [absolute(wanted, ran.package) for wanted in imports_in(ran.code, IMPORT)]
         for offset, path, is_global in paths(ran.code):
             part = self.bindings.note_path(path) if ran.is_from_cell and is_global else None
             starts = [(name, path[1:]) for name in bound.get((ran.code.co_filename, path[0]), ())]
             for start, attributes in starts + (self.starts_of(ran, path) if is_global else []):
-                if start in self.modules and (missing := self.follow(start, attributes)):
+                if start in self.modules and (missing := self.follow(start, attributes, own)):
                     missing -= self.modules.imported_with([ran.owner, part])
                     missing -= imported(imports_before(ran.code).get(offset, ()))
-                    self.need(missing, ran.loaders, earlier | (sure - imported(imports_in(ran.code, IMPORT))))
+                    self.need(missing, ran.loaders, earlier | (sure - imported(own)))
 
     def starts_of(self, ran, path):
         """The modules that a path from a global may start at, each with the attributes that are then taken."""
@@ -85,7 +86,7 @@ class SubmoduleUse:
             return [(ran.owner, path)]
         if not ran.is_from_cell:  # A star import may have brought a script a package since it began.
             return [(ran.globals.get(root, root if names(ran.code, STORE_ALL) else None), path[1:])]
-        if root not in variables.reads and root not in variables.stored:
+        if root not in variables.reads and not variables.has_set(root):
             return []
         self.followed.add(root)
         before, after = self.module_read_as(root), self.modules.name_of(variables.namespace.get(root))
@@ -95,7 +96,7 @@ class SubmoduleUse:
         if variable in self.variables.reads and (old := self.variables.before.get(variable)):
             return next((name for name in old.modules if identity(sys.modules.get(name)) == old.identity), None)
 
-    def follow(self, name, attributes):
+    def follow(self, name, attributes, imports):
         """Returns the submodules on the way, apart from those that come with an earlier module on it."""
         missing, passed = set(), []
         for attribute in attributes:
@@ -106,7 +107,8 @@ class SubmoduleUse:
             if self.modules.is_linked(inner := f"{name}.{attribute}"):
                 missing |= {inner} - self.modules.imported_with(passed)
             elif is_package(name) and attribute not in scope_named(name):
-                self.absent |= {inner} & self.possible_submodules(name)
+                if not any(f"{wanted.module}.".startswith(f"{inner}.") for wanted in imports):
+                    self.absent |= {inner} & self.possible_submodules(name)
             if (name := self.modules.name_of(scope_named(name).get(attribute))) is None:
                 return missing
         return missing | (self.take_whole([name]) - self.modules.imported_with(passed))

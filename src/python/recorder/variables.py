@@ -112,6 +112,10 @@ class VariableUse:
         value = self.namespace.get(name)
         return name in self.namespace and self.variables.is_mine(name, value) and not self.is_same(name, value)
 
+    def has_set(self, name):
+        """Even if the code that did so wasn't watched."""
+        return name in self.stored or self.assumed.get(name) or self.is_replaced(name)
+
     def is_same(self, name, value):
         return name in self.before and self.before[name].identity == identity(value)
 
