@@ -1,24 +1,25 @@
 # Notes
 
 ## Open questions
-- **Should the other bugs in REVIEWS.md be fixed, or stay as limits?** Those that can make a replay differ, and that no ticket has named, are among README.md's limits, which rules 11 and 15 defer to. Rule 5 doesn't, and it's still broken where README.md says what `compare` can't see, as when a cell above now sets `_`. So are rule 10, since recording gives up a `lockf` lock, and rule 13, for a look at a networkx graph.
+None.
 
 ## Rules that must always hold
 1. Every read is tied to the latest earlier write that it could have seen.
 2. Variables never survive a restart, though files do.
 3. The replay has every run that fed my result, in the order that I ran them, and no other. That includes a run that failed after it had changed something. With `--reuse`, it leaves out just those that were needed only to make the files that I name.
 4. The replay runs the text that I ran then, even if I've edited or deleted the cell since.
-5. I'm never told that today's notebook repeats my result when it would use different inputs, or when the log can't tell.
+5. Within README.md's limits, I'm never told that today's notebook repeats my result when it would use different inputs, or when the log can't tell.
 6. A damaged log is refused. It's never traced with a line left out.
 7. With the folder given, how a file's name is spelled never changes a tie or a verdict.
 8. A replay never goes on past a failure that doesn't match the log's.
 9. I'm never told that the notebook would stop at a cell below one that's in doubt. A cell that has only finished with other inputs doesn't count as in doubt.
-10. Recording never changes what my cells compute. If it can't log a run, it tells me, and logs no later run of that interpreter.
+10. Within README.md's limits, recording never changes what my cells compute. If it can't log a run, it tells me, and logs no later run of that interpreter.
 11. Within README.md's limits, replaying a recorded result that has no caution repeats it.
 12. A read is never tied to a write from before an outside change that preceded the read.
 13. Within README.md's limits, deleting a cell that only looked at my data, and whose variables no other cell uses, never makes `compare` find a difference.
 14. `--reuse` never adds a run, and those that stay keep their text and their order.
 15. Within README.md's limits, a replay in a copy never changes my real files without the caution that a copy may not protect them.
+16. Within README.md's limits, importing my unchanged module again, or deleting an import that nothing needs, never makes `compare` find a difference.
 
 ## Other rules
 - Settled by the owner: the log has README.md's format, and is trusted to list all that each run read and changed.
@@ -31,7 +32,8 @@
 - Settled by the owner: "This assumes that" leaves out an input whose version the log shows is gone, whether a run or an outside change replaced it.
 - Settled by the owner: `--reuse` leaves the runs out even if the replay wouldn't find the version that was read. It gives the caution that any other input gets.
 - Settled by the owner: a run doesn't depend on a variable merely because that variable holds a value that the run changed.
-- A name in `holders`, `in_place`, `fixed` or `if_missing` that isn't among its run's changes is damage, and so is one in `in_place` that it didn't read. A holder that no run had set brings the same caution as reading it would.
+- Settled by the owner: the bugs in REVIEWS.md that no ticket has named stay, and README.md's limits name each.
+- A name in `holders`, `in_place`, `fixed`, `imported` or `if_missing` that isn't among its run's changes is damage, and so is one in `in_place` that it didn't read. A holder that no run had set brings the same caution as reading it would.
 - A run that imports a module and assigns into it reads the variables that already held it, since nothing else shows what was assigned earlier.
 - An `error` is damage unless what precedes any first colon, trimmed, is one or more Python names joined by dots, where `<locals>` counts as one. An exception class with any other name is recorded with underscores, as `_not_found` for `not found`.
 - An outside change is damage if it names no file or no run precedes it. Its names count as changed, under the usual rules for spellings.
@@ -52,9 +54,15 @@
 - A logged file gets that caution too if it changes without having been opened or moved by a name that recording saw, or if it's written after the run starts another process and before the run next opens it to write. So a file that's written while it's open around a shell command gets one, whatever its name.
 - A commit to an SQLite database in WAL mode changes the database's own file in the log.
 - Importing my own module again reads its files, whether a cell, a script, a function, `import_module` or `pickle` does it. A script or a module's function that runs is taken to reach each of its imports, and `__import__` of a name that's worked out to import any of my modules.
-- If those files or the module have changed since it was loaded, the run reads the variables that hold the module instead. A run that imports a package and changes it, where no variable holds all of it, changes `<state of NAME>`, which the next import reads. Failing both, it reads an unset `<module NAME>`. That brings a caution, and no cell counts as repeating such a run, unless it's from an older recording.
+- If those files or the module have changed since it was loaded, the run reads the variables that hold the module instead. But if the last change was by a run that imported it, or by another module's loading, the run reads `<state of NAME>`. Failing both, it reads an unset `<module NAME>`. That brings a caution, and no cell counts as repeating such a run, unless it's from an older recording.
+- A submodule's files are its own, its packages' `__init__.py`, and those of what it imported as it loaded. If it has changed, or what it was built on has, importing it again also needs its last import from before that.
+- What modules do to each other while their package's `__init__.py` is loading them, or while they import each other, is no change.
+- Importing a module again, if it changed another as it loaded or was built on a changed one, stands in for the first import while none of those has changed since. Otherwise it depends on that import.
+- A failed run counts as importing only the submodules that it loaded.
+- A cell is in doubt if it imports my package afresh, a cell above changes that variable in place, and it hasn't run that way.
+- Where runs with and without `imported` had a cell's inputs, and differ only in the state of modules or in variables that the older one read, the cell is judged by the latest. For a result that came from the older runs, it's judged by those.
 - Seeding `random` before any draw doesn't depend on earlier draws. Seeding NumPy does, and isn't logged if the run ends on the same state as it began.
-- In a recorded log, `compare` gives a cell's displayed value the number of its place among the code cells that aren't blank. So `Out[5]` or `__` is the same only if the numbers are. No cell is said to stop for lack of `<random>`, `<numpy.random>`, `<cwd>`, `<sys.path>` or `<state of NAME>`.
+- In a recorded log, `compare` gives a cell's displayed value the number of its place among the code cells that aren't blank. So `Out[5]` or `__` is the same only if the numbers are. No cell is said to stop for lack of `<random>`, `<numpy.random>`, `<cwd>`, `<sys.path>`, `<state of NAME>` or `<import of NAME>`.
 - Runs are numbered from 1, and restarts and outside changes aren't counted. Cells are numbered from 1 at the top, and Markdown cells are counted.
 - If a run changed more than five variables, or more than five files, `runs` gives their number. `trace --run` names them all. An outside change's files are counted in the same way.
 - Blank lines in the log are skipped. An unknown field, or a last line that was cut short, is damage.

@@ -41,7 +41,17 @@ From then on, each run is appended to log.jsonl as it ends. It needs IPython or 
 Besides your own variables, a recorded log has these:
 - `_` and `_5` for a displayed value, and `_05`, which marks the run that displayed it.
 - `<random>` and `<numpy.random>` for the shared random numbers, `<cwd>` for the working folder, and `<sys.path>`. Drawing from `random` with no seed brings a caution that `<random>` was unset.
-- `<state of config>` for your module config, if a run imports it and changes it while no variable holds it. Where the log can't say what changed it, an import reads an unset `<module config>`, which brings a caution and a difference.
+- `<state of config>` for your module config, if a run imports it and changes it, if another module changes it as that loads, or if it's loaded from a changed module's values. Where the log can't say what changed it, an import reads an unset `<module config>`, which brings a caution and a difference.
+- `<import of src.data>`, which any import of that submodule sets, and `src.data`, which `import src.data` sets beside `src`.
+
+**Your own package,** with or without an `__init__.py`, is followed a module at a time. Importing one submodule changes no other, and needs no earlier import. But a run can also reach a submodule through the package, as in `src.data.load()`, without importing it. Recording can't tell which earlier import it relies on, so there's one rule: **a run needs the latest import of each submodule that it may have reached.**
+- It may have reached those that its code names, as `src.data`. If it uses the package in any other way, it may have reached all that were loaded. `getattr(src, name)`, `f(src)`, `from src import *` with no `__all__`, and a value that holds `src` all count.
+- If the variable `src` was set by `import src.data`, and only imports have touched it since, that's the import which `src.data` needs. Otherwise it's the latest of any form, even inside a function or another module, and the run needs the cell that last set `src` too.
+
+**Logging a message** changes nothing, whether or not it's shown. Setting a level or adding a handler does, even the one that a first `logging.info(…)` adds by itself. A logger that writes to a file, or keeps its messages, is changed by each one.
+
+### Limits
+What's said above holds within these limits, and those of `compare` under "Try it".
 
 **The delay**, measured with a million rows in memory:
 
@@ -51,7 +61,9 @@ Besides your own variables, a recorded log has these:
 | Dicts of three values | 1.4 s | 0.02 s |
 | Objects with two attributes | 2 s | 0.04 s |
 
-A second list of the same rows doubles the first figure. A slow statement also takes about 0.1 s longer, and each logged file is read through at the start and whenever it changes.
+A second list of the same rows doubles the first figure. A slow statement also takes about 0.1 s longer, and each logged file is read through at the start and whenever it changes. **A star import can be very slow,** since each function that it brings has its module's values looked through again. With 60 functions beside a million rows, `from helpers import *` took a minute and a half, and so did each cell that called one. Use `import helpers` there.
+
+**Recording gives up a lock** that you hold by `fcntl.lockf` on a logged file, so another process can take it.
 
 **What recording can't see.** A replay that depends on one of these may differ, stop or write a real file with no caution, and `compare` may call a notebook the same.
 - What a shell command or another process reads, and the files that it writes if they aren't in the log yet. The same goes for a package that opens files from C, as pyarrow and h5py may, and for a database that sqlite3 attaches.
@@ -59,16 +71,21 @@ A second list of the same rows doubles the first figure. A slow statement also t
 - Who changed a file while a cell was running. That's put down to the cell, even if you edited the file by hand.
 - When a file that's left open is flushed, if no variable leads to it. A replay that has the run which opened a file, but not the one that closed it, may also flush it over a later version.
 - Listing a folder, or asking whether a file exists, as a failed import does.
-- State inside installed packages, such as pyplot's current figure, `%env`, `%store`, `%autoreload`, a `__future__` import, a class's list of subclasses, and shared random numbers other than `random`'s and NumPy's. A plain assignment such as `os.environ["A"] = "1"` does count as a change to `os`.
+- State inside installed packages, such as pyplot's current figure, `decimal`'s precision, `%env`, `%store`, `%autoreload`, a `__future__` import, a class's list of subclasses, and shared random numbers other than `random`'s and NumPy's. A replay stops at `%store`, which it can't run. A plain assignment such as `os.environ["A"] = "1"` does count as a change to `os`, though not for a module of yours that reads it, and `+=` doesn't count.
 - A variable that a package looks up by its name, as in a formula or in SQL. `eval`, `globals()`, a magic's `$x` and a query's `@x` are seen.
 - The clock, the network, `input()`, unseeded random numbers, and the order of a set of strings. A first draw gets no caution if its cell has the word `seed`.
 - The variables that your functions use in a thread which a package starts from C.
 - A variable that's reached through the module `__main__`, or through a `globals()` that's kept inside another value, or that's used after `%run` of an .ipy file inside the same block.
-- A module of yours that's reached through `sys.modules`, or that unwatched code imports by another name for `import_module`. A change to a very large value in one can be missed too.
-- What a module of yours used or did as it first loaded, such as the working folder or a seed, if a replay has only a later import of it. A replay may also reload an older version of a module that it has just rewritten.
+- A module of yours that's reached through `sys.modules`, or that unwatched code imports by another name for `import_module`. A change to a very large value in one can be missed too. So can the need for a submodule's import, if the same statement imports it later through other code, or calls a function that's cut short before its own import of it.
+- What a module of yours used or did as it first loaded, such as the working folder, a seed, or a value that it copied from a module beside the notebook which has since changed, if a replay or the notebook has only a later import of it. A replay may also reload an older version of a module that it has just rewritten.
 - Code that runs between cells, such as a widget's callback or a thread that's left running, any files that the starting cell uses above the script, and its changes to `sys.path`. Variables from before the starting cell count as unset, which does bring a caution.
+- That a cell above now sets `_`, for a run that used it as the last displayed value.
 
 **Where it logs too much.** A statement is watched for its first 200,000 or so steps. After that, and in threads, forked workers, deep recursion or a debugger, code is taken to use every variable, and to import every module of yours, that it could have. A value that can't be inspected, such as a generator, an open file or a connection, counts as changed by any cell that uses it, even to look. A script that changes your module, even a cache in it, depends on its own earlier runs. A replay then has more runs than it needs, and `compare` may find a difference that doesn't matter. A cell that reads a variable and then sets it anew is taken to have changed the old value in place too, unless that's its last step and the value is small and was unchanged, as in `a = sorted(a)`.
+- Looking at an installed package's value changes it if that fills a cache, as `G.degree` does in a networkx graph.
+- Seeding `random` in the starting cell, below the script, brings a false caution that `<random>` was unset.
+- The latest import is the one that's needed, even if an earlier one would do. So deleting or moving it is a difference. That goes for the rule about submodules, for two cells that import the same name, and for two that import a module which changes another. With the last, `compare` may also be unable to tell.
+- `import src.feat` and `from src import K` get hold of the whole package, so they depend on a change to any of its modules. Once the variable `src` has been changed, a use of it needs each later cell that set it.
 
 **Older recordings,** made before the log had `holders` and `in_place`, still open and can be continued. Make record.py again first. Their runs keep these faults, and so does a handwritten log without those fields, until you restart and run the notebook from the top:
 - A run may lack what its threads read. A replay can then give another result with no caution, and `compare` can miss a deleted cell.
@@ -79,6 +96,10 @@ Those made before it had `defaults` keep their answers too, and so these faults,
 - A replay may lack the caution that a copy doesn't protect a file, if that was opened by an earlier run, written by a shell command or reached through a link.
 - A run may lack a module that a script or a function imported again, or a file that was left open. It needs a folder to be absent even with `exist_ok=True`.
 - `compare` can say "same" below a cell that replaces a built-in or changes the working folder.
+
+So do those made before it had `imported`:
+- A replay may lack the import of a submodule, or of one that changed its package, and `compare` can say "same" without it.
+- Loading a submodule, or a logger's first message, may count as a change. `compare` then finds a difference that doesn't matter.
 
 ## The log
 It has one JSON object on each line, oldest first. You can also write it by hand.
@@ -94,11 +115,12 @@ It has one JSON object on each line, oldest first. You can also write it by hand
 | `code` | The text that ran. The other fields may be left out. |
 | `cell` | The cell's id in the .ipynb file. Without it, an edit can't be told from a deletion. |
 | `reads` | The `variables` and `files` from before the run that it used or tried to use, even through a function that it called. A file that had to be absent, as for `os.mkdir` but not with `exist_ok=True`, counts. |
-| `defaults` | What it used as Python provides it, since no run had set that name: a built-in such as `sum`, or `<cwd>` or `<sys.path>`. These feed nothing, but a cell above that sets one gives this cell new inputs. |
+| `defaults` | What it used as Python provides it, since no run had set that name: a built-in such as `sum`, or `<cwd>`, `<sys.path>`, `<state of NAME>` or `<import of NAME>`. These feed nothing, but a cell above that sets one gives this cell new inputs. |
 | `changes` | Those that it set, changed or deleted. A change in place, an append or a deletion goes in `reads` too, except for a holder. |
 | `holders` | Those of the changed variables that it didn't use, and that merely held a value which it changed in place, as `b` does for `a.append(1)` after `b = a`. The run doesn't depend on them. A later read of one depends on this run, and on those that made its value before. |
 | `in_place` | Those that it read and changed, and whose old values it may have changed in place, as `a.sort()` does and `a = sorted(a)` doesn't. |
 | `fixed` | Those that it left with nothing that could be changed in place, such as a number, a string or an installed module. |
+| `imported` | Those that it set just by importing your unchanged package, such as `src` and `src.data`. For `compare`, a cell that sets or changes `src` in any other way changes `src.data` too. A run without this field, even an empty one, counts as older. |
 | `if_missing` | Those of the changed files that are folders which it made only because they weren't there, as with `exist_ok=True`. A run that found them there counts as doing the same. |
 | `unprotected` | The files that it wrote, or tried to, in a way that a copy of the folder may not protect. A change whose name leads out of the folder counts without this. |
 | `could_set` | The variables that its text could set or delete on any inputs, with `*` for any at all, as for a magic or `exec`. It's left out if the run failed, or left a way for later cells to set one, such as a function with `global`. |
@@ -137,7 +159,7 @@ These jobs are only tested, and the rules below rely on them:
 **Proved of `compare`**
 
 It first works out what each of today's cells would do, from the logged runs of its text. A cell is *in doubt* if those don't settle it. A cell that has finished, but only on other inputs, isn't in doubt.
-- A cell that isn't in doubt either has only comments, or is taken to act like a logged run of its exact text. That run didn't have today's inputs if a cell above sets one of its `defaults`. If that run finished on today's inputs, then every finish on them changed the same things, and only an interruption has stopped the cell on them since. Those finishes may differ in which variables a change in place reached, in the names of displayed values, and in the folders that were made if missing.
+- A cell that isn't in doubt either has only comments, or is taken to act like a logged run of its exact text. That run didn't have today's inputs if a cell above sets one of its `defaults`. If that run finished on today's inputs, then every finish on them changed the same things, and only an interruption has stopped the cell on them since. Those finishes may differ in which variables a change in place reached, in the names of displayed values and of imported submodules, and in the folders that were made if missing. An older run and a newer one may also differ in the state of modules, and in variables that the older one read.
 - Given what the cells are taken to do, the verdict is "same" exactly if all of these hold:
   - The cell that would make the result has the same text, inputs and outcome as the run that did, all the way back. No cell counts as repeating an interrupted run, or a newly recorded one that read `<module NAME>`. A holder also has to have had the same value before each change.
   - No cell above it is expected to fail.
@@ -148,6 +170,7 @@ It first works out what each of today's cells would do, from the logged runs of 
 A cell's inputs here are just those that its logged run lists, as reads or as defaults. Nothing proves that it would use no others in today's order. These parts of `compare` are only tested:
 - Which of today's variables a change in place would reach, and when that puts a cell in doubt.
 - Which results the cells below can't touch.
+- Which cells change a name such as `src.data`, and which imports would keep a change from above.
 - Telling comments from code, numbering displayed values, and matching an older recording's runs with newer ones.
 - That the listed differences are the right ones, and that a cell isn't doubted without need.
 
@@ -156,5 +179,5 @@ A cell's inputs here are just those that its logged run lists, as reads or as de
 - A second toy has variables that share values, and checks replays and the verdict "same" against what really happens.
 - Example tests cover the command line, the exit codes, reading the notebook, telling comments from code, reading an error's kind, and the wording.
 - Scripts are run in Python, and in IPython if that's installed. There they're checked against random sessions of IPython itself, and with errors under its magics. Random pairs of messages check which failures they go past.
-- The recorder is Python, so nothing about it is proved. It's run in real IPython 8.12 on Python 3.11, on Linux, with the heights example and with cells whose reads and changes are known. Random sessions have to compute the same with and without it, and their replays have to repeat them. So do 55 mixes of threads or processes and ways to use a variable. In random sessions that share rows, a notebook that's called the same has to give the same values, and cells that only looked are deleted. Replays of 20 ways to write a file, by 10 routes, are run in a copy while the real files are watched. Other scripts try many ways to leave a file open, to import a module again, to replace a built-in and to make a folder. **It hasn't been run under Jupyter's kernel, or with NumPy or pandas,** though it has code for them.
+- The recorder is Python, so nothing about it is proved. It's run in real IPython 8.12 on Python 3.11, on Linux, with the heights example and with cells whose reads and changes are known. Random sessions have to compute the same with and without it, and their replays have to repeat them. So do 55 mixes of threads or processes and ways to use a variable. In random sessions that share rows, a notebook that's called the same has to give the same values, and cells that only looked are deleted. Replays of 20 ways to write a file, by 10 routes, are run in a copy while the real files are watched. Other scripts try many ways to leave a file open, to import a module again, to replace a built-in and to make a folder. Six layouts of your modules are crossed with ways to import them, 32 ways to reach a submodule have to keep its import, and loggers are crossed with messages and settings. Random sessions with a package are checked against their replays, and against really running their notebooks with cells deleted. **It hasn't been run under Jupyter's kernel, or with NumPy or pandas,** though it has code for them.
 - Size: the tests use a log of 100,000 runs. By hand, a million runs (330 MB) took 3 to 7 seconds and up to 1.5 GB of memory for each command.
