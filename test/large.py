@@ -102,3 +102,21 @@ output(0, "compare", *choice)
 with open("notebook", "w") as notebook:
     json.dump({"cells": [{"cell_type": "code", "source": text} for _, text in [("", "sum = 0"), *sources]]}, notebook)
 assert output(3, "compare", *choice).count("would read variable sum from cell 1") == CELLS
+
+# Each cell imports a submodule and uses the one before. Only the newer half of the log has their parts.
+with open("log", "w") as log:
+    for at in range(RUNS // CELLS):
+        print(json.dumps({"event": "restart"}), file=log)
+        print(json.dumps({"event": "run", "code": "total = 0", "changes": total}), file=log)
+        for cell in range(CELLS):
+            run = {"reads": {"variables": ["src", "total"]}, "changes": {"variables": ["<state of src>", "src", "total"]}}
+            if at % 2:
+                imported = ["src", f"src.m{cell}"]
+                reads, changes = [f"src.m{cell - 1}", "total"], [f"<import of src.m{cell}>", *imported, "total"]
+                run = {"reads": {"variables": reads}, "changes": {"variables": changes}, "imported": imported}
+            print(json.dumps({"event": "run", "code": code(cell), **run}), file=log)
+
+with open("notebook", "w") as notebook:
+    json.dump({"cells": [{"cell_type": "code", "source": text} for _, text in sources]}, notebook)
+output(0, "compare", *choice)
+output(0, "compare", *choice, "--after", str(CELLS + 1))
