@@ -1,4 +1,5 @@
 // These tests run the real main on a simulated machine.
+import json
 import server/scenarios { CommandResult, run_command, start_command, write_file }
 
 const example_log: [u8] = embed "../examples/heights.jsonl"
@@ -15,6 +16,26 @@ fn with_example(scene: fn()) {
 
 fn refusal(message: Str) -> CommandResult {
   CommandResult { exit_code: 2, stderr: "howmade: {message}\n" }
+}
+
+fn write_log(lines: [Str]) { write_file("log", lines.join("\n") + "\n") }
+
+// Compares a result, such as "--var x", with a notebook whose cells have these ids and texts.
+fn compare(result: Str, log: [Str], cells: [(Str, Str)]) -> CommandResult {
+  write_log(log)
+  objects = cells.map(
+    ((id, text)) => `{"cell_type": "code", "id": "` + id + `", "source": ` + json.encode(text) + "}"
+  )
+  write_file("notebook", `{"nbformat": 4, "cells": [` + objects.join(", ") + "]}")
+  run_command("compare log notebook {result}")
+}
+
+// What `compare` answers if the notebook would repeat a result, such as "variable x".
+fn same(result: Str, assuming: [Text] = []) -> CommandResult {
+  var stdout = "Run from the top, the notebook would make {result} from the same code and inputs.\n"
+  if not assuming.is_empty() { stdout += "\nThis assumes that:\n" }
+  for line in assuming { stdout += "  {line}\n" }
+  CommandResult { stdout }
 }
 
 const example_runs: [u8] = embed "../test/expected/runs.txt"
@@ -174,15 +195,13 @@ test "a reader that goes away ends the tool with 141" with scenarios {
   })
 }
 
-fn write_lines(path: Str, lines: [Str]) { write_file(path, lines.join("\n") + "\n") }
-
 const in_folder_p = `{"event": "folder", "path": "/p"}`
 const save_by_full_name = `{"event": "run", "cell": "save", "code": "open('/p/a.csv', 'w').write('1')", "changes": {"files": ["/p/a.csv"]}}`
 const load_by_short_name = `{"event": "run", "cell": "load", "code": "x = open('a.csv').read()", "reads": {"files": ["a.csv"]}, "changes": {"variables": ["x"]}}`
 
 test "given the folder, trace ties a file's relative name to its absolute one" with scenarios {
   with_example(() => {
-    write_lines("log", [in_folder_p, save_by_full_name, load_by_short_name])
+    write_log([in_folder_p, save_by_full_name, load_by_short_name])
     expect run_command("trace log --var x") == CommandResult {
       stdout: """
         Variable x came from run 2 (cell load). Repeating it takes 2 of the log's 2 runs.
@@ -206,14 +225,13 @@ test "given the folder, trace ties a file's relative name to its absolute one" w
 test "given the folder, compare finds an edit behind a file's other name" with scenarios {
   with_example(() => {
     edited = save_by_full_name.replace("'1'", "'2'")
-    write_lines("log", [in_folder_p, save_by_full_name, load_by_short_name, edited])
-    write_lines("notebook", [
-      `{"nbformat": 4, "cells": [`,
-      `{"cell_type": "code", "id": "save", "source": "open('/p/a.csv', 'w').write('2')"},`,
-      `{"cell_type": "code", "id": "load", "source": "x = open('a.csv').read()"}]}`,
-    ])
+    log: List<Str> = [in_folder_p, save_by_full_name, load_by_short_name, edited]
+    cells: List<(Str, Str)> = [
+      ("save", "open('/p/a.csv', 'w').write('2')"),
+      ("load", "x = open('a.csv').read()"),
+    ]
 
-    expect run_command("compare log notebook --var x") == CommandResult {
+    expect compare("--var x", log, cells) == CommandResult {
       exit_code: 1,
       stdout: """
         Run from the top, the notebook would not make variable x in the same way.
@@ -229,7 +247,7 @@ test "given the folder, compare finds an edit behind a file's other name" with s
 
 test "--file starts from the folder, and a file outside it has its absolute name" with scenarios {
   with_example(() => {
-    write_lines("log", [
+    write_log([
       "",
       `{"event": "folder", "path": "/p/"}`,
       `{"event": "run", "cell": "stage", "code": "open('/d/b.csv', 'w').write(open('/pq/raw.csv').read())", "reads": {"files": ["/pq/raw.csv"]}, "changes": {"files": ["/d/b.csv"]}}`,
@@ -262,14 +280,14 @@ test "--file starts from the folder, and a file outside it has its absolute name
 
 test "a folder that isn't on the first line is refused" with scenarios {
   with_example(() => {
-    write_lines("log", [load_by_short_name, in_folder_p])
+    write_log([load_by_short_name, in_folder_p])
     expect run_command("runs log") == refusal("log, line 2: the folder has to be on the first line")
   })
 }
 
 test "without the folder, every command refuses two names that may be one file" with scenarios {
   with_example(() => {
-    write_lines("log", [save_by_full_name, load_by_short_name])
+    write_log([save_by_full_name, load_by_short_name])
     command =
       each("runs log", "trace log --var x", "replay log --var x", "compare log notebook --var x")
 
@@ -286,23 +304,13 @@ const limit_log: List<Str> = [
   `{"event": "run", "cell": "z", "code": "z = 3", "changes": {"variables": ["z"]}}`,
 ]
 
-const new_limit = `{"cell_type": "code", "id": "cfg", "source": "limit = 250\nother = 1"}`
-const use_limit = `{"cell_type": "code", "id": "use", "source": "y = limit + 1"}`
-const set_z = `{"cell_type": "code", "id": "z", "source": "z = 3"}`
-
-fn write_notebook(cells: [Str]) {
-  write_file("notebook", "\{\"nbformat\": 4, \"cells\": [{cells.join(", ")}]}")
-}
-
-fn compare_z(log: [Str], cells: [Str]) -> CommandResult {
-  write_lines("log", log)
-  write_notebook(cells)
-  run_command("compare log notebook --var z")
-}
+const new_limit: (Str, Str) = ("cfg", "limit = 250\nother = 1")
+const use_limit: (Str, Str) = ("use", "y = limit + 1")
+const set_z: (Str, Str) = ("z", "z = 3")
 
 test "a cell only may stop, if a new cell above it could set its variable" with scenarios {
   with_example(() => {
-    expect compare_z(limit_log, [new_limit, use_limit, set_z]) == CommandResult {
+    expect compare("--var z", limit_log, [new_limit, use_limit, set_z]) == CommandResult {
       exit_code: 3,
       stdout: """
         The log can't tell whether the notebook, run from the top, would repeat variable z.
@@ -319,7 +327,7 @@ test "a cell only may stop, if a new cell above it could set its variable" with 
 
 test "it would stop, if the new cell is below it" with scenarios {
   with_example(() => {
-    expect compare_z(limit_log, [use_limit, new_limit, set_z]) == CommandResult {
+    expect compare("--var z", limit_log, [use_limit, new_limit, set_z]) == CommandResult {
       exit_code: 1,
       stdout: """
         Run from the top, the notebook would not make variable z in the same way, as far as the log shows.
@@ -337,9 +345,9 @@ test "it would stop, if the new cell is below it" with scenarios {
 test "a cell that has failed only may stop, if there's a new cell above it" with scenarios {
   with_example(() => {
     failed = `{"event": "run", "cell": "use", "code": "import helper", "error": "ModuleNotFoundError: No module named 'helper'"}`
-    setup = `{"cell_type": "code", "id": "setup", "source": "import sys\nsys.path.append('lib')"}`
-    use = `{"cell_type": "code", "id": "use", "source": "import helper"}`
-    expect compare_z([failed, limit_log[2]], [setup, use, set_z]) == CommandResult {
+    setup = ("setup", "import sys\nsys.path.append('lib')")
+    use = ("use", "import helper")
+    expect compare("--var z", [failed, limit_log[2]], [setup, use, set_z]) == CommandResult {
       exit_code: 3,
       stdout: """
         The log can't tell whether the notebook, run from the top, would repeat variable z.
@@ -361,7 +369,7 @@ const count_clean = `{"event": "run", "cell": "count", "code": "n = len(open('cl
 
 test "runs lists an outside change, without a number" with scenarios {
   with_example(() => {
-    write_lines("log", [
+    write_log([
       in_folder_p,
       load_text,
       save_text,
@@ -385,7 +393,7 @@ test "runs lists an outside change, without a number" with scenarios {
 
 test "trace ties a read to an outside change, across a restart" with scenarios {
   with_example(() => {
-    write_lines("log", [
+    write_log([
       in_folder_p,
       load_text,
       save_text,
@@ -409,7 +417,7 @@ test "trace ties a read to an outside change, across a restart" with scenarios {
 
 test "a file that was last changed outside is refused" with scenarios {
   with_example(() => {
-    write_lines("log", [
+    write_log([
       load_text,
       save_text,
       `{"event": "outside", "files": ["raw.csv", "clean.csv"]}`,
@@ -426,7 +434,7 @@ test "a file that was last changed outside is refused" with scenarios {
 
 test "--after comes before an outside change, which gets its cautions" with scenarios {
   with_example(() => {
-    write_lines("log", [
+    write_log([
       load_text,
       save_text,
       `{"event": "outside", "files": ["raw.csv", "clean.csv"]}`,
@@ -456,7 +464,7 @@ test "--after comes before an outside change, which gets its cautions" with scen
 
 test "each version that's gone gets a caution, which names the latest change" with scenarios {
   with_example(() => {
-    write_lines("log", [
+    write_log([
       load_text,
       `{"event": "outside", "files": ["raw.csv"]}`,
       `{"event": "run", "cell": "more", "code": "text += open('raw.csv').read()", "reads": {"variables": ["text"], "files": ["raw.csv"]}, "changes": {"variables": ["text"]}}`,
@@ -485,19 +493,16 @@ test "each version that's gone gets a caution, which names the latest change" wi
   })
 }
 
-const load_cell = `{"cell_type": "code", "id": "load", "source": "text = open('raw.csv').read()"}`
+const load_cell: (Str, Str) = ("load", "text = open('raw.csv').read()")
 
-const save_cell =
-  `{"cell_type": "code", "id": "save", "source": "open('clean.csv', 'w').write(text)"}`
+const save_cell: (Str, Str) = ("save", "open('clean.csv', 'w').write(text)")
 
-const count_cell =
-  `{"cell_type": "code", "id": "count", "source": "n = len(open('clean.csv').read())"}`
+const count_cell: (Str, Str) = ("count", "n = len(open('clean.csv').read())")
 
 test "compare finds that a cell would read a newer version" with scenarios {
   with_example(() => {
-    write_lines("log", [load_text, save_text, `{"event": "outside", "files": ["raw.csv"]}`])
-    write_notebook([load_cell, save_cell])
-    expect run_command("compare log notebook --file clean.csv") == CommandResult {
+    log: List<Str> = [load_text, save_text, `{"event": "outside", "files": ["raw.csv"]}`]
+    expect compare("--file clean.csv", log, [load_cell, save_cell]) == CommandResult {
       exit_code: 1,
       stdout: """
         Run from the top, the notebook would not make file clean.csv in the same way.
@@ -512,36 +517,27 @@ test "compare finds that a cell would read a newer version" with scenarios {
 
 test "compare finds no difference once the cells have run on the new version" with scenarios {
   with_example(() => {
-    write_lines("log", [
+    log: List<Str> = [
       load_text,
       save_text,
       `{"event": "outside", "files": ["raw.csv"]}`,
       load_text,
       save_text,
-    ])
-    write_notebook([load_cell, save_cell])
-    expect run_command("compare log notebook --file clean.csv") == CommandResult {
-      stdout: """
-        Run from the top, the notebook would make file clean.csv from the same code and inputs.
-
-        This assumes that:
-          File raw.csv hasn't changed again.
-
-        """,
-    }
+    ]
+    expect compare("--file clean.csv", log, [load_cell, save_cell])
+      == same("file clean.csv", assuming: ["File raw.csv hasn't changed again."])
   })
 }
 
 test "compare finds that a cell would overwrite the outside version" with scenarios {
   with_example(() => {
-    write_lines("log", [
+    log: List<Str> = [
       load_text,
       save_text,
       `{"event": "outside", "files": ["clean.csv"]}`,
       count_clean,
-    ])
-    write_notebook([load_cell, save_cell, count_cell])
-    expect run_command("compare log notebook --var n") == CommandResult {
+    ]
+    expect compare("--var n", log, [load_cell, save_cell, count_cell]) == CommandResult {
       exit_code: 1,
       stdout: """
         Run from the top, the notebook would not make variable n in the same way.
@@ -570,52 +566,29 @@ fn staged_is_left_by(run: Int) -> Text {
   "File staged.csv is still as run {run} left it. No cell writes it before cell 1 (count) reads it."
 }
 
-// The notebook has only the cell that makes n.
-fn expect_assumptions(log: [Str], source: Str, assumptions: [Text]) {
-  write_lines("log", log)
-  write_notebook(["\{\"cell_type\": \"code\", \"id\": \"count\", \"source\": \"{source}\"}"])
-  expect run_command("compare log notebook --var n") == CommandResult {
-    stdout: "Run from the top, the notebook would make variable n from the same code and inputs.\n"
-      + "\nThis assumes that:\n"
-      + assumptions.map(line => "  {line}\n").join(""),
-  }
-}
-
 test "compare assumes nothing of a version that an outside change replaced" with scenarios {
   with_example(() => {
-    source = "n = len(open('staged.csv').read())"
-    expect_assumptions([stage_raw, count_staged, replace_raw], source, [staged_is_left_by(1)])
-    expect_assumptions([stage_raw, replace_raw, stage_raw, count_staged], source, [
-      "File raw.csv hasn't changed again.",
-      staged_is_left_by(2),
-    ])
-    expect_assumptions([stage_raw, replace_raw, stage_raw, count_staged, replace_raw], source, [
-      staged_is_left_by(2),
-    ])
+    cells: List<(Str, Str)> = [("count", "n = len(open('staged.csv').read())")]
+    expect compare("--var n", [stage_raw, count_staged, replace_raw], cells)
+      == same("variable n", assuming: [staged_is_left_by(1)])
+    expect compare("--var n", [stage_raw, replace_raw, stage_raw, count_staged], cells)
+      == same("variable n", assuming: ["File raw.csv hasn't changed again.", staged_is_left_by(2)])
+    expect compare("--var n", [stage_raw, replace_raw, stage_raw, count_staged, replace_raw], cells)
+      == same("variable n", assuming: [staged_is_left_by(2)])
   })
 }
 
 test "compare assumes nothing of a version that a run replaced" with scenarios {
   with_example(() => {
-    expect_assumptions(
-      [
-        stage_raw,
-        `{"event": "run", "cell": "count", "code": "n = len(open('staged.csv').read() + open('more.csv').read())", "reads": {"files": ["staged.csv", "more.csv"]}, "changes": {"variables": ["n"]}}`,
-        `{"event": "run", "cell": "wipe", "code": "open('raw.csv', 'w').close()", "changes": {"files": ["raw.csv"]}}`,
-      ],
-      "n = len(open('staged.csv').read() + open('more.csv').read())",
-      ["File more.csv hasn't changed.", staged_is_left_by(1)],
-    )
+    log: List<Str> = [
+      stage_raw,
+      `{"event": "run", "cell": "count", "code": "n = len(open('staged.csv').read() + open('more.csv').read())", "reads": {"files": ["staged.csv", "more.csv"]}, "changes": {"variables": ["n"]}}`,
+      `{"event": "run", "cell": "wipe", "code": "open('raw.csv', 'w').close()", "changes": {"files": ["raw.csv"]}}`,
+    ]
+    count = "n = len(open('staged.csv').read() + open('more.csv').read())"
+    expect compare("--var n", log, [("count", count)])
+      == same("variable n", assuming: ["File more.csv hasn't changed.", staged_is_left_by(1)])
   })
-}
-
-fn compare_variable(name: Str, log: [Str], cells: [(Str, Str)]) -> CommandResult {
-  write_lines("log", log)
-  texts: List<Text> = cells.map(
-    ((id, source)) => "\{\"cell_type\": \"code\", \"id\": \"{id}\", \"source\": \"{source}\"}"
-  )
-  write_notebook(texts.map(text => text[..]))
-  run_command("compare log notebook --var {name}")
 }
 
 const make_a =
@@ -626,8 +599,8 @@ const alias_b = `{"event": "run", "cell": "alias", "code": "b = a", "reads": {"v
 test "a variable that a handwritten run reads and changes is no mere holder" with scenarios {
   with_example(() => {
     grow = `{"event": "run", "cell": "grow", "code": "b.append(3)", "reads": {"variables": ["a", "b"]}, "changes": {"variables": ["a", "b"]}}`
-    expect compare_variable(
-      "a",
+    expect compare(
+      "--var a",
       [make_a, alias_b, grow],
       [("make", "a = [2, 1]"), ("grow", "b.append(3)")],
     )
@@ -653,8 +626,8 @@ test "nor is it taken to be changed in place" with scenarios {
   with_example(() => {
     sort = `{"event": "run", "cell": "sort", "code": "a = sorted(a)", "reads": {"variables": ["a"]}, "changes": {"variables": ["a"]}}`
     use = `{"event": "run", "cell": "use", "code": "r = str(b)", "reads": {"variables": ["b"]}, "changes": {"variables": ["r"]}}`
-    expect compare_variable(
-      "r",
+    expect compare(
+      "--var r",
       [make_a, sort, make_a, alias_b, use],
       [
         ("make", "a = [2, 1]"),
@@ -662,10 +635,7 @@ test "nor is it taken to be changed in place" with scenarios {
         ("sort", "a = sorted(a)"),
         ("use", "r = str(b)"),
       ],
-    )
-      == CommandResult {
-        stdout: "Run from the top, the notebook would make variable r from the same code and inputs.\n",
-      }
+    ) == same("variable r")
   })
 }
 
@@ -692,7 +662,7 @@ const clean_from_staged = """
 
 test "--reuse leaves out the runs that only made the file, and their restart" with scenarios {
   with_example(() => {
-    write_lines("log", [load_text, stage_text, restart, reload_rows, save_rows])
+    write_log([load_text, stage_text, restart, reload_rows, save_rows])
     expect run_command("trace log --file clean.csv --reuse staged.csv")
       == CommandResult { stdout: clean_from_staged }
   })
@@ -700,15 +670,7 @@ test "--reuse leaves out the runs that only made the file, and their restart" wi
 
 test "--reuse takes any spelling, twice, and drops the other runs' cautions" with scenarios {
   with_example(() => {
-    write_lines("log", [
-      in_folder_p,
-      load_text,
-      stage_text,
-      replace_raw,
-      restart,
-      reload_rows,
-      save_rows,
-    ])
+    write_log([in_folder_p, load_text, stage_text, replace_raw, restart, reload_rows, save_rows])
 
     expect run_command("trace log --file clean.csv").stdout.contains("\nCaution: ")
     expect run_command("trace log --file clean.csv --reuse /p/staged.csv --reuse ./staged.csv")
@@ -719,7 +681,7 @@ test "--reuse takes any spelling, twice, and drops the other runs' cautions" wit
 test "--reuse keeps a run that's needed for something else, and marks no input" with scenarios {
   with_example(() => {
     count = `{"event": "run", "cell": "count", "code": "n = len(text) + len(rows)", "reads": {"variables": ["rows", "text"]}, "changes": {"variables": ["n"]}}`
-    write_lines("log", [load_text, stage_text, reload_rows, count])
+    write_log([load_text, stage_text, reload_rows, count])
     expect run_command("trace log --var n --reuse staged.csv --reuse raw.csv") == CommandResult {
       stdout: """
         Variable n came from run 4 (cell count). Repeating it takes 3 of the log's 4 runs.
@@ -749,7 +711,7 @@ test "--reuse keeps even the run that wrote the file, which then isn't reused" w
   with_example(() => {
     stage = `{"event": "run", "cell": "stage", "code": "n = open('staged.csv', 'w').write(text.upper())", "reads": {"variables": ["text"]}, "changes": {"variables": ["n"], "files": ["staged.csv"]}}`
     mean = `{"event": "run", "cell": "mean", "code": "mean = n / len(rows)", "reads": {"variables": ["n", "rows"]}, "changes": {"variables": ["mean"]}}`
-    write_lines("log", [load_text, stage, reload_rows, mean])
+    write_log([load_text, stage, reload_rows, mean])
     expect run_command("trace log --var mean --reuse staged.csv") == CommandResult {
       stdout: """
         Variable mean came from run 4 (cell mean). Repeating it takes 4 of the log's 4 runs.
@@ -785,7 +747,7 @@ test "--reuse keeps even the run that wrote the file, which then isn't reused" w
 
 test "--reuse may name both an early file and a later one" with scenarios {
   with_example(() => {
-    write_lines("log", [load_text, stage_text, restart, reload_rows, save_rows, peek_clean])
+    write_log([load_text, stage_text, restart, reload_rows, save_rows, peek_clean])
     expect run_command("trace log --run 5 --reuse staged.csv --reuse clean.csv") == CommandResult {
       stdout: """
         This is run 5 (cell peek). Repeating it takes 1 of the log's 5 runs.
@@ -801,7 +763,7 @@ test "--reuse may name both an early file and a later one" with scenarios {
 
 test "--reuse refuses a file that no run behind the result reads" with scenarios {
   with_example(() => {
-    write_lines("log", [load_text, stage_text, restart, reload_rows, save_rows, peek_clean])
+    write_log([load_text, stage_text, restart, reload_rows, save_rows, peek_clean])
     (command, file) = each(
       ("replay log --var rows --reuse clean.csv", "clean.csv"),
       ("trace log --file clean.csv --reuse stagde.csv", "stagde.csv"),
@@ -823,7 +785,7 @@ test "compare doesn't take --reuse" with scenarios {
 
 test "--reuse of an outside version changes nothing" with scenarios {
   with_example(() => {
-    write_lines("log", [stage_raw, replace_raw, load_text])
+    write_log([stage_raw, replace_raw, load_text])
     expect run_command("trace log --var text --reuse raw.csv")
       == run_command("trace log --var text")
   })
@@ -852,7 +814,7 @@ test "a reused version that's gone gets a caution" with scenarios {
       ),
     )
 
-    write_lines("log", [load_text, stage_text, reload_rows, change])
+    write_log([load_text, stage_text, reload_rows, change])
     replay = run_command("replay log --var rows --after 3 --reuse staged.csv")
     expect replay.exit_code == 0
     expect replay.stderr
@@ -864,7 +826,7 @@ test "an error that doesn't begin with an exception's name is damage" with scena
   with_example(() => {
     set_x = `{"event": "run", "cell": "set", "code": "x = 1", "changes": {"variables": ["x"]}}`
     error = each("ValueError('a. b')", ": oops", "division by zero")
-    write_lines("log", [set_x, `{"event": "run", "code": "f()", "error": "` + error + `"}`])
+    write_log([set_x, `{"event": "run", "code": "f()", "error": "` + error + `"}`])
     refused = run_command(each("runs log", "replay log --var x", "compare log notebook --var x"))
     expect refused.exit_code == 2 and refused.stdout == ""
     expect refused.stderr.starts_with("howmade: log, line 2: \"error\": ")
@@ -880,7 +842,7 @@ test "an exception's name may have dots, <locals>, any letters and spaces around
       "KeyboardInterrupt",
     )
 
-    write_lines("log", [`{"event": "run", "code": "f()", "error": "` + error + `"}`])
+    write_log([`{"event": "run", "code": "f()", "error": "` + error + `"}`])
     expect run_command("runs log").exit_code == 0
   })
 }
@@ -893,24 +855,24 @@ test "a built-in that a cell above replaces is a new input, if the log lists it"
       (`, "defaults": ["sum"]`, false),
       (`, "defaults": ["sum"]`, true),
     )
-    write_lines("log", [
+    log: List<Text> = [
       `{"event": "run", "cell": "data", "code": "xs = [1, 2]", "changes": {"variables": ["xs"]}}`,
       `{"event": "run", "cell": "total", "code": "r = sum(xs)", "reads": {"variables": ["xs"]}, "changes": {"variables": ["r"]}`
         + field
         + "}",
       `{"event": "run", "cell": "zero", "code": "sum = 0", "changes": {"variables": ["sum"]}}`,
-    ])
+    ]
 
-    var cells: List<Text> = [
-      `{"cell_type": "code", "id": "data", "source": "xs = [1, 2]"}`,
-      `{"cell_type": "code", "id": "total", "source": "r = sum(xs)"}`,
-      `{"cell_type": "code", "id": "zero", "source": "sum = 0"}`,
+    var cells: List<(Str, Str)> = [
+      ("data", "xs = [1, 2]"),
+      ("total", "r = sum(xs)"),
+      ("zero", "sum = 0"),
     ]
     if is_above { cells.swap(1, 2) }
-    write_file("notebook", `{"cells": [` + cells.join(", ") + "]}")
 
+    compared = compare("--var r", log.map(line => line[..]), cells)
     expect not run_command("trace log --var r").stdout.contains("variable sum")
-    expect run_command("compare log notebook --var r")
+    expect compared
       == if is_above and field != "" {
         CommandResult {
           exit_code: 3,
@@ -923,10 +885,7 @@ test "a built-in that a cell above replaces is a new input, if the log lists it"
             """,
         }
       } else {
-        CommandResult {
-          exit_code: 0,
-          stdout: "Run from the top, the notebook would make variable r from the same code and inputs.\n",
-        }
+        same("variable r")
       }
   })
 }
@@ -935,7 +894,7 @@ test "a database that a later run changes by its absolute name isn't protected" 
   with_example(() => {
     // The log may show that by the change's spelling, or by a field of its own.
     written = each(`["/p/a.db"]}`, `["a.db"]}, "unprotected": ["./a.db"]`)
-    write_lines("log", [
+    write_log([
       in_folder_p,
       `{"event": "run", "cell": "open", "code": "import sqlite3; con = sqlite3.connect('/p/a.db')", "reads": {"files": ["/p/a.db"]}, "changes": {"variables": ["con", "sqlite3"]}}`,
       `{"event": "run", "cell": "scale", "code": "con.execute('update t set x = x*10'); con.commit()", "reads": {"variables": ["con"], "files": ["/p/a.db"]}, "changes": {"variables": ["con"], "files": `
@@ -964,40 +923,26 @@ test "a database that a later run changes by its absolute name isn't protected" 
   })
 }
 
-fn write_cells(cells: [Str]) {
-  write_file("notebook", `{"cells": [` + cells.join(", ") + "]}")
-}
-
 test "an import that nothing needs may be deleted from the notebook" with scenarios {
   with_example(() => {
-    write_lines("log", [
+    log: List<Str> = [
       in_folder_p,
       `{"event": "run", "cell": "data", "code": "from src.data import load", "reads": {"files": ["src/__init__.py", "src/data.py"]}, "changes": {"variables": ["load"]}}`,
       `{"event": "run", "cell": "feat", "code": "from src.feat import top", "reads": {"files": ["src/__init__.py", "src/feat.py"]}, "changes": {"variables": ["top"]}}`,
       `{"event": "run", "cell": "use", "code": "r = top()", "reads": {"variables": ["top"]}, "changes": {"variables": ["r"]}}`,
+    ]
+    cells: List<(Str, Str)> = [("feat", "from src.feat import top"), ("use", "r = top()")]
+
+    expect compare("--var r", log, cells) == same("variable r", assuming: [
+      "File src/__init__.py hasn't changed.",
+      "File src/feat.py hasn't changed.",
     ])
-    write_cells([
-      `{"cell_type": "code", "id": "feat", "source": "from src.feat import top"}`,
-      `{"cell_type": "code", "id": "use", "source": "r = top()"}`,
-    ])
-
-    expect run_command("compare log notebook --var r") == CommandResult {
-      exit_code: 0,
-      stdout: """
-        Run from the top, the notebook would make variable r from the same code and inputs.
-
-        This assumes that:
-          File src/__init__.py hasn't changed.
-          File src/feat.py hasn't changed.
-
-        """,
-    }
   })
 }
 
 test "a trace leaves out an import that nothing needs" with scenarios {
   with_example(() => {
-    write_lines("log", [
+    write_log([
       in_folder_p,
       `{"event": "run", "cell": "data", "code": "from src.data import load", "reads": {"files": ["src/__init__.py", "src/data.py"]}, "changes": {"variables": ["load"]}}`,
       `{"event": "run", "cell": "feat", "code": "from src.feat import top", "reads": {"files": ["src/__init__.py", "src/feat.py"]}, "changes": {"variables": ["top"]}}`,
@@ -1027,42 +972,35 @@ test "a trace leaves out an import that nothing needs" with scenarios {
 
 test "a cell of imports may have run twice" with scenarios {
   with_example(() => {
-    write_lines("log", [
+    log: List<Str> = [
       in_folder_p,
       `{"event": "run", "cell": "imports", "code": "from src.data import load\nfrom src.feat import top", "reads": {"files": ["src/__init__.py", "src/data.py", "src/feat.py"]}, "changes": {"variables": ["load", "top"]}}`,
       `{"event": "run", "cell": "imports", "code": "from src.data import load\nfrom src.feat import top", "reads": {"files": ["src/__init__.py", "src/data.py", "src/feat.py"]}, "changes": {"variables": ["load", "top"]}}`,
       `{"event": "run", "cell": "use", "code": "r = top()", "reads": {"variables": ["top"]}, "changes": {"variables": ["r"]}}`,
+    ]
+    cells: List<(Str, Str)> = [
+      ("imports", "from src.data import load\nfrom src.feat import top"),
+      ("use", "r = top()"),
+    ]
+
+    expect compare("--var r", log, cells) == same("variable r", assuming: [
+      "File src/__init__.py hasn't changed.",
+      "File src/data.py hasn't changed.",
+      "File src/feat.py hasn't changed.",
     ])
-    write_cells([
-      `{"cell_type": "code", "id": "imports", "source": "from src.data import load\nfrom src.feat import top"}`,
-      `{"cell_type": "code", "id": "use", "source": "r = top()"}`,
-    ])
-
-    expect run_command("compare log notebook --var r") == CommandResult {
-      exit_code: 0,
-      stdout: """
-        Run from the top, the notebook would make variable r from the same code and inputs.
-
-        This assumes that:
-          File src/__init__.py hasn't changed.
-          File src/data.py hasn't changed.
-          File src/feat.py hasn't changed.
-
-        """,
-    }
   })
 }
 
 test "a plugin that changed its package is missed" with scenarios {
   with_example(() => {
-    write_lines("log", [
+    log: List<Str> = [
       in_folder_p,
       `{"event": "run", "cell": "plugin", "code": "from src.plugin import src as p", "reads": {"files": ["src/__init__.py", "src/plugin.py"]}, "changes": {"variables": ["<state of src>", "p"]}}`,
       `{"event": "run", "cell": "use", "code": "from src import K as r", "reads": {"variables": ["<state of src>"]}, "changes": {"variables": ["r"]}}`,
-    ])
-    write_cells([`{"cell_type": "code", "id": "use", "source": "from src import K as r"}`])
+    ]
+    cells: List<(Str, Str)> = [("use", "from src import K as r")]
 
-    expect run_command("compare log notebook --var r") == CommandResult {
+    expect compare("--var r", log, cells) == CommandResult {
       exit_code: 1,
       stdout: """
         Run from the top, the notebook would not make variable r in the same way.
@@ -1080,44 +1018,33 @@ test "a plugin that changed its package is missed" with scenarios {
 
 test "a cell that only logged may be deleted" with scenarios {
   with_example(() => {
-    write_lines("log", [
+    log: List<Str> = [
       in_folder_p,
       `{"event": "run", "cell": "import", "code": "from utils import clean", "reads": {"files": ["utils.py"]}, "changes": {"variables": ["clean"]}}`,
       `{"event": "run", "cell": "look", "code": "print(clean(' x '))", "reads": {"variables": ["clean"]}}`,
       `{"event": "run", "cell": "use", "code": "r = clean(' a ')", "reads": {"variables": ["clean"]}, "changes": {"variables": ["r"]}}`,
-    ])
-    write_cells([
-      `{"cell_type": "code", "id": "import", "source": "from utils import clean"}`,
-      `{"cell_type": "code", "id": "use", "source": "r = clean(' a ')"}`,
-    ])
+    ]
+    cells: List<(Str, Str)> = [("import", "from utils import clean"), ("use", "r = clean(' a ')")]
 
-    expect run_command("compare log notebook --var r") == CommandResult {
-      exit_code: 0,
-      stdout: """
-        Run from the top, the notebook would make variable r from the same code and inputs.
-
-        This assumes that:
-          File utils.py hasn't changed.
-
-        """,
-    }
+    expect compare("--var r", log, cells)
+      == same("variable r", assuming: ["File utils.py hasn't changed."])
   })
 }
 
 test "a cell that set a logger's level is missed" with scenarios {
   with_example(() => {
-    write_lines("log", [
+    log: List<Str> = [
       in_folder_p,
       `{"event": "run", "cell": "import", "code": "import utils", "reads": {"files": ["utils.py"]}, "changes": {"variables": ["utils"]}}`,
       `{"event": "run", "cell": "level", "code": "utils.log.setLevel(10)", "reads": {"variables": ["utils"]}, "changes": {"variables": ["utils"]}, "in_place": ["utils"]}`,
       `{"event": "run", "cell": "use", "code": "r = utils.log.isEnabledFor(10)", "reads": {"variables": ["utils"]}, "changes": {"variables": ["r"]}}`,
-    ])
-    write_cells([
-      `{"cell_type": "code", "id": "import", "source": "import utils"}`,
-      `{"cell_type": "code", "id": "use", "source": "r = utils.log.isEnabledFor(10)"}`,
-    ])
+    ]
+    cells: List<(Str, Str)> = [
+      ("import", "import utils"),
+      ("use", "r = utils.log.isEnabledFor(10)"),
+    ]
 
-    expect run_command("compare log notebook --var r") == CommandResult {
+    expect compare("--var r", log, cells) == CommandResult {
       exit_code: 1,
       stdout: """
         Run from the top, the notebook would not make variable r in the same way.
