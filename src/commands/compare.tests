@@ -161,3 +161,34 @@ test "compare assumes nothing of a version that a run replaced" with scenarios {
       == same("variable n", assuming: ["File more.csv hasn't changed.", staged_is_left_by(1)])
   })
 }
+
+test "a cell with new inputs doesn't matter below a fixed variable that it can't set"
+    with scenarios {
+  with_example(() => {
+    log: List<Str> = [
+      `{"event": "run", "cell": "n", "code": "n = 1", "changes": {"variables": ["n"]}, "fixed": ["n"], "could_set": ["n"]}`,
+      `{"event": "run", "cell": "half", "code": "h = n / 2", "reads": {"variables": ["n"]}, "changes": {"variables": ["h"]}, "fixed": ["h"], "could_set": ["h"]}`,
+      `{"event": "run", "cell": "n", "code": "n = 2", "changes": {"variables": ["n"]}, "fixed": ["n"], "could_set": ["n"]}`,
+      `{"event": "run", "cell": "use", "code": "r = str(n)", "reads": {"variables": ["n"]}, "changes": {"variables": ["r"]}, "fixed": ["r"], "could_set": ["r"]}`,
+    ]
+    cells: List<(Str, Str)> = [("n", "n = 2"), ("use", "r = str(n)"), ("half", "h = n / 2")]
+
+    expect compare("--var r", log, cells) == same("variable r")
+  })
+}
+
+test "a run that found a folder there counts as one that made it if missing" with scenarios {
+  with_example(() => {
+    log: List<Str> = [
+      `{"event": "run", "cell": "folder", "code": "import os; os.makedirs('out', exist_ok=True)", "changes": {"variables": ["os"], "files": ["out"]}, "if_missing": ["out"]}`,
+      `{"event": "run", "cell": "use", "code": "r = os.path.join('out', 'a.csv')", "reads": {"variables": ["os"]}, "changes": {"variables": ["r"]}}`,
+      `{"event": "run", "cell": "folder", "code": "import os; os.makedirs('out', exist_ok=True)", "changes": {"variables": ["os"]}}`,
+    ]
+    cells: List<(Str, Str)> = [
+      ("folder", "import os; os.makedirs('out', exist_ok=True)"),
+      ("use", "r = os.path.join('out', 'a.csv')"),
+    ]
+
+    expect compare("--var r", log, cells) == same("variable r")
+  })
+}

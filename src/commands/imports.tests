@@ -139,3 +139,19 @@ test "a cell that set a logger's level is missed" with scenarios {
     }
   })
 }
+
+test "a use of src.feat doesn't need the later import of src.data" with scenarios {
+  with_example(() => {
+    log: List<Str> = [
+      `{"event": "run", "cell": "feat", "code": "import src.feat", "reads": {"files": ["src/__init__.py", "src/feat.py"]}, "changes": {"variables": ["<import of src.feat>", "src", "src.feat"]}, "defaults": [], "imported": ["src", "src.feat"]}`,
+      `{"event": "run", "cell": "data", "code": "import src.data", "reads": {"files": ["src/__init__.py", "src/data.py"]}, "changes": {"variables": ["<import of src.data>", "src", "src.data"]}, "defaults": [], "imported": ["src", "src.data"]}`,
+      `{"event": "run", "cell": "use", "code": "r = src.feat.top()", "reads": {"variables": ["src.feat"]}, "changes": {"variables": ["r"]}, "defaults": [], "imported": []}`,
+    ]
+    cells: List<(Str, Str)> = [("feat", "import src.feat"), ("use", "r = src.feat.top()")]
+
+    expect compare("--var r", log, cells) == same("variable r", assuming: [
+      "File src/__init__.py hasn't changed.",
+      "File src/feat.py hasn't changed.",
+    ])
+  })
+}

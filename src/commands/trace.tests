@@ -1,5 +1,5 @@
 // `trace` and `replay`, and their cautions.
-import server/scenarios { run_command, write_file }
+import server/scenarios { CommandResult, run_command, write_file }
 import ../main { with_example, write_log }
 import ./lines { in_folder_p }
 
@@ -110,5 +110,41 @@ test "a database that a later run changes by its absolute name isn't protected" 
       Caution: The replay writes file a.db, which a copy of the notebook's folder may not protect.
 
       """
+  })
+}
+
+test "a trace marks edited and deleted cells, and ends with its cautions" with scenarios {
+  with_example(() => {
+    write_log([
+      `{"event": "run", "cell": "fill", "code": "rows = []\nfor x in source: rows.append(x)", "reads": {"variables": ["source"]}, "changes": {"variables": ["rows", "x"]}, "error": "KeyboardInterrupt"}`,
+      `{"event": "run", "cell": "save", "code": "open('data/a.txt', 'w').write(str(rows))", "reads": {"variables": ["rows"]}, "changes": {"files": ["data/a.txt"]}, "unprotected": ["data/a.txt"]}`,
+    ])
+    write_file(
+      "notebook",
+      `{"nbformat": 4, "cells": [{"cell_type": "code", "id": "save", "source": "print(rows)"}]}`,
+    )
+
+    expect run_command("trace log notebook --file data/a.txt") == CommandResult {
+      stdout: """
+        File data/a.txt came from run 2 (cell save). Repeating it takes 2 of the log's 2 runs.
+
+        Run 1 (cell fill), since deleted
+          | rows = []
+          | for x in source: rows.append(x)
+          read variable source unset
+          changed variable rows, variable x
+          then failed with KeyboardInterrupt
+
+        Run 2 (cell save), since edited
+          | open('data/a.txt', 'w').write(str(rows))
+          read variable rows from run 1 (cell fill)
+          changed file data/a.txt
+
+        Caution: Run 1 read variable source, which no run had set since the interpreter started.
+        Caution: Run 1 was interrupted by hand, and the replay can't stop at the same point.
+        Caution: The replay writes file data/a.txt, which a copy of the notebook's folder may not protect.
+
+        """,
+    }
   })
 }
