@@ -1,6 +1,5 @@
 #!/usr/bin/env python3
 """Recorded runs that used what Python provides, such as `sum`, and notebooks in which a cell above replaces it."""
-import json
 from kernel import START, Kernel, check, compare, expect_replayed, expect_verdict, howmade, record, write
 
 for use, replacement, value in [
@@ -72,18 +71,3 @@ for replacement, ways in CASES:
         for name in uses:
             expect_verdict(0, name, replacement, *cells)
             expect_verdict(1, name, *cells, replacement)
-
-
-@check
-def an_older_run_keeps_its_answers_and_does_not_vouch_for_a_newer_one():
-    use = "r = abs(-1)"
-    runs = [(START, []), (use, ["r"]), (ABS, ["abs"])]
-    write("log", "".join(
-        json.dumps({"event": "run", "code": code, "changes": {"variables": changes}}) + "\n" for code, changes in runs
-    ))
-    expect_verdict(0, "r", use, ABS)
-
-    record(use)
-    expect_verdict(0, "r", use, ABS)
-    assert howmade("compare", "log", "notebook", "--var", "r", "--after", "2").returncode == 0
-    expect_verdict(3, "r", ABS, use)

@@ -2,6 +2,29 @@
 """My own modules, when code imports one that Python has loaded already."""
 from kernel import START, Kernel, check, compare, expect_replayed, expect_verdict, howmade, record, write
 
+
+@check
+def importing_my_module_again_needs_its_files_or_its_state():
+    write("lib/helper.py", "from deeper import n\nseen = []")
+    write("lib/deeper.py", "n = int(open('n').read())")
+    write("n", "3")
+    with Kernel() as kernel:
+        kernel.run("import sys; sys.path.append('lib')")
+        kernel.expect(
+            "files",
+            ("import deeper", "lib/deeper.py n", ""),
+            *[(code, "lib/deeper.py lib/helper.py n", "") for code in ("import helper", "from helper import n")],
+        )
+        expect_replayed("n", 3)
+        kernel.run("helper.seen.append(1)")
+        kernel.run("from helper import seen")
+        expect_replayed("seen", [1])
+
+        write("lib/deeper.py", "n = 4")
+        kernel.run("from deeper import n")
+    assert "needs the original file lib/deeper.py" in howmade("replay", "log", "--var", "n").stderr
+
+
 for cell in ["%run s.py", "import importlib; r = importlib.import_module('config').K"]:
     @check
     def a_module_that_is_imported_again_reads_its_file():

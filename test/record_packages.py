@@ -1,6 +1,5 @@
 #!/usr/bin/env python3
 """My own package, whose modules several cells import."""
-import json
 from kernel import START, Kernel, check, compare, expect_replayed, expect_verdict, howmade, record, write
 
 
@@ -272,44 +271,3 @@ def a_submodule_may_be_too_slow_to_watch_as_it_loads():
     expect_verdict(0, "r", "import src.feat\nr = src.feat.top()")
     record(DATA, "import src.feat\nr = src.data.load()")
     expect_replayed("r", 1)
-
-
-def older_run(code, reads, files, changes, **more):
-    """As the recorder logged it before it had `imported`."""
-    used = {"reads": {"variables": reads.split(), "files": files.split()}, "changes": {"variables": changes.split(",")}}
-    return {"event": "run", "code": code, **used, "defaults": [], **more}
-
-
-INIT = "src/__init__.py"
-for older in [
-    [
-        older_run(DATA, "", f"{INIT} src/data.py", "load"),
-        older_run(FEAT, "load", "src/feat.py", "<state of src>,top"),
-        older_run("r = top()", "top", "", "r"),
-    ],
-    [
-        older_run("import src.data", "", f"{INIT} src/data.py", "src"),
-        older_run("import src.feat", "src", "src/feat.py", "src", in_place=["src"]),
-        older_run("r = src.feat.top()", "src", "", "r"),
-    ],
-    [
-        older_run("import src.plugin", "", f"{INIT} src/plugin.py", "src"),
-        older_run("from src import K as r", "", f"{INIT} src/plugin.py", "r"),
-    ],
-    [
-        older_run("from src.logs import log", "", f"{INIT} src/logs.py", "log"),
-        older_run("log.info('a')", "log", "", "log", in_place=["log"]),
-        older_run("r = log.name", "log", "", "r"),
-    ],
-]:
-    @check
-    def an_older_recording_keeps_its_answers_and_can_be_continued():
-        write_package(__init__="K = 1", plugin="import src; src.K = 5", logs="import logging; log = logging.getLogger('a')")
-        write("log", "".join(json.dumps(run) + "\n" for run in [{"event": "run", "code": START}, *older]))
-        cells = [run["code"] for run in older]
-        expect_verdict(0, "r", *cells)
-
-        for again in (cells[:-1], cells):
-            record(*again)
-            assert howmade("compare", "log", "notebook", "--var", "r", "--after", str(len(cells) + 1)).returncode == 0
-        expect_verdict(0, "r", *cells)

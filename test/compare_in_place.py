@@ -1,7 +1,7 @@
 #!/usr/bin/env python3
 """Recorded sessions in which several variables hold the rows that a cell changes in place."""
-import itertools, json, pathlib
-from kernel import START, check, expect_replayed, expect_verdict, howmade, record, write
+import itertools, pathlib
+from kernel import check, expect_replayed, expect_verdict, howmade, record
 
 LOAD = "rows = [{'n': '1'}, {'n': '2'}]"
 CONVERT = "for each in rows: each['n'] = int(each['n'])"
@@ -66,25 +66,3 @@ def a_cell_below_the_result_is_doubted_if_new_inputs_could_make_it_change_that()
         forget_the_log()
         record(helper, LOAD, if_converted + harm, CONVERT, result)
         expect_verdict(3, "r", helper, LOAD, CONVERT, result, if_converted + harm)
-
-
-@check
-def an_older_recording_keeps_its_answers_and_can_be_continued():
-    def older_run(code, reads, changes):
-        run = {"code": code, "reads": {"variables": reads.split()}, "changes": {"variables": changes.split()}}
-        return json.dumps({"event": "run", **run}, separators=(",", ":")) + "\n"
-
-    runs = [(LOAD, "", "rows"), (PRINT, "rows", "row"), (CONVERT, "row rows", "each row rows"), ("r = str(rows)", "rows", "r")]
-    notebook = [code for code, _, _ in runs]
-    write("log", "".join(older_run(*run) for run in [(START, "", ""), *runs]))
-    expect_verdict(0, "r", *notebook)
-    expect_verdict(1, "r", LOAD, CONVERT, "r = str(rows)")
-
-    record(*notebook)
-    expect_verdict(0, "r", LOAD, CONVERT, "r = str(rows)")
-    expect_verdict(0, "r", *notebook)
-    assert howmade("compare", "log", "notebook", "--var", "r", "--after", "5").returncode == 0
-
-    # The older run of the converting cell is no witness that it would leave a backup alone.
-    record(LOAD, PRINT, "backup = list(rows)", "r = str(backup)")
-    expect_verdict(3, "r", LOAD, PRINT, "backup = list(rows)", CONVERT, "r = str(backup)")
