@@ -86,11 +86,6 @@ def check_running(env):
     assert done.returncode == 0 and done.stdout.endswith("42\n"), done
 
 
-def check_sudden_exit(env):
-    log = [run("import os\nx = 1\nos._exit(0)", "", "x"), run("x += 1", "x", "x")]
-    expect_stop(env, log, "replay: stopped")
-
-
 def check_every_run_is_reached(env):
     """However a run leaves its interpreter, the script succeeds exactly if all of the runs got to their ends."""
     endings = {
@@ -106,12 +101,13 @@ def check_every_run_is_reached(env):
     for at, (ending, goes_on) in enumerate(endings.items()):
         def step(number):
             code = f"import os\n{ending if number == at % 3 else 'pass'}\nwith open('n.txt', 'a') as f: f.write('{number}')"
-            return run(code, "n.txt", "n.txt")
+            return run(f"{code}\nx = {number}", "n.txt", "n.txt x")
 
-        pathlib.Path("n.txt").write_text("")
-        done = replay(env, [step(0), step(1), RESTART, step(2)], "--file", "n.txt")
-        assert pathlib.Path("n.txt").read_text() == ("012" if goes_on else "012"[:at % 3]), (ending, done)
-        assert (done.returncode, "replay: stopped" in done.stderr) == (0 if goes_on else 1, not goes_on), (ending, done)
+        for choice, shown in {"--file=n.txt": "", "--var=x": "x = 2\n"}.items():
+            pathlib.Path("n.txt").write_text("")
+            done = replay(env, [step(0), step(1), RESTART, step(2)], choice)
+            found = done.returncode, done.stdout, "replay: stopped" in done.stderr, pathlib.Path("n.txt").read_text()
+            assert found == ((0, shown, False, "012") if goes_on else (1, "", True, "012"[:at % 3])), (ending, done)
 
 
 def check_earlier_failure(env):
@@ -265,14 +261,13 @@ def check_magics():
 check_awkward_text()
 check_running(PLAIN)
 check_every_run_is_reached(PLAIN)
-check_sudden_exit(PLAIN)
 check_earlier_failure(PLAIN)
 for folder in [None, "/p", "/", "/a (1)/0x1", os.getcwd(), os.path.dirname(os.getcwd()), os.getcwd() + "/copy"]:
     check_messages(PLAIN, folder)
 check_crowded_folder(PLAIN)
 if importlib.util.find_spec("IPython"):
     check_running(os.environ)
-    check_sudden_exit(os.environ)
+    check_every_run_is_reached(os.environ)
     check_earlier_failure(os.environ)
     check_crowded_folder(os.environ)
     expect_shown(os.environ, [run("x = !echo hi\nx = list(x)", "", "x")], ["hi"])
