@@ -5,6 +5,7 @@ part grounds, sharing
 
 import ./history { History, Name, Run }
 import ./notebook { Cell, Notebook }
+import ./older
 import ./plan { Plan }
 import ./twins { Twins }
 
@@ -52,12 +53,14 @@ pub type Forecast {
 // Only the variables that the cells read, and the result of `plan`, are followed through changes in
 // place.
 pub fn Forecast.new(take history: History, notebook: Notebook, plan: Plan) -> Forecast {
-  claim result.logged == (old history).runs.size and result.history.continues(old history)
+  claim result.logged == (old history).runs.size
+    and result.history.continues(older.reconciled(old history, plan))
   claim result.bases.size == notebook.cells.size
   claim every at, cell in notebook.cells {
     result.history.runs[result.logged + at].code == cell.code
   }
 
+  history = older.reconciled(history, plan)
   spec log = history
   logged = history.runs.size
   history.restart()
@@ -162,7 +165,7 @@ fn Forecast.choose_basis(self, code: Str, runs: [Size], uses: Uses, plan: Plan) 
   prove every run in failed { is_fluke(@history, @logged, @history.runs.size, run) }
 
   repeats = matching.filter(at => @history.runs[at].error is none)
-  candidates = @candidates(repeats, plan)
+  candidates = older.repeats_to_judge_by(self, repeats, plan)
   if candidates.last() is some(last) {
     run = @find_witness(candidates, uses) else return :guess(@doubt_about_reach(last, uses))
     prove repeats.has(run) and @history.runs[run].error is none
@@ -184,34 +187,19 @@ fn Forecast.choose_basis(self, code: Str, runs: [Size], uses: Uses, plan: Plan) 
   :same_text(latest)
 }
 
-// Those of a cell's `repeats` that it may be taken to act like. An older result is judged by older
-// runs, where a newer one was logged otherwise and so couldn't count as repeating them.
-fn Forecast.candidates(self, repeats: [Size], plan: Plan) -> List<Size> {
-  claim result.is_empty() == repeats.is_empty() and every at in result { repeats.has(at) }
-
-  older = repeats.filter(at => @history.runs[at].is_older())
-  is_needed = older.size < repeats.size
-    and older.any(
-      at => (@history.runs[plan.last].is_older() or plan.has_run(at))
-        and not @are_twins(at, repeats.last())
-    )
-
-  if is_needed { older } else { repeats }
-}
-
 // Whether a run with the same text and inputs as `witness` changed the same things. A change in
-// place may have reached more or fewer of its inputs if it shared them otherwise, or if it's from
-// an older recording, which has its holders among them.
+// place may have reached more or fewer of its inputs if it shared them otherwise, or if it predates
+// `holders`, and so has its holders among them.
 fn Forecast.agrees_with(self, run: Size, witness: Size) -> Bool {
   claim if result {
     @history.runs[run].effects() == @history.runs[witness].effects()
       or @history.runs[run].differs_in_reach_from(@history.runs[witness])
-      or @history.runs[run].differs_in_age_from(@history.runs[witness])
+      or older.differ_only_in_age(@history.runs[run], @history.runs[witness])
   }
 
   (other, like) = (@history.runs[run], @history.runs[witness])
   other.effects() == like.effects()
-    or other.differs_in_age_from(like)
+    or older.differ_only_in_age(other, like)
     or (other.differs_in_reach_from(like)
       and (other.reads != like.reads or not are_shared_alike(@history, run, witness, like.reads)))
 }

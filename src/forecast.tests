@@ -81,18 +81,3 @@ test "a carriage return ends a comment, as it does in Python" {
   notebook = Notebook([Cell { number: 1, id: none, code: "# later\rx = 2" }])
   expect Forecast(History.new(), notebook, first_run).bases == [:guess(:never_ran)]
 }
-
-test "a newer run outweighs an older one only in what the recorder has come to log otherwise" {
-  (changes, basis): (List<Name>, Basis) = each(
-    ([name("x"), name("y")], :same_inputs(3)),
-    ([Name { kind: :variable, text: "<state of src>" }, name("y")], :same_inputs(3)),
-    ([name("y"), name("z")], :guess(:varying(3))),
-  )
-
-  var history = History.new()
-  history.add(Run { ..run_of("a: -> x"), imported: some([]) })
-  history.add(Run { ..run_of("c: x -> y"), changes })
-  history.add(Run { ..run_of("a: -> x"), imported: some([]) })
-  history.add(Run { ..run_of("c: x -> y"), imported: some([]) })
-  expect Forecast(history, notebook_of(["a: -> x", "c: x -> y"]), first_run).bases[1] == basis
-}

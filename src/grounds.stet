@@ -34,7 +34,7 @@ spec fn bears_out(history: History, logged: Size, step: Size, run: Size, like: S
     and if history.runs[run].error is none {
       history.runs[run].effects() == history.runs[like].effects()
         or history.runs[run].differs_in_reach_from(history.runs[like])
-        or history.runs[run].differs_in_age_from(history.runs[like])
+        or older.differ_only_in_age(history.runs[run], history.runs[like])
     } else {
       history.runs[run].was_interrupted() or (run < like and is_fluke(history, logged, step, run))
     }

@@ -1,4 +1,5 @@
 // What was run, in order, and which write each read saw.
+import ./older
 
 pub type Kind = variable | file
 
@@ -28,7 +29,7 @@ pub fn Name.is_shared_state(self) -> Bool {
       or @is_for_import())
 }
 
-fn Name.is_module_state(self) -> Bool { @kind == :variable and @text.starts_with("<state of ") }
+pub fn Name.is_module_state(self) -> Bool { @kind == :variable and @text.starts_with("<state of ") }
 
 // Whether this is the recorder's name for having imported a submodule, such as <import of a.b>.
 fn Name.is_for_import(self) -> Bool { @kind == :variable and @text.starts_with("<import of ") }
@@ -95,7 +96,7 @@ pub fn Run.has_imported(self, name: Name) -> Bool { @imported is some(names) and
 // Whether it set `name` as a part of a package's variable, as `import src.data` sets src.data.
 pub fn Run.has_part(self, name: Name) -> Bool { @has_imported(name) and name.text.contains(".") }
 
-// Whether the log says so. An older recording never does.
+// Whether the log says so.
 pub fn Run.changed_in_place(self) -> Bool { not (@in_place.is_empty() and @holders.is_empty()) }
 
 // Whether its text could never set `name`. Any cell might display a value.
@@ -133,25 +134,14 @@ pub fn Run.differs_in_reach_from(self, like: Run) -> Bool {
   like.changed_in_place() and @unread(@effects()) == @unread(like.effects())
 }
 
-// Whether it was logged before a submodule's loading, or a logger's message, ceased to be a change.
-pub fn Run.is_older(self) -> Bool { @imported is none }
-
 // If a module changes another as it loads, importing it again sets the same state in the log. But
 // only the run that loaded it shows which variables that reaches.
 pub fn Run.may_stand_in_for_load(self) -> Bool {
-  not @is_older() and @changes.any(name => name.is_module_state())
+  not older.predates_imported(self) and @changes.any(name => name.is_module_state())
 }
 
-// Whether just one of two runs is older, and their effects differ only as that could explain: in
-// the state of modules, and in variables that the older one read.
-pub fn Run.differs_in_age_from(self, like: Run) -> Bool {
-  older = if @is_older() { self } else { like }
-  @is_older() != like.is_older()
-    and older.unread(@effects()).filter(name => not name.is_module_state())
-      == older.unread(like.effects()).filter(name => not name.is_module_state())
-}
-
-fn Run.unread(self, names: [Name]) -> List<Name> {
+// Those of `names` that aren't variables which it read.
+pub fn Run.unread(self, names: [Name]) -> List<Name> {
   names.filter(name => name.kind == :file or not @reads.has(name))
 }
 
@@ -167,10 +157,9 @@ pub fn Run.changes_as(self, count: Int) -> List<Name> {
   })
 }
 
-// The recorder's name for a module that the run found changed in a way that no run accounts for. An
-// older recording, which has no `defaults`, may have one for a module that hadn't changed.
+// The recorder's name for a module that the run found changed in a way that no run accounts for.
 pub fn Run.unexplained_module(self) -> Name? {
-  if @defaults is none { return none }
+  if older.predates_defaults(self) { return none }
   @reads.first_where(name => name.kind == :variable and name.text.starts_with("<module "))
 }
 
@@ -311,48 +300,30 @@ pub fn History.restart(edit self) {
   @session += 1
 }
 
-// An older recording has a run's holders among its reads. Where any of `older` is like that, this
-// rewrites the newer runs of its text to match, so that they can still be its twins.
-pub fn History.match_older_runs(edit self, older: [Size]) {
-  claim @runs.size == (old @runs).size
-  claim every at, run in @runs { run.is_outside == (old @runs)[at].is_outside }
-
-  if @runs.all(run => run.holders.is_empty()) { return }
-  var read_and_changed = Set<(Text, Name)>()
-  for at in older {
-    run = @runs[at]
-    if run.changed_in_place() { continue }
-    for name in run.reads {
-      if run.changes.has(name) { read_and_changed.add((run.code, name)) }
-    }
-  }
-
-  for edit run in @runs {
-    names = run.holders.filter(name => read_and_changed.has((run.code, name)))
-    if names.is_empty() { continue }
-    run.holders.retain(name => not names.has(name))
-    run.in_place += names
-    run.reads = in_order(run.reads + names)
+// Whether the same code made the same changes in the same sessions, and ended in the same way.
+pub spec fn History.has_same_writes(self, other: History) -> Bool {
+  @runs.size == other.runs.size and @sessions == other.sessions and every at, run in other.runs {
+    @runs[at].code == run.code
+      and @runs[at].changes == run.changes
+      and @runs[at].error == run.error
+      and @runs[at].is_outside == run.is_outside
   }
 }
 
-// An older recording doesn't list a run's defaults. This gives it those of the newer runs of its
-// text, or else it would vouch for them where a cell above replaces one.
-pub fn History.fill_in_defaults(edit self) {
-  claim @runs.size == (old @runs).size
-  claim every at, run in @runs { run.is_outside == (old @runs)[at].is_outside }
+// Has a run read these holders of its own, and change them in place.
+pub fn History.turn_holders_into_reads(edit self, at: Size, names: [Name]) {
+  claim @has_same_writes(old self)
 
-  if @runs.all(run => run.is_outside or run.defaults is not none) { return }
-  var by_code = Map<Text, Set<Name>>()
-  for run in @runs {
-    if run.defaults is some(names) { by_code.get_or_insert(run.code, Set()).extend(names) }
-  }
+  edit run = @runs[at]
+  run.holders.retain(name => not names.has(name))
+  run.in_place.extend(names)
+  run.reads = in_order(run.reads + names)
+}
 
-  for at in 0..@runs.size {
-    if @runs[at].defaults is none and by_code.get(@runs[at].code) is some(names) {
-      @runs[at].defaults = names.keys().filter(name => @source_before(at, name) is none)
-    }
-  }
+pub fn History.set_defaults(edit self, at: Size, take names: List<Name>) {
+  claim @has_same_writes(old self)
+
+  @runs[at].defaults = names
 }
 
 // Finds one of the defaults of `run` that a run before `reader` has replaced. That may be the next

@@ -110,8 +110,6 @@ fn print_replay(history: History, today: Notebook?, options: Options, reuse: Reu
 
 fn print_comparison(take history: History, today: Notebook, options: Options) -> Verdict {
   chosen = plan.make(history, options.choice(history.folder))
-  history.match_older_runs(chosen.runs)
-  history.fill_in_defaults()
   forecast = Forecast(history, today, chosen)
   compared = comparison.compare(chosen, today, forecast)
   print(explanation.explain(chosen, today, forecast, compared))
