@@ -207,20 +207,15 @@ fn first_stop(forecast: Forecast, end: Size) -> Stop? {
   claim (result is none) == every cell in 0..end { not would_stop(forecast, cell) }
   claim if result is some(stop) { stop.cell < end and would_stop(forecast, stop.cell) }
 
-  history = forecast.history
   for cell, basis in forecast.bases[..end] {
     invariant every above in 0..cell { not would_stop(forecast, above) }
 
     match basis {
-      :same_inputs(run) => if history.runs[run].error is not none {
+      :same_inputs(run) => if forecast.history.runs[run].error is not none {
         return Stop { cell, cause: :failed(run) }
       }
-      :same_text(run) => for name in history.runs[run].reads {
-        if name.is_shared_state() { continue }
-        was_set = history.source_before(run, name) is not none
-        if was_set and history.source_before(forecast.step_of(cell), name) is none {
-          return Stop { cell, cause: :unset(name) }
-        }
+      :same_text(run) => if forecast.lacking_variable(run, forecast.step_of(cell)) is some(name) {
+        return Stop { cell, cause: :unset(name) }
       }
       :no_code | :guess(_) => {}
     }

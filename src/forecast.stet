@@ -182,7 +182,7 @@ fn Forecast.choose_basis(self, code: Str, runs: [Size], uses: Uses, plan: Plan) 
   latest = finished.last() else return :guess(:unfinished(runs[runs.size - 1]))
   if not @all_change_alike(finished, latest) { return :guess(:varying(latest)) }
 
-  lacking = finished.filter_map(at => @lacking_variable(at))
+  lacking = finished.filter_map(at => @lacking_variable(at, @history.runs.size))
   if 0 < lacking.size < finished.size { return :guess(:may_lack(latest, lacking[0])) }
   :same_text(latest)
 }
@@ -219,13 +219,14 @@ fn Forecast.all_change_alike(self, runs: [Size], like: Size) -> Bool {
   runs.all(at => @history.runs[at].effects() == effects)
 }
 
-// Finds a variable that was set when `run` read it, and that the next cell would find unset.
-fn Forecast.lacking_variable(self, run: Size) -> Name? {
-  claim (result is not none) == lacks_variable(@history, run, @history.runs.size)
+// Finds a variable that was set when `run` read it, and that `step` would find unset. That may be
+// the next cell.
+pub fn Forecast.lacking_variable(self, run: Size, step: Size) -> Name? {
+  claim (result is not none) == lacks_variable(@history, run, step)
 
   @history.runs[run].reads.first_where(
     name => @history.source_before(run, name) is not none
-      and @history.source_now(name) is none
+      and @history.source_at(step, name) is none
       and not name.is_shared_state()
   )
 }
