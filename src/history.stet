@@ -1,4 +1,6 @@
 // What was run, in order, and which write each read saw.
+part displays
+
 import ./older
 
 pub type Kind = variable | file
@@ -36,12 +38,6 @@ fn Name.is_for_import(self) -> Bool { @kind == :variable and @text.starts_with("
 
 // The variable src, for a part such as src.data.
 pub fn Name.package(self) -> Name { Name { kind: @kind, text: @text.cut('.').0 } }
-
-// Whether IPython may keep a displayed value under this name, as it does under _ and _5.
-fn Name.is_for_display(self) -> Bool {
-  digits = @text.strip_prefix("_") else return false
-  @kind == :variable and digits.bytes.all(byte => byte.is_digit())
-}
 
 // One run of a cell. Its reads are of what was there when it began, so a change in place is both
 // a read and a change, except for a holder. A run that failed has an `error`, and lists what it did
@@ -108,15 +104,6 @@ pub fn Run.cannot_set(self, name: Name) -> Bool {
 // The changes that it would have made whichever other variables there were.
 pub fn Run.own_changes(self) -> List<Name> { @changes.filter(name => not @has_holder(name)) }
 
-// If a recorded run displayed a value, it also changed a mark such as _05. So did an older
-// recording's run that changed such a value. This returns IPython's count of runs from that mark.
-fn Run.display_count(self) -> Str? {
-  mark = try @changes.first_where(
-    name => name.text.starts_with("_0") and name.text.size > 2 and name.is_for_display()
-  )
-  mark.text.strip_prefix("_0")
-}
-
 // The run's own changes, apart from those that may be different the next time.
 pub fn Run.effects(self) -> List<Name> {
   (optional, has_display) = (Set.of(@if_missing), @display_count() is not none)
@@ -143,18 +130,6 @@ pub fn Run.may_stand_in_for_load(self) -> Bool {
 // Those of `names` that aren't variables which it read.
 pub fn Run.unread(self, names: [Name]) -> List<Name> {
   names.filter(name => name.kind == :file or not @reads.has(name))
-}
-
-// What its own changes would have been, had IPython given it this count.
-pub fn Run.changes_as(self, count: Int) -> List<Name> {
-  own = @display_count() else return @own_changes()
-  @own_changes().map(name => match (name.kind, name.text.strip_suffix(own)) {
-    (:variable, some(start)) if start is "_" | "_0" => Name {
-      kind: :variable,
-      text: "{start}{count}",
-    }
-    else => name
-  })
 }
 
 // The recorder's name for a module that the run found changed in a way that no run accounts for.

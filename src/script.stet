@@ -46,7 +46,7 @@ fn run_call(history: History, at: Size) -> Text {
   run = history.runs[at]
   failure = if run.exception() is some(name) { ", fails={quoted(name)}" } else { "" }
   message = if message_to_match(run) is some(line) { ", message={quoted(line)}" } else { "" }
-  output = if output_number(run) is some(number) { ", output={number}" } else { "" }
+  output = if run.output_number() is some(number) { ", output={number}" } else { "" }
   "run({history.number(at)}, {block(run.code)}{failure}{message}{output})\n"
 }
 
@@ -56,14 +56,6 @@ fn message_to_match(run: Run) -> Str? {
   if try run.exception() is "SyntaxError" | "IndentationError" | "TabError" { return none }
   message = try (try run.error).cut(':').1
   if message.is_blank() { none } else { message.cut('\n').0.trim() }
-}
-
-// IPython keeps what a run displays in a variable such as _5, and as Out[5].
-fn output_number(run: Run) -> Int? {
-  run.own_changes()
-    .filter(name => name.kind == :variable)
-    .filter_map(name => (try name.text.strip_prefix("_")).parse_digits(10))
-    .max()
 }
 
 fn footer(history: History, plan: Plan) -> Text {
