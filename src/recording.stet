@@ -1,5 +1,5 @@
 // Writes the script that records a log from inside the notebook's interpreter.
-import ./script { block, quoted }
+import ./script { block, quoted, replay_mark }
 
 const loader: Str = embed "python/recorder/loader.py"
 const logfile: Str = embed "python/recorder/logfile.py"
@@ -43,7 +43,8 @@ const modules: List<(Str, Str)> = [
 
 pub fn write(log: Str) -> Text {
   var text = "# Run this in the notebook's first cell. From then on, howmade logs each run.\n"
-  text += "exec({block(loader.trim_end())}, \{'LOG': {quoted(log)}, 'SOURCES': \{\n"
+  text += "exec({block(loader.trim_end())}, \{'LOG': {quoted(log)}, "
+  text += "'REPLAY_MARK': {quoted(replay_mark)}, 'SOURCES': \{\n"
   for (name, source) in modules { text += "\n{quoted(name)}: {block(source.trim_end())},\n" }
   text + "}})\n"
 }

@@ -9,6 +9,11 @@ const opening: Str = embed "python/opening.py"
 const interpreter: Str = embed "python/interpreter.py"
 const closing: Str = embed "python/closing.py"
 
+// Begins the command that starts each of a replay's interpreters. The recorder looks for it there,
+// and stays quiet. Don't reword it or move it: record.py files and replay scripts that were made
+// earlier have these very words, and have to work with new ones.
+pub const replay_mark: Str = "# Runs one session's steps."
+
 pub fn write(history: History, plan: Plan, today: Notebook? = none) -> Text {
   // Between its fixed parts, the script has each step of the plan, in order, and nothing else.
   claim if every step in 0..plan.runs.size { step_text(history, plan, step, today) returns _ } {
@@ -63,7 +68,8 @@ fn footer(history: History, plan: Plan) -> Text {
   if plan.name is some(name) and name.kind == :variable { text += "\nshow({quoted(name.text)})\n" }
   text += "\n\n# The rest of this script runs the steps above, in a new interpreter after each restart.\n"
   text += "LOG_FOLDER = {history.folder.map(path => quoted(path)) else "None"}\n"
-  text + "INTERPRETER = {block(interpreter.trim_end())}\n\n{closing}"
+  command = "{replay_mark}\n{interpreter.trim_end()}"
+  text + "INTERPRETER = {block(command)}\n\n{closing}"
 }
 
 fn header(history: History, plan: Plan) -> Text {

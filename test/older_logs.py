@@ -1,7 +1,7 @@
 #!/usr/bin/env python3
 """Logs from before the recorder had `holders`, `defaults` or `imported` keep their answers, and can be continued."""
 import json
-from kernel import START, check, expect_verdict, howmade, record, write
+from kernel import START, check, expect_replayed, expect_verdict, howmade, record, write
 
 
 def older_run(code, reads="", changes="", files="", **more):
@@ -100,3 +100,12 @@ for runs in [
             record(*again)
             expect_same_after(len(cells) + 1)
         expect_verdict(0, "r", *cells)
+
+
+@check
+def an_earlier_record_py_knows_a_replay():
+    """This is how every record.py so far has told that it should stay quiet."""
+    write("log", json.dumps(older_run(
+        """import sys; r = any("# Runs one session's steps." in word[:40] for word in sys.orig_argv)""", "", "r"
+    )))
+    expect_replayed("r", True)

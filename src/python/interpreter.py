@@ -1,4 +1,4 @@
-# Runs one session's steps. IPython is used if it's installed, so that magics such as %time work.
+# IPython is used if it's installed, so that magics such as %time work.
 import sys
 
 # As in Jupyter, the working folder comes after the standard library and before other packages.

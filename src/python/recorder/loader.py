@@ -1,8 +1,8 @@
-# Runs with LOG and SOURCES set, in a namespace of its own, so that it leaves no variable behind.
+# Runs with LOG, REPLAY_MARK and SOURCES set, in a namespace of its own, so that it leaves no variable behind.
 import sys, types
 
-# A replay starts each interpreter with python/interpreter.py as its command.
-is_replay = any("# Runs one session's steps." in word[:40] for word in getattr(sys, "orig_argv", []))
+# A replay starts each interpreter with a command that begins with script.stet's replay_mark.
+is_replay = any(REPLAY_MARK in word[:40] for word in getattr(sys, "orig_argv", []))
 
 if sys.version_info < (3, 11) or sys.platform == "win32":
     print("howmade: not recording, since that needs Python 3.11 or later, on Linux or macOS.", file=sys.stderr)
