@@ -290,7 +290,7 @@ pub fn History.turn_holders_into_reads(edit self, at: Size, names: [Name]) {
   claim @has_same_writes(old self)
 
   edit run = @runs[at]
-  run.holders.retain(name => not names.has(name))
+  run.holders = run.holders.filter(name => not names.has(name))
   run.in_place.extend(names)
   run.reads = in_order(run.reads + names)
 }
