@@ -17,7 +17,7 @@ pub fn in_order(take names: List<Name>) -> List<Name> {
 
 // Whether this is a file whose name leads out of the working folder, as /a, ../a, ~/a and s3://a
 // do.
-pub fn Name.is_outside_folder(self) -> Bool {
+pub fn Name.leads_out_of_folder(self) -> Bool {
   (first, _) = @text.cut('/')
   @kind == :file and (first is "" | ".." | "~" or first.ends_with(":"))
 }

@@ -187,7 +187,7 @@ fn explain(error: json.Error) -> Text {
 }
 
 fn LoggedRun.to_run(self, folder: Text?) -> Run {
-  outside = @changes.files.filter(path => file_name(path, none).is_outside_folder())
+  leading_out = @changes.files.filter(path => file_name(path, none).leads_out_of_folder())
   Run {
     code: @code,
     cell_id: @cell,
@@ -200,7 +200,7 @@ fn LoggedRun.to_run(self, folder: Text?) -> Run {
     defaults: @defaults.map(variables => LoggedNames { variables }.to_names(folder)),
     imported: @imported.map(variables => LoggedNames { variables }.to_names(folder)),
     could_set: @could_set.map(variables => LoggedNames { variables }.to_names(folder)),
-    unprotected: LoggedNames { files: outside + @unprotected }.to_names(folder),
+    unprotected: LoggedNames { files: leading_out + @unprotected }.to_names(folder),
     error: @error,
   }
 }

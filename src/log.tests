@@ -136,12 +136,12 @@ test "two paths get one name exactly if they lead to one place" (
 test "a name is outside the folder exactly if it leads out of it" (parts: List<Part>) {
   from = List.filled_by(parts.size + 1, depth => "folder {depth}")
   is_inside = destination(from, spelled(parts)).first_items(from.size) == from
-  expect file_name(spelled(parts), none).is_outside_folder() == not is_inside
+  expect file_name(spelled(parts), none).leads_out_of_folder() == not is_inside
 }
 
 test "so is one in the home folder or on a server" {
-  expect file_name(each("~/a.csv", "s3://bucket/a.csv"), none).is_outside_folder()
-  expect not file_name(each("~a.csv", "..a.csv", "12:30.csv"), none).is_outside_folder()
+  expect file_name(each("~/a.csv", "s3://bucket/a.csv"), none).leads_out_of_folder()
+  expect not file_name(each("~a.csv", "..a.csv", "12:30.csv"), none).leads_out_of_folder()
 }
 
 test "there's nothing above the root" { expect file_name("/d/../../a.csv", none).text == "/a.csv" }

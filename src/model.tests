@@ -89,7 +89,7 @@ fn check_cautions(work: Work, history: History, chosen: Plan) {
 
   unprotected = Set.of(chosen.runs.flat_map(at => work.records[history.number(at) - 1].unprotected))
   for name in toy.names {
-    expect chosen.cautions.count(caution => caution == :outside_folder(name))
+    expect chosen.cautions.count(caution => caution == :unprotected_write(name))
       == if unprotected.has(name) { 1 } else { 0 }
   }
 

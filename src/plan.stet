@@ -24,7 +24,7 @@ pub type Caution =
   | changed_input(Input, changer: Size)  // The disk no longer has what the runs read.
   | older_file(Name, changer: Size)      // The replay would put an old version over a newer one.
   | interrupted(run: Size)
-  | outside_folder(Name)  // The replay may write the real file, even from a copy of the folder.
+  | unprotected_write(Name)  // The replay may write the real file, even from a copy of the folder.
 
 pub data Plan {
   name: Name?,  // none if the result is what the last run displayed
@@ -117,7 +117,7 @@ spec fn is_due(history: History, runs: [Size], caution: Caution) -> Bool {
       and any at in runs { changes(history, at, file) }
     :interrupted(at) =>
       runs.has(at) and at < history.runs.size and history.runs[at].was_interrupted()
-    :outside_folder(file) => any at in runs {
+    :unprotected_write(file) => any at in runs {
       at < history.runs.size and history.runs[at].unprotected.has(file)
     }
   }
@@ -224,7 +224,7 @@ pub proof fn no_input_is_swapped_silently(
   name: Name,
 ) {
   require make(history, choice, reused) returns made and made == plan
-  require every caution in plan.cautions { caution is :outside_folder(_) }
+  require every caution in plan.cautions { caution is :unprotected_write(_) }
   require reader < history.runs.size
     and plan.runs.has(reader)
     and history.runs[reader].reads.has(name)
@@ -370,7 +370,7 @@ fn find_cautions(history: History, runs: [Size], inputs: [Input]) -> List<Cautio
   changed_inputs(history, inputs)
     + unrepeatable_runs(history, runs)
     + older_files(history, runs)
-    + outside_files(history, runs)
+    + unprotected_writes(history, runs)
 }
 
 fn changed_inputs(history: History, inputs: [Input]) -> List<Caution> {
@@ -406,7 +406,7 @@ spec fn is_about_run(history: History, at: Size, caution: Caution) -> Bool {
     :unset_variable(reader, name) =>
       reader == at and name.kind == :variable and reads_unwritten(history, at, name)
     :interrupted(run) => run == at and at < history.runs.size and history.runs[at].was_interrupted()
-    :changed_input(_, _) | :older_file(_, _) | :outside_folder(_) => false
+    :changed_input(_, _) | :older_file(_, _) | :unprotected_write(_) => false
   }
 }
 
@@ -464,14 +464,14 @@ fn older_files(history: History, runs: [Size]) -> List<Caution> {
   cautions
 }
 
-fn outside_files(history: History, runs: [Size]) -> List<Caution> {
+fn unprotected_writes(history: History, runs: [Size]) -> List<Caution> {
   claim every caution: Caution {
-    result.has(caution) == (caution is :outside_folder(_) and is_due(history, runs, caution))
+    result.has(caution) == (caution is :unprotected_write(_) and is_due(history, runs, caution))
   }
 
   var files = Set<Name>()
   for at in runs { files.extend(history.runs[at].unprotected) }
-  files.map(file => Caution.outside_folder(file))
+  files.map(file => Caution.unprotected_write(file))
 }
 
 // The last of `runs` to change each file.

@@ -79,7 +79,7 @@ pub fn caution(history: History, reason: Caution) -> Text {
     :older_file(file, changer) =>
       "The replay overwrites {name(file)}, which run {history.number(changer)} has changed since."
     :interrupted(at) => "Run {history.number(at)} was interrupted by hand, and the replay can't stop at the same point."
-    :outside_folder(file) =>
+    :unprotected_write(file) =>
       "The replay writes {name(file)}, which a copy of the notebook's folder may not protect."
   }
 }
