@@ -1,5 +1,8 @@
-"""Which files are the user's, and what each logged one held when it was last seen."""
-import contextlib, fcntl, hashlib, itertools, os, re, site, stat, sys, sysconfig, time
+"""Which files are the user's, and what each logged one held when it was last seen.
+
+This lasts from run to run, and knows nothing of who used a file. That's for files.py to say.
+"""
+import contextlib, fcntl, hashlib, os, re, site, stat, sys, sysconfig, time
 
 FOLDER, SPECIAL, UNREADABLE, FORGOTTEN = "folder", "special", "unreadable", "forgotten"
 
@@ -11,10 +14,6 @@ WAL_HEADER = re.compile(b"SQLite format 3\0..\2", re.DOTALL)
 
 def is_inside(path, folder):
     return os.path.join(path, "").startswith(os.path.join(folder, ""))
-
-
-def is_through_link(spelling):
-    return any(map(os.path.islink, itertools.accumulate(spelling.split("/"), "{}/{}".format)))
 
 
 def inode_of(file):
@@ -43,9 +42,6 @@ class Disk:
         self.databases = set()
         self.in_wal_mode = set()  # the databases whose commits go to a second file first
         self.kept_open = {}
-        self.descriptors = {}  # those that runs left open for writing, and whether a copy would protect each
-        self.is_anchored = False  # whether a replay in a copy would be in this very working folder
-        self.anchors = {self.folder: False}  # the same, for the earlier working folders
 
         installed = [sysconfig.get_path(name) for name in ("stdlib", "platstdlib", "purelib", "platlib", "scripts")]
         installed += [site.getusersitepackages(), os.path.join(sys.prefix, "pyvenv.cfg"), profile, "/proc", "/sys"]
@@ -74,28 +70,6 @@ class Disk:
         if path.startswith("/dev/") and not path.startswith("/dev/shm/"):
             return False
         return not (self.is_installed(path) or self.log.owns(os.path.realpath(path)))
-
-    def note_text(self, code):
-        """Once a cell has spelled out the folder, an absolute path may well have been typed."""
-        if re.search(rf"""[/'"]{re.escape(os.path.basename(self.folder))}(?![\w.-])""", code):
-            self.anchors = None
-
-    def from_folder(self, spelling):
-        """How a replay would reach a path, starting in its copy of the folder."""
-        if not os.path.isabs(spelling):
-            here = os.getcwd() if self.is_anchored else os.path.relpath(os.getcwd(), self.folder)
-            spelling = os.path.join(here, spelling)
-        return os.path.normpath(spelling)
-
-    def note_move(self, path):
-        """An absolute path to an earlier working folder most likely came from os.getcwd()."""
-        anchors = {} if self.anchors is None else self.anchors
-        target = os.path.realpath(path)
-        if os.path.isabs(path):
-            is_anchored = anchors.get(target, True)
-        else:
-            is_anchored = self.from_folder(path).split("/")[0] in ("", "..")
-        self.is_anchored = anchors[target] = is_anchored or is_through_link(path)
 
     def parts_of(self, path):
         """The files that hold its contents."""

@@ -2,13 +2,17 @@
 
 An event comes before its operation, and nothing says how that went. So a file counts as changed if
 its contents turn out to differ, or if it was written by an operation that had no reason to fail.
+
+disk.py says what the files hold, and copies.py which of the writes a copy of the folder would protect.
 """
 import collections, contextlib, importlib.util, os, pathlib, urllib.parse
 
-from .copies import Protection
 from .disk import inode_of, is_inside, open_for_writing
 
 Outcome = collections.namedtuple("Outcome", "reads changes if_missing unprotected")
+
+# The files as a run left them: the old contents of those that differ, and the inodes that it put something in.
+Survey = collections.namedtuple("Survey", "differing filled")
 
 FOLDER_MAKERS = (os.makedirs.__code__, pathlib.Path.mkdir.__code__)
 
@@ -68,17 +72,18 @@ def spelled(path, folder_descriptor=-1):
 
 
 class FileUse:
-    def __init__(self, disk):
-        self.disk = disk
-        self.reads, self.changes = set(), set()  # absolute paths
+    """Its sets have absolute paths."""
+
+    def __init__(self, disk, protection):
+        self.disk, self.protection = disk, protection
+        self.reads = set()
+        self.written = set()  # by an operation that had no reason to fail, even if they hold what they did
         self.replaced = set()  # Nothing is left of what these held before the run.
         self.imported = []  # the reads that went into loading the user's modules, in order
         self.created = set()  # These were absent.
         self.if_missing = set()  # the folders among them that could as well have been there
         self.has_found_folder = False  # whether it would have made one that was there already
-        self.protection = Protection(disk)
         self.left_open = {inode for _, inode in open_for_writing()}  # by earlier runs
-        self.changed = {}  # the old contents of the files that turn out to differ
 
     def locate(self, spelling, caller, is_write):
         """Returns a file's absolute path if it's the user's."""
@@ -113,7 +118,7 @@ class FileUse:
 
     def replace(self, path):
         if path:
-            self.changes.add(path)
+            self.written.add(path)
             self.replaced.add(path)
 
     def on_open(self, caller, name, _mode, flags):
@@ -138,7 +143,7 @@ class FileUse:
             if is_importer(caller) or (module and not self.disk.is_installed(module)):
                 self.imported.append(path)
             if can_write and flags & os.O_APPEND:
-                self.changes.add(path)
+                self.written.add(path)
 
     def on_rename(self, caller, source, target, source_folder, target_folder):
         source, target = spelled(source, source_folder), spelled(target, target_folder)
@@ -170,7 +175,7 @@ class FileUse:
         if not (may_exist and is_absent and (is_writable(path) or options.get("parents") is True)):
             self.read(path)
         if is_absent and is_writable(path):
-            if path not in self.reads and path not in self.changes:
+            if path not in self.reads and path not in self.written:
                 self.if_missing.add(path)
             self.created.add(path)
             self.replace(path)
@@ -201,41 +206,48 @@ class FileUse:
         "sqlite3.connect": on_connect,
     }
 
-    def look_again(self):
-        """Returns the inodes of the files that the run has put something in."""
-        self.changed = self.disk.refresh()
-        found = {path: self.disk.seen[path] for path in self.changes | self.changed.keys()}
-        return {inode_of(path) for path, contents in found.items() if isinstance(contents, list) and contents[0]}
+    def survey(self):
+        """Looks at the files once the run has ended."""
+        differing = self.disk.refresh()
+        found = {path: self.disk.seen[path] for path in self.written | differing.keys()}
+        filled = {inode_of(path) for path, contents in found.items() if isinstance(contents, list) and contents[0]}
+        return Survey(differing, filled)
 
-    def finish(self, used):
+    def finish(self, survey, used):
         """Returns the files' names, as the log has them. The run used the values in `used`."""
-        disk, changed = self.disk, self.changed
+        self.read_through(used)
+        self.read_if_built_on(survey.differing)
+        self.forget_temporary(self.written - survey.differing.keys())
 
-        # An earlier run had opened these.
-        readable = set().union(*(value.readable for value in used))
-        for path in disk.seen if readable else ():
+        changes, name_of = self.written | survey.differing.keys(), self.disk.log.name_of
+        names = {path: name_of(path, self.protection.spellings.get(path)) for path in changes}
+        return Outcome(
+            reads=list(map(name_of, self.reads)),
+            changes=list(names.values()),
+            if_missing=[names[path] for path in self.if_missing & changes],
+            unprotected=list(map(name_of, self.protection.finish(changes))),
+        )
+
+    def read_through(self, values):
+        """An earlier run had opened the files that these hold."""
+        readable = set().union(*(value.readable for value in values))
+        for path in self.disk.seen if readable else ():
             if inode_of(path) in readable:
                 self.read(path)
 
-        for path, old in changed.items():
+    def read_if_built_on(self, differing):
+        """A change needs the old file if that was left open, or if something unseen deleted it or added to it."""
+        for path, old in differing.items():
             if inode_of(path) in self.left_open:
                 self.read(path)
-            if path not in self.changes and (disk.seen[path] is None or disk.has_grown_from(path, old)):
+            if path not in self.written and (self.disk.seen[path] is None or self.disk.has_grown_from(path, old)):
                 self.read(path)
-            self.changes.add(path)
 
-        # A temporary file has another name each time, and is no part of any result.
-        for path in sorted(self.changes - changed.keys() - disk.log.names.keys()):
-            if disk.seen[path] is None and self.created & {path, os.path.dirname(path)}:
+    def forget_temporary(self, unchanged):
+        """A temporary file has another name each time, and is no part of any result."""
+        for path in sorted(unchanged - self.disk.log.names.keys()):
+            if self.disk.seen[path] is None and self.created & {path, os.path.dirname(path)}:
                 self.created.add(path)
                 self.reads.discard(path)
-                self.changes.discard(path)
-                del disk.seen[path]
-
-        written = {path: disk.log.name_of(path, self.protection.spellings.get(path)) for path in self.changes}
-        return Outcome(
-            reads=[disk.log.name_of(path) for path in self.reads],
-            changes=list(written.values()),
-            if_missing=[written[path] for path in self.if_missing & self.changes],
-            unprotected=[disk.log.name_of(path) for path in self.protection.finish(self.changes)],
-        )
+                self.written.discard(path)
+                del self.disk.seen[path]

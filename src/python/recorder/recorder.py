@@ -1,11 +1,8 @@
 """Follows IPython's runs, and logs each one as it ends."""
 import contextlib, functools, os, sys, threading
 
-from .disk import Disk
 from .logfile import Log, Trouble
-from .modules import Modules
-from .run import EVENTS, Run, describe
-from .variables import Variables
+from .run import EVENTS, Run, Session, describe
 
 recorder = None  # An interpreter has one for life, even if it has stopped.
 
@@ -35,14 +32,11 @@ class Recorder:
         self.shell, self.log = shell, log
         self.run = None
         self.has_stopped = False
-        self.own_threads = set(threading.enumerate())  # the interpreter's, which run none of the user's code
         self.lock = threading.RLock()  # A cell's threads open files too.
         self.is_in_event = False  # So does the recorder.
         with self.stopping_on_failure():
-            self.disk = Disk(log, shell.profile_dir.location)
-            self.disk.log_outside_changes()
-            self.variables = Variables(shell, self.disk)
-            self.modules = Modules(self.variables)
+            self.session = Session(shell, log)
+            self.session.disk.log_outside_changes()
             self.attach()
             if cells := self.running_cells():
                 self.begin(cells[-1])
@@ -125,12 +119,11 @@ class Recorder:
     def begin(self, cell):
         if self.run:
             raise Trouble("the last run's end wasn't reported")
-        self.disk.log_outside_changes()
-        self.disk.note_text(cell.raw_cell)
-        self.run = Run(cell, self.disk, self.variables, self.modules, self.own_threads)
+        self.session.disk.log_outside_changes()
+        self.run = Run(cell, self.session)
 
     def end(self, result):
         with self.lock:
             run, self.run = self.run, None
         self.log.append(run.finish(result, result.execution_count or self.shell.execution_count))
-        self.log.save_seen(self.disk.seen)
+        self.log.save_seen(self.session.disk.seen)

@@ -1,13 +1,16 @@
 """One run, from its first statement to its entry in the log."""
-import ast, contextlib, os, re
+import ast, contextlib, os, re, threading
 
 from .bytecode import LOAD, MENTION, Import
+from .copies import Descriptors, Protection, WorkingFolder
+from .disk import Disk
 from .files import FileUse, is_importer, spelled
 from .imports import ImportUse
 from .loads import LOADED_EVENT
-from .logfile import Log, Trouble
+from .logfile import Trouble
+from .modules import Modules
 from .shared import CWD, CWD_EVENTS, PATH, SharedUse
-from .variables import VariableUse, is_name
+from .variables import Variables, VariableUse, is_name
 from .watcher import Watcher
 
 WORKER_EVENTS = ("os.fork", "_thread.start_new_thread", "_thread.start_joinable_thread")
@@ -33,14 +36,27 @@ def listed(**kinds):
     return {kind: sorted(names) for kind, names in kinds.items() if names}
 
 
+class Session:
+    """What lasts from one run of an interpreter to the next."""
+
+    def __init__(self, shell, log):
+        self.own_threads = set(threading.enumerate())  # the interpreter's, which run none of the user's code
+        self.disk = Disk(log, shell.profile_dir.location)
+        self.working_folder, self.descriptors = WorkingFolder(log.folder), Descriptors()
+        self.variables = Variables(shell, self.disk)
+        self.modules = Modules(self.variables)
+
+
 class Run:
-    def __init__(self, cell, disk, variables, modules, own_threads):
-        self.cell, self.own_threads = cell, own_threads
-        self.files = FileUse(disk)
-        self.variables = VariableUse(variables)
-        self.imports = ImportUse(modules, self.files, self.variables)
-        self.shared = SharedUse(disk)
-        self.logged = variables.logged
+    def __init__(self, cell, session):
+        self.cell, self.session = cell, session
+        session.working_folder.note_text(cell.raw_cell)
+        self.protection = Protection(session.disk, session.working_folder, session.descriptors)
+        self.files = FileUse(session.disk, self.protection)
+        self.variables = VariableUse(session.variables)
+        self.imports = ImportUse(session.modules, self.files, self.variables)
+        self.shared = SharedUse(session.disk, session.working_folder)
+        self.logged = session.variables.logged
         self.watcher = None
         self.shown_error = None
         self.trouble = None  # why this run can't be logged
@@ -48,15 +64,15 @@ class Run:
 
     def on_event(self, event, args, caller):
         if event in PROGRAM_EVENTS:
-            self.files.protection.on_program()
+            self.protection.on_program()
         if event == "exec":
             if caller.f_code.co_qualname == "InteractiveShell.run_code":
                 self.end_statement()
                 self.imports.bindings.begin_statement()
-                self.watcher = Watcher(args[0], self.variables, self.shared, self.imports, self.own_threads)
+                self.watcher = Watcher(args[0], self.variables, self.shared, self.imports, self.session.own_threads)
                 self.watcher.start()
             elif is_importer(caller):
-                if os.path.isfile(path := args[0].co_filename) and self.files.disk.is_mine(path):
+                if os.path.isfile(path := args[0].co_filename) and self.session.disk.is_mine(path):
                     self.imports.on_load(args[0])
             elif self.watcher and self.watcher.unwatched:
                 self.watcher.stray.add(args[0])
@@ -75,7 +91,7 @@ class Run:
             if not os.path.isabs(path):
                 self.shared.reads.add(CWD)
             if os.path.isdir(path):
-                self.files.disk.note_move(path)
+                self.session.working_folder.note_move(path)
         elif event == "pickle.find_class":
             if args[0] == "__main__":
                 self.variables.note(LOAD, args[1].partition(".")[0])
@@ -95,7 +111,7 @@ class Run:
             for name in self.variables.before.keys() - shell.user_ns_hidden:
                 del self.variables.before[name]
         code = compile(shell.transform_cell(self.cell.raw_cell), "<cell>", "exec", ast.PyCF_ALLOW_TOP_LEVEL_AWAIT)
-        self.watcher = Watcher(code, self.variables, self.shared, self.imports, self.own_threads)
+        self.watcher = Watcher(code, self.variables, self.shared, self.imports, self.session.own_threads)
         self.shared.catch_up(code)
 
     def finish(self, result, count):
@@ -111,9 +127,10 @@ class Run:
         self.imports.look_again(has_failed=error is not None)
         if self.files.imported or self.imports.has_searched:
             self.shared.reads |= {CWD, PATH}
-        variables = self.variables.finish(count, has_failed=error is not None, written=self.files.look_again())
+        survey = self.files.survey()
+        variables = self.variables.finish(count, has_failed=error is not None, written=survey.filled)
         variables, imported = self.imports.finish(variables)
-        files = self.files.finish(self.variables.used())
+        files = self.files.finish(survey, self.variables.used())
         shared_read, shared_defaults, shared_changed = self.shared.finish(
             self.logged, self.variables.words(), files.reads or files.changes or self.files.has_found_folder
         )

@@ -12,21 +12,21 @@ CWD_WORDS = set("""
 """.split())
 
 
-def probe(disk):
+def probe(disk, working_folder):
     found = {RANDOM: GENERATOR.getstate(), NUMPY_RANDOM: None, CWD: None}
     with contextlib.suppress(KeyError, AttributeError):
         found[NUMPY_RANDOM] = pickle.dumps(sys.modules["numpy.random"].get_state(legacy=False))
     with contextlib.suppress(FileNotFoundError):
-        found[CWD] = (os.getcwd(), disk.is_anchored)
+        found[CWD] = (os.getcwd(), working_folder.is_anchored)
     folders = dict.fromkeys(path for path in sys.path if type(path) is str)
     found[PATH] = [path for path in folders if not (os.path.isabs(path) and disk.is_installed(path))]
     return found
 
 
 class SharedUse:
-    def __init__(self, disk):
-        self.disk = disk
-        self.before = probe(disk)
+    def __init__(self, disk, working_folder):
+        self.disk, self.working_folder = disk, working_folder
+        self.before = probe(disk, working_folder)
         self.reads = set()
         self.is_seeded = False
 
@@ -47,7 +47,8 @@ class SharedUse:
 
     def finish(self, logged, words, has_used_files):
         """Returns the names that were read, the defaults and the changes. Earlier runs changed those in `logged`."""
-        changes = {name for name, state in probe(self.disk).items() if state != self.before.get(name, state)}
+        after = probe(self.disk, self.working_folder)
+        changes = {name for name, state in after.items() if state != self.before.get(name, state)}
         for name in changes & {RANDOM, NUMPY_RANDOM}:
             # Where the seeding can't be watched, a first use that mentions it is taken to begin with it.
             is_first_seed = name not in logged and ("seed" in words or self.before[name] is None)
