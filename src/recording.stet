@@ -9,6 +9,7 @@ const files: Str = embed "python/recorder/files.py"
 const bytecode: Str = embed "python/recorder/bytecode.py"
 const values: Str = embed "python/recorder/values.py"
 const displays: Str = embed "python/recorder/displays.py"
+const additions: Str = embed "python/recorder/additions.py"
 const variables: Str = embed "python/recorder/variables.py"
 const watcher: Str = embed "python/recorder/watcher.py"
 const shared: Str = embed "python/recorder/shared.py"
@@ -29,6 +30,7 @@ const modules: List<(Str, Str)> = [
   ("bytecode", bytecode),
   ("values", values),
   ("displays", displays),
+  ("additions", additions),
   ("variables", variables),
   ("watcher", watcher),
   ("shared", shared),

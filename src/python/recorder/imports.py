@@ -62,7 +62,7 @@ class ImportUse:
         self.followed = {identity(code)}
         for wanted in (wanted for inner in nested(code) for wanted in imports_in(inner, IMPORT)):
             self.loads.come_to(top_of(wanted.module))
-            self.variables.imports.add(wanted.module)
+            self.variables.note(IMPORT, wanted)
 
     def on_loaded(self, name):
         if name in self.loads.loading:
@@ -128,7 +128,7 @@ class ImportUse:
             self.read_files(name)
         self.sure |= self.modules.imported_with(loaded) | self.loads.new
         self.submodules.end_statement(self.notes, earlier, self.sure)
-        self.notes, self.followed, self.loads.loads, self.variables.imports = {}, set(), [], set()
+        self.notes, self.followed, self.loads.loads = {}, set(), []
 
     def make_sure(self, named):
         imported = self.modules.imported_with(named) - self.sure

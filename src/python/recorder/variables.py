@@ -1,6 +1,7 @@
 """The notebook's variables, and which of them one run reads and changes."""
 import builtins, collections, functools, re, sys, types
 
+from .additions import Additions
 from .bytecode import ASSIGN_INTO, DELETE, IMPORT, LOAD, LOAD_ALL, MENTION, STORE, STORE_ALL, names, nested, settable
 from .displays import Displays
 from .values import LARGE, Snapshot, identity
@@ -32,8 +33,7 @@ class Variables:
         self.shell, self.namespace = shell, shell.user_ns
         self.logged = set()  # those that a run of this interpreter has changed
         self.is_installed = functools.cache(disk.is_installed)
-        self.submodules = set()  # such as urllib.parse, if its import set the variable urllib
-        self.configured = set()  # each module that was assigned into, as its identity and the code that did it
+        self.additions = Additions()
         self.displays = Displays()
         self.snapshots = {}
         self.refresh(set(), set())
@@ -73,7 +73,7 @@ class Variables:
 
 class VariableUse:
     def __init__(self, variables):
-        self.variables, self.namespace = variables, variables.namespace
+        self.variables, self.namespace, self.additions = variables, variables.namespace, variables.additions
         self.before = variables.snapshots
         self.called = set()  # the identities of the code of the notebook's functions that ran
         self.reads, self.stored = set(), set()
@@ -81,9 +81,6 @@ class VariableUse:
         self.intact = None  # a variable whose value was unchanged when the last statement ended by replacing it
         self.assumed = {}  # what unwatched code may have stored, and whether it must have unless it failed
         self.executed = []
-        self.imports = set()  # in this statement
-        self.submodules = set()
-        self.configured = set()
         self.star_imports = []
         self.scripts = []  # the variables of the scripts that %run copies to the notebook
         self.set_afresh = set()  # those that an import has set to the user's package, and that kept nothing
@@ -96,9 +93,9 @@ class VariableUse:
                 self.note(LOAD, each)
         elif action == ASSIGN_INTO:
             if issubclass(type(value := self.namespace.get(name)), types.ModuleType):
-                self.configured.add((identity(value), self.executed[-1]))
+                self.additions.note_assignment(value, self.executed[-1])
         elif action == IMPORT:
-            self.imports.add(name.module)
+            self.additions.note_import(name.module)
         elif action == STORE_ALL:
             self.star_imports.append(name)
         elif is_name(name):
@@ -163,7 +160,6 @@ class VariableUse:
             self.stored.update(name for name in script.keys() & self.namespace if script[name] is self.namespace[name])
         self.star_imports, self.scripts = [], []
         self.stored.update(filter(self.is_replaced, self.assumed))
-        self.submodules.update(name for name in self.imports if "." in name)
 
     def note_growth(self, packages, stand_ins):
         """A submodule that has merely been loaded is no change to what holds its package."""
@@ -216,15 +212,10 @@ class VariableUse:
         # Dropping a file flushes what earlier runs wrote through it.
         self.reads.update(name for name, old in self.dropped_files().items() if old.writable & written)
 
-        # After `import urllib.parse`, urllib still has what an earlier `import urllib.request` put in it.
-        extended = {name.partition(".")[0] for name in self.variables.submodules - self.submodules}
-        self.reads |= changes & extended - self.set_afresh
-        self.variables.submodules.update(name for name in self.submodules if name.partition(".")[0] in changes)
-
-        # A module also keeps what other code has assigned into it.
-        kept = {module for module, _ in self.variables.configured - self.configured}
-        self.reads.update(name for name in changes & before.keys() & after.keys() if after[name].identity in kept)
-        self.variables.configured |= self.configured
+        self.reads |= self.additions.keeping_submodules(changes - self.set_afresh)
+        self.reads |= self.additions.keeping_assignments(changes & before.keys(), after)
+        self.assigned_into = self.additions.assigned_into()
+        self.additions.end_run(changes)
 
         displays, shown = self.variables.displays, self.shown(changes)
         changes |= shown | displays.take_in(count, shown)
@@ -232,7 +223,7 @@ class VariableUse:
         altered = set(filter(self.is_altered, before.keys() - changes - deleted))
 
         # Only a variable shows what has been assigned into a module, so a run that imports one for that reads it.
-        imported = {module for module, _ in self.configured} - {used.identity for used in self.used()}
+        imported = self.assigned_into - {used.identity for used in self.used()}
         reads = self.reads | {name for name in altered if before[name].identity in imported}
         reads |= deleted - {"_", *displays.order}
         changes |= deleted | altered
@@ -257,8 +248,7 @@ class VariableUse:
         old, new = self.before[name], self.variables.snapshots[name]
         if name in self.grown:
             new = self.variables.snapshot(self.namespace[name], self.stand_ins)
-        is_configured = any(old.identity == module for module, _ in self.configured)
-        return old.digest != new.digest or not old.opaque.isdisjoint(self.opaque) or is_configured
+        return old.digest != new.digest or not old.opaque.isdisjoint(self.opaque) or old.identity in self.assigned_into
 
     def may_be_altered(self, name):
         """The same for a variable that the run has set or deleted. An old value that wasn't seen to go may have been."""
