@@ -20,7 +20,7 @@ class Displays:
             return [f"_{found[1]}"]
         return None
 
-    def take_in(self, count, shown):
-        """Notes what run `count` displayed, and returns its mark in a set, if it needs one."""
-        self.order += shown - {"_"}
-        return {f"_0{count}"} if shown else set()
+    def take_in(self, count, name):
+        """Notes that run `count` displayed a value, which IPython keeps as `name`. Returns its mark."""
+        self.order.append(name)
+        return f"_0{count}"

@@ -11,6 +11,15 @@ from .values import identity
 # An import that the run made, or may have made, in loading the modules in `loaders`.
 Note = collections.namedtuple("Note", "wanted is_sure loaders")
 
+# What a run's imports mean for its variables and for the state that it shares.
+Survey = collections.namedtuple("Survey", [
+    "reads",  # the log's names, such as <state of config>
+    "set_afresh",  # the variables that an import has set to the user's package, and that kept nothing
+    "grown",  # those that hold a package which has gained a submodule
+    "stand_ins",  # for those packages' scopes, as they would be without that
+    "has_searched",  # whether a replay would look for a module on the disk
+])
+
 
 class ImportUse:
     """Its sets have the names of modules, apart from `reads`, which has the log's."""
@@ -165,8 +174,8 @@ class ImportUse:
         used = self.modules.closure([name], lambda module: module.takes | module.needs)
         return not self.modules[name].causes and all(self.loads.state(each) == AS_LOADED for each in used)
 
-    def look_again(self, has_failed):
-        """This comes before the run's variables are looked at."""
+    def survey(self, has_failed):
+        """Looks at the modules once the run has ended. It may find that the run reads more files."""
         self.submodules.finish(self.sure)
         self.reads.update(*map(import_of, self.submodules.needed))
         self.loads.look_again(self.sure | self.modules.imported_with(self.taken) | self.submodules.reached)
@@ -175,12 +184,13 @@ class ImportUse:
         if has_failed:  # It may have stopped short of an import.
             self.sure = self.modules.keys() & self.loads.new
             self.reads |= set(map(state_of, self.loads.logged)) & self.variables.variables.logged
-        self.has_searched |= bool(self.loads.new)
-        self.variables.reads |= self.reads
-        self.variables.set_afresh = self.bindings.packages_set_afresh()
-        self.variables.note_growth(
-            packages=set(map(parent_of, self.loads.new)),
+        packages = set(map(parent_of, self.loads.new))
+        return Survey(
+            self.reads,
+            set_afresh=self.bindings.packages_set_afresh(),
+            grown={name for name, old in self.variables.before.items() if old.modules & packages},
             stand_ins=self.modules.without_links(self.loads.new - self.loads.altered - self.loads.logged),
+            has_searched=self.has_searched or bool(self.loads.new or self.files.imported),
         )
 
     def is_unchanged(self, package):
@@ -194,7 +204,7 @@ class ImportUse:
         outcome, imported = self.bindings.finish(outcome, self.reads, self.is_unchanged, self.sure)
         modules, in_hand = self.modules, self.modules.in_hand_with(self.taken)
         held = in_hand.union(*(modules[name].holds for name in in_hand))
-        held.update(*(used.modules for used in self.variables.used()))
+        held.update(*(used.modules for used in outcome.used))
         defaults = set(map(state_of, modules.keys() & held)).union(*map(import_of, self.submodules.absent))
 
         # A run that needed an earlier import of a module doesn't stand in for it.

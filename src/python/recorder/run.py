@@ -121,27 +121,32 @@ class Run:
             raise Trouble(self.trouble)
         raised = result.error_in_exec if result.error_before_exec is None else result.error_before_exec
         error = self.shown_error if raised is None else raised
+        has_failed = error is not None
         if type(error) is NameError and self.watcher and (self.watcher.unwatched or self.watcher.has_workers):
             self.variables.note(LOAD, error.name)
 
-        self.imports.look_again(has_failed=error is not None)
-        if self.files.imported or self.imports.has_searched:
-            self.shared.reads |= {CWD, PATH}
-        survey = self.files.survey()
-        variables = self.variables.finish(count, has_failed=error is not None, written=survey.filled)
+        # The variables depend on the modules and on the files: importing a changed module reads those that hold it,
+        # and so does flushing a file. But it goes the other way too, since a value that the run used may hold a module
+        # or an open file. So those two are surveyed before the variables are finished, and are finished afterwards.
+        module_survey, file_survey = self.imports.survey(has_failed), self.files.survey()
+        variables = self.variables.finish(count, has_failed, module_survey, file_survey)
         variables, imported = self.imports.finish(variables)
-        files = self.files.finish(survey, self.variables.used())
-        shared_read, shared_defaults, shared_changed = self.shared.finish(
-            self.logged, self.variables.words(), files.reads or files.changes or self.files.has_found_folder
-        )
-        changes = variables.changes | shared_changed
-        self.logged |= changes
+        files = self.files.finish(file_survey, variables.used)
+
+        has_used_files = files.reads or files.changes or self.files.has_found_folder
+        shared = self.shared.finish(self.logged, variables.words, has_used_files, module_survey.has_searched)
+
+        # This comes last, since the steps above go by what only earlier runs have changed.
+        self.logged |= variables.changes | shared.changes
+        return self.entry(variables, imported, files, shared, error)
+
+    def entry(self, variables, imported, files, shared, error):
         entry = {
             "event": "run",
             "cell": str(getattr(self.cell, "cell_id", None) or "").strip(),
             "code": self.cell.raw_cell,
-            "reads": listed(variables=variables.reads | shared_read, files=files.reads),
-            "changes": listed(variables=changes, files=files.changes),
+            "reads": listed(variables=variables.reads | shared.reads, files=files.reads),
+            "changes": listed(variables=variables.changes | shared.changes, files=files.changes),
             "holders": sorted(variables.holders),
             "in_place": sorted(variables.in_place),
             "fixed": sorted(variables.fixed),
@@ -150,7 +155,9 @@ class Run:
             "error": None if error is None else describe(error),
         }
         entry = {field: value for field, value in entry.items() if value}
-        entry["defaults"] = sorted(filter(is_name, variables.defaults | shared_defaults))
+
+        # These are written even if they're empty. Without the first two, a run counts as older.
+        entry["defaults"] = sorted(filter(is_name, variables.defaults | shared.defaults))
         entry["imported"] = sorted(imported)
         if variables.could_set is not None:
             entry["could_set"] = sorted(filter(is_name, variables.could_set))

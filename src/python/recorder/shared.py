@@ -1,5 +1,5 @@
 """State that runs share, though no variable holds it. The log has it under names such as <random>."""
-import contextlib, os, pickle, random, sys
+import collections, contextlib, os, pickle, random, sys
 
 RANDOM, NUMPY_RANDOM, CWD, PATH = "<random>", "<numpy.random>", "<cwd>", "<sys.path>"
 
@@ -10,6 +10,8 @@ CWD_EVENTS = ("os.listdir", "os.scandir", "os.system", "os.forkpty", "os.posix_s
 CWD_WORDS = set("""
     getcwd cwd pwd abspath realpath relpath absolute resolve exists isfile isdir is_file is_dir stat getsize
 """.split())
+
+Outcome = collections.namedtuple("Outcome", "reads defaults changes")
 
 
 def probe(disk, working_folder):
@@ -45,8 +47,8 @@ class SharedUse:
             else:
                 self.reads.add(RANDOM)
 
-    def finish(self, logged, words, has_used_files):
-        """Returns the names that were read, the defaults and the changes. Earlier runs changed those in `logged`."""
+    def finish(self, logged, words, has_used_files, has_searched):
+        """Earlier runs changed the names in `logged`. To search for a module is to use <cwd> and <sys.path>."""
         after = probe(self.disk, self.working_folder)
         changes = {name for name, state in after.items() if state != self.before.get(name, state)}
         for name in changes & {RANDOM, NUMPY_RANDOM}:
@@ -57,11 +59,11 @@ class SharedUse:
         if self.is_seeded:
             changes.add(RANDOM)
 
-        if has_used_files or words & CWD_WORDS:
+        if has_searched or has_used_files or words & CWD_WORDS:
             self.reads.add(CWD)
-        if {"sys", "path"} <= words:
+        if has_searched or {"sys", "path"} <= words:
             self.reads.add(PATH)
 
         # A replay starts with the same folders, but with other random numbers, which calls for a caution.
         defaults = self.reads & ({CWD, PATH} - logged)
-        return self.reads - defaults, defaults, changes
+        return Outcome(self.reads - defaults, defaults, changes)

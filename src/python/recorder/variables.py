@@ -16,8 +16,8 @@ HISTORY = re.compile(r"_i{1,3}|_i\d+|_ih|_oh|_dh|_exit_code")
 
 PROVIDED = ("get_ipython", "exit", "quit", "open")
 
-# Sets of names, as the log has them.
-Outcome = collections.namedtuple("Outcome", "reads defaults changes holders in_place fixed could_set")
+# Sets of names, as the log has them, and then the snapshots of the values that the run used, and its code's words.
+Outcome = collections.namedtuple("Outcome", "reads defaults changes holders in_place fixed could_set used words")
 
 
 def is_name(name):
@@ -83,9 +83,6 @@ class VariableUse:
         self.executed = []
         self.star_imports = []
         self.scripts = []  # the variables of the scripts that %run copies to the notebook
-        self.set_afresh = set()  # those that an import has set to the user's package, and that kept nothing
-        self.grown = set()  # the variables that hold a package which has gained a submodule
-        self.stand_ins = {}  # for those packages' scopes, as they would be without that
 
     def note(self, action, name):
         if action == LOAD_ALL:
@@ -161,11 +158,6 @@ class VariableUse:
         self.star_imports, self.scripts = [], []
         self.stored.update(filter(self.is_replaced, self.assumed))
 
-    def note_growth(self, packages, stand_ins):
-        """A submodule that has merely been loaded is no change to what holds its package."""
-        self.grown = {name for name, old in self.before.items() if old.modules & packages}
-        self.stand_ins = stand_ins
-
     def used(self):
         return {self.before[name] for name in self.reads & self.before.keys()}
 
@@ -179,80 +171,104 @@ class VariableUse:
         codes = self.executed + self.functions()
         return {word for code in codes for word in code.co_names + code.co_consts if type(word) is str}
 
-    def shown(self, changes):
-        """The names under which IPython has kept what the run displayed."""
-        for name in changes & self.namespace.keys():
-            if re.fullmatch(r"_\d+", name) and self.variables.is_from_ipython(name, value := self.namespace[name]):
-                return {name, "_"} if self.namespace.get("_") is value else {name}
-        return set()
+    def finish(self, count, has_failed, modules, files):
+        """Returns the outcome of IPython's run `count`, given the surveys of the user's modules and files."""
+        # These reads come before the new snapshots, since a large value only gets one if it was used.
+        self.reads |= modules.reads
+        self.read_called_functions()
+        self.store_assumed(has_failed)
+        self.variables.refresh(self.reads, self.stored | modules.grown)
+        before, after = self.before, self.variables.snapshots
 
-    def dropped_files(self):
+        # Setting a variable can depend on what it held. Dropping a file flushes what earlier runs wrote through it.
+        assigned, dropped = self.assigned(after), self.dropped_files(after)
+        self.reads.update(name for name, old in dropped.items() if old.writable & files.filled)
+        self.reads |= self.additions.keeping_submodules(assigned - modules.set_afresh)
+        self.reads |= self.additions.keeping_assignments(assigned & before.keys(), after)
+
+        # Dropping a file also counts as touching it, since that decides when its other holders will flush it.
+        touched = [*self.used(), *dropped.values()]
+        alterations = Alterations(self.variables, before, touched, self.additions.assigned_into(), modules)
+        outcome = self.outcome(assigned | self.displayed(count, assigned), alterations, has_failed)
+        self.additions.end_run(assigned)
+        return outcome
+
+    def read_called_functions(self):
+        """A package can call a function that it was given earlier, as IPython does with a user's magic."""
+        if unexplained := self.called.difference(map(identity, self.functions())):
+            self.reads.update(name for name, old in self.before.items() if unexplained & old.functions.keys())
+
+    def store_assumed(self, has_failed):
+        """If one of these has the value that it had, there's no telling whether it was set again. So it's read too."""
+        self.reads.update(name for name in self.assumed.keys() - self.stored if has_failed or not self.assumed[name])
+        self.stored.update(self.assumed)
+
+    def assigned(self, after):
+        """The variables that the run was seen to set or delete, and those that have new values."""
+        seen = {name for name in self.stored if is_name(name) and not HISTORY.fullmatch(name)}
+        before = self.before
+        return seen | {name for name in after if name not in before or before[name].identity != after[name].identity}
+
+    def dropped_files(self, after):
         """The variables that held a file open for writing, and that the run has set anew or deleted."""
         def is_kept(name, old):
-            new = self.variables.snapshots.get(name)  # A new value may have been given the old one's identity.
+            new = after.get(name)  # A new value may have been given the old one's identity.
             return new and new.identity == old.identity and (new.writable == old.writable or name not in self.stored)
 
         return {name: old for name, old in self.before.items() if old.writable and not is_kept(name, old)}
 
-    def finish(self, count, has_failed, written):
-        """`written` has the inodes of the files that the run has put something in."""
-        # A package can call a function that it was given earlier, as IPython does with a user's magic.
-        if unexplained := self.called.difference(map(identity, self.functions())):
-            self.reads.update(name for name, old in self.before.items() if unexplained & old.functions.keys())
+    def displayed(self, count, assigned):
+        """The names under which IPython has kept what the run displayed, and its mark."""
+        for name in assigned & self.namespace.keys():
+            if re.fullmatch(r"_\d+", name) and self.variables.is_from_ipython(name, value := self.namespace[name]):
+                mark = self.variables.displays.take_in(count, name)
+                return {name, mark, "_"} if self.namespace.get("_") is value else {name, mark}
+        return set()
 
-        # If one of these has the value that it had, there's no telling whether it was set again.
-        self.reads.update(name for name in self.assumed.keys() - self.stored if has_failed or not self.assumed[name])
-        self.stored.update(self.assumed)
-
-        self.variables.refresh(self.reads, self.stored | self.grown)
-        before, after = self.before, self.variables.snapshots
-        changes = {name for name in self.stored if is_name(name) and not HISTORY.fullmatch(name)}
-        changes.update(name for name in after if name not in before or before[name].identity != after[name].identity)
-
-        # Dropping a file flushes what earlier runs wrote through it.
-        self.reads.update(name for name, old in self.dropped_files().items() if old.writable & written)
-
-        self.reads |= self.additions.keeping_submodules(changes - self.set_afresh)
-        self.reads |= self.additions.keeping_assignments(changes & before.keys(), after)
-        self.assigned_into = self.additions.assigned_into()
-        self.additions.end_run(changes)
-
-        displays, shown = self.variables.displays, self.shown(changes)
-        changes |= shown | displays.take_in(count, shown)
-        deleted = before.keys() - changes - after.keys()
-        altered = set(filter(self.is_altered, before.keys() - changes - deleted))
+    def outcome(self, assigned, alterations, has_failed):
+        """Any other variable has vanished, as at a %reset, or has its old value, which may have been altered."""
+        before, after, used = self.before, self.variables.snapshots, self.used()
+        vanished = before.keys() - assigned - after.keys()
+        altered = set(filter(alterations.is_altered, before.keys() - assigned - vanished))
+        changes = assigned | vanished | altered
 
         # Only a variable shows what has been assigned into a module, so a run that imports one for that reads it.
-        imported = self.assigned_into - {used.identity for used in self.used()}
+        imported = self.additions.assigned_into() - {value.identity for value in used}
         reads = self.reads | {name for name in altered if before[name].identity in imported}
-        reads |= deleted - {"_", *displays.order}
-        changes |= deleted | altered
+        reads |= vanished - {"_", *self.variables.displays.order}
+
+        replaced = (reads & changes & before.keys()) - altered - {self.intact}
         held = [code for name in changes & after.keys() for code in after[name].functions.values()]
         return Outcome(
             reads,
             self.defaults,
             changes,
             holders=altered - reads,
-            in_place={name for name in reads & changes & before.keys() if name in altered or self.may_be_altered(name)},
+            in_place=(altered & reads).union(filter(alterations.may_be_altered, replaced)),
             fixed={name for name in changes & after.keys() if after[name].is_fixed()},
             could_set=None if has_failed else settable(self.executed + held),  # A failed run has statements unseen.
+            used=used,
+            words=self.words(),
         )
 
-    @functools.cached_property
-    def opaque(self):
-        """Dropping a file counts, since that decides when its other holders will flush it."""
-        return set().union(*(value.opaque for value in [*self.used(), *self.dropped_files().values()]))
+
+class Alterations:
+    """Which of the variables' old values a run has changed in place. It used or dropped those in `touched`."""
+
+    def __init__(self, variables, before, touched, assigned_into, modules):
+        self.variables, self.before, self.after = variables, before, variables.snapshots
+        self.opaque = set().union(*(value.opaque for value in touched))  # These count as changed by any use.
+        self.assigned_into = assigned_into
+        self.grown, self.stand_ins = modules.grown, modules.stand_ins
 
     def is_altered(self, name):
-        """Whether the run has changed a value that's still in its variable."""
-        old, new = self.before[name], self.variables.snapshots[name]
-        if name in self.grown:
-            new = self.variables.snapshot(self.namespace[name], self.stand_ins)
+        """For a value that's still in its variable."""
+        old, new = self.before[name], self.after[name]
+        if name in self.grown:  # A submodule that has merely been loaded is no change to what holds its package.
+            new = self.variables.snapshot(self.variables.namespace[name], self.stand_ins)
         return old.digest != new.digest or not old.opaque.isdisjoint(self.opaque) or old.identity in self.assigned_into
 
     def may_be_altered(self, name):
-        """The same for a variable that the run has set or deleted. An old value that wasn't seen to go may have been."""
-        old, new = self.before[name], self.variables.snapshots.get(name)
-        if old.is_fixed() or name == self.intact:
-            return False
-        return new is None or new.identity != old.identity or self.is_altered(name)
+        """For a variable that the run has set or deleted. An old value that wasn't seen to go may have been."""
+        old, new = self.before[name], self.after.get(name)
+        return not old.is_fixed() and (new is None or new.identity != old.identity or self.is_altered(name))
