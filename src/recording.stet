@@ -13,11 +13,11 @@ const additions: Str = embed "python/recorder/additions.py"
 const variables: Str = embed "python/recorder/variables.py"
 const watcher: Str = embed "python/recorder/watcher.py"
 const shared: Str = embed "python/recorder/shared.py"
-const own_modules: Str = embed "python/recorder/modules.py"
-const loads: Str = embed "python/recorder/loads.py"
-const bindings: Str = embed "python/recorder/bindings.py"
-const submodules: Str = embed "python/recorder/submodules.py"
-const imports: Str = embed "python/recorder/imports.py"
+const known: Str = embed "python/recorder/modules/known.py"
+const loads: Str = embed "python/recorder/modules/loads.py"
+const parts: Str = embed "python/recorder/modules/parts.py"
+const submodules: Str = embed "python/recorder/modules/submodules.py"
+const imports: Str = embed "python/recorder/modules/imports.py"
 const run: Str = embed "python/recorder/run.py"
 const recorder: Str = embed "python/recorder/recorder.py"
 
@@ -34,11 +34,11 @@ const modules: List<(Str, Str)> = [
   ("variables", variables),
   ("watcher", watcher),
   ("shared", shared),
-  ("modules", own_modules),
-  ("loads", loads),
-  ("bindings", bindings),
-  ("submodules", submodules),
-  ("imports", imports),
+  ("modules.known", known),
+  ("modules.loads", loads),
+  ("modules.parts", parts),
+  ("modules.submodules", submodules),
+  ("modules.imports", imports),
   ("run", run),
   ("recorder", recorder),
 ]

@@ -11,7 +11,7 @@ elif not is_replay:
     if "_howmade" not in sys.modules:
         for name, source in SOURCES.items():
             module = sys.modules[f"_howmade.{name}"] = types.ModuleType(f"_howmade.{name}")
-            module.__package__ = "_howmade"
+            module.__package__ = module.__name__.rpartition(".")[0]
             exec(compile(source, f"<howmade {name}>", "exec"), vars(module))
         sys.modules["_howmade"] = types.ModuleType("_howmade")
 

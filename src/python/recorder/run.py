@@ -5,10 +5,10 @@ from .bytecode import LOAD, MENTION, Import
 from .copies import Descriptors, Protection, WorkingFolder
 from .disk import Disk
 from .files import FileUse, is_importer, spelled
-from .imports import ImportUse
-from .loads import LOADED_EVENT
+from .modules.imports import ImportUse
+from .modules.loads import LOADED_EVENT
 from .logfile import Trouble
-from .modules import Modules
+from .modules.known import Modules
 from .shared import CWD, CWD_EVENTS, PATH, SharedUse
 from .variables import Variables, VariableUse, is_name
 from .watcher import Watcher
@@ -56,7 +56,7 @@ class Run:
         self.variables = VariableUse(session.variables)
         self.imports = ImportUse(session.modules, self.files, self.variables)
         self.shared = SharedUse(session.disk, session.working_folder)
-        self.logged = session.variables.logged
+        self.ever_changed = session.variables.ever_changed
         self.watcher = None
         self.shown_error = None
         self.trouble = None  # why this run can't be logged
@@ -68,7 +68,7 @@ class Run:
         if event == "exec":
             if caller.f_code.co_qualname == "InteractiveShell.run_code":
                 self.end_statement()
-                self.imports.bindings.begin_statement()
+                self.imports.parts.begin_statement()
                 self.watcher = Watcher(args[0], self.variables, self.shared, self.imports, self.session.own_threads)
                 self.watcher.start()
             elif is_importer(caller):
@@ -134,10 +134,10 @@ class Run:
         files = self.files.finish(file_survey, variables.used)
 
         has_used_files = files.reads or files.changes or self.files.has_found_folder
-        shared = self.shared.finish(self.logged, variables.words, has_used_files, module_survey.has_searched)
+        shared = self.shared.finish(self.ever_changed, variables.words, has_used_files, module_survey.has_searched)
 
         # This comes last, since the steps above go by what only earlier runs have changed.
-        self.logged |= variables.changes | shared.changes
+        self.ever_changed |= variables.changes | shared.changes
         return self.entry(variables, imported, files, shared, error)
 
     def entry(self, variables, imported, files, shared, error):

@@ -47,13 +47,13 @@ class SharedUse:
             else:
                 self.reads.add(RANDOM)
 
-    def finish(self, logged, words, has_used_files, has_searched):
-        """Earlier runs changed the names in `logged`. To search for a module is to use <cwd> and <sys.path>."""
+    def finish(self, ever_changed, words, has_used_files, has_searched):
+        """Earlier runs changed the names in `ever_changed`. To search for a module is to use <cwd> and <sys.path>."""
         after = probe(self.disk, self.working_folder)
         changes = {name for name, state in after.items() if state != self.before.get(name, state)}
         for name in changes & {RANDOM, NUMPY_RANDOM}:
             # Where the seeding can't be watched, a first use that mentions it is taken to begin with it.
-            is_first_seed = name not in logged and ("seed" in words or self.before[name] is None)
+            is_first_seed = name not in ever_changed and ("seed" in words or self.before[name] is None)
             if not (is_first_seed or (name == RANDOM and self.is_seeded)):
                 self.reads.add(name)
         if self.is_seeded:
@@ -65,5 +65,5 @@ class SharedUse:
             self.reads.add(PATH)
 
         # A replay starts with the same folders, but with other random numbers, which calls for a caution.
-        defaults = self.reads & ({CWD, PATH} - logged)
+        defaults = self.reads & ({CWD, PATH} - ever_changed)
         return Outcome(self.reads - defaults, defaults, changes)

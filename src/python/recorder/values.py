@@ -98,7 +98,7 @@ class Snapshot:
         self.functions = {}  # the code of the notebook's functions that it holds, by its identity
         self.other_functions = []  # that of the functions of the user's modules and scripts
         self.modules = set()  # the names of the user's modules that it leads to
-        self.loose = set()  # those of them that it holds in some other way than as a module's global
+        self.wrapped_modules = set()  # those of them that are inside another value, and not just a module's global
         self.readable, self.writable = set(), set()  # the inodes of the files that it has open
         self.digest = Inspection(self, namespace, is_installed, stand_ins).digest_of(value)
 
@@ -136,8 +136,8 @@ class Inspection:
         if self.mentions:
             scopes = [self.stand_ins.get(identity(scope), scope) for scope in self.scopes.values()]
             bound = itertools.chain([value], *(list(scope.values()) for scope in scopes))
-            loose = self.mentions - collections.Counter(map(identity, bound))
-            self.snapshot.loose = {name for name in self.scopes if identity(sys.modules.get(name)) in loose}
+            wrapped = self.mentions - collections.Counter(map(identity, bound))
+            self.snapshot.wrapped_modules = {name for name in self.scopes if identity(sys.modules.get(name)) in wrapped}
 
     def add(self, plain):
         self.summary.update(marshal.dumps(plain, 2))  # Later versions depend on reference counts.

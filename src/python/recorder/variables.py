@@ -31,7 +31,7 @@ def is_builtin(name):
 class Variables:
     def __init__(self, shell, disk):
         self.shell, self.namespace = shell, shell.user_ns
-        self.logged = set()  # those that a run of this interpreter has changed
+        self.ever_changed = set()  # the names that this interpreter's runs have changed in the log, <cwd> included
         self.is_installed = functools.cache(disk.is_installed)
         self.additions = Additions()
         self.displays = Displays()
@@ -114,7 +114,7 @@ class VariableUse:
         return name in self.before and self.before[name].identity == identity(value)
 
     def is_known(self, name):
-        return name in self.before or name in self.variables.logged
+        return name in self.before or name in self.variables.ever_changed
 
     def read(self, name):
         if (variable := name.partition("[")[0]) in self.before:  # The user may have an Out of her own.

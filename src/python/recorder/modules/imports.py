@@ -1,12 +1,12 @@
 """The user's modules that one run imports. Python loads one once, but a replay may leave out the run that did."""
 import collections, functools
 
-from .bindings import BindingUse
-from .bytecode import ANY_MODULE, IMPORT, IMPORT_BY_CALL, WHOLE, Import, imports_in, nested, sure_imports
+from .parts import PartUse
+from ..bytecode import ANY_MODULE, IMPORT, IMPORT_BY_CALL, WHOLE, Import, imports_in, nested, sure_imports
 from .loads import IMPORTER, LoadUse, names_of
-from .modules import AS_LOADED, absolute, import_of, is_package, parent_of, scope_named, state_of, top_of
+from .known import AS_LOADED, absolute, import_of, is_package, parent_of, scope_named, state_of, top_of
 from .submodules import SubmoduleUse
-from .values import identity
+from ..values import identity
 
 # An import that the run made, or may have made, in loading the modules in `loaders`.
 Note = collections.namedtuple("Note", "wanted is_sure loaders")
@@ -27,10 +27,10 @@ class ImportUse:
     def __init__(self, modules, files, variables):
         self.modules, self.files, self.variables = modules, files, variables
         self.loads = LoadUse(modules, files, variables)
-        self.bindings = BindingUse(modules, variables)
-        self.submodules = SubmoduleUse(modules, variables, self.bindings)
+        self.parts = PartUse(modules, variables)
+        self.submodules = SubmoduleUse(modules, variables, self.parts)
         self.notes = {}  # in this statement, in order
-        self.taken = set()  # the modules whose values the run may have taken
+        self.depended_on = set()  # the modules whose values the run may have taken
         self.sure = set()  # those that a replay of it would import
         self.reads = set()
         self.has_searched = False  # whether a replay of it would look for one
@@ -78,8 +78,8 @@ class ImportUse:
             module = self.loads.loads[-1].loaded[name]
             for note in self.notes:
                 if name in note.loaders:
-                    module.takes |= (named := self.modules.named_by(note.wanted) - {name})
-                    module.imports |= named if note.is_sure else set()
+                    module.built_on |= (named := self.modules.named_by(note.wanted) - {name})
+                    module.always_imports |= named if note.is_sure else set()
             self.loads.end(name)
 
     def loaded(self):
@@ -96,7 +96,7 @@ class ImportUse:
         for code in [*begun, *codes]:
             self.assume_code(code, ())
 
-        taken = self.taken.union(*(self.modules.named_by(note.wanted) for note in self.notes)) if may_call else ()
+        taken = self.depended_on.union(*(self.modules.named_by(note.wanted) for note in self.notes)) if may_call else ()
         loaders = {name: [] for name in self.modules.callable_from(self.modules.in_hand_with(taken))}
         for loader in self.loaded() if begun or codes else ():
             for name in self.modules.callable_from([loader]):
@@ -115,24 +115,24 @@ class ImportUse:
         for name in reversed(list(self.loads.loading)):
             self.on_loaded(name)
         for name in filter(is_package, {note.wanted.module for note in self.notes} - self.modules.keys()):
-            self.loads.altered |= self.loads.look_at(top_of(name))
+            self.loads.by_code |= self.loads.look_at(top_of(name))
 
         self.look.cache_clear()
         loaded, earlier = self.loaded(), self.sure | self.loads.new
         for note in self.notes:
             named = self.modules.named_by(note.wanted)
             for loader in note.loaders:
-                loaded[loader].takes |= named - {loader}
+                loaded[loader].built_on |= named - {loader}
             if note.is_sure:
                 self.make_sure(named)
                 if not note.loaders:
-                    self.bindings.note_import(note.wanted)
+                    self.parts.note_import(note.wanted)
             for name in named:
-                self.take(name)
+                self.depend_on(name)
         for load in self.loads.loads:
             self.loads.settle(load)
             for name in load.changed:
-                self.take(name)
+                self.depend_on(name)
         for name in self.modules.used_by(loaded.values()) - loaded.keys() - self.loads.new:
             self.read_files(name)
         self.sure |= self.modules.imported_with(loaded) | self.loads.new
@@ -146,11 +146,11 @@ class ImportUse:
             if not module.is_edited(self.look):
                 self.reads |= self.loads.repeat(module.load)
 
-    def take(self, name):
+    def depend_on(self, name):
         """Reads what a replay needs for the module to be as the run found it."""
-        if name in self.taken:
+        if name in self.depended_on:
             return
-        self.taken.add(name)
+        self.depended_on.add(name)
         self.loads.come_to(top_of(name))
         self.reads.update(*map(self.loads.state_reads, self.modules.in_hand_with([name])))
         if name in self.modules.keys() - self.loads.new:
@@ -169,47 +169,48 @@ class ImportUse:
 
     def is_as_loaded(self, name):
         """Whether a replay may load it at this run, and not before those that changed it or what it used."""
-        if name in self.loads.new or (name in self.loads.logged and self.loads.state(name) == AS_LOADED):
+        if name in self.loads.new or (name in self.loads.by_imports and self.loads.state(name) == AS_LOADED):
             return True
-        used = self.modules.closure([name], lambda module: module.takes | module.needs)
-        return not self.modules[name].causes and all(self.loads.state(each) == AS_LOADED for each in used)
+        used = self.modules.closure([name], lambda module: module.built_on | module.needed_submodules)
+        return not self.modules[name].changed_through and all(self.loads.state(each) == AS_LOADED for each in used)
 
     def survey(self, has_failed):
         """Looks at the modules once the run has ended. It may find that the run reads more files."""
         self.submodules.finish(self.sure)
         self.reads.update(*map(import_of, self.submodules.needed))
-        self.loads.look_again(self.sure | self.modules.imported_with(self.taken) | self.submodules.reached)
-        for name in list(self.loads.altered):
-            self.take(name)
+        imported = self.sure | self.modules.imported_with(self.depended_on)
+        self.loads.look_again(imported | self.submodules.reached_by_attribute)
+        for name in list(self.loads.by_code):
+            self.depend_on(name)
         if has_failed:  # It may have stopped short of an import.
             self.sure = self.modules.keys() & self.loads.new
-            self.reads |= set(map(state_of, self.loads.logged)) & self.variables.variables.logged
+            self.reads |= set(map(state_of, self.loads.by_imports)) & self.variables.variables.ever_changed
         packages = set(map(parent_of, self.loads.new))
         return Survey(
             self.reads,
-            set_afresh=self.bindings.packages_set_afresh(),
+            set_afresh=self.parts.packages_set_afresh(),
             grown={name for name, old in self.variables.before.items() if old.modules & packages},
-            stand_ins=self.modules.without_links(self.loads.new - self.loads.altered - self.loads.logged),
+            stand_ins=self.modules.without_links(self.loads.new - self.loads.by_code - self.loads.by_imports),
             has_searched=self.has_searched or bool(self.loads.new or self.files.imported),
         )
 
     def is_unchanged(self, package):
         """Whether all that's in it is as loaded."""
-        changed = self.loads.altered | self.loads.logged
+        changed = self.loads.by_code | self.loads.by_imports
         in_hand = self.modules.in_hand_with([package])
         return all(self.loads.state(name) == AS_LOADED and name not in changed for name in in_hand)
 
     def finish(self, outcome):
         """Adds to the variables' outcome. Also returns what goes in the log's `imported`."""
-        outcome, imported = self.bindings.finish(outcome, self.reads, self.is_unchanged, self.sure)
-        modules, in_hand = self.modules, self.modules.in_hand_with(self.taken)
-        held = in_hand.union(*(modules[name].holds for name in in_hand))
+        outcome, imported = self.parts.finish(outcome, self.reads, self.is_unchanged, self.sure)
+        modules, in_hand = self.modules, self.modules.in_hand_with(self.depended_on)
+        held = in_hand.union(*(modules[name].leads_to for name in in_hand))
         held.update(*(used.modules for used in outcome.used))
         defaults = set(map(state_of, modules.keys() & held)).union(*map(import_of, self.submodules.absent))
 
         # A run that needed an earlier import of a module doesn't stand in for it.
         loaded = set().union(*map(import_of, filter(self.is_as_loaded, modules.keys() & (self.sure | self.loads.new))))
         return outcome._replace(
-            defaults=outcome.defaults | (defaults - self.variables.variables.logged),
+            defaults=outcome.defaults | (defaults - self.variables.variables.ever_changed),
             changes=outcome.changes | self.loads.finish() | (loaded - self.reads),
         ), imported

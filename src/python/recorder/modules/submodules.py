@@ -1,9 +1,9 @@
 """The submodules that a run reaches through their package, as src.data, and so needs an import of."""
 import collections, contextlib, functools, os, sys
 
-from .bytecode import IMPORT, LOAD_ALL, STAR, STORE_ALL, WHOLE, imports_before, imports_in, names, paths
-from .modules import absolute, is_package, scope_named
-from .values import identity
+from ..bytecode import IMPORT, LOAD_ALL, STAR, STORE_ALL, WHOLE, imports_before, imports_in, names, paths
+from .known import absolute, is_package, scope_named
+from ..values import identity
 
 
 def possible_submodules(package):
@@ -28,11 +28,11 @@ class Ran:
 class SubmoduleUse:
     """Its sets have the names of modules."""
 
-    def __init__(self, modules, variables, bindings):
-        self.modules, self.variables, self.bindings = modules, variables, bindings
+    def __init__(self, modules, variables, parts):
+        self.modules, self.variables, self.parts = modules, variables, parts
         self.ran = {}  # in this statement, by the code's identity
         self.needed = set()  # those that the run doesn't import itself, or not in time
-        self.reached = set()
+        self.reached_by_attribute = set()  # all those on a path such as src.data.load, imported or not
         self.absent = set()  # those that it might have found, had they been imported
         self.followed = set()  # the variables whose use has been followed
         self.has_read_all = False  # as through globals()
@@ -59,8 +59,9 @@ class SubmoduleUse:
         for wanted, _, loaders in notes:
             for name in modules.named_by(wanted):
                 is_whole = wanted.item == WHOLE or (wanted.item == STAR and "__all__" not in scope_named(name))
-                starts = modules[name].loose | ({name} if is_whole and is_package(name) else set())
-                needs = set().union(*(modules[each].needs for each in {name} | modules.used_by([modules[name]])))
+                starts = modules[name].wraps | ({name} if is_whole and is_package(name) else set())
+                loaded_with = {name} | modules.used_by([modules[name]])
+                needs = set().union(*(modules[each].needed_submodules for each in loaded_with))
                 self.need(self.take_whole(starts) | needs, loaders, sure | modules.imported_with([name]))
 
     def follow_code(self, ran, bound, earlier, sure):
@@ -71,7 +72,7 @@ class SubmoduleUse:
         self.has_read_all |= ran.is_from_cell and bool(names(ran.code, LOAD_ALL))
         own = [absolute(wanted, ran.package) for wanted in imports_in(ran.code, IMPORT)]
         for offset, path, is_global in paths(ran.code):
-            part = self.bindings.note_path(path) if ran.is_from_cell and is_global else None
+            part = self.parts.note_path(path) if ran.is_from_cell and is_global else None
             starts = [(name, path[1:]) for name in bound.get((ran.code.co_filename, path[0]), ())]
             for start, attributes in starts + (self.starts_of(ran, path) if is_global else []):
                 if start in self.modules and (missing := self.follow(start, attributes, own)):
@@ -103,7 +104,7 @@ class SubmoduleUse:
             if attribute == "__dict__":
                 break
             passed.append(name)
-            self.reached.add(name)
+            self.reached_by_attribute.add(name)
             if self.modules.is_linked(inner := f"{name}.{attribute}"):
                 missing |= {inner} - self.modules.imported_with(passed)
             elif is_package(name) and attribute not in scope_named(name):
@@ -116,22 +117,22 @@ class SubmoduleUse:
     def take_whole(self, names):
         """There's no telling which submodules are used, so it needs them all."""
         in_hand = self.modules.in_hand_with(names)
-        self.reached |= in_hand
+        self.reached_by_attribute |= in_hand
         self.absent.update(*map(self.possible_submodules, filter(is_package, in_hand)))
         return set(filter(self.modules.is_linked, in_hand)) - self.modules.imported_with(names)
 
     def need(self, missing, loaders, imported):
         for loader in self.modules.keys() & loaders:
-            self.modules[loader].needs |= missing
+            self.modules[loader].needed_submodules |= missing
         self.needed |= missing - imported
 
     def finish(self, sure):
         """A variable may hold a module where no path shows it, or have been read in a way that no path does."""
         for variable in self.variables.reads & self.variables.before.keys():
-            starts = self.variables.before[variable].loose
+            starts = self.variables.before[variable].wrapped_modules
             if self.has_read_all or variable not in self.followed:
                 starts = starts | {self.module_read_as(variable)}
-                self.bindings.whole.add(variable)
+                self.parts.note_whole(variable)
             if starts := self.modules.keys() & starts:
                 self.need(self.take_whole(starts), (), sure)
         self.absent -= self.modules.keys()

@@ -1,8 +1,9 @@
 """What happens to the user's modules in one run: which it loads, and which it or their loading changes."""
 import functools, importlib, os, sys, weakref
 
-from .modules import AS_LOADED, CHANGED, LOGGED, Module, import_of, is_package, scope_named, state_of, top_of
-from .values import identity, scope_of
+from .known import AS_LOADED, CHANGED_BY_IMPORTER, CHANGED_OTHERWISE
+from .known import Module, import_of, is_package, scope_named, state_of, top_of
+from ..values import identity, scope_of
 
 IMPORTER = vars(importlib._bootstrap)
 LOADED_EVENT = "howmade.loaded"
@@ -45,8 +46,8 @@ class LoadUse:
         self.tops = set()  # the packages that the run has come to
         self.found = {}  # the state of each of their modules, as it was then
         self.new = set()  # those that it has loaded for the first time
-        self.altered = set()  # those that its own code has changed
-        self.logged = set()  # those that its imports have changed, or would have in a replay
+        self.by_code = set()  # those that its own code has changed
+        self.by_imports = set()  # those that its imports have changed, or would have in a replay
         self.loads = []  # in this statement
         self.loading = {}  # by module, the number of files read before it, and a reference that tells when it's done
         self.holders_of = functools.cache(self.holders_of)
@@ -55,7 +56,7 @@ class LoadUse:
         """Returns the package's modules that have changed since the last time."""
         folders = self.modules.discover(top)
         self.new.update(folders)
-        self.altered.update(filter(has_attributes, folders))
+        self.by_code.update(filter(has_attributes, folders))
         settled = [name for name in self.modules.under(top) if self.modules[name].digest]
         return self.modules.take_digests(settled + folders)
 
@@ -66,15 +67,15 @@ class LoadUse:
             return
         changed = self.look_at(top)
         if top in self.tops:
-            self.altered |= changed
+            self.by_code |= changed
         else:
             for name in changed:
-                self.modules[name].state = CHANGED
+                self.modules[name].state = CHANGED_OTHERWISE
             self.found.update((name, self.modules[name].state) for name in self.modules.under(top))
         self.tops.add(top)
         visited.add(top)
         for module in [self.modules[name] for name in self.modules.under(top)]:
-            for other in {*filter(is_package, module.holds), *module.causes}:
+            for other in {*filter(is_package, module.leads_to), *module.changed_through}:
                 self.come_to(top_of(other))
 
     def state(self, name):
@@ -88,9 +89,9 @@ class LoadUse:
 
     def state_reads(self, name):
         """The log's names for the changes that the run found in a module."""
-        if self.state(name) == CHANGED:
+        if self.state(name) == CHANGED_OTHERWISE:
             return self.holders_of(name)
-        return {state_of(name)} | import_of(name) if self.state(name) == LOGGED else set()
+        return {state_of(name)} | import_of(name) if self.state(name) == CHANGED_BY_IMPORTER else set()
 
     def begin(self, name, code):
         if not self.loading:
@@ -104,7 +105,7 @@ class LoadUse:
         old, module, loaded = self.modules.get(name), Module(name, code), self.loads[-1].loaded
         if old and old.scope == module.scope:  # It's being reloaded.
             self.come_to(top_of(name))
-            module.state = self.found[name] = CHANGED if old.is_edited(self.files.disk.look) else old.state
+            module.state = self.found[name] = CHANGED_OTHERWISE if old.is_edited(self.files.disk.look) else old.state
             module.version = old.version + 1
         else:
             self.found.pop(name, None)
@@ -112,8 +113,8 @@ class LoadUse:
         self.modules[name] = loaded[name] = module
         self.come_to(top_of(name))
         for outer in self.loading.keys() - {name}:
-            loaded[outer].imports.add(name)
-            loaded[outer].takes.add(name)
+            loaded[outer].always_imports.add(name)
+            loaded[outer].built_on.add(name)
 
     def end(self, name):
         load, (start, _) = self.loads[-1], self.loading.pop(name)
@@ -134,22 +135,22 @@ class LoadUse:
         self.take_first_digests(load.loaded)
         load.versions = {name: module.version for name, module in self.modules.items()}
         for name in self.modules:
-            if name in self.altered:
+            if name in self.by_code:
                 load.earlier[name] = None
-            elif reads := {state_of(name)} if name in self.logged else self.state_reads(name):
+            elif reads := {state_of(name)} if name in self.by_imports else self.state_reads(name):
                 load.earlier[name] = reads
         if changed:
             load.changed = changed & self.modules.used_by(load.loaded.values()) | {load.name}
             self.pass_on(load.changed, changed - load.changed)
-            self.logged |= load.changed
+            self.by_imports |= load.changed
 
     def pass_on(self, changed, bystanders):
         """A run is logged alike whichever other modules happen to be loaded, and to share what it changed."""
         for name in bystanders:
             if causes := changed & self.modules.keys():
-                self.modules[name].causes |= causes
+                self.modules[name].changed_through |= causes
             else:
-                self.modules[name].state = CHANGED
+                self.modules[name].state = CHANGED_OTHERWISE
 
     def settle(self, load):
         """Once all that a load imported is known. A module that was built on a changed one counts as changed too."""
@@ -157,12 +158,12 @@ class LoadUse:
         for name, module in load.loaded.items():
             for other in modules.used_by([module]):
                 module.sources = modules[other].sources | module.sources
-            if touched and touched & modules.in_hand_with(module.takes):
+            if touched and touched & modules.in_hand_with(module.built_on):
                 load.changed.add(name)
         load.changed &= modules.keys()
-        self.logged |= load.changed
+        self.by_imports |= load.changed
 
-        in_hand = modules.in_hand_with(load.changed.union(*(module.takes for module in load.loaded.values())))
+        in_hand = modules.in_hand_with(load.changed.union(*(module.built_on for module in load.loaded.values())))
         load.earlier = {name: reads for name, reads in load.earlier.items() if name in in_hand}
         load.versions = {name: load.versions.get(name) for name in [*load.changed, *load.earlier]}
         if load.changed and load.name in self.new and None not in load.earlier.values():
@@ -174,23 +175,23 @@ class LoadUse:
             self.come_to(top_of(name))
         if load.versions != {name: self.modules[name].version for name in load.versions.keys() & self.modules}:
             return set()
-        earlier = {name: reads for name, reads in load.earlier.items() if name not in self.logged}
+        earlier = {name: reads for name, reads in load.earlier.items() if name not in self.by_imports}
         if not all(reads <= self.state_reads(name) for name, reads in earlier.items()):
             return set()
         self.found.update(dict.fromkeys(load.changed, AS_LOADED))
-        self.logged |= load.changed
+        self.by_imports |= load.changed
         return set().union(*earlier.values())
 
     def look_again(self, imported):
         """Finds what the run's own code has changed."""
-        self.altered.update(*map(self.look_at, list(self.tops)))
-        self.altered &= self.modules.keys()
-        bystanders = self.altered - imported - self.logged - self.new
-        self.altered -= bystanders
-        self.pass_on(self.altered, bystanders)
+        self.by_code.update(*map(self.look_at, list(self.tops)))
+        self.by_code &= self.modules.keys()
+        bystanders = self.by_code - imported - self.by_imports - self.new
+        self.by_code -= bystanders
+        self.pass_on(self.by_code, bystanders)
 
     def finish(self):
         """Returns a name for each module that the run has changed."""
-        for name in self.modules.keys() & (self.altered | self.logged):
-            self.modules[name].state = LOGGED
-        return set(map(state_of, self.altered | self.logged))
+        for name in self.modules.keys() & (self.by_code | self.by_imports):
+            self.modules[name].state = CHANGED_BY_IMPORTER
+        return set(map(state_of, self.by_code | self.by_imports))

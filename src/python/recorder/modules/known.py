@@ -1,11 +1,13 @@
-"""The user's own modules that Python has loaded, and how they lead to each other."""
+"""What's known of the user's loaded modules, and how they lead to each other. This lasts from run to run."""
 import functools, sys
 
-from .bytecode import ANY_MODULE, IMPORT, IMPORT_BY_CALL, STAR, imports_in, nested
-from .values import identity, is_my_scope, scope_of
+from ..bytecode import ANY_MODULE, IMPORT, IMPORT_BY_CALL, STAR, imports_in, nested
+from ..values import identity, is_my_scope, scope_of
 
-# What a run that imports a module again depends on: its files, the log's <state of NAME>, or its variables.
-AS_LOADED, LOGGED, CHANGED = "as loaded", "logged", "changed"
+# A module's state decides what a run reads if it imports the module again.
+AS_LOADED = "as loaded"  # It reads the module's files.
+CHANGED_BY_IMPORTER = "changed by importer"  # A run imported it and changed it, so it reads <state of NAME>.
+CHANGED_OTHERWISE = "changed otherwise"  # It was changed through a variable, so it reads those that hold it.
 
 
 def top_of(name):
@@ -50,12 +52,18 @@ class Module:
         itself = sys.modules.get(name)  # If its package had another value of its name, `from` doesn't load it.
         self.is_hidden = scope_named(parent_of(name)).get(name.rpartition(".")[2], itself) is not itself
         self.sources = {}  # the files that loading it read, with their contents then
-        self.imports = {parent_of(name)}  # those that importing it is sure to import
-        self.takes = set()  # those whose values it may have used as it loaded
-        self.holds = set()  # those that its own values lead to
-        self.loose = set()  # those of them that it holds in some other way than as a module's global
-        self.needs = set()  # the submodules that loading it reached through their package
-        self.causes = set()  # those that a run changed, and so changed this one without importing it
+
+        # What happened as it loaded. The examples are its own text.
+        self.always_imports = {parent_of(name)}  # those that importing it is sure to import
+        self.built_on = set()  # those whose values it may have used, as in `from config import K`
+        self.needed_submodules = set()  # those that it used without importing them, as in `import src; src.data.K`
+
+        # What its values hold now.
+        self.leads_to = set()  # those that they lead to in any way, even as a function does to its globals
+        self.wraps = set()  # those of them that are inside a value, as in `box = [src]`, where no use can be followed
+
+        # How it has changed since.
+        self.changed_through = set()  # those that share a value with it, which a run changed without importing this one
         self.digest, self.version = None, 0  # when it was last looked at, and the number of changes so far
         self.state = AS_LOADED
         self.load = None  # if loading it involved a change, and importing it again may stand in for that
@@ -75,7 +83,7 @@ class Modules(dict):
 
     def __init__(self, variables):
         self.variables = variables
-        self.parts = {}  # by each variable that was last set by importing its package, names such as src.data
+        self.parts_by_variable = {}  # such as src.data, for each variable that an import of its package last set
 
     def closure(self, names, step):
         found, waiting = set(), [*names]
@@ -86,16 +94,16 @@ class Modules(dict):
         return found
 
     def imported_with(self, names):
-        return self.closure(names, lambda module: module.imports)
+        return self.closure(names, lambda module: module.always_imports)
 
     def used_by(self, modules):
         def step(module):
-            return module.imports | module.takes
+            return module.always_imports | module.built_on
 
         return self.closure(set().union(*map(step, modules)), step)
 
     def callable_from(self, names):
-        return self.closure(names, lambda module: module.takes.union(*map(self.named_by, module.all_imports)))
+        return self.closure(names, lambda module: module.built_on.union(*map(self.named_by, module.all_imports)))
 
     def in_hand_with(self, names):
         """To hold a package is to hold all its submodules."""
@@ -103,7 +111,7 @@ class Modules(dict):
         for name in self:
             children.setdefault(parent_of(name), []).append(name)
         return self.closure(names, lambda module: [
-            *module.causes, *(child for held in module.holds for child in children.pop(held, ()))
+            *module.changed_through, *(child for held in module.leads_to for child in children.pop(held, ()))
         ])
 
     def under(self, top):
@@ -174,5 +182,6 @@ class Modules(dict):
             if module.digest not in (None, snapshot.digest):
                 module.version += 1
                 changed.add(name)
-            module.digest, module.holds, module.loose = snapshot.digest, snapshot.modules, snapshot.loose
+            module.digest = snapshot.digest
+            module.leads_to, module.wraps = snapshot.modules, snapshot.wrapped_modules
         return changed

@@ -1,18 +1,18 @@
 """`import src.data` and `import src.feat` both set the variable src, though a run may use only one of them.
 
-So each also sets a variable such as src.data in the log, which a run that uses just that reads in place of src.
+So in the log each also sets a part of it, such as src.data, which a run that uses just that reads in place of src.
 That lasts until src is set or changed by anything but an import.
 """
 import collections
 
-from .bytecode import STAR
-from .modules import is_package, scope_named, top_of
+from ..bytecode import STAR
+from .known import is_package, scope_named, top_of
 
 
-class BindingUse:
+class PartUse:
     def __init__(self, modules, variables):
         self.modules, self.variables = modules, variables
-        self.parts = modules.parts
+        self.parts = modules.parts_by_variable
         self.imported = set()  # the names in the run's imports that have no `from` or `as`
         self.read = collections.defaultdict(set)  # the parts that it read, by their variables
         self.whole = set()  # the variables that it used in some other way
@@ -34,6 +34,9 @@ class BindingUse:
                 self.read[root].add(part)
                 return part
         self.whole.add(root)
+
+    def note_whole(self, variable):
+        self.whole.add(variable)
 
     def begin_statement(self):
         """The last one has finished, so it made its imports even if it wasn't watched."""
