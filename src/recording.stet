@@ -14,6 +14,7 @@ const variables: Str = embed "python/recorder/variables.py"
 const watcher: Str = embed "python/recorder/watcher.py"
 const shared: Str = embed "python/recorder/shared.py"
 const known: Str = embed "python/recorder/modules/known.py"
+const changes: Str = embed "python/recorder/modules/changes.py"
 const loads: Str = embed "python/recorder/modules/loads.py"
 const parts: Str = embed "python/recorder/modules/parts.py"
 const submodules: Str = embed "python/recorder/modules/submodules.py"
@@ -35,6 +36,7 @@ const modules: List<(Str, Str)> = [
   ("watcher", watcher),
   ("shared", shared),
   ("modules.known", known),
+  ("modules.changes", changes),
   ("modules.loads", loads),
   ("modules.parts", parts),
   ("modules.submodules", submodules),

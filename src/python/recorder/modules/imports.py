@@ -3,7 +3,8 @@ import collections, functools
 
 from .parts import PartUse
 from ..bytecode import ANY_MODULE, IMPORT, IMPORT_BY_CALL, WHOLE, Import, imports_in, nested, sure_imports
-from .loads import IMPORTER, LoadUse, names_of
+from .changes import Changes
+from .loads import IMPORTER, Loads, names_of
 from .known import AS_LOADED, absolute, import_of, is_package, parent_of, scope_named, state_of, top_of
 from .submodules import SubmoduleUse
 from ..values import identity
@@ -26,7 +27,8 @@ class ImportUse:
 
     def __init__(self, modules, files, variables):
         self.modules, self.files, self.variables = modules, files, variables
-        self.loads = LoadUse(modules, files, variables)
+        self.changes = Changes(modules, variables.before)
+        self.loads = Loads(modules, self.changes, files)
         self.parts = PartUse(modules, variables)
         self.submodules = SubmoduleUse(modules, variables, self.parts)
         self.notes = {}  # in this statement, in order
@@ -40,7 +42,7 @@ class ImportUse:
 
     def note(self, wanted, is_sure, loaders=None):
         for name in list(self.modules) if wanted.module == ANY_MODULE else [wanted.module]:
-            self.loads.come_to(top_of(name))
+            self.changes.come_to(top_of(name))
         loaders = tuple(self.loads.loading if loaders is None else loaders)
         self.notes[Note(wanted, is_sure and wanted.module != ANY_MODULE, loaders)] = None
 
@@ -70,21 +72,12 @@ class ImportUse:
             self.note_code(code, scope_named(name))
         self.followed = {identity(code)}
         for wanted in (wanted for inner in nested(code) for wanted in imports_in(inner, IMPORT)):
-            self.loads.come_to(top_of(wanted.module))
+            self.changes.come_to(top_of(wanted.module))
             self.variables.note(IMPORT, wanted)
 
     def on_loaded(self, name):
         if name in self.loads.loading:
-            module = self.loads.loads[-1].loaded[name]
-            for note in self.notes:
-                if name in note.loaders:
-                    module.built_on |= (named := self.modules.named_by(note.wanted) - {name})
-                    module.always_imports |= named if note.is_sure else set()
-            self.loads.end(name)
-
-    def loaded(self):
-        """In this statement."""
-        return {name: module for load in self.loads.loads for name, module in load.loaded.items()}
+            self.loads.end(name, self.notes)
 
     def assume(self, begun, codes, may_call):
         """Takes in code that wasn't watched, and the functions of the user's modules that it may have called."""
@@ -98,7 +91,7 @@ class ImportUse:
 
         taken = self.depended_on.union(*(self.modules.named_by(note.wanted) for note in self.notes)) if may_call else ()
         loaders = {name: [] for name in self.modules.callable_from(self.modules.in_hand_with(taken))}
-        for loader in self.loaded() if begun or codes else ():
+        for loader in self.loads.loaded() if begun or codes else ():
             for name in self.modules.callable_from([loader]):
                 loaders.setdefault(name, []).append(loader)
         for name, code in [(name, self.modules[name].code) for name in loaders if self.modules[name].code]:
@@ -112,13 +105,12 @@ class ImportUse:
                 self.note(absolute(wanted, scope.get("__package__")), False, loaders)
 
     def end_statement(self):
-        for name in reversed(list(self.loads.loading)):
-            self.on_loaded(name)
+        loaded, loads = self.loads.loaded(), self.loads.end_statement(self.notes)
         for name in filter(is_package, {note.wanted.module for note in self.notes} - self.modules.keys()):
-            self.loads.by_code |= self.loads.look_at(top_of(name))
+            self.changes.blame_code([top_of(name)])
 
         self.look.cache_clear()
-        loaded, earlier = self.loaded(), self.sure | self.loads.new
+        earlier = self.sure | self.changes.new
         for note in self.notes:
             named = self.modules.named_by(note.wanted)
             for loader in note.loaders:
@@ -129,39 +121,39 @@ class ImportUse:
                     self.parts.note_import(note.wanted)
             for name in named:
                 self.depend_on(name)
-        for load in self.loads.loads:
+        for load in loads:
             self.loads.settle(load)
             for name in load.changed:
                 self.depend_on(name)
-        for name in self.modules.used_by(loaded.values()) - loaded.keys() - self.loads.new:
+        for name in self.modules.used_by(loaded.values()) - loaded.keys() - self.changes.new:
             self.read_files(name)
-        self.sure |= self.modules.imported_with(loaded) | self.loads.new
+        self.sure |= self.modules.imported_with(loaded) | self.changes.new
         self.submodules.end_statement(self.notes, earlier, self.sure)
-        self.notes, self.followed, self.loads.loads = {}, set(), []
+        self.notes, self.followed = {}, set()
 
     def make_sure(self, named):
         imported = self.modules.imported_with(named) - self.sure
         self.sure |= imported
-        for module in [module for name, module in self.modules.items() if name in imported and module.load]:
+        for module in [module for name, module in self.modules.items() if name in imported and module.first_import]:
             if not module.is_edited(self.look):
-                self.reads |= self.loads.repeat(module.load)
+                self.reads |= self.loads.repeat(module.first_import)
 
     def depend_on(self, name):
         """Reads what a replay needs for the module to be as the run found it."""
         if name in self.depended_on:
             return
         self.depended_on.add(name)
-        self.loads.come_to(top_of(name))
-        self.reads.update(*map(self.loads.state_reads, self.modules.in_hand_with([name])))
-        if name in self.modules.keys() - self.loads.new:
-            if self.loads.state(name) == AS_LOADED:
+        self.changes.come_to(top_of(name))
+        self.reads.update(*map(self.changes.state_reads, self.modules.in_hand_with([name])))
+        if name in self.modules.keys() - self.changes.new:
+            if self.changes.state(name) == AS_LOADED:
                 self.read_files(name)
             if not self.is_as_loaded(name):
                 self.reads |= import_of(name)
 
     def read_files(self, name):
         if self.modules[name].is_edited(self.look):
-            self.reads |= self.loads.holders_of(name)
+            self.reads |= self.changes.holders_of(name)
         else:
             self.has_searched = True
             for path in self.modules[name].sources:
@@ -169,36 +161,36 @@ class ImportUse:
 
     def is_as_loaded(self, name):
         """Whether a replay may load it at this run, and not before those that changed it or what it used."""
-        if name in self.loads.new or (name in self.loads.by_imports and self.loads.state(name) == AS_LOADED):
+        if name in self.changes.new or (name in self.changes.by_imports and self.changes.state(name) == AS_LOADED):
             return True
         used = self.modules.closure([name], lambda module: module.built_on | module.needed_submodules)
-        return not self.modules[name].changed_through and all(self.loads.state(each) == AS_LOADED for each in used)
+        return not self.modules[name].changed_through and all(self.changes.state(each) == AS_LOADED for each in used)
 
     def survey(self, has_failed):
         """Looks at the modules once the run has ended. It may find that the run reads more files."""
         self.submodules.finish(self.sure)
         self.reads.update(*map(import_of, self.submodules.needed))
         imported = self.sure | self.modules.imported_with(self.depended_on)
-        self.loads.look_again(imported | self.submodules.reached_by_attribute)
-        for name in list(self.loads.by_code):
+        self.changes.look_again(imported | self.submodules.reached_by_attribute)
+        for name in list(self.changes.by_code):
             self.depend_on(name)
         if has_failed:  # It may have stopped short of an import.
-            self.sure = self.modules.keys() & self.loads.new
-            self.reads |= set(map(state_of, self.loads.by_imports)) & self.variables.variables.ever_changed
-        packages = set(map(parent_of, self.loads.new))
+            self.sure = self.modules.keys() & self.changes.new
+            self.reads |= set(map(state_of, self.changes.by_imports)) & self.variables.variables.ever_changed
+        packages = set(map(parent_of, self.changes.new))
         return Survey(
             self.reads,
             set_afresh=self.parts.packages_set_afresh(),
             grown={name for name, old in self.variables.before.items() if old.modules & packages},
-            stand_ins=self.modules.without_links(self.loads.new - self.loads.by_code - self.loads.by_imports),
-            has_searched=self.has_searched or bool(self.loads.new or self.files.imported),
+            stand_ins=self.modules.without_links(self.changes.new - self.changes.by_run()),
+            has_searched=self.has_searched or bool(self.changes.new or self.files.imported),
         )
 
     def is_unchanged(self, package):
         """Whether all that's in it is as loaded."""
-        changed = self.loads.by_code | self.loads.by_imports
+        changed = self.changes.by_run()
         in_hand = self.modules.in_hand_with([package])
-        return all(self.loads.state(name) == AS_LOADED and name not in changed for name in in_hand)
+        return all(self.changes.state(name) == AS_LOADED and name not in changed for name in in_hand)
 
     def finish(self, outcome):
         """Adds to the variables' outcome. Also returns what goes in the log's `imported`."""
@@ -209,8 +201,9 @@ class ImportUse:
         defaults = set(map(state_of, modules.keys() & held)).union(*map(import_of, self.submodules.absent))
 
         # A run that needed an earlier import of a module doesn't stand in for it.
-        loaded = set().union(*map(import_of, filter(self.is_as_loaded, modules.keys() & (self.sure | self.loads.new))))
+        as_loaded = filter(self.is_as_loaded, modules.keys() & (self.sure | self.changes.new))
+        loaded = set().union(*map(import_of, as_loaded))
         return outcome._replace(
             defaults=outcome.defaults | (defaults - self.variables.variables.ever_changed),
-            changes=outcome.changes | self.loads.finish() | (loaded - self.reads),
+            changes=outcome.changes | self.changes.finish() | (loaded - self.reads),
         ), imported

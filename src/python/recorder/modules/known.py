@@ -66,7 +66,7 @@ class Module:
         self.changed_through = set()  # those that share a value with it, which a run changed without importing this one
         self.digest, self.version = None, 0  # when it was last looked at, and the number of changes so far
         self.state = AS_LOADED
-        self.load = None  # if loading it involved a change, and importing it again may stand in for that
+        self.first_import = None  # if loading it involved a change, and importing it again may stand in for that
 
     def is_edited(self, look):
         return any(look(path) != contents for path, contents in self.sources.items())
