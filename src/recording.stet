@@ -18,7 +18,9 @@ const changes: Str = embed "python/recorder/modules/changes.py"
 const loads: Str = embed "python/recorder/modules/loads.py"
 const parts: Str = embed "python/recorder/modules/parts.py"
 const submodules: Str = embed "python/recorder/modules/submodules.py"
+const needs: Str = embed "python/recorder/modules/needs.py"
 const imports: Str = embed "python/recorder/modules/imports.py"
+const module_use: Str = embed "python/recorder/modules/use.py"
 const run: Str = embed "python/recorder/run.py"
 const recorder: Str = embed "python/recorder/recorder.py"
 
@@ -40,7 +42,9 @@ const modules: List<(Str, Str)> = [
   ("modules.loads", loads),
   ("modules.parts", parts),
   ("modules.submodules", submodules),
+  ("modules.needs", needs),
   ("modules.imports", imports),
+  ("modules.use", module_use),
   ("run", run),
   ("recorder", recorder),
 ]

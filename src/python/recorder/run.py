@@ -5,11 +5,11 @@ from .bytecode import LOAD, MENTION, Import
 from .copies import Descriptors, Protection, WorkingFolder
 from .disk import Disk
 from .files import FileUse, is_importer, spelled
-from .modules.imports import ImportUse
-from .modules.loads import LOADED_EVENT
 from .logfile import Trouble
 from .modules.known import Modules
-from .shared import CWD, CWD_EVENTS, PATH, SharedUse
+from .modules.loads import LOADED_EVENT
+from .modules.use import ModuleUse
+from .shared import CWD, CWD_EVENTS, SharedUse
 from .variables import Variables, VariableUse, is_name
 from .watcher import Watcher
 
@@ -54,9 +54,10 @@ class Run:
         self.protection = Protection(session.disk, session.working_folder, session.descriptors)
         self.files = FileUse(session.disk, self.protection)
         self.variables = VariableUse(session.variables)
-        self.imports = ImportUse(session.modules, self.files, self.variables)
-        self.shared = SharedUse(session.disk, session.working_folder)
         self.ever_changed = session.variables.ever_changed
+        self.modules = ModuleUse(session.modules, self.files, self.variables, self.ever_changed)
+        self.imports = self.modules.imports
+        self.shared = SharedUse(session.disk, session.working_folder)
         self.watcher = None
         self.shown_error = None
         self.trouble = None  # why this run can't be logged
@@ -68,7 +69,7 @@ class Run:
         if event == "exec":
             if caller.f_code.co_qualname == "InteractiveShell.run_code":
                 self.end_statement()
-                self.imports.parts.begin_statement()
+                self.modules.begin_statement()
                 self.watcher = Watcher(args[0], self.variables, self.shared, self.imports, self.session.own_threads)
                 self.watcher.start()
             elif is_importer(caller):
@@ -103,7 +104,7 @@ class Run:
     def end_statement(self):
         if self.watcher:
             self.watcher.finish()
-            self.imports.end_statement()
+            self.modules.end_statement()
 
     def catch_up(self, shell):
         """The starting cell was already running, so what it has done is worked out from its text."""
@@ -128,9 +129,9 @@ class Run:
         # The variables depend on the modules and on the files: importing a changed module reads those that hold it,
         # and so does flushing a file. But it goes the other way too, since a value that the run used may hold a module
         # or an open file. So those two are surveyed before the variables are finished, and are finished afterwards.
-        module_survey, file_survey = self.imports.survey(has_failed), self.files.survey()
+        module_survey, file_survey = self.modules.survey(has_failed), self.files.survey()
         variables = self.variables.finish(count, has_failed, module_survey, file_survey)
-        variables, imported = self.imports.finish(variables)
+        variables, imported = self.modules.finish(variables)
         files = self.files.finish(file_survey, variables.used)
 
         has_used_files = files.reads or files.changes or self.files.has_found_folder

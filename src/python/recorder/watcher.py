@@ -137,7 +137,7 @@ class Watcher:
         self.has_workers |= self.has_other_threads()
         self.assume_the_rest()
         for code in self.followed:
-            self.imports.submodules.note_code(code, self.namespace)
+            self.imports.note_watched(code)
         self.variables.end_statement()
 
     def assume_the_rest(self):

@@ -82,7 +82,7 @@ class Modules(dict):
     """By name. Python links a submodule to its package as an attribute, but each is followed by itself."""
 
     def __init__(self, variables):
-        self.variables = variables
+        self.variables, self.is_installed = variables, variables.is_installed
         self.parts_by_variable = {}  # such as src.data, for each variable that an import of its package last set
 
     def closure(self, names, step):
@@ -165,7 +165,7 @@ class Modules(dict):
 
     def discover(self, top):
         """A folder with no __init__.py raises no event as it loads. Returns those that are new."""
-        if not is_package(top) or not is_my_scope(scope_named(top), self.variables.is_installed):
+        if not is_package(top) or not is_my_scope(scope_named(top), self.is_installed):
             return []
         found = [name for name in list(sys.modules) if top_of(name) == top and name not in self and is_package(name)]
         self.update((name, Module(name, None)) for name in found)

@@ -5,7 +5,7 @@ That lasts until src is set or changed by anything but an import.
 """
 import collections
 
-from ..bytecode import STAR
+from ..bytecode import STAR, STORE
 from .known import is_package, scope_named, top_of
 
 
@@ -40,7 +40,8 @@ class PartUse:
 
     def begin_statement(self):
         """The last one has finished, so it made its imports even if it wasn't watched."""
-        self.variables.stored |= self.packages_set()
+        for name in self.packages_set():
+            self.variables.note(STORE, name)
         self.stored = set(self.variables.stored)
 
     def packages_set(self):
