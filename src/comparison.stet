@@ -208,6 +208,7 @@ fn first_stop(forecast: Forecast, end: Size) -> Stop? {
   claim if result is some(stop) { stop.cell < end and would_stop(forecast, stop.cell) }
 
   for cell, basis in forecast.bases[..end] {
+    // Stating this spares the prover a long search.
     invariant every above in 0..cell { not would_stop(forecast, above) }
 
     match basis {

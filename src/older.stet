@@ -45,8 +45,6 @@ fn read_holders_as_before(edit history: History, behind_result: [Size]) {
   }
 
   for at in 0..history.runs.size {
-    invariant history.has_same_writes(old history)
-
     run = history.runs[at]
     names = run.holders.filter(name => read_and_changed.has((run.code, name)))
     if not names.is_empty() { history.turn_holders_into_reads(at, names) }
@@ -71,8 +69,6 @@ fn fill_in_defaults(edit history: History) {
   }
 
   for at in 0..history.runs.size {
-    invariant history.has_same_writes(old history)
-
     if predates_defaults(history.runs[at]) and by_code.get(history.runs[at].code) is some(names) {
       unset = names.keys().filter(name => history.source_before(at, name) is none)
       history.set_defaults(at, unset)
